@@ -1,0 +1,59 @@
+// Flat, convex polygons. Each is checked once, when it's made, and not in every frame.
+
+import ./space { Point, Vector }
+
+// The front is the side from which the corners run anticlockwise.
+pub type Sides = both | front
+
+pub type BadPolygon = no_area | not_flat | not_convex
+
+BadPolygon is Shown {
+  fn text(self) -> Text {
+    match self {
+      :no_area => "the polygon has no area"
+      :not_flat => "the polygon's corners aren't exactly in one plane, so cut it into triangles"
+      :not_convex => "the polygon isn't convex"
+    }
+  }
+}
+
+pub type Polygon {
+  pub readonly number: Int,
+  pub readonly corners: List<Point>,
+  pub readonly sides: Sides,
+  internal readonly normal: Vector,  // This points out of the front.
+}
+
+// Where polygons are equally near, the one with the lowest `number` is seen.
+// Corners may repeat, or lie along an edge.
+pub fn Polygon.new(number: Int, corners: [Point], sides: Sides = :both) -> Polygon
+    fails BadPolygon {
+  normal = normal_of(corners) else fail BadPolygon.no_area
+  if corners.any(corner => corner.offset_from(corners[0]).dot(normal) != 0) {
+    fail BadPolygon.not_flat
+  }
+
+  if not is_convex(corners, normal) { fail BadPolygon.not_convex }
+  Polygon { number, corners, sides, normal }
+}
+
+fn normal_of(corners: [Point]) -> Vector? {
+  for i in 2..corners.size {
+    normal = corners[i - 1].offset_from(corners[0]).cross(corners[i].offset_from(corners[0]))
+    if not normal.is_zero() { return normal }
+  }
+
+  none
+}
+
+// Every corner is tried against every edge, since a star turns the same way at each of its points.
+fn is_convex(corners: [Point], normal: Vector) -> Bool {
+  for i, start in corners {
+    edge = corners[(i + 1) % corners.size].offset_from(start)
+    if corners.any(corner => edge.cross(corner.offset_from(start)).wide_dot(normal) < 0) {
+      return false
+    }
+  }
+
+  true
+}

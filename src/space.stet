@@ -1,0 +1,36 @@
+// Points and vectors on the world's integer grid.
+
+// Visibility is worked out in exact integers. This limit and the camera's `longest_ray` are what
+// keep a product of two offsets and a ray inside an Int.
+pub const max_coordinate = 100_000
+
+pub type Coordinate = Int where -max_coordinate <= it <= max_coordinate
+
+// A place in the world, in whatever unit the game chooses. x is east, y is north and z is up.
+pub data Point { x: Coordinate, y: Coordinate, z: Coordinate }
+
+pub fn Point.new(x: Coordinate, y: Coordinate, z: Coordinate) -> Point { Point { x, y, z } }
+
+// Returns the vector that leads from `origin` to this point.
+internal fn Point.offset_from(self, origin: Point) -> Vector {
+  Vector { x: @x - origin.x, y: @y - origin.y, z: @z - origin.z }
+}
+
+pub data Vector { x: Int, y: Int, z: Int }
+
+pub fn Vector.is_zero(self) -> Bool { @x == 0 and @y == 0 and @z == 0 }
+
+pub fn Vector.dot(self, other: Vector) -> Int { @x * other.x + @y * other.y + @z * other.z }
+
+// The dot product of two cross products, which may not fit in an Int.
+pub fn Vector.wide_dot(self, other: Vector) -> i128 {
+  i128(@x) * other.x + i128(@y) * other.y + i128(@z) * other.z
+}
+
+pub fn Vector.cross(self, other: Vector) -> Vector {
+  Vector {
+    x: @y * other.z - @z * other.y,
+    y: @z * other.x - @x * other.z,
+    z: @x * other.y - @y * other.x,
+  }
+}
