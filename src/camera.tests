@@ -1,0 +1,55 @@
+const origin = Point(0, 0, 0)
+
+// Says whether a point is seen within a twentieth of a pixel of (x, y), on a screen of 321 by 241.
+fn sees(camera: Camera, point: Point, x: F64, y: F64) -> Bool {
+  lens = Lens.of(camera, 321, 241) else panic("the camera is good")
+  seen = lens.project(point)
+  seen.depth > 0
+    and (F64(seen.x) / F64(seen.depth) - x).abs() < 0.05
+    and (F64(seen.y) / F64(seen.depth) - y).abs() < 0.05
+}
+
+test "the camera looks north, with east on the right" {
+  camera = Camera { eye: Point(5, 6, 7) }
+  expect sees(camera, Point(5, 106, 7), 160.0, 120.0)
+  expect sees(camera, Point(105, 106, 7), 320.5, 120.0)
+  expect sees(camera, Point(5, 327, 107), 160.0, 70.0)
+}
+
+test "yaw turns right, pitch turns up and roll turns clockwise" {
+  expect sees(Camera { eye: origin, yaw: 90.0 }, Point(100, 0, 0), 160.0, 120.0)
+  expect sees(Camera { eye: origin, pitch: 45.0 }, Point(0, 100, 100), 160.0, 120.0)
+  expect sees(Camera { eye: origin, roll: 90.0 }, Point(0, 321, -100), 210.0, 120.0)
+
+  all_three = Camera { eye: origin, yaw: 90.0, pitch: 90.0, roll: 90.0 }
+  expect sees(all_three, Point(100, 40, 321), 210.0, 140.0)
+}
+
+test "the field of view runs from the left edge to the right" {
+  expect sees(Camera { eye: origin, field_of_view: 60.0 }, Point(-10_000, 17_321, 0), -0.5, 120.0)
+}
+
+test "a camera with a bad angle has no lens" {
+  bad = each(0.0 / 0.0, F64.infinity())
+  expect Lens.of(Camera { eye: origin, yaw: bad }, 8, 8) is none
+  expect Lens.of(Camera { eye: origin, pitch: bad }, 8, 8) is none
+  expect Lens.of(Camera { eye: origin, roll: bad }, 8, 8) is none
+  expect Lens.of(Camera { eye: origin, field_of_view: each(bad, 0.9, 179.1) }, 8, 8) is none
+}
+
+test "every ray is short enough, and points ahead" (yaw: F64, pitch: i16, roll: i16) {
+  if not yaw.is_finite() { return }
+  for field_of_view in [1.0, 90.0, 179.0] {
+    for (width, height) in [(1, 1), (1, max_side), (max_side, 1), (max_side, max_side)] {
+      camera = Camera { eye: origin, yaw, pitch: F64(pitch), roll: F64(roll), field_of_view }
+      lens = try Lens.of(camera, width, height)
+      expect lens.to_depth.dot(lens.corner) > 0
+      for axis in [Point(1, 0, 0), Point(0, 1, 0), Point(0, 0, 1)] {
+        part = lens.ramp(axis.offset_from(origin))
+        for (x, y) in [(0, 0), (width, 0), (0, height), (width, height)] {
+          expect part.at(x, y).abs() < 17_000_000
+        }
+      }
+    }
+  }
+}
