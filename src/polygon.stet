@@ -37,6 +37,11 @@ pub fn Polygon.new(number: Int, corners: [Point], sides: Sides = :both) -> Polyg
   Polygon { number, corners, sides, normal }
 }
 
+// Returns how far a point is in front of the polygon's plane, times the length of the normal.
+internal fn Polygon.height_of(self, point: Point) -> Int {
+  point.offset_from(@corners[0]).dot(@normal)
+}
+
 fn normal_of(corners: [Point]) -> Vector? {
   for i in 2..corners.size {
     normal = corners[i - 1].offset_from(corners[0]).cross(corners[i].offset_from(corners[0]))

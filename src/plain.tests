@@ -1,0 +1,51 @@
+// The plain version: casts each pixel's ray at a polygon, one triangle at a time. It shares the
+// lens's rays with the renderer, and none of its arithmetic.
+
+import ./camera { Lens }
+import ./polygon { Polygon }
+import ./space { Point, Vector }
+
+type Wide = [i128; 3]
+
+// The ray meets the polygon at `eye + ray * over / under`. Both numbers are positive.
+pub data Hit { over: i128, under: i128 }
+
+pub fn cast(lens: Lens, x: Int, y: Int, polygon: Polygon) -> Hit? {
+  (right, down) = (wide(lens.right), wide(lens.down))
+  var ray = wide(lens.corner)
+  for k in 0..3 { ray[k] += right[k] * x + down[k] * y }
+
+  a = between(lens.eye, polygon.corners[0])
+  for i in 2..polygon.corners.size {
+    b = between(lens.eye, polygon.corners[i - 1])
+    c = between(lens.eye, polygon.corners[i])
+    facing = volume(a, b, c).sign()
+    if facing == 0 or (facing > 0 and polygon.sides is :front) { continue }
+
+    // A ray that grazes an edge is moved a hair to the right, or failing that, down.
+    is_inside = [(a, b), (b, c), (c, a)].all(((p, q)) => {
+      side = volume(p, q, ray)
+      to_right = if side != 0 { side } else { volume(p, q, right) }
+      (if to_right != 0 { to_right } else { volume(p, q, down) }).sign() == facing
+    })
+
+    if is_inside {
+      under = volume(a, b, ray) + volume(b, c, ray) + volume(c, a, ray)
+      return Hit { over: volume(a, b, c).abs(), under: under.abs() }
+    }
+  }
+
+  none
+}
+
+fn wide(v: Vector) -> Wide { [i128(v.x), i128(v.y), i128(v.z)] }
+
+fn between(start: Point, end: Point) -> Wide {
+  [i128(end.x - start.x), i128(end.y - start.y), i128(end.z - start.z)]
+}
+
+fn volume(a: Wide, b: Wide, c: Wide) -> i128 {
+  a[0] * (b[1] * c[2] - b[2] * c[1])
+    + a[1] * (b[2] * c[0] - b[0] * c[2])
+    + a[2] * (b[0] * c[1] - b[1] * c[0])
+}

@@ -1,0 +1,65 @@
+// Random cameras and polygons for the tests.
+
+import random { Rng }
+
+import ./camera { Camera }
+import ./polygon { Polygon, Sides }
+import ./space { Point, max_coordinate }
+
+// On a coarse grid and with a square-on camera, edges often pass exactly through pixel centres,
+// and depths often tie. `vast` is such a grid that reaches the ends of the world.
+pub table World | cells: Int | cell: Int {
+  coarse        | 4          | 1
+  fine          | 1000       | 1
+  vast          | 4          | max_coordinate / 4
+}
+
+pub fn random_point(edit rng: Rng, world: World) -> Point {
+  (reach, cell) = (world.cells, world.cell)
+  Point(
+    rng.between(-reach, reach) * cell,
+    rng.between(-reach, reach) * cell,
+    rng.between(-reach, reach) * cell,
+  )
+}
+
+pub fn random_camera(edit rng: Rng, world: World) -> Camera {
+  eye = random_point(edit rng, world)
+  if rng.chance(0.5) { return Camera { eye, yaw: 90.0 * F64(rng.below(4)) } }
+  Camera {
+    eye,
+    yaw: 360.0 * rng.float(),
+    pitch: 360.0 * rng.float(),
+    roll: 360.0 * rng.float(),
+    field_of_view: if rng.chance(0.8) { 60.0 + 119.0 * rng.float() } else { 1.0 + rng.float() },
+  }
+}
+
+// Returns a triangle, a rectangle along the axes, or a hexagon with two needless corners.
+pub fn random_polygon(edit rng: Rng, world: World, number: Int) -> Polygon {
+  loop {
+    (a, b) = (random_point(edit rng, world), random_point(edit rng, world))
+    corners: List<Point> = match rng.below(5) {
+      0 => [a, Point(b.x, a.y, a.z), Point(b.x, a.y, b.z), Point(a.x, a.y, b.z)]
+      1 => [a, Point(b.x, a.y, a.z), Point(b.x, b.y, a.z), Point(a.x, b.y, a.z)]
+      2 => hexagon(a, b)
+      else => [a, b, random_point(edit rng, world)]
+    }
+
+    sides: Sides = if rng.chance(0.2) { :front } else { :both }
+    return Polygon(number, corners, sides) catch :no_area { continue }
+  }
+}
+
+fn hexagon(a: Point, b: Point) -> List<Point> {
+  steps = [(2, 0), (2, 0), (1, 1), (0, 2), (-2, 2), (-2, 0), (0, -2), (2, -2)]
+  var corners = List<Point>()
+  for (i, j) in steps {
+    x = a.x / 4 * i + b.x / 4 * j
+    y = a.y / 4 * i + b.y / 4 * j
+    z = a.z / 4 * i + b.z / 4 * j
+    corners.push(Point(x, y, z))
+  }
+
+  corners
+}
