@@ -1,4 +1,5 @@
 import ./camera { Camera }
+import ./scenes { shape }
 import ./space { Coordinate, Point, max_coordinate }
 
 const row = Run { start: 0, end: 8 }
@@ -7,7 +8,7 @@ const row = Run { start: 0, end: 8 }
 // centres are at odd values of x.
 fn wall(number: Int, left: Coordinate, right: Coordinate) -> Depth {
   lens = Lens.of(Camera { eye: Point(0, 0, 0) }, 8, 4) else panic("the camera is good")
-  Depth.of(Polygon(number, [Point(-8, left, 0), Point(8, right, 0), Point(8, right, 5)]), lens)
+  Depth.of(shape(number, [Point(-8, left, 0), Point(8, right, 0), Point(8, right, 5)]), lens)
 }
 
 test "the nearer wall wins by one unit, even at the end of the world" {

@@ -2,7 +2,7 @@ import random
 
 import ./camera { Camera }
 import ./plain
-import ./scenes { World }
+import ./scenes { World, shape }
 import ./space { Point }
 
 fn runs_of(polygon: Polygon, lens: Lens) -> List<Run> {
@@ -17,7 +17,7 @@ fn runs_of(polygon: Polygon, lens: Lens) -> List<Run> {
 // Draws a polygon on 8 by 4 pixels. At y = 8, their centres are at odd values of x and z.
 fn sketch(corners: [Point]) -> Text {
   lens = Lens.of(Camera { eye: Point(0, 0, 0) }, 8, 4) else panic("the camera is good")
-  runs_of(Polygon(1, corners), lens)
+  runs_of(shape(1, corners), lens)
     .map(run => List.filled_by(8, x => if run.start <= x < run.end { "#" } else { "." }).join(""))
     .join(" ")
 }
@@ -72,7 +72,7 @@ test "from inside a closed box, each pixel is covered exactly once" (seed: u64, 
         else => Point(i * size, j * size, out)
       })
 
-      for y, run in runs_of(Polygon(1, corners), lens) {
+      for y, run in runs_of(shape(1, corners), lens) {
         for x in run.start..run.end { covers[y * 24 + x] += 1 }
       }
     }

@@ -4,6 +4,7 @@
 import ./camera { Lens }
 import ./polygon { Polygon }
 import ./space { Point, Vector }
+import ./tile { Tile }
 
 type Wide = [i128; 3]
 
@@ -12,8 +13,7 @@ pub data Hit { over: i128, under: i128 }
 
 pub fn cast(lens: Lens, x: Int, y: Int, polygon: Polygon) -> Hit? {
   (right, down) = (wide(lens.right), wide(lens.down))
-  var ray = wide(lens.corner)
-  for k in 0..3 { ray[k] += right[k] * x + down[k] * y }
+  ray = ray_at(lens, x, y)
 
   a = between(lens.eye, polygon.corners[0])
   for i in 2..polygon.corners.size {
@@ -36,6 +36,29 @@ pub fn cast(lens: Lens, x: Int, y: Int, polygon: Polygon) -> Hit? {
   }
 
   none
+}
+
+// Returns how many copies of the tile across and down the pixel's ray hits, by Cramer's rule.
+pub fn place_in(tile: Tile, lens: Lens, x: Int, y: Int, hit: Hit) -> (F64, F64) {
+  (top, side) = (between(tile.top_left, tile.top_right), between(tile.top_left, tile.bottom_left))
+  normal = [
+    volume(top, side, [1, 0, 0]),
+    volume(top, side, [0, 1, 0]),
+    volume(top, side, [0, 0, 1]),
+  ]
+  (eye, ray) = (between(tile.top_left, lens.eye), ray_at(lens, x, y))
+  reach = F64(hit.over) / F64(hit.under)
+  whole = F64(volume(top, side, normal))
+  across = F64(volume(eye, side, normal)) + reach * F64(volume(ray, side, normal))
+  down = F64(volume(top, eye, normal)) + reach * F64(volume(top, ray, normal))
+  (across / whole, down / whole)
+}
+
+fn ray_at(lens: Lens, x: Int, y: Int) -> Wide {
+  (right, down) = (wide(lens.right), wide(lens.down))
+  var ray = wide(lens.corner)
+  for k in 0..3 { ray[k] += right[k] * x + down[k] * y }
+  ray
 }
 
 fn wide(v: Vector) -> Wide { [i128(v.x), i128(v.y), i128(v.z)] }

@@ -1,11 +1,12 @@
 // Flat, convex polygons. Each is checked once, when it's made, and not in every frame.
 
 import ./space { Point, Vector }
+import ./tile { Tile, Tiling }
 
 // The front is the side from which the corners run anticlockwise.
 pub type Sides = both | front
 
-pub type BadPolygon = no_area | not_flat | not_convex
+pub type BadPolygon = no_area | not_flat | not_convex | tile_has_no_area
 
 BadPolygon is Shown {
   fn text(self) -> Text {
@@ -13,6 +14,7 @@ BadPolygon is Shown {
       :no_area => "the polygon has no area"
       :not_flat => "the polygon's corners aren't exactly in one plane, so cut it into triangles"
       :not_convex => "the polygon isn't convex"
+      :tile_has_no_area => "the corners of the polygon's tile are in line"
     }
   }
 }
@@ -22,11 +24,12 @@ pub type Polygon {
   pub readonly corners: List<Point>,
   pub readonly sides: Sides,
   internal readonly normal: Vector,  // This points out of the front.
+  internal readonly tiling: Tiling,
 }
 
 // Where polygons are equally near, the one with the lowest `number` is seen.
 // Corners may repeat, or lie along an edge.
-pub fn Polygon.new(number: Int, corners: [Point], sides: Sides = :both) -> Polygon
+pub fn Polygon.new(number: Int, corners: [Point], tile: Tile, sides: Sides = :both) -> Polygon
     fails BadPolygon {
   normal = normal_of(corners) else fail BadPolygon.no_area
   if corners.any(corner => corner.offset_from(corners[0]).dot(normal) != 0) {
@@ -34,7 +37,8 @@ pub fn Polygon.new(number: Int, corners: [Point], sides: Sides = :both) -> Polyg
   }
 
   if not is_convex(corners, normal) { fail BadPolygon.not_convex }
-  Polygon { number, corners, sides, normal }
+  tiling = Tiling.of(tile) else fail BadPolygon.tile_has_no_area
+  Polygon { number, corners, sides, normal, tiling }
 }
 
 // Returns how far a point is in front of the polygon's plane, times the length of the normal.

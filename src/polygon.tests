@@ -1,7 +1,8 @@
+import ./scenes { shape }
 import ./space { Coordinate, max_coordinate }
 
 fn on_the_floor(corners: [(Coordinate, Coordinate)]) -> Polygon {
-  Polygon(1, corners.map(((x, y)) => Point(x, y, 0)))
+  shape(1, corners.map(((x, y)) => Point(x, y, 0)))
 }
 
 test "the front is the side from which the corners run anticlockwise" {
@@ -27,7 +28,13 @@ test "a dart, a bow tie and a star are refused" {
 
 test "a corner that's one unit out of the plane is refused" {
   corners = [Point(0, 0, 0), Point(900, 0, 0), Point(900, 900, 0), Point(0, 900, 1)]
-  expect Polygon(1, corners) fails :not_flat
+  expect shape(1, corners) fails :not_flat
+}
+
+test "a tile with no area is refused" {
+  (a, b, c) = (Point(0, 0, 0), Point(4, 0, 0), Point(0, 4, 0))
+  tile = Tile { texture: 0, top_left: a, top_right: b, bottom_left: each(a, Point(8, 0, 0)) }
+  expect Polygon(1, [a, b, c], tile) fails :tile_has_no_area
 }
 
 test "a polygon can be as large as the world" {
@@ -39,13 +46,13 @@ test "a polygon can be as large as the world" {
     Point(-far, far, far),
   ]
 
-  expect Polygon(1, corners).corners.size == 4
+  expect shape(1, corners).corners.size == 4
 }
 
 test "any three corners make a polygon, unless they're in line" (a: Point, b: Point, c: Point) {
   if b.offset_from(a).cross(c.offset_from(a)).is_zero() {
-    expect Polygon(1, [a, b, c]) fails :no_area
+    expect shape(1, [a, b, c]) fails :no_area
   } else {
-    expect Polygon(1, [a, b, c]).corners == [a, b, c]
+    expect shape(1, [a, b, c]).corners == [a, b, c]
   }
 }

@@ -5,6 +5,19 @@ import random { Rng }
 import ./camera { Camera }
 import ./polygon { Polygon, Sides }
 import ./space { Point, max_coordinate }
+import ./tile { Tile }
+
+// Makes a polygon for a test that doesn't look at where its texels fall.
+pub fn shape(number: Int, corners: [Point], texture: Size = 0, sides: Sides = :both) -> Polygon {
+  tile = Tile {
+    texture,
+    top_left: Point(0, 0, 0),
+    top_right: Point(9, 0, 0),
+    bottom_left: Point(0, 9, 9),
+  }
+
+  Polygon(number, corners, tile, sides)
+}
 
 // On a coarse grid and with a square-on camera, edges often pass exactly through pixel centres,
 // and depths often tie. `vast` is such a grid that reaches the ends of the world.
@@ -35,8 +48,9 @@ pub fn random_camera(edit rng: Rng, world: World) -> Camera {
   }
 }
 
-// Returns a triangle, a rectangle along the axes, or a hexagon with two needless corners.
-pub fn random_polygon(edit rng: Rng, world: World, number: Int) -> Polygon {
+// Returns a triangle, a rectangle along the axes, or a hexagon with two needless corners. Its
+// number is its texture too.
+pub fn random_polygon(edit rng: Rng, world: World, number: Size) -> Polygon {
   loop {
     (a, b) = (random_point(edit rng, world), random_point(edit rng, world))
     corners: List<Point> = match rng.below(5) {
@@ -47,7 +61,7 @@ pub fn random_polygon(edit rng: Rng, world: World, number: Int) -> Polygon {
     }
 
     sides: Sides = if rng.chance(0.2) { :front } else { :both }
-    return Polygon(number, corners, sides) catch :no_area { continue }
+    return shape(number, corners, number, sides) catch :no_area { continue }
   }
 }
 

@@ -1,0 +1,67 @@
+// Textures, and the loop that copies their texels into a span.
+
+import ./camera { Side, max_side }
+import ./tile { Path }
+
+pub data WrongTexelCount { expected: Int, given: Int }
+
+WrongTexelCount is Shown {
+  fn text(self) -> Text {
+    "the texture needs {@expected} texels, but was given {@given}"
+  }
+}
+
+// Pixels are only ever copied, so they can be in any format, such as a u8 in a palette or a u16.
+pub type Texture<Pixel: Plain> {
+  pub readonly width: Side,
+  pub readonly height: Side,
+  texels: List<Pixel>,
+} where texels.size == width * height
+
+// The texels go row by row, from the top left.
+pub fn Texture.new(width: Side, height: Side, take texels: List<Pixel>) -> Texture<Pixel>
+    fails WrongTexelCount {
+  if texels.size != width * height {
+    fail WrongTexelCount { expected: width * height, given: texels.size }
+  }
+
+  Texture { width, height, texels }
+}
+
+const lanes = 8
+
+// A centre that's exactly between two texels would get either one by chance of rounding, or at the
+// texture's edge, the one from the opposite edge. Moving on by this much of a texel settles it.
+const nudge: F32 = 0.00390625
+
+// Writes each pixel of a span once.
+internal simd fn Texture.paint(self, path: Path, edit span: [Pixel]) {
+  (width, height) = (F32(@width), F32(@height))
+  (left, top) = (path.across.start + nudge / width, path.down.start + nudge / height)
+  var ks = [F32(0); lanes]
+  for lane in 0..lanes { ks[lane] = path.first + F32(lane) }
+
+  for done in 0..span.size by lanes {
+    var at = [u32(0); lanes]
+    for lane in 0..lanes {
+      along = ks[lane] / (1.0 + path.bend * ks[lane])
+      column = texel_at(left + path.across.rate * along, width)
+      row = texel_at(top + path.down.rate * along, height)
+      at[lane] = row * u32(@width) + column
+      ks[lane] += F32(lanes)
+    }
+
+    if done + lanes <= span.size {
+      for lane in 0..lanes { span[done + lane] = @texels[at[lane]] }
+    } else {
+      for lane in 0..span.size - done { span[done + lane] = @texels[at[lane]] }
+    }
+  }
+}
+
+// Rounding can take a fraction up to 1, and lanes past the end of a span can be beyond the horizon,
+// so the answer is held inside the texture.
+inline fn texel_at(copies: F32, size: F32) -> u32 {
+  texel = (copies - copies.floor()) * size
+  u32((if texel < size { texel } else { size - 1.0 }).to_int_clamped(0, max_side - 1))
+}

@@ -1,0 +1,98 @@
+import random
+
+import ./camera { Camera, Lens }
+import ./depth { Depth }
+import ./outline { Run }
+import ./plain
+import ./polygon { Polygon }
+import ./scenes { World }
+import ./space { Point }
+import ./tile { Skin, Tile }
+
+// Each texel is its own position.
+fn numbered(width: Side, height: Side) -> Texture<Int> {
+  Texture(width, height, List.filled_by(width * height, i => i))
+}
+
+fn painted(polygon: Polygon, texture: Texture<Int>, lens: Lens, y: Int, columns: Run) -> List<Int> {
+  depth = Depth.of(polygon, lens)
+  var span = List.filled(columns.end - columns.start, -1)
+  texture.paint(Skin(polygon.tiling, depth, lens).path(depth, y, columns), edit span)
+  span
+}
+
+// Says whether `texel` holds the place that's `copies` along a texture of `size`, within `slack`.
+fn holds(texel: Int, size: Int, copies: F64, slack: F64) -> Bool {
+  off = copies - (F64(texel) + 0.5) / F64(size)
+  (off - off.round()).abs() * F64(size) <= 0.5 + slack
+}
+
+// Checks a row against ray casting, to a hundredth of a texel and a hundredth of a pixel.
+fn check_row(polygon: Polygon, tile: Tile, texture: Texture<Int>, lens: Lens, y: Int) {
+  var places = List<(F64, F64)>(), end = 0
+  for x in 0..lens.width {
+    hit = plain.cast(lens, x, y, polygon) else continue
+    places.push(plain.place_in(tile, lens, x, y, hit))
+    end = x + 1
+  }
+
+  if places.is_empty() { return }
+  for i, texel in painted(polygon, texture, lens, y, Run { start: end - places.size, end }) {
+    (across, down) = places[i]
+    (before, after) = (places[max(i - 1, 0)], places[min(i + 1, places.size - 1)])
+    pixel_across = max((across - before.0).abs(), (across - after.0).abs()) * F64(texture.width)
+    pixel_down = max((down - before.1).abs(), (down - after.1).abs()) * F64(texture.height)
+    expect holds(texel % texture.width, texture.width, across, (1.0 + pixel_across) / 100.0)
+    expect holds(texel / texture.width, texture.height, down, (1.0 + pixel_down) / 100.0)
+  }
+}
+
+expect Texture<u8>.new(2, 2, [1, 2, 3]) fails WrongTexelCount { expected: 4, given: 3 }
+
+test "a texture is upright, repeats, and starts cleanly on a pixel's centre" {
+  // At y = 12, the centres are at odd values of x and z, which are the edges of the texels.
+  lens = try Lens.of(Camera { eye: Point(0, 0, 0) }, 12, 2)
+  corners = [Point(-11, 12, 1), Point(-11, 12, -3), Point(13, 12, -3), Point(13, 12, 1)]
+  tile = Tile {
+    texture: 0,
+    top_left: Point(-9, 12, 1),
+    top_right: Point(-3, 12, 1),
+    bottom_left: Point(-9, 12, -3),
+  }
+
+  (wall, row) = (Polygon(1, corners, tile), Run { start: 0, end: 12 })
+  expect painted(wall, numbered(3, 2), lens, 0, row) == [2, 0, 1, 2, 0, 1, 2, 0, 1, 2, 0, 1]
+  expect painted(wall, numbered(3, 2), lens, 1, row) == [5, 3, 4, 5, 3, 4, 5, 3, 4, 5, 3, 4]
+}
+
+test "a wall that runs to the end of the world is still sharp beside the eye" {
+  x = each(-3, 3)
+  lens = try Lens.of(Camera { eye: Point(0, 0, 0) }, max_side, 1)
+  corners = [Point(x, -9, 50), Point(x, -9, -50), Point(x, 100_000, 0)]
+  tile = Tile {
+    texture: 0,
+    top_left: Point(x, 0, 5),
+    top_right: Point(x, 7, 5),
+    bottom_left: Point(x, 0, -2),
+  }
+
+  check_row(Polygon(1, corners, tile), tile, numbered(1024, 3), lens, 0)
+}
+
+test "each pixel gets the texel that its ray hits" (seed: u64, world: World) {
+  var rng = random.new(seed)
+  lens = try Lens.of(scenes.random_camera(edit rng, world), rng.between(1, 40), 6)
+  texture = numbered(rng.between(1, 70), rng.between(1, 70))
+  for _ in 0..6 {
+    tile = Tile {
+      texture: 0,
+      top_left: scenes.random_point(edit rng, world),
+      top_right: scenes.random_point(edit rng, world),
+      bottom_left: scenes.random_point(edit rng, world),
+    }
+
+    corners = scenes.random_polygon(edit rng, world, 0).corners
+    polygon = Polygon(0, corners, tile) catch :tile_has_no_area { continue }
+    for y in 0..lens.height { check_row(polygon, tile, texture, lens, y) }
+  }
+}

@@ -1,0 +1,93 @@
+// Places a texture in the world, and finds where in it each pixel of a span falls.
+
+import ./camera { Lens }
+import ./depth { Depth }
+import ./outline { Run }
+import ./space { Point, Vector }
+
+// Where one copy of a texture lies. It repeats from there without end, so polygons with the same
+// Tile join without a seam. If it isn't in a polygon's plane, it's cast straight onto it.
+pub data Tile {
+  texture: Size,  // a position in the list of textures that the frame is drawn with
+  top_left: Point,
+  top_right: Point,
+  bottom_left: Point,
+}
+
+// A Tile, solved for the number of copies across and down that a step in the world makes.
+pub type Tiling { pub readonly texture: Size, origin: Point, across: Axis, down: Axis }
+
+// Returns none if the tile's corners are in line.
+pub fn Tiling.of(tile: Tile) -> Tiling? {
+  top = tile.top_right.offset_from(tile.top_left)
+  side = tile.bottom_left.offset_from(tile.top_left)
+  normal = top.cross(side)
+  if normal.is_zero() { return none }
+
+  scale = F64(normal.wide_dot(normal))
+  Tiling {
+    texture: tile.texture,
+    origin: tile.top_left,
+    across: Axis(side.cross(normal), scale),
+    down: Axis(normal.cross(top), scale),
+  }
+}
+
+type Axis { x: F64, y: F64, z: F64 }
+
+fn Axis.new(vector: Vector, scale: F64) -> Axis {
+  Axis { x: F64(vector.x) / scale, y: F64(vector.y) / scale, z: F64(vector.z) / scale }
+}
+
+fn Axis.along(self, vector: Vector) -> F64 {
+  @x * F64(vector.x) + @y * F64(vector.y) + @z * F64(vector.z)
+}
+
+// One texture coordinate over the screen. At a pixel it's
+// `at_eye + (at_origin + per_column * x + per_row * y) / nearness`.
+type Gradient { at_eye: F64, at_origin: F64, per_column: F64, per_row: F64 }
+
+fn Gradient.new(axis: Axis, origin: Point, lens: Lens, distance: F64) -> Gradient {
+  Gradient {
+    at_eye: axis.along(lens.eye.offset_from(origin)),
+    at_origin: axis.along(lens.corner) * distance,
+    per_column: axis.along(lens.right) * distance,
+    per_row: axis.along(lens.down) * distance,
+  }
+}
+
+// A polygon's tiling as one frame's camera sees it.
+pub type Skin { pub readonly texture: Size, across: Gradient, down: Gradient }
+
+pub fn Skin.new(tiling: Tiling, depth: Depth, lens: Lens) -> Skin {
+  Skin {
+    texture: tiling.texture,
+    across: Gradient(tiling.across, tiling.origin, lens, F64(depth.distance)),
+    down: Gradient(tiling.down, tiling.origin, lens, F64(depth.distance)),
+  }
+}
+
+// A span's path through its texture, in copies of it. Its pixels are numbered k = first, first + 1
+// and so on, and each falls at `start + rate * k / (1 + bend * k)`.
+pub data Path { first: F32, bend: F32, across: Course, down: Course }
+
+pub data Course { start: F32, rate: F32 }
+
+pub fn Skin.path(self, depth: Depth, y: Int, columns: Run) -> Path {
+  // An F32 is only precise near k = 0, so that's the span's nearer end, where texels are largest.
+  x = if depth.nearness.per_column > 0 { columns.end - 1 } else { columns.start }
+  farness = 1.0 / F64(depth.nearness.at(x, y))
+  bend = F64(depth.nearness.per_column) * farness
+  Path {
+    first: F32(columns.start - x),
+    bend: F32(bend),
+    across: @across.course(F64(x), F64(y), farness, bend),
+    down: @down.course(F64(x), F64(y), farness, bend),
+  }
+}
+
+fn Gradient.course(self, x: F64, y: F64, farness: F64, bend: F64) -> Course {
+  from_eye = (@at_origin + @per_column * x + @per_row * y) * farness
+  start = @at_eye + from_eye
+  Course { start: F32(start - start.floor()), rate: F32(@per_column * farness - from_eye * bend) }
+}
