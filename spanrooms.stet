@@ -1,13 +1,15 @@
-// Draws textured convex polygons without overdraw.
+// Draws textured convex polygons without overdraw. Start from `Renderer`.
 
 pub module
 
 import ./src/camera
 import ./src/polygon
+import ./src/renderer
 import ./src/space
 import ./src/texture
 import ./src/tile
 
+// The world.
 pub type Coordinate = space.Coordinate
 pub type Point = space.Point
 pub type Polygon = polygon.Polygon
@@ -16,5 +18,11 @@ pub type BadPolygon = polygon.BadPolygon
 pub type Tile = tile.Tile
 pub type Texture<Pixel: Plain> = texture.Texture<Pixel>
 pub type WrongTexelCount = texture.WrongTexelCount
-pub type Side = camera.Side
+
+// Drawing it.
 pub type Camera = camera.Camera
+pub type Side = camera.Side
+pub type Renderer<Pixel: Plain> = renderer.Renderer<Pixel>
+pub type Frame<Pixel: Plain> = renderer.Frame<Pixel>
+pub type Counts = renderer.Counts
+pub type Refusal = renderer.Refusal

@@ -20,8 +20,12 @@ pub fn Run.overlap(self, other: Run) -> Run {
 // On `rows`, a pixel is inside the edge if `inside` isn't negative there.
 type Edge { inside: Ramp, rows: Run }
 
-// One polygon's shape on the screen. `edges` are positions in the Outlines that it came from.
-pub type Outline { pub readonly rows: Run, edges: Run }
+// One polygon's shape on the screen.
+pub type Outline {
+  pub readonly rows: Run,
+  pub readonly nearest: Int,  // the least depth of any corner
+  edges: Run,                 // positions in the Outlines that it came from
+}
 
 // The outlines of one frame. The lists keep their memory from one frame to the next.
 pub type Outlines { edges: List<Edge> = [], corners: List<Projected> = [] }
@@ -39,8 +43,11 @@ pub fn Outlines.add(edit self, polygon: Polygon, lens: Lens) -> Outline? {
   for corner in polygon.corners { @corners.push(lens.project(corner)) }
   if is_off_screen(@corners, lens) { return none }
 
+  var nearest = Int.max_value()
+  for corner in @corners { nearest = min(nearest, corner.depth) }
+
   // A polygon that reaches behind the eye has no top or bottom, so each edge is tried on every row.
-  is_ahead = @corners.all(corner => corner.depth > 0)
+  is_ahead = nearest > 0
   first_edge = @edges.size
   last = @corners.size - 1
   var rows = Run { start: lens.height, end: 0 }
@@ -61,7 +68,7 @@ pub fn Outlines.add(edit self, polygon: Polygon, lens: Lens) -> Outline? {
   }
 
   if rows.is_empty() { return none }
-  Outline { rows, edges: Run { start: first_edge, end: @edges.size } }
+  Outline { rows, nearest, edges: Run { start: first_edge, end: @edges.size } }
 }
 
 // Sets `runs[y]` to the columns that the outline covers, which may be none, for each y in `rows`.

@@ -38,6 +38,21 @@ pub fn cast(lens: Lens, x: Int, y: Int, polygon: Polygon) -> Hit? {
   none
 }
 
+// Returns the number of the polygon that a pixel should show.
+pub fn seen_at(lens: Lens, x: Int, y: Int, polygons: [Polygon]) -> Int? {
+  var best: (Hit, Int)? = none
+  for polygon in polygons {
+    hit = cast(lens, x, y, polygon) else continue
+    if best is some((held, number)) {
+      if (held.over * hit.under, number) < (hit.over * held.under, polygon.number) { continue }
+    }
+
+    best = (hit, polygon.number)
+  }
+
+  (try best).1
+}
+
 // Returns how many copies of the tile across and down the pixel's ray hits, by Cramer's rule.
 pub fn place_in(tile: Tile, lens: Lens, x: Int, y: Int, hit: Hit) -> (F64, F64) {
   (top, side) = (between(tile.top_left, tile.top_right), between(tile.top_left, tile.bottom_left))

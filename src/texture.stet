@@ -1,5 +1,7 @@
 // Textures, and the loop that copies their texels into a span.
 
+import arrays
+
 import ./camera { Side, max_side }
 import ./tile { Path }
 
@@ -34,14 +36,14 @@ const lanes = 8
 // texture's edge, the one from the opposite edge. Moving on by this much of a texel settles it.
 const nudge: F32 = 0.00390625
 
-// Writes each pixel of a span once.
-internal simd fn Texture.paint(self, path: Path, edit span: [Pixel]) {
+// Appends the `size` pixels of a span to a picture.
+internal simd fn Texture.paint(self, path: Path, size: Size, edit picture: List<Pixel>) {
   (width, height) = (F32(@width), F32(@height))
   (left, top) = (path.across.start + nudge / width, path.down.start + nudge / height)
   var ks = [F32(0); lanes]
   for lane in 0..lanes { ks[lane] = path.first + F32(lane) }
 
-  for done in 0..span.size by lanes {
+  for done in 0..size by lanes {
     var at = [u32(0); lanes]
     for lane in 0..lanes {
       along = ks[lane] / (1.0 + path.bend * ks[lane])
@@ -51,10 +53,10 @@ internal simd fn Texture.paint(self, path: Path, edit span: [Pixel]) {
       ks[lane] += F32(lanes)
     }
 
-    if done + lanes <= span.size {
-      for lane in 0..lanes { span[done + lane] = @texels[at[lane]] }
+    if done + lanes <= size {
+      picture.extend(arrays.map(at, i => @texels[i]))
     } else {
-      for lane in 0..span.size - done { span[done + lane] = @texels[at[lane]] }
+      for lane in 0..size - done { picture.push(@texels[at[lane]]) }
     }
   }
 }

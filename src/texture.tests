@@ -16,8 +16,9 @@ fn numbered(width: Side, height: Side) -> Texture<Int> {
 
 fn painted(polygon: Polygon, texture: Texture<Int>, lens: Lens, y: Int, columns: Run) -> List<Int> {
   depth = Depth.of(polygon, lens)
-  var span = List.filled(columns.end - columns.start, -1)
-  texture.paint(Skin(polygon.tiling, depth, lens).path(depth, y, columns), edit span)
+  var span = List<Int>()
+  path = Skin(polygon.tiling, depth, lens).path(depth, y, columns)
+  texture.paint(path, columns.end - columns.start, edit span)
   span
 }
 

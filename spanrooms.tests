@@ -1,0 +1,116 @@
+import random
+
+import ./src/camera { Lens }
+import ./src/plain
+import ./src/scenes { World, shape }
+
+const nothing = -1
+const ahead = Camera { eye: Point(0, 0, 0) }
+
+// Each texture is one texel, which is its own position, so a picture shows polygons' numbers.
+fn labels(count: Size) -> List<Texture<Int>> {
+  List.filled_by(count, i => Texture(1, 1, [i]) catch _ { panic("it has one texel") })
+}
+
+// A tall wall that stands between two places on the floor.
+fn wall(number: Size, left: (Coordinate, Coordinate), right: (Coordinate, Coordinate)) -> Polygon {
+  corners = [
+    Point(left.0, left.1, -99),
+    Point(right.0, right.1, -99),
+    Point(right.0, right.1, 99),
+    Point(left.0, left.1, 99),
+  ]
+
+  shape(number, corners, number)
+}
+
+fn random_scene(edit rng: random.Rng, world: World) -> List<Polygon> {
+  var polygons = List<Polygon>()
+  for number in 0..rng.below(25) {
+    polygons.push(scenes.random_polygon(edit rng, world, number))
+  }
+
+  rng.shuffle(edit polygons)
+  polygons
+}
+
+test "a frame has the nearest walls, and counts its spans" {
+  pillar = wall(0, (-1, 4), (1, 4))
+  back = wall(1, (-6, 8), (8, 8))
+  hidden = wall(2, (-9, 20), (9, 20))
+  var renderer = Renderer(8, 1, 8, nothing)
+  frame = renderer.draw(ahead, [hidden, back, pillar], labels(3))
+  expect frame.pixels == [nothing, 1, 1, 0, 0, 1, 1, 1]
+  expect frame.counts == Counts { runs: 3, kept: 3, split: 1, discarded: 1, textured_pixels: 7 }
+}
+
+test "a poster with a lower number is never pierced by its wall" (yaw: u8) {
+  poster = wall(0, (-700, 30), (700, 90))
+  behind = wall(1, (-1400, 0), (1400, 120))
+  var renderer = Renderer(16, 4, 64, nothing)
+  camera = Camera { ..ahead, yaw: F64(yaw) / 16.0, roll: F64(yaw), field_of_view: 50.0 }
+  expect renderer.draw(camera, [behind, poster], labels(2)).pixels.all(pixel => pixel == 0)
+}
+
+test "a wall with only a front is seen through from behind" {
+  corners = wall(0, (-9, 4), (9, 4)).corners
+  var renderer = Renderer(2, 1, 2, nothing)
+  expect renderer.draw(ahead, [shape(0, corners, 0, :front)], labels(1)).pixels == [0, 0]
+
+  turned = shape(0, corners.reversed(), 0, :front)
+  expect renderer.draw(ahead, [turned], labels(1)).pixels == [nothing, nothing]
+}
+
+test "a frame that can't be drawn is refused, even if the fault is out of sight" {
+  (seen, unseen) = (wall(0, (-9, 4), (0, 4)), wall(1, (-9, -4), (9, -4)))
+  var renderer = Renderer(8, 1, 1, nothing)
+  expect renderer.draw(Camera { ..ahead, field_of_view: 0.0 }, [], labels(0)) fails :bad_camera
+  expect renderer.draw(ahead, [unseen, seen, unseen], labels(2)) fails :repeated_number(1)
+  expect renderer.draw(ahead, [seen, unseen], labels(1)) fails :missing_texture(1)
+  expect renderer.draw(ahead, [seen, wall(1, (0, 4), (9, 4))], labels(2)) fails :pool_full(0)
+  expect renderer.draw(ahead, [seen], labels(1)).counts.kept == 1
+}
+
+test "each pixel shows the polygon that ray casting finds" (seed: u64, world: World) {
+  var rng = random.new(seed)
+  (width, height) = (rng.between(1, 16), rng.between(1, 12))
+  var renderer = Renderer(width, height, width * height, nothing)
+
+  // Nothing of the first frame may be left in the second.
+  for _ in 0..2 {
+    (camera, polygons) = (scenes.random_camera(edit rng, world), random_scene(edit rng, world))
+    lens = try Lens.of(camera, width, height)
+    expected = List.filled_by(width * height, at => {
+      plain.seen_at(lens, at % width, at / width, polygons) else nothing
+    })
+
+    frame = renderer.draw(camera, polygons, labels(polygons.size))
+    expect frame.pixels == expected
+
+    var runs = 0, stretches = 0
+    for y in 0..height {
+      columns = List.filled_by(width, x => x)
+      runs += polygons.count(
+        polygon => columns.any(x => plain.cast(lens, x, y, polygon) is not none)
+      )
+      row = expected[y * width..(y + 1) * width]
+      stretches += columns.count(x => row[x] != nothing and (x == 0 or row[x - 1] != row[x]))
+    }
+
+    counts = frame.counts
+    expect (counts.runs, counts.kept) == (runs, stretches)
+    expect counts.kept == counts.runs + counts.split - counts.discarded
+    expect counts.textured_pixels == expected.count(pixel => pixel != nothing)
+  }
+}
+
+test "the order of the polygons changes nothing" (seed: u64, world: World) {
+  var rng = random.new(seed)
+  camera = scenes.random_camera(edit rng, world)
+  var polygons = random_scene(edit rng, world)
+  var one = Renderer(32, 24, 32 * 24, nothing), other = Renderer(32, 24, 32 * 24, nothing)
+  first = one.draw(camera, polygons, labels(polygons.size))
+  rng.shuffle(edit polygons)
+  second = other.draw(camera, polygons, labels(polygons.size))
+  expect first.pixels == second.pixels and first.counts == second.counts
+}
