@@ -41,7 +41,8 @@ test "a frame has the nearest walls, and counts its spans" {
   var renderer = Renderer(8, 1, 8, nothing)
   frame = renderer.draw(ahead, [hidden, back, pillar], labels(3))
   expect frame.pixels == [nothing, 1, 1, 0, 0, 1, 1, 1]
-  expect frame.counts == Counts { runs: 3, kept: 3, split: 1, discarded: 1, textured_pixels: 7 }
+  expect frame.counts
+    == Counts { runs: 3, kept: 3, split: 1, discarded: 1, textured_pixels: 7, bands: 1 }
 }
 
 test "a poster with a lower number is never pierced by its wall" (yaw: u8) {
@@ -108,9 +109,71 @@ test "the order of the polygons changes nothing" (seed: u64, world: World) {
   var rng = random.new(seed)
   camera = scenes.random_camera(edit rng, world)
   var polygons = random_scene(edit rng, world)
-  var one = Renderer(32, 24, 32 * 24, nothing), other = Renderer(32, 24, 32 * 24, nothing)
-  first = one.draw(camera, polygons, labels(polygons.size))
+  pool_size = each(3, 32, 32 * 24)
+  first = outcome(pool_size, camera, polygons)
   rng.shuffle(edit polygons)
-  second = other.draw(camera, polygons, labels(polygons.size))
-  expect first.pixels == second.pixels and first.counts == second.counts
+  expect outcome(pool_size, camera, polygons) == first
+}
+
+type Outcome = drawn(List<Int>, Counts) | refused(Refusal)
+
+// Draws on 32 by 24 pixels, with textures in which every texel is different.
+fn outcome(pool_size: Size, camera: Camera, polygons: [Polygon]) -> Outcome {
+  textures = List.filled_by(polygons.size, i => {
+    Texture(4, 4, List.filled_by(16, at => i * 16 + at)) catch _ { panic("it has 16 texels") }
+  })
+
+  var renderer = Renderer(32, 24, pool_size, nothing)
+  frame = renderer.draw(camera, polygons, textures) catch refusal { return :refused(refusal) }
+  :drawn(frame.pixels, frame.counts)
+}
+
+test "a small pool gives the same picture, or a refusal" (seed: u64, world: World) {
+  var rng = random.new(seed)
+  (camera, polygons) = (scenes.random_camera(edit rng, world), random_scene(edit rng, world))
+  :drawn(whole, whole_counts) = outcome(32 * 24, camera, polygons) else panic("the pool is large")
+  expect (whole_counts.bands, whole_counts.retries) == (1, 0)
+
+  for pool_size in [0, 1, 2, 3, 5, 8, 32, 70] {
+    match outcome(pool_size, camera, polygons) {
+      :drawn(pixels, counts) => {
+        expect pixels == whole
+        expect Counts { ..counts, bands: 1, retries: 0 } == whole_counts
+      }
+      :refused(refusal) => expect refusal is :pool_full(_) and pool_size < 32
+    }
+  }
+}
+
+test "a full pool halves the bands, down to one row, before the frame is refused" {
+  polygons = [wall(0, (-1, 4), (1, 4)), wall(1, (-9, 8), (9, 8))]  // Each row has three spans.
+  for (pool_size, bands, retries) in [(72, 1, 0), (71, 2, 1), (35, 4, 2), (3, 24, 4)] {
+    :drawn(_, counts) = outcome(pool_size, ahead, polygons) else panic("a row fits")
+    expect (counts.kept, counts.bands, counts.retries) == (72, bands, retries)
+  }
+
+  expect outcome(2, ahead, polygons) == :refused(:pool_full(0))
+}
+
+// Thin slats in front of a wall, which give each pixel of one row a span of its own.
+fn grille(row: Int) -> List<Polygon> {
+  z = 24 - 2 * row
+  var polygons = List.filled_by(16, i => {
+    x = 4 * i - 32
+    corners = [Point(x, 32, z), Point(x, 32, z - 2), Point(x + 2, 32, z - 2), Point(x + 2, 32, z)]
+    shape(i, corners, i)
+  })
+
+  polygons.push(wall(16, (-50, 40), (50, 40)))
+  polygons
+}
+
+test "a pool as wide as the screen is enough, and a refusal names the row that needs more" {
+  row = each(0, 13, 23)
+  expect outcome(32, ahead, grille(row)) is :drawn(_, counts) and counts.kept == 32 + 23
+  expect outcome(31, ahead, grille(row)) == :refused(:pool_full(row))
+}
+
+test "the bands grow again below a crowded row" {
+  expect outcome(32, ahead, grille(0)) is :drawn(_, counts) and counts.bands == 6
 }

@@ -13,6 +13,8 @@ pub data Run { start: Int, end: Int }
 
 pub fn Run.is_empty(self) -> Bool { @start >= @end }
 
+pub fn Run.size(self) -> Int { @end - @start }
+
 pub fn Run.overlap(self, other: Run) -> Run {
   Run { start: max(@start, other.start), end: min(@end, other.end) }
 }

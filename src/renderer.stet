@@ -6,7 +6,7 @@ import ./camera { Camera, Lens, Side }
 import ./depth { Depth }
 import ./outline { Outline, Outlines, Run }
 import ./polygon { Polygon }
-import ./spans { Spans }
+import ./spans { PoolFull, Spans }
 import ./texture { Texture }
 import ./tile { Skin }
 
@@ -34,6 +34,8 @@ pub data Counts {
   split: Int = 0,      // times that something nearer cut a run or a span in two
   discarded: Int = 0,  // runs and spans that were wholly hidden
   textured_pixels: Int = 0,
+  bands: Int = 0,    // bands of rows that were painted
+  retries: Int = 0,  // bands that filled the pool, whose work is in no other count
 }
 
 // The pixels go row by row, from the top left.
@@ -57,7 +59,9 @@ pub type Renderer<Pixel: Plain> {
   skins: List<Skin> = [],
 }
 
-// `pool_size` is the most spans that are held at once. `background` goes where no polygon is seen.
+// `pool_size` is the most spans that are held at once. A frame that needs more is drawn in bands,
+// and is only refused if a single row does, which can't happen if `pool_size` is at least `width`.
+// `background` goes where no polygon is seen.
 pub fn Renderer.new(
   width: Side,
   height: Side,
@@ -86,9 +90,25 @@ pub fn Renderer.draw(
 
   var frame = Frame<Pixel> { width: @width, height: @height, pixels: [], counts: Counts {} }
   frame.pixels.reserve(@width * @height)
-  rows = Run { start: 0, end: @height }
-  if @resolve(rows) is some(row) { fail Refusal.pool_full(row) }
-  @paint(rows, textures, edit frame)
+
+  // A band is only painted once all of its runs are in, so an attempt that fails textures nothing.
+  var top = 0, band_height: Int = @height
+  while top < @height {
+    band = Run { start: top, end: min(top + band_height, @height) }
+    @resolve(band) catch PoolFull(_) {
+      if band.size() == 1 { fail Refusal.pool_full(top) }
+      band_height = band.size() / 2
+      frame.counts.retries += 1
+      continue
+    }
+
+    @paint(band, textures, edit frame)
+    top = band.end
+
+    // Without this, one crowded row would make all the bands below it short.
+    if @spans.is_mostly_unused() { band_height = band.size() * 2 }
+  }
+
   frame
 }
 
@@ -121,8 +141,8 @@ fn Renderer.place(edit self, polygons: [Polygon], lens: Lens) {
   })
 }
 
-// Fills the span lists of `band`. If the pool runs out, returns the row at which it did.
-fn Renderer.resolve(edit self, band: Run) -> Int? {
+// Fills the span lists of `band`.
+fn Renderer.resolve(edit self, band: Run) {
   @spans.clear(band)
   for placed in @placed {
     rows = placed.outline.rows.overlap(band)
@@ -130,11 +150,9 @@ fn Renderer.resolve(edit self, band: Run) -> Int? {
     @outlines.trace(placed.outline, rows, @width, edit @runs)
     for y in rows.start..rows.end {
       if @runs[y].is_empty() { continue }
-      @spans.insert(y, @runs[y], placed.surface, @depths) catch _ { return y }
+      @spans.insert(y, @runs[y], placed.surface, @depths)
     }
   }
-
-  none
 }
 
 // Adds the rows of `band` to a frame. Pixels are only ever appended, so none is written twice.
@@ -145,16 +163,17 @@ fn Renderer.paint(self, band: Run, textures: [Texture<Pixel>], edit frame: Frame
       frame.pixels.grow_by(columns.start - done, @background)
       skin = @skins[surface]
       path = skin.path(@depths[surface], y, columns)
-      textures[skin.texture].paint(path, columns.end - columns.start, edit frame.pixels)
+      textures[skin.texture].paint(path, columns.size(), edit frame.pixels)
 
       frame.counts.kept += 1
-      frame.counts.textured_pixels += columns.end - columns.start
+      frame.counts.textured_pixels += columns.size()
       done = columns.end
     })
 
     frame.pixels.grow_by(@width - done, @background)
   }
 
+  frame.counts.bands += 1
   frame.counts.runs += @spans.runs
   frame.counts.split += @spans.split
   frame.counts.discarded += @spans.discarded

@@ -37,6 +37,12 @@ pub fn Spans.clear(edit self, rows: Run) {
   (@runs, @split, @discarded) = (0, 0, 0)
 }
 
+// Says whether two thirds of the pool have never been needed since `clear`.
+pub fn Spans.is_mostly_unused(self) -> Bool {
+  first = 1 + @height
+  (@unused - first) * 3 <= @pool.size - first
+}
+
 // Visits a row's spans from left to right.
 pub fn Spans.each(self, y: Int, visit: fn(Run, u32)) {
   var at = @pool[head_of(y)].next
