@@ -1,0 +1,74 @@
+// Times a frame of the demo's rooms, and of some harder scenes, while the camera turns.
+
+import random
+import spanrooms { Camera, Counts, Point, Polygon, Renderer, Side, Texture, Tile }
+
+import ./level
+import ./paints
+
+const views = 24
+
+fn main() {
+  textures = paints.textures()
+  rooms = level.polygons()
+  time("rooms", rooms, textures, 320, 240, 4096)
+  time("rooms, small pool", rooms, textures, 320, 240, 320)
+  time("rooms", rooms, textures, 1920, 1080, 32_768)
+  time("rooms in a city", rooms + scattered(20_000, 600, 20_000), textures, 320, 240, 4096)
+  time("confetti", scattered(100_000, 300, 20_000), textures, 320, 240, 4096)
+  time("confetti", scattered(100_000, 300, 20_000), textures, 1920, 1080, 32_768)
+  time("crossing shards", scattered(2000, 4000, 3000), textures, 320, 240, 4096)
+}
+
+// Triangles of about `size`, within `reach` of the middle of the world.
+fn scattered(count: Size, size: Int, reach: Int) -> List<Polygon> {
+  var rng = random.new(1), triangles = List<Polygon>()
+  for i in 0..count {
+    middle = near(Point(0, 0, 0), reach, edit rng)
+    corners = List.filled_by(3, _ => near(middle, size / 2, edit rng))
+    tile = Tile {
+      texture: rng.below(paints.Paint.all.size * paints.shades),
+      top_left: corners[0],
+      top_right: corners[1],
+      bottom_left: corners[2],
+    }
+
+    triangles.push(Polygon(1000 + i, corners, tile))
+  }
+
+  triangles
+}
+
+fn near(point: Point, reach: Int, edit rng: random.Rng) -> Point {
+  Point(
+    point.x + rng.between(-reach, reach),
+    point.y + rng.between(-reach, reach),
+    point.z + rng.between(-reach, reach),
+  )
+}
+
+// Prints the mean time of a frame in the best of several turns, and the last frame's counts.
+fn time(
+  name: Str,
+  polygons: [Polygon],
+  textures: [Texture<u32>],
+  width: Side,
+  height: Side,
+  pool_size: Size,
+) {
+  var renderer = Renderer(width, height, pool_size, level.sky)
+  var best = 1h, counts = Counts {}
+  began = Clock.monotonic()
+  while Clock.monotonic() - began < 1s {
+    start = Clock.monotonic()
+    for view in 0..views {
+      camera = Camera { ..level.entrance, yaw: 360.0 * F64(view + 1) / F64(views) }
+      counts = renderer.draw(camera, polygons, textures).counts
+    }
+
+    best = min(best, (Clock.monotonic() - start) / views)
+  }
+
+  Console.print("{name}: {polygons.size} polygons, {width} by {height}, {best.micros()} us a frame")
+  Console.print("  {counts}")
+}
