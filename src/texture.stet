@@ -1,6 +1,6 @@
 // Textures, and the loop that copies their texels into a span.
 
-import arrays
+import cpu/simd
 
 import ./camera { Side, max_side }
 import ./tile { Path }
@@ -38,32 +38,41 @@ const nudge: F32 = 0.00390625
 
 // Appends the `size` pixels of a span to a picture.
 internal simd fn Texture.paint(self, path: Path, size: Size, edit picture: List<Pixel>) {
-  (width, height) = (F32(@width), F32(@height))
-  (left, top) = (path.across.start + nudge / width, path.down.start + nudge / height)
-  var ks = [F32(0); lanes]
+  simd.enable_gathers()
+  (left, top) = (path.across.start + nudge / F32(@width), path.down.start + nudge / F32(@height))
+  var ks = [F32(0); lanes], pixels = [@texels[0]; lanes]
   for lane in 0..lanes { ks[lane] = path.first + F32(lane) }
 
   for done in 0..size by lanes {
-    var at = [u32(0); lanes]
     for lane in 0..lanes {
       along = ks[lane] / (1.0 + path.bend * ks[lane])
-      column = texel_at(left + path.across.rate * along, width)
-      row = texel_at(top + path.down.rate * along, height)
-      at[lane] = row * u32(@width) + column
+      column = texel_at(left + path.across.rate * along, @width)
+      row = texel_at(top + path.down.rate * along, @height)
+      pixels[lane] = @texels[position(row, column, @width, @height)]
       ks[lane] += F32(lanes)
     }
 
     if done + lanes <= size {
-      picture.extend(arrays.map(at, i => @texels[i]))
+      picture.extend(pixels)
     } else {
-      for lane in 0..size - done { picture.push(@texels[at[lane]]) }
+      picture.extend(pixels[..size - done])
     }
   }
 }
 
+// The claim is what lets the loop above read its texels with no guard.
+inline fn position(row: u32, column: u32, width: Side, height: Side) -> u32 {
+  require row < height, column < width
+  claim result < width * height
+
+  row * u32(width) + column
+}
+
 // Rounding can take a fraction up to 1, and lanes past the end of a span can be beyond the horizon,
 // so the answer is held inside the texture.
-inline fn texel_at(copies: F32, size: F32) -> u32 {
-  texel = (copies - copies.floor()) * size
-  u32((if texel < size { texel } else { size - 1.0 }).to_int_clamped(0, max_side - 1))
+inline fn texel_at(copies: F32, size: Side) -> u32 {
+  claim result < size
+
+  texel = (copies - copies.floor()) * F32(size)
+  min(u32(texel.to_int_clamped(0, max_side)), u32(size - 1))
 }
