@@ -1,6 +1,6 @@
 import random
 
-import ./src/camera { Lens }
+import ./src/camera { Lens, max_side }
 import ./src/plain
 import ./src/scenes { World, shape }
 
@@ -176,4 +176,19 @@ test "a pool as wide as the screen is enough, and a refusal names the row that n
 
 test "the bands grow again below a crowded row" {
   expect outcome(32, ahead, grille(0)) is :drawn(_, counts) and counts.bands == 6
+}
+
+test "the longest rows and columns are exact, at the ends of the world" (seed: u64) {
+  var rng = random.new(seed)
+  (width, height) = if rng.chance(0.5) { (max_side, 1) } else { (1, max_side) }
+  (camera, polygons) = (scenes.random_camera(edit rng, :vast), random_scene(edit rng, :vast))
+  lens = try Lens.of(camera, width, height)
+  var renderer = Renderer(width, height, max_side, nothing)
+  pixels = renderer.draw(camera, polygons, labels(polygons.size)).pixels
+
+  // Casting every ray would be slow, so this casts those at the ends and on both sides of a change.
+  for at, pixel in pixels {
+    if 0 < at < max_side - 1 and pixels[at - 1] == pixel and pixels[at + 1] == pixel { continue }
+    expect pixel == (plain.seen_at(lens, at % width, at / width, polygons) else nothing)
+  }
 }
