@@ -84,6 +84,14 @@ pub fn Renderer.draw(
   polygons: [Polygon],
   textures: [Texture<Pixel>],
 ) -> Frame<Pixel> fails Refusal {
+  claim if succeeds { result.pixels.size == @width * @height }
+  tested claim if succeeds {
+    result.counts.kept == result.counts.runs + result.counts.split - result.counts.discarded
+  }
+
+  // A band is never painted with some of its runs missing.
+  claim before Renderer.paint(_, band, _, _) { last Renderer.resolve(_, band) returned _ }
+
   lens = Lens.of(camera, @width, @height) else fail Refusal.bad_camera
   @check(polygons, textures.size)
   @place(polygons, lens)
@@ -94,6 +102,8 @@ pub fn Renderer.draw(
   // A band is only painted once all of its runs are in, so an attempt that fails textures nothing.
   var top = 0, band_height: Int = @height
   while top < @height {
+    invariant top <= @height and frame.pixels.size == top * @width
+
     band = Run { start: top, end: min(top + band_height, @height) }
     @resolve(band) catch PoolFull(_) {
       if band.size() == 1 { fail Refusal.pool_full(top) }
@@ -157,10 +167,18 @@ fn Renderer.resolve(edit self, band: Run) {
 
 // Adds the rows of `band` to a frame. Pixels are only ever appended, so none is written twice.
 fn Renderer.paint(self, band: Run, textures: [Texture<Pixel>], edit frame: Frame<Pixel>) {
+  require band.start <= band.end
+  claim frame.pixels.size == old frame.pixels.size + band.size() * @width
+  claim identical(frame.pixels[..old frame.pixels.size], old frame.pixels)
+
   for y in band.start..band.end {
+    invariant frame.pixels.size == old frame.pixels.size + (y - band.start) * @width
+
     var done = 0
     @spans.each(y, (columns, surface) => {
-      frame.pixels.grow_by(columns.start - done, @background)
+      invariant frame.pixels.size == old frame.pixels.size + (y - band.start) * @width + done
+
+      @paint_gap(columns.start - done, edit frame.pixels)
       skin = @skins[surface]
       path = skin.path(@depths[surface], y, columns)
       textures[skin.texture].paint(path, columns.size(), edit frame.pixels)
@@ -170,11 +188,16 @@ fn Renderer.paint(self, band: Run, textures: [Texture<Pixel>], edit frame: Frame
       done = columns.end
     })
 
-    frame.pixels.grow_by(@width - done, @background)
+    @paint_gap(@width - done, edit frame.pixels)
   }
 
   frame.counts.bands += 1
   frame.counts.runs += @spans.runs
   frame.counts.split += @spans.split
   frame.counts.discarded += @spans.discarded
+}
+
+// The size is never negative, unless spans overlap or run off the screen, and then this panics.
+fn Renderer.paint_gap(self, size: Size, edit pixels: List<Pixel>) {
+  pixels.grow_by(size, @background)
 }

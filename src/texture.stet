@@ -38,6 +38,9 @@ const nudge: F32 = 0.00390625
 
 // Appends the `size` pixels of a span to a picture.
 internal simd fn Texture.paint(self, path: Path, size: Size, edit picture: List<Pixel>) {
+  claim picture.size == old picture.size + size
+  claim identical(picture[..old picture.size], old picture)
+
   simd.enable_gathers()
   (left, top) = (path.across.start + nudge / F32(@width), path.down.start + nudge / F32(@height))
   var ks = [F32(0); lanes], pixels = [@texels[0]; lanes]
