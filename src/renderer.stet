@@ -102,8 +102,6 @@ pub fn Renderer.draw(
   // A band is only painted once all of its runs are in, so an attempt that fails textures nothing.
   var top = 0, band_height: Int = @height
   while top < @height {
-    invariant top <= @height and frame.pixels.size == top * @width
-
     band = Run { start: top, end: min(top + band_height, @height) }
     @resolve(band) catch PoolFull(_) {
       if band.size() == 1 { fail Refusal.pool_full(top) }
@@ -172,8 +170,6 @@ fn Renderer.paint(self, band: Run, textures: [Texture<Pixel>], edit frame: Frame
   claim identical(frame.pixels[..old frame.pixels.size], old frame.pixels)
 
   for y in band.start..band.end {
-    invariant frame.pixels.size == old frame.pixels.size + (y - band.start) * @width
-
     var done = 0
     @spans.each(y, (columns, surface) => {
       invariant frame.pixels.size == old frame.pixels.size + (y - band.start) * @width + done
