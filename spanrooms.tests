@@ -105,6 +105,31 @@ test "each pixel shows the polygon that ray casting finds" (seed: u64, world: Wo
   }
 }
 
+test "each pixel shows the texel that its ray hits, on the nearest polygon" (seed: u64) {
+  var rng = random.new(seed)
+  camera = scenes.random_camera(edit rng, :fine)
+  tiles = List.filled_by(10, texture => {
+    (x, y, z) = (rng.below(500), rng.below(500), rng.below(500))
+    top_left = Point(x, y, z)
+    Tile { texture, top_left, top_right: Point(x + 300, y, 0), bottom_left: Point(0, y + 200, z) }
+  })
+
+  polygons = tiles.map(tile => {
+    Polygon(tile.texture, scenes.random_polygon(edit rng, :fine, 0).corners, tile)
+  })
+
+  lens = try Lens.of(camera, 32, 24)
+  :drawn(pixels, _) = outcome(40, camera, polygons) else panic("a row fits")
+  for at, pixel in pixels {
+    (x, y) = (at % 32, at / 32)
+    number = plain.seen_at(lens, x, y, polygons) else continue
+    hit = try plain.cast(lens, x, y, polygons[number])
+    (across, down) = plain.place_in(tiles[number], lens, x, y, hit)
+    expect pixel / 16 == number
+    expect plain.holds(pixel % 4, 4, across, 0.01) and plain.holds(pixel / 4 % 4, 4, down, 0.01)
+  }
+}
+
 test "the order of the polygons changes nothing" (seed: u64, world: World) {
   var rng = random.new(seed)
   camera = scenes.random_camera(edit rng, world)

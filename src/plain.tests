@@ -69,6 +69,12 @@ pub fn place_in(tile: Tile, lens: Lens, x: Int, y: Int, hit: Hit) -> (F64, F64) 
   (across / whole, down / whole)
 }
 
+// Says whether `texel` holds the place that's `copies` along a texture of `size`, within `slack`.
+pub fn holds(texel: Int, size: Int, copies: F64, slack: F64) -> Bool {
+  off = copies - (F64(texel) + 0.5) / F64(size)
+  (off - off.round()).abs() * F64(size) <= 0.5 + slack
+}
+
 fn ray_at(lens: Lens, x: Int, y: Int) -> Wide {
   (right, down) = (wide(lens.right), wide(lens.down))
   var ray = wide(lens.corner)

@@ -3,7 +3,7 @@ import random
 import ./camera { Camera, Lens }
 import ./depth { Depth }
 import ./outline { Run }
-import ./plain
+import ./plain { holds }
 import ./polygon { Polygon }
 import ./scenes { World }
 import ./space { Point }
@@ -20,12 +20,6 @@ fn painted(polygon: Polygon, texture: Texture<Int>, lens: Lens, y: Int, columns:
   path = Skin(polygon.tiling, depth, lens).path(depth, y, columns)
   texture.paint(path, columns.end - columns.start, edit span)
   span
-}
-
-// Says whether `texel` holds the place that's `copies` along a texture of `size`, within `slack`.
-fn holds(texel: Int, size: Int, copies: F64, slack: F64) -> Bool {
-  off = copies - (F64(texel) + 0.5) / F64(size)
-  (off - off.round()).abs() * F64(size) <= 0.5 + slack
 }
 
 // Checks a row against ray casting, to a hundredth of a texel and a hundredth of a pixel.
@@ -64,6 +58,16 @@ test "a texture is upright, repeats, and starts cleanly on a pixel's centre" {
   (wall, row) = (Polygon(1, corners, tile), Run { start: 0, end: 12 })
   expect painted(wall, numbered(3, 2), lens, 0, row) == [2, 0, 1, 2, 0, 1, 2, 0, 1, 2, 0, 1]
   expect painted(wall, numbered(3, 2), lens, 1, row) == [5, 3, 4, 5, 3, 4, 5, 3, 4, 5, 3, 4]
+}
+
+test "centres on the edges of texels get the later texel, for any width of texture" {
+  width = each(1..40)
+  lens = try Lens.of(Camera { eye: Point(0, 0, 0) }, 100, 1)
+  (top_left, bottom_left) = (Point(-99, 100, 1), Point(-99, 100, -1))
+  tile = Tile { texture: 0, top_left, top_right: Point(2 * width - 99, 100, 1), bottom_left }
+  wall = Polygon(1, [top_left, bottom_left, Point(200, 100, 0)], tile)
+  expect painted(wall, numbered(width, 1), lens, 0, Run { start: 0, end: 100 })
+    == List.filled_by(100, x => x % width)
 }
 
 test "a wall that runs to the end of the world is still sharp beside the eye" {
