@@ -11,3 +11,13 @@
 4. The order in which I pass the polygons changes nothing.
 5. Polygons that share an edge leave no crack between them.
 6. The counts add up: the spans kept are the runs inserted, plus those split off, less those discarded.
+
+## Other rules
+- A pixel is sampled at its centre. A centre that's exactly on an edge belongs to the polygon on its right, or under a level edge, to the one below.
+- A polygon whose plane passes exactly through the eye isn't drawn. One with no area is refused when it's made.
+- A pixel takes one texel, with no filtering, lighting or transparency. A centre that's exactly between two texels takes the later one.
+- The camera's axes are rounded to whole numbers once in each frame. That moves the whole picture by a small fraction of a pixel, or by a few pixels at the edges of a large screen with a field of view of only a few degrees.
+- A run is what one polygon covers of one row. `split` counts each time that a run or a span is cut in two, and `discarded` each one that's wholly hidden. Trimming an end counts as neither.
+- Polygons are inserted in order of their nearest corners, and then their numbers. The pool has to hold the most spans that a row has on the way, which can be more than it ends with.
+- When the pool fills, only the unfinished band is redone, at half its height. The height doubles again after a band that needed at most a third of the pool. Work on a band that was given up is counted only in `retries`.
+- A bad camera, a repeated number or a missing texture refuses the frame, even if the polygon is out of sight. A renderer can go on being used after any refusal.
