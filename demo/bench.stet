@@ -18,6 +18,20 @@ fn main() {
   time("confetti", scattered(100_000, 300, 20_000), textures, 320, 240, 4096)
   time("confetti", scattered(100_000, 300, 20_000), textures, 1920, 1080, 32_768)
   time("crossing shards", scattered(2000, 4000, 3000), textures, 320, 240, 4096)
+  time("a blizzard", scattered(100_000, 900, 20_000), textures, 1920, 1080, 1_000_000)
+  time("round plates, numbered far apart", plates(5000), textures, 320, 240, 4096)
+  time("a floor alone", rooms[3..4], textures, 8, 8, 8)
+}
+
+// Upright octagons.
+fn plates(count: Size) -> List<Polygon> {
+  var rng = random.new(1)
+  List.filled_by(count, i => {
+    middle = near(Point(0, 0, 0), 5000, edit rng)
+    corners = level.octagon.map(((x, z)) => Point(middle.x + 4 * x, middle.y, middle.z + 4 * z))
+    tile = Tile { texture: 0, top_left: corners[0], top_right: corners[2], bottom_left: corners[6] }
+    Polygon(i << 32, corners, tile)
+  })
 }
 
 // Triangles of about `size`, within `reach` of the middle of the world.
@@ -66,9 +80,10 @@ fn time(
       counts = renderer.draw(camera, polygons, textures).counts
     }
 
-    best = min(best, (Clock.monotonic() - start) / views)
+    best = min(best, Clock.monotonic() - start)
   }
 
-  Console.print("{name}: {polygons.size} polygons, {width} by {height}, {best.micros()} us a frame")
+  micros = (best.float_seconds() * 1_000_000.0 / F64(views)).to_fixed(1)
+  Console.print("{name}: {polygons.size} polygons, {width} by {height}, {micros} us a frame")
   Console.print("  {counts}")
 }

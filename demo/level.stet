@@ -59,7 +59,7 @@ pub fn polygons() -> List<Polygon> {
   level.polygons
 }
 
-const octagon: List<(Int, Int)> = [
+pub const octagon: List<(Int, Int)> = [
   (-20, -48),
   (20, -48),
   (48, -20),

@@ -17,7 +17,7 @@ WrongTexelCount is Shown {
 pub type Texture<Pixel: Plain> {
   pub readonly width: Side,
   pub readonly height: Side,
-  texels: List<Pixel>,
+  internal readonly texels: List<Pixel>,
 } where texels.size == width * height
 
 // The texels go row by row, from the top left.

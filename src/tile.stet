@@ -45,7 +45,7 @@ fn Axis.along(self, vector: Vector) -> F64 {
 
 // One texture coordinate over the screen. At a pixel it's
 // `at_eye + (at_origin + per_column * x + per_row * y) / nearness`.
-type Gradient { at_eye: F64, at_origin: F64, per_column: F64, per_row: F64 }
+pub data Gradient { at_eye: F64, at_origin: F64, per_column: F64, per_row: F64 }
 
 fn Gradient.new(axis: Axis, origin: Point, lens: Lens, distance: F64) -> Gradient {
   Gradient {
@@ -57,7 +57,7 @@ fn Gradient.new(axis: Axis, origin: Point, lens: Lens, distance: F64) -> Gradien
 }
 
 // A polygon's tiling as one frame's camera sees it.
-pub type Skin { pub readonly texture: Size, across: Gradient, down: Gradient }
+pub data Skin { texture: Size, across: Gradient, down: Gradient }
 
 pub fn Skin.new(tiling: Tiling, depth: Depth, lens: Lens) -> Skin {
   Skin {

@@ -1,0 +1,165 @@
+// The plain version of the whole renderer, which takes one polygon, one row and one pixel at a
+// time. The real one has to give exactly its pixels, counts and refusals.
+
+import ./camera { Camera, Lens, Side }
+import ./depth { Depth }
+import ./outline { Outlines, Run }
+import ./polygon { Polygon }
+import ./renderer { Counts, Frame, Refusal }
+import ./texture { Texture }
+import ./tile { Gradient, Skin }
+
+pub const background = -1
+
+// `runs` has an item for each row of the screen.
+data Placed { nearest: Int, runs: List<Run>, depth: Depth, skin: Skin }
+data Span { columns: Run, owner: Int }
+
+// `peak` is the most spans that the band held at any moment.
+data Band { rows: List<List<Span>>, counts: Counts = Counts {}, peak: Int = 0 }
+
+pub fn draw(
+  width: Side,
+  height: Side,
+  pool_size: Size,
+  camera: Camera,
+  polygons: [Polygon],
+  textures: [Texture<Int>],
+) -> Frame<Int> fails Refusal {
+  lens = Lens.of(camera, width, height) else fail Refusal.bad_camera
+  var numbers = Set<Int>()
+  for polygon in polygons {
+    if not numbers.add(polygon.number) { fail Refusal.repeated_number(polygon.number) }
+    if polygon.tiling.texture >= textures.size { fail Refusal.missing_texture(polygon.number) }
+  }
+
+  placed = polygons
+    .filter_map(polygon => place(polygon, lens))
+    .sorted_by(one => (one.nearest, one.depth.number))
+  capacity = min(pool_size, width * height)
+
+  var pixels = List.filled(width * height, background), counts = Counts {}
+  var top = 0, band_height: Int = height
+  while top < height {
+    rows = Run { start: top, end: min(top + band_height, height) }
+    band = resolve(placed, rows)
+    if band.peak > capacity {
+      if rows.size() == 1 { fail Refusal.pool_full(top) }
+      band_height = rows.size() / 2
+      counts.retries += 1
+      continue
+    }
+
+    for y in rows.start..rows.end {
+      for span in band.rows[y - top] {
+        owner = placed[span.owner]
+        for x in span.columns.start..span.columns.end {
+          pixels[y * width + x] = texel(owner, textures[owner.skin.texture], span.columns, x, y)
+          counts.textured_pixels += 1
+        }
+      }
+    }
+
+    counts.bands += 1
+    counts.runs += band.counts.runs
+    counts.kept += band.counts.kept
+    counts.split += band.counts.split
+    counts.discarded += band.counts.discarded
+    top = rows.end
+    if band.peak * 3 <= capacity { band_height = rows.size() * 2 }
+  }
+
+  Frame { width, height, pixels, counts }
+}
+
+fn place(polygon: Polygon, lens: Lens) -> Placed? {
+  var outlines = Outlines()
+  outline = try outlines.add(polygon, lens)
+  var runs = List.filled(lens.height, Run { start: 0, end: 0 })
+  outlines.trace(outline, outline.rows, lens.width, edit runs)
+  depth = Depth.of(polygon, lens)
+  Placed { nearest: outline.nearest, runs, depth, skin: Skin(polygon.tiling, depth, lens) }
+}
+
+fn resolve(placed: [Placed], rows: Run) -> Band {
+  var band = Band { rows: List.filled(rows.size(), List<Span>()) }
+  for owner, polygon in placed {
+    for y in rows.start..rows.end {
+      columns = polygon.runs[y]
+      if not columns.is_empty() {
+        band.insert(y - rows.start, y, Span { columns, owner }, placed)
+      }
+    }
+  }
+
+  band
+}
+
+// Builds a row again from left to right, with the parts of `run` that are seen.
+fn Band.insert(edit self, row: Int, y: Int, run: Span, placed: [Placed]) {
+  var won_from = run.columns.start, pieces = 0
+  for span in @rows[row].take() {
+    remains = remains_of(span, run, y, placed)
+    @hold(remains.size - 1)
+    @count_pieces(remains.size)
+    for columns in remains {
+      won = run.columns.overlap(Run { start: won_from, end: columns.start })
+      pieces += @add(row, Span { ..run, columns: won })
+      @rows[row].push(Span { ..span, columns })
+      won_from = columns.end
+    }
+  }
+
+  won = run.columns.overlap(Run { start: won_from, end: run.columns.end })
+  pieces += @add(row, Span { ..run, columns: won })
+  @counts.runs += 1
+  @count_pieces(pieces)
+}
+
+fn remains_of(span: Span, run: Span, y: Int, placed: [Placed]) -> List<Run> {
+  shared = span.columns.overlap(run.columns)
+  if shared.is_empty() { return [span.columns] }
+  lost = placed[run.owner].depth.hiding(placed[span.owner].depth, y, shared)
+  if lost.is_empty() { return [span.columns] }
+  sides = [Run { ..span.columns, end: lost.start }, Run { ..span.columns, start: lost.end }]
+  sides.filter(side => not side.is_empty())
+}
+
+// Returns how many spans were added, which is none if this one is empty.
+fn Band.add(edit self, row: Int, span: Span) -> Int {
+  if span.columns.is_empty() { return 0 }
+  @rows[row].push(span)
+  @hold(1)
+  1
+}
+
+fn Band.hold(edit self, more: Int) {
+  @counts.kept += more
+  @peak = max(@peak, @counts.kept)
+}
+
+fn Band.count_pieces(edit self, pieces: Int) {
+  if pieces == 0 { @counts.discarded += 1 } else { @counts.split += pieces - 1 }
+}
+
+// Every rounding here is part of the answer, so the order of the operations matters.
+fn texel(owner: Placed, texture: Texture<Int>, span: Run, x: Int, y: Int) -> Int {
+  nearness = owner.depth.nearness
+  anchor = if nearness.per_column > 0 { span.end - 1 } else { span.start }
+  farness = 1.0 / F64(nearness.at(anchor, y))
+  bend = F64(nearness.per_column) * farness
+  along = F32(x - anchor) / (1.0 + F32(bend) * F32(x - anchor))
+  sample = Sample { x: F64(anchor), y: F64(y), farness, bend, along }
+  row = sample.texel(owner.skin.down, texture.height)
+  texture.texels[row * texture.width + sample.texel(owner.skin.across, texture.width)]
+}
+
+data Sample { x: F64, y: F64, farness: F64, bend: F64, along: F32 }
+
+fn Sample.texel(self, gradient: Gradient, size: Side) -> Int {
+  from_eye = (gradient.at_origin + gradient.per_column * @x + gradient.per_row * @y) * @farness
+  start = gradient.at_eye + from_eye
+  rate = F32(gradient.per_column * @farness - from_eye * @bend)
+  copies = F32(start - start.floor()) + 0.00390625 / F32(size) + rate * @along
+  ((copies - copies.floor()) * F32(size)).to_int_clamped(0, size - 1)
+}

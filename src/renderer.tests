@@ -1,0 +1,61 @@
+import random { Rng }
+
+import /demo/maze { Maze, texture_count }
+import ./plain_renderer { background }
+import ./scenes { World }
+
+type Outcome = drawn(Frame<Int>) | refused(Refusal)
+
+// Checks that a renderer, which may have drawn before, gives exactly the plain version's answer.
+fn compare(
+  edit renderer: Renderer<Int>,
+  pool_size: Size,
+  camera: Camera,
+  polygons: [Polygon],
+  textures: [Texture<Int>],
+) {
+  (width, height) = (renderer.width, renderer.height)
+  expect outcome(() => renderer.draw(camera, polygons, textures))
+    == outcome(() => plain_renderer.draw(width, height, pool_size, camera, polygons, textures))
+}
+
+fn outcome(draw: fn() -> Frame<Int> fails Refusal) -> Outcome {
+  :drawn(draw() catch refusal { return :refused(refusal) })
+}
+
+// No two texels are the same. About half of the sides are powers of two.
+fn random_textures(edit rng: Rng, count: Size) -> List<Texture<Int>> {
+  List.filled_by(count, i => {
+    (width, height) = (random_side(edit rng), random_side(edit rng))
+    Texture(width, height, List.filled_by(width * height, at => at * count + i))
+  })
+}
+
+fn random_side(edit rng: Rng) -> Side {
+  if rng.chance(0.5) { 1 << rng.below(6) } else { rng.between(1, 40) }
+}
+
+test "random scenes get the plain version's answers" (seed: u64, world: World) {
+  var rng = random.new(seed)
+  (width, height, pool_size) = (rng.between(1, 50), rng.between(1, 100), 1 << rng.below(11))
+  textures = random_textures(edit rng, 40)
+  var renderer = Renderer(width, height, pool_size, background)
+  for _ in 0..2 {
+    polygons = List.filled_by(rng.below(41), i => scenes.random_polygon(edit rng, world, i))
+    compare(edit renderer, pool_size, scenes.random_camera(edit rng, world), polygons, textures)
+  }
+}
+
+test "a walk through rooms gets the plain version's answers" {
+  pool_size = each(80, 4096)
+  var rng = random.new(1), level = Maze(5), renderer = Renderer(80, 70, pool_size, background)
+  textures = random_textures(edit rng, texture_count)
+  for frame in 0..1000 by 50 {
+    level.advance(frame)
+    camera = level.camera(frame)
+    compare(edit renderer, pool_size, camera, level.polygons, textures)
+
+    // Square on to the walls, edges are level or upright, and often pass through pixel centres.
+    compare(edit renderer, pool_size, Camera { eye: camera.eye }, level.polygons, textures)
+  }
+}
