@@ -43,7 +43,7 @@ internal simd fn Texture.paint(self, path: Path, size: Size, edit picture: List<
 
   simd.enable_gathers()
   (left, top) = (path.across.start + nudge / F32(@width), path.down.start + nudge / F32(@height))
-  var ks = [F32(0); lanes], pixels = [@texels[0]; lanes]
+  var ks = [F32(0); lanes], positions = [u32(0); lanes], pixels = [@texels[0]; lanes]
   for lane in 0..lanes { ks[lane] = path.first + F32(lane) }
 
   for done in 0..size by lanes {
@@ -51,9 +51,12 @@ internal simd fn Texture.paint(self, path: Path, size: Size, edit picture: List<
       along = ks[lane] / (1.0 + path.bend * ks[lane])
       column = texel_at(left + path.across.rate * along, @width)
       row = texel_at(top + path.down.rate * along, @height)
-      pixels[lane] = @texels[position(row, column, @width, @height)]
+      positions[lane] = position(row, column, @width, @height)
       ks[lane] += F32(lanes)
     }
+
+    // Narrow pixels can't be gathered, so in the loop above this would keep it all from vectors.
+    for lane in 0..lanes { pixels[lane] = @texels[positions[lane]] }
 
     if done + lanes <= size {
       picture.extend(pixels)
