@@ -34,9 +34,9 @@ pub type Lens {
   pub readonly corner: Vector,
   pub readonly right: Vector,
   pub readonly down: Vector,
-  to_x: Vector,
-  to_y: Vector,
-  to_depth: Vector,
+  pub readonly to_x: Vector,
+  pub readonly to_y: Vector,
+  pub readonly to_depth: Vector,
 }
 
 // Longer rays would be more precise, but see `space.max_coordinate`.

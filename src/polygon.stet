@@ -1,5 +1,6 @@
 // Flat, convex polygons. Each is checked once, when it's made, and not in every frame.
 
+import ./bounds { Bounds }
 import ./space { Point, Vector }
 import ./tile { Tile, Tiling }
 
@@ -24,6 +25,7 @@ pub type Polygon {
   pub readonly corners: List<Point>,
   pub readonly sides: Sides,
   internal readonly normal: Vector,  // This points out of the front.
+  internal readonly bounds: Bounds,
   internal readonly tiling: Tiling,
 }
 
@@ -38,7 +40,8 @@ pub fn Polygon.new(number: Int, corners: [Point], tile: Tile, sides: Sides = :bo
 
   if not is_convex(corners, normal) { fail BadPolygon.not_convex }
   tiling = Tiling.of(tile) else fail BadPolygon.tile_has_no_area
-  Polygon { number, corners, sides, normal, tiling }
+  bounds = Bounds(corners, if sides is :front { normal } else { none })
+  Polygon { number, corners, sides, normal, bounds, tiling }
 }
 
 // Returns how far a point is in front of the polygon's plane, times the length of the normal.

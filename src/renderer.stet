@@ -2,11 +2,13 @@
 
 import sorted
 
+import ./bounds { View }
 import ./camera { Camera, Lens, Side }
 import ./depth { Depth }
 import ./outline { Outline, Outlines, Run }
 import ./polygon { Polygon }
 import ./spans { PoolFull, Spans }
+import ./survey { Survey }
 import ./texture { Texture }
 import ./tile { Skin }
 
@@ -52,7 +54,7 @@ pub type Renderer<Pixel: Plain> {
   background: Pixel,
   spans: Spans,
   runs: List<Run>,
-  numbers: Set<Int> = Set(),
+  survey: Survey = Survey(),
   outlines: Outlines = Outlines(),
   placed: List<Placed> = [],
   depths: List<Depth> = [],
@@ -93,7 +95,7 @@ pub fn Renderer.draw(
   claim before Renderer.paint(_, band, _, _) { last Renderer.resolve(_, band) returned _ }
 
   lens = Lens.of(camera, @width, @height) else fail Refusal.bad_camera
-  @check(polygons, textures.size)
+  @survey.scan(polygons, textures.size, View(lens))
   @place(polygons, lens)
 
   var frame = Frame<Pixel> { width: @width, height: @height, pixels: [], counts: Counts {} }
@@ -120,21 +122,13 @@ pub fn Renderer.draw(
   frame
 }
 
-// Polygons that are out of sight are checked too, so that a mistake doesn't wait to be looked at.
-fn Renderer.check(edit self, polygons: [Polygon], texture_count: Size) {
-  @numbers.clear()
-  for polygon in polygons {
-    if not @numbers.add(polygon.number) { fail Refusal.repeated_number(polygon.number) }
-    if polygon.tiling.texture >= texture_count { fail Refusal.missing_texture(polygon.number) }
-  }
-}
-
 fn Renderer.place(edit self, polygons: [Polygon], lens: Lens) {
   @outlines.clear()
   @placed.clear()
   @depths.clear()
   @skins.clear()
-  for polygon in polygons {
+  for at in @survey.picked {
+    polygon = polygons[at]
     outline = @outlines.add(polygon, lens) else continue
     depth = Depth.of(polygon, lens)
     @placed.push(Placed { outline, number: polygon.number, surface: u32(@depths.size) })

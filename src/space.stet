@@ -22,6 +22,10 @@ pub fn Vector.is_zero(self) -> Bool { @x == 0 and @y == 0 and @z == 0 }
 
 pub fn Vector.times(self, n: Int) -> Vector { Vector { x: @x * n, y: @y * n, z: @z * n } }
 
+pub fn Vector.minus(self, other: Vector) -> Vector {
+  Vector { x: @x - other.x, y: @y - other.y, z: @z - other.z }
+}
+
 pub fn Vector.dot(self, other: Vector) -> Int { @x * other.x + @y * other.y + @z * other.z }
 
 // The dot product of two cross products, which may not fit in an Int.

@@ -1,0 +1,121 @@
+// Rules out most of the polygons that can't be seen, many at a time, without reading their corners.
+// The test is rough, but only ever errs by keeping a polygon.
+
+import masks
+import cpu/simd512
+
+import ./camera { Lens }
+import ./space { Point, Vector }
+
+// Lengths are counted in cells of this size, so that they fit in 16 bits.
+const cell = 8
+
+// The length of a rough normal, whose three parts have 10 bits each.
+const unit = 511
+
+// A ball that holds a polygon, and the direction of its front, or zero if both sides are drawn. The
+// centre is within half a cell of the polygon, along each axis. The numbers are packed into words,
+// from the top bits down, so that there are only three to copy into a Batch.
+pub type Bounds { x_y: i32, z_radius: i32, front: i32 }
+
+pub fn Bounds.new(corners: [Point], front: Vector?) -> Bounds {
+  x = mean_in_cells(corners, corner => corner.x)
+  y = mean_in_cells(corners, corner => corner.y)
+  z = mean_in_cells(corners, corner => corner.z)
+
+  var widest = 0
+  for corner in corners {
+    out = Vector { x: corner.x - x * cell, y: corner.y - y * cell, z: corner.z - z * cell }
+    widest = max(widest, out.dot(out))
+  }
+
+  Bounds {
+    x_y: i32((x * 0x1_0000) | (y & 0xffff)),
+    z_radius: i32((z * 0x1_0000) | u16(widest.isqrt() / cell + 1)),
+    front: if front is some(normal) { packed_direction(normal) } else { 0 },
+  }
+}
+
+fn mean_in_cells(corners: [Point], part: fn(Point) -> Int) -> Int {
+  (corners.sum(part) + corners.size * cell / 2).floor_div(corners.size * cell)
+}
+
+fn packed_direction(vector: Vector) -> i32 {
+  var bits = 0
+  for part in direction(vector) {
+    bits = (bits << 10) | ((part * F32(unit)).round().to_int_clamped(-unit, unit) & 0x3ff)
+  }
+
+  i32.wrap(bits << 2)
+}
+
+fn direction(vector: Vector) -> [F32; 3] {
+  (x, y, z) = (F32(vector.x), F32(vector.y), F32(vector.z))
+  scale = 1.0 / (x * x + y * y + z * z).sqrt()
+  [x * scale, y * scale, z * scale]
+}
+
+// What a camera can see: its eye, in cells, and the inward direction of each side of the screen.
+pub type View { eye: [F32; 3], sides: [[F32; 3]; 4] }
+
+pub fn View.new(lens: Lens) -> View {
+  View {
+    eye: [F32(lens.eye.x) / F32(cell), F32(lens.eye.y) / F32(cell), F32(lens.eye.z) / F32(cell)],
+    sides: [
+      direction(lens.to_x),
+      direction(lens.to_y),
+      direction(lens.to_depth.times(lens.width - 1).minus(lens.to_x)),
+      direction(lens.to_depth.times(lens.height - 1).minus(lens.to_y)),
+    ],
+  }
+}
+
+// Floats are out by less than this many cells, from one end of the world to the other.
+const rounding: F32 = 0.125
+
+pub const batch_size = 64
+
+// The Bounds of several polygons, side by side.
+pub type Batch {
+  x_y: [i32; batch_size] = [0; batch_size],
+  z_radius: [i32; batch_size] = [0; batch_size],
+  front: [i32; batch_size] = [0; batch_size],
+}
+
+pub fn Batch.new() -> Batch { Batch {} }
+
+pub inline fn Batch.put(edit self, lane: Int, bounds: Bounds) {
+  (@x_y[lane], @z_radius[lane], @front[lane]) = (bounds.x_y, bounds.z_radius, bounds.front)
+}
+
+// Returns a bit for each polygon, which is clear if it's off the screen or faces away.
+pub simd fn View.may_see(self, batch: Batch) -> u64 {
+  simd512.enable()
+  var room = [F32(0); batch_size], facing = [F32(0); batch_size]
+  for lane in 0..batch_size {
+    x = F32(batch.x_y[lane] >> 16) - @eye[0]
+    y = F32((batch.x_y[lane] <<% 16) >> 16) - @eye[1]
+    z = F32(batch.z_radius[lane] >> 16) - @eye[2]
+    radius = F32(batch.z_radius[lane] & 0xffff)
+    room[lane] = lesser(
+      lesser(dot(@sides[0], x, y, z, radius), dot(@sides[1], x, y, z, radius)),
+      lesser(dot(@sides[2], x, y, z, radius), dot(@sides[3], x, y, z, radius)),
+    )
+
+    // Each part of the normal is out by less than 1, and the centre by less than a cell.
+    word = batch.front[lane]
+    front = [F32(word >> 22), F32((word <<% 10) >> 22), F32((word <<% 20) >> 22)]
+    facing[lane] = x.abs() + y.abs() + z.abs() - dot(front, x, y, z, -F32(unit))
+  }
+
+  masks.bitmask_x64(lane => (room[lane] > -rounding) & (facing[lane] > 0.0))
+}
+
+// This takes fewer instructions than `min`, which looks out for a NaN and for -0.
+inline fn lesser(a: F32, b: F32) -> F32 {
+  if a < b { a } else { b }
+}
+
+inline fn dot(direction: [F32; 3], x: F32, y: F32, z: F32, extra: F32) -> F32 {
+  x.mul_add(direction[0], y.mul_add(direction[1], z.mul_add(direction[2], extra)))
+}

@@ -1,0 +1,98 @@
+// The one pass that a frame makes over all of its polygons. It checks each, and picks those that
+// may be seen.
+
+import hint
+import masks
+import cpu/filters
+import cpu/simd512
+
+import ./bounds { Batch, View, batch_size }
+import ./polygon { Polygon }
+import ./renderer { Refusal }
+
+// The lists keep their memory from one frame to the next.
+pub type Survey {
+  pub readonly picked: List<u32> = [],  // positions in the list of polygons
+  marks: List<u64> = [],  // a bit for each number, shared by those whose low bits are the same
+  suspects: List<Int> = [],  // numbers whose bit was already set
+  numbers: Set<Int> = Set(),
+}
+
+pub fn Survey.new() -> Survey { Survey {} }
+
+// Polygons that are out of sight are checked too, so that a mistake doesn't wait to be looked at.
+pub simd fn Survey.scan(edit self, polygons: [Polygon], texture_count: Size, view: View) {
+  simd512.enable()
+  @suspects.clear()
+  @marks.clear()
+  @marks.grow_by(1 << (polygons.size / 4).bit_width(), 0)
+
+  var batch = Batch(), count = 0
+  for first in 0..polygons.size by batch_size {
+    group = polygons[first..].first_items(batch_size)
+    var doubtful = read_group(group, texture_count, edit @marks, edit batch)
+    while doubtful != 0 {
+      @suspects.push(group[masks.first_set_bit(doubtful)].number)
+      doubtful = masks.clear_first_set_bit(doubtful)
+    }
+
+    seen = view.may_see(batch) & (u64.max_value() >> (batch_size - group.size))
+    if @picked.size < count + batch_size { @picked.grow_by(batch_size, 0) }
+    for quarter in 0..batch_size by 16 {
+      var positions = [u32(first + quarter); 16]
+      for lane in 0..16 { positions[lane] |= u32(lane) }
+      count =
+        filters.append_selected_u32(positions, (seen >> quarter) & 0xffff, edit @picked, count)
+    }
+  }
+
+  @picked.truncate(count)
+  if not @suspects.is_empty() { @check_suspects(polygons, texture_count) }
+}
+
+// Marks each polygon's number, and puts its bounds in the batch. Returns a bit for each polygon
+// that may be repeated, or has no texture.
+simd fn read_group(
+  group: [Polygon],
+  texture_count: Size,
+  edit marks: [u64],
+  edit batch: Batch,
+) -> u64 {
+  require marks.size.is_power_of_two(), group.size <= batch_size
+
+  hint.no_inline()
+  var doubtful: u64 = 0
+  for lane, polygon in group {
+    (word, bit) = mark_of(polygon.number, marks.size)
+    if marks[word] & bit != 0 or polygon.tiling.texture >= texture_count {
+      hint.cold_path()
+      doubtful |= u64(1) << lane
+    }
+
+    marks[word] |= bit
+    batch.put(lane, polygon.bounds)
+  }
+
+  doubtful
+}
+
+inline fn mark_of(number: Int, words: Size) -> (Int, u64) {
+  ((number >> 6) & (words - 1), u64(1) << (number & 63))
+}
+
+// Fails for the first polygon that's really at fault, if any is.
+fn Survey.check_suspects(edit self, polygons: [Polygon], texture_count: Size) {
+  @marks.fill(0)
+  for number in @suspects {
+    (word, bit) = mark_of(number, @marks.size)
+    @marks[word] |= bit
+  }
+
+  @numbers.clear()
+  for polygon in polygons {
+    (word, bit) = mark_of(polygon.number, @marks.size)
+    if @marks[word] & bit == 0 { continue }
+    if not @numbers.add(polygon.number) { fail Refusal.repeated_number(polygon.number) }
+    if polygon.tiling.texture >= texture_count { fail Refusal.missing_texture(polygon.number) }
+  }
+}
