@@ -3,15 +3,15 @@
 
 import ./camera { Lens, Ramp }
 import ./outline { Run }
-import ./polygon { Polygon }
+import ./polygon { Facing, Polygon }
 
 // At a pixel, the inverse of the polygon's depth is `nearness / distance`.
 pub data Depth { nearness: Ramp, distance: Int, number: Int } where distance > 0
 
 // The eye mustn't be in the polygon's plane.
 pub fn Depth.of(polygon: Polygon, lens: Lens) -> Depth {
-  height = polygon.height_of(lens.eye)
-  away = polygon.normal.times(-height.sign())
+  Facing { normal, height } = polygon.facing(lens.eye)
+  away = normal.times(-height.sign())
   Depth { nearness: lens.ramp(away), distance: height.abs(), number: polygon.number }
 }
 

@@ -38,7 +38,7 @@ pub fn Outlines.clear(edit self) { @edges.clear() }
 
 // Returns none if the polygon plainly covers no pixel.
 pub fn Outlines.add(edit self, polygon: Polygon, lens: Lens) -> Outline? {
-  height = polygon.height_of(lens.eye)
+  height = polygon.facing(lens.eye).height
   if height == 0 or (height < 0 and polygon.sides is :front) { return none }
 
   @corners.clear()

@@ -30,7 +30,7 @@ pub fn draw(
   var numbers = Set<Int>()
   for polygon in polygons {
     if not numbers.add(polygon.number) { fail Refusal.repeated_number(polygon.number) }
-    if polygon.tiling.texture >= textures.size { fail Refusal.missing_texture(polygon.number) }
+    if polygon.tile.texture >= textures.size { fail Refusal.missing_texture(polygon.number) }
   }
 
   placed = polygons
@@ -78,7 +78,7 @@ fn place(polygon: Polygon, lens: Lens) -> Placed? {
   var runs = List.filled(lens.height, Run { start: 0, end: 0 })
   outlines.trace(outline, outline.rows, lens.width, edit runs)
   depth = Depth.of(polygon, lens)
-  Placed { nearest: outline.nearest, runs, depth, skin: Skin(polygon.tiling, depth, lens) }
+  Placed { nearest: outline.nearest, runs, depth, skin: Skin(polygon.tile, depth, lens) }
 }
 
 fn resolve(placed: [Placed], rows: Run) -> Band {

@@ -2,7 +2,7 @@
 
 import ./bounds { Bounds }
 import ./space { Point, Vector }
-import ./tile { Tile, Tiling }
+import ./tile { PackedTile, Tile }
 
 // The front is the side from which the corners run anticlockwise.
 pub type Sides = both | front
@@ -20,13 +20,13 @@ BadPolygon is Shown {
   }
 }
 
+// Each frame reads every polygon, so this leaves out what's only needed for the few that are seen.
 pub type Polygon {
   pub readonly number: Int,
   pub readonly corners: List<Point>,
   pub readonly sides: Sides,
-  internal readonly normal: Vector,  // This points out of the front.
   internal readonly bounds: Bounds,
-  internal readonly tiling: Tiling,
+  internal readonly tile: PackedTile,
 }
 
 // Where polygons are equally near, the one with the lowest `number` is seen.
@@ -39,14 +39,18 @@ pub fn Polygon.new(number: Int, corners: [Point], tile: Tile, sides: Sides = :bo
   }
 
   if not is_convex(corners, normal) { fail BadPolygon.not_convex }
-  tiling = Tiling.of(tile) else fail BadPolygon.tile_has_no_area
+  packed = PackedTile.of(tile) else fail BadPolygon.tile_has_no_area
   bounds = Bounds(corners, if sides is :front { normal } else { none })
-  Polygon { number, corners, sides, normal, bounds, tiling }
+  Polygon { number, corners, sides, bounds, tile: packed }
 }
 
-// Returns how far a point is in front of the polygon's plane, times the length of the normal.
-internal fn Polygon.height_of(self, point: Point) -> Int {
-  point.offset_from(@corners[0]).dot(@normal)
+// `normal` points out of a polygon's front, and `height` is how far the eye is in front of it,
+// times the length of the normal.
+pub data Facing { normal: Vector, height: Int }
+
+internal fn Polygon.facing(self, eye: Point) -> Facing {
+  normal = normal_of(@corners) else panic("a polygon has an area")
+  Facing { normal, height: eye.offset_from(@corners[0]).dot(normal) }
 }
 
 fn normal_of(corners: [Point]) -> Vector? {

@@ -1,17 +1,19 @@
 import ./scenes { shape }
 import ./space { Coordinate, max_coordinate }
 
+const eye = Point(0, 0, 9)
+
 fn on_the_floor(corners: [(Coordinate, Coordinate)]) -> Polygon {
   shape(1, corners.map(((x, y)) => Point(x, y, 0)))
 }
 
 test "the front is the side from which the corners run anticlockwise" {
-  expect on_the_floor([(0, 0), (4, 0), (4, 4), (0, 4)]).normal.z > 0
-  expect on_the_floor([(0, 4), (4, 4), (4, 0), (0, 0)]).normal.z < 0
+  expect on_the_floor([(0, 0), (4, 0), (4, 4), (0, 4)]).facing(eye).normal.z > 0
+  expect on_the_floor([(0, 4), (4, 4), (4, 0), (0, 0)]).facing(eye).normal.z < 0
 }
 
 test "corners may repeat, or lie along an edge" {
-  expect on_the_floor([(0, 0), (0, 0), (2, 0), (4, 0), (4, 4), (0, 0)]).normal.z > 0
+  expect on_the_floor([(0, 0), (0, 0), (2, 0), (4, 0), (4, 4), (0, 0)]).facing(eye).normal.z > 0
 }
 
 test "a polygon with no area is refused" {

@@ -133,7 +133,7 @@ fn Renderer.place(edit self, polygons: [Polygon], lens: Lens) {
     depth = Depth.of(polygon, lens)
     @placed.push(Placed { outline, number: polygon.number, surface: u32(@depths.size) })
     @depths.push(depth)
-    @skins.push(Skin(polygon.tiling, depth, lens))
+    @skins.push(Skin(polygon.tile, depth, lens))
   }
 
   // Any order gives the same picture. But with the nearest first, few hidden runs ever take a span,

@@ -16,6 +16,19 @@ internal fn Point.offset_from(self, origin: Point) -> Vector {
   Vector { x: @x - origin.x, y: @y - origin.y, z: @z - origin.z }
 }
 
+// A Point in a third of the space, with 20 bits for each coordinate.
+pub type PackedPoint { bits: Int }
+
+pub fn PackedPoint.new(point: Point) -> PackedPoint {
+  (x, y, z) = (point.x + max_coordinate, point.y + max_coordinate, point.z + max_coordinate)
+  PackedPoint { bits: (x << 40) | (y << 20) | z }
+}
+
+pub fn PackedPoint.unpack(self) -> Point {
+  (x, y, z) = (@bits >> 40, (@bits >> 20) & 0xf_ffff, @bits & 0xf_ffff)
+  Point(x - max_coordinate, y - max_coordinate, z - max_coordinate)
+}
+
 pub data Vector { x: Int, y: Int, z: Int }
 
 pub fn Vector.is_zero(self) -> Bool { @x == 0 and @y == 0 and @z == 0 }

@@ -64,7 +64,7 @@ simd fn read_group(
   var doubtful: u64 = 0
   for lane, polygon in group {
     (word, bit) = mark_of(polygon.number, marks.size)
-    if marks[word] & bit != 0 or polygon.tiling.texture >= texture_count {
+    if marks[word] & bit != 0 or polygon.tile.texture >= texture_count {
       hint.cold_path()
       doubtful |= u64(1) << lane
     }
@@ -93,6 +93,6 @@ fn Survey.check_suspects(edit self, polygons: [Polygon], texture_count: Size) {
     (word, bit) = mark_of(polygon.number, @marks.size)
     if @marks[word] & bit == 0 { continue }
     if not @numbers.add(polygon.number) { fail Refusal.repeated_number(polygon.number) }
-    if polygon.tiling.texture >= texture_count { fail Refusal.missing_texture(polygon.number) }
+    if polygon.tile.texture >= texture_count { fail Refusal.missing_texture(polygon.number) }
   }
 }

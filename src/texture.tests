@@ -17,7 +17,7 @@ fn numbered(width: Side, height: Side) -> Texture<Int> {
 fn painted(polygon: Polygon, texture: Texture<Int>, lens: Lens, y: Int, columns: Run) -> List<Int> {
   depth = Depth.of(polygon, lens)
   var span = List<Int>()
-  path = Skin(polygon.tiling, depth, lens).path(depth, y, columns)
+  path = Skin(polygon.tile, depth, lens).path(depth, y, columns)
   texture.paint(path, columns.end - columns.start, edit span)
   span
 }

@@ -3,7 +3,7 @@
 import ./camera { Lens }
 import ./depth { Depth }
 import ./outline { Run }
-import ./space { Point, Vector }
+import ./space { PackedPoint, Point, Vector }
 
 // Where one copy of a texture lies. It repeats from there without end, so polygons with the same
 // Tile join without a seam. If it isn't in a polygon's plane, it's cast straight onto it.
@@ -14,23 +14,36 @@ pub data Tile {
   bottom_left: Point,
 }
 
-// A Tile, solved for the number of copies across and down that a step in the world makes.
-pub type Tiling { pub readonly texture: Size, origin: Point, across: Axis, down: Axis }
+// A Tile as a polygon keeps it, in 32 bytes. Its corners aren't in line.
+pub type PackedTile {
+  pub readonly texture: Size,
+  top_left: PackedPoint,
+  top_right: PackedPoint,
+  bottom_left: PackedPoint,
+}
 
 // Returns none if the tile's corners are in line.
-pub fn Tiling.of(tile: Tile) -> Tiling? {
+pub fn PackedTile.of(tile: Tile) -> PackedTile? {
   top = tile.top_right.offset_from(tile.top_left)
-  side = tile.bottom_left.offset_from(tile.top_left)
-  normal = top.cross(side)
-  if normal.is_zero() { return none }
-
-  scale = F64(normal.wide_dot(normal))
-  Tiling {
+  if top.cross(tile.bottom_left.offset_from(tile.top_left)).is_zero() { return none }
+  PackedTile {
     texture: tile.texture,
-    origin: tile.top_left,
-    across: Axis(side.cross(normal), scale),
-    down: Axis(normal.cross(top), scale),
+    top_left: PackedPoint(tile.top_left),
+    top_right: PackedPoint(tile.top_right),
+    bottom_left: PackedPoint(tile.bottom_left),
   }
+}
+
+// A Tile, solved for the number of copies across and down that a step in the world makes.
+type Tiling { origin: Point, across: Axis, down: Axis }
+
+fn PackedTile.solve(self) -> Tiling {
+  origin = @top_left.unpack()
+  top = @top_right.unpack().offset_from(origin)
+  side = @bottom_left.unpack().offset_from(origin)
+  normal = top.cross(side)
+  scale = F64(normal.wide_dot(normal))
+  Tiling { origin, across: Axis(side.cross(normal), scale), down: Axis(normal.cross(top), scale) }
 }
 
 type Axis { x: F64, y: F64, z: F64 }
@@ -59,9 +72,10 @@ fn Gradient.new(axis: Axis, origin: Point, lens: Lens, distance: F64) -> Gradien
 // A polygon's tiling as one frame's camera sees it.
 pub data Skin { texture: Size, across: Gradient, down: Gradient }
 
-pub fn Skin.new(tiling: Tiling, depth: Depth, lens: Lens) -> Skin {
+pub fn Skin.new(tile: PackedTile, depth: Depth, lens: Lens) -> Skin {
+  tiling = tile.solve()
   Skin {
-    texture: tiling.texture,
+    texture: tile.texture,
     across: Gradient(tiling.across, tiling.origin, lens, F64(depth.distance)),
     down: Gradient(tiling.down, tiling.origin, lens, F64(depth.distance)),
   }

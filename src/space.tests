@@ -1,0 +1,1 @@
+test "packing a point loses nothing" (point: Point) { expect PackedPoint(point).unpack() == point }
