@@ -43,6 +43,14 @@ pub fn Depth.hiding(self, other: Depth, y: Int, columns: Run) -> Run {
   }
 }
 
+// Says whether the two polygons tie at every pixel.
+pub fn Depth.is_in_plane_of(self, other: Depth) -> Bool {
+  (mine, theirs) = (@nearness, other.nearness)
+  i128(mine.at_origin) * other.distance == i128(theirs.at_origin) * @distance
+    and i128(mine.per_column) * other.distance == i128(theirs.per_column) * @distance
+    and i128(mine.per_row) * other.distance == i128(theirs.per_row) * @distance
+}
+
 // This is positive where the polygon hides `other`. The 1 for a lower number can only break a tie.
 fn Depth.lead(self, other: Depth, x: Int, y: Int) -> i128 {
   i128(@nearness.at(x, y)) * other.distance

@@ -5,8 +5,9 @@
 // behind the eye, so nothing has to be clipped. A centre that's exactly on an edge belongs to the
 // polygon on its right, or under a level edge, to the one below.
 
-import ./camera { Lens, Projected, Ramp }
+import ./camera { Lens, Projected, Ramp, Side, max_side }
 import ./polygon { Polygon }
+import ./runs { Runs, strip_height }
 
 // Columns or rows, from `start` up to but not including `end`.
 pub data Run { start: Int, end: Int }
@@ -26,7 +27,8 @@ type Edge { inside: Ramp, rows: Run }
 pub type Outline {
   pub readonly rows: Run,
   pub readonly nearest: Int,  // the least depth of any corner
-  edges: Run,                 // positions in the Outlines that it came from
+  pub readonly farthest: Int,
+  edges: Run,  // positions in the Outlines that it came from
 }
 
 // The outlines of one frame. The lists keep their memory from one frame to the next.
@@ -45,8 +47,10 @@ pub fn Outlines.add(edit self, polygon: Polygon, lens: Lens) -> Outline? {
   for corner in polygon.corners { @corners.push(lens.project(corner)) }
   if is_off_screen(@corners, lens) { return none }
 
-  var nearest = Int.max_value()
-  for corner in @corners { nearest = min(nearest, corner.depth) }
+  var nearest = Int.max_value(), farthest = 0
+  for corner in @corners {
+    (nearest, farthest) = (min(nearest, corner.depth), max(farthest, corner.depth))
+  }
 
   // A polygon that reaches behind the eye has no top or bottom, so each edge is tried on every row.
   is_ahead = nearest > 0
@@ -70,19 +74,20 @@ pub fn Outlines.add(edit self, polygon: Polygon, lens: Lens) -> Outline? {
   }
 
   if rows.is_empty() { return none }
-  Outline { rows, nearest, edges: Run { start: first_edge, end: @edges.size } }
+  Outline { rows, nearest, farthest, edges: Run { start: first_edge, end: @edges.size } }
 }
 
-// Sets `runs[y]` to the columns that the outline covers, which may be none, for each y in `rows`.
-// Those have to be among the outline's own rows.
-pub fn Outlines.trace(self, outline: Outline, rows: Run, width: Int, edit runs: [Run]) {
-  runs[rows.start..rows.end].fill(Run { start: 0, end: width })
+// Returns the outline's runs on the strip that starts at the row `top`, but only on `rows`. Those
+// have to be among both the strip's rows and the outline's own.
+pub fn Outlines.trace(self, outline: Outline, top: Int, rows: Run, width: Side) -> Runs {
+  var runs = Runs { start: [0; strip_height], end: [0; strip_height] }
+  runs.end[rows.start - top..rows.end - top].fill(i16(width))
   for edge in @edges[outline.edges.start..outline.edges.end] {
     shared = edge.rows.overlap(rows)
-    if not shared.is_empty() {
-      trim(edit runs[shared.start..shared.end], shared.start, edge.inside)
-    }
+    if not shared.is_empty() { trim(edit runs, top, shared, edge.inside) }
   }
+
+  runs
 }
 
 fn is_off_screen(corners: [Projected], lens: Lens) -> Bool {
@@ -104,21 +109,25 @@ fn with_fill_rule(inside: Ramp) -> Ramp {
   if is_left_or_top { inside } else { Ramp { ..inside, at_origin: inside.at_origin - 1 } }
 }
 
-// Cuts the runs of the rows from `top` down to where `inside` isn't negative.
-fn trim(edit runs: [Run], top: Int, inside: Ramp) {
+// Cuts the runs of `rows` down to where `inside` isn't negative.
+fn trim(edit runs: Runs, top: Int, rows: Run, inside: Ramp) {
   if inside.per_column == 0 {
-    for i in 0..runs.size {
-      if inside.at(0, top + i) < 0 { runs[i].end = 0 }
+    for y in rows.start..rows.end {
+      if inside.at(0, y) < 0 { runs.end[y - top] = 0 }
     }
 
     return
   }
 
-  var columns = Quotient(inside.at(0, top), inside.per_row, inside.per_column.abs())
+  var columns = Quotient(inside.at(0, rows.start), inside.per_row, inside.per_column.abs())
   if inside.per_column > 0 {
-    for edit run in runs { run.start = max(run.start, -columns.next()) }
+    for edit start in runs.start[rows.start - top..rows.end - top] {
+      start = i16(max(min(-columns.next(), max_side), start))
+    }
   } else {
-    for edit run in runs { run.end = min(run.end, columns.next() + 1) }
+    for edit end in runs.end[rows.start - top..rows.end - top] {
+      end = i16(min(max(columns.next() + 1, 0), end))
+    }
   }
 }
 

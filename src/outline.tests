@@ -6,12 +6,10 @@ import ./scenes { World, shape }
 import ./space { Point }
 
 fn runs_of(polygon: Polygon, lens: Lens) -> List<Run> {
-  var outlines = Outlines(), runs = List.filled(lens.height, Run { start: 0, end: 0 })
-  if outlines.add(polygon, lens) is some(outline) {
-    outlines.trace(outline, outline.rows, lens.width, edit runs)
-  }
-
-  runs
+  var outlines = Outlines()
+  outline =
+    outlines.add(polygon, lens) else return List.filled(lens.height, Run { start: 0, end: 0 })
+  scenes.runs_on_screen(outlines, outline, lens)
 }
 
 // Draws a polygon on 8 by 4 pixels. At y = 8, their centres are at odd values of x and z.

@@ -6,6 +6,7 @@ import ./depth { Depth }
 import ./outline { Outlines, Run }
 import ./polygon { Polygon }
 import ./renderer { Counts, Frame, Refusal }
+import ./scenes
 import ./texture { Texture }
 import ./tile { Gradient, Skin }
 
@@ -75,8 +76,7 @@ pub fn draw(
 fn place(polygon: Polygon, lens: Lens) -> Placed? {
   var outlines = Outlines()
   outline = try outlines.add(polygon, lens)
-  var runs = List.filled(lens.height, Run { start: 0, end: 0 })
-  outlines.trace(outline, outline.rows, lens.width, edit runs)
+  runs = scenes.runs_on_screen(outlines, outline, lens)
   depth = Depth.of(polygon, lens)
   Placed { nearest: outline.nearest, runs, depth, skin: Skin(polygon.tile, depth, lens) }
 }

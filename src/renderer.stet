@@ -7,7 +7,9 @@ import ./camera { Camera, Lens, Side }
 import ./depth { Depth }
 import ./outline { Outline, Outlines, Run }
 import ./polygon { Polygon }
-import ./spans { PoolFull, Spans }
+import ./runs { strip_height }
+import ./spans { PoolFull, Spans, gap }
+import ./surface { Extent, Surface }
 import ./survey { Survey }
 import ./texture { Texture }
 import ./tile { Skin }
@@ -43,7 +45,7 @@ pub data Counts {
 // The pixels go row by row, from the top left.
 pub data Frame<Pixel: Plain> { width: Side, height: Side, pixels: List<Pixel>, counts: Counts }
 
-// A polygon that may be on the screen. `surface` is its position in `depths` and `skins`.
+// A polygon that may be on the screen. `surface` is its position in `surfaces` and `skins`.
 type Placed { outline: Outline, number: Int, surface: u32 }
 
 // Holds the span pool. No frame depends on an earlier one, but the lists keep their
@@ -53,11 +55,10 @@ pub type Renderer<Pixel: Plain> {
   height: Side,
   background: Pixel,
   spans: Spans,
-  runs: List<Run>,
   survey: Survey = Survey(),
   outlines: Outlines = Outlines(),
   placed: List<Placed> = [],
-  depths: List<Depth> = [],
+  surfaces: List<Surface> = [],
   skins: List<Skin> = [],
 }
 
@@ -74,8 +75,7 @@ pub fn Renderer.new(
     width,
     height,
     background,
-    spans: Spans(height, min(pool_size, width * height)),  // No frame could use more.
-    runs: List.filled(height, Run { start: 0, end: 0 }),
+    spans: Spans(min(pool_size, width * height)),  // No frame could use more.
   }
 }
 
@@ -86,7 +86,7 @@ pub fn Renderer.draw(
   polygons: [Polygon],
   textures: [Texture<Pixel>],
 ) -> Frame<Pixel> fails Refusal {
-  claim if succeeds { result.pixels.size == @width * @height }
+  tested claim if succeeds { result.pixels.size == @width * @height }
   tested claim if succeeds {
     result.counts.kept == result.counts.runs + result.counts.split - result.counts.discarded
   }
@@ -125,14 +125,15 @@ pub fn Renderer.draw(
 fn Renderer.place(edit self, polygons: [Polygon], lens: Lens) {
   @outlines.clear()
   @placed.clear()
-  @depths.clear()
+  @surfaces.clear()
   @skins.clear()
   for at in @survey.picked {
     polygon = polygons[at]
     outline = @outlines.add(polygon, lens) else continue
     depth = Depth.of(polygon, lens)
-    @placed.push(Placed { outline, number: polygon.number, surface: u32(@depths.size) })
-    @depths.push(depth)
+    @placed.push(Placed { outline, number: polygon.number, surface: u32(@surfaces.size) })
+    extent = Extent { nearest: F32(outline.nearest), farthest: F32(outline.farthest) }
+    @surfaces.push(Surface(depth, extent, @width, @height))
     @skins.push(Skin(polygon.tile, depth, lens))
   }
 
@@ -145,14 +146,20 @@ fn Renderer.place(edit self, polygons: [Polygon], lens: Lens) {
 
 // Fills the span lists of `band`.
 fn Renderer.resolve(edit self, band: Run) {
-  @spans.clear(band)
+  @spans.clear(band, @width)
   for placed in @placed {
     rows = placed.outline.rows.overlap(band)
     if rows.is_empty() { continue }
-    @outlines.trace(placed.outline, rows, @width, edit @runs)
-    for y in rows.start..rows.end {
-      if @runs[y].is_empty() { continue }
-      @spans.insert(y, @runs[y], placed.surface, @depths)
+    for strip in (rows.start - band.start) / strip_height
+        ..=(rows.end - 1 - band.start) / strip_height {
+      top = band.start + strip * strip_height
+      part = rows.overlap(Run { start: top, end: top + strip_height })
+      @spans.insert(
+        strip,
+        @outlines.trace(placed.outline, top, part, @width),
+        placed.surface,
+        @surfaces,
+      )
     }
   }
 }
@@ -160,34 +167,31 @@ fn Renderer.resolve(edit self, band: Run) {
 // Adds the rows of `band` to a frame. Pixels are only ever appended, so none is written twice.
 fn Renderer.paint(self, band: Run, textures: [Texture<Pixel>], edit frame: Frame<Pixel>) {
   require band.start <= band.end
-  claim frame.pixels.size == old frame.pixels.size + band.size() * @width
+  tested claim frame.pixels.size == old frame.pixels.size + band.size() * @width
   claim identical(frame.pixels[..old frame.pixels.size], old frame.pixels)
 
   for y in band.start..band.end {
-    var done = 0
-    @spans.each(y, (columns, surface) => {
-      invariant frame.pixels.size == old frame.pixels.size + (y - band.start) * @width + done
+    (slots, row) = (@spans.slots((y - band.start) / strip_height), (y - band.start) % strip_height)
+    if slots[0].end[row] != 0 or slots[slots.size - 1].end[row] != @width {
+      panic("the slots cover each row")
+    }
 
-      @paint_gap(columns.start - done, edit frame.pixels)
+    for at in 1..slots.size {
+      columns = Run { start: slots[at - 1].end[row], end: slots[at].end[row] }
+      surface = slots[at].surface
+      if surface == gap { frame.pixels.grow_by(columns.size(), @background) }
+      if surface == gap or columns.is_empty() { continue }
+
       skin = @skins[surface]
-      path = skin.path(@depths[surface], y, columns)
+      path = skin.path(@surfaces[surface].depth, y, columns)
       textures[skin.texture].paint(path, columns.size(), edit frame.pixels)
-
       frame.counts.kept += 1
       frame.counts.textured_pixels += columns.size()
-      done = columns.end
-    })
-
-    @paint_gap(@width - done, edit frame.pixels)
+    }
   }
 
   frame.counts.bands += 1
   frame.counts.runs += @spans.runs
   frame.counts.split += @spans.split
   frame.counts.discarded += @spans.discarded
-}
-
-// The size is never negative, unless spans overlap or run off the screen, and then this panics.
-fn Renderer.paint_gap(self, size: Size, edit pixels: List<Pixel>) {
-  pixels.grow_by(size, @background)
 }

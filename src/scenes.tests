@@ -2,8 +2,10 @@
 
 import random { Rng }
 
-import ./camera { Camera }
+import ./camera { Camera, Lens }
+import ./outline { Outline, Outlines, Run }
 import ./polygon { Polygon, Sides }
+import ./runs { strip_height }
 import ./space { Point, max_coordinate }
 import ./tile { Tile }
 
@@ -17,6 +19,20 @@ pub fn shape(number: Int, corners: [Point], texture: Size = 0, sides: Sides = :b
   }
 
   Polygon(number, corners, tile, sides)
+}
+
+// Returns an outline's run on each row of the screen.
+pub fn runs_on_screen(outlines: Outlines, outline: Outline, lens: Lens) -> List<Run> {
+  var all = List.filled(lens.height, Run { start: 0, end: 0 })
+  for top in outline.rows.start..outline.rows.end by strip_height {
+    rows = Run { start: top, end: min(top + strip_height, outline.rows.end) }
+    runs = outlines.trace(outline, top, rows, lens.width)
+    for row in 0..rows.size() {
+      all[top + row] = Run { start: runs.start[row], end: runs.end[row] }
+    }
+  }
+
+  all
 }
 
 // On a coarse grid and with a square-on camera, edges often pass exactly through pixel centres,

@@ -1,130 +1,237 @@
-// A sorted list of spans for each row, all linked through one pool of a fixed size. The spans of a
-// row are never empty and never overlap, even midway through an insertion, so a row can't hold more
-// spans than it has pixels.
+// A sorted list of spans for each row of a band, which together hold no more than the pool's size.
+//
+// Neighbouring rows have nearly the same list, so the 32 lists of a strip are kept side by side, as
+// one list of slots. A slot has one surface, and for each row a span of it, which may be empty. It
+// starts where the slot before it ends, so the spans of a row are in order and can't overlap. A
+// span is never cut between two slots.
+//
+//     slot:   0 (wall)   1 (crate)   2 (wall)   3 (gap)
+//     row 0:  0..50      50..50      50..50     50..64
+//     row 1:  0..20      20..30      30..51     51..64
+
+import cpu/simd512
 
 import ./camera { Side }
-import ./depth { Depth }
 import ./outline { Run }
+import ./runs {
+  Columns, Rows, Runs, columns, left_of, leftmost, no_runs, pick, rightmost, strip_height,
+}
+import ./surface { Surface }
 
-// `surface` is a position in the list of depths that `insert` is given.
-type Span { start: u16, end: u16, surface: u32, next: u32 }
+// `surface` is a position in the list that `insert` is given, or else `gap`.
+pub data Slot { end: Columns, surface: u32, farthest: F32 }
 
-// Every list ends at this span. It lies to the right of any screen, so it stops every search.
-const last: u32 = 0
-const sentinel = Span { start: 0xffff, end: 0xffff, surface: 0, next: last }
+// Marks a slot in which nothing is seen. Gaps aren't spans, and aren't counted.
+pub const gap = u32.max_value()
+
+// Every strip begins with this slot, which only says where the next one starts.
+const left_edge = Slot { end: [0; strip_height], surface: gap, farthest: F32.infinity() }
 
 pub data PoolFull {}
 
-// `pool` holds the sentinel, then a head for each row, and then the spans themselves.
 pub type Spans {
-  pool: List<Span>,
-  height: Side,
-  unused: Int,        // Nothing from here on has been handed out since `clear`.
-  freed: u32 = last,  // The start of a list of spans that were handed back.
+  capacity: Size,
+  top: Int = 0,
+  strips: List<List<Slot>> = [],
+  pieces: List<Runs> = [],  // what the runs that are being inserted have won, from left to right
+  moved: List<Slot> = [],   // room for `splice` to work in
+  peak: Int = 0,            // the most spans that were held at once since `clear`
   pub readonly runs: Int = 0,
   pub readonly split: Int = 0,
   pub readonly discarded: Int = 0,
 }
 
-pub fn Spans.new(height: Side, capacity: Size) -> Spans {
-  Spans { pool: List.filled(1 + height + capacity, sentinel), height, unused: 1 + height }
-}
+pub fn Spans.new(capacity: Size) -> Spans { Spans { capacity } }
 
-// Takes back every span and resets the counts. Only `rows` may be used until the next call.
-pub fn Spans.clear(edit self, rows: Run) {
-  @pool[head_of(rows.start)..head_of(rows.end)].fill(sentinel)
-  (@unused, @freed) = (1 + @height, last)
-  (@runs, @split, @discarded) = (0, 0, 0)
+// Takes back every span and resets the counts. The first strip then starts at the top of `band`.
+pub simd fn Spans.clear(edit self, band: Run, width: Side) {
+  @strips.grow_to(band.size().ceil_div(strip_height), [])
+  for first in 0..band.size() by strip_height {
+    in_band = Rows.max_value() >> max(first + strip_height - band.size(), 0)
+    edit slots = @strips[first / strip_height]
+    slots.clear()
+    slots.push(left_edge)
+    slots.push(Slot { ..left_edge, end: pick(in_band, [i16(width); strip_height], left_edge.end) })
+  }
+
+  (@top, @peak, @runs, @split, @discarded) = (band.start, 0, 0, 0, 0)
 }
 
 // Says whether two thirds of the pool have never been needed since `clear`.
-pub fn Spans.is_mostly_unused(self) -> Bool {
-  first = 1 + @height
-  (@unused - first) * 3 <= @pool.size - first
-}
+pub fn Spans.is_mostly_unused(self) -> Bool { @peak * 3 <= @capacity }
 
-// Visits a row's spans from left to right.
-pub fn Spans.each(self, y: Int, visit: fn(Run, u32)) {
-  var at = @pool[head_of(y)].next
-  while at != last {
-    span = @pool[at]
-    visit(Run { start: span.start, end: span.end }, span.surface)
-    at = span.next
+pub fn Spans.slots(self, strip: Int) -> [Slot] { @strips[strip] }
+
+// Gives a surface each pixel of `runs` that's empty, or whose surface it hides. After a failure the
+// band has to be cleared.
+pub simd fn Spans.insert(edit self, strip: Int, runs: Runs, surface: u32, surfaces: [Surface]) {
+  simd512.enable()
+  edit slots = @strips[strip]
+  rows = runs.rows()
+  offered = runs.on(rows, no_runs)
+  first = first_past(slots, offered.start)
+  top = @top + strip * strip_height
+  find_pieces(slots[first - 1..], offered, surfaces[surface], surfaces, top, edit @pieces)
+
+  var tally = Tally {}
+  for piece in @pieces {
+    slot = Slot { end: piece.end, surface, farthest: surfaces[surface].extent.farthest }
+    splice(edit slots, first, piece.start, slot, edit @moved, edit tally)
   }
+
+  held = @runs + @split - @discarded
+  if held + tally.added + tally.split > @peak {
+    @peak = max(@peak, held + tally.highest())
+    if @peak > @capacity { fail PoolFull {} }
+  }
+
+  @runs += rows.count_ones()
+  @split += tally.split + tally.added - tally.rows.count_ones()
+  @discarded += tally.removed + (rows & ~tally.rows).count_ones()
 }
 
-// Gives a surface each pixel of `run` that's empty, or whose surface it hides. After a failure the
-// row is only partly changed, and has to be cleared.
-pub fn Spans.insert(edit self, y: Int, run: Run, surface: u32, depths: [Depth]) {
-  require run.start < run.end
+// Returns the first slot that ends to the right of `columns` on some row, or else the size.
+inline fn first_past(slots: [Slot], columns: Columns) -> Int {
+  var at = 1
+  while at + 16 < slots.size and left_of(columns, slots[at + 16].end) == 0 { at += 16 }
+  while at < slots.size and left_of(columns, slots[at].end) == 0 { at += 1 }
+  at
+}
 
-  var before = head_of(y), at = @pool[before].next
-  while @pool[at].end <= run.start { (before, at) = (at, @pool[at].next) }
+// Sets `pieces` to the longest stretches of `runs` in which `surface` is seen.
+inline fn find_pieces(
+  slots: [Slot],
+  runs: Runs,
+  surface: Surface,
+  surfaces: [Surface],
+  top: Int,
+  edit pieces: List<Runs>,
+) {
+  pieces.clear()
+  var growing = no_runs, start = slots[0].end
+  for slot in slots[1..] {
+    if left_of(start, runs.end) == 0 { break }
+    shared = runs.overlap(Runs { start, end: slot.end })
+    start = slot.end
+    if shared.rows() == 0 or slot.farthest < surface.extent.nearest { continue }
 
-  // The run has won every pixel from `won_from` up to the span `at`, but has no span for them yet.
-  var won_from = run.start, pieces = 0
-  while @pool[at].start < run.end {
-    span = @pool[at]
-    shared = run.overlap(Run { start: span.start, end: span.end })
-    won = depths[surface].hiding(depths[span.surface], y, shared)
-    if not won.is_empty() {
-      (keeps_left, keeps_right) = (span.start < won.start, won.end < span.end)
-      if keeps_left {
-        @pool[at].end = u16(won.start)
-        if keeps_right {
-          // The next pass meets this right half, and finds that the run wins none of it.
-          @add_after(at, Run { start: won.end, end: span.end }, span.surface)
-          @split += 1
-        }
-      } else if keeps_right {
-        @pool[at].start = u16(won.end)
-      } else {
-        at = @remove_after(before)
-        @discarded += 1
-        continue
-      }
+    won = if slot.surface == gap {
+      shared
+    } else {
+      surface.hiding(surfaces[slot.surface], top, shared)
     }
 
-    // What's left of the span stays, and so ends the stretch that the run has won.
-    stays = @pool[at]
-    if won_from < stays.start {
-      @add_after(before, Run { start: won_from, end: stays.start }, surface)
-      pieces += 1
+    (won_rows, open) = (won.rows(), growing.rows())
+    joined = won_rows & open & ~left_of(growing.end, won.start)
+    if won_rows & open != joined {
+      // Some row starts another piece. The fewest slots are needed if all the rows whose pieces are
+      // over go out together.
+      may_grow = left_of(growing.end, runs.end) & ~left_of(growing.end, slot.end)
+      over = open & ~joined & ~may_grow
+      pieces.push(growing.on(over, no_runs))
+      growing = no_runs.on(over, growing)
     }
 
-    (won_from, before, at) = (stays.end, at, stays.next)
+    growing = Runs {
+      start: pick(won_rows & ~joined, won.start, growing.start),
+      end: pick(won_rows, won.end, growing.end),
+    }
   }
 
-  if won_from < run.end {
-    @add_after(before, Run { start: won_from, end: run.end }, surface)
-    pieces += 1
-  }
-
-  @runs += 1
-  if pieces == 0 { @discarded += 1 } else { @split += pieces - 1 }
+  if growing.rows() != 0 { pieces.push(growing) }
 }
 
-fn head_of(y: Int) -> u32 { u32(1 + y) }
+// Puts a piece that runs from `start` to `slot.end` in among the slots, and cuts them back to make
+// room. No slot before `from` is in its way.
+inline fn splice(
+  edit slots: List<Slot>,
+  from: Int,
+  start: Columns,
+  slot: Slot,
+  edit moved: List<Slot>,
+  edit tally: Tally,
+) {
+  piece = Runs { start, end: slot.end }
+  rows = piece.rows()
+  var first = from
+  while left_of(start, slots[first].end) == 0 { first += 1 }
 
-fn Spans.add_after(edit self, before: u32, columns: Run, surface: u32) {
-  var at = @freed
-  if at != last {
-    @freed = @pool[at].next
-  } else {
-    if @unused == @pool.size { fail PoolFull {} }
-    at = u32(@unused)
-    @unused += 1
+  // The piece goes after the last slot that keeps something on its left.
+  var after = first, last_left = first - 1
+  while left_of(slots[after - 1].end, piece.end) != 0 {
+    span = Runs { start: slots[after - 1].end, end: slots[after].end }
+    met = span.rows() & rows
+    (left, right) = (met & left_of(span.start, piece.start), met & left_of(piece.end, span.end))
+    if left != 0 { last_left = after }
+    counted = if slots[after].surface == gap { 0 } else { met }
+    tally.cut(counted & left & right, counted & ~left & ~right)
+    after += 1
   }
 
-  next = replace(edit @pool[before].next, at)
-  @pool[at] = Span { start: u16(columns.start), end: u16(columns.end), surface, next }
+  tally.add(rows)
+
+  // On the other rows, the new slot is empty, and lies between two spans.
+  cut = piece.on(rows, Runs { start: slots[last_left].end, end: slots[last_left].end })
+  if moved.size <= after - first { moved.grow_to(after - first + 1, left_edge) }
+  moved[0] = Slot { ..slot, end: cut.end }
+  var lefts = first, rights = 1, edge = slots[first - 1].end
+  for at in first..after {
+    old_slot = slots[at]
+    slots[lefts] = Slot { ..old_slot, end: leftmost(old_slot.end, cut.start) }
+    lefts += Int(left_of(edge, leftmost(old_slot.end, cut.start)) != 0)
+    moved[rights] = Slot { ..old_slot, end: rightmost(old_slot.end, cut.end) }
+    rights += Int(left_of(rightmost(edge, cut.end), old_slot.end) != 0)
+    edge = old_slot.end
+  }
+
+  replace_items(edit slots, lefts, after, moved[..rights])
 }
 
-// Returns the span that now follows `before`.
-fn Spans.remove_after(edit self, before: u32) -> u32 {
-  at = @pool[before].next
-  next = replace(edit @pool[at].next, @freed)
-  @freed = at
-  @pool[before].next = next
-  next
+inline fn replace_items(edit slots: List<Slot>, from: Int, to: Int, items: [Slot]) {
+  (rest, end) = (slots.size - to, from + items.size)
+  while slots.size < end + rest { slots.push(left_edge) }
+  slots.copy_items(to, end, rest)
+  slots[from..end].copy_from(items)
+  slots.truncate(end + rest)
+}
+
+// What one insertion did to a strip.
+type Tally {
+  rows: Rows = 0,  // where the runs won something
+  added: Int = 0,
+  split: Int = 0,
+  removed: Int = 0,
+  change: Columns = [0; strip_height],  // how many more spans each row has
+  most: Columns = [0; strip_height],    // the greatest that `change` has been
+}
+
+inline fn Tally.cut(edit self, split: Rows, removed: Rows) {
+  if split | removed == 0 { return }
+  @split += split.count_ones()
+  @removed += removed.count_ones()
+  @change = plus(plus(@change, split, 1), removed, -1)
+}
+
+inline fn Tally.add(edit self, rows: Rows) {
+  @rows |= rows
+  @added += rows.count_ones()
+  @change = plus(@change, rows, 1)
+  @most = rightmost(@most, @change)
+}
+
+inline fn plus(counts: Columns, rows: Rows, step: i16) -> Columns {
+  pick(rows, columns(row => counts[row] + step), counts)
+}
+
+// Returns the most extra spans that the insertion needs, if the rows take theirs from the pool in
+// turn, each from left to right.
+inline fn Tally.highest(self) -> Int {
+  if @removed == 0 { return @added + @split }
+  var total = 0, highest = 0
+  for row in 0..strip_height {
+    highest = max(highest, total + @most[row])
+    total += @change[row]
+  }
+
+  highest
 }

@@ -1,4 +1,6 @@
 import ./camera { Ramp }
+import ./depth { Depth }
+import ./surface { Extent }
 
 const width = 8
 
@@ -17,19 +19,35 @@ fn Stroke.nearness(self, x: Int) -> Int { 20 + @level + @slope * (x - 4) }
 
 // Each stroke's number is its position.
 fn inserted(strokes: [Stroke], capacity: Size = width) -> Spans {
-  depths = List.filled_by(strokes.size, i => {
+  surfaces = List.filled_by(strokes.size, i => {
     nearness = Ramp { at_origin: strokes[i].nearness(0), per_column: strokes[i].slope, per_row: 0 }
-    Depth { nearness, distance: 1, number: i }
+    Surface(
+      Depth { nearness, distance: 1, number: i },
+      Extent { nearest: 0.0, farthest: 1.0 },
+      width,
+      1,
+    )
   })
 
-  var spans = Spans(1, capacity)
-  for i, stroke in strokes { spans.insert(0, stroke.columns(), u32(i), depths) }
+  var spans = Spans(capacity)
+  spans.clear(Run { start: 0, end: 1 }, width)
+  for i, stroke in strokes {
+    var runs = no_runs
+    (runs.start[0], runs.end[0]) = (i16(stroke.columns().start), i16(stroke.columns().end))
+    spans.insert(0, runs, u32(i), surfaces)
+  }
+
   spans
 }
 
 fn Spans.listed(self) -> List<(Int, Int, Int)> {
   var found = List<(Int, Int, Int)>()
-  @each(0, (run, surface) => found.push((run.start, run.end, Int(surface))))
+  var start: i16 = 0
+  for slot in @slots(0) {
+    if slot.surface != gap { found.push((start, slot.end[0], slot.surface)) }
+    start = slot.end[0]
+  }
+
   found
 }
 

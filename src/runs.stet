@@ -1,0 +1,55 @@
+// The screen is worked on in strips of 32 rows, with a row in each lane of a vector.
+
+import masks
+
+pub const strip_height = 32
+
+// A column for each row of a strip.
+pub type Columns = [i16; strip_height]
+
+// Some of the rows of a strip, with a bit for each.
+pub type Rows = u32
+
+// A run for each row of a strip. A row has none unless its start is less than its end.
+pub data Runs { start: Columns, end: Columns }
+
+// No column is to the right of these starts, or to the left of these ends.
+pub const no_runs = Runs { start: [i16.max_value(); strip_height], end: [0; strip_height] }
+
+// Returns the rows that have a run.
+pub inline fn Runs.rows(self) -> Rows { left_of(@start, @end) }
+
+pub inline fn Runs.overlap(self, other: Runs) -> Runs {
+  Runs { start: rightmost(@start, other.start), end: leftmost(@end, other.end) }
+}
+
+// Returns these runs on `rows`, and `other` elsewhere.
+pub inline fn Runs.on(self, rows: Rows, other: Runs) -> Runs {
+  Runs { start: pick(rows, @start, other.start), end: pick(rows, @end, other.end) }
+}
+
+pub inline fn left_of(a: Columns, b: Columns) -> Rows { masks.bitmask_x32(row => a[row] < b[row]) }
+
+pub inline fn leftmost(a: Columns, b: Columns) -> Columns { columns(row => min(a[row], b[row])) }
+
+pub inline fn rightmost(a: Columns, b: Columns) -> Columns { columns(row => max(a[row], b[row])) }
+
+// Returns `a` on `rows`, and `b` elsewhere.
+pub inline fn pick(rows: Rows, a: Columns, b: Columns) -> Columns {
+  columns(row => if (rows >> row) & 1 != 0 { a[row] } else { b[row] })
+}
+
+pub inline fn columns(column_of: fn(masks.Lane32) -> i16) -> Columns {
+  var all = [i16(0); strip_height]
+  for row in 0..strip_height { all[row] = column_of(row) }
+  all
+}
+
+// Visits rows from the top down.
+pub inline fn each_row(rows: Rows, visit: fn(masks.Lane32)) {
+  var left = rows
+  while left != 0 {
+    visit(left.trailing_zeros())
+    left &= left - 1
+  }
+}
