@@ -5,6 +5,7 @@ import masks
 import cpu/simd512
 
 import ./camera { Lens }
+import ./lanes { lesser }
 import ./space { Point, Vector }
 
 // Lengths are counted in cells of this size, so that they fit in 16 bits.
@@ -109,11 +110,6 @@ pub simd fn View.may_see(self, batch: Batch) -> u64 {
   }
 
   masks.bitmask_x64(lane => (room[lane] > -rounding) & (facing[lane] > 0.0))
-}
-
-// This takes fewer instructions than `min`, which looks out for a NaN and for -0.
-inline fn lesser(a: F32, b: F32) -> F32 {
-  if a < b { a } else { b }
 }
 
 inline fn dot(direction: [F32; 3], x: F32, y: F32, z: F32, extra: F32) -> F32 {

@@ -1,18 +1,21 @@
 // Draws a frame: places each polygon on the screen, resolves the spans, and only then paints.
 
-import sorted
+import cpu/simd512
 
 import ./bounds { View }
 import ./camera { Camera, Lens, Side }
 import ./depth { Depth }
-import ./outline { Outline, Outlines, Run }
+import ./lanes { lowest_bits }
+import ./outline { Run }
+import ./painter { Painter }
 import ./polygon { Polygon }
-import ./runs { strip_height }
+import ./runs { Runs, strip_height }
+import ./scene { Scene }
 import ./spans { PoolFull, Spans, gap }
 import ./surface { Extent, Surface }
 import ./survey { Survey }
 import ./texture { Texture }
-import ./tile { Skin }
+import ./tile { PackedTile, Skin }
 
 pub type Refusal =
   | bad_camera
@@ -45,21 +48,25 @@ pub data Counts {
 // The pixels go row by row, from the top left.
 pub data Frame<Pixel: Plain> { width: Side, height: Side, pixels: List<Pixel>, counts: Counts }
 
-// A polygon that may be on the screen. `surface` is its position in `surfaces` and `skins`.
-type Placed { outline: Outline, number: Int, surface: u32 }
+type Dressing = bare(PackedTile) | dressed(Skin)
 
 // Holds the span pool. No frame depends on an earlier one, but the lists keep their
 // memory.
 pub type Renderer<Pixel: Plain> {
   width: Side,
   height: Side,
-  background: Pixel,
+  painter: Painter<Pixel>,
   spans: Spans,
   survey: Survey = Survey(),
-  outlines: Outlines = Outlines(),
-  placed: List<Placed> = [],
+  scene: Scene = Scene(),
+  in_band: List<u32> = [],
+
+  // Few polygons get as far as being inserted, and fewer are painted, so surfaces and skins are
+  // made when they're first needed. `surface_of` goes with the scene's `placed`, and `skins` with
+  // `surfaces`.
+  surface_of: List<u32?> = [],
   surfaces: List<Surface> = [],
-  skins: List<Skin> = [],
+  skins: List<Dressing> = [],
 }
 
 // `pool_size` is the most spans that are held at once. A frame that needs more is drawn in bands,
@@ -74,7 +81,7 @@ pub fn Renderer.new(
   Renderer {
     width,
     height,
-    background,
+    painter: Painter(width, height, background),
     spans: Spans(min(pool_size, width * height)),  // No frame could use more.
   }
 }
@@ -92,7 +99,7 @@ pub fn Renderer.draw(
   }
 
   // A band is never painted with some of its runs missing.
-  claim before Renderer.paint(_, band, _, _) { last Renderer.resolve(_, band) returned _ }
+  claim before Renderer.paint(_, band, _, _, _) { last Renderer.resolve(_, band, _, _) returned _ }
 
   lens = Lens.of(camera, @width, @height) else fail Refusal.bad_camera
   @survey.scan(polygons, textures.size, View(lens))
@@ -105,14 +112,14 @@ pub fn Renderer.draw(
   var top = 0, band_height: Int = @height
   while top < @height {
     band = Run { start: top, end: min(top + band_height, @height) }
-    @resolve(band) catch PoolFull(_) {
+    @resolve(band, polygons, lens) catch PoolFull(_) {
       if band.size() == 1 { fail Refusal.pool_full(top) }
       band_height = band.size() / 2
       frame.counts.retries += 1
       continue
     }
 
-    @paint(band, textures, edit frame)
+    @paint(band, textures, lens, edit frame)
     top = band.end
 
     // Without this, one crowded row would make all the bands below it short.
@@ -123,75 +130,91 @@ pub fn Renderer.draw(
 }
 
 fn Renderer.place(edit self, polygons: [Polygon], lens: Lens) {
-  @outlines.clear()
-  @placed.clear()
+  @scene.place(polygons, @survey.picked, lens)
+  @surface_of.clear()
+  @surface_of.grow_by(@scene.placed.size, none)
   @surfaces.clear()
   @skins.clear()
-  for at in @survey.picked {
-    polygon = polygons[at]
-    outline = @outlines.add(polygon, lens) else continue
-    depth = Depth.of(polygon, lens)
-    @placed.push(Placed { outline, number: polygon.number, surface: u32(@surfaces.size) })
-    extent = Extent { nearest: F32(outline.nearest), farthest: F32(outline.farthest) }
-    @surfaces.push(Surface(depth, extent, @width, @height))
-    @skins.push(Skin(polygon.tile, depth, lens))
-  }
-
-  // Any order gives the same picture. But with the nearest first, few hidden runs ever take a span,
-  // and with one fixed order, the counts and the refusals don't depend on the caller's.
-  sorted.sort_unstable(edit @placed, (a, b) => {
-    (a.outline.nearest, a.number) < (b.outline.nearest, b.number)
-  })
 }
 
 // Fills the span lists of `band`.
-fn Renderer.resolve(edit self, band: Run) {
+simd fn Renderer.resolve(edit self, band: Run, polygons: [Polygon], lens: Lens) {
+  simd512.enable()
   @spans.clear(band, @width)
-  for placed in @placed {
-    rows = placed.outline.rows.overlap(band)
-    if rows.is_empty() { continue }
+  @scene.find_in(band, edit @in_band)
+  for rank in 0..@in_band.size {
+    at = @in_band[rank]
+    placed = @scene.placed[at]
+    rows = band.overlap(Run { start: placed.top, end: placed.bottom })
     for strip in (rows.start - band.start) / strip_height
-        ..=(rows.end - 1 - band.start) / strip_height {
+        ..(rows.end - band.start).ceil_div(strip_height) {
       top = band.start + strip * strip_height
-      part = rows.overlap(Run { start: top, end: top + strip_height })
-      @spans.insert(
-        strip,
-        @outlines.trace(placed.outline, top, part, @width),
-        placed.surface,
-        @surfaces,
-      )
+      runs = @scene.trace(at, top, lowest_bits(band.end - top), polygons, lens)
+      if runs.rows() == 0 { continue }
+      surface = @surface_of[at] else @add_surface(at, polygons, lens)
+      @spans.insert(strip, runs, surface, @surfaces)
     }
   }
 }
 
+fn Renderer.add_surface(edit self, at: u32, polygons: [Polygon], lens: Lens) -> u32 {
+  (placed, surface) = (@scene.placed[at], u32(@surfaces.size))
+  polygon = polygons[placed.polygon]
+  @surfaces.push(Surface(Depth.of(polygon, lens), placed.extent, @width, @height))
+  @skins.push(:bare(polygon.tile))
+  @surface_of[at] = surface
+  surface
+}
+
 // Adds the rows of `band` to a frame. Pixels are only ever appended, so none is written twice.
-fn Renderer.paint(self, band: Run, textures: [Texture<Pixel>], edit frame: Frame<Pixel>) {
+fn Renderer.paint(
+  edit self,
+  band: Run,
+  textures: [Texture<Pixel>],
+  lens: Lens,
+  edit frame: Frame<Pixel>,
+) {
   require band.start <= band.end
   tested claim frame.pixels.size == old frame.pixels.size + band.size() * @width
   claim identical(frame.pixels[..old frame.pixels.size], old frame.pixels)
 
-  for y in band.start..band.end {
-    (slots, row) = (@spans.slots((y - band.start) / strip_height), (y - band.start) % strip_height)
-    if slots[0].end[row] != 0 or slots[slots.size - 1].end[row] != @width {
-      panic("the slots cover each row")
+  for done in 0..band.size() {
+    row = done % strip_height
+    if row == 0 {
+      @paint_strip(done / strip_height, band.start + done, textures, lens, edit frame.counts)
     }
 
-    for at in 1..slots.size {
-      columns = Run { start: slots[at - 1].end[row], end: slots[at].end[row] }
-      surface = slots[at].surface
-      if surface == gap { frame.pixels.grow_by(columns.size(), @background) }
-      if surface == gap or columns.is_empty() { continue }
-
-      skin = @skins[surface]
-      path = skin.path(@surfaces[surface].depth, y, columns)
-      textures[skin.texture].paint(path, columns.size(), edit frame.pixels)
-      frame.counts.kept += 1
-      frame.counts.textured_pixels += columns.size()
-    }
+    frame.pixels.extend(@painter.row(row, @width))
   }
 
   frame.counts.bands += 1
   frame.counts.runs += @spans.runs
   frame.counts.split += @spans.split
   frame.counts.discarded += @spans.discarded
+}
+
+simd fn Renderer.paint_strip(
+  edit self,
+  strip: Int,
+  top: Int,
+  textures: [Texture<Pixel>],
+  lens: Lens,
+  edit counts: Counts,
+) {
+  simd512.enable()
+  slots = @spans.slots(strip)
+  for at in 1..slots.size {
+    (spans, surface) = (Runs { start: slots[at - 1].end, end: slots[at].end }, slots[at].surface)
+    if surface == gap {
+      @painter.paint_gaps(spans)
+      continue
+    }
+
+    depth = @surfaces[surface].depth
+    if @skins[surface] is :bare(tile) { @skins[surface] = :dressed(Skin(tile, depth, lens)) }
+    :dressed(skin) = @skins[surface] else panic("it was just dressed")
+    @painter.paint_spans(spans, top, depth.nearness, skin, textures[skin.texture])
+    counts.kept += spans.rows().count_ones()
+    counts.textured_pixels += spans.pixel_count()
+  }
 }

@@ -19,6 +19,15 @@ pub const no_runs = Runs { start: [i16.max_value(); strip_height], end: [0; stri
 // Returns the rows that have a run.
 pub inline fn Runs.rows(self) -> Rows { left_of(@start, @end) }
 
+// No run may end before it starts.
+pub inline fn Runs.pixel_count(self) -> Int {
+  require left_of(@end, @start) == 0
+
+  var total: i32 = 0
+  for row in 0..strip_height { total += i32(@end[row]) - i32(@start[row]) }
+  total
+}
+
 pub inline fn Runs.overlap(self, other: Runs) -> Runs {
   Runs { start: rightmost(@start, other.start), end: leftmost(@end, other.end) }
 }
@@ -43,13 +52,4 @@ pub inline fn columns(column_of: fn(masks.Lane32) -> i16) -> Columns {
   var all = [i16(0); strip_height]
   for row in 0..strip_height { all[row] = column_of(row) }
   all
-}
-
-// Visits rows from the top down.
-pub inline fn each_row(rows: Rows, visit: fn(masks.Lane32)) {
-  var left = rows
-  while left != 0 {
-    visit(left.trailing_zeros())
-    left &= left - 1
-  }
 }

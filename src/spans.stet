@@ -12,6 +12,7 @@
 import cpu/simd512
 
 import ./camera { Side }
+import ./lanes { lowest_bits }
 import ./outline { Run }
 import ./runs {
   Columns, Rows, Runs, columns, left_of, leftmost, no_runs, pick, rightmost, strip_height,
@@ -47,7 +48,7 @@ pub fn Spans.new(capacity: Size) -> Spans { Spans { capacity } }
 pub simd fn Spans.clear(edit self, band: Run, width: Side) {
   @strips.grow_to(band.size().ceil_div(strip_height), [])
   for first in 0..band.size() by strip_height {
-    in_band = Rows.max_value() >> max(first + strip_height - band.size(), 0)
+    in_band = lowest_bits(band.size() - first)
     edit slots = @strips[first / strip_height]
     slots.clear()
     slots.push(left_edge)

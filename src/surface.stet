@@ -5,8 +5,9 @@ import hint
 
 import ./camera { Side, max_side }
 import ./depth { Depth }
+import ./lanes { each_bit }
 import ./outline { Run }
-import ./runs { Columns, Rows, Runs, columns, each_row, left_of, leftmost, rightmost }
+import ./runs { Columns, Rows, Runs, columns, left_of, leftmost, rightmost }
 
 // The inverse of a polygon's depth, over the screen. `slack` is well above anything that rounding
 // can add to it, here or in `Surface.hiding`.
@@ -71,7 +72,7 @@ simd fn hiding_exactly(depth: Depth, other: Depth, top: Int, shared: Runs, rows:
   }
 
   var won = shared
-  each_row(rows, row => {
+  each_bit(rows, row => {
     run = depth.hiding(other, top + row, Run { start: shared.start[row], end: shared.end[row] })
     (won.start[row], won.end[row]) = (i16(run.start), i16(run.end))
   })

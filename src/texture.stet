@@ -1,9 +1,12 @@
 // Textures, and the loop that copies their texels into a span.
 
 import cpu/simd
+import cpu/simd512
 
 import ./camera { Side, max_side }
-import ./tile { Path }
+import ./lanes { each_bit }
+import ./runs { Runs }
+import ./tile { Paths }
 
 pub data WrongTexelCount { expected: Int, given: Int }
 
@@ -17,8 +20,11 @@ WrongTexelCount is Shown {
 pub type Texture<Pixel: Plain> {
   pub readonly width: Side,
   pub readonly height: Side,
+
+  // Rounding can take a place that's just inside the right or the bottom edge onto that edge, so
+  // the last column and the last row are here twice.
   internal readonly texels: List<Pixel>,
-} where texels.size == width * height
+} where texels.size == (width + 1) * (height + 1)
 
 // The texels go row by row, from the top left.
 pub fn Texture.new(width: Side, height: Side, take texels: List<Pixel>) -> Texture<Pixel>
@@ -27,58 +33,77 @@ pub fn Texture.new(width: Side, height: Side, take texels: List<Pixel>) -> Textu
     fail WrongTexelCount { expected: width * height, given: texels.size }
   }
 
+  texels.reserve_exact(width + height + 1)
+  texels.grow_by(width + height + 1, texels[0])
+  for row in reverse 0..=height {
+    start = row * (width + 1)
+    texels.copy_items(min(row, height - 1) * width, start, width)
+    texels[start + width] = texels[start + width - 1]
+  }
+
   Texture { width, height, texels }
 }
 
-const lanes = 8
+// Pixels are painted in blocks of this many.
+pub const block_size = 16
 
 // A centre that's exactly between two texels would get either one by chance of rounding, or at the
 // texture's edge, the one from the opposite edge. Moving on by this much of a texel settles it.
 const nudge: F32 = 0.00390625
 
-// Appends the `size` pixels of a span to a picture.
-internal simd fn Texture.paint(self, path: Path, size: Size, edit picture: List<Pixel>) {
-  claim picture.size == old picture.size + size
-  claim identical(picture[..old picture.size], old picture)
+// Finding a block's texels takes many steps that wait for each other. So each block is copied this
+// many blocks later, by when the processor has the answer.
+const lag = 4
 
-  simd.enable_gathers()
-  (left, top) = (path.across.start + nudge / F32(@width), path.down.start + nudge / F32(@height))
-  var ks = [F32(0); lanes], positions = [u32(0); lanes], pixels = [@texels[0]; lanes]
-  for lane in 0..lanes { ks[lane] = path.first + F32(lane) }
+// Paints a span on each row of `canvas`, whose rows are `stride` apart. A span's last block runs on
+// past its end.
+internal simd fn Texture.paint(self, spans: Runs, paths: Paths, stride: u16, edit canvas: [Pixel]) {
+  simd512.enable()
+  (width, height) = (F32(@width), F32(@height))
+  var texels = [[u32(0); block_size]; lag], targets = [u32(0); lag], found = 0
+  each_bit(spans.rows(), row => {
+    (left, top) = (paths.across.start[row] + nudge / width, paths.down.start[row] + nudge / height)
+    (bend, across, down) = (paths.bend[row], paths.across.rate[row], paths.down.rate[row])
+    var ks = [F32(0); block_size]
+    for lane in 0..block_size { ks[lane] = paths.first[row] + F32(lane) }
 
-  for done in 0..size by lanes {
-    for lane in 0..lanes {
-      along = ks[lane] / (1.0 + path.bend * ks[lane])
-      column = texel_at(left + path.across.rate * along, @width)
-      row = texel_at(top + path.down.rate * along, @height)
-      positions[lane] = position(row, column, @width, @height)
-      ks[lane] += F32(lanes)
+    for target in row * stride + spans.start[row]..row * stride + spans.end[row] by block_size {
+      turn = found & (lag - 1)
+      if found >= lag {
+        copy_block(@texels, texels[turn], targets[turn], edit canvas)
+      }
+
+      for lane in 0..block_size {
+        along = ks[lane] / (1.0 + bend * ks[lane])
+        texels[turn][lane] = texel_at(top + down * along, height) * u32(@width + 1)
+          + texel_at(left + across * along, width)
+        ks[lane] += F32(block_size)
+      }
+
+      targets[turn] = u32(target)
+      found += 1
     }
+  })
 
-    // Narrow pixels can't be gathered, so in the loop above this would keep it all from vectors.
-    for lane in 0..lanes { pixels[lane] = @texels[positions[lane]] }
-
-    if done + lanes <= size {
-      picture.extend(pixels)
-    } else {
-      picture.extend(pixels[..size - done])
-    }
+  for block in max(found - lag, 0)..found {
+    copy_block(@texels, texels[block % lag], targets[block % lag], edit canvas)
   }
 }
 
-// The claim is what lets the loop above read its texels with no guard.
-inline fn position(row: u32, column: u32, width: Side, height: Side) -> u32 {
-  require row < height, column < width
-  claim result < width * height
+// Lanes past the end of a span can be beyond the horizon, where this gives 0.
+inline fn texel_at(copies: F32, size: F32) -> u32 {
+  claim result <= max_side
 
-  row * u32(width) + column
+  u32(((copies - copies.floor()) * size).to_int_clamped(0, max_side))
 }
 
-// Rounding can take a fraction up to 1, and lanes past the end of a span can be beyond the horizon,
-// so the answer is held inside the texture.
-inline fn texel_at(copies: F32, size: Side) -> u32 {
-  claim result < size
-
-  texel = (copies - copies.floor()) * F32(size)
-  min(u32(texel.to_int_clamped(0, max_side)), u32(size - 1))
+inline fn copy_block<Pixel: Plain>(
+  texels: [Pixel],
+  positions: [u32; block_size],
+  target: Int,
+  edit canvas: [Pixel],
+) {
+  simd.enable_gathers()
+  edit block = canvas[target..target + block_size]
+  for lane in 0..block_size { block[lane] = texels[positions[lane]] }
 }

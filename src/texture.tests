@@ -3,8 +3,10 @@ import random
 import ./camera { Camera, Lens }
 import ./depth { Depth }
 import ./outline { Run }
+import ./painter { Painter }
 import ./plain { holds }
 import ./polygon { Polygon }
+import ./runs { no_runs }
 import ./scenes { World }
 import ./space { Point }
 import ./tile { Skin, Tile }
@@ -16,10 +18,10 @@ fn numbered(width: Side, height: Side) -> Texture<Int> {
 
 fn painted(polygon: Polygon, texture: Texture<Int>, lens: Lens, y: Int, columns: Run) -> List<Int> {
   depth = Depth.of(polygon, lens)
-  var span = List<Int>()
-  path = Skin(polygon.tile, depth, lens).path(depth, y, columns)
-  texture.paint(path, columns.end - columns.start, edit span)
-  span
+  var spans = no_runs, painter = Painter(lens.width, 1, -1)
+  (spans.start[0], spans.end[0]) = (i16(columns.start), i16(columns.end))
+  painter.paint_spans(spans, y, depth.nearness, Skin(polygon.tile, depth, lens), texture)
+  painter.row(0, lens.width)[columns.start..columns.end]
 }
 
 // Checks a row against ray casting, to a hundredth of a texel and a hundredth of a pixel.
@@ -100,4 +102,13 @@ test "each pixel gets the texel that its ray hits" (seed: u64, world: World) {
     polygon = Polygon(0, corners, tile) catch :tile_has_no_area { continue }
     for y in 0..lens.height { check_row(polygon, tile, texture, lens, y) }
   }
+}
+
+test "a place that's rounded onto the far edge takes the last texel" {
+  var spans = no_runs, paths = Paths {}, canvas = List.filled(block_size, -1)
+  (spans.start[0], spans.end[0]) = (0, 1)
+  paths.across.start[0] = (-nudge / 3.0).nextafter(-1.0)
+  paths.down.start[0] = (-nudge / 2.0).nextafter(-1.0)
+  numbered(3, 2).paint(spans, paths, block_size, edit canvas)
+  expect canvas[0] == 5
 }

@@ -1,8 +1,10 @@
 // Places a texture in the world, and finds where in it each pixel of a span falls.
 
-import ./camera { Lens }
+import cpu/simd512
+
+import ./camera { Lens, Ramp }
 import ./depth { Depth }
-import ./outline { Run }
+import ./runs { Runs, strip_height }
 import ./space { PackedPoint, Point, Vector }
 
 // Where one copy of a texture lies. It repeats from there without end, so polygons with the same
@@ -81,27 +83,66 @@ pub fn Skin.new(tile: PackedTile, depth: Depth, lens: Lens) -> Skin {
   }
 }
 
-// A span's path through its texture, in copies of it. Its pixels are numbered k = first, first + 1
-// and so on, and each falls at `start + rate * k / (1 + bend * k)`.
-pub data Path { first: F32, bend: F32, across: Course, down: Course }
+type Floats = [F32; strip_height]
 
-pub data Course { start: F32, rate: F32 }
+// The path through its texture of the span on each row of a strip, in copies of the texture. A
+// span's pixels are numbered k = first, first + 1 and so on, and each falls at
+// `start + rate * k / (1 + bend * k)`.
+pub data Paths {
+  first: Floats = [0.0; strip_height],
+  bend: Floats = [0.0; strip_height],
+  across: Courses = Courses {},
+  down: Courses = Courses {},
+}
 
-pub fn Skin.path(self, depth: Depth, y: Int, columns: Run) -> Path {
+pub data Courses { start: Floats = [0.0; strip_height], rate: Floats = [0.0; strip_height] }
+
+const rows_at_once = 8
+
+// Sets the paths of the rows that have a span, in the strip that starts at the row `top`.
+pub simd fn Skin.find_paths(self, nearness: Ramp, top: Int, spans: Runs, edit paths: Paths) {
+  simd512.enable()
+
   // An F32 is only precise near k = 0, so that's the span's nearer end, where texels are largest.
-  x = if depth.nearness.per_column > 0 { columns.end - 1 } else { columns.start }
-  farness = 1.0 / F64(depth.nearness.at(x, y))
-  bend = F64(depth.nearness.per_column) * farness
-  Path {
-    first: F32(columns.start - x),
-    bend: F32(bend),
-    across: @across.course(F64(x), F64(y), farness, bend),
-    down: @down.course(F64(x), F64(y), farness, bend),
+  (ends, inset) = if nearness.per_column > 0 { (spans.end, 1.0) } else { (spans.start, 0.0) }
+
+  // The nearness may not fit in an F64, but each of these parts does, so their sum rounds just
+  // once.
+  high = FloatRamp(nearness, ~0x3ff_ffff)
+  low = FloatRamp(nearness, 0x3ff_ffff)
+
+  rows = spans.rows()
+  for first in 0..strip_height by rows_at_once {
+    if (rows >> first) & ((1 << rows_at_once) - 1) == 0 { continue }
+    for lane in 0..rows_at_once {
+      row = first + lane
+      (x, y) = (F64(i32(ends[row])) - inset, F64(top + first) + F64(lane))
+      farness = 1.0 / (high.at(x, y) + low.at(x, y))
+      bend = F64(nearness.per_column) * farness
+      (paths.first[row], paths.bend[row]) = (F32(spans.start[row]) - F32(x), F32(bend))
+      (paths.across.start[row], paths.across.rate[row]) = @across.course(x, y, farness, bend)
+      (paths.down.start[row], paths.down.rate[row]) = @down.course(x, y, farness, bend)
+    }
   }
 }
 
-fn Gradient.course(self, x: F64, y: F64, farness: F64, bend: F64) -> Course {
+inline fn Gradient.course(self, x: F64, y: F64, farness: F64, bend: F64) -> (F32, F32) {
   from_eye = (@at_origin + @per_column * x + @per_row * y) * farness
   start = @at_eye + from_eye
-  Course { start: F32(start - start.floor()), rate: F32(@per_column * farness - from_eye * bend) }
+  (F32(start - start.floor()), F32(@per_column * farness - from_eye * bend))
+}
+
+// Some of the bits of a Ramp's numbers.
+type FloatRamp { at_origin: F64, per_column: F64, per_row: F64 }
+
+fn FloatRamp.new(ramp: Ramp, bits: Int) -> FloatRamp {
+  FloatRamp {
+    at_origin: F64(ramp.at_origin & bits),
+    per_column: F64(ramp.per_column & bits),
+    per_row: F64(ramp.per_row & bits),
+  }
+}
+
+inline fn FloatRamp.at(self, x: F64, y: F64) -> F64 {
+  x.mul_add(@per_column, y.mul_add(@per_row, @at_origin))
 }
