@@ -146,6 +146,11 @@ simd fn Renderer.resolve(edit self, band: Run, polygons: [Polygon], lens: Lens) 
     at = @in_band[rank]
     placed = @scene.placed[at]
     rows = band.overlap(Run { start: placed.top, end: placed.bottom })
+    if @scene.count_if_hidden(at, rows, @spans.openings, @width) is some(runs) {
+      @spans.discard(runs)
+      continue
+    }
+
     for strip in (rows.start - band.start) / strip_height
         ..(rows.end - band.start).ceil_div(strip_height) {
       top = band.start + strip * strip_height

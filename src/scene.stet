@@ -6,8 +6,9 @@ import sorted
 import cpu/simd512
 import sorted/numbers
 
-import ./camera { Lens }
+import ./camera { Lens, Side }
 import ./lanes { each_bit, lowest_bits }
+import ./openings { Openings }
 import ./outline { Outline, Outlines, Run }
 import ./polygon { Polygon }
 import ./runs { Rows, Runs, no_runs, strip_height }
@@ -146,6 +147,28 @@ pub simd fn Scene.find_in(self, band: Run, edit found: List<u32>) {
     meets = masks.bitmask_x32(k => (heights.top[k] < bottom) & (heights.bottom[k] > top))
     each_bit(meets, k => found.push(@order[i * 32 + k]))
   }
+}
+
+// Returns how many runs `placed[at]` has on `rows`, but only if they plainly all miss the openings.
+pub inline fn Scene.count_if_hidden(
+  self,
+  at: u32,
+  rows: Run,
+  openings: Openings,
+  width: Side,
+) -> Int? {
+  sketch = try @placed[at].sketch
+  var count = 0
+  for top in rows.start..rows.end by 16 {
+    var trace = @sketches[sketch / batch_size].trace<16>(sketch % batch_size, top, width)
+    wanted = lowest_bits(rows.end - top)
+    count += (wanted & masks.bitmask_x16(row => trace.start[row] < trace.end[row])).count_ones()
+    openings.clip(top, edit trace.start, edit trace.end)
+    open = masks.bitmask_x16(row => trace.start[row] < trace.end[row])
+    if wanted & (trace.doubtful | open) != 0 { return none }
+  }
+
+  count
 }
 
 // Returns the runs of `placed[at]` on `rows`, of the strip that starts at the row `top`.

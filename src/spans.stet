@@ -13,6 +13,7 @@ import cpu/simd512
 
 import ./camera { Side }
 import ./lanes { lowest_bits }
+import ./openings { Openings }
 import ./outline { Run }
 import ./runs {
   Columns, Rows, Runs, columns, left_of, leftmost, no_runs, pick, rightmost, strip_height,
@@ -30,10 +31,17 @@ const left_edge = Slot { end: [0; strip_height], surface: gap, farthest: F32.inf
 
 pub data PoolFull {}
 
+// `misses` counts the insertions that won nothing, since the strip's openings were worked out.
+type Strip { slots: List<Slot> = [], misses: Int = 0 }
+
+// An insertion costs about as much as looking for openings in this many slots.
+const slots_per_miss = 32
+
 pub type Spans {
   capacity: Size,
   top: Int = 0,
-  strips: List<List<Slot>> = [],
+  strips: List<Strip> = [],
+  pub readonly openings: Openings = Openings(),
   pieces: List<Runs> = [],  // what the runs that are being inserted have won, from left to right
   moved: List<Slot> = [],   // room for `splice` to work in
   peak: Int = 0,            // the most spans that were held at once since `clear`
@@ -46,33 +54,42 @@ pub fn Spans.new(capacity: Size) -> Spans { Spans { capacity } }
 
 // Takes back every span and resets the counts. The first strip then starts at the top of `band`.
 pub simd fn Spans.clear(edit self, band: Run, width: Side) {
-  @strips.grow_to(band.size().ceil_div(strip_height), [])
+  @strips.grow_to(band.size().ceil_div(strip_height), Strip {})
   for first in 0..band.size() by strip_height {
     in_band = lowest_bits(band.size() - first)
-    edit slots = @strips[first / strip_height]
+    @strips[first / strip_height].misses = 0
+    edit slots = @strips[first / strip_height].slots
     slots.clear()
     slots.push(left_edge)
     slots.push(Slot { ..left_edge, end: pick(in_band, [i16(width); strip_height], left_edge.end) })
   }
 
+  @openings.open(band, width)
   (@top, @peak, @runs, @split, @discarded) = (band.start, 0, 0, 0, 0)
 }
 
 // Says whether two thirds of the pool have never been needed since `clear`.
 pub fn Spans.is_mostly_unused(self) -> Bool { @peak * 3 <= @capacity }
 
-pub fn Spans.slots(self, strip: Int) -> [Slot] { @strips[strip] }
+pub fn Spans.slots(self, strip: Int) -> [Slot] { @strips[strip].slots }
 
 // Gives a surface each pixel of `runs` that's empty, or whose surface it hides. After a failure the
 // band has to be cleared.
 pub simd fn Spans.insert(edit self, strip: Int, runs: Runs, surface: u32, surfaces: [Surface]) {
   simd512.enable()
-  edit slots = @strips[strip]
-  rows = runs.rows()
-  offered = runs.on(rows, no_runs)
+  (rows, top) = (runs.rows(), @top + strip * strip_height)
+  var offered = copy runs
+  @openings.clip(top, edit offered.start, edit offered.end)
+  if offered.rows() == 0 { return @discard(rows.count_ones()) }
+  offered = offered.on(offered.rows(), no_runs)
+
+  edit slots = @strips[strip].slots
   first = first_past(slots, offered.start)
-  top = @top + strip * strip_height
   find_pieces(slots[first - 1..], offered, surfaces[surface], surfaces, top, edit @pieces)
+  if @pieces.is_empty() {
+    @note_miss(strip, surfaces[surface].extent.nearest)
+    return @discard(rows.count_ones())
+  }
 
   var tally = Tally {}
   for piece in @pieces {
@@ -89,6 +106,30 @@ pub simd fn Spans.insert(edit self, strip: Int, runs: Runs, surface: u32, surfac
   @runs += rows.count_ones()
   @split += tally.split + tally.added - tally.rows.count_ones()
   @discarded += tally.removed + (rows & ~tally.rows).count_ones()
+}
+
+// Counts runs that are wholly hidden.
+pub fn Spans.discard(edit self, runs: Int) {
+  @runs += runs
+  @discarded += runs
+}
+
+// Openings that are out of date are only too wide, so they're left until that has wasted some work.
+inline fn Spans.note_miss(edit self, strip: Int, nearest: F32) {
+  @strips[strip].misses += 1
+  slots = @strips[strip].slots[..]
+  if @strips[strip].misses * slots_per_miss < slots.size { return }
+
+  var opening = no_runs
+  for at in 1..slots.size {
+    span = Runs { start: slots[at - 1].end, end: slots[at].end }
+    open = span.rows() & (if slots[at].farthest < nearest { 0 } else { Rows.max_value() })
+    wider = Runs { start: leftmost(opening.start, span.start), end: span.end }
+    opening = wider.on(open, opening)
+  }
+
+  @openings.set(@top + strip * strip_height, opening)
+  @strips[strip].misses = 0
 }
 
 // Returns the first slot that ends to the right of `columns` on some row, or else the size.
