@@ -92,13 +92,13 @@ pub inline fn Batch.put(edit self, lane: Int, bounds: Bounds) {
 // Returns a bit for each polygon, which is clear if it's off the screen or faces away.
 pub simd fn View.may_see(self, batch: Batch) -> u64 {
   simd512.enable()
-  var room = [F32(0); batch_size], facing = [F32(0); batch_size]
+  var leeway = [F32(0); batch_size]
   for lane in 0..batch_size {
     x = F32(batch.x_y[lane] >> 16) - @eye[0]
     y = F32((batch.x_y[lane] <<% 16) >> 16) - @eye[1]
     z = F32(batch.z_radius[lane] >> 16) - @eye[2]
     radius = F32(batch.z_radius[lane] & 0xffff)
-    room[lane] = lesser(
+    room = lesser(
       lesser(dot(@sides[0], x, y, z, radius), dot(@sides[1], x, y, z, radius)),
       lesser(dot(@sides[2], x, y, z, radius), dot(@sides[3], x, y, z, radius)),
     )
@@ -106,10 +106,16 @@ pub simd fn View.may_see(self, batch: Batch) -> u64 {
     // Each part of the normal is out by less than 1, and the centre by less than a cell.
     word = batch.front[lane]
     front = [F32(word >> 22), F32((word <<% 10) >> 22), F32((word <<% 20) >> 22)]
-    facing[lane] = x.abs() + y.abs() + z.abs() - dot(front, x, y, z, -F32(unit))
+    facing = x.abs() + y.abs() + z.abs() - dot(front, x, y, z, -F32(unit))
+    leeway[lane] = lesser(room + rounding, facing)
   }
 
-  masks.bitmask_x64(lane => (room[lane] > -rounding) & (facing[lane] > 0.0))
+  var seen: u64 = 0
+  for first in 0..batch_size by 16 {
+    seen |= u64(masks.bitmask_x16(lane => leeway[first + lane] > 0.0)) << first
+  }
+
+  seen
 }
 
 inline fn dot(direction: [F32; 3], x: F32, y: F32, z: F32, extra: F32) -> F32 {

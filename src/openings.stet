@@ -3,32 +3,55 @@
 // pixels. In a level of rooms it soon shrinks to a doorway, and most polygons miss it.
 
 import ./camera { Side }
+import ./lanes { lowest_bits }
 import ./outline { Run }
-import ./runs { Runs, strip_height }
+import ./runs { Patch, Runs, columns, no_runs, strip_height }
 
-// The lists have an item for each row from `top` down, and go on for a strip past the band.
-pub type Openings { top: Int = 0, start: List<i16> = [], end: List<i16> = [] }
+// The lists have an item for each row from `top` down. They go on for a strip past the band, where
+// nothing is open.
+pub type Openings { top: i16 = 0, bottom: i16 = 0, start: List<i16> = [], end: List<i16> = [] }
 
 pub fn Openings.new() -> Openings { Openings {} }
 
 pub fn Openings.open(edit self, band: Run, width: Side) {
-  @top = band.start
+  (@top, @bottom) = (i16(band.start), i16(band.end))
   @start.clear()
   @start.grow_by(band.size() + strip_height, 0)
   @end.clear()
-  @end.grow_by(band.size() + strip_height, i16(width))
+  @end.grow_by(band.size(), i16(width))
+  @end.extend(no_runs.end)
 }
 
-// Sets the openings of the strip that starts at the row `top`.
+// Returns the openings of the strip that starts at the row `top`.
+pub inline fn Openings.get(self, top: Int) -> Runs {
+  (starts, ends) = (@start[top - @top..][..strip_height], @end[top - @top..][..strip_height])
+  Runs { start: columns(row => starts[row]), end: columns(row => ends[row]) }
+}
+
 pub inline fn Openings.set(edit self, top: Int, runs: Runs) {
   @start[top - @top..][..strip_height].copy_from(runs.start)
   @end[top - @top..][..strip_height].copy_from(runs.end)
 }
 
-// Cuts the runs of n rows, from `top` down, to the parts that are in the openings.
-pub inline fn Openings.clip<n>(self, top: Int, edit start: [i16; n], edit end: [i16; n]) {
-  (starts, ends) = (@start[top - @top..][..n], @end[top - @top..][..n])
-  for row in 0..n {
-    (start[row], end[row]) = (max(start[row], starts[row]), min(end[row], ends[row]))
+// Returns a patch that holds the openings of the rows from `top` up to `bottom`.
+pub inline fn Openings.around(self, top: i16, bottom: i16) -> Patch {
+  (first, end) = (max(top, @top), min(bottom, @bottom))
+  var widest = no_runs, y: Int = first
+  while y < end {
+    widest = widest.hull(@get(y)).on(lowest_bits(end - y), widest)
+    y += strip_height
+  }
+
+  widest.patch(first, end)
+}
+
+// The patch has to reach into the band.
+pub inline fn Openings.may_show(self, patch: Patch) -> Bool {
+  sides = Runs { start: [patch.left; strip_height], end: [patch.right; strip_height] }
+  var top: Int = max(patch.top, @top)
+  loop {
+    if @get(top).overlap(sides).rows() & lowest_bits(patch.bottom - top) != 0 { return true }
+    top += strip_height
+    if top >= min(patch.bottom, @bottom) { return false }
   }
 }

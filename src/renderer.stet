@@ -9,8 +9,9 @@ import ./lanes { lowest_bits }
 import ./outline { Run }
 import ./painter { Painter }
 import ./polygon { Polygon }
+import ./queue { Queue }
 import ./runs { Runs, strip_height }
-import ./scene { Scene }
+import ./scene { Scene, Shot }
 import ./spans { PoolFull, Spans, gap }
 import ./surface { Extent, Surface }
 import ./survey { Survey }
@@ -58,8 +59,9 @@ pub type Renderer<Pixel: Plain> {
   painter: Painter<Pixel>,
   spans: Spans,
   survey: Survey = Survey(),
+  picked: List<u32> = [],
   scene: Scene = Scene(),
-  in_band: List<u32> = [],
+  queue: Queue = Queue(),
 
   // Few polygons get as far as being inserted, and fewer are painted, so surfaces and skins are
   // made when they're first needed. `surface_of` goes with the scene's `placed`, and `skins` with
@@ -99,11 +101,13 @@ pub fn Renderer.draw(
   }
 
   // A band is never painted with some of its runs missing.
-  claim before Renderer.paint(_, band, _, _, _) { last Renderer.resolve(_, band, _, _) returned _ }
+  claim before Renderer.paint(_, band, _, _, _) { last Renderer.resolve(_, band, _) returned _ }
 
   lens = Lens.of(camera, @width, @height) else fail Refusal.bad_camera
-  @survey.scan(polygons, textures.size, View(lens))
-  @place(polygons, lens)
+  var picked = @picked.take()
+  @survey.scan(polygons, textures.size, View(lens), edit picked)
+  shot = Shot { polygons, picked, lens }
+  @place(shot)
 
   var frame = Frame<Pixel> { width: @width, height: @height, pixels: [], counts: Counts {} }
   frame.pixels.reserve(@width * @height)
@@ -112,7 +116,7 @@ pub fn Renderer.draw(
   var top = 0, band_height: Int = @height
   while top < @height {
     band = Run { start: top, end: min(top + band_height, @height) }
-    @resolve(band, polygons, lens) catch PoolFull(_) {
+    @resolve(band, shot) catch PoolFull(_) {
       if band.size() == 1 { fail Refusal.pool_full(top) }
       band_height = band.size() / 2
       frame.counts.retries += 1
@@ -126,48 +130,44 @@ pub fn Renderer.draw(
     if @spans.is_mostly_unused() { band_height = band.size() * 2 }
   }
 
+  // The runs that were never inserted are all hidden.
+  frame.counts.discarded += @scene.runs - frame.counts.runs
+  frame.counts.runs = @scene.runs
+  @picked = picked
   frame
 }
 
-fn Renderer.place(edit self, polygons: [Polygon], lens: Lens) {
-  @scene.place(polygons, @survey.picked, lens)
+fn Renderer.place(edit self, shot: Shot) {
+  @queue.fill(edit @scene, shot)
   @surface_of.clear()
-  @surface_of.grow_by(@scene.placed.size, none)
+  @surface_of.grow_by(shot.picked.size, none)
   @surfaces.clear()
   @skins.clear()
 }
 
 // Fills the span lists of `band`.
-simd fn Renderer.resolve(edit self, band: Run, polygons: [Polygon], lens: Lens) {
+simd fn Renderer.resolve(edit self, band: Run, shot: Shot) {
   simd512.enable()
   @spans.clear(band, @width)
-  @scene.find_in(band, edit @in_band)
-  for rank in 0..@in_band.size {
-    at = @in_band[rank]
-    placed = @scene.placed[at]
-    rows = band.overlap(Run { start: placed.top, end: placed.bottom })
-    if @scene.count_if_hidden(at, rows, @spans.openings, @width) is some(runs) {
-      @spans.discard(runs)
-      continue
-    }
-
-    for strip in (rows.start - band.start) / strip_height
-        ..(rows.end - band.start).ceil_div(strip_height) {
+  @queue.rewind()
+  while @queue.next(@spans.openings, @scene, shot) is some(id) {
+    patch = @scene.patch(id)
+    (first, end) = (max(patch.top - band.start, 0), min(patch.bottom - band.start, band.size()))
+    for strip in first / strip_height..end.ceil_div(strip_height) {
       top = band.start + strip * strip_height
-      runs = @scene.trace(at, top, lowest_bits(band.end - top), polygons, lens)
-      if runs.rows() == 0 { continue }
-      surface = @surface_of[at] else @add_surface(at, polygons, lens)
+      runs = @scene.trace(id, top, lowest_bits(band.end - top), shot)
+      if runs.overlap(@spans.openings.get(top)).rows() == 0 { continue }
+      surface = @surface_of[id] else @add_surface(id, shot)
       @spans.insert(strip, runs, surface, @surfaces)
     }
   }
 }
 
-fn Renderer.add_surface(edit self, at: u32, polygons: [Polygon], lens: Lens) -> u32 {
-  (placed, surface) = (@scene.placed[at], u32(@surfaces.size))
-  polygon = polygons[placed.polygon]
-  @surfaces.push(Surface(Depth.of(polygon, lens), placed.extent, @width, @height))
+fn Renderer.add_surface(edit self, id: u32, shot: Shot) -> u32 {
+  (polygon, surface) = (shot.polygon(id), u32(@surfaces.size))
+  @surfaces.push(Surface(Depth.of(polygon, shot.lens), @scene.extent(id), @width, @height))
   @skins.push(:bare(polygon.tile))
-  @surface_of[at] = surface
+  @surface_of[id] = surface
   surface
 }
 

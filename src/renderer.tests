@@ -64,5 +64,5 @@ test "most of a level's polygons miss the openings, and are never inserted" {
   var rng = random.new(1), renderer = Renderer(80, 64, 4096, background)
   level = Maze(6)
   _ = renderer.draw(level.camera(80), level.polygons, random_textures(edit rng, texture_count))
-  expect renderer.surfaces.size * 2 < renderer.scene.placed.size
+  expect renderer.surfaces.size * 3 < renderer.picked.size
 }

@@ -13,6 +13,9 @@ pub type Rows = u32
 // A run for each row of a strip. A row has none unless its start is less than its end.
 pub data Runs { start: Columns, end: Columns }
 
+// A rectangle of the screen, which doesn't include its right or bottom edge.
+pub data Patch { left: i16, right: i16, top: i16, bottom: i16 }
+
 // No column is to the right of these starts, or to the left of these ends.
 pub const no_runs = Runs { start: [i16.max_value(); strip_height], end: [0; strip_height] }
 
@@ -30,6 +33,21 @@ pub inline fn Runs.pixel_count(self) -> Int {
 
 pub inline fn Runs.overlap(self, other: Runs) -> Runs {
   Runs { start: rightmost(@start, other.start), end: leftmost(@end, other.end) }
+}
+
+// A row that has no run has to be as it is in `no_runs`, here and in `patch`.
+pub inline fn Runs.hull(self, other: Runs) -> Runs {
+  Runs { start: leftmost(@start, other.start), end: rightmost(@end, other.end) }
+}
+
+// Returns a patch that's just wide enough for all the runs.
+pub inline fn Runs.patch(self, top: i16, bottom: i16) -> Patch {
+  var left = i16.max_value(), right: i16 = 0
+  for row in 0..strip_height {
+    (left, right) = (min(left, @start[row]), max(right, @end[row]))
+  }
+
+  Patch { left, right, top, bottom }
 }
 
 // Returns these runs on `rows`, and `other` elsewhere.

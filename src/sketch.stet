@@ -6,7 +6,9 @@ import masks { Lane16 }
 import cpu/simd512
 
 import ./camera { Lens, Side, max_side }
-import ./lanes { greater, lesser }
+import ./lanes { each_bit, greater, lesser }
+import ./polygon { Polygon }
+import ./runs { Patch, Rows, Runs, columns, strip_height }
 import ./space { Point, Vector }
 
 pub const batch_size = 16
@@ -18,13 +20,17 @@ pub type Quads {
   x: [[i32; batch_size]; 4] = [[0; batch_size]; 4],
   y: [[i32; batch_size]; 4] = [[0; batch_size]; 4],
   z: [[i32; batch_size]; 4] = [[0; batch_size]; 4],
+  has_more: [Bool; batch_size] = [false; batch_size],
+  is_one_sided: [Bool; batch_size] = [false; batch_size],
 }
 
 pub fn Quads.new() -> Quads { Quads {} }
 
-pub inline fn Quads.put(edit self, lane: Lane16, corners: [Point]) {
-  require corners.size >= 3
+pub inline fn Quads.put(edit self, lane: Lane16, polygon: Polygon) {
+  require polygon.corners.size >= 3
 
+  corners = polygon.corners
+  (@has_more[lane], @is_one_sided[lane]) = (corners.size > 4, polygon.sides is :front)
   for i in 0..4 {
     corner = corners[min(i, corners.size - 1)]
     (@x[i][lane], @y[i][lane], @z[i][lane]) = (i32(corner.x), i32(corner.y), i32(corner.z))
@@ -34,10 +40,11 @@ pub inline fn Quads.put(edit self, lane: Lane16, corners: [Point]) {
 // Places along a row are in fixed point.
 const fraction_bits = 15
 const one = 1 << fraction_bits
+const fraction = one - 1
 
 // Rounding moves a crossing by less than 2^-20 of the width, which is 16 roundings of an F32 where
 // the worst case is about 11. Dropping its fraction moves it by less than 1 more.
-fn margin(width: Side) -> Int { width / 32 + 2 }
+fn margin(width: Side) -> i32 { i32(width / 32 + 2) }
 
 // On the row y, an edge crosses at `(y - pivot) * slope + at_pivot`. That has a column and a margin
 // added to it, so its whole part is the first column to the right of the edge. The pivot is the row
@@ -57,13 +64,15 @@ pub type Sketches {
   pub readonly nearest: [F64; batch_size] = [0.0; batch_size],
   pub readonly farthest: Floats = [0.0; batch_size],
 
-  // A polygon covers no pixel outside these rows.
-  pub readonly top: [i16; batch_size] = [0; batch_size],
-  pub readonly bottom: [i16; batch_size] = [0; batch_size],
+  // A polygon covers no pixel outside these.
+  left: [i16; batch_size] = [0; batch_size],
+  right: [i16; batch_size] = [0; batch_size],
+  top: [i16; batch_size] = [0; batch_size],
+  bottom: [i16; batch_size] = [0; batch_size],
 
-  // These have a bit for each lane. Nothing else is known of a polygon that's doubtful.
-  pub readonly from_behind: u16 = 0,
-  pub readonly doubtful: u16 = 0,
+  // These have a bit for each lane. Nothing else is known of a polygon that's unsketched.
+  facing_away: u16 = 0,
+  pub readonly unsketched: u16 = 0,
 }
 
 pub fn Sketches.new() -> Sketches { Sketches {} }
@@ -99,17 +108,20 @@ inline fn Sketches.find_extents(edit self, quads: Quads, lens: Lens) {
   (@nearest, @farthest) = (nearest, farthest)
   (width, height) = (i32(lens.width), i32(lens.height))
   for lane in 0..batch_size {
-    (first_row, end_row) = (next_whole(top[lane] - sixteenth), next_whole(bottom[lane] + sixteenth))
-    has_columns =
-      next_whole(left[lane] - sixteenth) < min(next_whole(right[lane] + sixteenth), width)
-
-    // A polygon that comes close to the eye, or reaches behind it, could be on any row.
+    // A polygon that comes close to the eye, or reaches behind it, could be anywhere.
     is_ahead = F32(nearest[lane]) > F32(safe_depth)
-    if_ahead = if has_columns { min(end_row, height) } else { 0 }
-    if_close = if farthest[lane] > 0.0 { height } else { 0 }
-    @top[lane] = i16(if is_ahead { first_row } else { 0 })
-    @bottom[lane] = i16(if is_ahead { if_ahead } else { if_close })
+    (start, end) = covered(left[lane], right[lane], is_ahead, width)
+    (@left[lane], @right[lane]) = (i16(start), i16(end))
+    rows = if (start < end) & (farthest[lane] > 0.0) { height } else { 0 }
+    (first_row, end_row) = covered(top[lane], bottom[lane], is_ahead, rows)
+    (@top[lane], @bottom[lane]) = (i16(first_row), i16(end_row))
   }
+}
+
+// Returns the start and the end of the pixels, out of `size`, whose centres may be in a range.
+inline fn covered(low: F32, high: F32, is_known: Bool, size: i32) -> (i32, i32) {
+  (start, end) = (next_whole(low - sixteenth), min(next_whole(high + sixteenth), size))
+  (if is_known { start } else { 0 }, if is_known { end } else { size })
 }
 
 inline fn next_whole(place: F32) -> i32 {
@@ -155,41 +167,104 @@ inline fn Sketches.find_edges(edit self, quads: Quads, lens: Lens) {
     }
   }
 
-  @from_behind = masks.bitmask_x16(lane => height[lane] < 0.0)
-  @doubtful = masks.bitmask_x16(lane => leeway[lane] < 0.0)
+  @facing_away = masks.bitmask_x16(lane => height[lane] < 0.0)
+    & masks.bitmask_x16(lane => quads.is_one_sided[lane])
+  @unsketched =
+    masks.bitmask_x16(lane => leeway[lane] < 0.0) | masks.bitmask_x16(lane => quads.has_more[lane])
 }
 
-// A polygon's runs on n rows, and a bit for each row on which rounding may have changed the run.
-pub data Trace<n> { start: [i16; n], end: [i16; n], doubtful: u32 }
+// Returns a bit for each polygon that was sketched, and may cover a pixel.
+pub inline fn Sketches.sketched(self) -> u32 { @taller_than(0) & ~(@facing_away | @unsketched) }
 
-// Traces one of the polygons from the row `top` down.
-pub inline fn Sketches.trace<n>(self, lane: Lane16, top: Int, width: Side) -> Trace<n> {
-  require n <= 32
+pub inline fn Sketches.taller_than(self, rows: i16) -> u16 {
+  masks.bitmask_x16(lane => i32(@bottom[lane]) - i32(@top[lane]) > i32(rows))
+}
 
+pub inline fn Sketches.patch(self, lane: Lane16) -> Patch {
+  Patch { left: @left[lane], right: @right[lane], top: @top[lane], bottom: @bottom[lane] }
+}
+
+// Fills in what couldn't be sketched, apart from the edges.
+pub fn Sketches.set(edit self, lane: Lane16, patch: Patch, nearest: Int, farthest: Int) {
+  (@left[lane], @right[lane]) = (patch.left, patch.right)
+  (@top[lane], @bottom[lane]) = (patch.top, patch.bottom)
+  (@nearest[lane], @farthest[lane]) = (F64(nearest), F32(farthest))
+}
+
+// Where a polygon's runs start and end on n rows, in fixed point. Each true place is less than
+// twice the margin before the one here.
+type Crossings<n> { left: [i32; n], right: [i32; n] }
+
+inline fn Sketches.crossings<n>(self, lane: Lane16, top: F32, width: Side) -> Crossings<n> {
   // With the bits of the right edges flipped, the greatest signed number is the last left edge, and
-  // the greatest unsigned one is the first right edge.
+  // the greatest unsigned one is the first right edge. Places off the screen are moved to just
+  // beside it, half way between two columns, where they're in no doubt.
   limit = i32(width * one + one / 2)
-  var left = [i32(one / 2); n], right = [~u32(limit); n]
+  var left = [i32(one / 2); n], flipped = [~u32(limit); n], right = [i32(0); n]
   for i in 0..4 {
     edges = @edges[i]
     for row in 0..n {
-      rise = F32(row) + F32(top) - edges.pivot[lane]
+      rise = F32(row) + top - edges.pivot[lane]
       crossing = rise.mul_add(edges.slope[lane], edges.at_pivot[lane])
       bits = i32(crossing.to_int_clamped(one / 2, (max_side + 1) * one)) ^ edges.side[lane]
-      (left[row], right[row]) = (max(left[row], bits), max(right[row], u32.wrap(bits)))
+      (left[row], flipped[row]) = (max(left[row], bits), max(flipped[row], u32.wrap(bits)))
     }
   }
 
-  var trace = Trace<n> { start: [0; n], end: [0; n], doubtful: 0 }
   for row in 0..n {
-    (start, end) = (u32.wrap(min(left[row], limit)), ~right[row])
-    trace.start[row] = i16.wrap(start >> fraction_bits)
-    trace.end[row] = i16.wrap(end >> fraction_bits)
-    is_close = min(start % one, end % one) <= u32(2 * margin(width))
-    trace.doubtful |= if is_close { u32(1) << row } else { 0 }
+    (left[row], right[row]) = (min(left[row], limit), i32.wrap(~flipped[row]))
   }
 
-  trace
+  Crossings { left, right }
+}
+
+// `doubtful` has the rows on which rounding may have changed the run.
+pub data Trace { runs: Runs, doubtful: Rows }
+
+// Traces one of the polygons on the strip that starts at the row `top`.
+pub inline fn Sketches.trace(self, lane: Lane16, top: Int, width: Side) -> Trace {
+  Crossings { left, right } = @crossings<strip_height>(lane, F32(top), width)
+  doubt = 2 * margin(width)
+  Trace {
+    runs: Runs {
+      start: columns(row => i16(left[row] >> fraction_bits)),
+      end: columns(row => i16(right[row] >> fraction_bits)),
+    },
+    doubtful: masks.bitmask_x32(row => min(left[row] & fraction, right[row] & fraction) < doubt),
+  }
+}
+
+// How many runs some polygons have, and a bit for each polygon that has any. That leaves out those
+// that are `doubtful`.
+pub data Census { runs: Int, with_runs: u16, doubtful: u16 }
+
+// Counts the runs of the polygons in `lanes`, on the 16 rows of each that follow its first `done`.
+pub inline fn Sketches.census(self, lanes: u32, done: i16, width: Side) -> Census {
+  var tops = [F32(0); batch_size]
+  for lane in 0..batch_size { tops[lane] = F32(@top[lane]) + F32(done) }
+
+  // These have a bit for each row on which a polygon has a run.
+  var surely = [u16(0); batch_size], perhaps = [u16(0); batch_size]
+  doubt = 2 * margin(width)
+  each_bit(lanes, lane => {
+    Crossings { left, right } = @crossings<16>(lane, tops[lane], width)
+    surely[lane] = masks.bitmask_x16(row => (left[row] | fraction) < right[row] - doubt)
+    perhaps[lane] = masks.bitmask_x16(row => ((left[row] - doubt) | fraction) < right[row])
+  })
+
+  var settled = [u32(0); batch_size], runs: u32 = 0
+  for lane in 0..batch_size {
+    rows = (i32(@bottom[lane]) - i32(@top[lane]) - i32(done)).clamp(0, 16)
+    on_screen = u32(surely[lane]) & ((u32(1) << rows) - 1)
+    settled[lane] = if surely[lane] == perhaps[lane] { on_screen } else { 0 }
+    runs += u32(settled[lane].count_ones())
+  }
+
+  Census {
+    runs,
+    with_runs: masks.bitmask_x16(lane => settled[lane] != 0),
+    doubtful: masks.bitmask_x16(lane => surely[lane] != perhaps[lane]),
+  }
 }
 
 // A Vector in floats.

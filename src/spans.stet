@@ -78,17 +78,16 @@ pub fn Spans.slots(self, strip: Int) -> [Slot] { @strips[strip].slots }
 pub simd fn Spans.insert(edit self, strip: Int, runs: Runs, surface: u32, surfaces: [Surface]) {
   simd512.enable()
   (rows, top) = (runs.rows(), @top + strip * strip_height)
-  var offered = copy runs
-  @openings.clip(top, edit offered.start, edit offered.end)
-  if offered.rows() == 0 { return @discard(rows.count_ones()) }
-  offered = offered.on(offered.rows(), no_runs)
+  open = runs.overlap(@openings.get(top))
+  if open.rows() == 0 { return @discard(rows) }
+  offered = open.on(open.rows(), no_runs)
 
   edit slots = @strips[strip].slots
   first = first_past(slots, offered.start)
   find_pieces(slots[first - 1..], offered, surfaces[surface], surfaces, top, edit @pieces)
   if @pieces.is_empty() {
     @note_miss(strip, surfaces[surface].extent.nearest)
-    return @discard(rows.count_ones())
+    return @discard(rows)
   }
 
   var tally = Tally {}
@@ -109,9 +108,9 @@ pub simd fn Spans.insert(edit self, strip: Int, runs: Runs, surface: u32, surfac
 }
 
 // Counts runs that are wholly hidden.
-pub fn Spans.discard(edit self, runs: Int) {
-  @runs += runs
-  @discarded += runs
+inline fn Spans.discard(edit self, rows: Rows) {
+  @runs += rows.count_ones()
+  @discarded += rows.count_ones()
 }
 
 // Openings that are out of date are only too wide, so they're left until that has wasted some work.
@@ -124,8 +123,7 @@ inline fn Spans.note_miss(edit self, strip: Int, nearest: F32) {
   for at in 1..slots.size {
     span = Runs { start: slots[at - 1].end, end: slots[at].end }
     open = span.rows() & (if slots[at].farthest < nearest { 0 } else { Rows.max_value() })
-    wider = Runs { start: leftmost(opening.start, span.start), end: span.end }
-    opening = wider.on(open, opening)
+    opening = opening.hull(span).on(open, opening)
   }
 
   @openings.set(@top + strip * strip_height, opening)

@@ -12,16 +12,22 @@ import ./renderer { Refusal }
 
 // The lists keep their memory from one frame to the next.
 pub type Survey {
-  pub readonly picked: List<u32> = [],  // positions in the list of polygons
-  marks: List<u64> = [],  // a bit for each number, shared by those whose low bits are the same
+  marks: List<u64> = [],     // a bit for each number, shared by those whose low bits are the same
   suspects: List<Int> = [],  // numbers whose bit was already set
   numbers: Set<Int> = Set(),
 }
 
 pub fn Survey.new() -> Survey { Survey {} }
 
+// Sets `picked` to the positions of the polygons that may be seen.
 // Polygons that are out of sight are checked too, so that a mistake doesn't wait to be looked at.
-pub simd fn Survey.scan(edit self, polygons: [Polygon], texture_count: Size, view: View) {
+pub simd fn Survey.scan(
+  edit self,
+  polygons: [Polygon],
+  texture_count: Size,
+  view: View,
+  edit picked: List<u32>,
+) {
   simd512.enable()
   @suspects.clear()
   @marks.clear()
@@ -37,16 +43,15 @@ pub simd fn Survey.scan(edit self, polygons: [Polygon], texture_count: Size, vie
     }
 
     seen = view.may_see(batch) & (u64.max_value() >> (batch_size - group.size))
-    if @picked.size < count + batch_size { @picked.grow_by(batch_size, 0) }
+    if picked.size < count + batch_size { picked.grow_by(batch_size, 0) }
     for quarter in 0..batch_size by 16 {
       var positions = [u32(first + quarter); 16]
       for lane in 0..16 { positions[lane] |= u32(lane) }
-      count =
-        filters.append_selected_u32(positions, (seen >> quarter) & 0xffff, edit @picked, count)
+      count = filters.append_selected_u32(positions, (seen >> quarter) & 0xffff, edit picked, count)
     }
   }
 
-  @picked.truncate(count)
+  picked.truncate(count)
   if not @suspects.is_empty() { @check_suspects(polygons, texture_count) }
 }
 

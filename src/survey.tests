@@ -7,8 +7,8 @@ fn fault_in(polygons: [(Int, Size)]) -> Refusal? {
   corners = [Point(0, -99, 0), Point(9, -99, 0), Point(0, -99, 9)]
   lens = Lens.of(Camera { eye: Point(0, 0, 0) }, 8, 8) else panic("the camera is good")
   made = polygons.map(((number, texture)) => shape(number, corners, texture))
-  var survey = Survey()
-  survey.scan(made, 1, View(lens)) catch refusal { return refusal }
+  var survey = Survey(), picked = List<u32>()
+  survey.scan(made, 1, View(lens), edit picked) catch refusal { return refusal }
   none
 }
 
