@@ -2,10 +2,10 @@
 // inserted, no later one can have that pixel. A row's opening is a run that holds all of its other
 // pixels. In a level of rooms it soon shrinks to a doorway, and most polygons miss it.
 
+import ./band { Band }
 import ./camera { Side }
 import ./lanes { lowest_bits }
-import ./outline { Run }
-import ./runs { Patch, Runs, columns, no_runs, strip_height }
+import ./runs { Patch, Rows, Runs, columns, no_runs, strip_height }
 
 // The lists have an item for each row from `top` down. They go on for a strip past the band, where
 // nothing is open.
@@ -13,8 +13,8 @@ pub type Openings { top: i16 = 0, bottom: i16 = 0, start: List<i16> = [], end: L
 
 pub fn Openings.new() -> Openings { Openings {} }
 
-pub fn Openings.open(edit self, band: Run, width: Side) {
-  (@top, @bottom) = (i16(band.start), i16(band.end))
+pub fn Openings.open(edit self, band: Band, width: Side) {
+  (@top, @bottom) = (i16(band.top), i16(band.bottom))
   @start.clear()
   @start.grow_by(band.size() + strip_height, 0)
   @end.clear()
@@ -28,9 +28,10 @@ pub inline fn Openings.get(self, top: Int) -> Runs {
   Runs { start: columns(row => starts[row]), end: columns(row => ends[row]) }
 }
 
-pub inline fn Openings.set(edit self, top: Int, runs: Runs) {
-  @start[top - @top..][..strip_height].copy_from(runs.start)
-  @end[top - @top..][..strip_height].copy_from(runs.end)
+pub inline fn Openings.set(edit self, top: Int, rows: Rows, runs: Runs) {
+  all = runs.on(rows, @get(top))
+  @start[top - @top..][..strip_height].copy_from(all.start)
+  @end[top - @top..][..strip_height].copy_from(all.end)
 }
 
 // Returns a patch that holds the openings of the rows from `top` up to `bottom`.
@@ -45,12 +46,17 @@ pub inline fn Openings.around(self, top: i16, bottom: i16) -> Patch {
   widest.patch(first, end)
 }
 
+// Returns the rows, from `top` down, whose openings a patch meets or is below.
+pub inline fn Openings.meeting(self, patch: Patch, top: Int) -> Rows {
+  sides = Runs { start: [patch.left; strip_height], end: [patch.right; strip_height] }
+  @get(top).overlap(sides).rows() & lowest_bits(patch.bottom - top)
+}
+
 // The patch has to reach into the band.
 pub inline fn Openings.may_show(self, patch: Patch) -> Bool {
-  sides = Runs { start: [patch.left; strip_height], end: [patch.right; strip_height] }
   var top: Int = max(patch.top, @top)
   loop {
-    if @get(top).overlap(sides).rows() & lowest_bits(patch.bottom - top) != 0 { return true }
+    if @meeting(patch, top) != 0 { return true }
     top += strip_height
     if top >= min(patch.bottom, @bottom) { return false }
   }

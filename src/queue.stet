@@ -25,6 +25,8 @@ type Group {
   bottom: [i16; group_size] = [0; group_size],
 }
 
+type Entry { nearest: F64, number: Int, id: u32 }
+
 // The lists keep their memory from one frame to the next.
 pub type Queue {
   // A key has an id in its `id_bits`, and as much of the depth as fits above them.
@@ -32,9 +34,9 @@ pub type Queue {
   id_bits: u32 = 0,
   groups: List<Group> = [],
 
-  opened: Size = 0,       // how many groups the band has got to
-  waiting: u32 = 0,       // the lanes of the last of those that are still to be looked at
-  ready: List<u32> = [],  // ids in exact order, with the next one last
+  opened: Size = 0,         // how many groups the band has got to
+  waiting: u32 = 0,         // the lanes of the last of those that are still to be looked at
+  ready: List<Entry> = [],  // in exact order, with the next one last
 }
 
 pub fn Queue.new() -> Queue { Queue {} }
@@ -70,7 +72,7 @@ pub fn Queue.rewind(edit self) {
 // Returns the id of the next polygon that may show through the openings.
 pub simd fn Queue.next(edit self, openings: Openings, scene: Scene, shot: Shot) -> u32? {
   simd512.enable()
-  if not @ready.is_empty() { return @ready.pop() }
+  if not @ready.is_empty() { return @ready.pop()?.id }
 
   // Once one polygon is found, only those of roughly the same depth could come before it.
   var last_key = u32.max_value()
@@ -87,13 +89,17 @@ pub simd fn Queue.next(edit self, openings: Openings, scene: Scene, shot: Shot) 
     if group.keys[lane] > last_key { break }
     @waiting &= @waiting - 1
     if openings.may_show(group.patch(lane)) {
-      @ready.push(group.keys[lane] & @id_bits)
+      id = group.keys[lane] & @id_bits
+      @ready.push(Entry { nearest: scene.nearest(id), number: shot.polygon(id).number, id })
       last_key = group.keys[lane] | @id_bits
     }
   }
 
-  if @ready.size > 1 { sort_last_first(edit @ready, scene, shot) }
-  @ready.pop()
+  if @ready.size > 1 {
+    sorted.sort_unstable(edit @ready, (a, b) => (a.nearest, a.number) > (b.nearest, b.number))
+  }
+
+  @ready.pop()?.id
 }
 
 // Returns a bit for each patch that meets one rectangle around the openings of the group's rows.
@@ -110,10 +116,4 @@ inline fn Group.near_openings(self, openings: Openings) -> u16 {
 
 inline fn Group.patch(self, lane: Int) -> Patch {
   Patch { left: @left[lane], right: @right[lane], top: @top[lane], bottom: @bottom[lane] }
-}
-
-fn sort_last_first(edit ids: [u32], scene: Scene, shot: Shot) {
-  sorted.sort_unstable(edit ids, (a, b) => {
-    (scene.nearest(a), shot.polygon(a).number) > (scene.nearest(b), shot.polygon(b).number)
-  })
 }

@@ -1,7 +1,7 @@
 import random
 
+import ./band { Band }
 import ./camera { Camera, Lens }
-import ./outline { Run }
 import ./scenes { shape }
 import ./space { Point }
 
@@ -19,7 +19,7 @@ test "polygons come in order of their nearest corners, and then their numbers" (
   shot = Shot { polygons, picked, lens }
 
   var scene = Scene(), queue = Queue(), openings = Openings(), found = List<Int>()
-  openings.open(Run { start: 0, end: 8 }, 8)
+  openings.open(Band { top: 0, bottom: 8 }, 8)
   queue.fill(edit scene, shot)
   while queue.next(openings, scene, shot) is some(id) { found.push(polygons[id].number) }
   expect found == expected

@@ -2,17 +2,16 @@
 
 import cpu/simd512
 
+import ./band { Band, Grain }
 import ./bounds { View }
 import ./camera { Camera, Lens, Side }
 import ./depth { Depth }
-import ./lanes { lowest_bits }
-import ./outline { Run }
 import ./painter { Painter }
 import ./polygon { Polygon }
 import ./queue { Queue }
 import ./runs { Runs, strip_height }
 import ./scene { Scene, Shot }
-import ./spans { PoolFull, Spans, gap }
+import ./spans { Crowded, PoolFull, Spans, gap }
 import ./surface { Extent, Surface }
 import ./survey { Survey }
 import ./texture { Texture }
@@ -113,18 +112,22 @@ pub fn Renderer.draw(
   frame.pixels.reserve(@width * @height)
 
   // A band is only painted once all of its runs are in, so an attempt that fails textures nothing.
-  var top = 0, band_height: Int = @height
+  var top = 0, band_height: Int = @height, grain = Grain.coarse
   while top < @height {
-    band = Run { start: top, end: min(top + band_height, @height) }
-    @resolve(band, shot) catch PoolFull(_) {
-      if band.size() == 1 { fail Refusal.pool_full(top) }
-      band_height = band.size() / 2
-      frame.counts.retries += 1
+    band = Band { top, bottom: min(top + band_height, @height), grain }
+    @resolve(band, shot) catch trouble {
+      match trouble {
+        Crowded(crowded) => grain = crowded.grain
+        PoolFull(_) if band.size() == 1 => fail Refusal.pool_full(top)
+        PoolFull(_) =>
+          (band_height, frame.counts.retries) = (band.size() / 2, frame.counts.retries + 1)
+      }
+
       continue
     }
 
     @paint(band, textures, lens, edit frame)
-    top = band.end
+    top = band.bottom
 
     // Without this, one crowded row would make all the bands below it short.
     if @spans.is_mostly_unused() { band_height = band.size() * 2 }
@@ -146,16 +149,16 @@ fn Renderer.place(edit self, shot: Shot) {
 }
 
 // Fills the span lists of `band`.
-simd fn Renderer.resolve(edit self, band: Run, shot: Shot) {
+simd fn Renderer.resolve(edit self, band: Band, shot: Shot) {
   simd512.enable()
   @spans.clear(band, @width)
   @queue.rewind()
   while @queue.next(@spans.openings, @scene, shot) is some(id) {
     patch = @scene.patch(id)
-    (first, end) = (max(patch.top - band.start, 0), min(patch.bottom - band.start, band.size()))
-    for strip in first / strip_height..end.ceil_div(strip_height) {
-      top = band.start + strip * strip_height
-      runs = @scene.trace(id, top, lowest_bits(band.end - top), shot)
+    for strip in band.strip_of(patch.top)..=band.strip_of(patch.bottom - 1) {
+      (top, rows) = (band.top_of(strip), band.rows_of(strip))
+      if @spans.openings.meeting(patch, top) & rows == 0 { continue }
+      runs = @scene.trace(id, top, rows, shot)
       if runs.overlap(@spans.openings.get(top)).rows() == 0 { continue }
       surface = @surface_of[id] else @add_surface(id, shot)
       @spans.insert(strip, runs, surface, @surfaces)
@@ -174,22 +177,18 @@ fn Renderer.add_surface(edit self, id: u32, shot: Shot) -> u32 {
 // Adds the rows of `band` to a frame. Pixels are only ever appended, so none is written twice.
 fn Renderer.paint(
   edit self,
-  band: Run,
+  band: Band,
   textures: [Texture<Pixel>],
   lens: Lens,
   edit frame: Frame<Pixel>,
 ) {
-  require band.start <= band.end
   tested claim frame.pixels.size == old frame.pixels.size + band.size() * @width
   claim identical(frame.pixels[..old frame.pixels.size], old frame.pixels)
 
-  for done in 0..band.size() {
-    row = done % strip_height
-    if row == 0 {
-      @paint_strip(done / strip_height, band.start + done, textures, lens, edit frame.counts)
-    }
-
-    frame.pixels.extend(@painter.row(row, @width))
+  for y in band.top..band.bottom {
+    strip = band.strip_of(y)
+    if y == band.top_of(strip) { @paint_strip(strip, y, textures, lens, edit frame.counts) }
+    frame.pixels.extend(@painter.row(y - band.top_of(strip), @width))
   }
 
   frame.counts.bands += 1

@@ -2,7 +2,8 @@ import random { Rng }
 
 import /demo/maze { Maze, texture_count }
 import ./plain_renderer { background }
-import ./scenes { World }
+import ./scenes { World, shape }
+import ./space { Point }
 
 type Outcome = drawn(Frame<Int>) | refused(Refusal)
 
@@ -65,4 +66,19 @@ test "most of a level's polygons miss the openings, and are never inserted" {
   level = Maze(6)
   _ = renderer.draw(level.camera(80), level.polygons, random_textures(edit rng, texture_count))
   expect renderer.surfaces.size * 3 < renderer.picked.size
+}
+
+test "a crowd of specks is drawn in thinner strips, with the same answers" {
+  (count, pool_size, grain) =
+    each((500, 4096, Grain.medium), (2500, 4096, Grain.fine), (2500, 600, Grain.medium))
+  var rng = random.new(1), renderer = Renderer(96, 21, pool_size, background)
+  var polygons = List.filled_by(count, i => {
+    (x, y, z) = (rng.between(-960, 960), rng.between(900, 1000), rng.between(-210, 210))
+    shape(i, [Point(x, y, z), Point(x + 40, y, z), Point(x, y + 30, z + 40)], i % 9)
+  })
+
+  polygons.push(shape(-1, [Point(-900, 950, -300), Point(900, 990, 0), Point(0, 970, 300)]))
+  camera = Camera { eye: Point(0, 0, 0) }
+  compare(edit renderer, pool_size, camera, polygons, random_textures(edit rng, 9))
+  expect renderer.spans.band.grain == grain
 }

@@ -11,8 +11,8 @@
 
 import cpu/simd512
 
+import ./band { Band, Grain }
 import ./camera { Side }
-import ./lanes { lowest_bits }
 import ./openings { Openings }
 import ./outline { Run }
 import ./runs {
@@ -31,6 +31,11 @@ const left_edge = Slot { end: [0; strip_height], surface: gap, farthest: F32.inf
 
 pub data PoolFull {}
 
+// A strip has more than `crowd` slots, and the band would be quicker with this grain.
+pub data Crowded { grain: Grain }
+
+const crowd = 512
+
 // `misses` counts the insertions that won nothing, since the strip's openings were worked out.
 type Strip { slots: List<Slot> = [], misses: Int = 0 }
 
@@ -39,7 +44,7 @@ const slots_per_miss = 32
 
 pub type Spans {
   capacity: Size,
-  top: Int = 0,
+  pub readonly band: Band = Band { top: 0, bottom: 1 },
   strips: List<Strip> = [],
   pub readonly openings: Openings = Openings(),
   pieces: List<Runs> = [],  // what the runs that are being inserted have won, from left to right
@@ -52,20 +57,18 @@ pub type Spans {
 
 pub fn Spans.new(capacity: Size) -> Spans { Spans { capacity } }
 
-// Takes back every span and resets the counts. The first strip then starts at the top of `band`.
-pub simd fn Spans.clear(edit self, band: Run, width: Side) {
-  @strips.grow_to(band.size().ceil_div(strip_height), Strip {})
-  for first in 0..band.size() by strip_height {
-    in_band = lowest_bits(band.size() - first)
-    @strips[first / strip_height].misses = 0
-    edit slots = @strips[first / strip_height].slots
-    slots.clear()
-    slots.push(left_edge)
-    slots.push(Slot { ..left_edge, end: pick(in_band, [i16(width); strip_height], left_edge.end) })
+// Takes back every span and resets the counts.
+pub simd fn Spans.clear(edit self, band: Band, width: Side) {
+  @strips.grow_to(band.strip_count(), Strip {})
+  for at, edit strip in @strips[..band.strip_count()] {
+    right_edge = pick(band.rows_of(at), [i16(width); strip_height], left_edge.end)
+    strip.misses = 0
+    strip.slots.clear()
+    strip.slots.extend([left_edge, Slot { ..left_edge, end: right_edge }])
   }
 
   @openings.open(band, width)
-  (@top, @peak, @runs, @split, @discarded) = (band.start, 0, 0, 0, 0)
+  (@band, @peak, @runs, @split, @discarded) = (band, 0, 0, 0, 0)
 }
 
 // Says whether two thirds of the pool have never been needed since `clear`.
@@ -77,7 +80,7 @@ pub fn Spans.slots(self, strip: Int) -> [Slot] { @strips[strip].slots }
 // band has to be cleared.
 pub simd fn Spans.insert(edit self, strip: Int, runs: Runs, surface: u32, surfaces: [Surface]) {
   simd512.enable()
-  (rows, top) = (runs.rows(), @top + strip * strip_height)
+  (rows, top) = (runs.rows(), @band.top_of(strip))
   open = runs.overlap(@openings.get(top))
   if open.rows() == 0 { return @discard(rows) }
   offered = open.on(open.rows(), no_runs)
@@ -101,6 +104,8 @@ pub simd fn Spans.insert(edit self, strip: Int, runs: Runs, surface: u32, surfac
     @peak = max(@peak, held + tally.highest())
     if @peak > @capacity { fail PoolFull {} }
   }
+
+  if slots.size > crowd and @band.grain.finer is some(grain) { fail Crowded { grain } }
 
   @runs += rows.count_ones()
   @split += tally.split + tally.added - tally.rows.count_ones()
@@ -126,7 +131,7 @@ inline fn Spans.note_miss(edit self, strip: Int, nearest: F32) {
     opening = opening.hull(span).on(open, opening)
   }
 
-  @openings.set(@top + strip * strip_height, opening)
+  @openings.set(@band.top_of(strip), @band.rows_of(strip), opening)
   @strips[strip].misses = 0
 }
 

@@ -1,5 +1,6 @@
 import ./camera { Ramp }
 import ./depth { Depth }
+import ./outline { Run }
 import ./surface { Extent }
 
 const width = 8
@@ -30,7 +31,7 @@ fn inserted(strokes: [Stroke], capacity: Size = width) -> Spans {
   })
 
   var spans = Spans(capacity)
-  spans.clear(Run { start: 0, end: 1 }, width)
+  spans.clear(Band { top: 0, bottom: 1 }, width)
   for i, stroke in strokes {
     var runs = no_runs
     (runs.start[0], runs.end[0]) = (i16(stroke.columns().start), i16(stroke.columns().end))
