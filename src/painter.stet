@@ -27,7 +27,7 @@ pub fn Painter.paint_gaps(edit self, gaps: Runs) {
   })
 }
 
-// The strip starts at the row `top`.
+// The strip starts at the row `top`, and will be appended to `frame`.
 pub fn Painter.paint_spans(
   edit self,
   spans: Runs,
@@ -35,9 +35,10 @@ pub fn Painter.paint_spans(
   nearness: Ramp,
   skin: Skin,
   texture: Texture<Pixel>,
+  frame: [Pixel],
 ) {
   skin.find_paths(nearness, top, spans, edit @paths)
-  texture.paint(spans, @paths, @stride, edit @canvas)
+  texture.paint(spans, @paths, @stride, edit @canvas, frame[frame.size..])
 }
 
 // Returns a finished row of the strip.

@@ -187,7 +187,7 @@ fn Renderer.paint(
 
   for y in band.top..band.bottom {
     strip = band.strip_of(y)
-    if y == band.top_of(strip) { @paint_strip(strip, y, textures, lens, edit frame.counts) }
+    if y == band.top_of(strip) { @paint_strip(strip, y, textures, lens, edit frame) }
     frame.pixels.extend(@painter.row(y - band.top_of(strip), @width))
   }
 
@@ -203,7 +203,7 @@ simd fn Renderer.paint_strip(
   top: Int,
   textures: [Texture<Pixel>],
   lens: Lens,
-  edit counts: Counts,
+  edit frame: Frame<Pixel>,
 ) {
   simd512.enable()
   slots = @spans.slots(strip)
@@ -217,8 +217,8 @@ simd fn Renderer.paint_strip(
     depth = @surfaces[surface].depth
     if @skins[surface] is :bare(tile) { @skins[surface] = :dressed(Skin(tile, depth, lens)) }
     :dressed(skin) = @skins[surface] else panic("it was just dressed")
-    @painter.paint_spans(spans, top, depth.nearness, skin, textures[skin.texture])
-    counts.kept += spans.rows().count_ones()
-    counts.textured_pixels += spans.pixel_count()
+    @painter.paint_spans(spans, top, depth.nearness, skin, textures[skin.texture], frame.pixels)
+    frame.counts.kept += spans.rows().count_ones()
+    frame.counts.textured_pixels += spans.pixel_count()
   }
 }

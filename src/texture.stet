@@ -20,25 +20,14 @@ WrongTexelCount is Shown {
 pub type Texture<Pixel: Plain> {
   pub readonly width: Side,
   pub readonly height: Side,
-
-  // Rounding can take a place that's just inside the right or the bottom edge onto that edge, so
-  // the last column and the last row are here twice.
   internal readonly texels: List<Pixel>,
-} where texels.size == (width + 1) * (height + 1)
+} where texels.size == width * height
 
 // The texels go row by row, from the top left.
 pub fn Texture.new(width: Side, height: Side, take texels: List<Pixel>) -> Texture<Pixel>
     fails WrongTexelCount {
   if texels.size != width * height {
     fail WrongTexelCount { expected: width * height, given: texels.size }
-  }
-
-  texels.reserve_exact(width + height + 1)
-  texels.grow_by(width + height + 1, texels[0])
-  for row in reverse 0..=height {
-    start = row * (width + 1)
-    texels.copy_items(min(row, height - 1) * width, start, width)
-    texels[start + width] = texels[start + width - 1]
   }
 
   Texture { width, height, texels }
@@ -52,8 +41,16 @@ pub const block_size = 16
 const nudge: F32 = 0.00390625
 
 // Paints a span on each row of `canvas`, whose rows are `stride` apart. A span's last block runs on
-// past its end.
-internal simd fn Texture.paint(self, spans: Runs, paths: Paths, stride: u16, edit canvas: [Pixel]) {
+// past its end. `unwritten` is an empty slice at the place that the canvas will be copied to, so
+// that the memory there can be fetched meanwhile.
+internal simd fn Texture.paint(
+  self,
+  spans: Runs,
+  paths: Paths,
+  stride: u16,
+  edit canvas: [Pixel],
+  unwritten: [Pixel],
+) {
   simd512.enable()
   var lefts = [F32(0); strip_height], tops = [F32(0); strip_height]
   for row in 0..strip_height {
@@ -67,6 +64,7 @@ internal simd fn Texture.paint(self, spans: Runs, paths: Paths, stride: u16, edi
     for lane in 0..block_size { ks[lane] = paths.first[row] + F32(lane) }
 
     for target in row * stride + spans.start[row]..row * stride + spans.end[row] by block_size {
+      unwritten.prefetch(target)
       belt.advance(self, target, edit canvas)
       for lane in 0..block_size {
         along = ks[lane] / (1.0 + paths.bend[row] * ks[lane])
@@ -86,6 +84,10 @@ type Places {
   down: [F32; block_size] = [0.0; block_size],
 }
 
+// The texel of each pixel of a block. One test of `limit` lets them all be read with no guard.
+type Positions { at: [u32; block_size], limit: u32 }
+  where every lane in 0..block_size { at[lane] < limit }
+
 const belt_length = 4
 
 // A block takes a long chain of steps, each of which waits for the last. So that the processor has
@@ -93,7 +95,7 @@ const belt_length = 4
 type Belt {
   in_copies: Places = Places {},
   in_texels: Places = Places {},
-  positions: [[u32; block_size]; 2] = [[0; block_size]; 2],
+  positions: [Positions; 2] = [Positions { at: [0; block_size], limit: 1 }; 2],
   targets: [Int; belt_length] = [0; belt_length],  // where on the canvas each block goes
   steps: Int = 0,
 }
@@ -109,15 +111,10 @@ inline fn Belt.advance<Pixel: Plain>(
   edit positions = @positions[@steps & 1]
   oldest = replace(edit @targets[@steps & (belt_length - 1)], target)
   if @steps >= belt_length {
-    edit block = canvas[oldest..][..block_size]
-    for lane in 0..block_size { block[lane] = texture.texels[positions[lane]] }
+    texture.copy_texels(positions, edit canvas[oldest..oldest + block_size])
   }
 
-  for lane in 0..block_size {
-    (column, row) = (whole(@in_texels.across[lane]), whole(@in_texels.down[lane]))
-    positions[lane] = row * u32(texture.width + 1) + column
-  }
-
+  positions = texture.positions_of(@in_texels)
   for lane in 0..block_size {
     @in_texels.across[lane] = fraction(@in_copies.across[lane]) * F32(texture.width)
     @in_texels.down[lane] = fraction(@in_copies.down[lane]) * F32(texture.height)
@@ -128,9 +125,35 @@ inline fn Belt.advance<Pixel: Plain>(
 
 inline fn fraction(copies: F32) -> F32 { copies - copies.floor() }
 
-// Lanes past the end of a span can be beyond the horizon, where this gives 0.
-inline fn whole(texels: F32) -> u32 {
-  claim result <= max_side
+inline fn Texture.positions_of(self, places: Places) -> Positions {
+  var at = [u32(0); block_size]
+  for lane in 0..block_size {
+    invariant every done in 0..lane { at[done] < @texels.size }
 
-  u32(texels.to_int_clamped(0, max_side))
+    (column, row) = (whole(places.across[lane], @width), whole(places.down[lane], @height))
+    at[lane] = position(row, column, @width, @height)
+  }
+
+  Positions { at, limit: u32(@texels.size) }
+}
+
+inline fn position(row: u32, column: u32, width: Side, height: Side) -> u32 {
+  require row < height, column < width
+  claim result < width * height
+
+  row * u32(width) + column
+}
+
+// Rounding can take a fraction up to 1, and lanes past the end of a span can be beyond the horizon,
+// so the answer is held inside the texture.
+inline fn whole(texels: F32, size: Side) -> u32 {
+  claim result < size
+
+  min(u32(texels.to_int_clamped(0, max_side)), u32(size - 1))
+}
+
+inline fn Texture.copy_texels(self, positions: Positions, edit block: [Pixel]) {
+  require positions.limit <= @texels.size, block.size == block_size
+
+  for lane in 0..block_size { block[lane] = @texels[positions.at[lane]] }
 }

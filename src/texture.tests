@@ -20,7 +20,7 @@ fn painted(polygon: Polygon, texture: Texture<Int>, lens: Lens, y: Int, columns:
   depth = Depth.of(polygon, lens)
   var spans = no_runs, painter = Painter(lens.width, 1, -1)
   (spans.start[0], spans.end[0]) = (i16(columns.start), i16(columns.end))
-  painter.paint_spans(spans, y, depth.nearness, Skin(polygon.tile, depth, lens), texture)
+  painter.paint_spans(spans, y, depth.nearness, Skin(polygon.tile, depth, lens), texture, [])
   painter.row(0, lens.width)[columns.start..columns.end]
 }
 
@@ -109,6 +109,6 @@ test "a place that's rounded onto the far edge takes the last texel" {
   (spans.start[0], spans.end[0]) = (0, 1)
   paths.across.start[0] = (-nudge / 3.0).nextafter(-1.0)
   paths.down.start[0] = (-nudge / 2.0).nextafter(-1.0)
-  numbered(3, 2).paint(spans, paths, block_size, edit canvas)
+  numbered(3, 2).paint(spans, paths, block_size, edit canvas, [])
   expect canvas[0] == 5
 }
