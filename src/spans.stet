@@ -40,7 +40,7 @@ const crowd = 512
 type Strip { slots: List<Slot> = [], misses: Int = 0 }
 
 // An insertion costs about as much as looking for openings in this many slots.
-const slots_per_miss = 32
+const slots_per_miss = 8
 
 pub type Spans {
   capacity: Size,
@@ -137,10 +137,14 @@ inline fn Spans.note_miss(edit self, strip: Int, nearest: F32) {
 
 // Returns the first slot that ends to the right of `columns` on some row, or else the size.
 inline fn first_past(slots: [Slot], columns: Columns) -> Int {
-  var at = 1
-  while at + 16 < slots.size and left_of(columns, slots[at + 16].end) == 0 { at += 16 }
-  while at < slots.size and left_of(columns, slots[at].end) == 0 { at += 1 }
-  at
+  var before = 0, size = slots.size
+  while size > 1 {
+    half = size >> 1
+    before += half & -Int(left_of(columns, slots[before + half].end) == 0)
+    size -= half
+  }
+
+  before + 1
 }
 
 // Sets `pieces` to the longest stretches of `runs` in which `surface` is seen.
