@@ -1,21 +1,24 @@
-// Draws a frame: places each polygon on the screen, resolves the spans, and only then paints.
+// Draws a frame, in these steps:
+// 1. `Survey` checks every polygon, and picks those that may be in view.
+// 2. `Scene` puts those on the screen, and counts their runs.
+// 3. `Queue` hands them out from the nearest on, and skips those that are plainly hidden.
+// 4. `Spans` inserts their runs into a sorted list for each row of a band.
+// 5. Only then does `Painter` texture the spans that are left.
 
 import cpu/simd512
 
 import ./band { Band, Grain }
 import ./bounds { View }
 import ./camera { Camera, Lens, Side }
-import ./depth { Depth }
 import ./painter { Painter }
 import ./polygon { Polygon }
 import ./queue { Queue }
-import ./runs { Runs, strip_height }
+import ./runs { Runs }
 import ./scene { Scene, Shot }
 import ./spans { Crowded, PoolFull, Spans, gap }
-import ./surface { Extent, Surface }
+import ./surfaces { Surfaces }
 import ./survey { Survey }
 import ./texture { Texture }
-import ./tile { PackedTile, Skin }
 
 pub type Refusal =
   | bad_camera
@@ -48,8 +51,6 @@ pub data Counts {
 // The pixels go row by row, from the top left.
 pub data Frame<Pixel: Plain> { width: Side, height: Side, pixels: List<Pixel>, counts: Counts }
 
-type Dressing = bare(PackedTile) | dressed(Skin)
-
 // Holds the span pool. No frame depends on an earlier one, but the lists keep their
 // memory.
 pub type Renderer<Pixel: Plain> {
@@ -61,13 +62,7 @@ pub type Renderer<Pixel: Plain> {
   picked: List<u32> = [],
   scene: Scene = Scene(),
   queue: Queue = Queue(),
-
-  // Few polygons get as far as being inserted, and fewer are painted, so surfaces and skins are
-  // made when they're first needed. `surface_of` goes with the scene's `placed`, and `skins` with
-  // `surfaces`.
-  surface_of: List<u32?> = [],
-  surfaces: List<Surface> = [],
-  skins: List<Dressing> = [],
+  surfaces: Surfaces = Surfaces(),
 }
 
 // `pool_size` is the most spans that are held at once. A frame that needs more is drawn in bands,
@@ -94,7 +89,7 @@ pub fn Renderer.draw(
   polygons: [Polygon],
   textures: [Texture<Pixel>],
 ) -> Frame<Pixel> fails Refusal {
-  tested claim if succeeds { result.pixels.size == @width * @height }
+  claim if succeeds { result.pixels.size == @width * @height }
   tested claim if succeeds {
     result.counts.kept == result.counts.runs + result.counts.split - result.counts.discarded
   }
@@ -103,10 +98,13 @@ pub fn Renderer.draw(
   claim before Renderer.paint(_, band, _, _, _) { last Renderer.resolve(_, band, _) returned _ }
 
   lens = Lens.of(camera, @width, @height) else fail Refusal.bad_camera
+
+  // The shot borrows this list while the renderer changes, so it's taken out until the end.
   var picked = @picked.take()
   @survey.scan(polygons, textures.size, View(lens), edit picked)
   shot = Shot { polygons, picked, lens }
-  @place(shot)
+  @queue.fill(edit @scene, shot)
+  @surfaces.clear(picked.size)
 
   var frame = Frame<Pixel> { width: @width, height: @height, pixels: [], counts: Counts {} }
   frame.pixels.reserve(@width * @height)
@@ -119,8 +117,10 @@ pub fn Renderer.draw(
       match trouble {
         Crowded(crowded) => grain = crowded.grain
         PoolFull(_) if band.size() == 1 => fail Refusal.pool_full(top)
-        PoolFull(_) =>
-          (band_height, frame.counts.retries) = (band.size() / 2, frame.counts.retries + 1)
+        PoolFull(_) => {
+          band_height = band.size() / 2
+          frame.counts.retries += 1
+        }
       }
 
       continue
@@ -140,14 +140,6 @@ pub fn Renderer.draw(
   frame
 }
 
-fn Renderer.place(edit self, shot: Shot) {
-  @queue.fill(edit @scene, shot)
-  @surface_of.clear()
-  @surface_of.grow_by(shot.picked.size, none)
-  @surfaces.clear()
-  @skins.clear()
-}
-
 // Fills the span lists of `band`.
 simd fn Renderer.resolve(edit self, band: Band, shot: Shot) {
   simd512.enable()
@@ -160,18 +152,10 @@ simd fn Renderer.resolve(edit self, band: Band, shot: Shot) {
       if @spans.openings.meeting(patch, top) & rows == 0 { continue }
       runs = @scene.trace(id, top, rows, shot)
       if runs.overlap(@spans.openings.get(top)).rows() == 0 { continue }
-      surface = @surface_of[id] else @add_surface(id, shot)
-      @spans.insert(strip, runs, surface, @surfaces)
+      surface = @surfaces.position_of(id, @scene, shot)
+      @spans.insert(strip, runs, surface, @surfaces.all)
     }
   }
-}
-
-fn Renderer.add_surface(edit self, id: u32, shot: Shot) -> u32 {
-  (polygon, surface) = (shot.polygon(id), u32(@surfaces.size))
-  @surfaces.push(Surface(Depth.of(polygon, shot.lens), @scene.extent(id), @width, @height))
-  @skins.push(:bare(polygon.tile))
-  @surface_of[id] = surface
-  surface
 }
 
 // Adds the rows of `band` to a frame. Pixels are only ever appended, so none is written twice.
@@ -182,7 +166,7 @@ fn Renderer.paint(
   lens: Lens,
   edit frame: Frame<Pixel>,
 ) {
-  tested claim frame.pixels.size == old frame.pixels.size + band.size() * @width
+  claim frame.pixels.size == old frame.pixels.size + band.size() * @width
   claim identical(frame.pixels[..old frame.pixels.size], old frame.pixels)
 
   for y in band.top..band.bottom {
@@ -214,10 +198,8 @@ simd fn Renderer.paint_strip(
       continue
     }
 
-    depth = @surfaces[surface].depth
-    if @skins[surface] is :bare(tile) { @skins[surface] = :dressed(Skin(tile, depth, lens)) }
-    :dressed(skin) = @skins[surface] else panic("it was just dressed")
-    @painter.paint_spans(spans, top, depth.nearness, skin, textures[skin.texture], frame.pixels)
+    (nearness, skin) = (@surfaces.all[surface].depth.nearness, @surfaces.skin(surface, lens))
+    @painter.paint_spans(spans, top, nearness, skin, textures[skin.texture], frame.pixels)
     frame.counts.kept += spans.rows().count_ones()
     frame.counts.textured_pixels += spans.pixel_count()
   }

@@ -65,7 +65,7 @@ test "most of a level's polygons miss the openings, and are never inserted" {
   var rng = random.new(1), renderer = Renderer(80, 64, 4096, background)
   level = Maze(6)
   _ = renderer.draw(level.camera(80), level.polygons, random_textures(edit rng, texture_count))
-  expect renderer.surfaces.size * 3 < renderer.picked.size
+  expect renderer.surfaces.all.size * 3 < renderer.picked.size
 }
 
 test "a crowd of specks is drawn in thinner strips, with the same answers" {

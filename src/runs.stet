@@ -22,10 +22,8 @@ pub const no_runs = Runs { start: [i16.max_value(); strip_height], end: [0; stri
 // Returns the rows that have a run.
 pub inline fn Runs.rows(self) -> Rows { left_of(@start, @end) }
 
-// No run may end before it starts.
 pub inline fn Runs.pixel_count(self) -> Int {
-  require left_of(@end, @start) == 0
-
+  if left_of(@end, @start) != 0 { panic("a run that's painted can't end before it starts") }
   var total: i32 = 0
   for row in 0..strip_height { total += i32(@end[row]) - i32(@start[row]) }
   total

@@ -1,7 +1,6 @@
 // The polygons that may be on the screen in one frame. Each has an id, which is its position among
 // those that the survey picked.
 
-import hint
 import cpu/simd512
 
 import ./camera { Lens }
@@ -47,6 +46,8 @@ pub simd fn Scene.place(edit self, shot: Shot, edit shown: List<u32>) {
   for first in 0..shot.picked.size by batch_size {
     count = min(shot.picked.size - first, batch_size)
     for lane in 0..count { quads.put(lane, shot.polygon(first + lane)) }
+
+    // The corners are scattered in memory, so the next batch's are asked for now.
     for at in shot.picked[first + count..].first_items(batch_size) {
       shot.polygons[at].corners.prefetch(0)
       shot.polygons[at].corners.prefetch(3)
@@ -89,7 +90,6 @@ inline fn Scene.count_runs(edit self, batch: Int, lanes: u32, shot: Shot) -> u32
 
 // Places a polygon by its outline, and counts its runs. Returns false if it has none.
 simd fn Scene.place_exactly(edit self, id: Int, shot: Shot) -> Bool {
-  hint.no_inline()
   outline = @outline(id, shot) else return false
   var widest = no_runs
   for top in outline.rows.start..outline.rows.end by strip_height {
@@ -134,7 +134,6 @@ pub inline fn Scene.trace(edit self, id: Size, top: Int, rows: Rows, shot: Shot)
 
 // Traces from the first of `rows` to the last.
 fn Scene.trace_exactly(edit self, id: Int, top: Int, rows: Rows, shot: Shot) -> Runs {
-  hint.no_inline()
   outline = @outline(id, shot) else return no_runs
   wanted =
     outline.rows.overlap(Run { start: top + rows.trailing_zeros(), end: top + rows.bit_width() })

@@ -15,12 +15,12 @@ pub const batch_size = 16
 
 type Floats = [F32; batch_size]
 
-// Four corners of each of several polygons. A triangle's last corner is given twice.
+// The first four corners of each of several polygons. A triangle's last corner is given twice.
 pub type Quads {
   x: [[i32; batch_size]; 4] = [[0; batch_size]; 4],
   y: [[i32; batch_size]; 4] = [[0; batch_size]; 4],
   z: [[i32; batch_size]; 4] = [[0; batch_size]; 4],
-  has_more: [Bool; batch_size] = [false; batch_size],
+  has_more_corners: [Bool; batch_size] = [false; batch_size],
   is_one_sided: [Bool; batch_size] = [false; batch_size],
 }
 
@@ -30,7 +30,7 @@ pub inline fn Quads.put(edit self, lane: Lane16, polygon: Polygon) {
   require polygon.corners.size >= 3
 
   corners = polygon.corners
-  (@has_more[lane], @is_one_sided[lane]) = (corners.size > 4, polygon.sides is :front)
+  (@has_more_corners[lane], @is_one_sided[lane]) = (corners.size > 4, polygon.sides is :front)
   for i in 0..4 {
     corner = corners[min(i, corners.size - 1)]
     (@x[i][lane], @y[i][lane], @z[i][lane]) = (i32(corner.x), i32(corner.y), i32(corner.z))
@@ -135,11 +135,13 @@ inline fn next_whole(place: F32) -> i32 {
 inline fn Sketches.find_edges(edit self, quads: Quads, lens: Lens) {
   (corner, right, down) = (Triple(lens.corner), Triple(lens.right), Triple(lens.down))
 
-  // A polygon is doubtful if `leeway` ends up negative.
+  // A polygon is unsketched if `leeway` ends up negative.
   var height = [F32(0); batch_size], leeway = [F32(0); batch_size]
   for lane in 0..batch_size {
     inward = quads.offset(1, lane, lens.eye).cross(quads.offset(0, lane, lens.eye))
     height[lane] = F32(inward.dot(quads.offset(2, lane, lens.eye)))
+
+    // The sign of the height has to be beyond doubt, and it mustn't be 0.
     leeway[lane] = height[lane].abs() - F32(inward.size()).mul_add(1.0e-9, 0.5)
   }
 
@@ -169,8 +171,8 @@ inline fn Sketches.find_edges(edit self, quads: Quads, lens: Lens) {
 
   @facing_away = masks.bitmask_x16(lane => height[lane] < 0.0)
     & masks.bitmask_x16(lane => quads.is_one_sided[lane])
-  @unsketched =
-    masks.bitmask_x16(lane => leeway[lane] < 0.0) | masks.bitmask_x16(lane => quads.has_more[lane])
+  @unsketched = masks.bitmask_x16(lane => leeway[lane] < 0.0)
+    | masks.bitmask_x16(lane => quads.has_more_corners[lane])
 }
 
 // Returns a bit for each polygon that was sketched, and may cover a pixel.

@@ -135,7 +135,7 @@ inline fn Spans.note_miss(edit self, strip: Int, nearest: F32) {
   @strips[strip].misses = 0
 }
 
-// Returns the first slot that ends to the right of `columns` on some row, or else the size.
+// Returns the first slot that ends to the right of `columns` on some row. There has to be one.
 inline fn first_past(slots: [Slot], columns: Columns) -> Int {
   var before = 0, size = slots.size
   while size > 1 {

@@ -1,8 +1,6 @@
 // Decides which of two polygons is seen on every row of a strip at once. Floats settle nearly all
 // rows. A row that their rounding could have changed goes to the exact test in depth.stet.
 
-import hint
-
 import ./camera { Side, max_side }
 import ./depth { Depth }
 import ./lanes { each_bit }
@@ -66,7 +64,6 @@ inline fn line_within(runs: Runs, at_top: F32, per_row: F32) -> Columns {
 
 // Only the given rows of the result mean anything.
 simd fn hiding_exactly(depth: Depth, other: Depth, top: Int, shared: Runs, rows: Rows) -> Runs {
-  hint.no_inline()
   if depth.is_in_plane_of(other) {
     return if depth.number < other.number { shared } else { Runs { ..shared, end: shared.start } }
   }

@@ -1,7 +1,6 @@
 // The one pass that a frame makes over all of its polygons. It checks each, and picks those that
 // may be seen.
 
-import hint
 import masks
 import cpu/filters
 import cpu/simd512
@@ -13,7 +12,7 @@ import ./renderer { Refusal }
 // The lists keep their memory from one frame to the next.
 pub type Survey {
   marks: List<u64> = [],     // a bit for each number, shared by those whose low bits are the same
-  suspects: List<Int> = [],  // numbers whose bit was already set
+  suspects: List<Int> = [],  // numbers whose bit was already set, or that have no texture
   numbers: Set<Int> = Set(),
 }
 
@@ -65,12 +64,10 @@ simd fn read_group(
 ) -> u64 {
   require marks.size.is_power_of_two(), group.size <= batch_size
 
-  hint.no_inline()
   var doubtful: u64 = 0
   for lane, polygon in group {
     (word, bit) = mark_of(polygon.number, marks.size)
     if marks[word] & bit != 0 or polygon.tile.texture >= texture_count {
-      hint.cold_path()
       doubtful |= u64(1) << lane
     }
 

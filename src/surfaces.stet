@@ -1,0 +1,47 @@
+// Few of a scene's polygons get as far as being inserted, and fewer are painted. So each gets its
+// Surface and its Skin when that's first needed.
+
+import ./camera { Lens }
+import ./depth { Depth }
+import ./scene { Scene, Shot }
+import ./surface { Surface }
+import ./tile { PackedTile, Skin }
+
+type LazySkin = unsolved(PackedTile) | solved(Skin)
+
+// The lists keep their memory from one frame to the next.
+pub type Surfaces {
+  pub readonly all: List<Surface> = [],
+  skins: List<LazySkin> = [],  // one for each surface
+  positions: List<u32?> = [],  // where the surface of each of the scene's ids is
+}
+
+pub fn Surfaces.new() -> Surfaces { Surfaces {} }
+
+pub fn Surfaces.clear(edit self, id_count: Size) {
+  @all.clear()
+  @skins.clear()
+  @positions.clear()
+  @positions.grow_by(id_count, none)
+}
+
+// Returns where a polygon's surface is in `all`.
+pub fn Surfaces.position_of(edit self, id: u32, scene: Scene, shot: Shot) -> u32 {
+  if @positions[id] is some(known) { return known }
+  (polygon, lens, position) = (shot.polygon(id), shot.lens, u32(@all.size))
+  @all.push(Surface(Depth.of(polygon, lens), scene.extent(id), lens.width, lens.height))
+  @skins.push(:unsolved(polygon.tile))
+  @positions[id] = position
+  position
+}
+
+pub fn Surfaces.skin(edit self, position: u32, lens: Lens) -> Skin {
+  match @skins[position] {
+    :solved(skin) => skin
+    :unsolved(tile) => {
+      skin = Skin(tile, @all[position].depth, lens)
+      @skins[position] = :solved(skin)
+      skin
+    }
+  }
+}
