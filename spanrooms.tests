@@ -53,6 +53,13 @@ test "a poster with a lower number is never pierced by its wall" (yaw: u8) {
   expect renderer.draw(camera, [behind, poster], labels(2)).pixels.all(pixel => pixel == 0)
 }
 
+test "a wall that starts at the depth where another ends can still win a tie with it" {
+  (front, behind) = (wall(2, (1, 8), (4, 4)), wall(1, (1, 8), (20, 20)))
+  hidden = wall(0, (4, 8), (7, 9))
+  var renderer = Renderer(8, 1, 8, nothing)
+  expect renderer.draw(ahead, [front, behind, hidden], labels(3)).pixels[4..] == [1, 2, 2, 2]
+}
+
 test "a wall with only a front is seen through from behind" {
   corners = wall(0, (-9, 4), (9, 4)).corners
   var renderer = Renderer(2, 1, 2, nothing)

@@ -7,13 +7,15 @@ import ./space { Point }
 
 test "polygons come in order of their nearest corners, and then their numbers" (seed: u64) {
   var rng = random.new(seed)
-  lens = try Lens.of(Camera { eye: Point(0, 0, 0) }, 8, 8)
+
+  // The camera faces south, which gives some corners a depth of -0.
+  lens = try Lens.of(Camera { eye: Point(0, 0, 0), yaw: 180.0 }, 8, 8)
   var polygons = List.filled_by(rng.below(300), number => {
-    y = rng.between(-1, 1) * 90_000 + rng.between(-3, 3)
-    shape(number, [Point(0, y, -90_000), Point(-90_000, 99_000, 9), Point(90_000, 99_000, 9)])
+    near = Point(rng.between(-1, 1), rng.between(-1, 1) * 90_000 + rng.between(-3, 3), -90_000)
+    shape(number, [near, Point(-90_000, -99_000, 9), Point(90_000, -99_000, 9)])
   })
 
-  expected = polygons.sorted_by(polygon => polygon.corners[0].y).map(polygon => polygon.number)
+  expected = polygons.sorted_by(polygon => -polygon.corners[0].y).map(polygon => polygon.number)
   rng.shuffle(edit polygons)
   picked = List.filled_by(polygons.size, at => u32(at))
   shot = Shot { polygons, picked, lens }
