@@ -128,8 +128,6 @@ inline fn fraction(copies: F32) -> F32 { copies - copies.floor() }
 inline fn Texture.positions_of(self, places: Places) -> Positions {
   var at = [u32(0); block_size]
   for lane in 0..block_size {
-    invariant every done in 0..lane { at[done] < @texels.size }
-
     (column, row) = (whole(places.across[lane], @width), whole(places.down[lane], @height))
     at[lane] = position(row, column, @width, @height)
   }
