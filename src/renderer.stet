@@ -99,15 +99,16 @@ pub fn Renderer.draw(
 
   lens = Lens.of(camera, @width, @height) else fail Refusal.bad_camera
 
+  // This comes before any list can grow, so that it gets the memory that the last frame gave back.
+  var frame = Frame<Pixel> { width: @width, height: @height, pixels: [], counts: Counts {} }
+  frame.pixels.reserve_exact(@width * @height)
+
   // The shot borrows this list while the renderer changes, so it's taken out until the end.
   var picked = @picked.take()
   @survey.scan(polygons, textures.size, View(lens), edit picked)
   shot = Shot { polygons, picked, lens }
   @queue.fill(edit @scene, shot)
   @surfaces.clear(picked.size)
-
-  var frame = Frame<Pixel> { width: @width, height: @height, pixels: [], counts: Counts {} }
-  frame.pixels.reserve(@width * @height)
 
   // A band is only painted once all of its runs are in, so an attempt that fails textures nothing.
   var top = 0, band_height: Int = @height, grain = Grain.coarse
