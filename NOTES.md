@@ -3,6 +3,7 @@
 ## Open questions
 - SPEC.md says that polygon number settles ties, but not which way. Here the lower number wins.
 - A tie is any exact tie at a pixel's centre. So where a hidden wall butts against the back of a visible one, and the joint falls exactly on pixel centres, the hidden wall shows there if its number is lower. Should numbers settle only ties between polygons in one plane?
+- Is `pool_size` meant to fix the renderer's memory in advance? Here it limits the spans that a band may have, and so decides the bands and the refusals, but their memory is allocated as it's needed.
 
 ## Rules that must always hold
 1. Each pixel shows the nearest polygon. If several are equally near, it shows the one with the lowest number.
