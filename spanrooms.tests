@@ -45,6 +45,15 @@ test "a frame has the nearest walls, and counts its spans" {
     == Counts { runs: 3, kept: 3, split: 1, discarded: 1, textured_pixels: 7, bands: 1 }
 }
 
+test "a wall behind narrow bars takes one texel for each pixel" {
+  var polygons = List.filled_by(8, i => wall(i, (8 * i - 32, 32), (8 * i - 28, 32)))
+  polygons.push(wall(8, (-50, 40), (50, 40)))
+  var renderer = Renderer(64, 40, 64 * 40, nothing)
+  frame = renderer.draw(ahead, polygons, labels(9))
+  expect frame.pixels == List.filled_by(64 * 40, at => if at % 8 < 4 { at % 64 / 8 } else { 8 })
+  expect frame.counts.textured_pixels == 64 * 40
+}
+
 test "a poster with a lower number is never pierced by its wall" (yaw: u8) {
   poster = wall(0, (-700, 30), (700, 90))
   behind = wall(1, (-1400, 0), (1400, 120))

@@ -13,7 +13,7 @@ import ./camera { Camera, Lens, Side }
 import ./painter { Painter }
 import ./polygon { Polygon }
 import ./queue { Queue }
-import ./runs { Runs }
+import ./runs { Runs, left_of }
 import ./scene { Scene, Shot }
 import ./spans { Crowded, PoolFull, Spans, gap }
 import ./surfaces { Surfaces }
@@ -40,12 +40,12 @@ Refusal is Shown {
 // A run is what one polygon covers of one row. kept == runs + split - discarded.
 pub data Counts {
   runs: Int = 0,
-  kept: Int = 0,       // spans that were textured
-  split: Int = 0,      // times that something nearer cut a run or a span in two
-  discarded: Int = 0,  // runs and spans that were wholly hidden
-  textured_pixels: Int = 0,
-  bands: Int = 0,    // bands of rows that were painted
-  retries: Int = 0,  // bands that filled the pool, whose work is in no other count
+  kept: Int = 0,             // spans that were textured
+  split: Int = 0,            // times that something nearer cut a run or a span in two
+  discarded: Int = 0,        // runs and spans that were wholly hidden
+  textured_pixels: Int = 0,  // texels that were read
+  bands: Int = 0,            // bands of rows that were painted
+  retries: Int = 0,          // bands that filled the pool, whose work is in no other count
 }
 
 // The pixels go row by row, from the top left.
@@ -194,14 +194,21 @@ simd fn Renderer.paint_strip(
   slots = @spans.slots(strip)
   for at in 1..slots.size {
     (spans, surface) = (Runs { start: slots[at - 1].end, end: slots[at].end }, slots[at].surface)
+    if left_of(spans.end, spans.start) != 0 { panic("a row's spans are in order") }
     if surface == gap {
       @painter.paint_gaps(spans)
       continue
     }
 
     (nearness, skin) = (@surfaces.all[surface].depth.nearness, @surfaces.skin(surface, lens))
-    @painter.paint_spans(spans, top, nearness, skin, textures[skin.texture], frame.pixels)
+    frame.counts.textured_pixels += @painter.paint_spans(
+      spans,
+      top,
+      nearness,
+      skin,
+      textures[skin.texture],
+      frame.pixels,
+    )
     frame.counts.kept += spans.rows().count_ones()
-    frame.counts.textured_pixels += spans.pixel_count()
   }
 }

@@ -22,13 +22,6 @@ pub const no_runs = Runs { start: [i16.max_value(); strip_height], end: [0; stri
 // Returns the rows that have a run.
 pub inline fn Runs.rows(self) -> Rows { left_of(@start, @end) }
 
-pub inline fn Runs.pixel_count(self) -> Int {
-  if left_of(@end, @start) != 0 { panic("a run that's painted can't end before it starts") }
-  var total: i32 = 0
-  for row in 0..strip_height { total += i32(@end[row]) - i32(@start[row]) }
-  total
-}
-
 pub inline fn Runs.overlap(self, other: Runs) -> Runs {
   Runs { start: rightmost(@start, other.start), end: leftmost(@end, other.end) }
 }

@@ -33,24 +33,23 @@ pub fn Texture.new(width: Side, height: Side, take texels: List<Pixel>) -> Textu
   Texture { width, height, texels }
 }
 
-// Pixels are painted in blocks of this many.
+// Pixels are painted in blocks of this many, though a span's last block may be shorter.
 pub const block_size = 16
 
 // A centre that's exactly between two texels would get either one by chance of rounding, or at the
 // texture's edge, the one from the opposite edge. Moving on by this much of a texel settles it.
 const nudge: F32 = 0.00390625
 
-// Paints a span on each row of `canvas`, whose rows are `stride` apart. A span's last block runs on
-// past its end. `unwritten` is an empty slice at the place that the canvas will be copied to, so
-// that the memory there can be fetched meanwhile.
+// Paints a span on each row of `canvas`, and returns how many texels it read. `unwritten` is an
+// empty slice at the place that the canvas will be copied to, so that the memory there can be
+// fetched meanwhile.
 internal simd fn Texture.paint(
   self,
   spans: Runs,
   paths: Paths,
-  stride: u16,
-  edit canvas: [Pixel],
+  edit canvas: [List<Pixel>],
   unwritten: [Pixel],
-) {
+) -> Int {
   simd512.enable()
   var lefts = [F32(0); strip_height], tops = [F32(0); strip_height]
   for row in 0..strip_height {
@@ -60,23 +59,29 @@ internal simd fn Texture.paint(
 
   var belt = Belt {}
   each_bit(spans.rows(), row => {
-    var ks = [F32(0); block_size]
-    for lane in 0..block_size { ks[lane] = paths.first[row] + F32(lane) }
-
-    for target in row * stride + spans.start[row]..row * stride + spans.end[row] by block_size {
-      unwritten.prefetch(target)
-      belt.advance(self, target, edit canvas)
+    (end, in_frame) = (u16(spans.end[row]), row * canvas[row].size)
+    var start = u16(spans.start[row])
+    while start < end {
+      block = Block { row: u16(row), start, size: min(end - start, block_size) }
+      unwritten.prefetch(in_frame + start)
+      belt.advance(self, block, edit canvas)
       for lane in 0..block_size {
-        along = ks[lane] / (1.0 + paths.bend[row] * ks[lane])
+        k = F32(i32(start) + i32(lane)) - paths.anchor[row]
+        along = k / (1.0 + paths.bend[row] * k)
         belt.in_copies.across[lane] = lefts[row] + paths.across.rate[row] * along
         belt.in_copies.down[lane] = tops[row] + paths.down.rate[row] * along
-        ks[lane] += F32(block_size)
       }
+
+      start += block.size
     }
   })
 
-  for _ in 0..belt_length { belt.advance(self, 0, edit canvas) }
+  for _ in 0..belt_length { belt.advance(self, Block {}, edit canvas) }
+  belt.texels_read
 }
+
+// Some neighbouring pixels of a span.
+type Block { row: u16 = 0, start: u16 = 0, size: u16 = 0 } where size <= block_size
 
 // Where each pixel of a block falls in the texture.
 type Places {
@@ -90,29 +95,33 @@ type Positions { at: [u32; block_size], limit: u32 }
 
 const belt_length = 4
 
+type BeltPlace = Int where 0 <= it < belt_length
+
 // A block takes a long chain of steps, each of which waits for the last. So that the processor has
 // other work meanwhile, four blocks are under way at once, each at a different stage.
 type Belt {
   in_copies: Places = Places {},
   in_texels: Places = Places {},
   positions: [Positions; 2] = [Positions { at: [0; block_size], limit: 1 }; 2],
-  targets: [Int; belt_length] = [0; belt_length],  // where on the canvas each block goes
-  steps: Int = 0,
+  blocks: [Block; belt_length] = [Block {}; belt_length],
+  oldest: BeltPlace = 0,
+  texels_read: Int = 0,
 }
 
-// Paints the oldest block, and moves the others on to make room for one that goes to `target`.
+// Paints the oldest block, and moves the others on to make room for `next`.
 inline fn Belt.advance<Pixel: Plain>(
   edit self,
   texture: Texture<Pixel>,
-  target: Int,
-  edit canvas: [Pixel],
+  next: Block,
+  edit canvas: [List<Pixel>],
 ) {
   simd.enable_gathers()
-  edit positions = @positions[@steps & 1]
-  oldest = replace(edit @targets[@steps & (belt_length - 1)], target)
-  if @steps >= belt_length {
-    texture.copy_texels(positions, edit canvas[oldest..oldest + block_size])
-  }
+  edit positions = @positions[@oldest & 1]
+  block = replace(edit @blocks[@oldest], next)
+  @texels_read += texture.copy_texels(
+    positions,
+    edit canvas[block.row][block.start..Int(block.start) + block.size],
+  )
 
   positions = texture.positions_of(@in_texels)
   for lane in 0..block_size {
@@ -120,7 +129,7 @@ inline fn Belt.advance<Pixel: Plain>(
     @in_texels.down[lane] = fraction(@in_copies.down[lane]) * F32(texture.height)
   }
 
-  @steps += 1
+  @oldest = (@oldest + 1) % belt_length
 }
 
 inline fn fraction(copies: F32) -> F32 { copies - copies.floor() }
@@ -150,8 +159,16 @@ inline fn whole(texels: F32, size: Side) -> u32 {
   min(u32(texels.to_int_clamped(0, max_side)), u32(size - 1))
 }
 
-inline fn Texture.copy_texels(self, positions: Positions, edit block: [Pixel]) {
-  require positions.limit <= @texels.size, block.size == block_size
+// Returns how many texels it read.
+inline fn Texture.copy_texels(self, positions: Positions, edit pixels: [Pixel]) -> Int {
+  require positions.limit <= @texels.size, pixels.size <= block_size
 
-  for lane in 0..block_size { block[lane] = @texels[positions.at[lane]] }
+  // A whole block has a loop of its own, which becomes vector code.
+  if pixels.size == block_size {
+    for lane in 0..block_size { pixels[lane] = @texels[positions.at[lane]] }
+  } else {
+    for lane in 0..pixels.size { pixels[lane] = @texels[positions.at[lane]] }
+  }
+
+  pixels.size
 }

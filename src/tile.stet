@@ -85,11 +85,10 @@ pub fn Skin.new(tile: PackedTile, depth: Depth, lens: Lens) -> Skin {
 
 type Floats = [F32; strip_height]
 
-// The path through its texture of the span on each row of a strip, in copies of the texture. A
-// span's pixels are numbered k = first, first + 1 and so on, and each falls at
-// `start + rate * k / (1 + bend * k)`.
+// The path through its texture of the span on each row of a strip, in copies of the texture. The
+// pixel that's k columns to the right of `anchor` falls at `start + rate * k / (1 + bend * k)`.
 pub data Paths {
-  first: Floats = [0.0; strip_height],
+  anchor: Floats = [0.0; strip_height],
   bend: Floats = [0.0; strip_height],
   across: Courses = Courses {},
   down: Courses = Courses {},
@@ -119,7 +118,7 @@ pub simd fn Skin.find_paths(self, nearness: Ramp, top: Int, spans: Runs, edit pa
       (x, y) = (F64(i32(ends[row])) - inset, F64(top + first) + F64(lane))
       farness = 1.0 / (high.at(x, y) + low.at(x, y))
       bend = F64(nearness.per_column) * farness
-      (paths.first[row], paths.bend[row]) = (F32(spans.start[row]) - F32(x), F32(bend))
+      (paths.anchor[row], paths.bend[row]) = (F32(x), F32(bend))
       (paths.across.start[row], paths.across.rate[row]) = @across.course(x, y, farness, bend)
       (paths.down.start[row], paths.down.rate[row]) = @down.course(x, y, farness, bend)
     }
