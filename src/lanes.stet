@@ -2,12 +2,27 @@
 
 import masks { Lane32 }
 
-// Visits the bits that are set, from the lowest up.
-pub inline fn each_bit(bits: u32, visit: fn(Lane32)) {
-  var left = bits
-  while left != 0 {
-    visit(left.trailing_zeros())
-    left &= left - 1
+// For a loop over the bits that are set, from the lowest up.
+pub type Bits { pub readonly left: u32 }
+
+pub inline fn Bits.new(bits: u32) -> Bits { Bits { left: bits } }
+
+pub Bits is Iterator {
+  inline fn next(edit self) -> Lane32? {
+    claim if result is some(bit) {
+      has_bit32(old @left, bit) and @left < old @left
+    } else {
+      old @left == 0
+    }
+
+    claim every bit in 0..32 {
+      has_bit32(@left, bit) == (has_bit32(old @left, bit) and result != bit)
+    }
+
+    if @left == 0 { return none }
+    bit = @left.trailing_zeros()
+    @left &= @left - 1
+    bit
   }
 }
 

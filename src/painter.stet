@@ -1,7 +1,7 @@
 // Turns a strip's spans into pixels.
 
 import ./camera { Ramp, Side }
-import ./lanes { each_bit }
+import ./lanes { Bits }
 import ./runs { Runs, strip_height }
 import ./texture { Texture }
 import ./tile { Paths, Skin }
@@ -20,7 +20,9 @@ pub fn Painter.new(width: Side, height: Side, background: Pixel) -> Painter<Pixe
 }
 
 pub fn Painter.paint_gaps(edit self, gaps: Runs) {
-  each_bit(gaps.rows(), row => @canvas[row][gaps.start[row]..gaps.end[row]].fill(@background))
+  for row in Bits(gaps.rows()) {
+    @canvas[row][gaps.start[row]..gaps.end[row]].fill(@background)
+  }
 }
 
 // Returns how many texels it read. The strip starts at the row `top`, and will be appended to

@@ -151,7 +151,7 @@ fn texel(owner: Placed, texture: Texture<Int>, span: Run, x: Int, y: Int) -> Int
   along = F32(x - anchor) / (1.0 + F32(bend) * F32(x - anchor))
   sample = Sample { x: F64(anchor), y: F64(y), farness, bend, along }
   row = sample.texel(owner.skin.down, texture.height)
-  texture.texels[row * texture.width + sample.texel(owner.skin.across, texture.width)]
+  texture.texel(row * texture.width + sample.texel(owner.skin.across, texture.width))
 }
 
 data Sample { x: F64, y: F64, farness: F64, bend: F64, along: F32 }

@@ -13,6 +13,16 @@ pub type Rows = u32
 // A run for each row of a strip. A row has none unless its start is less than its end.
 pub data Runs { start: Columns, end: Columns }
 
+pub spec fn Runs.has(self, row: Int, x: Int) -> Bool {
+  0 <= row < strip_height and @start[row] <= x < @end[row]
+}
+
+pub spec fn Runs.size(self, row: Int) -> Int {
+  if 0 <= row < strip_height { max(Int(@end[row]) - @start[row], 0) } else { 0 }
+}
+
+pub spec fn Runs.pixel_count(self) -> Int { range_list(0, strip_height).sum(row => @size(row)) }
+
 // A rectangle of the screen, which doesn't include its right or bottom edge.
 pub data Patch { left: i16, right: i16, top: i16, bottom: i16 }
 
@@ -46,7 +56,11 @@ pub inline fn Runs.on(self, rows: Rows, other: Runs) -> Runs {
   Runs { start: pick(rows, @start, other.start), end: pick(rows, @end, other.end) }
 }
 
-pub inline fn left_of(a: Columns, b: Columns) -> Rows { masks.bitmask_x32(row => a[row] < b[row]) }
+pub inline fn left_of(a: Columns, b: Columns) -> Rows {
+  claim every row in 0..strip_height { has_bit32(result, row) == (a[row] < b[row]) }
+
+  masks.bitmask_x32(row => a[row] < b[row])
+}
 
 pub inline fn leftmost(a: Columns, b: Columns) -> Columns { columns(row => min(a[row], b[row])) }
 

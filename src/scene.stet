@@ -4,7 +4,7 @@
 import cpu/simd512
 
 import ./camera { Lens }
-import ./lanes { each_bit, lowest_bits }
+import ./lanes { Bits, lowest_bits }
 import ./outline { Outline, Outlines, Run }
 import ./polygon { Polygon }
 import ./runs { Patch, Rows, Runs, no_runs, strip_height }
@@ -58,11 +58,11 @@ pub simd fn Scene.place(edit self, shot: Shot, edit shown: List<u32>) {
     @sketches[batch].draw(quads, shot.lens)
 
     var with_runs = @count_runs(batch, @sketches[batch].sketched() & lowest_bits(count), shot)
-    each_bit(@sketches[batch].unsketched & lowest_bits(count), lane => {
+    for lane in Bits(@sketches[batch].unsketched & lowest_bits(count)) {
       with_runs |= u32(@place_exactly(first + lane, shot)) << lane
-    })
+    }
 
-    each_bit(with_runs, lane => shown.push(u32(first + lane)))
+    for lane in Bits(with_runs) { shown.push(u32(first + lane)) }
   }
 }
 
@@ -74,12 +74,12 @@ inline fn Scene.count_runs(edit self, batch: Int, lanes: u32, shot: Shot) -> u32
     census = @sketches[batch].census(unfinished, done, shot.lens.width)
     @runs += census.runs
     with_runs |= census.with_runs
-    each_bit(census.doubtful, lane => {
+    for lane in Bits(census.doubtful) {
       id = batch * batch_size + lane
       rows = @trace_exactly(id, @patch(id).top + done, lowest_bits(16), shot).rows()
       @runs += rows.count_ones()
       with_runs |= u32(rows != 0) << lane
-    })
+    }
 
     done += 16
     unfinished &= @sketches[batch].taller_than(done)

@@ -35,10 +35,9 @@ fn check_runs(polygon: Polygon, lens: Lens) {
     patch = scene.patch(0)
     for top in Int(patch.top)..patch.bottom by strip_height {
       runs = scene.trace(0, top, lowest_bits(patch.bottom - top), shot)
-      each_bit(
-        runs.rows(),
-        row => found.push((top + row, Run { start: runs.start[row], end: runs.end[row] })),
-      )
+      for row in Bits(runs.rows()) {
+        found.push((top + row, Run { start: runs.start[row], end: runs.end[row] }))
+      }
     }
 
     expect found.all(((_, run)) => patch.left <= run.start and run.end <= patch.right)

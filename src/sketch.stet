@@ -6,7 +6,7 @@ import masks { Lane16 }
 import cpu/simd512
 
 import ./camera { Lens, Side, max_side }
-import ./lanes { each_bit, greater, lesser }
+import ./lanes { Bits, greater, lesser }
 import ./polygon { Polygon }
 import ./runs { Patch, Rows, Runs, columns, strip_height }
 import ./space { Point, Vector }
@@ -248,11 +248,11 @@ pub inline fn Sketches.census(self, lanes: u32, done: i16, width: Side) -> Censu
   // These have a bit for each row on which a polygon has a run.
   var surely = [u16(0); batch_size], perhaps = [u16(0); batch_size]
   doubt = 2 * margin(width)
-  each_bit(lanes, lane => {
+  for lane in Bits(lanes) {
     Crossings { left, right } = @crossings<16>(lane, tops[lane], width)
     surely[lane] = masks.bitmask_x16(row => (left[row] | fraction) < right[row] - doubt)
     perhaps[lane] = masks.bitmask_x16(row => ((left[row] - doubt) | fraction) < right[row])
-  })
+  }
 
   var settled = [u32(0); batch_size], runs: u32 = 0
   for lane in 0..batch_size {

@@ -3,7 +3,7 @@
 
 import ./camera { Side, max_side }
 import ./depth { Depth }
-import ./lanes { each_bit }
+import ./lanes { Bits }
 import ./outline { Run }
 import ./runs { Columns, Rows, Runs, columns, left_of, leftmost, rightmost }
 
@@ -69,10 +69,10 @@ simd fn hiding_exactly(depth: Depth, other: Depth, top: Int, shared: Runs, rows:
   }
 
   var won = shared
-  each_bit(rows, row => {
+  for row in Bits(rows) {
     run = depth.hiding(other, top + row, Run { start: shared.start[row], end: shared.end[row] })
     (won.start[row], won.end[row]) = (i16(run.start), i16(run.end))
-  })
+  }
 
   won
 }

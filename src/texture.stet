@@ -1,12 +1,15 @@
 // Textures, and the loop that copies their texels into a span.
 
+part proofs/texture
+
+import masks { Lane16, Lane32 }
 import cpu/simd
 import cpu/simd512
 
 import ./camera { Side, max_side }
-import ./lanes { each_bit }
+import ./lanes { Bits }
 import ./runs { Runs, strip_height }
-import ./tile { Paths }
+import ./tile { Path, Paths, Place }
 
 pub data WrongTexelCount { expected: Int, given: Int }
 
@@ -20,7 +23,7 @@ WrongTexelCount is Shown {
 pub type Texture<Pixel: Plain> {
   pub readonly width: Side,
   pub readonly height: Side,
-  internal readonly texels: List<Pixel>,
+  texels: List<Pixel>,
 } where texels.size == width * height
 
 // The texels go row by row, from the top left.
@@ -33,12 +36,17 @@ pub fn Texture.new(width: Side, height: Side, take texels: List<Pixel>) -> Textu
   Texture { width, height, texels }
 }
 
-// Pixels are painted in blocks of this many, though a span's last block may be shorter.
-pub const block_size = 16
+// Every texel is read here, so that a claim can count the reads.
+internal inline fn Texture.texel(self, position: Size) -> Pixel { @texels[position] }
 
-// A centre that's exactly between two texels would get either one by chance of rounding, or at the
-// texture's edge, the one from the opposite edge. Moving on by this much of a texel settles it.
-const nudge: F32 = 0.00390625
+// The texel that the pixel in column x takes, in a span that follows `path`.
+internal spec fn Texture.texel_for(self, path: Path, x: Int) -> Pixel {
+  opaque
+  @texels[@position_of(@in_texels(@nudged(path).place_of(i32.wrap(x))))]
+}
+
+// Pixels are painted in blocks of this many, though a span's last block may be shorter.
+const block_size = 16
 
 // Paints a span on each row of `canvas`, and returns how many texels it read. `unwritten` is an
 // empty slice at the place that the canvas will be copied to, so that the memory there can be
@@ -50,43 +58,78 @@ internal simd fn Texture.paint(
   edit canvas: [List<Pixel>],
   unwritten: [Pixel],
 ) -> Int {
-  simd512.enable()
-  var lefts = [F32(0); strip_height], tops = [F32(0); strip_height]
-  for row in 0..strip_height {
-    lefts[row] = paths.across.start[row] + nudge / F32(@width)
-    tops[row] = paths.down.start[row] + nudge / F32(@height)
+  // It reads one texel for each pixel of the spans, and no more.
+  claim result == Texture.texel.calls.size, result == spans.pixel_count()
+
+  // Each of those pixels gets its own texel, and the others are left alone.
+  claim has_same_shape(canvas, old canvas)
+  claim every row in 0..min(canvas.size, strip_height) {
+    every x, was in (old canvas)[row] {
+      identical(canvas[row][x], if spans.has(row, x) { @texel_for(paths.get(row), x) } else { was })
+    }
   }
 
+  simd512.enable()
   var belt = Belt {}
-  each_bit(spans.rows(), row => {
+  for row in Bits(spans.rows()) {
+    invariant belt.is_loaded_from(self, paths)
+    invariant every at in 0..strip_height {
+      if has_bit32(_rest.left, at) { spans.size(at) > 0 }
+    }
+
+    invariant belt.has_reached(_rest.left, 0, 0xffff, self, spans, paths, canvas, old canvas)
+    invariant belt.texels_read == Texture.texel.calls.size
+    invariant belt.pixels_taken() + pixels_on(_rest.left, spans) == spans.pixel_count()
+
     (end, in_frame) = (u16(spans.end[row]), row * canvas[row].size)
     var start = u16(spans.start[row])
     while start < end {
-      block = Block { row: u16(row), start, size: min(end - start, block_size) }
-      unwritten.prefetch(in_frame + start)
-      belt.advance(self, block, edit canvas)
-      for lane in 0..block_size {
-        k = F32(i32(start) + i32(lane)) - paths.anchor[row]
-        along = k / (1.0 + paths.bend[row] * k)
-        belt.in_copies.across[lane] = lefts[row] + paths.across.rate[row] * along
-        belt.in_copies.down[lane] = tops[row] + paths.down.rate[row] * along
-      }
+      invariant spans.start[row] <= start <= end
+      invariant belt.is_loaded_from(self, paths)
+      invariant belt.has_reached(_rest.left, row, start, self, spans, paths, canvas, old canvas)
+      invariant belt.texels_read == Texture.texel.calls.size
+      invariant belt.pixels_taken() + end - start + pixels_on(_rest.left, spans)
+        == spans.pixel_count()
 
+      block = Block { row, start, size: min(end - start, block_size) }
+      unwritten.prefetch(in_frame + start)
+      belt.advance(self, paths, block, edit canvas)
       start += block.size
     }
-  })
+  }
 
-  for _ in 0..belt_length { belt.advance(self, Block {}, edit canvas) }
+  for step in 0..belt_length {
+    invariant belt.is_loaded_from(self, paths)
+    invariant belt.has_reached(0, 0, 0xffff, self, spans, paths, canvas, old canvas)
+    invariant belt.texels_read == Texture.texel.calls.size
+    invariant belt.pixels_taken() == spans.pixel_count()
+    invariant every age in 0..step { belt.blocks[(belt.oldest + 3 - age) % belt_length].size == 0 }
+
+    belt.advance(self, paths, Block {}, edit canvas)
+  }
+
   belt.texels_read
 }
 
+pub spec fn has_same_shape<Pixel: Exact>(a: [List<Pixel>], b: [List<Pixel>]) -> Bool {
+  a.size == b.size and every row in 0..a.size { a[row].size == b[row].size }
+}
+
 // Some neighbouring pixels of a span.
-type Block { row: u16 = 0, start: u16 = 0, size: u16 = 0 } where size <= block_size
+type Block { row: Lane32 = 0, start: u16 = 0, size: u16 = 0 } where size <= block_size
 
 // Where each pixel of a block falls in the texture.
 type Places {
   across: [F32; block_size] = [0.0; block_size],
   down: [F32; block_size] = [0.0; block_size],
+}
+
+inline fn Places.get(self, lane: Lane16) -> Place {
+  Place { across: @across[lane], down: @down[lane] }
+}
+
+inline fn Places.set(edit self, lane: Lane16, place: Place) {
+  (@across[lane], @down[lane]) = (place.across, place.down)
 }
 
 // The texel of each pixel of a block. One test of `limit` lets them all be read with no guard.
@@ -112,36 +155,82 @@ type Belt {
 inline fn Belt.advance<Pixel: Plain>(
   edit self,
   texture: Texture<Pixel>,
+  paths: Paths,
   next: Block,
   edit canvas: [List<Pixel>],
 ) {
+  proved require @is_loaded_from(texture, paths)
+  claim @is_loaded_from(texture, paths)
+  claim @oldest == (old @oldest + 1) % belt_length
+  claim every at in 0..belt_length {
+    @blocks[at] == if at == old @oldest { next } else { (old @blocks)[at] }
+  }
+
+  claim @texels_read == old @texels_read + Texture.texel.calls.size
+  claim @pixels_taken() == (old self).pixels_taken() + next.size
+  claim has_same_shape(canvas, old canvas)
+  claim every row in 0..min(canvas.size, strip_height) {
+    every x, was in (old canvas)[row] {
+      identical(
+        canvas[row][x],
+        if (old @blocks)[old @oldest].has(row, x) {
+          texture.texel_for(paths.get(row), x)
+        } else {
+          was
+        },
+      )
+    }
+  }
+
   simd.enable_gathers()
-  edit positions = @positions[@oldest & 1]
+  edit positions = @positions[@oldest % 2]
   block = replace(edit @blocks[@oldest], next)
-  @texels_read += texture.copy_texels(
-    positions,
-    edit canvas[block.row][block.start..Int(block.start) + block.size],
-  )
+  end = Int(block.start) + block.size
+  @texels_read += texture.copy_texels(positions, edit canvas[block.row][block.start..end])
 
   positions = texture.positions_of(@in_texels)
   for lane in 0..block_size {
-    @in_texels.across[lane] = fraction(@in_copies.across[lane]) * F32(texture.width)
-    @in_texels.down[lane] = fraction(@in_copies.down[lane]) * F32(texture.height)
+    @in_texels.set(lane, texture.in_texels(@in_copies.get(lane)))
+  }
+
+  path = texture.nudged(paths.get(next.row))
+  for lane in 0..block_size {
+    @in_copies.set(lane, path.place_of(i32(next.start) + i32(lane)))
   }
 
   @oldest = (@oldest + 1) % belt_length
 }
 
+// A centre that's exactly between two texels would get either one by chance of rounding, or at the
+// texture's edge, the one from the opposite edge. Moving on by this much of a texel settles it.
+const nudge: F32 = 0.00390625
+
+inline fn Texture.nudged(self, path: Path) -> Path {
+  across = path.start.across + nudge / F32(@width)
+  Path { ..path, start: Place { across, down: path.start.down + nudge / F32(@height) } }
+}
+
+inline fn Texture.in_texels(self, copies: Place) -> Place {
+  Place {
+    across: fraction(copies.across) * F32(@width),
+    down: fraction(copies.down) * F32(@height),
+  }
+}
+
 inline fn fraction(copies: F32) -> F32 { copies - copies.floor() }
 
 inline fn Texture.positions_of(self, places: Places) -> Positions {
-  var at = [u32(0); block_size]
-  for lane in 0..block_size {
-    (column, row) = (whole(places.across[lane], @width), whole(places.down[lane], @height))
-    at[lane] = position(row, column, @width, @height)
-  }
+  claim every lane in 0..block_size { result.at[lane] == @position_of(places.get(lane)) }
 
+  var at = [u32(0); block_size]
+  for lane in 0..block_size { at[lane] = @position_of(places.get(lane)) }
   Positions { at, limit: u32(@texels.size) }
+}
+
+inline fn Texture.position_of(self, texels: Place) -> u32 {
+  claim result < @texels.size
+
+  position(whole(texels.down, @height), whole(texels.across, @width), @width, @height)
 }
 
 inline fn position(row: u32, column: u32, width: Side, height: Side) -> u32 {
@@ -162,12 +251,14 @@ inline fn whole(texels: F32, size: Side) -> u32 {
 // Returns how many texels it read.
 inline fn Texture.copy_texels(self, positions: Positions, edit pixels: [Pixel]) -> Int {
   require positions.limit <= @texels.size, pixels.size <= block_size
+  claim result == Texture.texel.calls.size, result == pixels.size
+  claim every lane in 0..pixels.size { identical(pixels[lane], @texels[positions.at[lane]]) }
 
   // A whole block has a loop of its own, which becomes vector code.
   if pixels.size == block_size {
-    for lane in 0..block_size { pixels[lane] = @texels[positions.at[lane]] }
+    for lane in 0..block_size { pixels[lane] = @texel(positions.at[lane]) }
   } else {
-    for lane in 0..pixels.size { pixels[lane] = @texels[positions.at[lane]] }
+    for lane in 0..pixels.size { pixels[lane] = @texel(positions.at[lane]) }
   }
 
   pixels.size

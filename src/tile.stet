@@ -1,5 +1,6 @@
 // Places a texture in the world, and finds where in it each pixel of a span falls.
 
+import masks { Lane32 }
 import cpu/simd512
 
 import ./camera { Lens, Ramp }
@@ -83,10 +84,21 @@ pub fn Skin.new(tile: PackedTile, depth: Depth, lens: Lens) -> Skin {
   }
 }
 
+// A place in a texture, or a step from one to another.
+pub data Place { across: F32, down: F32 }
+
+// A span's path through its texture, in copies of the texture. It's at `start` in column `anchor`.
+pub data Path { anchor: F32, bend: F32, start: Place, rate: Place }
+
+pub inline fn Path.place_of(self, x: i32) -> Place {
+  columns = F32(x) - @anchor
+  along = columns / (1.0 + @bend * columns)
+  Place { across: @start.across + @rate.across * along, down: @start.down + @rate.down * along }
+}
+
 type Floats = [F32; strip_height]
 
-// The path through its texture of the span on each row of a strip, in copies of the texture. The
-// pixel that's k columns to the right of `anchor` falls at `start + rate * k / (1 + bend * k)`.
+// The paths of the spans on each row of a strip, side by side.
 pub data Paths {
   anchor: Floats = [0.0; strip_height],
   bend: Floats = [0.0; strip_height],
@@ -95,6 +107,15 @@ pub data Paths {
 }
 
 pub data Courses { start: Floats = [0.0; strip_height], rate: Floats = [0.0; strip_height] }
+
+pub inline fn Paths.get(self, row: Lane32) -> Path {
+  Path {
+    anchor: @anchor[row],
+    bend: @bend[row],
+    start: Place { across: @across.start[row], down: @down.start[row] },
+    rate: Place { across: @across.rate[row], down: @down.rate[row] },
+  }
+}
 
 const rows_at_once = 8
 
