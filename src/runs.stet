@@ -17,6 +17,13 @@ pub spec fn Runs.has(self, row: Int, x: Int) -> Bool {
   0 <= row < strip_height and @start[row] <= x < @end[row]
 }
 
+// No run reaches past either side of a screen of this width.
+pub spec fn Runs.is_within(self, width: Int) -> Bool {
+  every row in 0..strip_height {
+    @start[row] >= @end[row] or (0 <= @start[row] and @end[row] <= width)
+  }
+}
+
 pub spec fn Runs.size(self, row: Int) -> Int {
   if 0 <= row < strip_height { max(Int(@end[row]) - @start[row], 0) } else { 0 }
 }
@@ -62,12 +69,24 @@ pub inline fn left_of(a: Columns, b: Columns) -> Rows {
   masks.bitmask_x32(row => a[row] < b[row])
 }
 
-pub inline fn leftmost(a: Columns, b: Columns) -> Columns { columns(row => min(a[row], b[row])) }
+pub inline fn leftmost(a: Columns, b: Columns) -> Columns {
+  claim every row in 0..strip_height { result[row] == min(a[row], b[row]) }
 
-pub inline fn rightmost(a: Columns, b: Columns) -> Columns { columns(row => max(a[row], b[row])) }
+  columns(row => min(a[row], b[row]))
+}
+
+pub inline fn rightmost(a: Columns, b: Columns) -> Columns {
+  claim every row in 0..strip_height { result[row] == max(a[row], b[row]) }
+
+  columns(row => max(a[row], b[row]))
+}
 
 // Returns `a` on `rows`, and `b` elsewhere.
 pub inline fn pick(rows: Rows, a: Columns, b: Columns) -> Columns {
+  claim every row in 0..strip_height {
+    result[row] == if has_bit32(rows, row) { a[row] } else { b[row] }
+  }
+
   columns(row => if (rows >> row) & 1 != 0 { a[row] } else { b[row] })
 }
 

@@ -44,6 +44,7 @@ const slots_per_miss = 8
 
 pub type Spans {
   capacity: Size,
+  pub readonly width: Side = 1,
   pub readonly band: Band = Band { top: 0, bottom: 1 },
   strips: List<Strip> = [],
   pub readonly openings: Openings = Openings(),
@@ -68,7 +69,7 @@ pub simd fn Spans.clear(edit self, band: Band, width: Side) {
   }
 
   @openings.open(band, width)
-  (@band, @peak, @runs, @split, @discarded) = (band, 0, 0, 0, 0)
+  (@band, @width, @peak, @runs, @split, @discarded) = (band, width, 0, 0, 0, 0)
 }
 
 // Says whether two thirds of the pool have never been needed since `clear`.
@@ -87,7 +88,7 @@ pub simd fn Spans.insert(edit self, strip: Int, runs: Runs, surface: u32, surfac
 
   edit slots = @strips[strip].slots
   first = first_past(slots, offered.start)
-  find_pieces(slots[first - 1..], offered, surfaces[surface], surfaces, top, edit @pieces)
+  find_pieces(slots[first - 1..], offered, surfaces[surface], surfaces, top, @width, edit @pieces)
   if @pieces.is_empty() {
     @note_miss(strip, surfaces[surface].extent.nearest)
     return @discard(rows)
@@ -154,6 +155,7 @@ inline fn find_pieces(
   surface: Surface,
   surfaces: [Surface],
   top: Int,
+  width: Side,
   edit pieces: List<Runs>,
 ) {
   pieces.clear()
@@ -167,7 +169,7 @@ inline fn find_pieces(
     won = if slot.surface == gap {
       shared
     } else {
-      surface.hiding(surfaces[slot.surface], top, shared)
+      surface.hiding(surfaces[slot.surface], top, shared, width)
     }
 
     (won_rows, open) = (won.rows(), growing.rows())

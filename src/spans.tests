@@ -22,12 +22,8 @@ fn Stroke.nearness(self, x: Int) -> Int { 20 + @level + @slope * (x - 4) }
 fn inserted(strokes: [Stroke], capacity: Size = width) -> Spans {
   surfaces = List.filled_by(strokes.size, i => {
     nearness = Ramp { at_origin: strokes[i].nearness(0), per_column: strokes[i].slope, per_row: 0 }
-    Surface(
-      Depth { nearness, distance: 1, number: i },
-      Extent { nearest: 0.0, farthest: 1.0 },
-      width,
-      1,
-    )
+    depth = Depth { nearness, distance: 1, number: i }
+    Surface { depth, extent: Extent { nearest: 0.0, farthest: 1.0 } }
   })
 
   var spans = Spans(capacity)

@@ -1,7 +1,6 @@
 import random { Rng }
 
 import ./camera { Ramp }
-import ./runs { strip_height }
 
 fn of_any_size(edit rng: Rng, bits: Int) -> Int {
   reach = 1 << rng.below(bits + 1)
@@ -16,7 +15,19 @@ fn ramp_near(edit rng: Rng, ramp: Ramp, bits: Int) -> Ramp {
   }
 }
 
-test "floats and the exact test agree, however close two planes are" (seed: u64) {
+// A bad guess would only be slow, so no proof or picture would show it.
+test "the guess is the first column past the crossing" {
+  gaining = Lead { at_origin: -700, per_column: 100, per_row: -200, doubt: 0 }
+  expect guess_crossing(gaining) == columns(row => i16(8 + 2 * row))
+
+  losing = Lead { at_origin: 700, per_column: -100, per_row: 200, doubt: 0 }
+  expect guess_crossing(losing) == columns(row => i16(7 + 2 * row))
+
+  level = Lead { at_origin: 3, per_column: 0, per_row: -1, doubt: 0 }
+  expect guess_crossing(level) == columns(row => if row < 3 { max_side } else { 0 })
+}
+
+test "the quick and the exact test agree, however close two planes are" (seed: u64) {
   var rng = random.new(seed)
   for _ in 0..20 {
     (width, top) = (1 << rng.below(15), rng.below(max_side - strip_height))
@@ -34,8 +45,8 @@ test "floats and the exact test agree, however close two planes are" (seed: u64)
 
     extent = Extent { nearest: 0.0, farthest: 1.0 }
     shared = Runs { start: columns(_ => i16(rng.below(width))), end: [i16(width); strip_height] }
-    other = Surface(second, extent, width, top + strip_height)
-    won = Surface(first, extent, width, top + strip_height).hiding(other, top, shared)
+    other = Surface { depth: second, extent }
+    won = Surface { depth: first, extent }.hiding(other, top, shared, width)
     for row in 0..strip_height {
       exact = first.hiding(second, top + row, Run { start: shared.start[row], end: width })
       found = Run { start: won.start[row], end: won.end[row] }

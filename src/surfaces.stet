@@ -29,7 +29,7 @@ pub fn Surfaces.clear(edit self, id_count: Size) {
 pub fn Surfaces.position_of(edit self, id: u32, scene: Scene, shot: Shot) -> u32 {
   if @positions[id] is some(known) { return known }
   (polygon, lens, position) = (shot.polygon(id), shot.lens, u32(@all.size))
-  @all.push(Surface(Depth.of(polygon, lens), scene.extent(id), lens.width, lens.height))
+  @all.push(Surface { depth: Depth.of(polygon, lens), extent: scene.extent(id) })
   @skins.push(:unsolved(polygon.tile))
   @positions[id] = position
   position
