@@ -15,7 +15,8 @@ import ./polygon { Polygon }
 import ./queue { Queue }
 import ./runs { Runs, left_of }
 import ./scene { Scene, Shot }
-import ./spans { Crowded, PoolFull, Spans, gap }
+import ./slots { gap }
+import ./spans { Crowded, PoolFull, Spans }
 import ./surfaces { Surfaces }
 import ./survey { Survey }
 import ./texture { Texture }

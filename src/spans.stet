@@ -1,33 +1,14 @@
 // A sorted list of spans for each row of a band, which together hold no more than the pool's size.
-//
-// Neighbouring rows have nearly the same list, so the 32 lists of a strip are kept side by side, as
-// one list of slots. A slot has one surface, and for each row a span of it, which may be empty. It
-// starts where the slot before it ends, so the spans of a row are in order and can't overlap. A
-// span is never cut between two slots.
-//
-//     slot:   0 (wall)   1 (crate)   2 (wall)   3 (gap)
-//     row 0:  0..50      50..50      50..50     50..64
-//     row 1:  0..20      20..30      30..51     51..64
 
 import cpu/simd512
 
 import ./band { Band, Grain }
 import ./camera { Side }
 import ./openings { Openings }
-import ./outline { Run }
-import ./runs {
-  Columns, Rows, Runs, columns, left_of, leftmost, no_runs, pick, rightmost, strip_height,
-}
+import ./runs { Rows, Runs, left_of, no_runs, pick, strip_height }
+import ./slots { Slot, first_past, gap, left_edge, splice }
 import ./surface { Surface }
-
-// `surface` is a position in the list that `insert` is given, or else `gap`.
-pub data Slot { end: Columns, surface: u32, farthest: F32 }
-
-// Marks a slot in which nothing is seen. Gaps aren't spans, and aren't counted.
-pub const gap = u32.max_value()
-
-// Every strip begins with this slot, which only says where the next one starts.
-const left_edge = Slot { end: [0; strip_height], surface: gap, farthest: F32.infinity() }
+import ./tally { Tally }
 
 pub data PoolFull {}
 
@@ -136,18 +117,6 @@ inline fn Spans.note_miss(edit self, strip: Int, nearest: F32) {
   @strips[strip].misses = 0
 }
 
-// Returns the first slot that ends to the right of `columns` on some row. There has to be one.
-inline fn first_past(slots: [Slot], columns: Columns) -> Int {
-  var before = 0, size = slots.size
-  while size > 1 {
-    half = size >> 1
-    before += half & -Int(left_of(columns, slots[before + half].end) == 0)
-    size -= half
-  }
-
-  before + 1
-}
-
 // Sets `pieces` to the longest stretches of `runs` in which `surface` is seen.
 inline fn find_pieces(
   slots: [Slot],
@@ -190,99 +159,4 @@ inline fn find_pieces(
   }
 
   if growing.rows() != 0 { pieces.push(growing) }
-}
-
-// Puts a piece that runs from `start` to `slot.end` in among the slots, and cuts them back to make
-// room. No slot before `from` is in its way.
-inline fn splice(
-  edit slots: List<Slot>,
-  from: Int,
-  start: Columns,
-  slot: Slot,
-  edit moved: List<Slot>,
-  edit tally: Tally,
-) {
-  piece = Runs { start, end: slot.end }
-  rows = piece.rows()
-  var first = from
-  while left_of(start, slots[first].end) == 0 { first += 1 }
-
-  // The piece goes after the last slot that keeps something on its left.
-  var after = first, last_left = first - 1
-  while left_of(slots[after - 1].end, piece.end) != 0 {
-    span = Runs { start: slots[after - 1].end, end: slots[after].end }
-    met = span.rows() & rows
-    (left, right) = (met & left_of(span.start, piece.start), met & left_of(piece.end, span.end))
-    if left != 0 { last_left = after }
-    counted = if slots[after].surface == gap { 0 } else { met }
-    tally.cut(counted & left & right, counted & ~left & ~right)
-    after += 1
-  }
-
-  tally.add(rows)
-
-  // On the other rows, the new slot is empty, and lies between two spans.
-  cut = piece.on(rows, Runs { start: slots[last_left].end, end: slots[last_left].end })
-  if moved.size <= after - first { moved.grow_to(after - first + 1, left_edge) }
-  moved[0] = Slot { ..slot, end: cut.end }
-  var lefts = first, rights = 1, edge = slots[first - 1].end
-  for at in first..after {
-    old_slot = slots[at]
-    slots[lefts] = Slot { ..old_slot, end: leftmost(old_slot.end, cut.start) }
-    lefts += Int(left_of(edge, leftmost(old_slot.end, cut.start)) != 0)
-    moved[rights] = Slot { ..old_slot, end: rightmost(old_slot.end, cut.end) }
-    rights += Int(left_of(rightmost(edge, cut.end), old_slot.end) != 0)
-    edge = old_slot.end
-  }
-
-  replace_items(edit slots, lefts, after, moved[..rights])
-}
-
-inline fn replace_items(edit slots: List<Slot>, from: Int, to: Int, items: [Slot]) {
-  (rest, end) = (slots.size - to, from + items.size)
-  while slots.size < end + rest { slots.push(left_edge) }
-  slots.copy_items(to, end, rest)
-  slots[from..end].copy_from(items)
-  slots.truncate(end + rest)
-}
-
-// What one insertion did to a strip.
-type Tally {
-  rows: Rows = 0,  // where the runs won something
-  added: Int = 0,
-  split: Int = 0,
-  removed: Int = 0,
-  change: Columns = [0; strip_height],  // how many more spans each row has
-  most: Columns = [0; strip_height],    // the greatest that `change` has been
-}
-
-inline fn Tally.cut(edit self, split: Rows, removed: Rows) {
-  if split | removed == 0 { return }
-  @split += split.count_ones()
-  @removed += removed.count_ones()
-  @change = plus(plus(@change, split, 1), removed, -1)
-}
-
-inline fn Tally.add(edit self, rows: Rows) {
-  @rows |= rows
-  @added += rows.count_ones()
-  @change = plus(@change, rows, 1)
-  @most = rightmost(@most, @change)
-}
-
-inline fn plus(counts: Columns, rows: Rows, step: i16) -> Columns {
-  pick(rows, columns(row => counts[row] + step), counts)
-}
-
-// Returns the most extra spans that the insertion needs, if the rows take theirs from the pool in
-// turn, each from left to right.
-inline fn Tally.highest(self) -> Int {
-  if @removed == 0 { return @added + @split }
-  var total = 0, highest = 0
-  for row in 0..strip_height {
-    highest = max(highest, total + @most[row])
-    total += @change[row]
-  }
-
-  highest
 }
