@@ -13,7 +13,17 @@ pub type Openings { top: i16 = 0, bottom: i16 = 0, start: List<i16> = [], end: L
 
 pub fn Openings.new() -> Openings { Openings {} }
 
+pub spec fn Openings.has(self, x: Int, y: Int) -> Bool {
+  0 <= y - @top < min(@start.size, @end.size) and @start[y - @top] <= x < @end[y - @top]
+}
+
 pub fn Openings.open(edit self, band: Band, width: Side) {
+  claim every y: Int {
+    every x: Int {
+      @has(x, y) == (band.top <= y < band.bottom and 0 <= x < width)
+    }
+  }
+
   (@top, @bottom) = (i16(band.top), i16(band.bottom))
   @start.clear()
   @start.grow_by(band.size() + strip_height, 0)
@@ -24,11 +34,22 @@ pub fn Openings.open(edit self, band: Band, width: Side) {
 
 // Returns the openings of the strip that starts at the row `top`.
 pub inline fn Openings.get(self, top: Int) -> Runs {
+  claim every row in 0..strip_height {
+    every x: Int { result.has(row, x) == @has(x, top + row) }
+  }
+
   (starts, ends) = (@start[top - @top..][..strip_height], @end[top - @top..][..strip_height])
   Runs { start: columns(row => starts[row]), end: columns(row => ends[row]) }
 }
 
 pub inline fn Openings.set(edit self, top: Int, rows: Rows, runs: Runs) {
+  claim every y: Int {
+    every x: Int {
+      @has(x, y)
+        == if has_bit32(rows, y - top) { runs.has(y - top, x) } else { (old self).has(x, y) }
+    }
+  }
+
   all = runs.on(rows, @get(top))
   @start[top - @top..][..strip_height].copy_from(all.start)
   @end[top - @top..][..strip_height].copy_from(all.end)

@@ -24,6 +24,39 @@ pub spec fn Runs.is_within(self, width: Int) -> Bool {
   }
 }
 
+pub spec fn any_has(all: [Runs], row: Int, x: Int) -> Bool {
+  any runs in all { runs.has(row, x) }
+}
+
+pub spec fn Runs.is_inside(self, other: Runs) -> Bool {
+  every row in 0..strip_height {
+    @start[row] >= @end[row] or (other.start[row] <= @start[row] and @end[row] <= other.end[row])
+  }
+}
+
+pub proof fn lies_inside(runs: Runs, other: Runs) {
+  require every row in 0..strip_height {
+    every x: Int {
+      if runs.has(row, x) { other.has(row, x) }
+    }
+  }
+
+  claim runs.is_inside(other)
+
+  prove every row in 0..strip_height {
+    if runs.start[row] < runs.end[row] {
+      other.has(row, runs.start[row]) and other.has(row, runs.end[row] - 1)
+    }
+  }
+}
+
+// Each row that has no run is as it is in `no_runs`.
+pub spec fn Runs.is_tidy(self) -> Bool {
+  every row in 0..strip_height {
+    @start[row] < @end[row] or (@start[row] == i16.max_value() and @end[row] == 0)
+  }
+}
+
 pub spec fn Runs.size(self, row: Int) -> Int {
   if 0 <= row < strip_height { max(Int(@end[row]) - @start[row], 0) } else { 0 }
 }
@@ -63,8 +96,13 @@ pub inline fn Runs.on(self, rows: Rows, other: Runs) -> Runs {
   Runs { start: pick(rows, @start, other.start), end: pick(rows, @end, other.end) }
 }
 
+pub spec fn is_at_most(a: Columns, b: Columns) -> Bool {
+  every row in 0..strip_height { a[row] <= b[row] }
+}
+
 pub inline fn left_of(a: Columns, b: Columns) -> Rows {
   claim every row in 0..strip_height { has_bit32(result, row) == (a[row] < b[row]) }
+  claim (result == 0) == is_at_most(b, a)
 
   masks.bitmask_x32(row => a[row] < b[row])
 }

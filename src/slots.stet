@@ -7,7 +7,11 @@
 //     row 0:  0..50      50..50      50..50     50..64
 //     row 1:  0..20      20..30      30..51     51..64
 
-import ./runs { Columns, Runs, left_of, leftmost, rightmost, strip_height }
+part proofs/slots
+
+import masks { Lane32 }
+
+import ./runs { Columns, Runs, any_has, is_at_most, left_of, leftmost, rightmost, strip_height }
 import ./tally { Tally }
 
 // `surface` is a position in the list that `insert` is given, or else `gap`.
@@ -19,10 +23,53 @@ pub const gap = u32.max_value()
 // Every strip begins with this slot, which only says where the next one starts.
 pub const left_edge = Slot { end: [0; strip_height], surface: gap, farthest: F32.infinity() }
 
+// On every row, each slot ends at or after those before it.
+pub spec fn are_in_order(slots: [Slot]) -> Bool {
+  every j in 0..slots.size {
+    every i in 0..j { is_at_most(slots[i].end, slots[j].end) }
+  }
+}
+
+// The slots are in order, and share out each row from column 0 to `right_edge`.
+pub spec fn share_out(slots: [Slot], right_edge: Columns) -> Bool {
+  slots.size > 0 and are_in_order(slots) and every row in 0..strip_height {
+    slots[0].end[row] == 0 and slots[slots.size - 1].end[row] == right_edge[row]
+  }
+}
+
+// What a slot says of its pixels.
+pub spec data Owner { surface: u32, farthest: F32 }
+
+pub spec fn Slot.owner(self) -> Owner { Owner { surface: @surface, farthest: @farthest } }
+
+// The position of the slot that has a pixel.
+pub spec fn slot_at(slots: [Slot], row: Lane32, x: Int) -> Int {
+  opaque
+
+  claim 0 <= result <= slots.size
+  claim every i in 0..result { slots[i].end[row] <= x }
+  claim result == slots.size or x < slots[result].end[row]
+
+  slots.find_where(slot => x < slot.end[row]) else slots.size
+}
+
+pub spec fn owner_of(slots: [Slot], row: Lane32, x: Int) -> Owner {
+  at = slot_at(slots, row, x)
+  if at < slots.size { slots[at].owner() } else { left_edge.owner() }
+}
+
 // Returns the first slot that ends to the right of `columns` on some row. There has to be one.
 pub inline fn first_past(slots: [Slot], columns: Columns) -> Int {
+  proved require slots.size > 0, is_at_most(slots[0].end, columns)
+  claim 0 < result <= slots.size, is_at_most(slots[result - 1].end, columns)
+
   var before = 0, size = slots.size
   while size > 1 {
+    invariant 0 <= before,
+      0 < size,
+      before + size <= slots.size,
+      is_at_most(slots[before].end, columns)
+
     half = size >> 1
     before += half & -Int(left_of(columns, slots[before + half].end) == 0)
     size -= half
@@ -31,9 +78,42 @@ pub inline fn first_past(slots: [Slot], columns: Columns) -> Int {
   before + 1
 }
 
+// Gives a surface the pixels of its pieces. No slot before `from` is in their way.
+pub inline fn splice_all(
+  edit slots: List<Slot>,
+  from: Int,
+  pieces: [Runs],
+  surface: u32,
+  farthest: F32,
+  edit moved: List<Slot>,
+) -> Tally {
+  proved require are_in_order(slots), 0 < from <= slots.size
+  proved require every piece in pieces {
+    piece.is_tidy() and is_at_most(slots[from - 1].end, piece.start)
+  }
+
+  claim is_spliced(slots, old slots, from, pieces, Owner { surface, farthest })
+
+  var tally = Tally {}
+  for at, piece in pieces {
+    invariant is_spliced(slots, old slots, from, pieces[..at], Owner { surface, farthest })
+
+    splice(
+      edit slots,
+      from,
+      piece.start,
+      Slot { end: piece.end, surface, farthest },
+      edit moved,
+      edit tally,
+    )
+  }
+
+  tally
+}
+
 // Puts a piece that runs from `start` to `slot.end` in among the slots, and cuts them back to make
 // room. No slot before `from` is in its way.
-pub inline fn splice(
+inline fn splice(
   edit slots: List<Slot>,
   from: Int,
   start: Columns,
@@ -41,16 +121,61 @@ pub inline fn splice(
   edit moved: List<Slot>,
   edit tally: Tally,
 ) {
-  piece = Runs { start, end: slot.end }
-  rows = piece.rows()
-  var first = from
-  while left_of(start, slots[first].end) == 0 { first += 1 }
+  proved require are_in_order(slots), 0 < from <= slots.size, is_at_most(slots[from - 1].end, start)
+  proved require Runs { start, end: slot.end }.is_tidy()
+  claim is_spliced(slots, old slots, from, [Runs { start, end: slot.end }], slot.owner())
 
-  // The piece goes after the last slot that keeps something on its left.
+  piece = Runs { start, end: slot.end }
+  var first = from
+  while left_of(start, slots[first].end) == 0 {
+    invariant from <= first <= slots.size, is_at_most(slots[first - 1].end, start)
+
+    first += 1
+  }
+
+  (last_left, after) = count_cuts(slots, first, piece, edit tally)
+  tally.add(piece.rows())
+
+  // On the other rows, the new slot is empty, and lies between two spans.
+  cut = piece.on(piece.rows(), Runs { start: slots[last_left].end, end: slots[last_left].end })
+  cut_in(edit slots, first, after, cut.start, Slot { ..slot, end: cut.end }, edit moved)
+}
+
+// `slots` is `before` with the pixels of `pieces` given to `owner`, and no other pixel changed.
+pub spec fn is_spliced(
+  slots: [Slot],
+  before: [Slot],
+  from: Int,
+  pieces: [Runs],
+  owner: Owner,
+) -> Bool {
+  0 < from <= before.size
+    and from <= slots.size
+    and are_in_order(slots)
+    and (every i in 0..from { slots[i].end == before[i].end })
+    and (every row in 0..strip_height {
+      slots[slots.size - 1].end[row] == before[before.size - 1].end[row]
+    })
+    and every row in 0..strip_height {
+      every x: Int {
+        identical(
+          owner_of(slots, row, x),
+          if any_has(pieces, row, x) { owner } else { owner_of(before, row, x) },
+        )
+      }
+    }
+}
+
+// Counts the spans that a piece splits or removes. Returns the last slot that keeps something on
+// its left, which is where the piece goes, and the first slot that's wholly past it.
+inline fn count_cuts(slots: [Slot], first: Int, piece: Runs, edit tally: Tally) -> (Int, Int) {
+  claim first <= result.0 + 1 <= result.1 <= slots.size,
+    is_at_most(piece.end, slots[result.1 - 1].end)
+
   var after = first, last_left = first - 1
   while left_of(slots[after - 1].end, piece.end) != 0 {
     span = Runs { start: slots[after - 1].end, end: slots[after].end }
-    met = span.rows() & rows
+    met = span.rows() & piece.rows()
     (left, right) = (met & left_of(span.start, piece.start), met & left_of(piece.end, span.end))
     if left != 0 { last_left = after }
     counted = if slots[after].surface == gap { 0 } else { met }
@@ -58,26 +183,51 @@ pub inline fn splice(
     after += 1
   }
 
-  tally.add(rows)
+  (last_left, after)
+}
 
-  // On the other rows, the new slot is empty, and lies between two spans.
-  cut = piece.on(rows, Runs { start: slots[last_left].end, end: slots[last_left].end })
+// Replaces the slots from `first` up to `after` with their parts to the left of `start`, then
+// `slot`, and then their parts to the right of that. A part that's empty on every row is dropped.
+inline fn cut_in(
+  edit slots: List<Slot>,
+  first: Int,
+  after: Int,
+  start: Columns,
+  slot: Slot,
+  edit moved: List<Slot>,
+) {
+  proved require are_in_order(slots), 0 < first <= after <= slots.size
+  proved require is_at_most(slots[first - 1].end, start), is_at_most(start, slot.end)
+  proved require is_at_most(slot.end, slots[after - 1].end)
+  claim is_spliced(slots, old slots, first, [Runs { start, end: slot.end }], slot.owner())
+
+  spec before = slots
   if moved.size <= after - first { moved.grow_to(after - first + 1, left_edge) }
-  moved[0] = Slot { ..slot, end: cut.end }
+  moved[0] = slot
   var lefts = first, rights = 1, edge = slots[first - 1].end
   for at in first..after {
+    invariant first <= lefts <= at, 0 < rights <= at - first + 1
+    invariant slots.size == before.size, moved.size > after - first, edge == before[at - 1].end
+    invariant every i in at..slots.size { identical(slots[i], before[i]) }
+    invariant identical(slots[..lefts], left_parts(before, first, at, start))
+    invariant identical(moved[..rights], right_parts(before, first, at, slot))
+
     old_slot = slots[at]
-    slots[lefts] = Slot { ..old_slot, end: leftmost(old_slot.end, cut.start) }
-    lefts += Int(left_of(edge, leftmost(old_slot.end, cut.start)) != 0)
-    moved[rights] = Slot { ..old_slot, end: rightmost(old_slot.end, cut.end) }
-    rights += Int(left_of(rightmost(edge, cut.end), old_slot.end) != 0)
+    slots[lefts] = Slot { ..old_slot, end: leftmost(old_slot.end, start) }
+    lefts += Int(left_of(edge, leftmost(old_slot.end, start)) != 0)
+    moved[rights] = Slot { ..old_slot, end: rightmost(old_slot.end, slot.end) }
+    rights += Int(left_of(rightmost(edge, slot.end), old_slot.end) != 0)
     edge = old_slot.end
   }
 
   replace_items(edit slots, lefts, after, moved[..rights])
+  proof parts_make_a_splice(slots, before, first, after, start, slot)
 }
 
 inline fn replace_items(edit slots: List<Slot>, from: Int, to: Int, items: [Slot]) {
+  proved require 0 <= from <= to <= slots.size
+  claim identical(slots, (old slots)[..from] + items + (old slots)[to..])
+
   (rest, end) = (slots.size - to, from + items.size)
   while slots.size < end + rest { slots.push(left_edge) }
   slots.copy_items(to, end, rest)

@@ -1,14 +1,19 @@
 // A sorted list of spans for each row of a band, which together hold no more than the pool's size.
 
+import masks { Lane32 }
 import cpu/simd512
 
 import ./band { Band, Grain }
 import ./camera { Side }
+import ./depth { hides }
 import ./openings { Openings }
-import ./runs { Rows, Runs, left_of, no_runs, pick, strip_height }
-import ./slots { Slot, first_past, gap, left_edge, splice }
+import ./runs {
+  Columns, Rows, Runs, any_has, is_at_most, left_of, lies_inside, no_runs, pick, strip_height,
+}
+import ./slots {
+  Owner, Slot, are_in_order, first_past, gap, left_edge, owner_of, share_out, splice_all,
+}
 import ./surface { Surface }
-import ./tally { Tally }
 
 pub data PoolFull {}
 
@@ -39,10 +44,57 @@ pub type Spans {
 
 pub fn Spans.new(capacity: Size) -> Spans { Spans { capacity } }
 
+pub spec fn Spans.right_edge(self, strip: Int) -> Columns {
+  pick(@band.rows_of(strip), [i16(@width); strip_height], left_edge.end)
+}
+
+// On each row of the band, the spans and gaps are in order, and every pixel is in just one of them.
+pub spec fn Spans.is_valid(self) -> Bool {
+  @band.strip_count() <= @strips.size
+    and (every strip in 0..@band.strip_count() {
+      share_out(@strips[strip].slots, @right_edge(strip))
+    })
+    and every y: Int {
+      every x: Int {
+        if @openings.has(x, y) { 0 <= x < @width }
+      }
+    }
+}
+
+pub spec fn Spans.owner(self, strip: Int, row: Lane32, x: Int) -> Owner {
+  if 0 <= strip < @strips.size { owner_of(@strips[strip].slots, row, x) } else { left_edge.owner() }
+}
+
+// A surface takes a pixel that's empty, or whose surface it hides. It's only compared with one
+// that isn't wholly nearer.
+pub spec fn wins(surface: Surface, owner: Owner, surfaces: [Surface], x: Int, y: Int) -> Bool {
+  not owner.farthest < surface.extent.nearest
+    and (owner.surface == gap
+      or (owner.surface < surfaces.size
+        and hides(surface.depth, surfaces[owner.surface].depth, x, y)))
+}
+
 // Takes back every span and resets the counts.
 pub simd fn Spans.clear(edit self, band: Band, width: Side) {
+  claim @is_valid(), @band == band, @width == width
+  claim every strip in 0..band.strip_count() {
+    every row in 0..strip_height {
+      every x: Int { @owner(strip, row, x).surface == gap }
+    }
+  }
+
   @strips.grow_to(band.strip_count(), Strip {})
   for at, edit strip in @strips[..band.strip_count()] {
+    invariant every done in 0..at {
+      identical(@strips[done].slots, [
+        left_edge,
+        Slot {
+          ..left_edge,
+          end: pick(band.rows_of(done), [i16(width); strip_height], left_edge.end),
+        },
+      ])
+    }
+
     right_edge = pick(band.rows_of(at), [i16(width); strip_height], left_edge.end)
     strip.misses = 0
     strip.slots.clear()
@@ -61,26 +113,61 @@ pub fn Spans.slots(self, strip: Int) -> [Slot] { @strips[strip].slots }
 // Gives a surface each pixel of `runs` that's empty, or whose surface it hides. After a failure the
 // band has to be cleared.
 pub simd fn Spans.insert(edit self, strip: Int, runs: Runs, surface: u32, surfaces: [Surface]) {
+  proved require @is_valid(), 0 <= strip < @band.strip_count()
+  require surface < surfaces.size
+  claim @is_valid()
+
+  // The surface gets the open pixels of its runs that it wins, and every other pixel is left alone.
+  claim every row in 0..strip_height {
+    every x: Int {
+      (was, y) = ((old self).owner(strip, row, x), @band.top_of(strip) + row)
+      is_won = has_bit32(@band.rows_of(strip), row)
+        and runs.has(row, x)
+        and (old @openings).has(x, y)
+        and wins(surfaces[surface], was, surfaces, x, y)
+      identical(
+        @owner(strip, row, x),
+        if is_won {
+          Owner { surface, farthest: surfaces[surface].extent.farthest }
+        } else {
+          was
+        },
+      )
+    }
+  }
+
+  claim every other in 0..@band.strip_count() {
+    other == strip or identical(@strips[other], (old @strips)[other])
+  }
+
+  // A pixel is only closed if what it shows is wholly nearer than this surface.
+  claim @closes_only_nearer(old @openings, strip, surfaces[surface].extent.nearest)
+
   simd512.enable()
   (rows, top) = (runs.rows(), @band.top_of(strip))
   open = runs.overlap(@openings.get(top))
+  prove every row in 0..strip_height {
+    every x: Int {
+      open.has(row, x) == (runs.has(row, x) and @openings.has(x, top + row))
+    }
+  }
+
   if open.rows() == 0 { return @discard(rows) }
   offered = open.on(open.rows(), no_runs)
+  prove every row in 0..strip_height {
+    if open.size(row) > 0 { open.has(row, open.start[row]) and open.start[row] >= 0 }
+  }
 
   edit slots = @strips[strip].slots
   first = first_past(slots, offered.start)
-  find_pieces(slots[first - 1..], offered, surfaces[surface], surfaces, top, @width, edit @pieces)
+  find_pieces(slots, first, offered, surfaces[surface], surfaces, top, @width, edit @pieces)
   if @pieces.is_empty() {
     @note_miss(strip, surfaces[surface].extent.nearest)
     return @discard(rows)
   }
 
-  var tally = Tally {}
-  for piece in @pieces {
-    slot = Slot { end: piece.end, surface, farthest: surfaces[surface].extent.farthest }
-    splice(edit slots, first, piece.start, slot, edit @moved, edit tally)
-  }
-
+  tally =
+    splice_all(edit slots, first, @pieces, surface, surfaces[surface].extent.farthest, edit @moved)
   held = @runs + @split - @discarded
   if held + tally.added + tally.split > @peak {
     @peak = max(@peak, held + tally.highest())
@@ -94,6 +181,17 @@ pub simd fn Spans.insert(edit self, strip: Int, runs: Runs, surface: u32, surfac
   @discarded += tally.removed + (rows & ~tally.rows).count_ones()
 }
 
+pub spec fn Spans.closes_only_nearer(self, before: Openings, strip: Int, depth: F32) -> Bool {
+  every y: Int {
+    every x: Int {
+      row = y - @band.top_of(strip)
+      if before.has(x, y) and not @openings.has(x, y) {
+        0 <= row < strip_height and @owner(strip, row, x).farthest < depth
+      }
+    }
+  }
+}
+
 // Counts runs that are wholly hidden.
 inline fn Spans.discard(edit self, rows: Rows) {
   @runs += rows.count_ones()
@@ -102,24 +200,65 @@ inline fn Spans.discard(edit self, rows: Rows) {
 
 // Openings that are out of date are only too wide, so they're left until that has wasted some work.
 inline fn Spans.note_miss(edit self, strip: Int, nearest: F32) {
+  proved require @is_valid(), 0 <= strip < @band.strip_count()
+  claim @is_valid(), @closes_only_nearer(old @openings, strip, nearest)
+  claim @strips.size == old @strips.size,
+    identical(@strips[strip].slots, (old @strips)[strip].slots)
+  claim every other in 0..@strips.size {
+    other == strip or identical(@strips[other], (old @strips)[other])
+  }
+
   @strips[strip].misses += 1
   slots = @strips[strip].slots[..]
   if @strips[strip].misses * slots_per_miss < slots.size { return }
 
-  var opening = no_runs
-  for at in 1..slots.size {
-    span = Runs { start: slots[at - 1].end, end: slots[at].end }
-    open = span.rows() & (if slots[at].farthest < nearest { 0 } else { Rows.max_value() })
-    opening = opening.hull(span).on(open, opening)
-  }
-
-  @openings.set(@band.top_of(strip), @band.rows_of(strip), opening)
+  @openings.set(@band.top_of(strip), @band.rows_of(strip), opening_of(slots, nearest))
   @strips[strip].misses = 0
 }
 
-// Sets `pieces` to the longest stretches of `runs` in which `surface` is seen.
+// Returns a run on each row that has every pixel whose slot isn't wholly nearer than `depth`.
+inline fn opening_of(slots: [Slot], depth: F32) -> Runs {
+  proved require are_in_order(slots), slots.size > 0, is_at_most(left_edge.end, slots[0].end)
+  claim every row in 0..strip_height {
+    every x: Int {
+      if slots[0].end[row] <= x < slots[slots.size - 1].end[row] {
+        result.has(row, x) or owner_of(slots, row, x).farthest < depth
+      } else {
+        not result.has(row, x)
+      }
+    }
+  }
+
+  var opening = no_runs
+  for at in 1..slots.size {
+    invariant every row in 0..strip_height {
+      opening.start[row] >= slots[0].end[row] and opening.end[row] <= max(slots[at - 1].end[row], 0)
+    }
+
+    invariant opening.is_tidy()
+    invariant every row in 0..strip_height {
+      every x: Int {
+        if slots[0].end[row] <= x < slots[at - 1].end[row] {
+          opening.has(row, x) or owner_of(slots, row, x).farthest < depth
+        } else {
+          not opening.has(row, x)
+        }
+      }
+    }
+
+    span = Runs { start: slots[at - 1].end, end: slots[at].end }
+    open = span.rows() & (if slots[at].farthest < depth { 0 } else { Rows.max_value() })
+    opening = opening.hull(span).on(open, opening)
+  }
+
+  opening
+}
+
+// Sets `pieces` to the longest stretches of `runs` in which `surface` is seen. No slot before
+// `first` is in their way.
 inline fn find_pieces(
   slots: [Slot],
+  first: Int,
   runs: Runs,
   surface: Surface,
   surfaces: [Surface],
@@ -127,9 +266,51 @@ inline fn find_pieces(
   width: Side,
   edit pieces: List<Runs>,
 ) {
+  proved require are_in_order(slots),
+    0 < first <= slots.size,
+    is_at_most(slots[first - 1].end, runs.start)
+  proved require every row in 0..strip_height {
+    0 <= slots[0].end[row] and slots[slots.size - 1].end[row] <= width
+  }
+
+  claim every piece in pieces {
+    piece.is_tidy() and is_at_most(slots[first - 1].end, piece.start)
+  }
+
+  claim every row in 0..strip_height {
+    every x: Int {
+      any_has(pieces, row, x)
+        == (runs.has(row, x)
+          and x < slots[slots.size - 1].end[row]
+          and wins(surface, owner_of(slots, row, x), surfaces, x, top + row))
+    }
+  }
+
   pieces.clear()
-  var growing = no_runs, start = slots[0].end
-  for slot in slots[1..] {
+  var growing = no_runs, start = slots[first - 1].end
+  for at in first..slots.size {
+    invariant start == slots[at - 1].end, is_at_most(growing.end, start)
+    invariant growing.is_tidy() and is_at_most(slots[first - 1].end, growing.start)
+    invariant every piece in pieces {
+      piece.is_tidy() and is_at_most(slots[first - 1].end, piece.start)
+    }
+
+    invariant every row in 0..strip_height {
+      every x: Int {
+        (any_has(pieces, row, x) or growing.has(row, x))
+          == (runs.has(row, x)
+            and x < start[row]
+            and wins(surface, owner_of(slots, row, x), surfaces, x, top + row))
+      }
+    }
+
+    slot = slots[at]
+    prove every row in 0..strip_height {
+      every x: Int {
+        if start[row] <= x < slot.end[row] { identical(owner_of(slots, row, x), slot.owner()) }
+      }
+    }
+
     if left_of(start, runs.end) == 0 { break }
     shared = runs.overlap(Runs { start, end: slot.end })
     start = slot.end
@@ -141,22 +322,72 @@ inline fn find_pieces(
       surface.hiding(surfaces[slot.surface], top, shared, width)
     }
 
-    (won_rows, open) = (won.rows(), growing.rows())
-    joined = won_rows & open & ~left_of(growing.end, won.start)
-    if won_rows & open != joined {
-      // Some row starts another piece. The fewest slots are needed if all the rows whose pieces are
-      // over go out together.
-      may_grow = left_of(growing.end, runs.end) & ~left_of(growing.end, slot.end)
-      over = open & ~joined & ~may_grow
-      pieces.push(growing.on(over, no_runs))
-      growing = no_runs.on(over, growing)
+    prove shared.is_within(width)
+    prove every row in 0..strip_height {
+      every x: Int {
+        won.has(row, x)
+          == (shared.has(row, x) and wins(surface, slot.owner(), surfaces, x, top + row))
+      }
     }
 
-    growing = Runs {
-      start: pick(won_rows & ~joined, won.start, growing.start),
-      end: pick(won_rows, won.end, growing.end),
-    }
+    prove won.is_inside(shared) by { lies_inside(won, shared) }
+    grow(edit growing, won, slot.end, runs.end, edit pieces)
   }
 
   if growing.rows() != 0 { pieces.push(growing) }
+}
+
+// Adds what was won of one slot to the piece that's growing, and finishes that on the rows where
+// they don't touch.
+inline fn grow(
+  edit growing: Runs,
+  won: Runs,
+  slot_end: Columns,
+  run_end: Columns,
+  edit pieces: List<Runs>,
+) {
+  proved require growing.is_tidy()
+  proved require won.is_inside(Runs { start: growing.end, end: slot_end })
+  claim growing.is_tidy()
+  claim every row in 0..strip_height {
+    if won.size(row) > 0 {
+      growing.end[row] == won.end[row]
+        and growing.start[row] >= min(won.start[row], (old growing).start[row])
+    } else {
+      growing.end[row] <= max((old growing).end[row], 0)
+        and growing.start[row] >= (old growing).start[row]
+    }
+  }
+
+  claim pieces.size >= old pieces.size,
+    every i, piece in pieces {
+      if i < old pieces.size {
+        piece == (old pieces)[i]
+      } else {
+        piece.is_tidy() and is_at_most((old growing).start, piece.start)
+      }
+    }
+
+  claim every row in 0..strip_height {
+    every x: Int {
+      (any_has(pieces, row, x) or growing.has(row, x))
+        == (any_has(old pieces, row, x) or (old growing).has(row, x) or won.has(row, x))
+    }
+  }
+
+  (won_rows, open) = (won.rows(), growing.rows())
+  joined = won_rows & open & ~left_of(growing.end, won.start)
+  if won_rows & open != joined {
+    // Some row starts another piece. The fewest slots are needed if all the rows whose pieces are
+    // over go out together.
+    may_grow = left_of(growing.end, run_end) & ~left_of(growing.end, slot_end)
+    over = open & ~joined & ~may_grow
+    pieces.push(growing.on(over, no_runs))
+    growing = no_runs.on(over, growing)
+  }
+
+  growing = Runs {
+    start: pick(won_rows & ~joined, won.start, growing.start),
+    end: pick(won_rows, won.end, growing.end),
+  }
 }
