@@ -26,8 +26,16 @@ pub Bits is Iterator {
   }
 }
 
+pub proof fn ones_are_counted(bits: u32) {
+  claim bits.count_ones() == range_list(0, 32).count(bit => has_bit32(bits, bit))
+}
+
 // Returns the lowest `count` bits, or all 32 if it's more than that.
-pub inline fn lowest_bits(count: Size) -> u32 { u32((1 << min(count, 32)) - 1) }
+pub inline fn lowest_bits(count: Size) -> u32 {
+  claim every bit in 0..32 { has_bit32(result, bit) == (bit < count) }
+
+  u32((1 << min(count, 32)) - 1)
+}
 
 // These take fewer instructions than `min` and `max`, which look out for a NaN and for -0.
 pub inline fn lesser(a: F32, b: F32) -> F32 {

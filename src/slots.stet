@@ -7,12 +7,13 @@
 //     row 0:  0..50      50..50      50..50     50..64
 //     row 1:  0..20      20..30      30..51     51..64
 
-part proofs/slots
+part proofs/slots, proofs/span_counts
 
 import masks { Lane32 }
 
+import ./lanes { ones_are_counted }
 import ./runs { Columns, Runs, any_has, is_at_most, left_of, leftmost, rightmost, strip_height }
-import ./tally { Tally }
+import ./tally { Tally, total }
 
 // `surface` is a position in the list that `insert` is given, or else `gap`.
 pub data Slot { end: Columns, surface: u32, farthest: F32 }
@@ -58,6 +59,25 @@ pub spec fn owner_of(slots: [Slot], row: Lane32, x: Int) -> Owner {
   if at < slots.size { slots[at].owner() } else { left_edge.owner() }
 }
 
+// 1 if a slot that starts at `start` has a span on the row, and otherwise 0.
+pub spec fn spans_in(start: Columns, slot: Slot, row: Int) -> Int {
+  Int(0 <= row < strip_height and slot.surface != gap and start[row] < slot.end[row])
+}
+
+pub spec fn spans_on(slots: [Slot], row: Int) -> Int {
+  last = slots.size - 1
+  if last < 1 {
+    0
+  } else {
+    spans_on(slots[..last], row) + spans_in(slots[last - 1].end, slots[last], row)
+  }
+}
+
+pub spec fn span_count(slots: [Slot]) -> Int {
+  opaque
+  range_list(0, strip_height).sum(row => spans_on(slots, row))
+}
+
 // Returns the first slot that ends to the right of `columns` on some row. There has to be one.
 pub inline fn first_past(slots: [Slot], columns: Columns) -> Int {
   proved require slots.size > 0, is_at_most(slots[0].end, columns)
@@ -88,15 +108,27 @@ pub inline fn splice_all(
   edit moved: List<Slot>,
 ) -> Tally {
   proved require are_in_order(slots), 0 < from <= slots.size
+  proved require surface != gap, is_at_most(left_edge.end, slots[0].end)
   proved require every piece in pieces {
     piece.is_tidy() and is_at_most(slots[from - 1].end, piece.start)
   }
 
   claim is_spliced(slots, old slots, from, pieces, Owner { surface, farthest })
+  claim result.adds_up(), is_at_most(result.change, result.most)
+  claim span_count(slots) == span_count(old slots) + result.added + result.split - result.removed
+
+  // At no time did a row have more spans than pixels.
+  claim span_count(old slots) + total(result.most) <= total(slots[slots.size - 1].end)
 
   var tally = Tally {}
+  proof spans_need_pixels(slots)
   for at, piece in pieces {
     invariant is_spliced(slots, old slots, from, pieces[..at], Owner { surface, farthest })
+    invariant tally.adds_up(), is_at_most(tally.change, tally.most)
+    invariant every row in 0..strip_height {
+      spans_on(slots, row) == spans_on(old slots, row) + tally.change[row]
+        and spans_on(old slots, row) + tally.most[row] <= slots[slots.size - 1].end[row]
+    }
 
     splice(
       edit slots,
@@ -106,8 +138,10 @@ pub inline fn splice_all(
       edit moved,
       edit tally,
     )
+    proof spans_need_pixels(slots)
   }
 
+  proof rows_add_up(slots, old slots, tally.change, tally.most, slots[slots.size - 1].end)
   tally
 }
 
@@ -122,8 +156,13 @@ inline fn splice(
   edit tally: Tally,
 ) {
   proved require are_in_order(slots), 0 < from <= slots.size, is_at_most(slots[from - 1].end, start)
-  proved require Runs { start, end: slot.end }.is_tidy()
+  proved require Runs { start, end: slot.end }.is_tidy(), slot.surface != gap, tally.adds_up()
   claim is_spliced(slots, old slots, from, [Runs { start, end: slot.end }], slot.owner())
+  claim tally.adds_up()
+  claim every row in 0..strip_height {
+    tally.change[row] - (old tally).change[row] == spans_on(slots, row) - spans_on(old slots, row)
+      and tally.most[row] == max((old tally).most[row], tally.change[row])
+  }
 
   piece = Runs { start, end: slot.end }
   var first = from
@@ -138,6 +177,13 @@ inline fn splice(
 
   // On the other rows, the new slot is empty, and lies between two spans.
   cut = piece.on(piece.rows(), Runs { start: slots[last_left].end, end: slots[last_left].end })
+  prove every row in 0..strip_height {
+    spans_gained(slots, first, after, piece, row)
+      == spans_cut(slots, first, after, cut.start[row], cut.end[row], row)
+  } by {
+    a_cut_between_spans_is_free(slots, first, after, last_left, row)
+  }
+
   cut_in(edit slots, first, after, cut.start, Slot { ..slot, end: cut.end }, edit moved)
 }
 
@@ -169,11 +215,22 @@ pub spec fn is_spliced(
 // Counts the spans that a piece splits or removes. Returns the last slot that keeps something on
 // its left, which is where the piece goes, and the first slot that's wholly past it.
 inline fn count_cuts(slots: [Slot], first: Int, piece: Runs, edit tally: Tally) -> (Int, Int) {
+  proved require 0 < first <= slots.size, tally.adds_up()
   claim first <= result.0 + 1 <= result.1 <= slots.size,
     is_at_most(piece.end, slots[result.1 - 1].end)
+  claim tally.adds_up(), tally.most == (old tally).most
+  claim every row in 0..strip_height {
+    tally.change[row] == (old tally).change[row] + spans_gained(slots, first, result.1, piece, row)
+  }
 
   var after = first, last_left = first - 1
   while left_of(slots[after - 1].end, piece.end) != 0 {
+    invariant first <= last_left + 1 <= after <= slots.size
+    invariant tally.adds_up(), tally.most == (old tally).most
+    invariant every row in 0..strip_height {
+      tally.change[row] == (old tally).change[row] + spans_gained(slots, first, after, piece, row)
+    }
+
     span = Runs { start: slots[after - 1].end, end: slots[after].end }
     met = span.rows() & piece.rows()
     (left, right) = (met & left_of(span.start, piece.start), met & left_of(piece.end, span.end))
@@ -200,6 +257,12 @@ inline fn cut_in(
   proved require is_at_most(slots[first - 1].end, start), is_at_most(start, slot.end)
   proved require is_at_most(slot.end, slots[after - 1].end)
   claim is_spliced(slots, old slots, first, [Runs { start, end: slot.end }], slot.owner())
+  claim every row in 0..strip_height {
+    spans_on(slots, row)
+      == spans_on(old slots, row)
+        + spans_in(start, slot, row)
+        + spans_cut(old slots, first, after, start[row], slot.end[row], row)
+  }
 
   spec before = slots
   if moved.size <= after - first { moved.grow_to(after - first + 1, left_edge) }
@@ -222,6 +285,14 @@ inline fn cut_in(
 
   replace_items(edit slots, lefts, after, moved[..rights])
   proof parts_make_a_splice(slots, before, first, after, start, slot)
+  prove every row in 0..strip_height {
+    spans_on(slots, row)
+      == spans_on(before, row)
+        + spans_in(start, slot, row)
+        + spans_cut(before, first, after, start[row], slot.end[row], row)
+  } by {
+    parts_are_counted(slots, before, first, after, start, slot, row)
+  }
 }
 
 inline fn replace_items(edit slots: List<Slot>, from: Int, to: Int, items: [Slot]) {

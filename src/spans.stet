@@ -11,9 +11,11 @@ import ./runs {
   Columns, Rows, Runs, any_has, is_at_most, left_of, lies_inside, no_runs, pick, strip_height,
 }
 import ./slots {
-  Owner, Slot, are_in_order, first_past, gap, left_edge, owner_of, share_out, splice_all,
+  Owner, Slot, are_in_order, first_past, gap, gaps_are_not_counted, left_edge, owner_of, share_out,
+  span_count, splice_all,
 }
 import ./surface { Surface }
+import ./tally { total }
 
 pub data PoolFull {}
 
@@ -29,7 +31,7 @@ type Strip { slots: List<Slot> = [], misses: Int = 0 }
 const slots_per_miss = 8
 
 pub type Spans {
-  capacity: Size,
+  pub readonly capacity: Size,
   pub readonly width: Side = 1,
   pub readonly band: Band = Band { top: 0, bottom: 1 },
   strips: List<Strip> = [],
@@ -54,11 +56,18 @@ pub spec fn Spans.is_valid(self) -> Bool {
     and (every strip in 0..@band.strip_count() {
       share_out(@strips[strip].slots, @right_edge(strip))
     })
+    and @runs + @split - @discarded == @kept_in(@band.strip_count())
+    and (@band.size() > 1 or @peak <= @width)
     and every y: Int {
       every x: Int {
         if @openings.has(x, y) { 0 <= x < @width }
       }
     }
+}
+
+// How many spans the first strips have.
+pub spec fn Spans.kept_in(self, strips: Int) -> Int {
+  @strips[..strips.clamp(0, @strips.size)].sum(strip => span_count(strip.slots))
 }
 
 pub spec fn Spans.owner(self, strip: Int, row: Lane32, x: Int) -> Owner {
@@ -101,6 +110,10 @@ pub simd fn Spans.clear(edit self, band: Band, width: Side) {
     strip.slots.extend([left_edge, Slot { ..left_edge, end: right_edge }])
   }
 
+  prove every at in 0..band.strip_count() { span_count(@strips[at].slots) == 0 } by {
+    gaps_are_not_counted(@strips[at].slots)
+  }
+
   @openings.open(band, width)
   (@band, @width, @peak, @runs, @split, @discarded) = (band, width, 0, 0, 0, 0)
 }
@@ -114,7 +127,7 @@ pub fn Spans.slots(self, strip: Int) -> [Slot] { @strips[strip].slots }
 // band has to be cleared.
 pub simd fn Spans.insert(edit self, strip: Int, runs: Runs, surface: u32, surfaces: [Surface]) {
   proved require @is_valid(), 0 <= strip < @band.strip_count()
-  require surface < surfaces.size
+  require surface < surfaces.size, surface != gap
   claim @is_valid()
 
   // The surface gets the open pixels of its runs that it wins, and every other pixel is left alone.
@@ -143,6 +156,9 @@ pub simd fn Spans.insert(edit self, strip: Int, runs: Runs, surface: u32, surfac
   // A pixel is only closed if what it shows is wholly nearer than this surface.
   claim @closes_only_nearer(old @openings, strip, surfaces[surface].extent.nearest)
 
+  // One row never needs more spans than it has pixels.
+  claim if @band.size() == 1 and @capacity >= @width { never fails PoolFull }
+
   simd512.enable()
   (rows, top) = (runs.rows(), @band.top_of(strip))
   open = runs.overlap(@openings.get(top))
@@ -169,16 +185,20 @@ pub simd fn Spans.insert(edit self, strip: Int, runs: Runs, surface: u32, surfac
   tally =
     splice_all(edit slots, first, @pieces, surface, surfaces[surface].extent.farthest, edit @moved)
   held = @runs + @split - @discarded
+  @runs += rows.count_ones()
+  @split += tally.split + tally.added - tally.rows.count_ones()
+  @discarded += tally.removed + rows.count_ones() - tally.rows.count_ones()
+
+  prove if @band.size() == 1 { total(slots[slots.size - 1].end) == @width } by {
+    one_row(@band, strip, @width, slots[slots.size - 1].end)
+  }
+
   if held + tally.added + tally.split > @peak {
     @peak = max(@peak, held + tally.highest())
     if @peak > @capacity { fail PoolFull {} }
   }
 
   if slots.size > crowd and @band.grain.finer is some(grain) { fail Crowded { grain } }
-
-  @runs += rows.count_ones()
-  @split += tally.split + tally.added - tally.rows.count_ones()
-  @discarded += tally.removed + (rows & ~tally.rows).count_ones()
 }
 
 pub spec fn Spans.closes_only_nearer(self, before: Openings, strip: Int, depth: F32) -> Bool {
@@ -389,5 +409,18 @@ inline fn grow(
   growing = Runs {
     start: pick(won_rows & ~joined, won.start, growing.start),
     end: pick(won_rows, won.end, growing.end),
+  }
+}
+
+proof fn one_row(band: Band, strip: Int, width: Side, edge: Columns) {
+  require band.size() == 1, strip == 0
+  require every row in 0..strip_height {
+    edge[row] == if has_bit32(band.rows_of(strip), row) { width } else { 0 }
+  }
+
+  claim total(edge) == width
+
+  prove every row in 0..strip_height {
+    edge[row] == if row == 0 { width } else { 0 }
   }
 }
