@@ -1,5 +1,7 @@
 // A band is the rows that are resolved at one time. It's cut into strips from its top.
 
+import masks { Lane32 }
+
 import ./camera { max_side }
 import ./lanes { lowest_bits }
 import ./runs { Rows }
@@ -25,6 +27,8 @@ pub fn Band.strip_of(self, y: Int) -> Int { (y.clamp(@top, @bottom - 1) - @top) 
 
 pub fn Band.top_of(self, strip: Int) -> Row { @top + (strip << @grain.bits) }
 
-pub fn Band.rows_of(self, strip: Int) -> Rows {
-  lowest_bits(min(@bottom - @top_of(strip), 1 << @grain.bits))
-}
+pub spec fn Band.lane_of(self, y: Int) -> Lane32 { (y - @top).floor_mod(1 << @grain.bits) }
+
+pub fn Band.height_of(self, strip: Int) -> Int { min(@bottom - @top_of(strip), 1 << @grain.bits) }
+
+pub fn Band.rows_of(self, strip: Int) -> Rows { lowest_bits(@height_of(strip)) }

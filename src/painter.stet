@@ -1,16 +1,25 @@
 // Turns a strip's spans into pixels.
 
-import ./camera { Ramp, Side }
+import masks { Lane32 }
+import cpu/simd512
+
+import ./band { Row }
+import ./camera { Lens, Ramp, Side }
 import ./lanes { Bits }
 import ./runs { Runs, strip_height }
-import ./texture { Texture }
+import ./slots {
+  Slot, are_in_order, gap, gaps_are_not_counted, one_more_slot, pixels_in_spans, slot_at,
+  span_count,
+}
+import ./surfaces { Surfaces }
+import ./texture { Texture, has_same_shape }
 import ./tile { Paths, Skin }
 
 // A slot has a span on each of a strip's rows, but a frame only grows at its end. So a strip is put
 // together on a canvas, and finished rows go into the frame.
 pub type Painter<Pixel: Plain> {
-  background: Pixel,
-  canvas: List<List<Pixel>>,
+  pub readonly background: Pixel,
+  pub readonly canvas: List<List<Pixel>>,
   paths: Paths = Paths {},
 }
 
@@ -19,14 +28,117 @@ pub fn Painter.new(width: Side, height: Side, background: Pixel) -> Painter<Pixe
   Painter { background, canvas }
 }
 
-pub fn Painter.paint_gaps(edit self, gaps: Runs) {
+// What a pixel shows, in a strip that starts at the row `top`. It depends on the slot that has the
+// pixel, and on nothing that was painted before.
+pub spec fn shade<Pixel: Plain>(
+  slots: [Slot],
+  top: Int,
+  row: Lane32,
+  x: Int,
+  surfaces: Surfaces,
+  textures: [Texture<Pixel>],
+  lens: Lens,
+  background: Pixel,
+) -> Pixel? {
+  at = slot_at(slots, row, x)
+  (left, slot) = (try slots.get(at - 1), try slots.get(at))
+  if slot.surface == gap { return background }
+  (surface, skin) = (try surfaces.all.get(slot.surface), try surfaces.skin_of(slot.surface, lens))
+  path = skin.path(surface.depth.nearness, top, Runs { start: left.end, end: slot.end }, row)
+  (try textures.get(skin.texture)).texel_for(path, x)
+}
+
+// How many spans were painted, and how many texels were read for them.
+pub data Painted { spans: Int = 0, texels: Int = 0 }
+
+// Paints the strip that starts at the row `top`, which will be appended to `frame`.
+pub simd fn Painter.paint_strip(
+  edit self,
+  slots: [Slot],
+  top: Int,
+  edit surfaces: Surfaces,
+  textures: [Texture<Pixel>],
+  lens: Lens,
+  frame: [Pixel],
+) -> Painted {
+  proved require slots.size > 0, are_in_order(slots)
+  claim result.spans == span_count(slots)
+  claim result.texels == Texture.texel.calls.size, result.texels == pixels_in_spans(slots)
+  claim surfaces.look_like(old surfaces, lens), has_same_shape(@canvas, old @canvas)
+
+  // Every pixel that the slots share out is painted afresh.
+  claim every row in 0..min(@canvas.size, strip_height) {
+    every x, pixel in @canvas[row] {
+      if slots[0].end[row] <= x < slots[slots.size - 1].end[row] {
+        identical(some(pixel), shade(slots, top, row, x, old surfaces, textures, lens, @background))
+      }
+    }
+  }
+
+  simd512.enable()
+  var painted = Painted {}
+  proof gaps_are_not_counted(slots[..1])
+  for at in 1..slots.size {
+    invariant painted.spans == span_count(slots[..at])
+    invariant painted.texels == Texture.texel.calls.size,
+      painted.texels == pixels_in_spans(slots[..at])
+    invariant surfaces.look_like(old surfaces, lens), has_same_shape(@canvas, old @canvas)
+    invariant every row in 0..min(@canvas.size, strip_height) {
+      every x, pixel in @canvas[row] {
+        if slots[0].end[row] <= x < slots[at - 1].end[row] {
+          identical(
+            some(pixel),
+            shade(slots, top, row, x, old surfaces, textures, lens, @background),
+          )
+        }
+      }
+    }
+
+    (spans, surface) = (Runs { start: slots[at - 1].end, end: slots[at].end }, slots[at].surface)
+    proof one_more_slot(slots, at)
+    prove every row in 0..strip_height {
+      every x: Int {
+        if spans.has(row, x) { slot_at(slots, row, x) == at }
+      }
+    }
+
+    if surface == gap {
+      @paint_gaps(spans)
+      continue
+    }
+
+    (nearness, skin) = (surfaces.all[surface].depth.nearness, surfaces.skin(surface, lens))
+    painted.texels += @paint_spans(spans, top, nearness, skin, textures[skin.texture], frame)
+    painted.spans += spans.rows().count_ones()
+  }
+
+  painted
+}
+
+fn Painter.paint_gaps(edit self, gaps: Runs) {
+  claim has_same_shape(@canvas, old @canvas)
+  claim every row in 0..min(@canvas.size, strip_height) {
+    every x, was in (old @canvas)[row] {
+      identical(@canvas[row][x], if gaps.has(row, x) { @background } else { was })
+    }
+  }
+
   for row in Bits(gaps.rows()) {
+    invariant has_same_shape(@canvas, old @canvas)
+    invariant every at in 0..min(@canvas.size, strip_height) {
+      every x, was in (old @canvas)[at] {
+        identical(
+          @canvas[at][x],
+          if gaps.has(at, x) and not has_bit32(_rest.left, at) { @background } else { was },
+        )
+      }
+    }
+
     @canvas[row][gaps.start[row]..gaps.end[row]].fill(@background)
   }
 }
 
-// Returns how many texels it read. The strip starts at the row `top`, and will be appended to
-// `frame`.
+// Returns how many texels it read.
 pub fn Painter.paint_spans(
   edit self,
   spans: Runs,
@@ -36,8 +148,45 @@ pub fn Painter.paint_spans(
   texture: Texture<Pixel>,
   frame: [Pixel],
 ) -> Int {
+  claim result == Texture.texel.calls.size, result == spans.pixel_count()
+  claim has_same_shape(@canvas, old @canvas)
+  claim every row in 0..min(@canvas.size, strip_height) {
+    every x, was in (old @canvas)[row] {
+      identical(
+        @canvas[row][x],
+        if spans.has(row, x) {
+          texture.texel_for(skin.path(nearness, top, spans, row), x)
+        } else {
+          was
+        },
+      )
+    }
+  }
+
   skin.find_paths(nearness, top, spans, edit @paths)
   texture.paint(spans, @paths, edit @canvas, frame[frame.size..])
+}
+
+// Adds the strip's rows to a frame that has `top` rows so far.
+pub fn Painter.append_rows(self, top: Row, count: Row, width: Side, edit frame: List<Pixel>) {
+  require frame.size == top * width, count <= @canvas.size
+  claim frame.size == (top + count) * width, identical(frame[..old frame.size], old frame)
+  claim every y in top..top + count {
+    width <= @canvas[y - top].size and every x in 0..width {
+      identical(frame.get(y * width + x), some(@canvas[y - top][x]))
+    }
+  }
+
+  for row in 0..count {
+    invariant frame.size == (top + row) * width, identical(frame[..old frame.size], old frame)
+    invariant every y in top..top + row {
+      width <= @canvas[y - top].size and every x in 0..width {
+        identical(frame.get(y * width + x), some(@canvas[y - top][x]))
+      }
+    }
+
+    frame.extend(@row(row, width))
+  }
 }
 
 // Returns a finished row of the strip.

@@ -7,16 +7,15 @@
 
 import cpu/simd512
 
-import ./band { Band, Grain }
+import ./band { Band, Grain, Row }
 import ./bounds { View }
 import ./camera { Camera, Lens, Side }
-import ./painter { Painter }
+import ./painter { Painter, shade }
 import ./polygon { Polygon }
 import ./queue { Queue }
-import ./runs { Runs, left_of }
 import ./scene { Scene, Shot }
-import ./slots { gap }
-import ./spans { Crowded, PoolFull, Spans }
+import ./slots { spans_fit_their_strip }
+import ./spans { Crowded, PoolFull, Spans, area_of_a_strip }
 import ./surfaces { Surfaces }
 import ./survey { Survey }
 import ./texture { Texture }
@@ -49,6 +48,8 @@ pub data Counts {
   retries: Int = 0,          // bands that filled the pool, whose work is in no other count
 }
 
+pub spec fn Counts.add_up(self) -> Bool { @kept == @runs + @split - @discarded }
+
 // The pixels go row by row, from the top left.
 pub data Frame<Pixel: Plain> { width: Side, height: Side, pixels: List<Pixel>, counts: Counts }
 
@@ -75,6 +76,8 @@ pub fn Renderer.new(
   pool_size: Size,
   background: Pixel,
 ) -> Renderer<Pixel> {
+  claim result.pool_holds_a_row() == (pool_size >= width)
+
   Renderer {
     width,
     height,
@@ -82,6 +85,8 @@ pub fn Renderer.new(
     spans: Spans(min(pool_size, width * height)),  // No frame could use more.
   }
 }
+
+pub spec fn Renderer.pool_holds_a_row(self) -> Bool { @spans.capacity >= @width }
 
 // Draws the polygons, which may be in any order, but need different numbers.
 pub fn Renderer.draw(
@@ -91,9 +96,11 @@ pub fn Renderer.draw(
   textures: [Texture<Pixel>],
 ) -> Frame<Pixel> fails Refusal {
   claim if succeeds { result.pixels.size == @width * @height }
-  tested claim if succeeds {
-    result.counts.kept == result.counts.runs + result.counts.split - result.counts.discarded
-  }
+  claim if succeeds { result.counts.add_up() }
+  claim if succeeds { result.counts.textured_pixels == Texture.texel.calls.size }
+  claim if succeeds { Texture.texel.calls.size <= result.pixels.size }
+  claim if (old self).pool_holds_a_row() { never fails :pool_full(_) }
+  claim @pool_holds_a_row() == (old self).pool_holds_a_row()
 
   // A band is never painted with some of its runs missing.
   claim before Renderer.paint(_, band, _, _, _) { last Renderer.resolve(_, band, _) returned _ }
@@ -114,6 +121,10 @@ pub fn Renderer.draw(
   // A band is only painted once all of its runs are in, so an attempt that fails textures nothing.
   var top = 0, band_height: Int = @height, grain = Grain.coarse
   while top < @height {
+    invariant frame.pixels.size == top * @width, frame.counts.add_up()
+    invariant frame.counts.textured_pixels == Texture.texel.calls.size
+    invariant Texture.texel.calls.size <= frame.pixels.size
+
     band = Band { top, bottom: min(top + band_height, @height), grain }
     @resolve(band, shot) catch trouble {
       match trouble {
@@ -144,12 +155,19 @@ pub fn Renderer.draw(
 
 // Fills the span lists of `band`.
 simd fn Renderer.resolve(edit self, band: Band, shot: Shot) {
+  claim @spans.is_valid(), @spans.band == band, @spans.width == @width
+  claim if band.size() == 1 and @pool_holds_a_row() { never fails PoolFull }
+
   simd512.enable()
   @spans.clear(band, @width)
   @queue.rewind()
   while @queue.next(@spans.openings, @scene, shot) is some(id) {
+    invariant @spans.is_valid()
+
     patch = @scene.patch(id)
     for strip in band.strip_of(patch.top)..=band.strip_of(patch.bottom - 1) {
+      invariant @spans.is_valid()
+
       (top, rows) = (band.top_of(strip), band.rows_of(strip))
       if @spans.openings.meeting(patch, top) & rows == 0 { continue }
       runs = @scene.trace(id, top, rows, shot)
@@ -160,6 +178,13 @@ simd fn Renderer.resolve(edit self, band: Band, shot: Shot) {
   }
 }
 
+// What a pixel of the band that was last resolved shows.
+spec fn Renderer.shade_of(self, x: Int, y: Row, textures: [Texture<Pixel>], lens: Lens) -> Pixel? {
+  (strip, row) = (@spans.band.strip_of(y), @spans.band.lane_of(y))
+  top = @spans.band.top_of(strip)
+  shade(@spans.slots_of(strip), top, row, x, @surfaces, textures, lens, @painter.background)
+}
+
 // Adds the rows of `band` to a frame. Pixels are only ever appended, so none is written twice.
 fn Renderer.paint(
   edit self,
@@ -168,48 +193,66 @@ fn Renderer.paint(
   lens: Lens,
   edit frame: Frame<Pixel>,
 ) {
+  proved require @spans.is_valid(), @spans.band == band, @spans.width == @width
+  proved require frame.pixels.size == band.top * @width
   claim frame.pixels.size == old frame.pixels.size + band.size() * @width
   claim identical(frame.pixels[..old frame.pixels.size], old frame.pixels)
 
-  for y in band.top..band.bottom {
-    strip = band.strip_of(y)
-    if y == band.top_of(strip) { @paint_strip(strip, y, textures, lens, edit frame) }
-    frame.pixels.extend(@painter.row(y - band.top_of(strip), @width))
+  // Each pixel comes from its own span, and no other texel is read.
+  claim every y in band.top..band.bottom {
+    every x in 0..@width {
+      identical(frame.pixels.get(y * @width + x), (old self).shade_of(x, y, textures, lens))
+    }
+  }
+
+  claim Texture.texel.calls.size == @spans.pixels_in(band.strip_count())
+  claim Texture.texel.calls.size <= band.size() * @width
+  claim frame.counts.textured_pixels == old frame.counts.textured_pixels + Texture.texel.calls.size
+  claim if (old frame.counts).add_up() { frame.counts.add_up() }
+
+  for strip in 0..band.strip_count() {
+    spec done = min(band.top + (strip << band.grain.bits), band.bottom)
+
+    invariant frame.pixels.size == done * @width
+    invariant frame.pixels.size >= old frame.pixels.size,
+      identical(frame.pixels[..old frame.pixels.size], old frame.pixels)
+    invariant @surfaces.look_like(old @surfaces, lens)
+    invariant every y in band.top..done {
+      every x in 0..@width {
+        identical(frame.pixels.get(y * @width + x), (old self).shade_of(x, y, textures, lens))
+      }
+    }
+
+    invariant Texture.texel.calls.size == @spans.pixels_in(strip)
+    invariant Texture.texel.calls.size <= frame.pixels.size - old frame.pixels.size
+    invariant frame.counts.textured_pixels
+      == old frame.counts.textured_pixels + Texture.texel.calls.size
+    invariant frame.counts.kept == old frame.counts.kept + @spans.kept_in(strip)
+
+    top = band.top_of(strip)
+    slots = @spans.slots(strip)
+    proof spans_fit_their_strip(slots)
+    proof area_of_a_strip(band, strip, @width, slots[slots.size - 1].end)
+    painted = @painter.paint_strip(slots, top, edit @surfaces, textures, lens, frame.pixels)
+    prove every row in 0..min(band.height_of(strip), @painter.canvas.size) {
+      every x in 0..min(@width, @painter.canvas[row].size) {
+        identical(some(@painter.canvas[row][x]), (old self).shade_of(x, top + row, textures, lens))
+      }
+    } by {
+      prove band.strip_of(top + row) == strip, band.lane_of(top + row) == row
+      prove @spans.right_edge(strip)[row] == @width
+    }
+
+    @painter.append_rows(top, band.height_of(strip), @width, edit frame.pixels)
+    prove painted.texels <= band.height_of(strip) * @width
+    prove top + band.height_of(strip)
+      == min(band.top + ((strip + 1) << band.grain.bits), band.bottom)
+    frame.counts.kept += painted.spans
+    frame.counts.textured_pixels += painted.texels
   }
 
   frame.counts.bands += 1
   frame.counts.runs += @spans.runs
   frame.counts.split += @spans.split
   frame.counts.discarded += @spans.discarded
-}
-
-simd fn Renderer.paint_strip(
-  edit self,
-  strip: Int,
-  top: Int,
-  textures: [Texture<Pixel>],
-  lens: Lens,
-  edit frame: Frame<Pixel>,
-) {
-  simd512.enable()
-  slots = @spans.slots(strip)
-  for at in 1..slots.size {
-    (spans, surface) = (Runs { start: slots[at - 1].end, end: slots[at].end }, slots[at].surface)
-    if left_of(spans.end, spans.start) != 0 { panic("a row's spans are in order") }
-    if surface == gap {
-      @painter.paint_gaps(spans)
-      continue
-    }
-
-    (nearness, skin) = (@surfaces.all[surface].depth.nearness, @surfaces.skin(surface, lens))
-    frame.counts.textured_pixels += @painter.paint_spans(
-      spans,
-      top,
-      nearness,
-      skin,
-      textures[skin.texture],
-      frame.pixels,
-    )
-    frame.counts.kept += spans.rows().count_ones()
-  }
 }

@@ -78,6 +78,13 @@ pub spec fn span_count(slots: [Slot]) -> Int {
   range_list(0, strip_height).sum(row => spans_on(slots, row))
 }
 
+pub spec fn pixels_in_spans(slots: [Slot]) -> Int {
+  last = slots.size - 1
+  if last < 1 { return 0 }
+  spans = Runs { start: slots[last - 1].end, end: slots[last].end }
+  pixels_in_spans(slots[..last]) + if slots[last].surface == gap { 0 } else { spans.pixel_count() }
+}
+
 // Returns the first slot that ends to the right of `columns` on some row. There has to be one.
 pub inline fn first_past(slots: [Slot], columns: Columns) -> Int {
   proved require slots.size > 0, is_at_most(slots[0].end, columns)

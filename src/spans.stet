@@ -11,8 +11,8 @@ import ./runs {
   Columns, Rows, Runs, any_has, is_at_most, left_of, lies_inside, no_runs, pick, strip_height,
 }
 import ./slots {
-  Owner, Slot, are_in_order, first_past, gap, gaps_are_not_counted, left_edge, owner_of, share_out,
-  span_count, splice_all,
+  Owner, Slot, are_in_order, first_past, gap, gaps_are_not_counted, left_edge, owner_of,
+  pixels_in_spans, share_out, span_count, splice_all,
 }
 import ./surface { Surface }
 import ./tally { total }
@@ -70,8 +70,17 @@ pub spec fn Spans.kept_in(self, strips: Int) -> Int {
   @strips[..strips.clamp(0, @strips.size)].sum(strip => span_count(strip.slots))
 }
 
+// How many pixels those spans have.
+pub spec fn Spans.pixels_in(self, strips: Int) -> Int {
+  @strips[..strips.clamp(0, @strips.size)].sum(strip => pixels_in_spans(strip.slots))
+}
+
+pub spec fn Spans.slots_of(self, strip: Int) -> [Slot] {
+  if 0 <= strip < @strips.size { @strips[strip].slots } else { [] }
+}
+
 pub spec fn Spans.owner(self, strip: Int, row: Lane32, x: Int) -> Owner {
-  if 0 <= strip < @strips.size { owner_of(@strips[strip].slots, row, x) } else { left_edge.owner() }
+  owner_of(@slots_of(strip), row, x)
 }
 
 // A surface takes a pixel that's empty, or whose surface it hides. It's only compared with one
@@ -190,7 +199,7 @@ pub simd fn Spans.insert(edit self, strip: Int, runs: Runs, surface: u32, surfac
   @discarded += tally.removed + rows.count_ones() - tally.rows.count_ones()
 
   prove if @band.size() == 1 { total(slots[slots.size - 1].end) == @width } by {
-    one_row(@band, strip, @width, slots[slots.size - 1].end)
+    area_of_a_strip(@band, strip, @width, slots[slots.size - 1].end)
   }
 
   if held + tally.added + tally.split > @peak {
@@ -412,15 +421,20 @@ inline fn grow(
   }
 }
 
-proof fn one_row(band: Band, strip: Int, width: Side, edge: Columns) {
-  require band.size() == 1, strip == 0
+pub proof fn area_of_a_strip(band: Band, strip: Int, width: Side, edge: Columns) {
+  require 0 <= strip < band.strip_count()
   require every row in 0..strip_height {
     edge[row] == if has_bit32(band.rows_of(strip), row) { width } else { 0 }
   }
 
-  claim total(edge) == width
+  claim total(edge) == band.height_of(strip) * width
 
+  prove 0 < band.height_of(strip) <= strip_height
   prove every row in 0..strip_height {
-    edge[row] == if row == 0 { width } else { 0 }
+    edge[row] == if row < band.height_of(strip) { width } else { 0 }
+  }
+
+  prove every rows in 0..=strip_height {
+    range_list(0, rows).sum(row => edge.get(row) else 0) == min(rows, band.height_of(strip)) * width
   }
 }

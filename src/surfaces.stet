@@ -35,7 +35,22 @@ pub fn Surfaces.position_of(edit self, id: u32, scene: Scene, shot: Shot) -> u32
   position
 }
 
+pub spec fn Surfaces.skin_of(self, position: u32, lens: Lens) -> Skin? {
+  match try @skins.get(position) {
+    :solved(skin) => skin
+    :unsolved(tile) => Skin(tile, (try @all.get(position)).depth, lens)
+  }
+}
+
+pub spec fn Surfaces.look_like(self, other: Surfaces, lens: Lens) -> Bool {
+  identical(@all, other.all) and every position: u32 {
+    identical(@skin_of(position, lens), other.skin_of(position, lens))
+  }
+}
+
 pub fn Surfaces.skin(edit self, position: u32, lens: Lens) -> Skin {
+  claim identical(@skin_of(position, lens), some(result)), @look_like(old self, lens)
+
   match @skins[position] {
     :solved(skin) => skin
     :unsolved(tile) => {

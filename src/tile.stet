@@ -117,32 +117,55 @@ pub inline fn Paths.get(self, row: Lane32) -> Path {
   }
 }
 
+inline fn Paths.set(edit self, row: Lane32, path: Path) {
+  (@anchor[row], @bend[row]) = (path.anchor, path.bend)
+  (@across.start[row], @down.start[row]) = (path.start.across, path.start.down)
+  (@across.rate[row], @down.rate[row]) = (path.rate.across, path.rate.down)
+}
+
 const rows_at_once = 8
 
 // Sets the paths of the rows that have a span, in the strip that starts at the row `top`.
 pub simd fn Skin.find_paths(self, nearness: Ramp, top: Int, spans: Runs, edit paths: Paths) {
-  simd512.enable()
+  claim every row in 0..strip_height {
+    if spans.size(row) > 0 { identical(paths.get(row), @path(nearness, top, spans, row)) }
+  }
 
-  // An F32 is only precise near k = 0, so that's the span's nearer end, where texels are largest.
-  (ends, inset) = if nearness.per_column > 0 { (spans.end, 1.0) } else { (spans.start, 0.0) }
+  simd512.enable()
+  rows = spans.rows()
+  for first in 0..strip_height by rows_at_once {
+    invariant every row in 0..first {
+      if spans.size(row) > 0 { identical(paths.get(row), @path(nearness, top, spans, row)) }
+    }
+
+    if (rows >> first) & ((1 << rows_at_once) - 1) == 0 { continue }
+    for lane in 0..rows_at_once {
+      invariant every row in 0..first + lane {
+        if spans.size(row) > 0 { identical(paths.get(row), @path(nearness, top, spans, row)) }
+      }
+
+      paths.set(first + lane, @path(nearness, top, spans, first + lane))
+    }
+  }
+}
+
+pub inline fn Skin.path(self, nearness: Ramp, top: Int, spans: Runs, row: Lane32) -> Path {
+  // An F32 is only precise near the anchor, so that's the span's nearer end, where texels are
+  // largest.
+  anchor = if nearness.per_column > 0 { i32(spans.end[row]) - 1 } else { i32(spans.start[row]) }
+  (x, y) = (F64(anchor), F64(top) + F64(i32(row)))
 
   // The nearness may not fit in an F64, but each of these parts does, so their sum rounds just
   // once.
-  high = FloatRamp(nearness, ~0x3ff_ffff)
-  low = FloatRamp(nearness, 0x3ff_ffff)
-
-  rows = spans.rows()
-  for first in 0..strip_height by rows_at_once {
-    if (rows >> first) & ((1 << rows_at_once) - 1) == 0 { continue }
-    for lane in 0..rows_at_once {
-      row = first + lane
-      (x, y) = (F64(i32(ends[row])) - inset, F64(top + first) + F64(lane))
-      farness = 1.0 / (high.at(x, y) + low.at(x, y))
-      bend = F64(nearness.per_column) * farness
-      (paths.anchor[row], paths.bend[row]) = (F32(x), F32(bend))
-      (paths.across.start[row], paths.across.rate[row]) = @across.course(x, y, farness, bend)
-      (paths.down.start[row], paths.down.rate[row]) = @down.course(x, y, farness, bend)
-    }
+  (high, low) = (FloatRamp(nearness, ~0x3ff_ffff), FloatRamp(nearness, 0x3ff_ffff))
+  farness = 1.0 / (high.at(x, y) + low.at(x, y))
+  bend = F64(nearness.per_column) * farness
+  (across, down) = (@across.course(x, y, farness, bend), @down.course(x, y, farness, bend))
+  Path {
+    anchor: F32(x),
+    bend: F32(bend),
+    start: Place { across: across.0, down: down.0 },
+    rate: Place { across: across.1, down: down.1 },
   }
 }
 

@@ -149,3 +149,15 @@ pub proof fn gaps_are_not_counted(slots: [Slot]) {
     one_more_slot(slots, slots.size - 1)
   }
 }
+
+pub proof fn spans_fit_their_strip(slots: [Slot]) {
+  require are_in_order(slots), slots.size > 0, is_at_most(left_edge.end, slots[0].end)
+  claim pixels_in_spans(slots) <= total(slots[slots.size - 1].end)
+
+  if slots.size > 1 {
+    spans_fit_their_strip(slots[..slots.size - 1])
+    spans = Runs { start: slots[slots.size - 2].end, end: slots[slots.size - 1].end }
+    prove every row in 0..strip_height { spans.size(row) + spans.start[row] == spans.end[row] }
+    prove spans.pixel_count() + total(spans.start) == total(spans.end), spans.pixel_count() >= 0
+  }
+}
