@@ -17,12 +17,21 @@ pub spec fn Openings.has(self, x: Int, y: Int) -> Bool {
   0 <= y - @top < min(@start.size, @end.size) and @start[y - @top] <= x < @end[y - @top]
 }
 
+// No pixel of the patch is open, in the band's rows.
+pub spec fn Openings.miss(self, patch: Patch) -> Bool {
+  every y: Int {
+    every x: Int { not (y < @bottom and @has(x, y) and patch.has(x, y)) }
+  }
+}
+
 pub fn Openings.open(edit self, band: Band, width: Side) {
   claim every y: Int {
     every x: Int {
       @has(x, y) == (band.top <= y < band.bottom and 0 <= x < width)
     }
   }
+
+  claim @bottom == band.bottom
 
   (@top, @bottom) = (i16(band.top), i16(band.bottom))
   @start.clear()
@@ -57,9 +66,22 @@ pub inline fn Openings.set(edit self, top: Int, rows: Rows, runs: Runs) {
 
 // Returns a patch that holds the openings of the rows from `top` up to `bottom`.
 pub inline fn Openings.around(self, top: i16, bottom: i16) -> Patch {
+  claim every y in Int(top)..Int(min(bottom, @bottom)) {
+    every x: Int {
+      if @has(x, y) { result.has(x, y) }
+    }
+  }
+
   (first, end) = (max(top, @top), min(bottom, @bottom))
   var widest = no_runs, y: Int = first
   while y < end {
+    invariant y >= first, (y - first) % strip_height == 0
+    invariant every done in Int(first)..min(y, end) {
+      every x: Int {
+        if @has(x, done) { widest.has((done - first) % strip_height, x) }
+      }
+    }
+
     widest = widest.hull(@get(y)).on(lowest_bits(end - y), widest)
     y += strip_height
   }
@@ -69,14 +91,26 @@ pub inline fn Openings.around(self, top: i16, bottom: i16) -> Patch {
 
 // Returns the rows, from `top` down, whose openings a patch meets or is below.
 pub inline fn Openings.meeting(self, patch: Patch, top: Int) -> Rows {
+  claim every row in 0..strip_height {
+    every x: Int {
+      if @has(x, top + row) and patch.has(x, top + row) { has_bit32(result, row) }
+    }
+  }
+
   sides = Runs { start: [patch.left; strip_height], end: [patch.right; strip_height] }
   @get(top).overlap(sides).rows() & lowest_bits(patch.bottom - top)
 }
 
 // The patch has to reach into the band.
 pub inline fn Openings.may_show(self, patch: Patch) -> Bool {
+  claim result or @miss(patch)
+
   var top: Int = max(patch.top, @top)
   loop {
+    invariant every y: Int {
+      every x: Int { not (y < top and @has(x, y) and patch.has(x, y)) }
+    }
+
     if @meeting(patch, top) != 0 { return true }
     top += strip_height
     if top >= min(patch.bottom, @bottom) { return false }

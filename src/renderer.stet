@@ -95,6 +95,7 @@ pub fn Renderer.draw(
   polygons: [Polygon],
   textures: [Texture<Pixel>],
 ) -> Frame<Pixel> fails Refusal {
+  claim terminates
   claim if succeeds { result.pixels.size == @width * @height }
   claim if succeeds { result.counts.add_up() }
   claim if succeeds { result.counts.textured_pixels == Texture.texel.calls.size }
@@ -124,6 +125,7 @@ pub fn Renderer.draw(
     invariant frame.pixels.size == top * @width, frame.counts.add_up()
     invariant frame.counts.textured_pixels == Texture.texel.calls.size
     invariant Texture.texel.calls.size <= frame.pixels.size
+    decreases (@height - top, grain.bits, band_height)
 
     band = Band { top, bottom: min(top + band_height, @height), grain }
     @resolve(band, shot) catch trouble {
@@ -157,12 +159,14 @@ pub fn Renderer.draw(
 simd fn Renderer.resolve(edit self, band: Band, shot: Shot) {
   claim @spans.is_valid(), @spans.band == band, @spans.width == @width
   claim if band.size() == 1 and @pool_holds_a_row() { never fails PoolFull }
+  claim if fails Crowded { grain } { grain.bits < band.grain.bits }
 
   simd512.enable()
   @spans.clear(band, @width)
   @queue.rewind()
   while @queue.next(@spans.openings, @scene, shot) is some(id) {
     invariant @spans.is_valid()
+    decreases @queue.work_left()
 
     patch = @scene.patch(id)
     for strip in band.strip_of(patch.top)..=band.strip_of(patch.bottom - 1) {

@@ -66,6 +66,8 @@ pub spec fn Runs.pixel_count(self) -> Int { range_list(0, strip_height).sum(row 
 // A rectangle of the screen, which doesn't include its right or bottom edge.
 pub data Patch { left: i16, right: i16, top: i16, bottom: i16 }
 
+pub spec fn Patch.has(self, x: Int, y: Int) -> Bool { @left <= x < @right and @top <= y < @bottom }
+
 // No column is to the right of these starts, or to the left of these ends.
 pub const no_runs = Runs { start: [i16.max_value(); strip_height], end: [0; strip_height] }
 
@@ -83,6 +85,9 @@ pub inline fn Runs.hull(self, other: Runs) -> Runs {
 
 // Returns a patch that's just wide enough for all the runs.
 pub inline fn Runs.patch(self, top: i16, bottom: i16) -> Patch {
+  claim every row in 0..strip_height { result.left <= @start[row] and @end[row] <= result.right }
+  claim result.top == top, result.bottom == bottom
+
   var left = i16.max_value(), right: i16 = 0
   for row in 0..strip_height {
     (left, right) = (min(left, @start[row]), max(right, @end[row]))

@@ -167,6 +167,7 @@ pub simd fn Spans.insert(edit self, strip: Int, runs: Runs, surface: u32, surfac
 
   // One row never needs more spans than it has pixels.
   claim if @band.size() == 1 and @capacity >= @width { never fails PoolFull }
+  claim if fails Crowded { grain } { grain.bits < @band.grain.bits }
 
   simd512.enable()
   (rows, top) = (runs.rows(), @band.top_of(strip))
