@@ -1,7 +1,7 @@
 // Turns a camera into one integer ray for each pixel. This is the only step of visibility that
 // rounds, and it's the same for every polygon.
 
-import ./space { Point, Vector }
+import ./space { Point, Vector, exact_dot }
 
 pub const max_side = 16_384
 
@@ -21,6 +21,9 @@ pub data Camera {
 pub data Ramp { at_origin: Int, per_column: Int, per_row: Int }
 
 pub fn Ramp.at(self, x: Int, y: Int) -> Int { @at_origin + @per_column * x + @per_row * y }
+
+// The same for claims, where it can't overflow.
+pub spec fn Ramp.value(self, x: Int, y: Int) -> Int { @at_origin + @per_column * x + @per_row * y }
 
 // A point that's in front of the eye has a positive depth, and is seen at the pixel
 // (x / depth, y / depth).
@@ -73,6 +76,11 @@ pub fn Lens.of(camera: Camera, width: Side, height: Side) -> Lens? {
     to_y: corner.cross(right),
     to_depth: right.cross(down),
   }
+}
+
+// The dot product of `vector` with a pixel's ray.
+pub spec fn Lens.dot_ray(self, vector: Vector, x: Int, y: Int) -> Int {
+  exact_dot(vector, @corner) + x * exact_dot(vector, @right) + y * exact_dot(vector, @down)
 }
 
 // Returns the dot product of `vector` with each pixel's ray.

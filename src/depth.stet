@@ -7,14 +7,33 @@ import ./camera { Lens, Ramp, Side }
 import ./outline { Run }
 import ./polygon { Facing, Polygon }
 import ./runs { strip_height }
+import ./space { exact_dot }
 
 // At a pixel, the inverse of the polygon's depth is `nearness / distance`.
 pub data Depth { nearness: Ramp, distance: Int, number: Int } where distance > 0
 
 // The eye mustn't be in the polygon's plane.
 pub fn Depth.of(polygon: Polygon, lens: Lens) -> Depth {
+  // Each pixel's ray meets the polygon's plane after `distance / nearness` times its own length.
+  spec outward = polygon.facing(lens.eye).normal
+
+  claim every corner in polygon.corners {
+    every y: Int {
+      every x: Int {
+        lens.dot_ray(outward, x, y) * result.distance
+          == exact_dot(outward, corner.offset_from(lens.eye)) * result.nearness.value(x, y)
+      }
+    }
+  }
+
+  claim result.number == polygon.number
+
   Facing { normal, height } = polygon.facing(lens.eye)
   away = normal.times(-height.sign())
+  prove every corner in polygon.corners {
+    exact_dot(normal, corner.offset_from(lens.eye)) == -height
+  }
+
   Depth { nearness: lens.ramp(away), distance: height.abs(), number: polygon.number }
 }
 

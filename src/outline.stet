@@ -8,11 +8,14 @@
 import ./camera { Lens, Projected, Ramp, Side, max_side }
 import ./polygon { Polygon }
 import ./runs { Runs, strip_height }
+import ./space { Vector }
 
 // Columns or rows, from `start` up to but not including `end`.
 pub data Run { start: Int, end: Int }
 
 pub fn Run.is_empty(self) -> Bool { @start >= @end }
+
+pub spec fn Run.has(self, at: Int) -> Bool { @start <= at < @end }
 
 pub fn Run.size(self) -> Int { @end - @start }
 
@@ -22,6 +25,8 @@ pub fn Run.overlap(self, other: Run) -> Run {
 
 // On `rows`, a pixel is inside the edge if `inside` isn't negative there.
 type Edge { inside: Ramp, rows: Run }
+
+spec fn Edge.admits(self, x: Int, y: Int) -> Bool { not @rows.has(y) or @inside.value(x, y) >= 0 }
 
 // One polygon's shape on the screen.
 pub type Outline {
@@ -63,7 +68,7 @@ pub fn Outlines.add(edit self, polygon: Polygon, lens: Lens) -> Outline? {
     head = corner.offset_from(lens.eye)
     head_row = if is_ahead { row_below(@corners[i], lens) } else { lens.height }
     edge_rows = Run { start: min(tail_row, head_row), end: max(tail_row, head_row) }
-    inward = if height > 0 { head.cross(tail) } else { tail.cross(head) }
+    inward = inward_of(tail, head, height)
     if not edge_rows.is_empty() and not inward.is_zero() {
       @edges.push(Edge { inside: with_fill_rule(lens.ramp(inward)), rows: edge_rows })
       rows = Run { start: min(rows.start, edge_rows.start), end: max(rows.end, edge_rows.end) }
@@ -80,14 +85,34 @@ pub fn Outlines.add(edit self, polygon: Polygon, lens: Lens) -> Outline? {
 // Returns the outline's runs on the strip that starts at the row `top`, but only on `rows`. Those
 // have to be among both the strip's rows and the outline's own.
 pub fn Outlines.trace(self, outline: Outline, top: Int, rows: Run, width: Side) -> Runs {
+  // A run has exactly the pixels that are inside all of the outline's edges.
+  claim every row in 0..strip_height {
+    every x: Int {
+      result.has(row, x)
+        == (0 <= x < width and rows.has(top + row) and @admit(outline.edges, x, top + row))
+    }
+  }
+
   var runs = Runs { start: [0; strip_height], end: [0; strip_height] }
   runs.end[rows.start - top..rows.end - top].fill(i16(width))
-  for edge in @edges[outline.edges.start..outline.edges.end] {
+  for done, edge in @edges[outline.edges.start..outline.edges.end] {
+    invariant can_be_trimmed(runs)
+    invariant every row in 0..strip_height {
+      every x: Int {
+        edges = Run { ..outline.edges, end: outline.edges.start + done }
+        runs.has(row, x) == (0 <= x < width and rows.has(top + row) and @admit(edges, x, top + row))
+      }
+    }
+
     shared = edge.rows.overlap(rows)
     if not shared.is_empty() { trim(edit runs, top, shared, edge.inside) }
   }
 
   runs
+}
+
+spec fn Outlines.admit(self, edges: Run, x: Int, y: Int) -> Bool {
+  every at, edge in @edges { not edges.has(at) or edge.admits(x, y) }
 }
 
 fn is_off_screen(corners: [Projected], lens: Lens) -> Bool {
@@ -103,6 +128,29 @@ fn row_below(corner: Projected, lens: Lens) -> Int {
   corner.y.ceil_div(corner.depth).clamp(0, lens.height)
 }
 
+// Returns the inward normal of the plane through the eye and an edge. `height` is positive if the
+// polygon is seen from its front.
+inline fn inward_of(tail: Vector, head: Vector, height: Int) -> Vector {
+  if height > 0 { head.cross(tail) } else { tail.cross(head) }
+}
+
+// Neighbours that face the same way run along their shared edge in opposite directions. Unless it's
+// seen end on, each pixel is inside it for exactly one of them.
+pub proof fn a_shared_edge_leaves_no_crack(
+  a: Vector,
+  b: Vector,
+  height: Int,
+  lens: Lens,
+  x: Int,
+  y: Int,
+) {
+  claim if lens.ramp(inward_of(a, b, height)) returns mine
+      and lens.ramp(inward_of(b, a, height)) returns theirs {
+    mine == Ramp { at_origin: 0, per_column: 0, per_row: 0 }
+      or (with_fill_rule(mine).value(x, y) >= 0) != (with_fill_rule(theirs).value(x, y) >= 0)
+  }
+}
+
 // Leaves out the centres that are exactly on a right or a bottom edge.
 fn with_fill_rule(inside: Ramp) -> Ramp {
   is_left_or_top = inside.per_column > 0 or (inside.per_column == 0 and inside.per_row > 0)
@@ -111,8 +159,13 @@ fn with_fill_rule(inside: Ramp) -> Ramp {
 
 // Cuts the runs of `rows` down to where `inside` isn't negative.
 fn trim(edit runs: Runs, top: Int, rows: Run, inside: Ramp) {
+  proved require can_be_trimmed(runs)
+  claim is_trimmed(runs, old runs, top, Edge { inside, rows })
+
   if inside.per_column == 0 {
     for y in rows.start..rows.end {
+      invariant is_trimmed(runs, old runs, top, Edge { inside, rows: Run { ..rows, end: y } })
+
       if inside.at(0, y) < 0 { runs.end[y - top] = 0 }
     }
 
@@ -121,18 +174,62 @@ fn trim(edit runs: Runs, top: Int, rows: Run, inside: Ramp) {
 
   var columns = Quotient(inside.at(0, rows.start), inside.per_row, inside.per_column.abs())
   if inside.per_column > 0 {
-    for edit start in runs.start[rows.start - top..rows.end - top] {
+    for done, edit start in runs.start[rows.start - top..rows.end - top] {
+      invariant columns.is_at(inside.value(0, rows.start + done), inside.per_row, inside.per_column)
+      invariant is_trimmed(runs, old runs, top, Edge {
+        inside,
+        rows: Run { ..rows, end: rows.start + done },
+      })
+
+      prove every x: Int {
+        (inside.value(x, rows.start + done) >= 0) == (x >= -columns.whole)
+      }
+
       start = i16(max(min(-columns.next(), max_side), start))
     }
   } else {
-    for edit end in runs.end[rows.start - top..rows.end - top] {
+    for done, edit end in runs.end[rows.start - top..rows.end - top] {
+      invariant columns.is_at(
+        inside.value(0, rows.start + done),
+        inside.per_row,
+        -inside.per_column,
+      )
+      invariant is_trimmed(runs, old runs, top, Edge {
+        inside,
+        rows: Run { ..rows, end: rows.start + done },
+      })
+
+      prove every x: Int {
+        (inside.value(x, rows.start + done) >= 0) == (x <= columns.whole)
+      }
+
       end = i16(min(max(columns.next() + 1, 0), end))
+    }
+  }
+}
+
+spec fn can_be_trimmed(runs: Runs) -> Bool {
+  every row in 0..strip_height { 0 <= runs.start[row] and runs.end[row] <= max_side }
+}
+
+spec fn is_trimmed(runs: Runs, before: Runs, top: Int, edge: Edge) -> Bool {
+  can_be_trimmed(runs) and every row in 0..strip_height {
+    every x: Int {
+      runs.has(row, x) == (before.has(row, x) and edge.admits(x, top + row))
     }
   }
 }
 
 // Gives (first + n * step) / divisor, rounded down, for n = 0, 1, 2 and so on, by adding alone.
 type Quotient { whole: Int, rest: Int, whole_step: Int, rest_step: Int, divisor: Int }
+
+spec fn Quotient.is_at(self, value: Int, step: Int, divisor: Int) -> Bool {
+  @divisor == divisor
+    and 0 <= @rest < divisor
+    and 0 <= @rest_step < divisor
+    and @whole * divisor + @rest == value
+    and @whole_step * divisor + @rest_step == step
+}
 
 fn Quotient.new(first: Int, step: Int, divisor: Int) -> Quotient {
   (whole, whole_step) = (first.floor_div(divisor), step.floor_div(divisor))

@@ -1,7 +1,7 @@
 // Flat, convex polygons. Each is checked once, when it's made, and not in every frame.
 
 import ./bounds { Bounds }
-import ./space { Point, Vector }
+import ./space { Point, Vector, exact_dot }
 import ./tile { PackedTile, Tile }
 
 // The front is the side from which the corners run anticlockwise.
@@ -28,6 +28,13 @@ pub type Polygon {
   internal readonly bounds: Bounds,
   internal readonly tile: PackedTile,
 }
+  claim normal_of(@corners) is some(normal) and is_normal_to(normal, @corners)
+
+// The corners are all in one plane, which `normal` is square to.
+spec fn is_normal_to(normal: Vector, corners: [Point]) -> Bool {
+  not normal.is_zero()
+    and every corner in corners { exact_dot(normal, corner.offset_from(corners[0])) == 0 }
+}
 
 // Where polygons are equally near, the one with the lowest `number` is seen.
 // Corners may repeat, or lie along an edge.
@@ -49,6 +56,8 @@ pub fn Polygon.new(number: Int, corners: [Point], tile: Tile, sides: Sides = :bo
 pub data Facing { normal: Vector, height: Int }
 
 internal fn Polygon.facing(self, eye: Point) -> Facing {
+  claim is_normal_to(result.normal, @corners)
+
   normal = normal_of(@corners) else panic("a polygon has an area")
   Facing { normal, height: eye.offset_from(@corners[0]).dot(normal) }
 }

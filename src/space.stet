@@ -41,6 +41,9 @@ pub fn Vector.minus(self, other: Vector) -> Vector {
 
 pub fn Vector.dot(self, other: Vector) -> Int { @x * other.x + @y * other.y + @z * other.z }
 
+// The same for claims, where it can't overflow.
+pub spec fn exact_dot(a: Vector, b: Vector) -> Int { a.x * b.x + a.y * b.y + a.z * b.z }
+
 // The dot product of two cross products, which may not fit in an Int.
 pub fn Vector.wide_dot(self, other: Vector) -> i128 {
   i128(@x) * other.x + i128(@y) * other.y + i128(@z) * other.z
