@@ -1,7 +1,7 @@
 // Rules out most of the polygons that can't be seen, many at a time, without reading their corners.
 // The test is rough, but only ever errs by keeping a polygon.
 
-import masks
+import masks { Lane64 }
 import cpu/simd512
 
 import ./camera { Lens }
@@ -19,22 +19,50 @@ const unit = 511
 // from the top bits down, so that there are only three to copy into a Batch.
 pub type Bounds { x_y: i32, z_radius: i32, front: i32 }
 
+inline fn Bounds.centre(self) -> (i32, i32, i32) {
+  (@x_y >> 16, (@x_y <<% 16) >> 16, @z_radius >> 16)
+}
+
+inline fn Bounds.radius(self) -> i32 { @z_radius & 0xffff }
+
+pub spec fn Bounds.holds(self, point: Point) -> Bool {
+  (x, y, z) = @centre()
+  square(point.x - x * cell) + square(point.y - y * cell) + square(point.z - z * cell)
+    < square(@radius() * cell)
+}
+
+spec fn square(n: Int) -> Int { n * n }
+
 pub fn Bounds.new(corners: [Point], front: Vector?) -> Bounds {
+  claim every corner in corners { result.holds(corner) }
+
   x = mean_in_cells(corners, corner => corner.x)
   y = mean_in_cells(corners, corner => corner.y)
   z = mean_in_cells(corners, corner => corner.z)
 
   var widest = 0
-  for corner in corners {
+  for at, corner in corners {
+    invariant every done in corners[..at] {
+      square(done.x - x * cell) + square(done.y - y * cell) + square(done.z - z * cell) <= widest
+    }
+
     out = Vector { x: corner.x - x * cell, y: corner.y - y * cell, z: corner.z - z * cell }
     widest = max(widest, out.dot(out))
   }
 
+  radius = widest.isqrt() / cell + 1
+  prove widest < square(radius * cell)
   Bounds {
-    x_y: i32((x * 0x1_0000) | (y & 0xffff)),
-    z_radius: i32((z * 0x1_0000) | u16(widest.isqrt() / cell + 1)),
+    x_y: packed(i16(x), i16(y)),
+    z_radius: packed(i16(z), i16.wrap(u16(radius))),
     front: if front is some(normal) { packed_direction(normal) } else { 0 },
   }
+}
+
+fn packed(high: i16, low: i16) -> i32 {
+  claim result >> 16 == high, (result <<% 16) >> 16 == low, result & 0xffff == u16.wrap(low)
+
+  (i32(high) <<% 16) | i32(u16.wrap(low))
 }
 
 fn mean_in_cells(corners: [Point], part: fn(Point) -> Int) -> Int {
@@ -85,37 +113,53 @@ pub type Batch {
 
 pub fn Batch.new() -> Batch { Batch {} }
 
+pub inline fn Batch.get(self, lane: Lane64) -> Bounds {
+  Bounds { x_y: @x_y[lane], z_radius: @z_radius[lane], front: @front[lane] }
+}
+
 pub inline fn Batch.put(edit self, lane: Int, bounds: Bounds) {
   (@x_y[lane], @z_radius[lane], @front[lane]) = (bounds.x_y, bounds.z_radius, bounds.front)
 }
 
 // Returns a bit for each polygon, which is clear if it's off the screen or faces away.
 pub simd fn View.may_see(self, batch: Batch) -> u64 {
+  claim every lane in 0..batch_size { has_bit(result, lane) == @keeps(batch.get(lane)) }
+
   simd512.enable()
   var leeway = [F32(0); batch_size]
-  for lane in 0..batch_size {
-    x = F32(batch.x_y[lane] >> 16) - @eye[0]
-    y = F32((batch.x_y[lane] <<% 16) >> 16) - @eye[1]
-    z = F32(batch.z_radius[lane] >> 16) - @eye[2]
-    radius = F32(batch.z_radius[lane] & 0xffff)
-    room = lesser(
-      lesser(dot(@sides[0], x, y, z, radius), dot(@sides[1], x, y, z, radius)),
-      lesser(dot(@sides[2], x, y, z, radius), dot(@sides[3], x, y, z, radius)),
-    )
-
-    // Each part of the normal is out by less than 1, and the centre by less than a cell.
-    word = batch.front[lane]
-    front = [F32(word >> 22), F32((word <<% 10) >> 22), F32((word <<% 20) >> 22)]
-    facing = x.abs() + y.abs() + z.abs() - dot(front, x, y, z, -F32(unit))
-    leeway[lane] = lesser(room + rounding, facing)
-  }
+  for lane in 0..batch_size { leeway[lane] = @leeway(batch.get(lane)) }
 
   var seen: u64 = 0
   for first in 0..batch_size by 16 {
+    invariant every lane in 0..batch_size {
+      has_bit(seen, lane) == (lane < first and leeway[lane] > 0.0)
+    }
+
     seen |= u64(masks.bitmask_x16(lane => leeway[first + lane] > 0.0)) << first
   }
 
   seen
+}
+
+pub spec fn View.keeps(self, bounds: Bounds) -> Bool {
+  opaque
+  @leeway(bounds) > 0.0
+}
+
+// This is positive if the polygon may be seen.
+inline fn View.leeway(self, bounds: Bounds) -> F32 {
+  (centre, radius) = (bounds.centre(), F32(bounds.radius()))
+  (x, y, z) = (F32(centre.0) - @eye[0], F32(centre.1) - @eye[1], F32(centre.2) - @eye[2])
+  room = lesser(
+    lesser(dot(@sides[0], x, y, z, radius), dot(@sides[1], x, y, z, radius)),
+    lesser(dot(@sides[2], x, y, z, radius), dot(@sides[3], x, y, z, radius)),
+  )
+
+  // Each part of the normal is out by less than 1, and the centre by less than a cell.
+  word = bounds.front
+  front = [F32(word >> 22), F32((word <<% 10) >> 22), F32((word <<% 20) >> 22)]
+  facing = x.abs() + y.abs() + z.abs() - dot(front, x, y, z, -F32(unit))
+  lesser(room + rounding, facing)
 }
 
 inline fn dot(direction: [F32; 3], x: F32, y: F32, z: F32, extra: F32) -> F32 {

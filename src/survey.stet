@@ -27,6 +27,10 @@ pub simd fn Survey.scan(
   view: View,
   edit picked: List<u32>,
 ) {
+  claim every at, polygon in polygons {
+    if view.keeps(polygon.bounds) { is_picked(picked, picked.size, at) }
+  }
+
   simd512.enable()
   @suspects.clear()
   @marks.clear()
@@ -34,6 +38,11 @@ pub simd fn Survey.scan(
 
   var batch = Batch(), count = 0
   for first in 0..polygons.size by batch_size {
+    invariant 0 <= count <= picked.size
+    invariant every at, polygon in polygons {
+      if at < first and view.keeps(polygon.bounds) { is_picked(picked, count, at) }
+    }
+
     group = polygons[first..].first_items(batch_size)
     var doubtful = read_group(group, texture_count, edit @marks, edit batch)
     while doubtful != 0 {
@@ -42,16 +51,61 @@ pub simd fn Survey.scan(
     }
 
     seen = view.may_see(batch) & (u64.max_value() >> (batch_size - group.size))
-    if picked.size < count + batch_size { picked.grow_by(batch_size, 0) }
-    for quarter in 0..batch_size by 16 {
-      var positions = [u32(first + quarter); 16]
-      for lane in 0..16 { positions[lane] |= u32(lane) }
-      count = filters.append_selected_u32(positions, (seen >> quarter) & 0xffff, edit picked, count)
+    prove every lane, polygon in group {
+      if view.keeps(polygon.bounds) { has_bit(seen, lane) }
     }
+
+    count = append_positions(first, seen, edit picked, count)
   }
 
   picked.truncate(count)
   if not @suspects.is_empty() { @check_suspects(polygons, texture_count) }
+}
+
+// Puts `first + bit` after the first `count` of `picked`, for each of `bits`. Returns the new
+// count.
+inline fn append_positions(first: Size, bits: u64, edit picked: List<u32>, count: Size) -> Size {
+  require count <= picked.size, first + batch_size <= 1 << 32
+  claim result <= picked.size
+  claim every at: Int {
+    if is_picked(old picked, count, at) or has_bit(bits, at - first) {
+      is_picked(picked, result, at)
+    }
+  }
+
+  if picked.size < count + batch_size { picked.grow_by(batch_size, 0) }
+  var end = count
+  for quarter in 0..4 {
+    invariant end <= picked.size
+    invariant every at: Int {
+      if is_picked(old picked, count, at)
+          or (has_bit(bits, at - first) and at < first + 16 * quarter) {
+        is_picked(picked, end, at)
+      }
+    }
+
+    end = append_sixteen(first + 16 * quarter, u16.wrap(bits >> (16 * quarter)), edit picked, end)
+  }
+
+  end
+}
+
+inline fn append_sixteen(first: Size, bits: u16, edit picked: [u32], count: Size) -> Size {
+  require first + 16 <= 1 << 32
+  claim result <= picked.size
+  claim every at: Int {
+    if is_picked(old picked, count, at) or has_bit(bits, at - first) {
+      is_picked(picked, result, at)
+    }
+  }
+
+  var positions = [u32(first); 16]
+  for lane in 0..16 { positions[lane] += u32(lane) }
+  filters.append_selected_u32(positions, bits, edit picked, count)
+}
+
+spec fn is_picked(picked: [u32], count: Int, position: Int) -> Bool {
+  any at in 0..min(count, picked.size) { picked[at] == position }
 }
 
 // Marks each polygon's number, and puts its bounds in the batch. Returns a bit for each polygon
@@ -63,6 +117,7 @@ simd fn read_group(
   edit batch: Batch,
 ) -> u64 {
   require marks.size.is_power_of_two(), group.size <= batch_size
+  claim every lane, polygon in group { batch.get(lane) == polygon.bounds }
 
   var doubtful: u64 = 0
   for lane, polygon in group {
