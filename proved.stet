@@ -1,0 +1,27 @@
+// A generic function is only proved for the types that it's called with. So this draws a frame with
+// each of the usual types of pixel.
+
+import ./spanrooms { Camera, Frame, Polygon, Refusal, Renderer, Side, Texture }
+
+pub data Job { width: Side, height: Side, pool_size: Size, camera: Camera, polygons: [Polygon] }
+
+pub fn draw_u8(job: Job, textures: [Texture<u8>]) -> Frame<u8> fails Refusal {
+  draw(job, textures, 0)
+}
+
+pub fn draw_u16(job: Job, textures: [Texture<u16>]) -> Frame<u16> fails Refusal {
+  draw(job, textures, 0)
+}
+
+pub fn draw_u32(job: Job, textures: [Texture<u32>]) -> Frame<u32> fails Refusal {
+  draw(job, textures, 0)
+}
+
+fn draw<Pixel: Plain>(job: Job, textures: [Texture<Pixel>], background: Pixel) -> Frame<Pixel>
+    fails Refusal {
+  // A pool as wide as the screen is never refused.
+  claim if job.pool_size >= job.width { never fails :pool_full(_) }
+
+  var renderer = Renderer(job.width, job.height, job.pool_size, background)
+  renderer.draw(job.camera, job.polygons, textures)
+}
