@@ -37,10 +37,12 @@ pub fn runs_on_screen(outlines: Outlines, outline: Outline, lens: Lens) -> List<
 
 // On a coarse grid and with a square-on camera, edges often pass exactly through pixel centres,
 // and depths often tie. `vast` is such a grid that reaches the ends of the world.
-pub table World | cells: Int | cell: Int {
-  coarse        | 4          | 1
-  fine          | 1000       | 1
-  vast          | 4          | max_coordinate / 4
+// `boundless` has every point, and so the numbers that floats round most.
+pub table World | cells: Int     | cell: Int {
+  coarse        | 4              | 1
+  fine          | 1000           | 1
+  vast          | 4              | max_coordinate / 4
+  boundless     | max_coordinate | 1
 }
 
 pub fn random_point(edit rng: Rng, world: World) -> Point {

@@ -9,7 +9,7 @@ import ./camera { Lens, Side, max_side }
 import ./lanes { Bits, greater, lesser }
 import ./polygon { Polygon }
 import ./runs { Patch, Rows, Runs, columns, strip_height }
-import ./space { Point, Vector }
+import ./space { Point, Vector, max_coordinate }
 
 pub const batch_size = 16
 
@@ -45,6 +45,9 @@ const fraction = one - 1
 // Rounding moves a crossing by less than 2^-20 of the width, which is 16 roundings of an F32 where
 // the worst case is about 11. Dropping its fraction moves it by less than 1 more.
 fn margin(width: Side) -> i32 { i32(width / 32 + 2) }
+
+// A crossing has the margin added to it, so its true place is less than this before it.
+fn doubt_of(width: Side) -> i32 { 2 * margin(width) }
 
 // On the row y, an edge crosses at `(y - pivot) * slope + at_pivot`. That has a column and a margin
 // added to it, so its whole part is the first column to the right of the edge. The pivot is the row
@@ -130,6 +133,11 @@ inline fn next_whole(place: F32) -> i32 {
   i32((place + 1.0).to_int_clamped(0, max_side))
 }
 
+// A part of a cross product is twice the area of a triangle in the world, so each of the three
+// terms of a height is at most this cube, and fits in an F64. The sum of two is only rounded if the
+// third is too small to cancel it. So a height always has the right sign.
+claim (2 * max_coordinate).power(3) + 2 < 1 << 53
+
 // These are the same edges as an Outline's. The cross products and the two steps are whole numbers
 // that fit in an F64, so only `height` and `at_origin` are rounded before the divisions.
 inline fn Sketches.find_edges(edit self, quads: Quads, lens: Lens) {
@@ -141,8 +149,8 @@ inline fn Sketches.find_edges(edit self, quads: Quads, lens: Lens) {
     inward = quads.offset(1, lane, lens.eye).cross(quads.offset(0, lane, lens.eye))
     height[lane] = F32(inward.dot(quads.offset(2, lane, lens.eye)))
 
-    // The sign of the height has to be beyond doubt, and it mustn't be 0.
-    leeway[lane] = height[lane].abs() - F32(inward.size()).mul_add(1.0e-9, 0.5)
+    // The height is 0 if the polygon is edge on, or its first three corners are in line.
+    leeway[lane] = height[lane].abs() - 0.5
   }
 
   bias = F32(one + margin(lens.width))
@@ -193,8 +201,7 @@ pub fn Sketches.set(edit self, lane: Lane16, patch: Patch, nearest: Int, farthes
   (@nearest[lane], @farthest[lane]) = (F64(nearest), F32(farthest))
 }
 
-// Where a polygon's runs start and end on n rows, in fixed point. Each true place is less than
-// twice the margin before the one here.
+// Where a polygon's runs start and end on n rows, in fixed point.
 type Crossings<n> { left: [i32; n], right: [i32; n] }
 
 inline fn Sketches.crossings<n>(self, lane: Lane16, top: F32, width: Side) -> Crossings<n> {
@@ -226,7 +233,7 @@ pub data Trace { runs: Runs, doubtful: Rows }
 // Traces one of the polygons on the strip that starts at the row `top`.
 pub inline fn Sketches.trace(self, lane: Lane16, top: Int, width: Side) -> Trace {
   Crossings { left, right } = @crossings<strip_height>(lane, F32(top), width)
-  doubt = 2 * margin(width)
+  doubt = doubt_of(width)
   Trace {
     runs: Runs {
       start: columns(row => i16(left[row] >> fraction_bits)),
@@ -247,7 +254,7 @@ pub inline fn Sketches.census(self, lanes: u32, done: i16, width: Side) -> Censu
 
   // These have a bit for each row on which a polygon has a run.
   var surely = [u16(0); batch_size], perhaps = [u16(0); batch_size]
-  doubt = 2 * margin(width)
+  doubt = doubt_of(width)
   for lane in Bits(lanes) {
     Crossings { left, right } = @crossings<16>(lane, tops[lane], width)
     surely[lane] = masks.bitmask_x16(row => (left[row] | fraction) < right[row] - doubt)
