@@ -32,3 +32,12 @@ pub spec fn Band.lane_of(self, y: Int) -> Lane32 { (y - @top).floor_mod(1 << @gr
 pub fn Band.height_of(self, strip: Int) -> Int { min(@bottom - @top_of(strip), 1 << @grain.bits) }
 
 pub fn Band.rows_of(self, strip: Int) -> Rows { lowest_bits(@height_of(strip)) }
+
+// The claims about spans and pixels are made a strip at a time. This says that they miss no row.
+pub proof fn each_row_has_a_lane(band: Band, y: Int) {
+  require band.top <= y < band.bottom
+
+  spec strip = band.strip_of(y)
+  claim 0 <= strip < band.strip_count(), band.top_of(strip) + band.lane_of(y) == y
+  claim has_bit32(band.rows_of(strip), band.lane_of(y))
+}

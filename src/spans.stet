@@ -97,7 +97,9 @@ pub simd fn Spans.clear(edit self, band: Band, width: Side) {
   claim @is_valid(), @band == band, @width == width
   claim every strip in 0..band.strip_count() {
     every row in 0..strip_height {
-      every x: Int { @owner(strip, row, x).surface == gap }
+      every x: Int {
+        identical(@owner(strip, row, x), Owner { surface: gap, farthest: F32.infinity() })
+      }
     }
   }
 

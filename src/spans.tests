@@ -83,6 +83,14 @@ test "the pool holds exactly its capacity, and reuses what's discarded" {
   expect inserted(nearer, 1).listed() == [(0, 8, 2)]
 }
 
+test "the pool has to hold the most spans that a row has, even partway through an insertion" {
+  specks = [2, 4, 6].map(x => Stroke { first: x, last: x, level: if x == 2 { 1 } else { -1 } })
+
+  // The wall takes a span on the left of the first speck, before it frees the other two.
+  expect inserted(specks + [far_wall], 4).listed() == [(0, 2, 3), (2, 3, 0), (3, 8, 3)]
+  expect inserted(specks + [far_wall], 3) fails PoolFull {}
+}
+
 test "the spans are the longest runs of what a depth buffer would hold" (strokes: [Stroke]) {
   var expected = List<(Int, Int, Int)>()
   for x in 0..width {
