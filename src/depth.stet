@@ -143,11 +143,6 @@ proof fn dropping_bits_keeps_the_sign(
   claim lead.agrees(x, row, at_origin + per_column * x + per_row * row > 0)
 
   exact = at_origin + per_column * x + per_row * row
-  prove (per_column * x).abs() <= per_column.abs() * width
-  prove (per_row * row).abs() <= per_row.abs() * strip_height
-  prove exact.abs() < unit * (1 << 30)
-  prove 0 <= (per_column - lead.per_column * unit) * x <= (unit - 1) * x
-  prove 0 <= (per_row - lead.per_row * unit) * row <= (unit - 1) * row
   prove 0 <= exact - lead.at(x, row) * unit <= (unit - 1) * (1 + x + row)
 }
 

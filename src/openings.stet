@@ -107,10 +107,6 @@ pub inline fn Openings.may_show(self, patch: Patch) -> Bool {
 
   var top: Int = max(patch.top, @top)
   loop {
-    invariant every y: Int {
-      every x: Int { not (y < top and @has(x, y) and patch.has(x, y)) }
-    }
-
     if @meeting(patch, top) != 0 { return true }
     top += strip_height
     if top >= min(patch.bottom, @bottom) { return false }

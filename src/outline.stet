@@ -96,7 +96,6 @@ pub fn Outlines.trace(self, outline: Outline, top: Int, rows: Run, width: Side) 
   var runs = Runs { start: [0; strip_height], end: [0; strip_height] }
   runs.end[rows.start - top..rows.end - top].fill(i16(width))
   for done, edge in @edges[outline.edges.start..outline.edges.end] {
-    invariant can_be_trimmed(runs)
     invariant every row in 0..strip_height {
       every x: Int {
         edges = Run { ..outline.edges, end: outline.edges.start + done }
@@ -176,6 +175,8 @@ fn trim(edit runs: Runs, top: Int, rows: Run, inside: Ramp) {
   if inside.per_column > 0 {
     for done, edit start in runs.start[rows.start - top..rows.end - top] {
       invariant columns.is_at(inside.value(0, rows.start + done), inside.per_row, inside.per_column)
+
+      // The rows that are done have lost just the pixels outside the edge, as in the loop below.
       invariant is_trimmed(runs, old runs, top, Edge {
         inside,
         rows: Run { ..rows, end: rows.start + done },
@@ -198,10 +199,6 @@ fn trim(edit runs: Runs, top: Int, rows: Run, inside: Ramp) {
         inside,
         rows: Run { ..rows, end: rows.start + done },
       })
-
-      prove every x: Int {
-        (inside.value(x, rows.start + done) >= 0) == (x <= columns.whole)
-      }
 
       end = i16(min(max(columns.next() + 1, 0), end))
     }

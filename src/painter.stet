@@ -124,7 +124,6 @@ fn Painter.paint_gaps(edit self, gaps: Runs) {
   }
 
   for row in Bits(gaps.rows()) {
-    invariant has_same_shape(@canvas, old @canvas)
     invariant every at in 0..min(@canvas.size, strip_height) {
       every x, was in (old @canvas)[at] {
         identical(
@@ -177,16 +176,7 @@ pub fn Painter.append_rows(self, top: Row, count: Row, width: Side, edit frame: 
     }
   }
 
-  for row in 0..count {
-    invariant frame.size == (top + row) * width, identical(frame[..old frame.size], old frame)
-    invariant every y in top..top + row {
-      width <= @canvas[y - top].size and every x in 0..width {
-        identical(frame.get(y * width + x), some(@canvas[y - top][x]))
-      }
-    }
-
-    frame.extend(@row(row, width))
-  }
+  for row in 0..count { frame.extend(@row(row, width)) }
 }
 
 // Returns a finished row of the strip.

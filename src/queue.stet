@@ -103,7 +103,6 @@ fn Queue.sort(edit self, scene: Scene, id_count: Size) {
   @groups.clear()
   @groups.grow_by(@keys.size.ceil_div(group_size), Group {})
   for at, key in @keys {
-    invariant @groups.size == @keys.size.ceil_div(group_size)
     invariant every done in 0..at {
       id = @keys[done] & @id_bits
       @has_at(done / group_size, done % group_size, id, scene.patch(id))

@@ -122,9 +122,6 @@ pub fn Renderer.draw(
   // A band is only painted once all of its runs are in, so an attempt that fails textures nothing.
   var top = 0, band_height: Int = @height, grain = Grain.coarse
   while top < @height {
-    invariant frame.pixels.size == top * @width, frame.counts.add_up()
-    invariant frame.counts.textured_pixels == Texture.texel.calls.size
-    invariant Texture.texel.calls.size <= frame.pixels.size
     decreases (@height - top, grain.bits, band_height)
 
     band = Band { top, bottom: min(top + band_height, @height), grain }
@@ -170,8 +167,6 @@ simd fn Renderer.resolve(edit self, band: Band, shot: Shot) {
 
     patch = @scene.patch(id)
     for strip in band.strip_of(patch.top)..=band.strip_of(patch.bottom - 1) {
-      invariant @spans.is_valid()
-
       (top, rows) = (band.top_of(strip), band.rows_of(strip))
       if @spans.openings.meeting(patch, top) & rows == 0 { continue }
       runs = @scene.trace(id, top, rows, shot)

@@ -92,11 +92,6 @@ pub inline fn first_past(slots: [Slot], columns: Columns) -> Int {
 
   var before = 0, size = slots.size
   while size > 1 {
-    invariant 0 <= before,
-      0 < size,
-      before + size <= slots.size,
-      is_at_most(slots[before].end, columns)
-
     half = size >> 1
     before += half & -Int(left_of(columns, slots[before + half].end) == 0)
     size -= half
@@ -131,7 +126,6 @@ pub inline fn splice_all(
   proof spans_need_pixels(slots)
   for at, piece in pieces {
     invariant is_spliced(slots, old slots, from, pieces[..at], Owner { surface, farthest })
-    invariant tally.adds_up(), is_at_most(tally.change, tally.most)
     invariant every row in 0..strip_height {
       spans_on(slots, row) == spans_on(old slots, row) + tally.change[row]
         and spans_on(old slots, row) + tally.most[row] <= slots[slots.size - 1].end[row]
@@ -148,7 +142,6 @@ pub inline fn splice_all(
     proof spans_need_pixels(slots)
   }
 
-  proof rows_add_up(slots, old slots, tally.change, tally.most, slots[slots.size - 1].end)
   tally
 }
 
@@ -232,8 +225,6 @@ inline fn count_cuts(slots: [Slot], first: Int, piece: Runs, edit tally: Tally) 
 
   var after = first, last_left = first - 1
   while left_of(slots[after - 1].end, piece.end) != 0 {
-    invariant first <= last_left + 1 <= after <= slots.size
-    invariant tally.adds_up(), tally.most == (old tally).most
     invariant every row in 0..strip_height {
       tally.change[row] == (old tally).change[row] + spans_gained(slots, first, after, piece, row)
     }

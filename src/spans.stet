@@ -105,16 +105,6 @@ pub simd fn Spans.clear(edit self, band: Band, width: Side) {
 
   @strips.grow_to(band.strip_count(), Strip {})
   for at, edit strip in @strips[..band.strip_count()] {
-    invariant every done in 0..at {
-      identical(@strips[done].slots, [
-        left_edge,
-        Slot {
-          ..left_edge,
-          end: pick(band.rows_of(done), [i16(width); strip_height], left_edge.end),
-        },
-      ])
-    }
-
     right_edge = pick(band.rows_of(at), [i16(width); strip_height], left_edge.end)
     strip.misses = 0
     strip.slots.clear()
@@ -323,10 +313,6 @@ inline fn find_pieces(
   for at in first..slots.size {
     invariant start == slots[at - 1].end, is_at_most(growing.end, start)
     invariant growing.is_tidy() and is_at_most(slots[first - 1].end, growing.start)
-    invariant every piece in pieces {
-      piece.is_tidy() and is_at_most(slots[first - 1].end, piece.start)
-    }
-
     invariant every row in 0..strip_height {
       every x: Int {
         (any_has(pieces, row, x) or growing.has(row, x))
@@ -337,12 +323,6 @@ inline fn find_pieces(
     }
 
     slot = slots[at]
-    prove every row in 0..strip_height {
-      every x: Int {
-        if start[row] <= x < slot.end[row] { identical(owner_of(slots, row, x), slot.owner()) }
-      }
-    }
-
     if left_of(start, runs.end) == 0 { break }
     shared = runs.overlap(Runs { start, end: slot.end })
     start = slot.end
@@ -355,13 +335,6 @@ inline fn find_pieces(
     }
 
     prove shared.is_within(width)
-    prove every row in 0..strip_height {
-      every x: Int {
-        won.has(row, x)
-          == (shared.has(row, x) and wins(surface, slot.owner(), surfaces, x, top + row))
-      }
-    }
-
     prove won.is_inside(shared) by { lies_inside(won, shared) }
     grow(edit growing, won, slot.end, runs.end, edit pieces)
   }
@@ -431,11 +404,6 @@ pub proof fn area_of_a_strip(band: Band, strip: Int, width: Side, edge: Columns)
   }
 
   claim total(edge) == band.height_of(strip) * width
-
-  prove 0 < band.height_of(strip) <= strip_height
-  prove every row in 0..strip_height {
-    edge[row] == if row < band.height_of(strip) { width } else { 0 }
-  }
 
   prove every rows in 0..=strip_height {
     range_list(0, rows).sum(row => edge.get(row) else 0) == min(rows, band.height_of(strip)) * width

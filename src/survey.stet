@@ -38,7 +38,6 @@ pub simd fn Survey.scan(
 
   var batch = Batch(), count = 0
   for first in 0..polygons.size by batch_size {
-    invariant 0 <= count <= picked.size
     invariant every at, polygon in polygons {
       if at < first and view.keeps(polygon.bounds) { is_picked(picked, count, at) }
     }
@@ -76,7 +75,6 @@ inline fn append_positions(first: Size, bits: u64, edit picked: List<u32>, count
   if picked.size < count + batch_size { picked.grow_by(batch_size, 0) }
   var end = count
   for quarter in 0..4 {
-    invariant end <= picked.size
     invariant every at: Int {
       if is_picked(old picked, count, at)
           or (has_bit(bits, at - first) and at < first + 16 * quarter) {

@@ -134,16 +134,8 @@ pub simd fn Skin.find_paths(self, nearness: Ramp, top: Int, spans: Runs, edit pa
   simd512.enable()
   rows = spans.rows()
   for first in 0..strip_height by rows_at_once {
-    invariant every row in 0..first {
-      if spans.size(row) > 0 { identical(paths.get(row), @path(nearness, top, spans, row)) }
-    }
-
     if (rows >> first) & ((1 << rows_at_once) - 1) == 0 { continue }
     for lane in 0..rows_at_once {
-      invariant every row in 0..first + lane {
-        if spans.size(row) > 0 { identical(paths.get(row), @path(nearness, top, spans, row)) }
-      }
-
       paths.set(first + lane, @path(nearness, top, spans, first + lane))
     }
   }

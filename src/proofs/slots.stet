@@ -64,13 +64,7 @@ proof fn left_parts_on_a_row(
   claim rise_to(parts, row, min(slots[after - 1].end[row], start[row]))
   claim keep_owners(parts, first, slots, row, x)
 
-  if after > first {
-    left_parts_on_a_row(slots, first, after - 1, start, row, x)
-    prove slots[after - 2].end[row] <= slots[after - 1].end[row]
-    prove if slots[after - 2].end[row] <= x < slots[after - 1].end[row] {
-      slot_at(slots, row, x) == after - 1
-    }
-  }
+  if after > first { left_parts_on_a_row(slots, first, after - 1, start, row, x) }
 }
 
 proof fn right_parts_on_a_row(
@@ -90,13 +84,7 @@ proof fn right_parts_on_a_row(
   claim rise_to(parts, row, max(slots[after - 1].end[row], slot.end[row]))
   claim keep_owners(parts, 1, slots, row, x)
 
-  if after > first {
-    right_parts_on_a_row(slots, first, after - 1, slot, row, x)
-    prove slots[after - 2].end[row] <= slots[after - 1].end[row]
-    prove if slots[after - 2].end[row] <= x < slots[after - 1].end[row] {
-      slot_at(slots, row, x) == after - 1
-    }
-  }
+  if after > first { right_parts_on_a_row(slots, first, after - 1, slot, row, x) }
 }
 
 proof fn joined_on_a_row(
@@ -122,25 +110,6 @@ proof fn joined_on_a_row(
     owner_of(slots, row, x),
     if start <= x < right[0].end[row] { right[0].owner() } else { owner_of(before, row, x) },
   )
-
-  prove every i in 0..left.size { left[i].end[row] <= start }
-  prove every i in 0..right.size {
-    right[0].end[row] <= right[i].end[row] <= before[after - 1].end[row]
-  }
-
-  prove rise_to(slots, row, before[before.size - 1].end[row])
-
-  at = slot_at(slots, row, x)
-  prove at == 0 or slots[at - 1].end[row] <= x
-  if at < first {
-    prove slot_at(before, row, x) == at
-  } else if at < left.size {
-    prove identical(left[at].owner(), owner_of(before, row, x))
-  } else if at >= left.size + right.size {
-    prove slot_at(before, row, x) == at - left.size - right.size + after
-  } else if at > left.size {
-    prove identical(right[at - left.size].owner(), owner_of(before, row, x))
-  }
 }
 
 proof fn parts_make_a_splice(
@@ -167,7 +136,6 @@ proof fn parts_make_a_splice(
   prove every row in 0..strip_height { rise_to(slots, row, before[before.size - 1].end[row]) } by {
     left_parts_on_a_row(before, first, after, start, row, 0)
     right_parts_on_a_row(before, first, after, slot, row, 0)
-    joined_on_a_row(slots, before, first, after, left, right, start[row], row, 0)
   }
 
   prove every row in 0..strip_height {

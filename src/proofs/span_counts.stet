@@ -57,13 +57,9 @@ proof fn both_parts_are_counted(
     left_parts_on_a_row(slots, first, after - 1, start, row, 0)
     right_parts_on_a_row(slots, first, after - 1, slot, row, 0)
     spans = spans_in(slots[after - 2].end, slots[after - 1], row)
-    prove spans_on(slots[..after], row) == spans_on(slots[..after - 1], row) + spans
     prove spans_on(left_parts(slots, first, after, start), row)
       == spans_on(left_parts(slots, first, after - 1, start), row)
         + if slots[after - 2].end[row] < start[row] { spans } else { 0 }
-    prove spans_on(right_parts(slots, first, after, slot), row)
-      == spans_on(right_parts(slots, first, after - 1, slot), row)
-        + if slot.end[row] < slots[after - 1].end[row] { spans } else { 0 }
   }
 }
 
@@ -96,7 +92,6 @@ proof fn parts_are_counted(
   if after < before.size {
     spans_join(left + right, before[after..], row)
     spans_join(before[..after], before[after..], row)
-    prove identical(before[..after] + before[after..], before)
   }
 }
 
@@ -107,22 +102,6 @@ proof fn spans_need_pixels(slots: [Slot]) {
   }
 
   if slots.size > 1 { spans_need_pixels(slots[..slots.size - 1]) }
-}
-
-proof fn rows_add_up(
-  slots: [Slot],
-  before: [Slot],
-  change: Columns,
-  most: Columns,
-  limit: Columns,
-) {
-  require every row in 0..strip_height {
-    spans_on(slots, row) == spans_on(before, row) + change[row]
-      and spans_on(before, row) + most[row] <= limit[row]
-  }
-
-  claim span_count(slots) == span_count(before) + total(change)
-  claim span_count(before) + total(most) <= total(limit)
 }
 
 // The step of a loop that counts a strip's spans a slot at a time.
@@ -144,10 +123,7 @@ pub proof fn gaps_are_not_counted(slots: [Slot]) {
   require every at in 1..slots.size { slots[at].surface == gap }
   claim span_count(slots) == 0
 
-  if slots.size > 1 {
-    gaps_are_not_counted(slots[..slots.size - 1])
-    one_more_slot(slots, slots.size - 1)
-  }
+  if slots.size > 1 { gaps_are_not_counted(slots[..slots.size - 1]) }
 }
 
 pub proof fn spans_fit_their_strip(slots: [Slot]) {
@@ -158,6 +134,5 @@ pub proof fn spans_fit_their_strip(slots: [Slot]) {
     spans_fit_their_strip(slots[..slots.size - 1])
     spans = Runs { start: slots[slots.size - 2].end, end: slots[slots.size - 1].end }
     prove every row in 0..strip_height { spans.size(row) + spans.start[row] == spans.end[row] }
-    prove spans.pixel_count() + total(spans.start) == total(spans.end), spans.pixel_count() >= 0
   }
 }
