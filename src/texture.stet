@@ -91,7 +91,7 @@ internal simd fn Texture.paint(
       invariant belt.pixels_taken() + end - start + pixels_on(_rest.left, spans)
         == spans.pixel_count()
 
-      block = Block { row, start, size: min(end - start, block_size) }
+      block = Block { row: u32(row), start, size: min(end - start, block_size) }
       unwritten.prefetch(in_frame + start)
       belt.advance(self, paths, block, edit canvas)
       start += block.size
@@ -116,7 +116,9 @@ pub spec fn has_same_shape<Pixel: Exact>(a: [List<Pixel>], b: [List<Pixel>]) -> 
 }
 
 // Some neighbouring pixels of a span.
-type Block { row: Lane32 = 0, start: u16 = 0, size: u16 = 0 } where size <= block_size
+type Block { row: BlockRow = 0, start: u16 = 0, size: BlockSize = 0 }
+type BlockRow = u32 where it < strip_height
+type BlockSize = u16 where it <= block_size
 
 // Where each pixel of a block falls in the texture.
 type Places {
