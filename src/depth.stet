@@ -1,5 +1,5 @@
-// Decides which of two polygons is seen, and where along a row that changes. Nothing is rounded, so
-// polygons in one plane tie exactly, and never flicker.
+// Decides which of two polygons is seen, and where along a row that changes. No answer depends on
+// rounding, so polygons in one plane tie exactly, and never flicker.
 
 import masks { Lane32 }
 

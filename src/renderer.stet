@@ -156,6 +156,7 @@ pub fn Renderer.draw(
 simd fn Renderer.resolve(edit self, band: Band, shot: Shot) {
   claim @spans.is_valid(), @spans.band == band, @spans.width == @width
   claim if band.size() == 1 and @pool_holds_a_row() { never fails PoolFull }
+  claim if succeeds { Spans.insert never failed }
   claim if fails Crowded { grain } { grain.bits < band.grain.bits }
 
   simd512.enable()

@@ -51,6 +51,7 @@ pub spec fn Spans.right_edge(self, strip: Int) -> Columns {
 }
 
 // On each row of the band, the spans and gaps are in order, and every pixel is in just one of them.
+// The counts agree with the spans that are really there.
 pub spec fn Spans.is_valid(self) -> Bool {
   @band.strip_count() <= @strips.size
     and (every strip in 0..@band.strip_count() {
