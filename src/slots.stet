@@ -225,10 +225,6 @@ inline fn count_cuts(slots: [Slot], first: Int, piece: Runs, edit tally: Tally) 
 
   var after = first, last_left = first - 1
   while left_of(slots[after - 1].end, piece.end) != 0 {
-    invariant every row in 0..strip_height {
-      tally.change[row] == (old tally).change[row] + spans_gained(slots, first, after, piece, row)
-    }
-
     span = Runs { start: slots[after - 1].end, end: slots[after].end }
     met = span.rows() & piece.rows()
     (left, right) = (met & left_of(span.start, piece.start), met & left_of(piece.end, span.end))

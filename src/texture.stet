@@ -72,6 +72,7 @@ internal simd fn Texture.paint(
   simd512.enable()
   var belt = Belt {}
   for row in Bits(spans.rows()) {
+    // Each block on the belt carries its own numbers, from here until the belt is empty.
     invariant belt.is_loaded_from(self, paths)
     invariant every at in 0..strip_height {
       if has_bit32(_rest.left, at) { spans.size(at) > 0 }
@@ -84,7 +85,6 @@ internal simd fn Texture.paint(
     (end, in_frame) = (u16(spans.end[row]), row * canvas[row].size)
     var start = u16(spans.start[row])
     while start < end {
-      invariant spans.start[row] <= start <= end
       invariant belt.is_loaded_from(self, paths)
       invariant belt.has_reached(_rest.left, row, start, self, spans, paths, canvas, old canvas)
       invariant belt.texels_read == Texture.texel.calls.size

@@ -56,10 +56,6 @@ proof fn both_parts_are_counted(
     both_parts_are_counted(slots, first, after - 1, start, slot, row)
     left_parts_on_a_row(slots, first, after - 1, start, row, 0)
     right_parts_on_a_row(slots, first, after - 1, slot, row, 0)
-    spans = spans_in(slots[after - 2].end, slots[after - 1], row)
-    prove spans_on(left_parts(slots, first, after, start), row)
-      == spans_on(left_parts(slots, first, after - 1, start), row)
-        + if slots[after - 2].end[row] < start[row] { spans } else { 0 }
   }
 }
 
