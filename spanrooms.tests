@@ -88,6 +88,13 @@ test "a frame that can't be drawn is refused, even if the fault is out of sight"
   expect renderer.draw(ahead, [seen], labels(1)).counts.kept == 1
 }
 
+test "a frame with two faults gets the same refusal in either order" {
+  (first, second) = (wall(1, (-9, 4), (0, 4)), wall(2, (0, 4), (9, 4)))
+  var renderer = Renderer(8, 1, 8, nothing)
+  expect renderer.draw(ahead, [first, second], labels(1)) fails :missing_texture(1)
+  expect renderer.draw(ahead, [second, first], labels(1)) fails :missing_texture(1)
+}
+
 test "each pixel shows the polygon that ray casting finds" (seed: u64, world: World) {
   var rng = random.new(seed)
   (width, height) = (rng.between(1, 16), rng.between(1, 12))
