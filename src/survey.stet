@@ -18,6 +18,20 @@ pub type Survey {
 
 pub fn Survey.new() -> Survey { Survey {} }
 
+pub spec fn is_repeated(number: Int, polygons: [Polygon]) -> Bool {
+  any later in 0..polygons.size {
+    any earlier in 0..later {
+      polygons[earlier].number == number and polygons[later].number == number
+    }
+  }
+}
+
+pub spec fn lacks_texture(number: Int, polygons: [Polygon], texture_count: Int) -> Bool {
+  any polygon in polygons {
+    polygon.number == number and polygon.tile.texture >= texture_count
+  }
+}
+
 // Sets `picked` to the positions of the polygons that may be seen.
 // Polygons that are out of sight are checked too, so that a mistake doesn't wait to be looked at.
 pub simd fn Survey.scan(
@@ -29,6 +43,20 @@ pub simd fn Survey.scan(
 ) {
   claim every at, polygon in polygons {
     if view.keeps(polygon.bounds) { is_picked(picked, picked.size, at) }
+  }
+
+  // The refusal names the lowest number that's repeated, or else the lowest with no texture. So it
+  // doesn't depend on the order of the polygons.
+  claim if fails :repeated_number(named) { is_repeated(named, polygons) }
+  claim if fails :missing_texture(named) { lacks_texture(named, polygons, texture_count) }
+  claim every number: Int {
+    if is_repeated(number, polygons) { fails :repeated_number(named) and named <= number }
+  }
+
+  claim every number: Int {
+    if lacks_texture(number, polygons, texture_count) {
+      fails :repeated_number(_) or (fails :missing_texture(named) and named <= number)
+    }
   }
 
   simd512.enable()
