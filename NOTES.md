@@ -21,4 +21,4 @@
 - A run is what one polygon covers of one row. `split` counts each time that a run or a span is cut in two, and `discarded` each one that's wholly hidden. Trimming an end counts as neither.
 - Polygons are inserted in order of their nearest corners, and then their numbers. The pool has to hold the most spans that a row has on the way, which can be more than it ends with.
 - When the pool fills, only the unfinished band is redone, at half its height. The height doubles again after a band that needed at most a third of the pool. Work on a band that was given up is counted only in `retries`.
-- A bad camera, a repeated number or a missing texture refuses the frame, even if the polygon is out of sight. A renderer can go on being used after any refusal.
+- A bad camera, a repeated number or a missing texture refuses the frame, even if the polygon is out of sight. Of several faults, the refusal is for the first of those kinds, and names its lowest number. A renderer can go on being used after any refusal.

@@ -28,9 +28,13 @@ pub fn draw(
   textures: [Texture<Int>],
 ) -> Frame<Int> fails Refusal {
   lens = Lens.of(camera, width, height) else fail Refusal.bad_camera
+  by_number = polygons.sorted_by(polygon => polygon.number)
   var numbers = Set<Int>()
-  for polygon in polygons {
+  for polygon in by_number {
     if not numbers.add(polygon.number) { fail Refusal.repeated_number(polygon.number) }
+  }
+
+  for polygon in by_number {
     if polygon.tile.texture >= textures.size { fail Refusal.missing_texture(polygon.number) }
   }
 

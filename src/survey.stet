@@ -70,12 +70,17 @@ pub simd fn Survey.scan(
       if at < first and view.keeps(polygon.bounds) { is_picked(picked, count, at) }
     }
 
-    group = polygons[first..].first_items(batch_size)
-    var doubtful = read_group(group, texture_count, edit @marks, edit batch)
-    while doubtful != 0 {
-      @suspects.push(group[masks.first_set_bit(doubtful)].number)
-      doubtful = masks.clear_first_set_bit(doubtful)
+    invariant every at, polygon in polygons {
+      if at < first { is_marked(@marks, polygon.number) }
     }
+
+    invariant every at, polygon in polygons {
+      if at < first and is_at_fault(at, polygons, texture_count) { @suspects.has(polygon.number) }
+    }
+
+    group = polygons[first..].first_items(batch_size)
+    doubtful = read_group(group, texture_count, edit @marks, edit batch)
+    append_numbers(group, doubtful, edit @suspects)
 
     seen = view.may_see(batch) & (u64.max_value() >> (batch_size - group.size))
     prove every lane, polygon in group {
@@ -87,6 +92,25 @@ pub simd fn Survey.scan(
 
   picked.truncate(count)
   if not @suspects.is_empty() { @check_suspects(polygons, texture_count) }
+}
+
+// Appends the number of each polygon whose bit is in `lanes`.
+inline fn append_numbers(group: [Polygon], lanes: u64, edit numbers: List<Int>) {
+  claim every number in old numbers { numbers.has(number) }
+  claim every lane, polygon in group {
+    if has_bit(lanes, lane) { numbers.has(polygon.number) }
+  }
+
+  var left = lanes
+  while left != 0 {
+    invariant every number in old numbers { numbers.has(number) }
+    invariant every lane, polygon in group {
+      if has_bit(lanes, lane) { has_bit(left, lane) or numbers.has(polygon.number) }
+    }
+
+    numbers.push(group[masks.first_set_bit(left)].number)
+    left = masks.clear_first_set_bit(left)
+  }
 }
 
 // Puts `first + bit` after the first `count` of `picked`, for each of `bits`. Returns the new
@@ -144,38 +168,120 @@ simd fn read_group(
 ) -> u64 {
   require marks.size.is_power_of_two(), group.size <= batch_size
   claim every lane, polygon in group { batch.get(lane) == polygon.bounds }
+  claim every number: Int {
+    if is_marked(old marks, number) { is_marked(marks, number) }
+  }
+
+  claim every polygon in group { is_marked(marks, polygon.number) }
+  claim every lane, polygon in group {
+    if is_marked(old marks, polygon.number) or is_at_fault(lane, group, texture_count) {
+      has_bit(result, lane)
+    }
+  }
 
   var doubtful: u64 = 0
   for lane, polygon in group {
-    (word, bit) = mark_of(polygon.number, marks.size)
-    if marks[word] & bit != 0 or polygon.tile.texture >= texture_count {
+    invariant every number: Int {
+      if is_marked(old marks, number) { is_marked(marks, number) }
+    }
+
+    invariant every done in 0..lane { is_marked(marks, group[done].number) }
+    invariant every done in 0..lane {
+      if is_marked(old marks, group[done].number) or is_at_fault(done, group, texture_count) {
+        has_bit(doubtful, done)
+      }
+    }
+
+    if has_mark(marks, polygon.number) or polygon.tile.texture >= texture_count {
       doubtful |= u64(1) << lane
     }
 
-    marks[word] |= bit
+    mark(edit marks, polygon.number)
     batch.put(lane, polygon.bounds)
   }
 
   doubtful
 }
 
+spec fn is_marked(marks: [u64], number: Int) -> Bool {
+  opaque
+  has_bit(marks.get((number >> 6) & (marks.size - 1)) else 0, number & 63)
+}
+
+inline fn has_mark(marks: [u64], number: Int) -> Bool {
+  claim result == is_marked(marks, number)
+
+  (word, bit) = mark_of(number, marks.size)
+  marks[word] & bit != 0
+}
+
+inline fn mark(edit marks: [u64], number: Int) {
+  claim every other: Int {
+    if other == number or is_marked(old marks, other) { is_marked(marks, other) }
+  }
+
+  (word, bit) = mark_of(number, marks.size)
+  marks[word] |= bit
+}
+
 inline fn mark_of(number: Int, words: Size) -> (Int, u64) {
   ((number >> 6) & (words - 1), u64(1) << (number & 63))
 }
 
-// Fails for the first polygon that's really at fault, if any is.
+// The polygon has no texture, or the number of an earlier one.
+spec fn is_at_fault(at: Int, polygons: [Polygon], texture_count: Int) -> Bool {
+  0 <= at < polygons.size
+    and (polygons[at].tile.texture >= texture_count
+      or any earlier in 0..at { polygons[earlier].number == polygons[at].number })
+}
+
+// Fails for the lowest suspect that's repeated, or else the lowest that has no texture.
 fn Survey.check_suspects(edit self, polygons: [Polygon], texture_count: Size) {
+  claim if fails :repeated_number(named) { is_repeated(named, polygons) }
+  claim if fails :missing_texture(named) { lacks_texture(named, polygons, texture_count) }
+  claim every number in old @suspects {
+    if is_repeated(number, polygons) { fails :repeated_number(named) and named <= number }
+  }
+
+  claim every number in old @suspects {
+    if lacks_texture(number, polygons, texture_count) {
+      fails :repeated_number(_) or (fails :missing_texture(named) and named <= number)
+    }
+  }
+
   @marks.fill(0)
-  for number in @suspects {
-    (word, bit) = mark_of(number, @marks.size)
-    @marks[word] |= bit
+  for at, number in @suspects {
+    invariant every done in @suspects[..at] { is_marked(@marks, done) }
+
+    mark(edit @marks, number)
   }
 
   @numbers.clear()
-  for polygon in polygons {
-    (word, bit) = mark_of(polygon.number, @marks.size)
-    if @marks[word] & bit == 0 { continue }
-    if not @numbers.add(polygon.number) { fail Refusal.repeated_number(polygon.number) }
-    if polygon.tile.texture >= texture_count { fail Refusal.missing_texture(polygon.number) }
+  var repeated: Int? = none, untextured: Int? = none
+  for at, polygon in polygons {
+    invariant every other: Int {
+      @numbers.has(other)
+        == (is_marked(@marks, other) and any done in polygons[..at] { done.number == other })
+    }
+
+    invariant if repeated is some(lowest) { is_repeated(lowest, polygons) }
+    invariant if untextured is some(lowest) { lacks_texture(lowest, polygons, texture_count) }
+    invariant every other in @suspects {
+      if is_repeated(other, polygons[..at]) { repeated is some(lowest) and lowest <= other }
+    }
+
+    invariant every other in @suspects {
+      if lacks_texture(other, polygons[..at], texture_count) {
+        untextured is some(lowest) and lowest <= other
+      }
+    }
+
+    number = polygon.number
+    if not has_mark(@marks, number) { continue }
+    if not @numbers.add(number) { repeated = min(repeated else number, number) }
+    if polygon.tile.texture >= texture_count { untextured = min(untextured else number, number) }
   }
+
+  if repeated is some(number) { fail Refusal.repeated_number(number) }
+  if untextured is some(number) { fail Refusal.missing_texture(number) }
 }

@@ -1,3 +1,5 @@
+import random
+
 import ./camera { Camera, Lens }
 import ./scenes { shape }
 import ./space { Point }
@@ -18,11 +20,21 @@ test "numbers that only share their low bits aren't repeats" {
   expect fault_in(polygons + [polygons[3]]) == :repeated_number(polygons[3].0)
 }
 
-test "the first fault is the one that's reported" {
+test "a repeat is reported before a missing texture, wherever they are" {
   (repeat_at, missing_at) = (each(1, 15, 16, 39), each(1, 15, 16, 39))
   var polygons = List.filled_by(40, i => (i, Size(0)))
-  polygons[repeat_at].0 = 0
   polygons[missing_at].1 = 1
-  expect fault_in(polygons)
-    == if repeat_at <= missing_at { :repeated_number(0) } else { :missing_texture(missing_at) }
+  expect fault_in(polygons) == :missing_texture(missing_at)
+  polygons[repeat_at].0 = 0
+  expect fault_in(polygons) == :repeated_number(0)
+}
+
+test "the order of faulty polygons changes no refusal" (seed: u64) {
+  var rng = random.new(seed)
+  reach = 1 << rng.below(20)
+  var polygons =
+    List.filled_by(rng.below(200), _ => (rng.between(-reach, reach), Size(Int(rng.chance(0.03)))))
+  first = fault_in(polygons)
+  rng.shuffle(edit polygons)
+  expect fault_in(polygons) == first
 }
