@@ -1,4 +1,5 @@
 import random
+import tasks
 
 import ./src/camera { Lens, max_side }
 import ./src/plain
@@ -224,6 +225,21 @@ test "a pool as wide as the screen is enough, and a refusal names the row that n
 
 test "the bands grow again below a crowded row" {
   expect outcome(32, ahead, grille(0)) is :drawn(_, counts) and counts.bands == 6
+}
+
+test "a grille that the camera rises past takes no more memory than its pool" {
+  tasks.isolated(limits: tasks.Limits { memory: 1 << 20 }, f: () => {
+    slats = List.filled_by(320, i => {
+      x = 4 * i - 640
+      shape(i, [Point(x, 640, 0), Point(x + 2, 640, 0), Point(x + 2, 640, 2), Point(x, 640, 2)])
+    })
+
+    var renderer = Renderer(640, 240, 640, u8(0))
+    for z in -238..240 by 4 {
+      frame = renderer.draw(Camera { eye: Point(0, 0, z) }, slats, [Texture<u8>.new(1, 1, [1])])
+      expect frame.counts.kept == 320
+    }
+  })
 }
 
 test "the longest rows and columns are exact, at the ends of the world" (seed: u64) {
