@@ -242,6 +242,26 @@ test "a grille that the camera rises past takes no more memory than its pool" {
   })
 }
 
+test "memory is set by the pool, the screen and the polygons, whatever was drawn before" {
+  seed = each(0..4)
+  (width, height, pool_size, count) = (128, 1024, 1000, 1000)
+  budget = width * height + 200 * (width + height) + 300 * pool_size + 600 * count
+  tasks.isolated(limits: tasks.Limits { memory: budget }, f: () => {
+    var rng = random.new(seed), renderer = Renderer(width, height, pool_size, u8(0))
+    for _ in 0..40 {
+      // Each frame has a swarm of specks or slats, at a new place on the screen.
+      (low, spread, size) =
+        (rng.between(-height, height - 128), 4 << rng.below(6), 2 << rng.below(3))
+      swarm = List.filled_by(count, i => {
+        (x, y, z) = (rng.between(-width, width), width, low + rng.below(spread))
+        shape(i, [Point(x, y, z), Point(x + 3, y, z), Point(x, y, z + size)])
+      })
+
+      expect renderer.draw(ahead, swarm, [Texture<u8>.new(1, 1, [1])]).counts.kept > 0
+    }
+  })
+}
+
 test "the longest rows and columns are exact, at the ends of the world" (seed: u64) {
   var rng = random.new(seed)
   (width, height) = if rng.chance(0.5) { (max_side, 1) } else { (1, max_side) }
