@@ -53,8 +53,7 @@ pub spec fn Counts.add_up(self) -> Bool { @kept == @runs + @split - @discarded }
 // The pixels go row by row, from the top left.
 pub data Frame<Pixel: Plain> { width: Side, height: Side, pixels: List<Pixel>, counts: Counts }
 
-// Holds the span pool. No frame depends on an earlier one, but the lists keep their
-// memory.
+// Holds the span pool. No frame depends on an earlier one, but most of the lists keep their memory.
 pub type Renderer<Pixel: Plain> {
   width: Side,
   height: Side,

@@ -104,11 +104,11 @@ pub simd fn Spans.clear(edit self, band: Band, width: Side) {
     }
   }
 
-  @strips.grow_to(band.strip_count(), Strip {})
-  for at, edit strip in @strips[..band.strip_count()] {
+  // Any one strip may take the whole pool, so none can keep its memory for the next band.
+  @strips.clear()
+  @strips.grow_by(band.strip_count(), Strip {})
+  for at, edit strip in @strips {
     right_edge = pick(band.rows_of(at), [i16(width); strip_height], left_edge.end)
-    strip.misses = 0
-    strip.slots.clear()
     strip.slots.extend([left_edge, Slot { ..left_edge, end: right_edge }])
   }
 
