@@ -82,3 +82,14 @@ test "a crowd of specks is drawn in thinner strips, with the same answers" {
   compare(edit renderer, pool_size, camera, polygons, random_textures(edit rng, 9))
   expect renderer.spans.band.grain == grain
 }
+
+test "a fence of 300 bars is drawn in whole strips" {
+  bars = List.filled_by(300, i => {
+    x = 4 * i - 640
+    shape(i, [Point(x, 640, -30), Point(x + 2, 640, -30), Point(x + 2, 640, 30), Point(x, 640, 30)])
+  })
+
+  var rng = random.new(1), renderer = Renderer(640, 40, 32_768, background)
+  compare(edit renderer, 32_768, Camera { eye: Point(0, 0, 0) }, bars, random_textures(edit rng, 1))
+  expect renderer.spans.band.grain == :coarse
+}
