@@ -228,7 +228,7 @@ test "the bands grow again below a crowded row" {
 }
 
 test "a grille that the camera rises past takes no more memory than its pool" {
-  tasks.isolated(limits: tasks.Limits { memory: 1 << 20 }, f: () => {
+  tasks.isolated(limits: tasks.Limits { memory: 600_000 }, f: () => {
     slats = List.filled_by(320, i => {
       x = 4 * i - 640
       shape(i, [Point(x, 640, 0), Point(x + 2, 640, 0), Point(x + 2, 640, 2), Point(x, 640, 2)])

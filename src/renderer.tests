@@ -95,15 +95,21 @@ test "a fence of 300 bars is drawn in whole strips" {
 }
 
 test "strips stay whole for any row of tall bars, since thinner ones would save nothing" {
-  var rng = random.new(each(0..30)), renderer = Renderer(2048, 40, 100_000, background)
+  var rng = random.new(each(0..30)), renderer = Renderer(4096, 40, 100_000, background)
+
+  // Each bar has a pixel on every row.
   var bars = List.filled_by(rng.between(200, 1000), i => {
-    (x, low, high) = (4 * i - 2048, -rng.between(100, 300), rng.between(0, 300))
-    corners = [(x, low), (x + 2, low), (x + 2, high), (x, high)]
-    shape(rng.below(1000) * 1000 + i, corners.map(((east, up)) => Point(east, 2048, up)))
+    (x, low, high) = (8 * i - 4096, -rng.between(200, 400), rng.between(200, 400))
+    corners = [(x, low), (x + 4, low), (x + 4, high), (x, high)]
+    shape(rng.below(1000) * 1000 + i, corners.map(((east, up)) => Point(east, 4096, up)))
   })
 
   if rng.chance(0.5) {
-    bars.push(shape(-1, [Point(-9000, 3000, -900), Point(9000, 3000, -900), Point(0, 3000, 900)]))
+    bars.push(shape(-1, [
+      Point(-30_000, 5000, -900),
+      Point(30_000, 5000, -900),
+      Point(0, 5000, 900),
+    ]))
   }
 
   camera = Camera { eye: Point(0, 0, 0), yaw: 20.0 * rng.float() - 10.0, roll: rng.float() }

@@ -8,7 +8,8 @@ import ./camera { Side }
 import ./depth { hides }
 import ./openings { Openings }
 import ./runs {
-  Columns, Rows, Runs, any_has, is_at_most, left_of, lies_inside, no_runs, pick, strip_height,
+  Columns, Rows, Runs, any_has, columns, is_at_most, left_of, lies_inside, no_runs, pick,
+  strip_height,
 }
 import ./slots {
   Owner, Slot, are_in_order, first_past, gap, gaps_are_not_counted, left_edge, owner_of,
@@ -24,8 +25,17 @@ pub data Crowded { grain: Grain }
 
 const crowd = 512
 
-// `misses` counts the insertions that won nothing, since the strip's openings were worked out.
-type Strip { slots: List<Slot> = [], misses: Int = 0 }
+type Strip {
+  slots: List<Slot> = [],
+  spans: Columns = [0; strip_height],  // how many each row has
+  misses: Int = 0,  // insertions that won nothing, since the strip's openings were worked out
+}
+
+// A row needs up to two slots for each of its spans, however thin its strip is. So thinner strips
+// only help if this one has well over what its fullest row needs.
+inline fn Strip.is_crowded(self) -> Bool {
+  @slots.size > crowd and @spans.all(spans => @slots.size > 3 * Int(spans))
+}
 
 // An insertion costs about as much as looking for openings in this many slots.
 const slots_per_miss = 8
@@ -196,12 +206,13 @@ pub simd fn Spans.insert(edit self, strip: Int, runs: Runs, surface: u32, surfac
     area_of_a_strip(@band, strip, @width, slots[slots.size - 1].end)
   }
 
+  @strips[strip].spans = columns(row => @strips[strip].spans[row] + tally.change[row])
   if held + tally.added + tally.split > @peak {
     @peak = max(@peak, held + tally.highest())
     if @peak > @capacity { fail PoolFull {} }
   }
 
-  if slots.size > crowd and @band.grain.finer is some(grain) { fail Crowded { grain } }
+  if @strips[strip].is_crowded() and @band.grain.finer is some(grain) { fail Crowded { grain } }
 }
 
 pub spec fn Spans.closes_only_nearer(self, before: Openings, strip: Int, depth: F32) -> Bool {
