@@ -2,6 +2,7 @@
 // each of the usual types of pixel.
 
 import ./spanrooms { Camera, Frame, Polygon, Refusal, Renderer, Side, Texture }
+import ./src/survey { is_repeated, lacks_texture }
 
 pub data Job { width: Side, height: Side, pool_size: Size, camera: Camera, polygons: [Polygon] }
 
@@ -21,6 +22,15 @@ fn draw<Pixel: Plain>(job: Job, textures: [Texture<Pixel>], background: Pixel) -
     fails Refusal {
   // A pool as wide as the screen is never refused.
   claim if job.pool_size >= job.width { never fails :pool_full(_) }
+
+  // With such a pool, a frame is drawn if and only if nothing is wrong with it.
+  claim if job.pool_size >= job.width {
+    succeeds
+      == (job.camera.is_usable() and every number: Int {
+        not is_repeated(number, job.polygons)
+          and not lacks_texture(number, job.polygons, textures.size)
+      })
+  }
 
   var renderer = Renderer(job.width, job.height, job.pool_size, background)
   renderer.draw(job.camera, job.polygons, textures)

@@ -17,6 +17,10 @@ pub data Camera {
   field_of_view: F64 = 90.0,  // from the left edge to the right, from 1 to 179
 }
 
+pub spec fn Camera.is_usable(self) -> Bool {
+  @yaw.is_finite() and @pitch.is_finite() and @roll.is_finite() and 1.0 <= @field_of_view <= 179.0
+}
+
 // A whole number that changes evenly across the screen.
 pub data Ramp { at_origin: Int, per_column: Int, per_row: Int }
 
@@ -48,6 +52,8 @@ const longest_step = 16_384.0
 
 // Returns none if an angle isn't finite, or the field of view is out of range.
 pub fn Lens.of(camera: Camera, width: Side, height: Side) -> Lens? {
+  claim (result is not none) == camera.is_usable()
+
   if not [camera.yaw, camera.pitch, camera.roll].all(angle => angle.is_finite()) { return none }
   if not 1.0 <= camera.field_of_view <= 179.0 { return none }
 

@@ -17,7 +17,7 @@ import ./scene { Scene, Shot }
 import ./slots { spans_fit_their_strip }
 import ./spans { Crowded, PoolFull, Spans, area_of_a_strip }
 import ./surfaces { Surfaces }
-import ./survey { Survey }
+import ./survey { Survey, is_repeated, lacks_texture }
 import ./texture { Texture }
 
 pub type Refusal =
@@ -101,6 +101,16 @@ pub fn Renderer.draw(
   claim if succeeds { Texture.texel.calls.size <= result.pixels.size }
   claim if (old self).pool_holds_a_row() { never fails :pool_full(_) }
   claim @pool_holds_a_row() == (old self).pool_holds_a_row()
+
+  // Apart from a full pool, a frame is refused just when something is wrong with it.
+  claim (fails :bad_camera) == not camera.is_usable()
+  claim if fails :repeated_number(number) { is_repeated(number, polygons) }
+  claim if fails :missing_texture(number) { lacks_texture(number, polygons, textures.size) }
+  claim if succeeds {
+    every number: Int {
+      not is_repeated(number, polygons) and not lacks_texture(number, polygons, textures.size)
+    }
+  }
 
   // A band is never painted with some of its runs missing.
   claim before Renderer.paint(_, band, _, _, _) { last Renderer.resolve(_, band, _) returned _ }
