@@ -168,6 +168,10 @@ simd fn Renderer.resolve(edit self, band: Band, shot: Shot) {
   claim if succeeds { Spans.insert never failed }
   claim if fails Crowded { grain } { grain.bits < band.grain.bits }
 
+  // Each band goes through the whole queue.
+  claim before Queue.next(_, _, _, _) { Queue.rewind called }
+  claim if succeeds { last Queue.next returned none }
+
   simd512.enable()
   @spans.clear(band, @width)
   @queue.rewind()

@@ -114,6 +114,11 @@ pub simd fn Spans.clear(edit self, band: Band, width: Side) {
     }
   }
 
+  // The whole band is open.
+  claim every y in band.top..band.bottom {
+    every x in 0..width { @openings.has(x, y) }
+  }
+
   // Any one strip may take the whole pool, so none can keep its memory for the next band.
   @strips.clear()
   @strips.grow_by(band.strip_count(), Strip {})
