@@ -76,6 +76,7 @@ pub fn Renderer.new(
   background: Pixel,
 ) -> Renderer<Pixel> {
   claim result.pool_holds_a_row() == (pool_size >= width)
+  claim result.spans.capacity <= pool_size
 
   Renderer {
     width,
@@ -166,6 +167,7 @@ simd fn Renderer.resolve(edit self, band: Band, shot: Shot) {
   claim @spans.is_valid(), @spans.band == band, @spans.width == @width
   claim if band.size() == 1 and @pool_holds_a_row() { never fails PoolFull }
   claim if succeeds { Spans.insert never failed }
+  claim if succeeds { @spans.fits_the_pool() }
   claim if fails Crowded { grain } { grain.bits < band.grain.bits }
 
   // Each band goes through the whole queue.
@@ -176,7 +178,7 @@ simd fn Renderer.resolve(edit self, band: Band, shot: Shot) {
   @spans.clear(band, @width)
   @queue.rewind()
   while @queue.next(@spans.openings, @scene, shot) is some(id) {
-    invariant @spans.is_valid()
+    invariant @spans.is_valid(), @spans.fits_the_pool()
     decreases @queue.work_left()
 
     patch = @scene.patch(id)
@@ -207,6 +209,7 @@ fn Renderer.paint(
   edit frame: Frame<Pixel>,
 ) {
   proved require @spans.is_valid(), @spans.band == band, @spans.width == @width
+  proved require @spans.fits_the_pool()
   proved require frame.pixels.size == band.top * @width
   claim frame.pixels.size == old frame.pixels.size + band.size() * @width
   claim identical(frame.pixels[..old frame.pixels.size], old frame.pixels)

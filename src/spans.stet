@@ -8,8 +8,7 @@ import ./camera { Side }
 import ./depth { hides }
 import ./openings { Openings }
 import ./runs {
-  Columns, Rows, Runs, any_has, columns, is_at_most, left_of, lies_inside, no_runs, pick,
-  strip_height,
+  Columns, Rows, Runs, any_has, is_at_most, left_of, lies_inside, no_runs, pick, strip_height,
 }
 import ./slots {
   Owner, Slot, are_in_order, first_past, gap, gaps_are_not_counted, left_edge, owner_of,
@@ -35,6 +34,10 @@ type Strip {
 // only help if this one has well over what its fullest row needs.
 inline fn Strip.is_crowded(self) -> Bool {
   @slots.size > crowd and @spans.all(spans => @slots.size > 3 * Int(spans))
+}
+
+inline fn add_to(edit counts: Columns, change: Columns) {
+  for row in 0..strip_height { counts[row] += change[row] }
 }
 
 // An insertion costs about as much as looking for openings in this many slots.
@@ -76,6 +79,9 @@ pub spec fn Spans.is_valid(self) -> Bool {
     }
 }
 
+// The band has no more spans than the pool allows. `is_valid` says that this counts them.
+pub spec fn Spans.fits_the_pool(self) -> Bool { @runs + @split - @discarded <= @peak <= @capacity }
+
 // How many spans the first strips have.
 pub spec fn Spans.kept_in(self, strips: Int) -> Int {
   @strips[..strips.clamp(0, @strips.size)].sum(strip => span_count(strip.slots))
@@ -105,7 +111,7 @@ pub spec fn wins(surface: Surface, owner: Owner, surfaces: [Surface], x: Int, y:
 
 // Takes back every span and resets the counts.
 pub simd fn Spans.clear(edit self, band: Band, width: Side) {
-  claim @is_valid(), @band == band, @width == width
+  claim @is_valid(), @fits_the_pool(), @band == band, @width == width
   claim every strip in 0..band.strip_count() {
     every row in 0..strip_height {
       every x: Int {
@@ -146,6 +152,7 @@ pub simd fn Spans.insert(edit self, strip: Int, runs: Runs, surface: u32, surfac
   proved require @is_valid(), 0 <= strip < @band.strip_count()
   require surface < surfaces.size, surface != gap
   claim @is_valid()
+  claim if succeeds and (old self).fits_the_pool() { @fits_the_pool() }
 
   // The surface gets the open pixels of its runs that it wins, and every other pixel is left alone.
   claim every row in 0..strip_height {
@@ -211,7 +218,7 @@ pub simd fn Spans.insert(edit self, strip: Int, runs: Runs, surface: u32, surfac
     area_of_a_strip(@band, strip, @width, slots[slots.size - 1].end)
   }
 
-  @strips[strip].spans = columns(row => @strips[strip].spans[row] + tally.change[row])
+  add_to(edit @strips[strip].spans, tally.change)
   if held + tally.added + tally.split > @peak {
     @peak = max(@peak, held + tally.highest())
     if @peak > @capacity { fail PoolFull {} }

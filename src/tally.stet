@@ -8,7 +8,7 @@ pub data Tally {
   rows: Rows = 0,  // where the runs won something
   added: Int = 0,
   split: Int = 0,
-  removed: Int = 0,
+  removed: Size = 0,
   change: Columns = [0; strip_height],  // how many more spans each row has
   most: Columns = [0; strip_height],    // the greatest that `change` has been
 }
@@ -77,12 +77,13 @@ proof fn total_grows(sums: Columns, counts: Columns, rows: Rows, step: Int, n: I
 // turn, each from left to right.
 pub inline fn Tally.highest(self) -> Int {
   proved require @adds_up(), is_at_most(@change, @most)
-  claim result <= total(@most)
+  claim @added + @split - @removed <= result <= total(@most)
 
   if @removed == 0 { return @added + @split }
   var taken = 0, highest = 0
   for row in 0..strip_height {
     invariant max(taken, highest) <= range_list(0, row).sum(done => @most.get(done) else 0)
+    invariant taken <= highest, taken == range_list(0, row).sum(done => @change.get(done) else 0)
 
     highest = max(highest, taken + @most[row])
     taken += @change[row]
