@@ -17,7 +17,7 @@
 - A pixel is sampled at its centre. A centre that's exactly on an edge belongs to the polygon on its right, or under a level edge, to the one below.
 - A polygon whose plane passes exactly through the eye isn't drawn. One with no area is refused when it's made.
 - A pixel takes one texel, with no filtering, lighting or transparency. A centre that's exactly between two texels takes the later one.
-- The camera's axes are rounded to whole numbers once in each frame. That moves the whole picture by a small fraction of a pixel, or by a few pixels at the edges of a large screen with a field of view of only a few degrees.
+- The camera's axes are rounded to whole numbers once in each frame. That bends the whole picture alike, most at its corners. With a field of view up to 120 degrees, it's under 0.3 of a pixel at 320 by 240, and from 30 degrees up, under 0.4 at 1920 by 1080. At the narrowest and widest views it's under 2 and 12 pixels. On the largest screen it's about 14 pixels at 90 degrees, and hundreds at the extremes.
 - A run is what one polygon covers of one row. `split` counts each time that a run or a span is cut in two, and `discarded` each one that's wholly hidden. Trimming an end counts as neither.
 - Polygons are inserted in order of their nearest corners, and then their numbers. The pool has to hold the most spans that a row has on the way, which can be more than it ends with.
 - When the pool fills, only the unfinished band is redone, at half its height. The height doubles again after a band that needed at most a third of the pool. Work on a band that was given up is counted only in `retries`.

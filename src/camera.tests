@@ -1,3 +1,5 @@
+import random
+
 const origin = Point(0, 0, 0)
 
 // Says whether a point is seen within a twentieth of a pixel of (x, y), on a screen of 321 by 241.
@@ -27,6 +29,41 @@ test "yaw turns right, pitch turns up and roll turns clockwise" {
 
 test "the field of view runs from the left edge to the right" {
   expect sees(Camera { eye: origin, field_of_view: 60.0 }, Point(-10_000, 17_321, 0), -0.5, 120.0)
+}
+
+// Returns the pixel at which a lens sees the direction that belongs at (x, y), from the middle.
+fn pixel_of(camera: Camera, lens: Lens, x: F64, y: F64) -> (F64, F64) {
+  (yaw, pitch, roll) =
+    (camera.yaw.to_radians(), camera.pitch.to_radians(), camera.roll.to_radians())
+  focus = F64(lens.width) / 2.0 / (camera.field_of_view.to_radians() / 2.0).tan()
+  (across, up) = (x * roll.cos() - y * roll.sin(), -x * roll.sin() - y * roll.cos())
+  (level, z) = (focus * pitch.cos() - up * pitch.sin(), focus * pitch.sin() + up * pitch.cos())
+  (east, north) = (level * yaw.sin() + across * yaw.cos(), level * yaw.cos() - across * yaw.sin())
+  parts = [lens.to_x, lens.to_y, lens.to_depth].map(
+    v => east * F64(v.x) + north * F64(v.y) + z * F64(v.z)
+  )
+  (parts[0] / parts[2], parts[1] / parts[2])
+}
+
+// The ray caster shares the lens, so it can't see this error.
+test "rounding the camera moves a corner of the picture no further than NOTES.md says" (seed: u64) {
+  var rng = random.new(seed)
+  limits = [
+    (320, 240, 1, 120, 0.3),
+    (1920, 1080, 30, 120, 0.4),
+    (320, 240, 179, 179, 2.0),
+    (1920, 1080, 1, 179, 12.0),
+  ]
+  for (width, height, narrowest, widest, limit) in limits {
+    for degrees in [narrowest, rng.between(narrowest, widest), widest] {
+      (yaw, pitch, roll) = (360.0 * rng.float(), 360.0 * rng.float(), 360.0 * rng.float())
+      camera = Camera { eye: origin, yaw, pitch, roll, field_of_view: F64(degrees) }
+      lens = try Lens.of(camera, width, height)
+      (x, y) = (F64(rng.below(2) * (width - 1)), F64(rng.below(2) * (height - 1)))
+      seen = pixel_of(camera, lens, x - F64(width - 1) / 2.0, y - F64(height - 1) / 2.0)
+      expect (seen.0 - x).abs() < limit and (seen.1 - y).abs() < limit
+    }
+  }
 }
 
 test "a camera with a bad angle has no lens" {
