@@ -66,15 +66,16 @@ pub fn random_camera(edit rng: Rng, world: World) -> Camera {
   }
 }
 
-// Returns a triangle, a rectangle along the axes, or a hexagon with two needless corners. Its
-// number is its texture too.
+// Returns a triangle, a rectangle along the axes, a slanted quadrilateral, or a hexagon with two
+// needless corners. Its number is its texture too.
 pub fn random_polygon(edit rng: Rng, world: World, number: Size) -> Polygon {
   loop {
     (a, b) = (random_point(edit rng, world), random_point(edit rng, world))
-    corners: List<Point> = match rng.below(5) {
+    corners: List<Point> = match rng.below(6) {
       0 => [a, Point(b.x, a.y, a.z), Point(b.x, a.y, b.z), Point(a.x, a.y, b.z)]
       1 => [a, Point(b.x, a.y, a.z), Point(b.x, b.y, a.z), Point(a.x, b.y, a.z)]
-      2 => hexagon(a, b)
+      2 => in_plane(a, b, [(2, 0), (2, 0), (1, 1), (0, 2), (-2, 2), (-2, 0), (0, -2), (2, -2)])
+      3 => in_plane(a, b, quadrilateral(edit rng))
       else => [a, b, random_point(edit rng, world)]
     }
 
@@ -83,8 +84,18 @@ pub fn random_polygon(edit rng: Rng, world: World, number: Size) -> Polygon {
   }
 }
 
-fn hexagon(a: Point, b: Point) -> List<Point> {
-  steps = [(2, 0), (2, 0), (1, 1), (0, 2), (-2, 2), (-2, 0), (0, -2), (2, -2)]
+// There's a corner on each side of a square, so two may be the same, or three in line.
+fn quadrilateral(edit rng: Rng) -> List<(Int, Int)> {
+  [
+    (rng.between(-2, 2), -2),
+    (2, rng.between(-2, 2)),
+    (rng.between(-2, 2), 2),
+    (-2, rng.between(-2, 2)),
+  ]
+}
+
+// Each corner is some quarters of `a` plus some quarters of `b`.
+fn in_plane(a: Point, b: Point, steps: [(Int, Int)]) -> List<Point> {
   var corners = List<Point>()
   for (i, j) in steps {
     x = a.x / 4 * i + b.x / 4 * j
