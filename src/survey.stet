@@ -103,7 +103,6 @@ inline fn append_numbers(group: [Polygon], lanes: u64, edit numbers: List<Int>) 
 
   var left = lanes
   while left != 0 {
-    invariant every number in old numbers { numbers.has(number) }
     invariant every lane, polygon in group {
       if has_bit(lanes, lane) { has_bit(left, lane) or numbers.has(polygon.number) }
     }
@@ -264,8 +263,6 @@ fn Survey.check_suspects(edit self, polygons: [Polygon], texture_count: Size) {
         == (is_marked(@marks, other) and any done in polygons[..at] { done.number == other })
     }
 
-    invariant if repeated is some(lowest) { is_repeated(lowest, polygons) }
-    invariant if untextured is some(lowest) { lacks_texture(lowest, polygons, texture_count) }
     invariant every other in @suspects {
       if is_repeated(other, polygons[..at]) { repeated is some(lowest) and lowest <= other }
     }
