@@ -15,6 +15,7 @@ pub type Point = space.Point
 pub type Polygon = polygon.Polygon
 pub type Sides = polygon.Sides
 pub type BadPolygon = polygon.BadPolygon
+pub type BadSprite = polygon.BadSprite
 pub type Tile = tile.Tile
 pub type Texture<Pixel: Plain> = texture.Texture<Pixel>
 pub type WrongTexelCount = texture.WrongTexelCount

@@ -103,6 +103,23 @@ pub fn Lens.project(self, point: Point) -> Projected {
   Projected { x: offset.dot(@to_x), y: offset.dot(@to_y), depth: offset.dot(@to_depth) }
 }
 
+// Returns a level step of this length to the camera's right, by its yaw alone. Halves are rounded
+// away from zero.
+internal fn Camera.rightward(self, length: F64) -> Vector {
+  (east, north) = clockwise(1.0, 0.0, @yaw)
+  Vector {
+    x: nearest(length * exactly(east, @yaw)),
+    y: nearest(length * exactly(north, @yaw)),
+    z: 0,
+  }
+}
+
+// Floats make the sine of 30 degrees a hair under a half, which would round some steps the wrong
+// way. Apart from 0 and 1, a half is the only sine or cosine that could make an exact tie.
+fn exactly(sine: F64, degrees: F64) -> F64 {
+  if degrees % 30.0 == 0.0 and 0.25 < sine.abs() < 0.75 { F64(0.5).copysign(sine) } else { sine }
+}
+
 // Converts a vector from the camera's own axes to the world's.
 fn Camera.turn(self, right: F64, ahead: F64, up: F64) -> Vector {
   (x, rolled_up) = clockwise(right, up, @roll)

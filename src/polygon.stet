@@ -1,7 +1,10 @@
 // Flat, convex polygons. Each is checked once, when it's made, and not in every frame.
 
+part sprite
+
 import ./bounds { Bounds }
-import ./space { Point, Vector, exact_dot }
+import ./camera { Camera }
+import ./space { Point, Vector, exact_dot, max_coordinate }
 import ./tile { PackedTile, Tile }
 
 // The front is the side from which the corners run anticlockwise.

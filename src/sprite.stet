@@ -1,0 +1,47 @@
+// Upright rectangles that are turned to face the camera.
+
+part of polygon
+
+pub type BadSprite = too_narrow | too_low | bad_yaw | outside_the_world
+
+BadSprite is Shown {
+  fn text(self) -> Text {
+    match self {
+      :too_narrow => "a sprite has to be at least 2 wide"
+      :too_low => "a sprite has to be at least 1 high"
+      :bad_yaw => "a sprite needs a camera whose yaw is finite"
+      :outside_the_world => "a corner of the sprite would be outside the world"
+    }
+  }
+}
+
+// Makes a rectangle that stands with the middle of its bottom edge at `foot`, and faces the camera
+// by its yaw alone. It shows one copy of its texture, and is drawn from both sides.
+pub fn Polygon.sprite(
+  number: Int,
+  texture: Size,
+  foot: Point,
+  width: Int,
+  height: Int,
+  camera: Camera,
+) -> Polygon fails BadSprite {
+  if width < 2 { fail BadSprite.too_narrow }
+  if height < 1 { fail BadSprite.too_low }
+  if not camera.yaw.is_finite() { fail BadSprite.bad_yaw }
+
+  half = camera.rightward(F64(width) / 2.0)
+  if half.x.abs() > max_coordinate - foot.x.abs()
+      or half.y.abs() > max_coordinate - foot.y.abs()
+      or height > max_coordinate - foot.z {
+    fail BadSprite.outside_the_world
+  }
+
+  bottom_left = Point(foot.x - half.x, foot.y - half.y, foot.z)
+  bottom_right = Point(foot.x + half.x, foot.y + half.y, foot.z)
+  top_left = Point { ..bottom_left, z: foot.z + height }
+  top_right = Point { ..bottom_right, z: foot.z + height }
+  tile = Tile { texture, top_left, top_right, bottom_left }
+  Polygon(number, [top_left, bottom_left, bottom_right, top_right], tile) catch _ {
+    panic("half of a width of 2 or more never rounds to nothing")
+  }
+}
