@@ -44,8 +44,25 @@ pub spec fn shade<Pixel: Plain>(
   (left, slot) = (try slots.get(at - 1), try slots.get(at))
   if slot.surface == gap { return background }
   (surface, skin) = (try surfaces.all.get(slot.surface), try surfaces.skin_of(slot.surface, lens))
-  path = skin.path(surface.depth.nearness, top, Runs { start: left.end, end: slot.end }, row)
-  (try textures.get(skin.texture)).texel_for(path, x)
+  spans = Runs { start: left.end, end: slot.end }
+  texel_in(spans, top, surface.depth.nearness, skin, try textures.get(skin.texture), row, x)
+}
+
+// The texel that a pixel of one of `spans` takes.
+spec fn texel_in<Pixel: Plain>(
+  spans: Runs,
+  top: Int,
+  nearness: Ramp,
+  skin: Skin,
+  texture: Texture<Pixel>,
+  row: Lane32,
+  x: Int,
+) -> Pixel {
+  if texture.is_sampled(skin) {
+    texture.sampled_texel(skin, nearness, x, top + row)
+  } else {
+    texture.texel_for(skin.path(nearness, top, spans, row), x)
+  }
 }
 
 // How many spans were painted, and how many texels were read for them.
@@ -153,13 +170,13 @@ pub fn Painter.paint_spans(
     every x, was in (old @canvas)[row] {
       identical(
         @canvas[row][x],
-        if spans.has(row, x) {
-          texture.texel_for(skin.path(nearness, top, spans, row), x)
-        } else {
-          was
-        },
+        if spans.has(row, x) { texel_in(spans, top, nearness, skin, texture, row, x) } else { was },
       )
     }
+  }
+
+  if texture.is_sampled(skin) {
+    return texture.paint_sampled(spans, top, skin, nearness, edit @canvas)
   }
 
   skin.find_paths(nearness, top, spans, edit @paths)

@@ -28,6 +28,7 @@ pub type Polygon {
   pub readonly number: Int,
   pub readonly corners: List<Point>,
   pub readonly sides: Sides,
+  internal readonly repeats: Bool = true,  // false for a sprite, which shows one copy of its tile
   internal readonly bounds: Bounds,
   internal readonly tile: PackedTile,
 }

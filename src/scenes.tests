@@ -84,6 +84,19 @@ pub fn random_polygon(edit rng: Rng, world: World, number: Size) -> Polygon {
   }
 }
 
+// Most sprites face the camera, and the others are seen at a slant or from behind.
+pub fn random_sprite(edit rng: Rng, world: World, number: Size, camera: Camera) -> Polygon {
+  loop {
+    foot = random_point(edit rng, world)
+    width = 2 * rng.between(1, world.cells) * world.cell + rng.below(2)
+    height = rng.between(1, 2 * world.cells) * world.cell
+    facing = if rng.chance(0.7) { camera } else { random_camera(edit rng, world) }
+    return Polygon.sprite(number, number, foot, width, height, facing) catch :outside_the_world {
+      continue
+    }
+  }
+}
+
 // There's a corner on each side of a square, so two may be the same, or three in line.
 fn quadrilateral(edit rng: Rng) -> List<(Int, Int)> {
   [

@@ -41,7 +41,10 @@ pub fn Polygon.sprite(
   top_left = Point { ..bottom_left, z: foot.z + height }
   top_right = Point { ..bottom_right, z: foot.z + height }
   tile = Tile { texture, top_left, top_right, bottom_left }
-  Polygon(number, [top_left, bottom_left, bottom_right, top_right], tile) catch _ {
+  var sprite = Polygon(number, [top_left, bottom_left, bottom_right, top_right], tile) catch _ {
     panic("half of a width of 2 or more never rounds to nothing")
   }
+
+  sprite.repeats = false
+  sprite
 }

@@ -1,6 +1,10 @@
-import ./camera { Camera }
-import ./polygon { Polygon }
-import ./space { Point, max_coordinate }
+import random
+
+import ./camera { Lens }
+import ./plain
+import ./renderer { Renderer }
+import ./scenes { World }
+import ./texture { Texture }
 
 const origin = Point(0, 0, 0)
 
@@ -61,4 +65,44 @@ test "no numbers make a sprite panic" (foot: Point, width: Int, height: Int, yaw
 
 test "the narrowest sprite can be made at any yaw" (thousandths: i32) {
   expect sprite(origin, 2, 1, F64(thousandths) / 1000.0).sides == :both
+}
+
+test "a sprite's last pixel shows its last column, though it's a hair from the edge" {
+  camera = Camera { eye: Point(15, -257, 64) }
+  columns = Texture(32, 32, List.filled_by(32 * 32, at => at % 32))
+  var renderer = Renderer(320, 1, 100, -1)
+  pixels = renderer.draw(camera, [sprite(origin, 128, 128, 0.0)], [columns]).pixels
+  expect (pixels[111], pixels[190]) == (0, 31)
+  expect pixels[111..191].is_sorted() and pixels.count(pixel => pixel != -1) == 80
+}
+
+test "a sprite's last row of pixels shows its last row, though it's a hair from the edge" {
+  camera = Camera { eye: Point(0, -257, 49), roll: 90.0 }
+  rows = Texture(32, 32, List.filled_by(32 * 32, at => at / 32))
+  var renderer = Renderer(320, 1, 100, -1)
+  pixels = renderer.draw(camera, [sprite(origin, 128, 128, 0.0)], [rows]).pixels
+  expect (pixels[111], pixels[190]) == (0, 31)
+}
+
+test "each pixel of a sprite shows the texel that its ray hits, in one copy" (
+  seed: u64,
+  world: World,
+) {
+  var rng = random.new(seed)
+  camera = scenes.random_camera(edit rng, world)
+  (width, height) = (rng.between(1, 70), rng.between(1, 70))
+  numbered = Texture(width, height, List.filled_by(width * height, at => at))
+  lens = try Lens.of(camera, 40, 12)
+  var renderer = Renderer(40, 12, 40, -1)
+  for _ in 0..6 {
+    figure = scenes.random_sprite(edit rng, world, 0, camera)
+    [top_left, bottom_left, _, top_right] = figure.corners else panic("it has four corners")
+    tile = Tile { texture: 0, top_left, top_right, bottom_left }
+    for at, texel in renderer.draw(camera, [figure], [numbered]).pixels {
+      hit = plain.cast(lens, at % 40, at / 40, figure) else continue
+      (across, down) = plain.place_in(tile, lens, at % 40, at / 40, hit)
+      expect (across * F64(width) - F64(texel % width) - 0.5).abs() <= 0.505
+      expect (down * F64(height) - F64(texel / width) - 0.5).abs() <= 0.505
+    }
+  }
 }

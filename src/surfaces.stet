@@ -7,7 +7,7 @@ import ./scene { Scene, Shot }
 import ./surface { Surface }
 import ./tile { PackedTile, Skin }
 
-type LazySkin = unsolved(PackedTile) | solved(Skin)
+type LazySkin = unsolved(tile: PackedTile, repeats: Bool) | solved(Skin)
 
 // The lists keep their memory from one frame to the next.
 pub type Surfaces {
@@ -30,7 +30,7 @@ pub fn Surfaces.position_of(edit self, id: u32, scene: Scene, shot: Shot) -> u32
   if @positions[id] is some(known) { return known }
   (polygon, lens, position) = (shot.polygon(id), shot.lens, u32(@all.size))
   @all.push(Surface { depth: Depth.of(polygon, lens), extent: scene.extent(id) })
-  @skins.push(:unsolved(polygon.tile))
+  @skins.push(:unsolved(polygon.tile, polygon.repeats))
   @positions[id] = position
   position
 }
@@ -38,7 +38,7 @@ pub fn Surfaces.position_of(edit self, id: u32, scene: Scene, shot: Shot) -> u32
 pub spec fn Surfaces.skin_of(self, position: u32, lens: Lens) -> Skin? {
   match try @skins.get(position) {
     :solved(skin) => skin
-    :unsolved(tile) => Skin(tile, (try @all.get(position)).depth, lens)
+    :unsolved(tile, repeats) => Skin(tile, (try @all.get(position)).depth, lens, repeats)
   }
 }
 
@@ -53,8 +53,8 @@ pub fn Surfaces.skin(edit self, position: u32, lens: Lens) -> Skin {
 
   match @skins[position] {
     :solved(skin) => skin
-    :unsolved(tile) => {
-      skin = Skin(tile, @all[position].depth, lens)
+    :unsolved(tile, repeats) => {
+      skin = Skin(tile, @all[position].depth, lens, repeats)
       @skins[position] = :solved(skin)
       skin
     }

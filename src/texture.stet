@@ -1,15 +1,15 @@
 // Textures, and the loop that copies their texels into a span.
 
-part proofs/texture
+part sampler, proofs/texture
 
 import masks { Lane16, Lane32 }
 import cpu/simd
 import cpu/simd512
 
-import ./camera { Side, max_side }
+import ./camera { Ramp, Side, max_side }
 import ./lanes { Bits }
 import ./runs { Runs, strip_height }
-import ./tile { Path, Paths, Place }
+import ./tile { Path, Paths, Place, Skin }
 
 pub data WrongTexelCount { expected: Int, given: Int }
 

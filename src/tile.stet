@@ -73,15 +73,22 @@ fn Gradient.new(axis: Axis, origin: Point, lens: Lens, distance: F64) -> Gradien
 }
 
 // A polygon's tiling as one frame's camera sees it.
-pub data Skin { texture: Size, across: Gradient, down: Gradient }
+pub data Skin { texture: Size, repeats: Bool, across: Gradient, down: Gradient }
 
-pub fn Skin.new(tile: PackedTile, depth: Depth, lens: Lens) -> Skin {
+pub fn Skin.new(tile: PackedTile, depth: Depth, lens: Lens, repeats: Bool = true) -> Skin {
   tiling = tile.solve()
   Skin {
     texture: tile.texture,
+    repeats,
     across: Gradient(tiling.across, tiling.origin, lens, F64(depth.distance)),
     down: Gradient(tiling.down, tiling.origin, lens, F64(depth.distance)),
   }
+}
+
+// Returns how many copies of the texture across and down a pixel is.
+pub inline fn Skin.copies_at(self, nearness: Ramp, x: F64, y: F64) -> (F64, F64) {
+  farness = farness_at(nearness, x, y)
+  (@across.at_eye + @across.from_eye(x, y, farness), @down.at_eye + @down.from_eye(x, y, farness))
 }
 
 // A place in a texture, or a step from one to another.
@@ -146,11 +153,7 @@ pub inline fn Skin.path(self, nearness: Ramp, top: Int, spans: Runs, row: Lane32
   // largest.
   anchor = if nearness.per_column > 0 { i32(spans.end[row]) - 1 } else { i32(spans.start[row]) }
   (x, y) = (F64(anchor), F64(top) + F64(i32(row)))
-
-  // The nearness may not fit in an F64, but each of these parts does, so their sum rounds just
-  // once.
-  (high, low) = (FloatRamp(nearness, ~0x3ff_ffff), FloatRamp(nearness, 0x3ff_ffff))
-  farness = 1.0 / (high.at(x, y) + low.at(x, y))
+  farness = farness_at(nearness, x, y)
   bend = F64(nearness.per_column) * farness
   (across, down) = (@across.course(x, y, farness, bend), @down.course(x, y, farness, bend))
   Path {
@@ -162,9 +165,20 @@ pub inline fn Skin.path(self, nearness: Ramp, top: Int, spans: Runs, row: Lane32
 }
 
 inline fn Gradient.course(self, x: F64, y: F64, farness: F64, bend: F64) -> (F32, F32) {
-  from_eye = (@at_origin + @per_column * x + @per_row * y) * farness
+  from_eye = @from_eye(x, y, farness)
   start = @at_eye + from_eye
   (F32(start - start.floor()), F32(@per_column * farness - from_eye * bend))
+}
+
+inline fn Gradient.from_eye(self, x: F64, y: F64, farness: F64) -> F64 {
+  (@at_origin + @per_column * x + @per_row * y) * farness
+}
+
+inline fn farness_at(nearness: Ramp, x: F64, y: F64) -> F64 {
+  // The nearness may not fit in an F64, but each of these parts does, so their sum rounds just
+  // once.
+  (high, low) = (FloatRamp(nearness, ~0x3ff_ffff), FloatRamp(nearness, 0x3ff_ffff))
+  1.0 / (high.at(x, y) + low.at(x, y))
 }
 
 // Some of the bits of a Ramp's numbers.

@@ -1,0 +1,70 @@
+// Finds a pixel's texel from that pixel alone. A Path is quicker, but its rounding depends on where
+// its span ends, and it can carry a pixel over the edge of a sprite's texture.
+
+part of texture
+
+// A polygon's skin, for a texture of this size.
+pub data Sampler { skin: Skin, nearness: Ramp, width: Side, height: Side }
+
+internal fn Texture.is_sampled(self, skin: Skin) -> Bool { not skin.repeats }
+
+internal spec fn Texture.sampled_texel(self, skin: Skin, nearness: Ramp, x: Int, y: Int) -> Pixel {
+  @texels[@sampler(skin, nearness).position_for(x, y)]
+}
+
+fn Texture.sampler(self, skin: Skin, nearness: Ramp) -> Sampler {
+  Sampler { skin, nearness, width: @width, height: @height }
+}
+
+// The position of the texel that a pixel takes.
+pub spec fn Sampler.position_for(self, x: Int, y: Int) -> u32 {
+  opaque
+  @position(i32.wrap(x), i32.wrap(y))
+}
+
+pub inline fn Sampler.position(self, x: i32, y: i32) -> u32 {
+  claim result < @width * @height
+
+  (across, down) = @skin.copies_at(@nearness, F64(x), F64(y))
+  position(@texel_at(down, @height), @texel_at(across, @width), @width, @height)
+}
+
+// Returns the column or the row, out of `size`, that's this many copies along. A texture that
+// doesn't repeat keeps to its first or last one.
+inline fn Sampler.texel_at(self, copies: F64, size: Side) -> u32 {
+  claim result < size
+
+  nudged = copies + F64(nudge) / F64(size)
+  in_copy = if @skin.repeats { nudged - nudged.floor() } else { nudged }
+  whole(F32(in_copy) * F32(size), size)
+}
+
+// Paints a span on each row of `canvas`, which starts at the row `top`. Returns how many texels it
+// read.
+internal simd fn Texture.paint_sampled(
+  self,
+  spans: Runs,
+  top: Int,
+  skin: Skin,
+  nearness: Ramp,
+  edit canvas: [List<Pixel>],
+) -> Int {
+  simd512.enable()
+  simd.enable_gathers()
+  sampler = @sampler(skin, nearness)
+  var texels_read = 0
+  for row in Bits(spans.rows()) {
+    (y, end) = (i32(top + row), spans.end[row])
+    var start = spans.start[row]
+    while start < end {
+      var at = [u32(0); block_size]
+      for lane in 0..block_size { at[lane] = sampler.position(i32(start) + i32(lane), y) }
+      stop = start + min(end - start, block_size)
+      positions = Positions { at, limit: u32(@texels.size) }
+      texels_read += @copy_texels(positions, edit canvas[row][start..stop])
+      start = stop
+    }
+  }
+
+  texels_read
+}
