@@ -2,7 +2,7 @@
 // 1. `Survey` checks every polygon, and picks those that may be in view.
 // 2. `Scene` puts those on the screen, and counts their runs.
 // 3. `Queue` hands them out from the nearest on, and skips those that are plainly hidden.
-// 4. `Spans` inserts their runs into a sorted list for each row of a band.
+// 4. `Spans` inserts their runs into a sorted list for each row of a band, less their holes.
 // 5. Only then does `Painter` texture the spans that are left.
 
 import cpu/simd512
@@ -114,7 +114,7 @@ pub fn Renderer.draw(
   }
 
   // A band is never painted with some of its runs missing.
-  claim before Renderer.paint(_, band, _, _, _) { last Renderer.resolve(_, band, _) returned _ }
+  claim before Renderer.paint(_, band, _, _, _) { last Renderer.resolve(_, band, _, _) returned _ }
 
   lens = Lens.of(camera, @width, @height) else fail Refusal.bad_camera
 
@@ -135,7 +135,7 @@ pub fn Renderer.draw(
     decreases (@height - top, grain.bits, band_height)
 
     band = Band { top, bottom: min(top + band_height, @height), grain }
-    @resolve(band, shot) catch trouble {
+    @resolve(band, shot, textures) catch trouble {
       match trouble {
         Crowded(crowded) => grain = crowded.grain
         PoolFull(_) if band.size() == 1 => fail Refusal.pool_full(top)
@@ -163,7 +163,7 @@ pub fn Renderer.draw(
 }
 
 // Fills the span lists of `band`.
-simd fn Renderer.resolve(edit self, band: Band, shot: Shot) {
+simd fn Renderer.resolve(edit self, band: Band, shot: Shot, textures: [Texture<Pixel>]) {
   claim @spans.is_valid(), @spans.band == band, @spans.width == @width
   claim if band.size() == 1 and @pool_holds_a_row() { never fails PoolFull }
   claim if succeeds { Spans.insert never failed }
@@ -188,7 +188,8 @@ simd fn Renderer.resolve(edit self, band: Band, shot: Shot) {
       runs = @scene.trace(id, top, rows, shot)
       if runs.overlap(@spans.openings.get(top)).rows() == 0 { continue }
       surface = @surfaces.position_of(id, @scene, shot)
-      @spans.insert(strip, runs, surface, @surfaces.all)
+      stencil = @surfaces.stencil(surface, textures, shot.lens)
+      @spans.insert(strip, runs, surface, @surfaces.all, stencil)
     }
   }
 }

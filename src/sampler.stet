@@ -1,12 +1,13 @@
 // Finds a pixel's texel from that pixel alone. A Path is quicker, but its rounding depends on where
-// its span ends, and it can carry a pixel over the edge of a sprite's texture.
+// its span ends, and so on the other polygons. That would move holes, or paint them. It can also
+// carry a pixel over the edge of a sprite's texture.
 
 part of texture
 
 // A polygon's skin, for a texture of this size.
 pub data Sampler { skin: Skin, nearness: Ramp, width: Side, height: Side }
 
-internal fn Texture.is_sampled(self, skin: Skin) -> Bool { not skin.repeats }
+internal fn Texture.is_sampled(self, skin: Skin) -> Bool { @has_holes() or not skin.repeats }
 
 internal spec fn Texture.sampled_texel(self, skin: Skin, nearness: Ramp, x: Int, y: Int) -> Pixel {
   @texels[@sampler(skin, nearness).position_for(x, y)]

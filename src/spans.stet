@@ -8,7 +8,8 @@ import ./camera { Side }
 import ./depth { hides }
 import ./openings { Openings }
 import ./runs {
-  Columns, Rows, Runs, any_has, is_at_most, left_of, lies_inside, no_runs, pick, strip_height,
+  Columns, Rows, Runs, any_has, columns, is_at_most, left_of, lies_inside, no_runs, pick,
+  strip_height,
 }
 import ./slots {
   Owner, Slot, are_in_order, first_past, gap, gaps_are_not_counted, left_edge, owner_of,
@@ -16,6 +17,7 @@ import ./slots {
 }
 import ./surface { Surface }
 import ./tally { total }
+import ./texture { Stencil }
 
 pub data PoolFull {}
 
@@ -50,6 +52,7 @@ pub type Spans {
   strips: List<Strip> = [],
   pub readonly openings: Openings = Openings(),
   pieces: List<Runs> = [],  // what the runs that are being inserted have won, from left to right
+  uncut: List<Runs> = [],   // room for `cut_holes` to work in
   moved: List<Slot> = [],   // room for `splice` to work in
   peak: Int = 0,            // the most spans that were held at once since `clear`
   pub readonly runs: Int = 0,
@@ -146,9 +149,16 @@ pub fn Spans.is_mostly_unused(self) -> Bool { @peak * 3 <= @capacity }
 
 pub fn Spans.slots(self, strip: Int) -> [Slot] { @strips[strip].slots }
 
-// Gives a surface each pixel of `runs` that's empty, or whose surface it hides. After a failure the
-// band has to be cleared.
-pub simd fn Spans.insert(edit self, strip: Int, runs: Runs, surface: u32, surfaces: [Surface]) {
+// Gives a surface each pixel of `runs` that's empty, or whose surface it hides, unless its stencil
+// has a hole there. After a failure the band has to be cleared.
+pub simd fn Spans.insert(
+  edit self,
+  strip: Int,
+  runs: Runs,
+  surface: u32,
+  surfaces: [Surface],
+  stencil: Stencil? = none,
+) {
   proved require @is_valid(), 0 <= strip < @band.strip_count()
   require surface < surfaces.size, surface != gap
   claim @is_valid()
@@ -202,6 +212,13 @@ pub simd fn Spans.insert(edit self, strip: Int, runs: Runs, surface: u32, surfac
   edit slots = @strips[strip].slots
   first = first_past(slots, offered.start)
   find_pieces(slots, first, offered, surfaces[surface], surfaces, top, @width, edit @pieces)
+
+  // Holes are only looked for in what's been won, so a hidden polygon's cost nothing.
+  if stencil is some(holes) and not @pieces.is_empty() {
+    swap(edit @pieces, edit @uncut)
+    cut_holes(@uncut, holes, top, edit @pieces)
+  }
+
   if @pieces.is_empty() {
     @note_miss(strip, surfaces[surface].extent.nearest)
     return @discard(rows)
@@ -364,6 +381,24 @@ inline fn find_pieces(
   }
 
   if growing.rows() != 0 { pieces.push(growing) }
+}
+
+// Sets `pieces` to the longest stretches of `uncut` that have no hole.
+simd fn cut_holes(uncut: [Runs], stencil: Stencil, top: Int, edit pieces: List<Runs>) {
+  simd512.enable()
+  pieces.clear()
+  for whole in uncut {
+    // Each row moves on by a pixel at a time, from its own start.
+    var growing = no_runs, rest = whole
+    while rest.rows() != 0 {
+      next = Runs { start: rest.start, end: columns(row => rest.start[row] +% 1) }
+      solid = stencil.solid_rows(rest.rows(), rest.start, top)
+      grow(edit growing, next.on(solid, no_runs), next.end, whole.end, edit pieces)
+      rest.start = pick(rest.rows(), next.end, rest.start)
+    }
+
+    if growing.rows() != 0 { pieces.push(growing) }
+  }
 }
 
 // Adds what was won of one slot to the piece that's growing, and finishes that on the rows where

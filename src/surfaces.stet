@@ -5,9 +5,17 @@ import ./camera { Lens }
 import ./depth { Depth }
 import ./scene { Scene, Shot }
 import ./surface { Surface }
+import ./texture { Stencil, Texture }
 import ./tile { PackedTile, Skin }
 
 type LazySkin = unsolved(tile: PackedTile, repeats: Bool) | solved(Skin)
+
+fn LazySkin.texture(self) -> Size {
+  match self {
+    :unsolved(tile, _) => tile.texture
+    :solved(skin) => skin.texture
+  }
+}
 
 // The lists keep their memory from one frame to the next.
 pub type Surfaces {
@@ -59,4 +67,16 @@ pub fn Surfaces.skin(edit self, position: u32, lens: Lens) -> Skin {
       skin
     }
   }
+}
+
+// Returns none if a surface's texture has no holes.
+pub inline fn Surfaces.stencil<Pixel: Plain>(
+  edit self,
+  position: u32,
+  textures: [Texture<Pixel>],
+  lens: Lens,
+) -> Stencil? {
+  texture = textures[@skins[position].texture()]
+  if not texture.has_holes() { return none }
+  texture.stencil(@skin(position, lens), @all[position].depth.nearness)
 }

@@ -1,6 +1,6 @@
 // Textures, and the loop that copies their texels into a span.
 
-part sampler, proofs/texture
+part sampler, stencil, proofs/texture
 
 import masks { Lane16, Lane32 }
 import cpu/simd
@@ -8,7 +8,7 @@ import cpu/simd512
 
 import ./camera { Ramp, Side, max_side }
 import ./lanes { Bits }
-import ./runs { Runs, strip_height }
+import ./runs { Columns, Rows, Runs, strip_height }
 import ./tile { Path, Paths, Place, Skin }
 
 pub data WrongTexelCount { expected: Int, given: Int }
@@ -24,6 +24,7 @@ pub type Texture<Pixel: Plain> {
   pub readonly width: Side,
   pub readonly height: Side,
   texels: List<Pixel>,
+  holes: List<u32> = [],  // a bit for each texel, or empty if they're all solid
 } where texels.size == width * height
 
 // The texels go row by row, from the top left.
@@ -34,6 +35,18 @@ pub fn Texture.new(width: Side, height: Side, take texels: List<Pixel>) -> Textu
   }
 
   Texture { width, height, texels }
+}
+
+// Makes a texture in which each texel that equals `key` is a hole.
+pub fn Texture.keyed<Pixel: Plain + Equal>(
+  width: Side,
+  height: Side,
+  take texels: List<Pixel>,
+  key: Pixel,
+) -> Texture<Pixel> fails WrongTexelCount {
+  var texture = Texture(width, height, texels)
+  texture.holes = holes_in(texture.texels, key)
+  texture
 }
 
 // Every texel is read here, so that a claim can count the reads.
