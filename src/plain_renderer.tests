@@ -12,8 +12,11 @@ import ./tile { Gradient, Skin }
 
 pub const background = -1
 
+// A texture that has this value has to be made with it as its key.
+pub const key = -2
+
 // `runs` has an item for each row of the screen.
-data Placed { nearest: Int, runs: List<Run>, depth: Depth, skin: Skin }
+data Placed { nearest: Int, runs: List<Run>, depth: Depth, skin: Skin, texture: read Texture<Int> }
 data Span { columns: Run, owner: Int }
 
 // `peak` is the most spans that the band held at any moment.
@@ -39,7 +42,7 @@ pub fn draw(
   }
 
   placed = polygons
-    .filter_map(polygon => place(polygon, lens))
+    .filter_map(polygon => place(polygon, textures[polygon.tile.texture], lens))
     .sorted_by(one => (one.nearest, one.depth.number))
   capacity = min(pool_size, width * height)
 
@@ -59,7 +62,7 @@ pub fn draw(
       for span in band.rows[y - top] {
         owner = placed[span.owner]
         for x in span.columns.start..span.columns.end {
-          pixels[y * width + x] = texel(owner, textures[owner.skin.texture], span.columns, x, y)
+          pixels[y * width + x] = texel(owner, span.columns, x, y)
           counts.textured_pixels += 1
         }
       }
@@ -77,12 +80,13 @@ pub fn draw(
   Frame { width, height, pixels, counts }
 }
 
-fn place(polygon: Polygon, lens: Lens) -> Placed? {
+fn place(polygon: Polygon, texture: Texture<Int>, lens: Lens) -> Placed? {
   var outlines = Outlines()
   outline = try outlines.add(polygon, lens)
   runs = scenes.runs_on_screen(outlines, outline, lens)
   depth = Depth.of(polygon, lens)
-  Placed { nearest: outline.nearest, runs, depth, skin: Skin(polygon.tile, depth, lens) }
+  skin = Skin(polygon.tile, depth, lens, polygon.repeats)
+  Placed { nearest: outline.nearest, runs, depth, skin, texture }
 }
 
 fn resolve(placed: [Placed], rows: Run) -> Band {
@@ -99,42 +103,52 @@ fn resolve(placed: [Placed], rows: Run) -> Band {
   band
 }
 
-// Builds a row again from left to right, with the parts of `run` that are seen.
+// Gives a run each stretch in which it's solid and nearest, from left to right.
 fn Band.insert(edit self, row: Int, y: Int, run: Span, placed: [Placed]) {
-  var won_from = run.columns.start, pieces = 0
-  for span in @rows[row].take() {
-    remains = remains_of(span, run, y, placed)
-    @hold(remains.size - 1)
-    @count_pieces(remains.size)
-    for columns in remains {
-      won = run.columns.overlap(Run { start: won_from, end: columns.start })
-      pieces += @add(row, Span { ..run, columns: won })
-      @rows[row].push(Span { ..span, columns })
-      won_from = columns.end
+  polygon = placed[run.owner]
+  var is_seen = List.filled(run.columns.size(), true)
+  for span in @rows[row] {
+    shared = span.columns.overlap(run.columns)
+    if shared.is_empty() { continue }
+    won = polygon.depth.hiding(placed[span.owner].depth, y, shared)
+    for x in shared.start..shared.end { is_seen[x - run.columns.start] = won.start <= x < won.end }
+  }
+
+  var pieces = List<Run>()
+  for x in run.columns.start..run.columns.end {
+    if not is_seen[x - run.columns.start] or polygon.has_hole_at(x, y) { continue }
+    if pieces.last()?.end == x {
+      pieces[pieces.size - 1].end += 1
+    } else {
+      pieces.push(Run { start: x, end: x + 1 })
     }
   }
 
-  won = run.columns.overlap(Run { start: won_from, end: run.columns.end })
-  pieces += @add(row, Span { ..run, columns: won })
+  for columns in pieces { @add(row, Span { ..run, columns }) }
   @counts.runs += 1
-  @count_pieces(pieces)
+  @count_pieces(pieces.size)
 }
 
-fn remains_of(span: Span, run: Span, y: Int, placed: [Placed]) -> List<Run> {
-  shared = span.columns.overlap(run.columns)
-  if shared.is_empty() { return [span.columns] }
-  lost = placed[run.owner].depth.hiding(placed[span.owner].depth, y, shared)
-  if lost.is_empty() { return [span.columns] }
-  sides = [Run { ..span.columns, end: lost.start }, Run { ..span.columns, start: lost.end }]
-  sides.filter(side => not side.is_empty())
-}
+// Cuts back the spans that are in a piece's way, and then adds it.
+fn Band.add(edit self, row: Int, piece: Span) {
+  for span in @rows[row].take() {
+    if span.columns.overlap(piece.columns).is_empty() {
+      @rows[row].push(span)
+      continue
+    }
 
-// Returns how many spans were added, which is none if this one is empty.
-fn Band.add(edit self, row: Int, span: Span) -> Int {
-  if span.columns.is_empty() { return 0 }
-  @rows[row].push(span)
+    (left, right) = (
+      Run { ..span.columns, end: piece.columns.start },
+      Run { ..span.columns, start: piece.columns.end },
+    )
+    remains = [left, right].filter(side => not side.is_empty())
+    @hold(remains.size - 1)
+    @count_pieces(remains.size)
+    for columns in remains { @rows[row].push(Span { ..span, columns }) }
+  }
+
+  @rows[row].push(piece)
   @hold(1)
-  1
 }
 
 fn Band.hold(edit self, more: Int) {
@@ -146,9 +160,28 @@ fn Band.count_pieces(edit self, pieces: Int) {
   if pieces == 0 { @counts.discarded += 1 } else { @counts.split += pieces - 1 }
 }
 
-// Every rounding here is part of the answer, so the order of the operations matters.
-fn texel(owner: Placed, texture: Texture<Int>, span: Run, x: Int, y: Int) -> Int {
-  nearness = owner.depth.nearness
+fn Placed.has_hole_at(self, x: Int, y: Int) -> Bool {
+  @texture.has_holes() and @own_texel(x, y) == key
+}
+
+// A sprite, or a polygon with holes, gives a pixel a texel that doesn't depend on its span.
+fn Placed.own_texel(self, x: Int, y: Int) -> Int {
+  row = @index_along(@skin.down, @texture.height, x, y)
+  @texture.texel(row * @texture.width + @index_along(@skin.across, @texture.width, x, y))
+}
+
+fn Placed.index_along(self, gradient: Gradient, size: Side, x: Int, y: Int) -> Int {
+  over = gradient.at_origin + gradient.per_column * F64(x) + gradient.per_row * F64(y)
+  var copies = gradient.at_eye + over * (1.0 / F64(@depth.nearness.at(x, y)))
+  copies += 0.00390625 / F64(size)
+  if @skin.repeats { copies -= copies.floor() }
+  (F32(copies) * F32(size)).to_int_clamped(0, size - 1)
+}
+
+// Every rounding here and above is part of the answer, so the order of the operations matters.
+fn texel(owner: Placed, span: Run, x: Int, y: Int) -> Int {
+  (nearness, texture) = (owner.depth.nearness, owner.texture)
+  if texture.has_holes() or not owner.skin.repeats { return owner.own_texel(x, y) }
   anchor = if nearness.per_column > 0 { span.end - 1 } else { span.start }
   farness = 1.0 / F64(nearness.at(anchor, y))
   bend = F64(nearness.per_column) * farness

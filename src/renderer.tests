@@ -1,7 +1,7 @@
 import random { Rng }
 
 import /demo/maze { Maze, texture_count }
-import ./plain_renderer { background }
+import ./plain_renderer { background, key }
 import ./scenes { World, shape }
 import ./space { Point }
 
@@ -44,6 +44,38 @@ test "random scenes get the plain version's answers" (seed: u64, world: World) {
   for _ in 0..2 {
     polygons = List.filled_by(rng.below(41), i => scenes.random_polygon(edit rng, world, i))
     compare(edit renderer, pool_size, scenes.random_camera(edit rng, world), polygons, textures)
+  }
+}
+
+// Most of these have holes, which are few or many, and scattered or in stripes.
+fn random_holed_textures(edit rng: Rng, count: Size) -> List<Texture<Int>> {
+  List.filled_by(count, i => {
+    (width, height) = (random_side(edit rng), random_side(edit rng))
+    (share, is_striped) = (1.6 * rng.float() - 0.4, rng.chance(0.5))
+    is_hole =
+      List.filled_by(if is_striped { width } else { width * height }, _ => rng.float() < share)
+    texels = List.filled_by(width * height, at => if is_hole[at % is_hole.size] {
+      key
+    } else {
+      at * count + i
+    })
+
+    Texture.keyed(width, height, texels, key)
+  })
+}
+
+test "random scenes with holes and sprites get the plain version's answers" (
+  seed: u64,
+  world: World,
+) {
+  var rng = random.new(seed)
+  (width, height, pool_size) = (rng.between(1, 40), rng.between(1, 70), 1 << rng.below(12))
+  camera = scenes.random_camera(edit rng, world)
+  polygons =
+    List.filled_by(rng.below(16), i => scenes.random_polygon_or_sprite(edit rng, world, i, camera))
+  var renderer = Renderer(width, height, pool_size, background)
+  for _ in 0..2 {
+    compare(edit renderer, pool_size, camera, polygons, random_holed_textures(edit rng, 16))
   }
 }
 

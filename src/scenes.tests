@@ -97,6 +97,19 @@ pub fn random_sprite(edit rng: Rng, world: World, number: Size, camera: Camera) 
   }
 }
 
+pub fn random_polygon_or_sprite(
+  edit rng: Rng,
+  world: World,
+  number: Size,
+  camera: Camera,
+) -> Polygon {
+  if rng.chance(0.3) {
+    random_sprite(edit rng, world, number, camera)
+  } else {
+    random_polygon(edit rng, world, number)
+  }
+}
+
 // There's a corner on each side of a square, so two may be the same, or three in line.
 fn quadrilateral(edit rng: Rng) -> List<(Int, Int)> {
   [

@@ -1,6 +1,10 @@
-import ./camera { Camera }
+import random { Rng }
+
+import ./camera { Camera, Lens }
+import ./plain
 import ./polygon { Polygon }
 import ./renderer { Counts, Frame, Renderer }
+import ./scenes { World }
 import ./space { Point }
 import ./tile { Tile }
 
@@ -83,4 +87,103 @@ test "a sprite has holes too, whichever way the camera faces" {
   var renderer = Renderer<u8>.new(8, 2, 100, '-')
   expect summary(renderer.draw(camera, [figure], [holed(".ab.c.de", 2)]))
     == "---ab-----c-de-- 2 3 1 0 5"
+}
+
+const nothing = -1
+const hole = -2
+
+// Each solid texel is `64 * number` plus its position.
+fn riddled(edit rng: Rng, number: Int) -> Texture<Int> {
+  (width, height) = (rng.between(1, 8), rng.between(1, 8))
+  texels =
+    List.filled_by(width * height, at => if rng.chance(0.5) { hole } else { 64 * number + at })
+  Texture.keyed(width, height, texels, hole)
+}
+
+// Compares a scene with what each of its polygons shows alone, put together by ray casting.
+fn check_layers(edit rng: Rng, width: Side, height: Side, camera: Camera, polygons: [Polygon]) {
+  lens = Lens.of(camera, width, height) else panic("the camera is good")
+  riddles = List.filled_by(polygons.size, number => riddled(edit rng, number))
+  var roomy = Renderer(width, height, width * height, nothing)
+  alone = polygons.map(polygon => roomy.draw(camera, [polygon], riddles).pixels)
+  expected = List.filled_by(width * height, at => {
+    solid_here = polygons.filter(polygon => alone[polygon.number][at] != nothing)
+    (plain.seen_at(lens, at % width, at / width, solid_here) else nothing)
+  })
+
+  whole = roomy.draw(camera, polygons, riddles)
+  expect whole.pixels.map(pixel => pixel.floor_div(64)) == expected
+  expect not whole.pixels.has(hole)
+  expect whole.counts.textured_pixels == expected.count(number => number != nothing)
+
+  var shuffled = copy polygons
+  for pool_size in [width / 2, width] {
+    rng.shuffle(edit shuffled)
+    var cramped = Renderer(width, height, pool_size, nothing)
+    frame = cramped.draw(camera, shuffled, riddles) catch refusal {
+      expect refusal is :pool_full(_) and pool_size < width
+      continue
+    }
+
+    expect frame.pixels == whole.pixels
+    expect Counts { ..frame.counts, bands: 1, retries: 0 } == whole.counts
+  }
+}
+
+test "each pixel shows the nearest polygon that's solid there, whatever the order or the pool" (
+  seed: u64,
+  world: World,
+) {
+  var rng = random.new(seed)
+  camera = scenes.random_camera(edit rng, world)
+  polygons =
+    List.filled_by(rng.below(12), i => scenes.random_polygon_or_sprite(edit rng, world, i, camera))
+  check_layers(edit rng, rng.between(1, 20), rng.between(1, 12), camera, polygons)
+}
+
+test "holes stay put behind other polygons, even where rounding picks the texel" {
+  // The floor's tile is so small that a pixel's step is thousands of texels.
+  var rng = random.new(each(0..8))
+  tile = Tile {
+    texture: 0,
+    top_left: Point(0, 0, 0),
+    top_right: Point(1, 0, 0),
+    bottom_left: Point(0, 1, 0),
+  }
+
+  far = 100_000
+  floor = Polygon(0, [Point(-far, far, -900), Point(far, far, -900), Point(0, -far, -900)], tile)
+  bars = List.filled_by(
+    6,
+    i => Polygon.sprite(i + 1, i + 1, Point(rng.between(-90, 90), 100, -50), 6, 100, ahead),
+  )
+  check_layers(edit rng, 400, 8, Camera { ..ahead, roll: 3.0 + rng.float() }, [floor] + bars)
+}
+
+test "a polygon has its holes and colours where its rays hit its tile" (seed: u64, world: World) {
+  var rng = random.new(seed)
+  camera = scenes.random_camera(edit rng, world)
+  lens = try Lens.of(camera, 24, 8)
+  var renderer = Renderer(24, 8, 24, nothing)
+  for _ in 0..6 {
+    tile = Tile {
+      texture: 0,
+      top_left: scenes.random_point(edit rng, world),
+      top_right: scenes.random_point(edit rng, world),
+      bottom_left: scenes.random_point(edit rng, world),
+    }
+
+    corners = scenes.random_polygon(edit rng, world, 0).corners
+    polygon = Polygon(0, corners, tile) catch :tile_has_no_area { continue }
+    texture = riddled(edit rng, 0)
+    for at, pixel in renderer.draw(camera, [polygon], [texture]).pixels {
+      hit = plain.cast(lens, at % 24, at / 24, polygon) else continue
+      (across, down) = plain.place_in(tile, lens, at % 24, at / 24, hit)
+      expect List.filled_by(texture.texels.size, i => i).any(position => {
+        texture.texels[position] == (if pixel == nothing { hole } else { pixel })
+          and plain.holds(position % texture.width, texture.width, across, 0.005)
+          and plain.holds(position / texture.width, texture.height, down, 0.005)
+      })
+    }
+  }
 }
