@@ -41,7 +41,7 @@ fn scattered(count: Size, size: Int, reach: Int) -> List<Polygon> {
     middle = near(Point(0, 0, 0), reach, edit rng)
     corners = List.filled_by(3, _ => near(middle, size / 2, edit rng))
     tile = Tile {
-      texture: rng.below(paints.Paint.all.size * paints.shades),
+      texture: rng.below(paints.solid_count),
       top_left: corners[0],
       top_right: corners[1],
       bottom_left: corners[2],

@@ -70,6 +70,27 @@ pub const octagon: List<(Int, Int)> = [
   (-48, -20),
 ]
 
+// Returns a grate in the courtyard's doorway, and a figure that's partly behind a pillar. The
+// figure has to be made again whenever the camera turns.
+pub fn cutouts(camera: Camera) -> List<Polygon> {
+  (left, right, y) = (4 * cell, 6 * cell, 6 * cell + 32)
+  corners = [
+    Point(left, y, ceiling),
+    Point(left, y, 0),
+    Point(right, y, 0),
+    Point(right, y, ceiling),
+  ]
+  tile = Tile {
+    texture: Paint.grate.texture(5),
+    top_left: corners[0],
+    top_right: toward(corners[0], corners[3], 2),
+    bottom_left: toward(corners[0], corners[1], 2),
+  }
+
+  figure = Polygon.sprite(-2, Paint.figure.texture(5), Point(660, 1330, 0), 240, 320, camera)
+  [Polygon(-1, corners, tile), figure]
+}
+
 // Adds a rectangle with a number of copies of its texture across and down.
 fn Builder.rectangle(
   edit self,

@@ -8,4 +8,15 @@ test "no sky shows through the side room, whichever way the camera turns" (yaw: 
   expect renderer.draw(camera, polygons(), textures).counts.textured_pixels == 64 * 48
 }
 
+test "the courtyard shows through the grate, and a pillar hides part of the figure" {
+  var renderer = Renderer(160, 120, 4096, sky)
+  [grate, figure] = cutouts(entrance) else panic("there are two")
+  expect renderer.draw(entrance, polygons() + [grate], textures).pixels.has(sky)
+
+  alone = renderer.draw(entrance, [figure], textures).pixels
+  in_hall = renderer.draw(entrance, polygons() + [figure], textures).pixels
+  covered = List.filled_by(alone.size, at => at).filter(at => alone[at] != sky)
+  expect covered.size / 4 < covered.count(at => in_hall[at] == alone[at]) < covered.size * 9 / 10
+}
+
 const textures = paints.textures() catch _ { panic("each texture has all of its texels") }

@@ -10,7 +10,7 @@ const width = 640
 const height = 480
 
 fn main() {
-  (polygons, textures) = (level.polygons(), paints.textures())
+  (polygons, textures) = (level.polygons() + level.cutouts(level.entrance), paints.textures())
   Console.print("{polygons.size} polygons on {width} by {height} pixels")
 
   for pool_size in [8, 640, 20_000] {

@@ -2,10 +2,28 @@
 
 import spanrooms { Texture }
 
-pub type Paint = brick | flagstone | plank | marble | rug | banner | crystal | grass
+import ./cutouts
+
+pub type Paint =
+  | brick
+  | flagstone
+  | plank
+  | marble
+  | rug
+  | banner
+  | crystal
+  | grass
+  | grate
+  | figure
+
+// The key of every texture. No colour has its top byte.
+const hole: u32 = 0xff00_0000
 
 // The renderer doesn't light anything, so each paint comes in several shades.
 pub const shades = 6
+
+// The textures before this position have no holes.
+pub const solid_count = Paint.grate.texture(0)
 
 pub fn Paint.texture(self, shade: Int) -> Size { Int(self) * shades + shade }
 
@@ -13,8 +31,12 @@ pub fn textures() -> List<Texture<u32>> {
   var all = List<Texture<u32>>()
   for paint in Paint.all {
     for shade in 0..shades {
-      texels = List.filled_by(64 * 64, at => lit(paint.colour(at % 64, at / 64), 55 + 9 * shade))
-      all.push(Texture(64, 64, texels))
+      texels = List.filled_by(64 * 64, at => {
+        colour = paint.colour(at % 64, at / 64)
+        if colour == hole { hole } else { lit(colour, 55 + 9 * shade) }
+      })
+
+      all.push(Texture.keyed(64, 64, texels, hole))
     }
   }
 
@@ -46,6 +68,14 @@ fn Paint.colour(self, x: Int, y: Int) -> u32 {
     }
     :crystal => lit(0x70f0e8, 80 + (x + y) % 32 / 2)
     :grass => lit(0x62a848, 80 + 2 * grain)
+    :grate => if cutouts.is_in_grate(x, y) { lit(0x3c4048, 70 + 3 * grain) } else { hole }
+    :figure => match cutouts.limb_at(x, y) {
+      some(:head) => 0xe8b890
+      some(:body | :arm) => lit(0x38a050, 82 + grain)
+      some(:leg) => lit(0x50402c, 82 + grain)
+      some(:spear) => 0xd8dce4
+      none => hole
+    }
   }
 }
 
