@@ -5,6 +5,10 @@ import spanrooms { Camera, Point, Polygon, Tile }
 
 pub const texture_count = 21
 
+// A level with cutouts needs these two textures as well.
+pub const grate_texture = texture_count
+pub const figure_texture = texture_count + 1
+
 const room = 1024  // from the middle of one wall to the middle of the next
 const half_wall = 16
 const ceiling = 384
@@ -15,7 +19,13 @@ const movers = 4
 const mover_faces = 8
 
 // The movers' polygons have the lowest numbers, and `moving` has their positions in `polygons`.
-pub type Maze { rooms: Int, pub readonly polygons: List<Polygon> = [], moving: List<Int> = [] }
+// Any figures are the last of the polygons, and `feet` says where they stand.
+pub type Maze {
+  rooms: Int,
+  pub readonly polygons: List<Polygon> = [],
+  moving: List<Int> = [],
+  feet: List<Point> = [],
+}
 
 // Builds a level of `rooms` by `rooms`, with about 50 polygons in each, and shuffles them.
 pub fn Maze.new(rooms: Int) -> Maze {
@@ -33,9 +43,44 @@ pub fn Maze.new(rooms: Int) -> Maze {
   maze
 }
 
-// Puts the moving objects where they are in a frame.
+// Puts a grate in each doorway, and a figure in each room.
+pub fn Maze.add_cutouts(edit self) {
+  var rng = random.new(2)
+  for room_number in 0..@rooms * @rooms {
+    (column, row) = (room_number % @rooms, room_number / @rooms)
+    (x, y) = (column * room + room / 2, row * room + room / 2)
+    if column + 1 < @rooms { @add_grate(Wall { x, y, east: 1, north: 0 }) }
+    if row + 1 < @rooms { @add_grate(Wall { x, y, east: 0, north: 1 }) }
+    @feet.push(Point(x + rng.between(-300, 300), y + rng.between(-300, 300), 0))
+  }
+
+  for foot in @feet { @polygons.push(figure(@polygons.size, foot, @camera(0))) }
+}
+
+fn Maze.add_grate(edit self, wall: Wall) {
+  corners = [(-half_door, lintel), (-half_door, 0), (half_door, 0), (half_door, lintel)].map(
+    ((right, z)) => wall.at(right, z, half_wall)
+  )
+  tile = Tile {
+    texture: grate_texture,
+    top_left: corners[0],
+    top_right: toward(corners[0], corners[3], half_door),
+    bottom_left: toward(corners[0], corners[1], lintel / 2),
+  }
+
+  @polygons.push(Polygon(@polygons.size, corners, tile))
+}
+
+fn figure(number: Int, foot: Point, camera: Camera) -> Polygon {
+  Polygon.sprite(number, figure_texture, foot, 160, 200, camera)
+}
+
+// Puts the moving objects where they are in a frame, and turns the figures to its camera.
 pub fn Maze.advance(edit self, frame: Int) {
   for at in @moving { @polygons[at] = @mover_face(@polygons[at].number, frame) }
+
+  (first, camera) = (@polygons.size - @feet.size, @camera(frame))
+  for i, foot in @feet { @polygons[first + i] = figure(first + i, foot, camera) }
 }
 
 // The camera walks around a square of rooms, through their doorways, and looks about as it goes.

@@ -3,22 +3,26 @@
 
 import spanrooms { Renderer, Side, Texture }
 
+import ./cutouts
 import ./maze { Maze, texture_count }
 
 const frames = 5000
 
-table Load   | rooms: Int | width: Side | height: Side | pool_size: Size {
-  usual      | 10         | 320         | 240          | 4096
-  small_pool | 10         | 320         | 240          | 320
-  large      | 10         | 640         | 480          | 4096
-  few_rooms  | 3          | 320         | 240          | 4096
+table Load          | rooms: Int | width: Side | height: Side | pool_size: Size | has_cutouts: Bool {
+  usual             | 10         | 320         | 240          | 4096            | false
+  small_pool        | 10         | 320         | 240          | 320             | false
+  large             | 10         | 640         | 480          | 4096            | false
+  few_rooms         | 3          | 320         | 240          | 4096            | false
+  grates            | 10         | 320         | 240          | 4096            | true
+  grates_small_pool | 10         | 320         | 240          | 320             | true
+  grates_large      | 10         | 640         | 480          | 4096            | true
 }
 
 fn main() {
   names = Env.args()
   for load in Load.all {
     if not names.is_empty() and not names.any(name => name == load.name) { continue }
-    if load is :large {
+    if load is :large | :grates_large {
       walk(load, n => u32.wrap(n), pixel => Int(pixel))
     } else {
       walk(load, n => u16.wrap(n), pixel => Int(pixel))
@@ -26,14 +30,20 @@ fn main() {
   }
 }
 
-fn walk<Pixel: Plain>(load: Load, to_pixel: fn(Int) -> Pixel, to_int: fn(Pixel) -> Int) {
-  textures = List.filled_by(texture_count, i => {
+fn walk<Pixel: Plain + Equal>(load: Load, to_pixel: fn(Int) -> Pixel, to_int: fn(Pixel) -> Int) {
+  var textures = List.filled_by(texture_count, i => {
     side = 64 << (i % 2)
     (width, height) = if i == texture_count - 1 { (100, 75) } else { (side, side) }
     Texture(width, height, List.filled_by(width * height, at => to_pixel(at * 31 + i * 977)))
   })
 
   var level = Maze(load.rooms)
+  if load.has_cutouts {
+    level.add_cutouts()
+    textures.push(cut_out(cutouts.is_in_grate, to_pixel))
+    textures.push(cut_out((x, y) => cutouts.limb_at(x, y) is not none, to_pixel))
+  }
+
   var renderer = Renderer(load.width, load.height, load.pool_size, to_pixel(0))
   var spent = 0s, digest = 0, runs = 0, kept = 0, bands = 0
   for number in 0..frames {
@@ -55,6 +65,18 @@ fn walk<Pixel: Plain>(load: Load, to_pixel: fn(Int) -> Pixel, to_int: fn(Pixel) 
   Log.line("{load.name}: {(spent / frames).micros()} us a frame")
   each_frame = "{runs / frames} runs, {kept / frames} spans, {bands / frames} bands"
   Console.print("  {level.polygons.size} polygons, {each_frame}, digest {mix(digest, runs)}")
+}
+
+fn cut_out<Pixel: Plain + Equal>(
+  is_solid: fn(Int, Int) -> Bool,
+  to_pixel: fn(Int) -> Pixel,
+) -> Texture<Pixel> {
+  side = cutouts.side
+  texels = List.filled_by(
+    side * side,
+    at => to_pixel(if is_solid(at % side, at / side) { at + 1 } else { 0 }),
+  )
+  Texture.keyed(side, side, texels, to_pixel(0))
 }
 
 fn mix(digest: Int, n: Int) -> Int { digest *% 1_000_003 +% n }
