@@ -4,6 +4,7 @@ part of texture
 
 // The painter takes its texels from the same Sampler, so it can't paint a hole.
 pub type Stencil { sampler: Sampler, holes: [u32] }
+  where sampler.width * sampler.height <= 32 * holes.size
 
 // Returns a bit for each texel, which is set if it's the key. If none is, the list is empty.
 fn holes_in<Pixel: Plain + Equal>(texels: [Pixel], key: Pixel) -> List<u32> {
@@ -19,20 +20,28 @@ internal fn Texture.stencil(self, skin: Skin, nearness: Ramp) -> Stencil {
   Stencil { sampler: @sampler(skin, nearness), holes: @holes }
 }
 
-const rows_at_once = 8
-
 // Returns those of `rows` on which the polygon is solid in that row's column. The strip starts at
 // the row `top`.
 pub inline fn Stencil.solid_rows(self, rows: Rows, columns: Columns, top: Int) -> Rows {
-  simd.enable_gathers()
   var holes: Rows = 0
-  for first in 0..strip_height by rows_at_once {
-    if (rows >> first) & ((1 << rows_at_once) - 1) == 0 { continue }
-    for lane in 0..rows_at_once {
-      at = @sampler.position(columns[first + lane], i32.wrap(top + first + lane))
-      holes |= ((@holes[at >> 5] >> (at & 31)) & 1) << (first + lane)
+  for first in 0..strip_height by block_size {
+    if u16.wrap(rows >> first) == 0 { continue }
+    var at = [u32(0); block_size]
+    for lane in 0..block_size {
+      at[lane] = @sampler.position(columns[first + lane], i32.wrap(top) +% i32(first + lane))
     }
+
+    holes |= u32(@holes_at(at)) << first
   }
 
   rows & ~holes
+}
+
+inline fn Stencil.holes_at(self, at: [u32; block_size]) -> u16 {
+  require every lane in 0..block_size { at[lane] >> 5 < @holes.size }
+
+  simd.enable_gathers()
+  var words = [u32(0); block_size]
+  for lane in 0..block_size { words[lane] = @holes[at[lane] >> 5] }
+  masks.bitmask_x16(lane => (words[lane] >> (at[lane] & 31)) & 1 != 0)
 }
