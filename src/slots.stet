@@ -165,13 +165,10 @@ inline fn splice(
   }
 
   piece = Runs { start, end: slot.end }
-  var first = from
-  while left_of(start, slots[first].end) == 0 {
-    invariant from <= first <= slots.size, is_at_most(slots[first - 1].end, start)
 
-    first += 1
-  }
-
+  // Holes can leave a run in thousands of pieces, which mustn't each walk past all the others.
+  is_at_hand = left_of(start, slots[from].end) != 0
+  first = if is_at_hand { from } else { from + first_past(slots[from..], start) }
   (last_left, after) = count_cuts(slots, first, piece, edit tally)
   tally.add(piece.rows())
 
@@ -295,7 +292,7 @@ inline fn replace_items(edit slots: List<Slot>, from: Int, to: Int, items: [Slot
 
   (rest, end) = (slots.size - to, from + items.size)
   while slots.size < end + rest { slots.push(left_edge) }
-  slots.copy_items(to, end, rest)
+  if end != to { slots.copy_items(to, end, rest) }
   slots[from..end].copy_from(items)
   slots.truncate(end + rest)
 }

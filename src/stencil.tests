@@ -1,6 +1,6 @@
 import random { Rng }
 
-import ./camera { Camera, Lens }
+import ./camera { Camera, Lens, max_side }
 import ./plain
 import ./polygon { Polygon }
 import ./renderer { Counts, Frame, Renderer }
@@ -186,4 +186,11 @@ test "a polygon has its holes and colours where its rays hit its tile" (seed: u6
       })
     }
   }
+}
+
+test "the widest row can have a hole in every other pixel" {
+  var renderer = Renderer<u8>.new(max_side, 2, max_side, '-')
+  frame = renderer.draw(ahead, [grate(), wall()], [holed("A.".repeat(max_side / 2)), solid("w")])
+  expect frame.pixels == "Aw".repeat(max_side).bytes
+  expect (frame.counts.kept, frame.counts.bands) == (2 * max_side, 2)
 }
