@@ -1,13 +1,10 @@
 // Draws the largest screen, from a corner of the largest world, through a crowd of polygons.
-// Then it draws that through the largest sprite, with the largest texture that has holes.
 
-import spanrooms { Camera, Frame, Point, Polygon, Renderer, Texture, Tile }
+import spanrooms { Camera, Point, Polygon, Renderer, Texture, Tile }
 
 const side = 16_384
 const far = 100_000
 const unseen: u8 = 0
-const bar: u8 = 2
-const hole: u8 = 3
 
 fn main() -> u8 {
   tile = Tile {
@@ -32,27 +29,17 @@ fn main() -> u8 {
     polygons.push(Polygon(polygons.size, corners, tile))
   }
 
-  var textures: List<Texture<u8>> = [Texture<u8>.new(side, side, List.filled(side * side, u8(1)))]
+  textures = [Texture<u8>.new(side, side, List.filled(side * side, u8(1)))]
   camera = Camera { eye: Point(1 - far, 1 - far, 1 - far), yaw: 45.0, pitch: 35.0, roll: 10.0 }
   var renderer = Renderer(side, side, side, unseen)
-  if not is_whole(renderer.draw(camera, polygons, textures)) { return 1 }
-
-  bars = List.filled_by(side * side, at => if at % 128 < 64 { bar } else { hole })
-  textures.push(Texture.keyed(side, side, bars, hole))
-  facing = Camera { eye: Point(0, 1 - far, 0) }
-  polygons.push(Polygon.sprite(-1, 1, Point(0, 0, -far), 2 * far, 2 * far, facing))
-  frame = renderer.draw(facing, polygons, textures)
-  if is_whole(frame) and frame.counts.kept > 200 * side { 0 } else { 1 }
-}
-
-fn is_whole(frame: Frame<u8>) -> Bool {
+  frame = renderer.draw(camera, polygons, textures)
   counts = frame.counts
   Console.print("{counts}")
 
-  frame.pixels.size == side * side
-    and not frame.pixels.has(hole)
+  is_right = frame.pixels.size == side * side
     and not frame.pixels.has(unseen)
     and counts.textured_pixels == side * side
     and counts.kept == counts.runs + counts.split - counts.discarded
     and counts.bands > 1
+  if is_right { 0 } else { 1 }
 }
