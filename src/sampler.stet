@@ -50,22 +50,76 @@ internal simd fn Texture.paint_sampled(
   nearness: Ramp,
   edit canvas: [List<Pixel>],
 ) -> Int {
-  simd512.enable()
-  simd.enable_gathers()
-  sampler = @sampler(skin, nearness)
-  var texels_read = 0
-  for row in Bits(spans.rows()) {
-    (y, end) = (i32(top + row), spans.end[row])
-    var start = spans.start[row]
-    while start < end {
-      var at = [u32(0); block_size]
-      for lane in 0..block_size { at[lane] = sampler.position(i32(start) + i32(lane), y) }
-      stop = start + min(end - start, block_size)
-      positions = Positions { at, limit: u32(@texels.size) }
-      texels_read += @copy_texels(positions, edit canvas[row][start..stop])
-      start = stop
+  claim result == Texture.texel.calls.size, result == spans.pixel_count()
+  claim has_same_shape(canvas, old canvas)
+  claim every row in 0..min(canvas.size, strip_height) {
+    every x, was in (old canvas)[row] {
+      identical(
+        canvas[row][x],
+        if spans.has(row, x) { @sampled_texel(skin, nearness, x, top + row) } else { was },
+      )
     }
   }
 
+  simd512.enable()
+  var texels_read = 0
+  for row in Bits(spans.rows()) {
+    invariant texels_read == Texture.texel.calls.size
+    invariant texels_read + pixels_on(_rest.left, spans) == spans.pixel_count()
+    invariant every at in 0..strip_height {
+      if has_bit32(_rest.left, at) { spans.size(at) > 0 }
+    }
+
+    invariant has_same_shape(canvas, old canvas)
+    invariant every at in 0..min(canvas.size, strip_height) {
+      every x, was in (old canvas)[at] {
+        is_done = spans.has(at, x) and not has_bit32(_rest.left, at)
+        identical(
+          canvas[at][x],
+          if is_done { @sampled_texel(skin, nearness, x, top + at) } else { was },
+        )
+      }
+    }
+
+    (start, end) = (spans.start[row], spans.end[row])
+    texels_read += @sample_span(skin, nearness, start, i32(top + row), edit canvas[row][start..end])
+  }
+
   texels_read
+}
+
+// Paints the pixels of the row y from the column `start` on, and returns how many texels it read.
+inline fn Texture.sample_span(
+  self,
+  skin: Skin,
+  nearness: Ramp,
+  start: i16,
+  y: i32,
+  edit pixels: [Pixel],
+) -> Int {
+  require pixels.size <= max_side
+  claim result == Texture.texel.calls.size, result == pixels.size
+  claim every at, pixel in pixels {
+    identical(pixel, @sampled_texel(skin, nearness, start + at, y))
+  }
+
+  simd.enable_gathers()
+  sampler = @sampler(skin, nearness)
+  var done = 0
+  while done < pixels.size {
+    invariant done == Texture.texel.calls.size, 0 <= done <= pixels.size
+    invariant every at in 0..done {
+      identical(pixels[at], @sampled_texel(skin, nearness, start + at, y))
+    }
+
+    var at = [u32(0); block_size]
+    for lane in 0..block_size {
+      at[lane] = sampler.position(i32(start) + i32(done) + i32(lane), y)
+    }
+
+    positions = Positions { at, limit: u32(@texels.size) }
+    done += @copy_texels(positions, edit pixels[done..min(done + block_size, pixels.size)])
+  }
+
+  done
 }

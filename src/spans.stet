@@ -164,7 +164,8 @@ pub simd fn Spans.insert(
   claim @is_valid()
   claim if succeeds and (old self).fits_the_pool() { @fits_the_pool() }
 
-  // The surface gets the open pixels of its runs that it wins, and every other pixel is left alone.
+  // The surface gets the open pixels of its runs that it wins and is solid at, and every other
+  // pixel is left alone.
   claim every row in 0..strip_height {
     every x: Int {
       (was, y) = ((old self).owner(strip, row, x), @band.top_of(strip) + row)
@@ -172,6 +173,7 @@ pub simd fn Spans.insert(
         and runs.has(row, x)
         and (old @openings).has(x, y)
         and wins(surfaces[surface], was, surfaces, x, y)
+        and not (stencil is some(holes) and holes.has_hole(x, y))
       identical(
         @owner(strip, row, x),
         if is_won {
@@ -217,6 +219,9 @@ pub simd fn Spans.insert(
   if stencil is some(holes) and not @pieces.is_empty() {
     swap(edit @pieces, edit @uncut)
     cut_holes(@uncut, holes, top, edit @pieces)
+    prove every piece in @pieces { is_at_most(slots[first - 1].end, piece.start) } by {
+      pieces_start_past(piece, @pieces, slots[first - 1].end)
+    }
   }
 
   if @pieces.is_empty() {
@@ -385,20 +390,70 @@ inline fn find_pieces(
 
 // Sets `pieces` to the longest stretches of `uncut` that have no hole.
 simd fn cut_holes(uncut: [Runs], stencil: Stencil, top: Int, edit pieces: List<Runs>) {
+  proved require every whole in uncut { whole.is_tidy() and is_at_most(left_edge.end, whole.start) }
+  claim every piece in pieces { piece.is_tidy() }
+  claim every row in 0..strip_height {
+    every x: Int {
+      any_has(pieces, row, x) == (any_has(uncut, row, x) and not stencil.has_hole(x, top + row))
+    }
+  }
+
   simd512.enable()
   pieces.clear()
-  for whole in uncut {
-    // Each row moves on by a pixel at a time, from its own start.
-    var growing = no_runs, rest = whole
-    while rest.rows() != 0 {
-      next = Runs { start: rest.start, end: columns(row => rest.start[row] +% 1) }
-      solid = stencil.solid_rows(rest.rows(), rest.start, top)
-      grow(edit growing, next.on(solid, no_runs), next.end, whole.end, edit pieces)
-      rest.start = pick(rest.rows(), next.end, rest.start)
+  for at, whole in uncut {
+    invariant every piece in pieces { piece.is_tidy() }
+    invariant every row in 0..strip_height {
+      every x: Int {
+        any_has(pieces, row, x)
+          == (any_has(uncut[..at], row, x) and not stencil.has_hole(x, top + row))
+      }
     }
 
-    if growing.rows() != 0 { pieces.push(growing) }
+    add_solid_parts(whole, stencil, top, edit pieces)
   }
+}
+
+// Each row moves on by a pixel at a time, from its own start.
+inline fn add_solid_parts(whole: Runs, stencil: Stencil, top: Int, edit pieces: List<Runs>) {
+  proved require is_at_most(left_edge.end, whole.start), every piece in pieces { piece.is_tidy() }
+  claim every piece in pieces { piece.is_tidy() }
+  claim every row in 0..strip_height {
+    every x: Int {
+      any_has(pieces, row, x)
+        == (any_has(old pieces, row, x)
+          or (whole.has(row, x) and not stencil.has_hole(x, top + row)))
+    }
+  }
+
+  var growing = no_runs, rest = whole
+  spec var steps = 0
+  while rest.rows() != 0 {
+    invariant rest.end == whole.end, is_at_most(whole.start, rest.start)
+    invariant growing.is_tidy(), is_at_most(growing.end, rest.start)
+    invariant every piece in pieces { piece.is_tidy() }
+    invariant every row in 0..strip_height {
+      every x: Int {
+        (any_has(pieces, row, x) or growing.has(row, x))
+          == (any_has(old pieces, row, x)
+            or (whole.has(row, x) and x < rest.start[row] and not stencil.has_hole(x, top + row)))
+      }
+    }
+
+    invariant every row in 0..strip_height { rest.size(row) == 0 or rest.start[row] >= steps }
+    decreases i16.max_value() - steps
+
+    next = Runs {
+      start: rest.start,
+      end: pick(rest.rows(), columns(row => rest.start[row] +% 1), rest.start),
+    }
+
+    solid = stencil.solid_rows(rest.rows(), rest.start, top)
+    grow(edit growing, next.on(solid, no_runs), next.end, whole.end, edit pieces)
+    rest.start = next.end
+    spec steps += 1
+  }
+
+  if growing.rows() != 0 { pieces.push(growing) }
 }
 
 // Adds what was won of one slot to the piece that's growing, and finishes that on the rows where
@@ -466,5 +521,20 @@ pub proof fn area_of_a_strip(band: Band, strip: Int, width: Side, edge: Columns)
 
   prove every rows in 0..=strip_height {
     range_list(0, rows).sum(row => edge.get(row) else 0) == min(rows, band.height_of(strip)) * width
+  }
+}
+
+proof fn pieces_start_past(piece: Runs, pieces: [Runs], edge: Columns) {
+  require pieces.has(piece), piece.is_tidy()
+  require every row in 0..strip_height {
+    every x: Int {
+      if any_has(pieces, row, x) { edge[row] <= x }
+    }
+  }
+
+  claim is_at_most(edge, piece.start)
+
+  prove every row in 0..strip_height {
+    if piece.size(row) > 0 { any_has(pieces, row, piece.start[row]) }
   }
 }

@@ -6,11 +6,31 @@ part of texture
 pub type Stencil { sampler: Sampler, holes: [u32] }
   where sampler.width * sampler.height <= 32 * holes.size
 
+spec fn is_marked(holes: [u32], position: Int) -> Bool {
+  has_bit32(holes.get(position >> 5) else 0, position & 31)
+}
+
+pub spec fn Texture.is_hole(self, position: Int) -> Bool { is_marked(@holes, position) }
+
+pub spec fn Stencil.has_hole(self, x: Int, y: Int) -> Bool {
+  is_marked(@holes, @sampler.position_for(x, y))
+}
+
 // Returns a bit for each texel, which is set if it's the key. If none is, the list is empty.
 fn holes_in<Pixel: Plain + Equal>(texels: [Pixel], key: Pixel) -> List<u32> {
+  claim every at, texel in texels { is_marked(result, at) == (texel == key) }
+
   if not texels.has(key) { return [] }
   var holes = List.filled(texels.size.ceil_div(32), u32(0))
-  for at, texel in texels { holes[at >> 5] |= u32(texel == key) << (at & 31) }
+  for at, texel in texels {
+    invariant holes.size == texels.size.ceil_div(32)
+    invariant every other in 0..texels.size {
+      is_marked(holes, other) == (other < at and texels[other] == key)
+    }
+
+    holes[at >> 5] |= u32(texel == key) << (at & 31)
+  }
+
   holes
 }
 
@@ -23,6 +43,10 @@ internal fn Texture.stencil(self, skin: Skin, nearness: Ramp) -> Stencil {
 // Returns those of `rows` on which the polygon is solid in that row's column. The strip starts at
 // the row `top`.
 pub inline fn Stencil.solid_rows(self, rows: Rows, columns: Columns, top: Int) -> Rows {
+  claim every row in 0..strip_height {
+    has_bit32(result, row) == (has_bit32(rows, row) and not @has_hole(columns[row], top + row))
+  }
+
   var holes: Rows = 0
   for first in 0..strip_height by block_size {
     if u16.wrap(rows >> first) == 0 { continue }
@@ -39,6 +63,7 @@ pub inline fn Stencil.solid_rows(self, rows: Rows, columns: Columns, top: Int) -
 
 inline fn Stencil.holes_at(self, at: [u32; block_size]) -> u16 {
   require every lane in 0..block_size { at[lane] >> 5 < @holes.size }
+  claim every lane in 0..block_size { has_bit32(result, lane) == is_marked(@holes, at[lane]) }
 
   simd.enable_gathers()
   var words = [u32(0); block_size]

@@ -30,6 +30,10 @@ pub type Texture<Pixel: Plain> {
 // The texels go row by row, from the top left.
 pub fn Texture.new(width: Side, height: Side, take texels: List<Pixel>) -> Texture<Pixel>
     fails WrongTexelCount {
+  claim if succeeds {
+    every at: Int { not result.is_hole(at) }
+  }
+
   if texels.size != width * height {
     fail WrongTexelCount { expected: width * height, given: texels.size }
   }
@@ -44,6 +48,12 @@ pub fn Texture.keyed<Pixel: Plain + Equal>(
   take texels: List<Pixel>,
   key: Pixel,
 ) -> Texture<Pixel> fails WrongTexelCount {
+  claim fails == ((old texels).size != width * height)
+  claim if succeeds {
+    identical(result.texels, old texels)
+      and every at, texel in old texels { result.is_hole(at) == (texel == key) }
+  }
+
   var texture = Texture(width, height, texels)
   texture.holes = holes_in(texture.texels, key)
   texture
