@@ -1,7 +1,7 @@
 // A generic function is only proved for the types that it's called with. So this draws a frame with
 // each of the usual types of pixel.
 
-import ./spanrooms { Camera, Frame, Polygon, Refusal, Renderer, Side, Texture }
+import ./spanrooms { Camera, Frame, Polygon, Refusal, Renderer, Side, Texture, WrongTexelCount }
 import ./src/survey { is_repeated, lacks_texture }
 
 pub data Job { width: Side, height: Side, pool_size: Size, camera: Camera, polygons: [Polygon] }
@@ -16,6 +16,21 @@ pub fn draw_u16(job: Job, textures: [Texture<u16>]) -> Frame<u16> fails Refusal 
 
 pub fn draw_u32(job: Job, textures: [Texture<u32>]) -> Frame<u32> fails Refusal {
   draw(job, textures, 0)
+}
+
+pub fn keyed_u8(width: Side, height: Side, take texels: List<u8>, key: u8) -> Texture<u8>
+    fails WrongTexelCount {
+  Texture.keyed(width, height, texels, key)
+}
+
+pub fn keyed_u16(width: Side, height: Side, take texels: List<u16>, key: u16) -> Texture<u16>
+    fails WrongTexelCount {
+  Texture.keyed(width, height, texels, key)
+}
+
+pub fn keyed_u32(width: Side, height: Side, take texels: List<u32>, key: u32) -> Texture<u32>
+    fails WrongTexelCount {
+  Texture.keyed(width, height, texels, key)
 }
 
 fn draw<Pixel: Plain>(job: Job, textures: [Texture<Pixel>], background: Pixel) -> Frame<Pixel>

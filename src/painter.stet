@@ -65,6 +65,16 @@ spec fn texel_in<Pixel: Plain>(
   }
 }
 
+// The pixel is the background, or has the colour of a texel that isn't a hole.
+pub spec fn is_paint<Pixel: Plain>(
+  pixel: Pixel,
+  textures: [Texture<Pixel>],
+  background: Pixel,
+) -> Bool {
+  opaque
+  identical(pixel, background) or any texture in textures { texture.has_colour(pixel) }
+}
+
 // How many spans were painted, and how many texels were read for them.
 pub data Painted { spans: Int = 0, texels: Int = 0 }
 

@@ -5,16 +5,20 @@
 // 4. `Spans` inserts their runs into a sorted list for each row of a band, less their holes.
 // 5. Only then does `Painter` texture the spans that are left.
 
+part proofs/renderer
+
+import masks { Lane32 }
 import cpu/simd512
 
-import ./band { Band, Grain, Row }
+import ./band { Band, Grain, Row, each_row_has_a_lane }
 import ./bounds { View }
 import ./camera { Camera, Lens, Side }
-import ./painter { Painter, shade }
+import ./painter { Painter, is_paint, shade }
 import ./polygon { Polygon }
 import ./queue { Queue }
+import ./runs { strip_height }
 import ./scene { Scene, Shot }
-import ./slots { spans_fit_their_strip }
+import ./slots { Slot, gap, owner_of, spans_fit_their_strip }
 import ./spans { Crowded, PoolFull, Spans, area_of_a_strip }
 import ./surfaces { Surfaces }
 import ./survey { Survey, is_repeated, lacks_texture }
@@ -113,6 +117,11 @@ pub fn Renderer.draw(
     }
   }
 
+  // A hole is never painted.
+  claim if succeeds {
+    every pixel in result.pixels { is_paint(pixel, textures, @painter.background) }
+  }
+
   // A band is never painted with some of its runs missing.
   claim before Renderer.paint(_, band, _, _, _) { last Renderer.resolve(_, band, _, _) returned _ }
 
@@ -132,6 +141,7 @@ pub fn Renderer.draw(
   // A band is only painted once all of its runs are in, so an attempt that fails textures nothing.
   var top = 0, band_height: Int = @height, grain = Grain.coarse
   while top < @height {
+    invariant every pixel in frame.pixels { is_paint(pixel, textures, @painter.background) }
     decreases (@height - top, grain.bits, band_height)
 
     band = Band { top, bottom: min(top + band_height, @height), grain }
@@ -148,7 +158,9 @@ pub fn Renderer.draw(
       continue
     }
 
+    spec resolved = self
     @paint(band, textures, lens, edit frame)
+    proof band_is_paint(resolved, frame.pixels, textures, lens)
     top = band.bottom
 
     // Without this, one crowded row would make all the bands below it short.
@@ -169,6 +181,7 @@ simd fn Renderer.resolve(edit self, band: Band, shot: Shot, textures: [Texture<P
   claim if succeeds { Spans.insert never failed }
   claim if succeeds { @spans.fits_the_pool() }
   claim if fails Crowded { grain } { grain.bits < band.grain.bits }
+  claim if succeeds { @shows_no_hole(textures, shot.lens) }
 
   // Each band goes through the whole queue.
   claim before Queue.next(_, _, _, _) { Queue.rewind called }
@@ -178,11 +191,13 @@ simd fn Renderer.resolve(edit self, band: Band, shot: Shot, textures: [Texture<P
   @spans.clear(band, @width)
   @queue.rewind()
   while @queue.next(@spans.openings, @scene, shot) is some(id) {
-    invariant @spans.is_valid(), @spans.fits_the_pool()
+    invariant @spans.is_valid(), @spans.fits_the_pool(), @shows_no_hole(textures, shot.lens)
     decreases @queue.work_left()
 
     patch = @scene.patch(id)
     for strip in band.strip_of(patch.top)..=band.strip_of(patch.bottom - 1) {
+      invariant @shows_no_hole(textures, shot.lens)
+
       (top, rows) = (band.top_of(strip), band.rows_of(strip))
       if @spans.openings.meeting(patch, top) & rows == 0 { continue }
       runs = @scene.trace(id, top, rows, shot)
@@ -190,6 +205,18 @@ simd fn Renderer.resolve(edit self, band: Band, shot: Shot, textures: [Texture<P
       surface = @surfaces.position_of(id, @scene, shot)
       stencil = @surfaces.stencil(surface, textures, shot.lens)
       @spans.insert(strip, runs, surface, @surfaces.all, stencil)
+    }
+  }
+}
+
+// Each pixel of the band is in a gap, or belongs to a surface that's solid there.
+spec fn Renderer.shows_no_hole(self, textures: [Texture<Pixel>], lens: Lens) -> Bool {
+  every strip in 0..@spans.band.strip_count() {
+    every row in 0..strip_height {
+      every x: Int {
+        (surface, y) = (@spans.owner(strip, row, x).surface, @spans.band.top_of(strip) + row)
+        surface == gap or @surfaces.is_solid_at(surface, x, y, textures, lens)
+      }
     }
   }
 }

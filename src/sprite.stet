@@ -25,6 +25,29 @@ pub fn Polygon.sprite(
   height: Int,
   camera: Camera,
 ) -> Polygon fails BadSprite {
+  claim if width < 2 or height < 1 or not camera.yaw.is_finite() { fails }
+  claim if succeeds {
+    result.number == number
+      and result.tile.texture == texture
+      and result.sides == :both
+      and not result.repeats
+  }
+
+  // It's upright, and the middle of its bottom edge is at `foot`.
+  claim if succeeds {
+    result.corners is [top_left, left, right, top_right]
+      and left.x + right.x == 2 * foot.x
+      and left.y + right.y == 2 * foot.y
+      and left.z == foot.z
+      and right.z == foot.z
+      and top_left.x == left.x
+      and top_left.y == left.y
+      and top_left.z == foot.z + height
+      and top_right.x == right.x
+      and top_right.y == right.y
+      and top_right.z == foot.z + height
+  }
+
   if width < 2 { fail BadSprite.too_narrow }
   if height < 1 { fail BadSprite.too_low }
   if not camera.yaw.is_finite() { fail BadSprite.bad_yaw }

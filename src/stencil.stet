@@ -12,6 +12,16 @@ spec fn is_marked(holes: [u32], position: Int) -> Bool {
 
 pub spec fn Texture.is_hole(self, position: Int) -> Bool { is_marked(@holes, position) }
 
+// The texel that a pixel takes from a polygon with this skin is a hole.
+internal spec fn Texture.has_hole_at(self, skin: Skin, nearness: Ramp, x: Int, y: Int) -> Bool {
+  @is_hole(@sampler(skin, nearness).position_for(x, y))
+}
+
+// Some texel that isn't a hole has this colour.
+pub spec fn Texture.has_colour(self, colour: Pixel) -> Bool {
+  any at in 0..@texels.size { identical(@texels[at], colour) and not @is_hole(at) }
+}
+
 pub spec fn Stencil.has_hole(self, x: Int, y: Int) -> Bool {
   is_marked(@holes, @sampler.position_for(x, y))
 }

@@ -35,6 +35,8 @@ pub fn Surfaces.clear(edit self, id_count: Size) {
 
 // Returns where a polygon's surface is in `all`.
 pub fn Surfaces.position_of(edit self, id: u32, scene: Scene, shot: Shot) -> u32 {
+  claim @keeps(old self, shot.lens)
+
   if @positions[id] is some(known) { return known }
   (polygon, lens, position) = (shot.polygon(id), shot.lens, u32(@all.size))
   @all.push(Surface { depth: Depth.of(polygon, lens), extent: scene.extent(id) })
@@ -46,7 +48,12 @@ pub fn Surfaces.position_of(edit self, id: u32, scene: Scene, shot: Shot) -> u32
 pub spec fn Surfaces.skin_of(self, position: u32, lens: Lens) -> Skin? {
   match try @skins.get(position) {
     :solved(skin) => skin
-    :unsolved(tile, repeats) => Skin(tile, (try @all.get(position)).depth, lens, repeats)
+
+    // The texture is named again, so that proofs know it without showing that `Skin.new` returns.
+    :unsolved(tile, repeats) => Skin {
+      ..Skin(tile, (try @all.get(position)).depth, lens, repeats),
+      texture: tile.texture,
+    }
   }
 }
 
@@ -54,6 +61,31 @@ pub spec fn Surfaces.look_like(self, other: Surfaces, lens: Lens) -> Bool {
   identical(@all, other.all) and every position: u32 {
     identical(@skin_of(position, lens), other.skin_of(position, lens))
   }
+}
+
+// Each of the surfaces that `before` has is still in its place.
+pub spec fn Surfaces.keeps(self, before: Surfaces, lens: Lens) -> Bool {
+  @all.size >= before.all.size and every position: u32 {
+    if position < before.all.size and before.skin_of(position, lens) is not none {
+      identical(@all[position], before.all[position])
+        and identical(@skin_of(position, lens), before.skin_of(position, lens))
+    }
+  }
+}
+
+// The surface has a texture, and at this pixel that has no hole.
+pub spec fn Surfaces.is_solid_at<Pixel: Plain>(
+  self,
+  position: u32,
+  x: Int,
+  y: Int,
+  textures: [Texture<Pixel>],
+  lens: Lens,
+) -> Bool {
+  position < @all.size
+    and @skin_of(position, lens) is some(skin)
+    and skin.texture < textures.size
+    and not textures[skin.texture].has_hole_at(skin, @all[position].depth.nearness, x, y)
 }
 
 pub fn Surfaces.skin(edit self, position: u32, lens: Lens) -> Skin {
@@ -76,6 +108,16 @@ pub inline fn Surfaces.stencil<Pixel: Plain>(
   textures: [Texture<Pixel>],
   lens: Lens,
 ) -> Stencil? {
+  claim @look_like(old self, lens)
+  claim if position < @all.size {
+    every y: Int {
+      every x: Int {
+        @is_solid_at(position, x, y, textures, lens)
+          == not (result is some(holes) and holes.has_hole(x, y))
+      }
+    }
+  }
+
   texture = textures[@skins[position].texture()]
   if not texture.has_holes() { return none }
   texture.stencil(@skin(position, lens), @all[position].depth.nearness)
