@@ -4,7 +4,7 @@ import random
 import spanrooms { Camera, Counts, Point, Polygon, Renderer, Side, Texture, Tile }
 
 import ./level
-import ./paints
+import ./paints { Paint }
 
 const views = 24
 
@@ -20,7 +20,34 @@ fn main() {
   time("crossing shards", scattered(2000, 4000, 3000), textures, 320, 240, 4096)
   time("a blizzard", scattered(100_000, 900, 20_000), textures, 1920, 1080, 1_000_000)
   time("round plates, numbered far apart", plates(5000), textures, 320, 240, 4096)
+  time("solid sprites behind a wall", hidden(2000, :brick), textures, 320, 240, 4096)
+  time("figures behind a wall", hidden(2000, :figure), textures, 320, 240, 4096)
   time("a floor alone", rooms[3..4], textures, 8, 8, 8)
+}
+
+// Sprites that are scattered to the north of a closed box, which has the camera in it.
+fn hidden(count: Size, paint: Paint) -> List<Polygon> {
+  var rng = random.new(1), all = List<Polygon>()
+  square = [(-4000, -4000), (4000, -4000), (4000, 4000), (-4000, 4000)]
+  tile = Tile {
+    texture: 0,
+    top_left: Point(0, 0, 900),
+    top_right: Point(900, 900, 900),
+    bottom_left: Point(0, 0, 0),
+  }
+
+  for out in [-4000, 4000] {
+    all.push(Polygon(all.size, square.map(((a, b)) => Point(out, a, b)), tile))
+    all.push(Polygon(all.size, square.map(((a, b)) => Point(a, out, b)), tile))
+    all.push(Polygon(all.size, square.map(((a, b)) => Point(a, b, out)), tile))
+  }
+
+  for _ in 0..count {
+    foot = near(Point(0, 6000, 0), 1500, edit rng)
+    all.push(Polygon.sprite(all.size, paint.texture(0), foot, 400, 600, level.entrance))
+  }
+
+  all
 }
 
 // Upright octagons.
