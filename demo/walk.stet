@@ -31,18 +31,9 @@ fn main() {
 }
 
 fn walk<Pixel: Plain + Equal>(load: Load, to_pixel: fn(Int) -> Pixel, to_int: fn(Pixel) -> Int) {
-  var textures = List.filled_by(texture_count, i => {
-    side = 64 << (i % 2)
-    (width, height) = if i == texture_count - 1 { (100, 75) } else { (side, side) }
-    Texture(width, height, List.filled_by(width * height, at => to_pixel(at * 31 + i * 977)))
-  })
-
+  textures = make_textures(load, to_pixel)
   var level = Maze(load.rooms)
-  if load.has_cutouts {
-    level.add_cutouts()
-    textures.push(cut_out(cutouts.is_in_grate, to_pixel))
-    textures.push(cut_out((x, y) => cutouts.limb_at(x, y) is not none, to_pixel))
-  }
+  if load.has_cutouts { level.add_cutouts() }
 
   var renderer = Renderer(load.width, load.height, load.pool_size, to_pixel(0))
   var spent = 0s, digest = 0, runs = 0, kept = 0, bands = 0
@@ -65,6 +56,24 @@ fn walk<Pixel: Plain + Equal>(load: Load, to_pixel: fn(Int) -> Pixel, to_int: fn
   Log.line("{load.name}: {(spent / frames).micros()} us a frame")
   each_frame = "{runs / frames} runs, {kept / frames} spans, {bands / frames} bands"
   Console.print("  {level.polygons.size} polygons, {each_frame}, digest {mix(digest, runs)}")
+}
+
+fn make_textures<Pixel: Plain + Equal>(
+  load: Load,
+  to_pixel: fn(Int) -> Pixel,
+) -> List<Texture<Pixel>> {
+  var textures = List.filled_by(texture_count, i => {
+    side = 64 << (i % 2)
+    (width, height) = if i == texture_count - 1 { (100, 75) } else { (side, side) }
+    Texture(width, height, List.filled_by(width * height, at => to_pixel(at * 31 + i * 977)))
+  })
+
+  if load.has_cutouts {
+    textures.push(cut_out(cutouts.is_in_grate, to_pixel))
+    textures.push(cut_out((x, y) => cutouts.limb_at(x, y) is not none, to_pixel))
+  }
+
+  textures
 }
 
 fn cut_out<Pixel: Plain + Equal>(
