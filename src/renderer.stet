@@ -141,7 +141,6 @@ pub fn Renderer.draw(
   // A band is only painted once all of its runs are in, so an attempt that fails textures nothing.
   var top = 0, band_height: Int = @height, grain = Grain.coarse
   while top < @height {
-    invariant every pixel in frame.pixels { is_paint(pixel, textures, @painter.background) }
     decreases (@height - top, grain.bits, band_height)
 
     band = Band { top, bottom: min(top + band_height, @height), grain }

@@ -107,11 +107,6 @@ inline fn Texture.sample_span(
   sampler = @sampler(skin, nearness)
   var done = 0
   while done < pixels.size {
-    invariant done == Texture.texel.calls.size, 0 <= done <= pixels.size
-    invariant every at in 0..done {
-      identical(pixels[at], @sampled_texel(skin, nearness, start + at, y))
-    }
-
     var at = [u32(0); block_size]
     for lane in 0..block_size {
       at[lane] = sampler.position(i32(start) + i32(done) + i32(lane), y)

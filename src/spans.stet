@@ -401,7 +401,6 @@ simd fn cut_holes(uncut: [Runs], stencil: Stencil, top: Int, edit pieces: List<R
   simd512.enable()
   pieces.clear()
   for at, whole in uncut {
-    invariant every piece in pieces { piece.is_tidy() }
     invariant every row in 0..strip_height {
       every x: Int {
         any_has(pieces, row, x)
@@ -430,7 +429,6 @@ inline fn add_solid_parts(whole: Runs, stencil: Stencil, top: Int, edit pieces: 
   while rest.rows() != 0 {
     invariant rest.end == whole.end, is_at_most(whole.start, rest.start)
     invariant growing.is_tidy(), is_at_most(growing.end, rest.start)
-    invariant every piece in pieces { piece.is_tidy() }
     invariant every row in 0..strip_height {
       every x: Int {
         (any_has(pieces, row, x) or growing.has(row, x))

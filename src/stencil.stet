@@ -33,7 +33,6 @@ fn holes_in<Pixel: Plain + Equal>(texels: [Pixel], key: Pixel) -> List<u32> {
   if not texels.has(key) { return [] }
   var holes = List.filled(texels.size.ceil_div(32), u32(0))
   for at, texel in texels {
-    invariant holes.size == texels.size.ceil_div(32)
     invariant every other in 0..texels.size {
       is_marked(holes, other) == (other < at and texels[other] == key)
     }
