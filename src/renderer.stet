@@ -202,7 +202,11 @@ simd fn Renderer.resolve(edit self, band: Band, shot: Shot, textures: [Texture<P
       runs = @scene.trace(id, top, rows, shot)
       if runs.overlap(@spans.openings.get(top)).rows() == 0 { continue }
       surface = @surfaces.position_of(id, @scene, shot)
+      prove @shows_no_hole(textures, shot.lens)
       stencil = @surfaces.stencil(surface, textures, shot.lens)
+
+      // Without these two steps, only the prover's longer search finds the proof.
+      prove @shows_no_hole(textures, shot.lens)
       @spans.insert(strip, runs, surface, @surfaces.all, stencil)
     }
   }
