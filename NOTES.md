@@ -6,13 +6,15 @@ None.
 ## Rules that must always hold
 1. Each pixel shows the nearest polygon that's solid there, through any number of holes, or else the background. If several are equally near, it shows the one with the lowest number, even if they're in different planes.
 2. Each pixel is written exactly once in a frame, and nothing that's hidden is textured. Colours are only read once visibility is settled.
-3. No wall silently disappears. When the span pool fills, I get the same picture from shorter bands, or a refusal and no picture.
+3. No wall silently disappears. When the span pool fills, I get the same picture from shorter bands, or a refusal and no picture. So any refusal leaves my own buffer as it was, with no part of a picture in it.
 4. The order in which I pass the polygons changes nothing.
 5. Polygons that share an edge leave no crack between them.
 6. The counts add up: the spans kept are the runs inserted, plus those split off, less those discarded.
 7. A hole is never painted, even where rounding decides which texel a pixel takes.
 8. Whether a polygon has a hole at a pixel never depends on the pool, the order or the other polygons.
 9. A sprite never shows a texel from the opposite edge of its texture.
+10. Drawing a new frame and drawing into my own buffer give the same picture and the same counts.
+11. No pixel of my buffer that's outside the picture's rectangle is changed.
 
 ## Other rules
 - A pixel is sampled at its centre. A centre that's exactly on an edge belongs to the polygon on its right, or under a level edge, to the one below.
@@ -25,3 +27,5 @@ None.
 - Polygons are inserted in order of their nearest corners, and then their numbers. The pool has to hold the most spans that a row has on the way, which can be more than it ends with.
 - When the pool fills, only the unfinished band is redone, at half its height. The height doubles again after a band that needed at most a third of the pool. Work on a band that was given up is counted only in `retries`.
 - A bad camera, a repeated number or a missing texture refuses the frame, even if the polygon is out of sight. Of several faults, the refusal is for the first of those kinds, and names its lowest number. A renderer can go on being used after any refusal.
+- A picture that doesn't fit its buffer is refused ahead of all of those. That's a failure of its own type, and not a new case of `Refusal`, so a program that matches on every refusal still builds.
+- A pool that's narrower than the screen may be refused at any row. So before drawing into a buffer with one, every band is tried without painting it. That trial is in no count, not even `retries`.
