@@ -54,6 +54,19 @@ pub data Counts {
 
 pub spec fn Counts.add_up(self) -> Bool { @kept == @runs + @split - @discarded }
 
+fn Counts.add_band(edit self, spans: Spans) {
+  @bands += 1
+  @runs += spans.runs
+  @split += spans.split
+  @discarded += spans.discarded
+}
+
+// Completes the counts of a frame that has this many runs. Those never inserted are all hidden.
+fn Counts.finish(edit self, runs: Int, retries: Int) {
+  @discarded += runs - @runs
+  (@runs, @retries) = (runs, retries)
+}
+
 // The pixels go row by row, from the top left.
 pub data Frame<Pixel: Plain> { width: Side, height: Side, pixels: List<Pixel>, counts: Counts }
 
@@ -133,44 +146,70 @@ pub fn Renderer.draw(
 
   // The shot borrows this list while the renderer changes, so it's taken out until the end.
   var picked = @picked.take()
-  @survey.scan(polygons, textures.size, View(lens), edit picked)
+  @prepare(polygons, textures.size, lens, edit picked)
   shot = Shot { polygons, picked, lens }
-  @queue.fill(edit @scene, shot)
-  @surfaces.clear(picked.size)
 
   // A band is only painted once all of its runs are in, so an attempt that fails textures nothing.
-  var top = 0, band_height: Int = @height, grain = Grain.coarse
-  while top < @height {
-    decreases (@height - top, grain.bits, band_height)
+  var progress = Progress { band_height: @height }
+  while progress.top < @height {
+    band = @resolve_next(edit progress, shot, textures)
+    spec resolved = self
+    @paint(band, textures, lens, edit frame)
+    proof band_is_paint(resolved, frame.pixels, textures, lens)
+  }
 
-    band = Band { top, bottom: min(top + band_height, @height), grain }
+  frame.counts.finish(@scene.runs, progress.retries)
+  @picked = picked
+  frame
+}
+
+// Checks the polygons, and queues those that may be in view. `picked` is set to their positions.
+fn Renderer.prepare(
+  edit self,
+  polygons: [Polygon],
+  texture_count: Size,
+  lens: Lens,
+  edit picked: List<u32>,
+) {
+  @survey.scan(polygons, texture_count, View(lens), edit picked)
+  @queue.fill(edit @scene, Shot { polygons, picked, lens })
+  @surfaces.clear(picked.size)
+}
+
+// Where a frame's next band starts, and what the earlier attempts have shown about its shape.
+type Progress { top: Row = 0, band_height: Int, grain: Grain = :coarse, retries: Int = 0 }
+
+// Resolves the next band, shortening it until it fits the pool, and moves `progress` past it.
+fn Renderer.resolve_next(
+  edit self,
+  edit progress: Progress,
+  shot: Shot,
+  textures: [Texture<Pixel>],
+) -> Band fails Refusal {
+  top = progress.top
+  loop {
+    decreases (progress.grain.bits, progress.band_height)
+
+    band = Band { top, bottom: min(top + progress.band_height, @height), grain: progress.grain }
     @resolve(band, shot, textures) catch trouble {
       match trouble {
-        Crowded(crowded) => grain = crowded.grain
+        Crowded(crowded) => progress.grain = crowded.grain
         PoolFull(_) if band.size() == 1 => fail Refusal.pool_full(top)
         PoolFull(_) => {
-          band_height = band.size() / 2
-          frame.counts.retries += 1
+          progress.band_height = band.size() / 2
+          progress.retries += 1
         }
       }
 
       continue
     }
 
-    spec resolved = self
-    @paint(band, textures, lens, edit frame)
-    proof band_is_paint(resolved, frame.pixels, textures, lens)
-    top = band.bottom
+    progress.top = band.bottom
 
     // Without this, one crowded row would make all the bands below it short.
-    if @spans.is_mostly_unused() { band_height = band.size() * 2 }
+    if @spans.is_mostly_unused() { progress.band_height = band.size() * 2 }
+    return band
   }
-
-  // The runs that were never inserted are all hidden.
-  frame.counts.discarded += @scene.runs - frame.counts.runs
-  frame.counts.runs = @scene.runs
-  @picked = picked
-  frame
 }
 
 // Fills the span lists of `band`.
@@ -276,30 +315,40 @@ fn Renderer.paint(
       == old frame.counts.textured_pixels + Texture.texel.calls.size
     invariant frame.counts.kept == old frame.counts.kept + @spans.kept_in(strip)
 
+    @paint_strip(strip, textures, lens, frame.pixels, edit frame.counts)
     top = band.top_of(strip)
-    slots = @spans.slots(strip)
-    proof spans_fit_their_strip(slots)
-    proof area_of_a_strip(band, strip, @width, slots[slots.size - 1].end)
-    painted = @painter.paint_strip(slots, top, edit @surfaces, textures, lens, frame.pixels)
-    prove every row in 0..min(band.height_of(strip), @painter.canvas.size) {
-      every x in 0..min(@width, @painter.canvas[row].size) {
-        identical(some(@painter.canvas[row][x]), (old self).shade_of(x, top + row, textures, lens))
-      }
-    } by {
-      prove band.strip_of(top + row) == strip, band.lane_of(top + row) == row
-      prove @spans.right_edge(strip)[row] == @width
-    }
-
     @painter.append_rows(top, band.height_of(strip), @width, edit frame.pixels)
-    prove painted.texels <= band.height_of(strip) * @width
     prove top + band.height_of(strip)
       == min(band.top + ((strip + 1) << band.grain.bits), band.bottom)
-    frame.counts.kept += painted.spans
-    frame.counts.textured_pixels += painted.texels
   }
 
-  frame.counts.bands += 1
-  frame.counts.runs += @spans.runs
-  frame.counts.split += @spans.split
-  frame.counts.discarded += @spans.discarded
+  frame.counts.add_band(@spans)
+}
+
+// Paints a strip of the band that was last resolved on the painter's canvas, and counts its spans.
+fn Renderer.paint_strip(
+  edit self,
+  strip: Int,
+  textures: [Texture<Pixel>],
+  lens: Lens,
+  frame: [Pixel],
+  edit counts: Counts,
+) {
+  band = @spans.band
+  (top, slots) = (band.top_of(strip), @spans.slots(strip))
+  proof spans_fit_their_strip(slots)
+  proof area_of_a_strip(band, strip, @width, slots[slots.size - 1].end)
+  painted = @painter.paint_strip(slots, top, edit @surfaces, textures, lens, frame)
+  prove every row in 0..min(band.height_of(strip), @painter.canvas.size) {
+    every x in 0..min(@width, @painter.canvas[row].size) {
+      identical(some(@painter.canvas[row][x]), (old self).shade_of(x, top + row, textures, lens))
+    }
+  } by {
+    prove band.strip_of(top + row) == strip, band.lane_of(top + row) == row
+    prove @spans.right_edge(strip)[row] == @width
+  }
+
+  prove painted.texels <= band.height_of(strip) * @width
+  counts.kept += painted.spans
+  counts.textured_pixels += painted.texels
 }
