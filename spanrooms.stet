@@ -8,6 +8,7 @@ import ./src/renderer
 import ./src/space
 import ./src/texture
 import ./src/tile
+import ./src/window
 
 // The world.
 pub type Coordinate = space.Coordinate
@@ -27,3 +28,4 @@ pub type Renderer<Pixel: Plain> = renderer.Renderer<Pixel>
 pub type Frame<Pixel: Plain> = renderer.Frame<Pixel>
 pub type Counts = renderer.Counts
 pub type Refusal = renderer.Refusal
+pub type DoesNotFit = window.DoesNotFit

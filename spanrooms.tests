@@ -276,3 +276,12 @@ test "the longest rows and columns are exact, at the ends of the world" (seed: u
     expect pixel == (plain.seen_at(lens, at % width, at / width, polygons) else nothing)
   }
 }
+
+test "a program that matches on every refusal of `draw` still builds" {
+  var renderer = Renderer(8, 1, 8, nothing)
+  _ = renderer.draw(ahead, [], labels(0)) catch refusal {
+    match refusal {
+      :bad_camera | :repeated_number(_) | :missing_texture(_) | :pool_full(_) => panic("it's good")
+    }
+  }
+}

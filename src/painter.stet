@@ -14,9 +14,10 @@ import ./slots {
 import ./surfaces { Surfaces }
 import ./texture { Texture, has_same_shape }
 import ./tile { Paths, Skin }
+import ./window { Window }
 
 // A slot has a span on each of a strip's rows, but a frame only grows at its end. So a strip is put
-// together on a canvas, and finished rows go into the frame.
+// together on a canvas, and finished rows go into the frame, or the caller's buffer.
 pub type Painter<Pixel: Plain> {
   pub readonly background: Pixel,
   pub readonly canvas: List<List<Pixel>>,
@@ -204,6 +205,14 @@ pub fn Painter.append_rows(self, top: Row, count: Row, width: Side, edit frame: 
   }
 
   for row in 0..count { frame.extend(@row(row, width)) }
+}
+
+// Copies the strip's rows into a window of `buffer`, from the picture's row `top` down.
+pub fn Painter.copy_rows(self, top: Row, count: Row, window: Window, edit buffer: [Pixel]) {
+  for row in 0..count {
+    start = window.start_of(top + row)
+    buffer[start..start + window.width].copy_from(@row(row, window.width))
+  }
 }
 
 // Returns a finished row of the strip.

@@ -23,6 +23,7 @@ import ./spans { Crowded, PoolFull, Spans, area_of_a_strip }
 import ./surfaces { Surfaces }
 import ./survey { Survey, is_repeated, lacks_texture }
 import ./texture { Texture }
+import ./window { DoesNotFit, Window }
 
 pub type Refusal =
   | bad_camera
@@ -161,6 +162,37 @@ pub fn Renderer.draw(
   frame.counts.finish(@scene.runs, progress.retries)
   @picked = picked
   frame
+}
+
+// Draws what `draw` would, straight into `buffer`, and returns the counts. The picture's pixel
+// (x, y) goes to the position (row + y) * stride + column + x, and no other pixel is changed.
+pub fn Renderer.draw_into(
+  edit self,
+  camera: Camera,
+  polygons: [Polygon],
+  textures: [Texture<Pixel>],
+  edit buffer: [Pixel],
+  stride: Int,
+  column: Int,
+  row: Int,
+) -> Counts fails DoesNotFit | Refusal {
+  window = Window { width: @width, height: @height, stride, column, row }
+  if not window.fits(buffer.size) { fail DoesNotFit {} }
+  lens = Lens.of(camera, @width, @height) else fail Refusal.bad_camera
+
+  var picked = @picked.take()
+  @prepare(polygons, textures.size, lens, edit picked)
+  shot = Shot { polygons, picked, lens }
+
+  var progress = Progress { band_height: @height }, counts = Counts {}
+  while progress.top < @height {
+    band = @resolve_next(edit progress, shot, textures)
+    @paint_into(band, textures, lens, window, edit buffer, edit counts)
+  }
+
+  counts.finish(@scene.runs, progress.retries)
+  @picked = picked
+  counts
 }
 
 // Checks the polygons, and queues those that may be in view. `picked` is set to their positions.
@@ -323,6 +355,25 @@ fn Renderer.paint(
   }
 
   frame.counts.add_band(@spans)
+}
+
+// Puts the rows of `band` in a window of `buffer`.
+fn Renderer.paint_into(
+  edit self,
+  band: Band,
+  textures: [Texture<Pixel>],
+  lens: Lens,
+  window: Window,
+  edit buffer: [Pixel],
+  edit counts: Counts,
+) {
+  for strip in 0..band.strip_count() {
+    top = band.top_of(strip)
+    @paint_strip(strip, textures, lens, buffer[..window.start_of(top)], edit counts)
+    @painter.copy_rows(top, band.height_of(strip), window, edit buffer)
+  }
+
+  counts.add_band(@spans)
 }
 
 // Paints a strip of the band that was last resolved on the painter's canvas, and counts its spans.

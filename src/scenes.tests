@@ -132,3 +132,12 @@ fn in_plane(a: Point, b: Point, steps: [(Int, Int)]) -> List<Point> {
 
   corners
 }
+
+// A square that fills the screen with one copy of a texture.
+pub fn panel(number: Int, distance: Int, texture: Size) -> Polygon {
+  corners = [(-1, 1), (-1, -1), (1, -1), (1, 1)].map(
+    ((x, z)) => Point(x * distance, distance, z * distance)
+  )
+  tile = Tile { texture, top_left: corners[0], top_right: corners[3], bottom_left: corners[1] }
+  Polygon(number, corners, tile)
+}

@@ -4,20 +4,11 @@ import ./camera { Camera, Lens, max_side }
 import ./plain
 import ./polygon { Polygon }
 import ./renderer { Counts, Frame, Renderer }
-import ./scenes { World }
+import ./scenes { World, panel }
 import ./space { Point }
 import ./tile { Tile }
 
 const ahead = Camera { eye: Point(0, 0, 0) }
-
-// A square that fills the screen with one copy of a texture.
-fn panel(number: Int, distance: Int, texture: Size) -> Polygon {
-  corners = [(-1, 1), (-1, -1), (1, -1), (1, 1)].map(
-    ((x, z)) => Point(x * distance, distance, z * distance)
-  )
-  tile = Tile { texture, top_left: corners[0], top_right: corners[3], bottom_left: corners[1] }
-  Polygon(number, corners, tile)
-}
 
 fn solid(letters: Str) -> Texture<u8> { Texture(letters.size, 1, copy letters.bytes) }
 
