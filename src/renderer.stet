@@ -166,6 +166,7 @@ pub fn Renderer.draw(
 
 // Draws what `draw` would, straight into `buffer`, and returns the counts. The picture's pixel
 // (x, y) goes to the position (row + y) * stride + column + x, and no other pixel is changed.
+// A refusal changes none.
 pub fn Renderer.draw_into(
   edit self,
   camera: Camera,
@@ -183,6 +184,9 @@ pub fn Renderer.draw_into(
   var picked = @picked.take()
   @prepare(polygons, textures.size, lens, edit picked)
   shot = Shot { polygons, picked, lens }
+
+  // A painted band can't be taken back, so a pool that may be refused is tried on every band first.
+  if @spans.capacity < @width { @rehearse(shot, textures) }
 
   var progress = Progress { band_height: @height }, counts = Counts {}
   while progress.top < @height {
@@ -242,6 +246,12 @@ fn Renderer.resolve_next(
     if @spans.is_mostly_unused() { progress.band_height = band.size() * 2 }
     return band
   }
+}
+
+// Resolves the same bands that drawing the frame will, and fails if that would, but paints nothing.
+fn Renderer.rehearse(edit self, shot: Shot, textures: [Texture<Pixel>]) fails Refusal {
+  var progress = Progress { band_height: @height }
+  while progress.top < @height { _ = @resolve_next(edit progress, shot, textures) }
 }
 
 // Fills the span lists of `band`.

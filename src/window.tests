@@ -150,3 +150,24 @@ test "drawing into a buffer takes no memory for a second picture" {
     expect buffer.all(pixel => pixel == 'w')
   })
 }
+
+test "a pool that fills at a later row leaves no part of a picture in the buffer" {
+  // The top row has one span, and the bottom row has five.
+  half_grate = Texture.keyed(8, 2, copy "........AB..CD.E".bytes, '.')
+  all = [half_grate, Texture<u8>.new(1, 1, ['w'])]
+  var cramped = screen(4), enough = screen(5), buffer = blank(16)
+  expect cramped.draw_into(
+    ahead,
+    [grate(), wall()],
+    all,
+    edit buffer,
+    8,
+    0,
+    0,
+  ) fails Refusal.pool_full(1)
+  expect buffer == blank(16)
+
+  expect enough.draw_into(ahead, [grate(), wall()], all, edit buffer, 8, 0, 0)
+    == enough.draw(ahead, [grate(), wall()], all).counts
+  expect rows(buffer, 8) == "wwwwwwww ABwwCDwE"
+}
