@@ -277,11 +277,12 @@ test "the longest rows and columns are exact, at the ends of the world" (seed: u
   }
 }
 
-test "a program that matches on every refusal of `draw` still builds" {
-  var renderer = Renderer(8, 1, 8, nothing)
-  _ = renderer.draw(ahead, [], labels(0)) catch refusal {
-    match refusal {
-      :bad_camera | :repeated_number(_) | :missing_texture(_) | :pool_full(_) => panic("it's good")
-    }
+test "a program that matches on every refusal of `draw` needs no case for a buffer" {
+  :refused(refusal) = outcome(0, ahead, grille(0)) else panic("the pool is empty")
+  is_fault_of_scene = match refusal {
+    :bad_camera | :repeated_number(_) | :missing_texture(_) => true
+    :pool_full(_) => false
   }
+
+  expect not is_fault_of_scene
 }

@@ -80,6 +80,15 @@ pub fn draw(
   Frame { width, height, pixels, counts }
 }
 
+// Puts a frame in a buffer that it fits.
+pub fn paste(frame: Frame<Int>, edit buffer: [Int], stride: Int, column: Int, row: Int) {
+  for y in 0..frame.height {
+    for x in 0..frame.width {
+      buffer[(row + y) * stride + column + x] = frame.pixels[y * frame.width + x]
+    }
+  }
+}
+
 fn place(polygon: Polygon, texture: Texture<Int>, lens: Lens) -> Placed? {
   var outlines = Outlines()
   outline = try outlines.add(polygon, lens)

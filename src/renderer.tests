@@ -7,7 +7,8 @@ import ./space { Point }
 
 type Outcome = drawn(Frame<Int>) | refused(Refusal)
 
-// Checks that a renderer, which may have drawn before, gives exactly the plain version's answer.
+// Checks that a renderer, which may have drawn before, gives exactly the plain version's answer,
+// both as a frame and in a buffer.
 fn compare(
   edit renderer: Renderer<Int>,
   pool_size: Size,
@@ -16,8 +17,46 @@ fn compare(
   textures: [Texture<Int>],
 ) {
   (width, height) = (renderer.width, renderer.height)
-  expect outcome(() => renderer.draw(camera, polygons, textures))
-    == outcome(() => plain_renderer.draw(width, height, pool_size, camera, polygons, textures))
+  expected =
+    outcome(() => plain_renderer.draw(width, height, pool_size, camera, polygons, textures))
+  expect outcome(() => renderer.draw(camera, polygons, textures)) == expected
+  compare_in_buffer(edit renderer, camera, polygons, textures, expected)
+}
+
+fn compare_in_buffer(
+  edit renderer: Renderer<Int>,
+  camera: Camera,
+  polygons: [Polygon],
+  textures: [Texture<Int>],
+  expected: Outcome,
+) {
+  var rng = random.new(u64(polygons.size * renderer.width + renderer.height))
+  (column, row) = (rng.below(3), rng.below(3))
+  stride = column + renderer.width + rng.below(3)
+  size = (row + renderer.height - 1) * stride + column + renderer.width + rng.below(3) * 5
+
+  // No two of these are the same, and none is a texel, the key or the background.
+  var buffer = List.filled_by(size, at => -10 - at), wanted = copy buffer
+  match expected {
+    :drawn(frame) => {
+      plain_renderer.paste(frame, edit wanted, stride, column, row)
+      expect renderer.draw_into(camera, polygons, textures, edit buffer, stride, column, row)
+        == frame.counts
+    }
+    :refused(refusal) => {
+      expect renderer.draw_into(
+        camera,
+        polygons,
+        textures,
+        edit buffer,
+        stride,
+        column,
+        row,
+      ) fails Refusal(given) and given == refusal
+    }
+  }
+
+  expect buffer == wanted
 }
 
 fn outcome(draw: fn() -> Frame<Int> fails Refusal) -> Outcome {
@@ -79,6 +118,27 @@ test "random scenes with holes and sprites get the plain version's answers" (
   }
 }
 
+test "one renderer draws both ways in any mix, with pools that are often refused partway down" (
+  seed: u64,
+  world: World,
+) {
+  var rng = random.new(seed)
+  (width, height, pool_size) = (rng.between(8, 24), rng.between(2, 70), rng.between(1, 9))
+  textures = random_holed_textures(edit rng, 6)
+  var renderer = Renderer(width, height, pool_size, background)
+  for _ in 0..4 {
+    camera = scenes.random_camera(edit rng, world)
+    polygons = List.filled_by(rng.below(7), i => scenes.random_polygon(edit rng, world, i))
+    expected =
+      outcome(() => plain_renderer.draw(width, height, pool_size, camera, polygons, textures))
+    if rng.chance(0.3) {
+      expect outcome(() => renderer.draw(camera, polygons, textures)) == expected
+    } else {
+      compare_in_buffer(edit renderer, camera, polygons, textures, expected)
+    }
+  }
+}
+
 test "a walk through rooms gets the plain version's answers" {
   pool_size = each(80, 4096)
   var rng = random.new(1), level = Maze(5), renderer = Renderer(80, 70, pool_size, background)
@@ -128,6 +188,18 @@ test "a crowd of specks is drawn in thinner strips, with the same answers" {
   camera = Camera { eye: Point(0, 0, 0) }
   compare(edit renderer, pool_size, camera, polygons, random_textures(edit rng, 9))
   expect renderer.spans.band.grain == grain
+}
+
+test "a narrow pool's trial changes no answer, even where strips get thinner" {
+  var rng = random.new(1), renderer = Renderer(2048, 32, 700, background)
+  polygons = List.filled_by(900, i => {
+    (x, z) = (rng.between(-2040, 2040), rng.between(-32, 28))
+    shape(i, [Point(x, 2048, z), Point(x + 8, 2048, z), Point(x, 2048, z + 3)])
+  })
+
+  camera = Camera { eye: Point(0, 0, 0) }
+  compare(edit renderer, 700, camera, polygons, random_textures(edit rng, 1))
+  expect renderer.spans.band.grain == :medium and renderer.spans.band.top > 0
 }
 
 test "a fence of 300 bars is drawn in whole strips" {
