@@ -1,5 +1,6 @@
 // Times a game's walk through a level of rooms. Name some of the loads, or none to run them all.
-// Each prints a digest of its answers, so that two builds can be compared.
+// Each prints a digest of its answers, so that two builds can be compared. With `display`, each
+// walk is drawn above a status bar in both ways, by copying a frame and by `draw_into`.
 
 import spanrooms { Renderer, Side, Texture }
 
@@ -7,6 +8,8 @@ import ./cutouts
 import ./maze { Maze, texture_count }
 
 const frames = 5000
+const turn = 50
+const status_rows = 32
 
 table Load          | rooms: Int | width: Side | height: Side | pool_size: Size | has_cutouts: Bool {
   usual             | 10         | 320         | 240          | 4096            | false
@@ -19,11 +22,18 @@ table Load          | rooms: Int | width: Side | height: Side | pool_size: Size 
 }
 
 fn main() {
-  names = Env.args()
+  has_display = Env.args().any(name => name == "display")
+  names = Env.args().filter(name => name != "display")
   for load in Load.all {
     if not names.is_empty() and not names.any(name => name == load.name) { continue }
     if load is :large | :grates_large {
-      walk(load, n => u32.wrap(n), pixel => Int(pixel))
+      if has_display {
+        walk_on_display(load, n => u32.wrap(n))
+      } else {
+        walk(load, n => u32.wrap(n), pixel => Int(pixel))
+      }
+    } else if has_display {
+      walk_on_display(load, n => u16.wrap(n))
     } else {
       walk(load, n => u16.wrap(n), pixel => Int(pixel))
     }
@@ -56,6 +66,45 @@ fn walk<Pixel: Plain + Equal>(load: Load, to_pixel: fn(Int) -> Pixel, to_int: fn
   Log.line("{load.name}: {(spent / frames).micros()} us a frame")
   each_frame = "{runs / frames} runs, {kept / frames} spans, {bands / frames} bands"
   Console.print("  {level.polygons.size} polygons, {each_frame}, digest {mix(digest, runs)}")
+}
+
+fn walk_on_display<Pixel: Plain + Equal>(load: Load, to_pixel: fn(Int) -> Pixel) {
+  textures = make_textures(load, to_pixel)
+  var level = Maze(load.rooms)
+  if load.has_cutouts { level.add_cutouts() }
+
+  // The display's rows are padded to a power of two.
+  (width, stride) = (load.width, 1 << load.width.bit_width())
+  var copied = List.filled(stride * (load.height + status_rows), to_pixel(1)), direct = copy copied
+  var renderer = Renderer(width, load.height, load.pool_size, to_pixel(0))
+  var copying = 0s, drawing_into = 0s
+
+  // The two ways take turns, so that a machine whose speed drifts is fair to both.
+  for first in 0..frames by turn {
+    for number in first..first + turn {
+      level.advance(number)
+      start = Clock.monotonic()
+      frame = renderer.draw(level.camera(number), level.polygons, textures)
+      for y, row in frame.pixels.chunks(width) {
+        copied[y * stride..y * stride + width].copy_from(row)
+      }
+
+      copying += Clock.monotonic() - start
+    }
+
+    for number in first..first + turn {
+      level.advance(number)
+      start = Clock.monotonic()
+      camera = level.camera(number)
+      _ = renderer.draw_into(camera, level.polygons, textures, edit direct, stride, 0, 0)
+      drawing_into += Clock.monotonic() - start
+    }
+
+    if direct != copied { panic("the two ways drew different pictures") }
+  }
+
+  (by_copy, straight) = ((copying / frames).micros(), (drawing_into / frames).micros())
+  Log.line("{load.name}: {by_copy} us to draw and copy a frame, {straight} us to draw into place")
 }
 
 fn make_textures<Pixel: Plain + Equal>(
