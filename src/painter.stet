@@ -79,7 +79,8 @@ pub spec fn is_paint<Pixel: Plain>(
 // How many spans were painted, and how many texels were read for them.
 pub data Painted { spans: Int = 0, texels: Int = 0 }
 
-// Paints the strip that starts at the row `top`, which will be appended to `frame`.
+// Paints the strip that starts at the row `top`. It will be put just past the end of `frame`, with
+// its rows `stride` pixels apart.
 pub simd fn Painter.paint_strip(
   edit self,
   slots: [Slot],
@@ -88,6 +89,7 @@ pub simd fn Painter.paint_strip(
   textures: [Texture<Pixel>],
   lens: Lens,
   frame: [Pixel],
+  stride: Int,
 ) -> Painted {
   proved require slots.size > 0, are_in_order(slots)
   claim result.spans == span_count(slots)
@@ -136,7 +138,15 @@ pub simd fn Painter.paint_strip(
     }
 
     (nearness, skin) = (surfaces.all[surface].depth.nearness, surfaces.skin(surface, lens))
-    painted.texels += @paint_spans(spans, top, nearness, skin, textures[skin.texture], frame)
+    painted.texels += @paint_spans(
+      spans,
+      top,
+      nearness,
+      skin,
+      textures[skin.texture],
+      frame,
+      stride,
+    )
     painted.spans += spans.rows().count_ones()
   }
 
@@ -174,6 +184,7 @@ pub fn Painter.paint_spans(
   skin: Skin,
   texture: Texture<Pixel>,
   frame: [Pixel],
+  stride: Int,
 ) -> Int {
   claim result == Texture.texel.calls.size, result == spans.pixel_count()
   claim has_same_shape(@canvas, old @canvas)
@@ -191,7 +202,7 @@ pub fn Painter.paint_spans(
   }
 
   skin.find_paths(nearness, top, spans, edit @paths)
-  texture.paint(spans, @paths, edit @canvas, frame[frame.size..])
+  texture.paint(spans, @paths, edit @canvas, frame[frame.size..], stride)
 }
 
 // Adds the strip's rows to a frame that has `top` rows so far.

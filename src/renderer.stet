@@ -357,7 +357,7 @@ fn Renderer.paint(
       == old frame.counts.textured_pixels + Texture.texel.calls.size
     invariant frame.counts.kept == old frame.counts.kept + @spans.kept_in(strip)
 
-    @paint_strip(strip, textures, lens, frame.pixels, edit frame.counts)
+    @paint_strip(strip, textures, lens, frame.pixels, @width, edit frame.counts)
     top = band.top_of(strip)
     @painter.append_rows(top, band.height_of(strip), @width, edit frame.pixels)
     prove top + band.height_of(strip)
@@ -379,7 +379,7 @@ fn Renderer.paint_into(
 ) {
   for strip in 0..band.strip_count() {
     top = band.top_of(strip)
-    @paint_strip(strip, textures, lens, buffer[..window.start_of(top)], edit counts)
+    @paint_strip(strip, textures, lens, buffer[..window.start_of(top)], window.stride, edit counts)
     @painter.copy_rows(top, band.height_of(strip), window, edit buffer)
   }
 
@@ -393,13 +393,14 @@ fn Renderer.paint_strip(
   textures: [Texture<Pixel>],
   lens: Lens,
   frame: [Pixel],
+  stride: Int,
   edit counts: Counts,
 ) {
   band = @spans.band
   (top, slots) = (band.top_of(strip), @spans.slots(strip))
   proof spans_fit_their_strip(slots)
   proof area_of_a_strip(band, strip, @width, slots[slots.size - 1].end)
-  painted = @painter.paint_strip(slots, top, edit @surfaces, textures, lens, frame)
+  painted = @painter.paint_strip(slots, top, edit @surfaces, textures, lens, frame, stride)
   prove every row in 0..min(band.height_of(strip), @painter.canvas.size) {
     every x in 0..min(@width, @painter.canvas[row].size) {
       identical(some(@painter.canvas[row][x]), (old self).shade_of(x, top + row, textures, lens))

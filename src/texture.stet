@@ -72,14 +72,15 @@ internal spec fn Texture.texel_for(self, path: Path, x: Int) -> Pixel {
 const block_size = 16
 
 // Paints a span on each row of `canvas`, and returns how many texels it read. `unwritten` is an
-// empty slice at the place that the canvas will be copied to, so that the memory there can be
-// fetched meanwhile.
+// empty slice at the place that the canvas will be copied to, with its rows `stride` pixels apart,
+// so that the memory there can be fetched meanwhile.
 internal simd fn Texture.paint(
   self,
   spans: Runs,
   paths: Paths,
   edit canvas: [List<Pixel>],
   unwritten: [Pixel],
+  stride: Int,
 ) -> Int {
   // It reads one texel for each pixel of the spans, and no more.
   claim result == Texture.texel.calls.size, result == spans.pixel_count()
@@ -105,7 +106,7 @@ internal simd fn Texture.paint(
     invariant belt.texels_read == Texture.texel.calls.size
     invariant belt.pixels_taken() + pixels_on(_rest.left, spans) == spans.pixel_count()
 
-    (end, in_frame) = (u16(spans.end[row]), row * canvas[row].size)
+    (end, in_frame) = (u16(spans.end[row]), row * stride)
     var start = u16(spans.start[row])
     while start < end {
       invariant belt.is_loaded_from(self, paths)

@@ -20,7 +20,8 @@ fn painted(polygon: Polygon, texture: Texture<Int>, lens: Lens, y: Int, columns:
   depth = Depth.of(polygon, lens)
   var spans = no_runs, painter = Painter(lens.width, 1, -1)
   (spans.start[0], spans.end[0]) = (i16(columns.start), i16(columns.end))
-  _ = painter.paint_spans(spans, y, depth.nearness, Skin(polygon.tile, depth, lens), texture, [])
+  skin = Skin(polygon.tile, depth, lens)
+  _ = painter.paint_spans(spans, y, depth.nearness, skin, texture, [], lens.width)
   painter.row(0, lens.width)[columns.start..columns.end]
 }
 
@@ -109,7 +110,7 @@ test "a place that's rounded onto the far edge takes the last texel" {
   (spans.start[0], spans.end[0]) = (0, 1)
   paths.across.start[0] = (-nudge / 3.0).nextafter(-1.0)
   paths.down.start[0] = (-nudge / 2.0).nextafter(-1.0)
-  _ = numbered(3, 2).paint(spans, paths, edit canvas, [])
+  _ = numbered(3, 2).paint(spans, paths, edit canvas, [], 1)
   expect canvas[0] == [5]
 }
 
@@ -117,7 +118,7 @@ test "a span takes one texel for each of its pixels, and touches no other pixel"
   (start, size) = (each(0, 5), each(0..35))
   var spans = no_runs, canvas = List.filled(3, List.filled(60, -1))
   (spans.start[1], spans.end[1]) = (i16(start), i16(start + size))
-  expect numbered(1, 1).paint(spans, Paths {}, edit canvas, []) == size
+  expect numbered(1, 1).paint(spans, Paths {}, edit canvas, [], 60) == size
   expect canvas[1] == List.filled_by(60, x => if start <= x < start + size { 0 } else { -1 })
   expect (canvas[0] + canvas[2]).all(pixel => pixel == -1)
 }
