@@ -1,10 +1,12 @@
-// Draws the largest screen, from a corner of the largest world, through a crowd of polygons.
+// Draws the largest screen, from a corner of the largest world, through a crowd of polygons. It
+// does so as a frame, and then into a buffer that has a border and a short last row.
 
 import spanrooms { Camera, Point, Polygon, Renderer, Texture, Tile }
 
 const side = 16_384
 const far = 100_000
 const unseen: u8 = 0
+const border: u8 = 2
 
 fn main() -> u8 {
   tile = Tile {
@@ -36,10 +38,17 @@ fn main() -> u8 {
   counts = frame.counts
   Console.print("{counts}")
 
+  stride = side + 3
+  var buffer = List.filled(side * stride + 2 + side, border)
+  counts_in_buffer = renderer.draw_into(camera, polygons, textures, edit buffer, stride, 2, 1)
+
   is_right = frame.pixels.size == side * side
     and not frame.pixels.has(unseen)
     and counts.textured_pixels == side * side
     and counts.kept == counts.runs + counts.split - counts.discarded
     and counts.bands > 1
+    and counts_in_buffer == counts
+    and buffer.count(pixel => pixel == border) == buffer.size - side * side
+    and buffer[stride + 2..].chunks(stride).all(row => row[..side] == frame.pixels[..side])
   if is_right { 0 } else { 1 }
 }
