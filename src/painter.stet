@@ -14,7 +14,7 @@ import ./slots {
 import ./surfaces { Surfaces }
 import ./texture { Texture, has_same_shape }
 import ./tile { Paths, Skin }
-import ./window { Window }
+import ./window { Window, row_is_one_stretch }
 
 // A slot has a span on each of a strip's rows, but a frame only grows at its end. So a strip is put
 // together on a canvas, and finished rows go into the frame, or the caller's buffer.
@@ -220,10 +220,33 @@ pub fn Painter.append_rows(self, top: Row, count: Row, width: Side, edit frame: 
 
 // Copies the strip's rows into a window of `buffer`, from the picture's row `top` down.
 pub fn Painter.copy_rows(self, top: Row, count: Row, window: Window, edit buffer: [Pixel]) {
+  proved require window.lies_in(buffer.size), top + count <= window.height
+  claim every at in 0..buffer.size {
+    identical(some(buffer[at]), @copied(at, top, count, window, old buffer))
+  }
+
   for row in 0..count {
+    invariant every at in 0..buffer.size {
+      identical(some(buffer[at]), @copied(at, top, row, window, old buffer))
+    }
+
+    proof row_is_one_stretch(window, buffer.size, top + row)
     start = window.start_of(top + row)
     buffer[start..start + window.width].copy_from(@row(row, window.width))
   }
+}
+
+// What a position holds once this many of the strip's rows have been copied over `before`.
+pub spec fn Painter.copied(
+  self,
+  at: Int,
+  top: Int,
+  count: Int,
+  window: Window,
+  before: [Pixel],
+) -> Pixel? {
+  if not window.has(at, top, top + count) { return before.get(at) }
+  (try @canvas.get(window.y_at(at) - top)).get(window.x_at(at))
 }
 
 // Returns a finished row of the strip.

@@ -153,6 +153,8 @@ pub fn Renderer.draw(
   // A band is only painted once all of its runs are in, so an attempt that fails textures nothing.
   var progress = Progress { band_height: @height }
   while progress.top < @height {
+    decreases @height - progress.top
+
     band = @resolve_next(edit progress, shot, textures)
     spec resolved = self
     @paint(band, textures, lens, edit frame)
@@ -177,6 +179,49 @@ pub fn Renderer.draw_into(
   column: Int,
   row: Int,
 ) -> Counts fails DoesNotFit | Refusal {
+  spec area = Window { width: old @width, height: old @height, stride, column, row }
+
+  claim terminates
+  claim if succeeds { result.add_up() }
+  claim if succeeds { result.textured_pixels == Texture.texel.calls.size }
+  claim if succeeds { Texture.texel.calls.size <= @width * @height }
+  claim if (old self).pool_holds_a_row() { never fails Refusal.pool_full(_) }
+  claim @pool_holds_a_row() == (old self).pool_holds_a_row()
+
+  // No pixel outside the picture's rectangle is changed.
+  claim every at in 0..buffer.size {
+    area.has(at, 0, @height) or identical(buffer[at], (old buffer)[at])
+  }
+
+  // Nothing that the rectangle had is left in it, and a hole is never painted.
+  claim if succeeds {
+    every at in 0..buffer.size {
+      if area.has(at, 0, @height) { is_paint(buffer[at], textures, @painter.background) }
+    }
+  }
+
+  // A picture that doesn't fit is refused for that, and otherwise the refusals are those of `draw`.
+  claim (fails DoesNotFit) == not area.lies_in(buffer.size)
+  claim (fails Refusal.bad_camera) == (area.lies_in(buffer.size) and not camera.is_usable())
+  claim if fails Refusal.repeated_number(number) { is_repeated(number, polygons) }
+  claim if fails Refusal.missing_texture(number) { lacks_texture(number, polygons, textures.size) }
+  claim if succeeds {
+    every number: Int {
+      not is_repeated(number, polygons) and not lacks_texture(number, polygons, textures.size)
+    }
+  }
+
+  // A refusal changes no pixel. For a full pool, that rests on the trial, and is only tested.
+  claim if fails and not fails Refusal.pool_full(_) { identical(buffer, old buffer) }
+  claim before Renderer.paint_into(_, _, _, _, _, _, _) {
+    (old self).pool_holds_a_row() or Renderer.rehearse returned _
+  }
+
+  // A band is never painted with some of its runs missing.
+  claim before Renderer.paint_into(_, band, _, _, _, _, _) {
+    last Renderer.resolve(_, band, _, _) returned _
+  }
+
   window = Window { width: @width, height: @height, stride, column, row }
   if not window.fits(buffer.size) { fail DoesNotFit {} }
   lens = Lens.of(camera, @width, @height) else fail Refusal.bad_camera
@@ -190,8 +235,23 @@ pub fn Renderer.draw_into(
 
   var progress = Progress { band_height: @height }, counts = Counts {}
   while progress.top < @height {
+    invariant every at in 0..buffer.size {
+      if window.has(at, 0, progress.top) {
+        is_paint(buffer[at], textures, @painter.background)
+      } else {
+        identical(buffer[at], (old buffer)[at])
+      }
+    }
+
+    invariant counts.add_up(), counts.textured_pixels == Texture.texel.calls.size
+    invariant Texture.texel.calls.size <= progress.top * @width, progress.top <= @height
+    decreases @height - progress.top
+
     band = @resolve_next(edit progress, shot, textures)
+    spec resolved = self
+    spec before = buffer
     @paint_into(band, textures, lens, window, edit buffer, edit counts)
+    proof band_in_window_is_paint(resolved, buffer, before, window, textures, lens)
   }
 
   counts.finish(@scene.runs, progress.retries)
@@ -222,6 +282,24 @@ fn Renderer.resolve_next(
   shot: Shot,
   textures: [Texture<Pixel>],
 ) -> Band fails Refusal {
+  proved require progress.top < @height, progress.band_height > 0
+  claim terminates
+  claim if succeeds {
+    result.top == old progress.top and progress.top == result.bottom and result.bottom <= @height
+  }
+
+  claim progress.band_height > 0
+  claim if succeeds {
+    @spans.is_valid() and @spans.band == result and @spans.width == @width
+  }
+
+  claim if succeeds {
+    @spans.fits_the_pool() and @shows_no_hole(textures, shot.lens)
+  }
+
+  claim if succeeds { last Renderer.resolve(_, result, _, _) returned _ }
+  claim if fails { fails :pool_full(_) and not @pool_holds_a_row() }
+
   top = progress.top
   loop {
     decreases (progress.grain.bits, progress.band_height)
@@ -250,6 +328,9 @@ fn Renderer.resolve_next(
 
 // Resolves the same bands that drawing the frame will, and fails if that would, but paints nothing.
 fn Renderer.rehearse(edit self, shot: Shot, textures: [Texture<Pixel>]) fails Refusal {
+  claim terminates
+  claim if fails { fails :pool_full(_) }
+
   var progress = Progress { band_height: @height }
   while progress.top < @height { _ = @resolve_next(edit progress, shot, textures) }
 }
@@ -377,13 +458,54 @@ fn Renderer.paint_into(
   edit buffer: [Pixel],
   edit counts: Counts,
 ) {
+  proved require @spans.is_valid(), @spans.band == band, @spans.width == @width
+  proved require @spans.fits_the_pool()
+  proved require window.lies_in(buffer.size), window.width == @width, band.bottom <= window.height
+
+  // Each of the band's pixels is the one that `paint` gives, and no other is changed.
+  claim (old self).has_painted(buffer, old buffer, window, band.bottom, textures, lens)
+  claim Texture.texel.calls.size == @spans.pixels_in(band.strip_count())
+  claim Texture.texel.calls.size <= band.size() * @width
+  claim counts.textured_pixels == old counts.textured_pixels + Texture.texel.calls.size
+  claim if (old counts).add_up() { counts.add_up() }
+
   for strip in 0..band.strip_count() {
+    spec done = min(band.top + (strip << band.grain.bits), band.bottom)
+
+    invariant @surfaces.look_like(old @surfaces, lens)
+    invariant (old self).has_painted(buffer, old buffer, window, done, textures, lens)
+    invariant Texture.texel.calls.size == @spans.pixels_in(strip)
+    invariant Texture.texel.calls.size <= (done - band.top) * @width
+    invariant counts.textured_pixels == old counts.textured_pixels + Texture.texel.calls.size
+    invariant counts.kept == old counts.kept + @spans.kept_in(strip)
+
     top = band.top_of(strip)
     @paint_strip(strip, textures, lens, buffer[..window.start_of(top)], window.stride, edit counts)
     @painter.copy_rows(top, band.height_of(strip), window, edit buffer)
+    prove top + band.height_of(strip)
+      == min(band.top + ((strip + 1) << band.grain.bits), band.bottom)
   }
 
   counts.add_band(@spans)
+}
+
+// The buffer shows the band's rows down to `bottom`, and elsewhere has what it had before.
+spec fn Renderer.has_painted(
+  self,
+  buffer: [Pixel],
+  before: [Pixel],
+  window: Window,
+  bottom: Row,
+  textures: [Texture<Pixel>],
+  lens: Lens,
+) -> Bool {
+  every at in 0..buffer.size {
+    if window.has(at, @spans.band.top, bottom) {
+      identical(some(buffer[at]), @shade_of(window.x_at(at), window.y_at(at), textures, lens))
+    } else {
+      identical(some(buffer[at]), before.get(at))
+    }
+  }
 }
 
 // Paints a strip of the band that was last resolved on the painter's canvas, and counts its spans.
@@ -396,6 +518,20 @@ fn Renderer.paint_strip(
   stride: Int,
   edit counts: Counts,
 ) {
+  proved require @spans.is_valid(), @spans.width == @width, 0 <= strip < @spans.band.strip_count()
+  claim @surfaces.look_like(old @surfaces, lens)
+  claim every row in 0..min(@spans.band.height_of(strip), @painter.canvas.size) {
+    every x in 0..min(@width, @painter.canvas[row].size) {
+      y = @spans.band.top_of(strip) + row
+      identical(some(@painter.canvas[row][x]), (old self).shade_of(x, y, textures, lens))
+    }
+  }
+
+  claim Texture.texel.calls.size == @spans.pixels_in(strip + 1) - @spans.pixels_in(strip)
+  claim Texture.texel.calls.size <= @spans.band.height_of(strip) * @width
+  claim counts.textured_pixels == old counts.textured_pixels + Texture.texel.calls.size
+  claim counts.kept == old counts.kept + @spans.kept_in(strip + 1) - @spans.kept_in(strip)
+
   band = @spans.band
   (top, slots) = (band.top_of(strip), @spans.slots(strip))
   proof spans_fit_their_strip(slots)

@@ -58,3 +58,36 @@ proof fn band_is_paint<Pixel: Plain>(
     )
   }
 }
+
+proof fn band_in_window_is_paint<Pixel: Plain>(
+  renderer: Renderer<Pixel>,
+  buffer: [Pixel],
+  before: [Pixel],
+  window: Window,
+  textures: [Texture<Pixel>],
+  lens: Lens,
+) {
+  spec band = renderer.spans.band
+  spec background = renderer.painter.background
+
+  require renderer.shows_no_hole(textures, lens)
+  require renderer.has_painted(buffer, before, window, band.bottom, textures, lens)
+
+  claim every at in 0..buffer.size {
+    if window.has(at, band.top, band.bottom) { is_paint(buffer[at], textures, background) }
+  } by {
+    spec y = window.y_at(at)
+    spec strip = band.strip_of(y)
+    each_row_has_a_lane(band, y)
+    solid_shades_are_paint(
+      renderer.spans.slots_of(strip),
+      band.top_of(strip),
+      band.lane_of(y),
+      window.x_at(at),
+      renderer.surfaces,
+      textures,
+      lens,
+      background,
+    )
+  }
+}
