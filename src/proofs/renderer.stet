@@ -79,6 +79,8 @@ proof fn band_in_window_is_paint<Pixel: Plain>(
     spec y = window.y_at(at)
     spec strip = band.strip_of(y)
     each_row_has_a_lane(band, y)
+
+    // The pixel's span is solid there, so its shade isn't a hole.
     solid_shades_are_paint(
       renderer.spans.slots_of(strip),
       band.top_of(strip),
