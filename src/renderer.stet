@@ -3,7 +3,7 @@
 // 2. `Scene` puts those on the screen, and counts their runs.
 // 3. `Queue` hands them out from the nearest on, and skips those that are plainly hidden.
 // 4. `Spans` inserts their runs into a sorted list for each row of a band, less their holes.
-// 5. Only then does `Painter` texture the spans that are left.
+// 5. Only then does `Painter` texture the spans that are left, into a new frame or a buffer.
 
 part proofs/renderer
 
@@ -193,7 +193,7 @@ pub fn Renderer.draw_into(
     area.has(at, 0, @height) or identical(buffer[at], (old buffer)[at])
   }
 
-  // Nothing that the rectangle had is left in it, and a hole is never painted.
+  // Whatever the rectangle had, each of its pixels is now the background or a solid texel's colour.
   claim if succeeds {
     every at in 0..buffer.size {
       if area.has(at, 0, @height) { is_paint(buffer[at], textures, @painter.background) }
