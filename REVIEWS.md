@@ -28,3 +28,30 @@ One small bug, which is a wrong texel at an exact tie. No lost wall, panic, stra
 - **Odd input,** from a project that added the package: strides, columns and rows from the least Int to the greatest, pools of 0 and 2^56, polygons of 0 to 3 equal corners, extreme numbers and sprite widths, and pixels that are records, arrays, floats, Bools or u64s. README.md's three examples run.
 - **Heavy scenes,** up to 3840 by 2160: eight layers of noisy holes, 1,000 sparse sprites, 10,000 tied polygons and 250,000 small ones. The slowest frame took 1.4 s.
 - **Not tried:** any processor but x86-64, and README.md's figures for time and memory.
+
+## 2027-01-08, at 730c0e1
+A second review, of what the first left out. No new bug was found. The first review's bug and gaps are still open, since no code has changed.
+
+### Gaps for the owner to decide
+All three are about the cost of holes, and the one that most hurts a game is first.
+
+1. **A large polygon with holes is slow even when it's wholly hidden.** Take the level of demo/walk.stet, `Maze(10)`, and add one level square above its ceilings, from (0, 0, 500) to (10240, 10240, 500), as a canopy or a cloud layer would be. Give it the demo's grate, with one copy to each 112 by 136 units. None of it is ever seen, and the pictures are the same. These are for 1,000 frames along the walk, at 320 by 240:
+
+   | Pool | No square | A solid square | With holes |
+   |-:|-:|-:|-:|
+   | 4,096 | 0.3 ms | 0.3 to 0.4 ms | 3.8 to 4.6 ms |
+   | 320 | 0.3 ms | 0.3 ms | 1.5 ms |
+   | 100 | 0.6 ms | 0.5 ms | about 3 ms, and 25 frames refused |
+
+   README.md and NOTES.md allow this, since polygons go in by their nearest corners, and the square has one behind the eye. But the ticket for holes (98d5519) said that one "hidden behind a wall should cost about what a solid one does", and README.md only times the case where it does. Should that hold for large polygons too?
+2. **With holes, a small pool doesn't keep memory small.** At 320 by 240, with 16-bit pixels and a pool of 320, draw one wall that fills the screen, with a texel to each pixel and a random half of its 64 by 64 texels as holes. `draw_into` needs 317 KB besides the buffer, against 33 KB with no holes. README.md's most for a span, 300 bytes, would add only 96 KB. A pool of 10 needs the same 317 KB, just to refuse the frame. NOTES.md says that the pool limits spans and not bytes, but a handheld that's sized from README.md could run out. Should README.md give this cost, or should the pool bound it?
+3. **Hidden polygons behind a fine grille are slow, and most of all with a small pool.** At 1920 by 1080, fill the screen with a grille whose every other column of pixels is a hole. Behind it put 2,000 solid rectangles, at y = 4,000 to 5,999, with x from -3,900 to 3,900 and z from -4,000 to 4,000, so the first hides the rest. With a pool of 1,920 the frame takes 11 s, against 0.7 s with just the first rectangle, 0.6 s with a very large pool, and 0.013 s with no grille. Few games would have such a scene. Is it worth a warning?
+
+### What was tried, and found right
+- **The camera, which the first review's ray caster shared.** 2 million pixels of 2,000 random scenes, with holes, sprites, one-sided polygons, tiles out of their planes and corners that go round twice, were compared with a ray caster that has its own unrounded camera. 99.7% were the same, and the rest were within a tenth of a pixel, given README.md's tolerance for texels.
+- **Known answers.** About 1,500 walls with exactly 1, 2 or 3 texels to a pixel, with and without holes, on 15 screens and at right angles of yaw, pitch and roll. All were exact, ties included, except on a screen of 3 by 16,384, where the camera's rounding comes to about a pixel.
+- **Other builds.** 18,000 random frames gave the same pixels, counts and refusals as a plain build, with `--min`, with `--no-avx512` and as Wasm. So did 6,000 of them with `--dev`, 1,800 as JavaScript, and 1,200 under valgrind, which reported nothing. In each, a renderer that was reused, even after refusals, drew into a buffer just what a new one gave as a frame.
+- **A user's release.** A project that adds the package, with a record as its pixel, passes `stet release`. It drew the same from 32 tasks, and from a copy of a renderer.
+- **README.md's figures.** The walk's memory is within about a tenth of them. Times were 1 to 2 times its figures, on a machine whose speed drifted. `draw_into` took from 14% less to 6% more than a draw and a copy, and was quicker in 12 of 14 timings. The demo's picture looks right, and slow/holes.stet passes.
+- **Other heavy scenes,** with small and large pools, and with and without roll: tile maps, grass, rain, forests of sprites, tied bars, and 20,000 slices that meet under the eye. The slowest frames took about 20 s, for 100 layers of noisy holes at 1920 by 1080.
+- **Not tried:** running on ARM or RISC-V, though it builds for both. This machine has no runtime for building for Windows or a Mac.
