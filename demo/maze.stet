@@ -12,6 +12,7 @@ pub const figure_texture = texture_count + 1
 const room = 1024  // from the middle of one wall to the middle of the next
 const half_wall = 16
 const ceiling = 384
+const canopy = 500
 const half_door = 112
 const lintel = 272
 
@@ -66,6 +67,20 @@ fn Maze.add_grate(edit self, wall: Wall) {
     top_left: corners[0],
     top_right: toward(corners[0], corners[3], half_door),
     bottom_left: toward(corners[0], corners[1], lintel / 2),
+  }
+
+  @polygons.push(Polygon(@polygons.size, corners, tile))
+}
+
+// Spreads one square over the whole level, above its ceilings, where it's never seen.
+pub fn Maze.add_canopy(edit self, texture: Size) {
+  side = @rooms * room
+  corners = [(0, 0), (side, 0), (side, side), (0, side)].map(((x, y)) => Point(x, y, canopy))
+  tile = Tile {
+    texture,
+    top_left: corners[0],
+    top_right: toward(corners[0], corners[1], half_door),
+    bottom_left: toward(corners[0], corners[3], lintel / 2),
   }
 
   @polygons.push(Polygon(@polygons.size, corners, tile))
