@@ -1,13 +1,15 @@
 // What polygons cost when they're wholly hidden by polygons without holes.
 
+import random
 import runtime
 
 import /demo/cutouts
 import /demo/maze { Maze, grate_texture, texture_count }
-import ./camera { Camera }
+import ./camera { Camera, Lens }
+import ./plain
 import ./polygon { Polygon }
-import ./renderer { Counts, Renderer }
-import ./scenes { panel }
+import ./renderer { Counts, Refusal, Renderer }
+import ./scenes { World, panel }
 import ./space { Point }
 import ./texture { Texture }
 import ./tile { Tile }
@@ -55,5 +57,58 @@ test "a canopy with holes changes no picture, and costs about what a solid one d
     frame = renderer.draw(camera, holed.polygons, textures)
     expect steps() - middle <= (middle - start) * 5 / 4
     expect frame.pixels == renderer.draw(camera, bare.polygons, textures).pixels
+  }
+}
+
+// By ray casting, `solids` leave no pixel of the polygon to be seen.
+fn is_hidden(polygon: Polygon, solids: [Polygon], lens: Lens) -> Bool {
+  all = solids + [polygon]
+  for at in 0..lens.width * lens.height {
+    (x, y) = (at % lens.width, at / lens.width)
+    if plain.cast(lens, x, y, polygon) is none { continue }
+    if plain.seen_at(lens, x, y, all) == polygon.number { return false }
+  }
+
+  true
+}
+
+// A picture, with the counts that don't include hidden runs.
+type Outcome = drawn(List<Int>, Counts) | refused(Refusal)
+
+fn outcome(
+  lens: Lens,
+  pool_size: Size,
+  camera: Camera,
+  polygons: [Polygon],
+  textures: [Texture<Int>],
+) -> Outcome {
+  var renderer = Renderer(lens.width, lens.height, pool_size, -1)
+  frame = renderer.draw(camera, polygons, textures) catch refusal { return :refused(refusal) }
+  :drawn(frame.pixels, Counts { ..frame.counts, runs: 0, discarded: 0 })
+}
+
+test "hidden polygons with holes change no picture, band or refusal, with any pool" (
+  seed: u64,
+  world: World,
+) {
+  var rng = random.new(seed)
+  camera = scenes.random_camera(edit rng, world)
+  lens = try Lens.of(camera, rng.between(4, 16), rng.between(1, 5))
+  all = List.filled_by(30, i => scenes.random_polygon_or_sprite(edit rng, world, i, camera))
+  has_holes = List.filled_by(30, i => i % 2 == 0)
+  textures =
+    List.filled_by(30, i => Texture.keyed(2, 1, [i, if has_holes[i] { -2 } else { i }], -2))
+
+  // Some of the polygons with holes may be seen, and those are in both frames.
+  solids = all.filter(polygon => not has_holes[polygon.number])
+  (hidden, seen) = (
+    all.filter(polygon => has_holes[polygon.number] and is_hidden(polygon, solids, lens)),
+    all.filter(polygon => has_holes[polygon.number] and not is_hidden(polygon, solids, lens)),
+  )
+
+  scene = solids + seen.first_items(rng.below(3))
+  for pool_size in [1, 2, 3, 4, 6, 9, 16, 80] {
+    expect outcome(lens, pool_size, camera, scene + hidden, textures)
+      == outcome(lens, pool_size, camera, scene, textures)
   }
 }
