@@ -15,6 +15,7 @@ None.
 9. A sprite never shows a texel from the opposite edge of its texture.
 10. Drawing a new frame and drawing into my own buffer give the same picture and the same counts.
 11. No pixel of my buffer that's outside the picture's rectangle is changed.
+12. A polygon with holes that's wholly hidden by polygons without holes never gets a frame refused.
 
 ## Other rules
 - A pixel is sampled at its centre. A centre that's exactly on an edge belongs to the polygon on its right, or under a level edge, to the one below.
@@ -24,7 +25,7 @@ None.
 - A run is all that one polygon's outline covers of one row. `split` counts each time that a run or a span is cut in two, by a hole or by something nearer, and `discarded` each one that has nothing left. Trimming an end counts as neither. Looking up a hole isn't a texel read.
 - Each piece that holes leave of a run is a span in the pool. The pool limits spans, not bytes.
 - A sprite's foot runs from its point minus h to its point plus h. h is half the width along the camera's rightward direction by yaw alone, with x and y each rounded to a whole number, halves away from zero. So an odd width comes out 1 wider when it's square on. Of several faults, making one fails for the first of the width, the height, the yaw and the corners.
-- Polygons are inserted in order of their nearest corners, and then their numbers. The pool has to hold the most spans that a row has on the way, which can be more than it ends with.
+- Polygons without holes are inserted first, and then those with holes, each in order of their nearest corners and then their numbers. The pool has to hold the most spans that a row has on the way, which can be more than it ends with. That includes solid polygons that only one with holes hides.
 - When the pool fills, only the unfinished band is redone, at half its height. The height doubles again after a band that needed at most a third of the pool. Work on a band that was given up is counted only in `retries`.
 - A bad camera, a repeated number or a missing texture refuses the frame, even if the polygon is out of sight. Of several faults, the refusal is for the first of those kinds, and names its lowest number. A renderer can go on being used after any refusal.
 - A picture that doesn't fit its buffer is refused ahead of all of those. That's a failure of its own type, and not a new case of `Refusal`, so a program that matches on every refusal still builds.

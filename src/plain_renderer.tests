@@ -43,7 +43,7 @@ pub fn draw(
 
   placed = polygons
     .filter_map(polygon => place(polygon, textures[polygon.tile.texture], lens))
-    .sorted_by(one => (one.nearest, one.depth.number))
+    .sorted_by(one => (one.texture.has_holes(), one.nearest, one.depth.number))
   capacity = min(pool_size, width * height)
 
   var pixels = List.filled(width * height, background), counts = Counts {}

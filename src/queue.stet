@@ -75,6 +75,13 @@ pub fn Queue.fill(edit self, edit scene: Scene, shot: Shot) {
   @sort(scene, shot.picked.size)
 }
 
+// Sorts some of the polygons that `scene` already has.
+pub fn Queue.fill_with(edit self, ids: [u32], scene: Scene, shot: Shot) {
+  @keys.clear()
+  @keys.extend(ids)
+  @sort(scene, shot.picked.size)
+}
+
 // Turns the ids in `keys` into keys, and puts them in groups.
 fn Queue.sort(edit self, scene: Scene, id_count: Size) {
   claim every id in old @keys {

@@ -16,7 +16,7 @@ import ./camera { Camera, Lens, Side }
 import ./painter { Painter, is_paint, shade }
 import ./polygon { Polygon }
 import ./queue { Queue }
-import ./runs { strip_height }
+import ./runs { Patch, Runs, strip_height }
 import ./scene { Scene, Shot }
 import ./slots { Slot, gap, owner_of, spans_fit_their_strip }
 import ./spans { Crowded, PoolFull, Spans, area_of_a_strip }
@@ -81,6 +81,8 @@ pub type Renderer<Pixel: Plain> {
   picked: List<u32> = [],
   scene: Scene = Scene(),
   queue: Queue = Queue(),
+  deferred: List<u32> = [],  // the polygons with holes that may be seen in the band
+  holed: Queue = Queue(),    // the same, in order
   surfaces: Surfaces = Surfaces(),
 }
 
@@ -335,7 +337,8 @@ fn Renderer.rehearse(edit self, shot: Shot, textures: [Texture<Pixel>]) fails Re
   while progress.top < @height { _ = @resolve_next(edit progress, shot, textures) }
 }
 
-// Fills the span lists of `band`.
+// Fills the span lists of `band`. Polygons with holes go in last, so that none is cut into pieces
+// where a solid one will hide it.
 simd fn Renderer.resolve(edit self, band: Band, shot: Shot, textures: [Texture<Pixel>]) {
   claim @spans.is_valid(), @spans.band == band, @spans.width == @width
   claim if band.size() == 1 and @pool_holds_a_row() { never fails PoolFull }
@@ -350,28 +353,54 @@ simd fn Renderer.resolve(edit self, band: Band, shot: Shot, textures: [Texture<P
 
   simd512.enable()
   @spans.clear(band, @width)
+  @deferred.clear()
   @queue.rewind()
   while @queue.next(@spans.openings, @scene, shot) is some(id) {
-    invariant @spans.is_valid(), @spans.fits_the_pool(), @shows_no_hole(textures, shot.lens)
     decreases @queue.work_left()
 
-    patch = @scene.patch(id)
-    for strip in band.strip_of(patch.top)..=band.strip_of(patch.bottom - 1) {
-      invariant @shows_no_hole(textures, shot.lens)
-
-      (top, rows) = (band.top_of(strip), band.rows_of(strip))
-      if @spans.openings.meeting(patch, top) & rows == 0 { continue }
-      runs = @scene.trace(id, top, rows, shot)
-      if runs.overlap(@spans.openings.get(top)).rows() == 0 { continue }
-      surface = @surfaces.position_of(id, @scene, shot)
-      prove @shows_no_hole(textures, shot.lens)
-      stencil = @surfaces.stencil(surface, textures, shot.lens)
-
-      // Without these two steps, only the prover's longer search finds the proof.
-      prove @shows_no_hole(textures, shot.lens)
-      @spans.insert(strip, runs, surface, @surfaces.all, stencil)
+    if not textures[shot.polygon(id).tile.texture].has_holes() {
+      @insert(id, shot, textures)
+    } else if @would_show(id, shot) {
+      @deferred.push(id)
     }
   }
+
+  @spans.reopen()
+  @holed.fill_with(@deferred, @scene, shot)
+  @holed.rewind()
+  while @holed.next(@spans.openings, @scene, shot) is some(id) { @insert(id, shot, textures) }
+}
+
+// Inserts a polygon's runs on the rows of the band.
+inline fn Renderer.insert(edit self, id: u32, shot: Shot, textures: [Texture<Pixel>]) {
+  (band, patch) = (@spans.band, @scene.patch(id))
+  for strip in band.strip_of(patch.top)..=band.strip_of(patch.bottom - 1) {
+    runs = @open_runs(id, patch, strip, shot) else continue
+    surface = @surfaces.position_of(id, @scene, shot)
+    stencil = @surfaces.stencil(surface, textures, shot.lens)
+    @spans.insert(strip, runs, surface, @surfaces.all, stencil)
+  }
+}
+
+// Says whether the band's spans leave any of a polygon's outline to be seen.
+simd fn Renderer.would_show(edit self, id: u32, shot: Shot) -> Bool {
+  simd512.enable()
+  (band, patch) = (@spans.band, @scene.patch(id))
+  for strip in band.strip_of(patch.top)..=band.strip_of(patch.bottom - 1) {
+    runs = @open_runs(id, patch, strip, shot) else continue
+    surface = @surfaces.position_of(id, @scene, shot)
+    if @spans.would_show(strip, runs, @surfaces.all[surface], @surfaces.all) { return true }
+  }
+
+  false
+}
+
+// Returns a polygon's runs on a strip, or none if they miss its openings.
+inline fn Renderer.open_runs(edit self, id: u32, patch: Patch, strip: Int, shot: Shot) -> Runs? {
+  (top, rows) = (@spans.band.top_of(strip), @spans.band.rows_of(strip))
+  if @spans.openings.meeting(patch, top) & rows == 0 { return none }
+  runs = @scene.trace(id, top, rows, shot)
+  if runs.overlap(@spans.openings.get(top)).rows() == 0 { none } else { runs }
 }
 
 // Each pixel of the band is in a gap, or belongs to a surface that's solid there.

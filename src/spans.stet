@@ -249,6 +249,31 @@ pub simd fn Spans.insert(
   if @strips[strip].is_crowded() and @band.grain.finer is some(grain) { fail Crowded { grain } }
 }
 
+// Says whether `insert` would give a surface any pixel if it had no holes, and gives it none.
+pub simd fn Spans.would_show(
+  edit self,
+  strip: Int,
+  runs: Runs,
+  surface: Surface,
+  surfaces: [Surface],
+) -> Bool {
+  proved require @is_valid(), 0 <= strip < @band.strip_count()
+  claim @is_valid()
+
+  simd512.enable()
+  top = @band.top_of(strip)
+  open = runs.overlap(@openings.get(top))
+  (offered, slots) = (open.on(open.rows(), no_runs), @strips[strip].slots[..])
+  first = first_past(slots, offered.start)
+  find_pieces(slots, first, offered, surface, surfaces, top, @width, edit @pieces)
+  if @pieces.is_empty() { @note_miss(strip, surface.extent.nearest) }
+  not @pieces.is_empty()
+}
+
+// Pixels are closed for polygons that come later, so they're opened before starting from the
+// nearest again.
+pub fn Spans.reopen(edit self) { @openings.open(@band, @width) }
+
 pub spec fn Spans.closes_only_nearer(self, before: Openings, strip: Int, depth: F32) -> Bool {
   every y: Int {
     every x: Int {
