@@ -112,3 +112,36 @@ test "hidden polygons with holes change no picture, band or refusal, with any po
       == outcome(lens, pool_size, camera, scene, textures)
   }
 }
+
+// Fills a screen of this width, and has a hole in every other column of its pixels.
+fn grille(width: Int) -> Polygon {
+  corners = panel(0, width / 2, 0).corners
+  top_right = Point { ..corners[0], x: corners[0].x + 2 }
+  Polygon(0, corners, Tile { texture: 0, top_left: corners[0], top_right, bottom_left: corners[1] })
+}
+
+// Each of these hides the next, and none reaches the sides of the screen.
+fn rectangle(number: Int, texture: Size) -> Polygon {
+  corners = [(-3900, 4000), (-3900, -4000), (3900, -4000), (3900, 4000)]
+  scenes.shape(number, corners.map(((x, z)) => Point(x, 3999 + number, z)), texture)
+}
+
+// How many more steps a frame of 128 by 32 takes with the hidden polygons, which change no pixel.
+fn cost_of(hidden: [Polygon], scene: [Polygon], pool_size: Size) -> Int {
+  textures = [Texture.keyed(2, 1, copy "A.".bytes, '.'), Texture<u8>.new(1, 1, ['w'])]
+  all = scene + hidden
+  var renderer = Renderer<u8>.new(128, 32, pool_size, '-')
+  start = steps()
+  with_them = renderer.draw(ahead, all, textures)
+  middle = steps()
+  without = renderer.draw(ahead, scene, textures)
+  end = steps()
+  expect with_them.pixels == without.pixels
+  (middle - start) - (end - middle)
+}
+
+test "hidden rectangles add about as little behind a fine grille as they do without it" {
+  hidden = List.filled_by(200, i => rectangle(i + 2, 1))
+  expect cost_of(hidden, [grille(128), rectangle(1, 1)], 128)
+    <= cost_of(hidden, [rectangle(1, 1)], 128) * 5 / 4
+}
