@@ -1,6 +1,6 @@
 // What polygons cost when they're wholly hidden by polygons without holes.
 
-import random
+import random { Rng }
 import runtime
 
 import /demo/cutouts
@@ -10,7 +10,7 @@ import ./plain
 import ./polygon { Polygon }
 import ./renderer { Counts, Refusal, Renderer }
 import ./scenes { World, panel }
-import ./space { Point }
+import ./space { Coordinate, Point }
 import ./texture { Texture }
 import ./tile { Tile }
 
@@ -144,4 +144,25 @@ test "hidden rectangles add about as little behind a fine grille as they do with
   hidden = List.filled_by(200, i => rectangle(i + 2, 1))
   expect cost_of(hidden, [grille(128), rectangle(1, 1)], 128)
     <= cost_of(hidden, [rectangle(1, 1)], 128) * 5 / 4
+}
+
+// On the screen it's behind the first rectangle. Its tip is far below, and may be nearer than that,
+// so that it takes spans before it's hidden.
+fn hidden_triangle(edit rng: Rng, number: Int, tip: Coordinate, texture: Size) -> Polygon {
+  y = 9000 - 10 * number
+  (left, right) = (rng.between(-5000, -100), rng.between(100, 5000))
+  corners = [Point(left, y, 3000), Point(right, y, 3000), Point(0, tip + number, -90_000)]
+  scenes.shape(number, corners, texture)
+}
+
+test "no hidden polygons cost more behind a grille, whatever their corners, holes or pool" (
+  seed: u64,
+) {
+  var rng = random.new(seed)
+  (pool_size, tip, holed_share) =
+    (128 << rng.below(7), rng.between(0, 8000), F64(rng.below(3)) / 2.0)
+  hidden =
+    List.filled_by(60, i => hidden_triangle(edit rng, i + 2, tip, Int(not rng.chance(holed_share))))
+  expect cost_of(hidden, [grille(128), rectangle(1, 1)], pool_size)
+    <= cost_of(hidden, [rectangle(1, 1)], pool_size) * 5 / 4
 }
