@@ -27,6 +27,7 @@ None.
 - A sprite's foot runs from its point minus h to its point plus h. h is half the width along the camera's rightward direction by yaw alone, with x and y each rounded to a whole number, halves away from zero. So an odd width comes out 1 wider when it's square on. Of several faults, making one fails for the first of the width, the height, the yaw and the corners.
 - Polygons without holes are inserted first, and then those with holes, each in order of their nearest corners and then their numbers. The pool has to hold the most spans that a row has on the way, which can be more than it ends with. That includes solid polygons that only one with holes hides.
 - When the pool fills, only the unfinished band is redone, at half its height. The height doubles again after a band that needed at most a third of the pool. Work on a band that was given up is counted only in `retries`.
+- Bands are first chosen for the polygons without holes, as if there were no others. If the outline of one with holes is then seen in a band, the band's spans are set aside, and its rows are done in shorter bands of their own as needed, by the same rule. Each of those starts with its rows of the spans that were set aside, and its height carries over from the last such band. `bands` counts those that are painted, and `retries` both kinds.
 - A bad camera, a repeated number or a missing texture refuses the frame, even if the polygon is out of sight. Of several faults, the refusal is for the first of those kinds, and names its lowest number. A renderer can go on being used after any refusal.
 - A picture that doesn't fit its buffer is refused ahead of all of those. That's a failure of its own type, and not a new case of `Refusal`, so a program that matches on every refusal still builds.
 - A pool that's narrower than the screen may be refused at any row. So before drawing into a buffer with one, every band is tried without painting it. That trial is in no count, not even `retries`.

@@ -46,38 +46,64 @@ pub fn draw(
     .sorted_by(one => (one.texture.has_holes(), one.nearest, one.depth.number))
   capacity = min(pool_size, width * height)
 
-  var pixels = List.filled(width * height, background), counts = Counts {}
-  var top = 0, band_height: Int = height
-  while top < height {
-    rows = Run { start: top, end: min(top + band_height, height) }
-    band = resolve(placed, rows)
-    if band.peak > capacity {
-      if rows.size() == 1 { fail Refusal.pool_full(top) }
-      band_height = rows.size() / 2
-      counts.retries += 1
+  solids = placed.count(one => not one.texture.has_holes())
+
+  var frame = Frame { width, height, pixels: List<Int>(), counts: Counts {} }
+  var solid_pace = Pace { band_height: height }, pace = Pace { band_height: height }
+  while solid_pace.top < height {
+    (rows, solid) = solid_pace.next(height, capacity, tried => solid_band(placed, solids, tried))
+    if not solid.exposes_holes(placed, solids, rows) {
+      paint(edit frame, holed_band(placed, solids, rows), rows, placed)
       continue
     }
 
-    for y in rows.start..rows.end {
-      for span in band.rows[y - top] {
-        owner = placed[span.owner]
-        for x in span.columns.start..span.columns.end {
-          pixels[y * width + x] = texel(owner, span.columns, x, y)
-          counts.textured_pixels += 1
-        }
-      }
+    pace.top = rows.start
+    while pace.top < rows.end {
+      (part, band) = pace.next(rows.end, capacity, tried => holed_band(placed, solids, tried))
+      paint(edit frame, band, part, placed)
     }
-
-    counts.bands += 1
-    counts.runs += band.counts.runs
-    counts.kept += band.counts.kept
-    counts.split += band.counts.split
-    counts.discarded += band.counts.discarded
-    top = rows.end
-    if band.peak * 3 <= capacity { band_height = rows.size() * 2 }
   }
 
-  Frame { width, height, pixels, counts }
+  frame.counts.retries = solid_pace.retries + pace.retries
+  frame
+}
+
+data Pace { top: Int = 0, band_height: Int, retries: Int = 0 }
+
+// Returns the next band above the row `end` that fits the pool.
+fn Pace.next(edit self, end: Int, capacity: Size, fill: fn(Run) -> Band) -> (Run, Band)
+    fails Refusal {
+  loop {
+    rows = Run { start: @top, end: min(@top + @band_height, end) }
+    band = fill(rows)
+    if band.peak <= capacity {
+      @top = rows.end
+      if band.peak * 3 <= capacity { @band_height = max(@band_height, rows.size() * 2) }
+      return (rows, band)
+    }
+
+    if rows.size() == 1 { fail Refusal.pool_full(@top) }
+    @band_height = rows.size() / 2
+    @retries += 1
+  }
+}
+
+fn paint(edit frame: Frame<Int>, band: Band, rows: Run, placed: [Placed]) {
+  frame.pixels.grow_by(rows.size() * frame.width, background)
+  for y in rows.start..rows.end {
+    for span in band.rows[y - rows.start] {
+      for x in span.columns.start..span.columns.end {
+        frame.pixels[y * frame.width + x] = texel(placed[span.owner], span.columns, x, y)
+        frame.counts.textured_pixels += 1
+      }
+    }
+  }
+
+  frame.counts.bands += 1
+  frame.counts.runs += band.counts.runs
+  frame.counts.kept += band.counts.kept
+  frame.counts.split += band.counts.split
+  frame.counts.discarded += band.counts.discarded
 }
 
 // Puts a frame in a buffer that it fits.
@@ -98,31 +124,61 @@ fn place(polygon: Polygon, texture: Texture<Int>, lens: Lens) -> Placed? {
   Placed { nearest: outline.nearest, runs, depth, skin, texture }
 }
 
-fn resolve(placed: [Placed], rows: Run) -> Band {
-  var band = Band { rows: List.filled(rows.size(), List<Span>()) }
-  for owner, polygon in placed {
+// Inserts the polygons from `first` up to `end`.
+fn Band.insert_all(edit self, placed: [Placed], first: Int, end: Int, rows: Run) {
+  for owner in first..end {
     for y in rows.start..rows.end {
-      columns = polygon.runs[y]
-      if not columns.is_empty() {
-        band.insert(y - rows.start, y, Span { columns, owner }, placed)
+      columns = placed[owner].runs[y]
+      if not columns.is_empty() { @insert(y - rows.start, y, Span { columns, owner }, placed) }
+    }
+  }
+}
+
+// The first `solids` of the polygons have no holes.
+fn solid_band(placed: [Placed], solids: Int, rows: Run) -> Band {
+  var band = Band { rows: List.filled(rows.size(), List<Span>()) }
+  band.insert_all(placed, 0, solids, rows)
+  band
+}
+
+// The pool starts with just the spans that the solid polygons were left with.
+fn holed_band(placed: [Placed], solids: Int, rows: Run) -> Band {
+  var band = solid_band(placed, solids, rows)
+  band.peak = band.counts.kept
+  band.insert_all(placed, solids, placed.size, rows)
+  band
+}
+
+// Says whether the outline of some polygon with holes is in front of a band's solid ones anywhere.
+fn Band.exposes_holes(self, placed: [Placed], solids: Int, rows: Run) -> Bool {
+  for owner in solids..placed.size {
+    for y in rows.start..rows.end {
+      run = Span { columns: placed[owner].runs[y], owner }
+      if not run.columns.is_empty() and @nearest(y - rows.start, y, run, placed).has(true) {
+        return true
       }
     }
   }
 
-  band
+  false
 }
 
-// Gives a run each stretch in which it's solid and nearest, from left to right.
-fn Band.insert(edit self, row: Int, y: Int, run: Span, placed: [Placed]) {
-  polygon = placed[run.owner]
+// Says for each pixel of a run whether it's nearer than what the row has.
+fn Band.nearest(self, row: Int, y: Int, run: Span, placed: [Placed]) -> List<Bool> {
   var is_seen = List.filled(run.columns.size(), true)
   for span in @rows[row] {
     shared = span.columns.overlap(run.columns)
     if shared.is_empty() { continue }
-    won = polygon.depth.hiding(placed[span.owner].depth, y, shared)
+    won = placed[run.owner].depth.hiding(placed[span.owner].depth, y, shared)
     for x in shared.start..shared.end { is_seen[x - run.columns.start] = won.start <= x < won.end }
   }
 
+  is_seen
+}
+
+// Gives a run each stretch in which it's solid and nearest, from left to right.
+fn Band.insert(edit self, row: Int, y: Int, run: Span, placed: [Placed]) {
+  (polygon, is_seen) = (placed[run.owner], @nearest(row, y, run, placed))
   var pieces = List<Run>()
   for x in run.columns.start..run.columns.end {
     if not is_seen[x - run.columns.start] or polygon.has_hole_at(x, y) { continue }

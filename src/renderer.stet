@@ -2,7 +2,8 @@
 // 1. `Survey` checks every polygon, and picks those that may be in view.
 // 2. `Scene` puts those on the screen, and counts their runs.
 // 3. `Queue` hands them out from the nearest on, and skips those that are plainly hidden.
-// 4. `Spans` inserts their runs into a sorted list for each row of a band, less their holes.
+// 4. `Spans` inserts their runs into a sorted list for each row of a band. Polygons with holes go
+//    in last, over a `Backdrop` of what the solid ones left.
 // 5. Only then does `Painter` texture the spans that are left, into a new frame or a buffer.
 
 part proofs/renderer
@@ -10,13 +11,14 @@ part proofs/renderer
 import masks { Lane32 }
 import cpu/simd512
 
+import ./backdrop { Backdrop }
 import ./band { Band, Grain, Row, each_row_has_a_lane }
 import ./bounds { View }
 import ./camera { Camera, Lens, Side }
 import ./painter { Painter, is_paint, shade }
 import ./polygon { Polygon }
 import ./queue { Queue }
-import ./runs { Patch, Runs, strip_height }
+import ./runs { Patch, Runs, no_runs, strip_height }
 import ./scene { Scene, Shot }
 import ./slots { Slot, gap, owner_of, spans_fit_their_strip }
 import ./spans { Crowded, PoolFull, Spans, area_of_a_strip }
@@ -62,10 +64,12 @@ fn Counts.add_band(edit self, spans: Spans) {
   @discarded += spans.discarded
 }
 
-// Completes the counts of a frame that has this many runs. Those never inserted are all hidden.
-fn Counts.finish(edit self, runs: Int, retries: Int) {
-  @discarded += runs - @runs
-  (@runs, @retries) = (runs, retries)
+// Completes the counts of a frame that has this many runs. Those never inserted are all hidden. The
+// bands have counted a backdrop's spans as runs, in place of the runs and splits that made them.
+fn Counts.finish(edit self, runs: Int, progress: Progress) {
+  @split += progress.split
+  @discarded += runs + progress.split - @runs
+  (@runs, @retries) = (runs, progress.solid.retries + progress.holed.retries)
 }
 
 // The pixels go row by row, from the top left.
@@ -80,9 +84,9 @@ pub type Renderer<Pixel: Plain> {
   survey: Survey = Survey(),
   picked: List<u32> = [],
   scene: Scene = Scene(),
-  queue: Queue = Queue(),
-  deferred: List<u32> = [],  // the polygons with holes that may be seen in the band
-  holed: Queue = Queue(),    // the same, in order
+  queues: [Queue; 2] = [Queue(), Queue()],  // one for each Layer
+  deferred: List<u32> = [],  // the polygons with holes that the solid ones may not hide
+  backdrop: Backdrop = Backdrop(),
   surfaces: Surfaces = Surfaces(),
 }
 
@@ -139,7 +143,9 @@ pub fn Renderer.draw(
   }
 
   // A band is never painted with some of its runs missing.
-  claim before Renderer.paint(_, band, _, _, _) { last Renderer.resolve(_, band, _, _) returned _ }
+  claim before Renderer.paint(_, band, _, _, _) {
+    last Renderer.resolve(_, band, _, _, _) returned _
+  }
 
   lens = Lens.of(camera, @width, @height) else fail Refusal.bad_camera
 
@@ -153,9 +159,9 @@ pub fn Renderer.draw(
   shot = Shot { polygons, picked, lens }
 
   // A band is only painted once all of its runs are in, so an attempt that fails textures nothing.
-  var progress = Progress { band_height: @height }
-  while progress.top < @height {
-    decreases @height - progress.top
+  var progress = Progress(@height)
+  while progress.top() < @height {
+    decreases @height - progress.top()
 
     band = @resolve_next(edit progress, shot, textures)
     spec resolved = self
@@ -163,7 +169,7 @@ pub fn Renderer.draw(
     proof band_is_paint(resolved, frame.pixels, textures, lens)
   }
 
-  frame.counts.finish(@scene.runs, progress.retries)
+  frame.counts.finish(@scene.runs, progress)
   @picked = picked
   frame
 }
@@ -221,7 +227,7 @@ pub fn Renderer.draw_into(
 
   // A band is never painted with some of its runs missing.
   claim before Renderer.paint_into(_, band, _, _, _, _, _) {
-    last Renderer.resolve(_, band, _, _) returned _
+    last Renderer.resolve(_, band, _, _, _) returned _
   }
 
   window = Window { width: @width, height: @height, stride, column, row }
@@ -235,10 +241,10 @@ pub fn Renderer.draw_into(
   // A painted band can't be taken back, so a pool that may be refused is tried on every band first.
   if @spans.capacity < @width { @rehearse(shot, textures) }
 
-  var progress = Progress { band_height: @height }, counts = Counts {}
-  while progress.top < @height {
+  var progress = Progress(@height), counts = Counts {}
+  while progress.top() < @height {
     invariant every at in 0..buffer.size {
-      if window.has(at, 0, progress.top) {
+      if window.has(at, 0, progress.top()) {
         is_paint(buffer[at], textures, @painter.background)
       } else {
         identical(buffer[at], (old buffer)[at])
@@ -246,8 +252,8 @@ pub fn Renderer.draw_into(
     }
 
     invariant counts.add_up(), counts.textured_pixels == Texture.texel.calls.size
-    invariant Texture.texel.calls.size <= progress.top * @width, progress.top <= @height
-    decreases @height - progress.top
+    invariant Texture.texel.calls.size <= progress.top() * @width, progress.top() <= @height
+    decreases @height - progress.top()
 
     band = @resolve_next(edit progress, shot, textures)
     spec resolved = self
@@ -256,7 +262,7 @@ pub fn Renderer.draw_into(
     proof band_in_window_is_paint(resolved, buffer, before, window, textures, lens)
   }
 
-  counts.finish(@scene.runs, progress.retries)
+  counts.finish(@scene.runs, progress)
   @picked = picked
   counts
 }
@@ -270,27 +276,44 @@ fn Renderer.prepare(
   edit picked: List<u32>,
 ) {
   @survey.scan(polygons, texture_count, View(lens), edit picked)
-  @queue.fill(edit @scene, Shot { polygons, picked, lens })
+  @queues[Int(Layer.solid)].fill(edit @scene, Shot { polygons, picked, lens })
   @surfaces.clear(picked.size)
 }
 
-// Where a frame's next band starts, and what the earlier attempts have shown about its shape.
-type Progress { top: Row = 0, band_height: Int, grain: Grain = :coarse, retries: Int = 0 }
+// A band gets its solid polygons first, so that none with holes is cut into pieces where they hide
+// it.
+type Layer = solid | holed
 
-// Resolves the next band, shortening it until it fits the pool, and moves `progress` past it.
+type Height = Int where it > 0
+
+// Where a layer's next band starts, and what the earlier attempts have shown about its shape.
+type Cursor { top: Row = 0, band_height: Height, grain: Grain = :coarse, retries: Int = 0 }
+
+// The rows above `holed.top` are finished, and those from there up to `solid.top` are in the
+// backdrop. `split` counts the splits that went into making backdrops.
+type Progress { solid: Cursor, holed: Cursor, split: Int = 0 }
+
+fn Progress.new(height: Side) -> Progress {
+  Progress { solid: Cursor { band_height: height }, holed: Cursor { band_height: height } }
+}
+
+fn Progress.top(self) -> Row { @holed.top }
+
+// Resolves the next band that's to be painted, and moves `progress` past it.
 fn Renderer.resolve_next(
   edit self,
   edit progress: Progress,
   shot: Shot,
   textures: [Texture<Pixel>],
 ) -> Band fails Refusal {
-  proved require progress.top < @height, progress.band_height > 0
+  proved require progress.top() < @height, progress.top() <= progress.solid.top <= @height
   claim terminates
   claim if succeeds {
-    result.top == old progress.top and progress.top == result.bottom and result.bottom <= @height
+    result.top == (old progress).top()
+      and progress.top() == result.bottom
+      and result.bottom <= progress.solid.top <= @height
   }
 
-  claim progress.band_height > 0
   claim if succeeds {
     @spans.is_valid() and @spans.band == result and @spans.width == @width
   }
@@ -299,31 +322,77 @@ fn Renderer.resolve_next(
     @spans.fits_the_pool() and @shows_no_hole(textures, shot.lens)
   }
 
-  claim if succeeds { last Renderer.resolve(_, result, _, _) returned _ }
+  claim if succeeds { last Renderer.resolve(_, result, _, _, _) returned _ }
   claim if fails { fails :pool_full(_) and not @pool_holds_a_row() }
 
-  top = progress.top
-  loop {
-    decreases (progress.grain.bits, progress.band_height)
+  if progress.holed.top == progress.solid.top {
+    band = @fit(:solid, edit progress.solid, @height, shot, textures)
+    @drop_hidden(shot)
+    if @deferred.is_empty() {
+      progress.holed.top = band.bottom
+      return band
+    }
 
-    band = Band { top, bottom: min(top + progress.band_height, @height), grain: progress.grain }
-    @resolve(band, shot, textures) catch trouble {
+    @backdrop.fill(@spans)
+    @queues[Int(Layer.holed)].fill_with(@deferred, @scene, shot)
+    progress.split += @spans.split
+  }
+
+  @fit(:holed, edit progress.holed, progress.solid.top, shot, textures)
+}
+
+// Resolves a layer's next band above the row `end`, shortening it until it fits the pool, and moves
+// `cursor` past it.
+fn Renderer.fit(
+  edit self,
+  layer: Layer,
+  edit cursor: Cursor,
+  end: Row,
+  shot: Shot,
+  textures: [Texture<Pixel>],
+) -> Band fails Refusal {
+  proved require cursor.top < end
+  claim terminates
+  claim if succeeds {
+    result.top == old cursor.top and cursor.top == result.bottom and result.bottom <= end
+  }
+
+  claim if succeeds {
+    @spans.is_valid() and @spans.band == result and @spans.width == @width
+  }
+
+  claim if succeeds {
+    @spans.fits_the_pool() and @shows_no_hole(textures, shot.lens)
+  }
+
+  claim if succeeds { last Renderer.resolve(_, result, _, _, _) returned _ }
+  claim if fails { fails :pool_full(_) and not @pool_holds_a_row() }
+
+  top = cursor.top
+  loop {
+    decreases (cursor.grain.bits, cursor.band_height)
+
+    band = Band { top, bottom: min(top + cursor.band_height, end), grain: cursor.grain }
+    @resolve(band, layer, shot, textures) catch trouble {
       match trouble {
-        Crowded(crowded) => progress.grain = crowded.grain
+        Crowded(crowded) => cursor.grain = crowded.grain
         PoolFull(_) if band.size() == 1 => fail Refusal.pool_full(top)
         PoolFull(_) => {
-          progress.band_height = band.size() / 2
-          progress.retries += 1
+          cursor.band_height = band.size() / 2
+          cursor.retries += 1
         }
       }
 
       continue
     }
 
-    progress.top = band.bottom
+    cursor.top = band.bottom
 
     // Without this, one crowded row would make all the bands below it short.
-    if @spans.is_mostly_unused() { progress.band_height = band.size() * 2 }
+    if @spans.is_mostly_unused() {
+      cursor.band_height = max(cursor.band_height, band.size() * 2)
+    }
+
     return band
   }
 }
@@ -333,13 +402,19 @@ fn Renderer.rehearse(edit self, shot: Shot, textures: [Texture<Pixel>]) fails Re
   claim terminates
   claim if fails { fails :pool_full(_) }
 
-  var progress = Progress { band_height: @height }
-  while progress.top < @height { _ = @resolve_next(edit progress, shot, textures) }
+  var progress = Progress(@height)
+  while progress.top() < @height { _ = @resolve_next(edit progress, shot, textures) }
 }
 
-// Fills the span lists of `band`. Polygons with holes go in last, so that none is cut into pieces
-// where a solid one will hide it.
-simd fn Renderer.resolve(edit self, band: Band, shot: Shot, textures: [Texture<Pixel>]) {
+// Fills the span lists of `band`, with the solid polygons, or with the backdrop and then those that
+// have holes.
+simd fn Renderer.resolve(
+  edit self,
+  band: Band,
+  layer: Layer,
+  shot: Shot,
+  textures: [Texture<Pixel>],
+) {
   claim @spans.is_valid(), @spans.band == band, @spans.width == @width
   claim if band.size() == 1 and @pool_holds_a_row() { never fails PoolFull }
   claim if succeeds { Spans.insert never failed }
@@ -347,28 +422,53 @@ simd fn Renderer.resolve(edit self, band: Band, shot: Shot, textures: [Texture<P
   claim if fails Crowded { grain } { grain.bits < band.grain.bits }
   claim if succeeds { @shows_no_hole(textures, shot.lens) }
 
-  // Each band goes through the whole queue.
+  // Each band goes through the whole of its layer's queue.
   claim before Queue.next(_, _, _, _) { Queue.rewind called }
   claim if succeeds { last Queue.next returned none }
 
   simd512.enable()
   @spans.clear(band, @width)
-  @deferred.clear()
-  @queue.rewind()
-  while @queue.next(@spans.openings, @scene, shot) is some(id) {
-    decreases @queue.work_left()
+  match layer {
+    :solid => @deferred.clear()
+    :holed => @restore_backdrop(shot, textures)
+  }
 
-    if not textures[shot.polygon(id).tile.texture].has_holes() {
+  @queues[Int(layer)].rewind()
+  while @queues[Int(layer)].next(@spans.openings, @scene, shot) is some(id) {
+    invariant @spans.is_valid(), @spans.fits_the_pool(), @shows_no_hole(textures, shot.lens)
+    decreases @queues[Int(layer)].work_left()
+
+    if layer is :holed or not textures[shot.polygon(id).tile.texture].has_holes() {
       @insert(id, shot, textures)
     } else if @would_show(id, shot) {
       @deferred.push(id)
     }
   }
+}
 
+// Keeps just the deferred polygons that the band's solid ones, which are all in, don't hide.
+fn Renderer.drop_hidden(edit self, shot: Shot) {
+  if @deferred.is_empty() { return }
   @spans.reopen()
-  @holed.fill_with(@deferred, @scene, shot)
-  @holed.rewind()
-  while @holed.next(@spans.openings, @scene, shot) is some(id) { @insert(id, shot, textures) }
+  var kept = 0
+  for at in 0..@deferred.size {
+    @deferred[kept] = @deferred[at]
+    kept += Int(@would_show(@deferred[at], shot))
+  }
+
+  @deferred.truncate(kept)
+}
+
+// Inserts the backdrop's spans on the rows of the band.
+fn Renderer.restore_backdrop(edit self, shot: Shot, textures: [Texture<Pixel>]) {
+  band = @spans.band
+  for scrap in @backdrop.meeting(band) {
+    stencil = @surfaces.stencil(scrap.surface, textures, shot.lens)
+    for strip in band.strip_of(scrap.top)..=band.strip_of(scrap.bottom - 1) {
+      runs = scrap.spans_from(band.top_of(strip)).on(band.rows_of(strip), no_runs)
+      @spans.insert(strip, runs, scrap.surface, @surfaces.all, stencil)
+    }
+  }
 }
 
 // Inserts a polygon's runs on the rows of the band.
