@@ -5,20 +5,25 @@
 import spanrooms { Renderer, Side, Texture }
 
 import ./cutouts
-import ./maze { Maze, texture_count }
+import ./maze { Maze, grate_texture, texture_count }
 
 const frames = 5000
 const turn = 50
 const status_rows = 32
 
-table Load          | rooms: Int | width: Side | height: Side | pool_size: Size | has_cutouts: Bool {
-  usual             | 10         | 320         | 240          | 4096            | false
-  small_pool        | 10         | 320         | 240          | 320             | false
-  large             | 10         | 640         | 480          | 4096            | false
-  few_rooms         | 3          | 320         | 240          | 4096            | false
-  grates            | 10         | 320         | 240          | 4096            | true
-  grates_small_pool | 10         | 320         | 240          | 320             | true
-  grates_large      | 10         | 640         | 480          | 4096            | true
+// A canopy is one large square that's never seen.
+type Extra = nothing | cutouts | solid_canopy | holed_canopy
+
+table Load          | rooms: Int | width: Side | height: Side | pool_size: Size | extra: Extra {
+  usual             | 10         | 320         | 240          | 4096            | :nothing
+  small_pool        | 10         | 320         | 240          | 320             | :nothing
+  large             | 10         | 640         | 480          | 4096            | :nothing
+  few_rooms         | 3          | 320         | 240          | 4096            | :nothing
+  grates            | 10         | 320         | 240          | 4096            | :cutouts
+  grates_small_pool | 10         | 320         | 240          | 320             | :cutouts
+  grates_large      | 10         | 640         | 480          | 4096            | :cutouts
+  solid_canopy      | 10         | 320         | 240          | 4096            | :solid_canopy
+  holed_canopy      | 10         | 320         | 240          | 4096            | :holed_canopy
 }
 
 fn main() {
@@ -42,8 +47,7 @@ fn main() {
 
 fn walk<Pixel: Plain + Equal>(load: Load, to_pixel: fn(Int) -> Pixel, to_int: fn(Pixel) -> Int) {
   textures = make_textures(load, to_pixel)
-  var level = Maze(load.rooms)
-  if load.has_cutouts { level.add_cutouts() }
+  var level = make_level(load)
 
   var renderer = Renderer(load.width, load.height, load.pool_size, to_pixel(0))
   var spent = 0s, digest = 0, runs = 0, kept = 0, bands = 0
@@ -70,8 +74,7 @@ fn walk<Pixel: Plain + Equal>(load: Load, to_pixel: fn(Int) -> Pixel, to_int: fn
 
 fn walk_on_display<Pixel: Plain + Equal>(load: Load, to_pixel: fn(Int) -> Pixel) {
   textures = make_textures(load, to_pixel)
-  var level = Maze(load.rooms)
-  if load.has_cutouts { level.add_cutouts() }
+  var level = make_level(load)
 
   // The display's rows are padded to a power of two.
   (width, stride) = (load.width, 1 << load.width.bit_width())
@@ -107,6 +110,18 @@ fn walk_on_display<Pixel: Plain + Equal>(load: Load, to_pixel: fn(Int) -> Pixel)
   Log.line("{load.name}: {by_copy} us to draw and copy a frame, {straight} us to draw into place")
 }
 
+fn make_level(load: Load) -> Maze {
+  var level = Maze(load.rooms)
+  match load.extra {
+    :nothing => {}
+    :cutouts => level.add_cutouts()
+    :solid_canopy => level.add_canopy(0)
+    :holed_canopy => level.add_canopy(grate_texture)
+  }
+
+  level
+}
+
 fn make_textures<Pixel: Plain + Equal>(
   load: Load,
   to_pixel: fn(Int) -> Pixel,
@@ -117,7 +132,7 @@ fn make_textures<Pixel: Plain + Equal>(
     Texture(width, height, List.filled_by(width * height, at => to_pixel(at * 31 + i * 977)))
   })
 
-  if load.has_cutouts {
+  if load.extra is :cutouts | :holed_canopy {
     textures.push(cut_out(cutouts.is_in_grate, to_pixel))
     textures.push(cut_out((x, y) => cutouts.limb_at(x, y) is not none, to_pixel))
   }
