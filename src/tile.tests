@@ -1,9 +1,12 @@
 // Where the edges of texels fall on the screen, however large or small they're drawn.
 
-import ./camera { Camera, Side }
+import random { Rng }
+
+import ./camera { Camera, Side, max_side }
+import ./plain
 import ./polygon { Polygon }
 import ./renderer { Counts, Frame, Renderer }
-import ./scenes { panel }
+import ./scenes { World, panel }
 import ./texture { Texture }
 
 const ahead = Camera { eye: Point(0, 0, 0) }
@@ -52,4 +55,116 @@ test "a tie in the middle of an enlarged texture takes the later texel, from eit
   behind = Camera { eye: Point(0, 160, 0), yaw: 180.0 }
   expect drawn(2 * half + 1, 1, ahead, wall, "AB") == stripes("AB", half) + stripes("B", 1)
   expect drawn(2 * half + 1, 1, behind, wall, "AB") == stripes("B", 1) + stripes("BA", half)
+}
+
+// Solid polygons, those with holes and sprites find their texels in different ways.
+type Kind = solid | holed | sprite
+
+// Each texel is its own position. The first is a hole if there are any, and shows a background
+// of 0.
+fn numbered(kind: Kind, width: Side, height: Side) -> Texture<Int> {
+  texels = List.filled_by(width * height, at => at)
+  Texture.keyed(width, height, texels, if kind is :holed { 0 } else { -1 })
+}
+
+// Checks the pixels on both sides of each change of texel, and at the ends of the screen.
+fn check_edges(
+  screen: (Side, Side),
+  camera: Camera,
+  polygon: Polygon,
+  tile: Tile,
+  texture: Texture<Int>,
+) {
+  (width, height) = screen
+  lens = Lens.of(camera, width, height) else panic("the camera is good")
+  var renderer = Renderer(width, height, width, 0)
+  pixels = renderer.draw(camera, [polygon], [texture]).pixels
+  step = if width > height { 1 } else { width }
+  for at, texel in pixels {
+    if pixels.get(at - step) == texel and pixels.get(at + step) == texel { continue }
+    (x, y) = (at % width, at / width)
+    if plain.cast(lens, x, y, polygon) is none { continue }
+    expect plain.is_near(texel, (texture.width, texture.height), polygon, tile, lens, x, y)
+  }
+}
+
+// A number from 1 up to 2^bits, which is as likely to be small as large.
+fn any_scale(edit rng: Rng, bits: Int) -> Int { rng.between(1, 1 << rng.between(0, bits)) }
+
+fn any_step(edit rng: Rng, reach: Int) -> Vector {
+  Vector {
+    x: rng.between(-reach, reach),
+    y: rng.between(-reach, reach),
+    z: rng.between(-reach, reach),
+  }
+}
+
+fn moved(point: Point, a: Vector, i: Int, b: Vector, j: Int) -> Point {
+  Point(point.x + a.x * i + b.x * j, point.y + a.y * i + b.y * j, point.z + a.z * i + b.z * j)
+}
+
+test "however large a texel is drawn, its edges are within a fiftieth of a pixel" (
+  seed: u64,
+  kind: Kind,
+) {
+  var rng = random.new(seed)
+  long = any_scale(edit rng, 11)
+  screen: (Side, Side) = if rng.chance(0.7) { (long, 4) } else { (4, long) }
+  many = any_scale(edit rng, 14)
+  (width, height) = if rng.chance(0.5) { (many, 2) } else { (2, many) }
+
+  // The camera looks at a place where four texels meet, from near or far, and may zoom in on it.
+  middle = Point(rng.between(-9999, 9999), rng.between(-9999, 9999), rng.between(-9999, 9999))
+  back = any_step(edit rng, any_scale(edit rng, 10))
+  camera = Camera {
+    eye: moved(middle, back, -1, back, 0),
+    yaw: F64(back.x).atan2(F64(back.y)).to_degrees() + 0.2 * rng.float(),
+    pitch: F64(back.z).atan2(F64(back.x).hypot(F64(back.y))).to_degrees(),
+    roll: 360.0 * rng.float(),
+    field_of_view: F64(any_scale(edit rng, 7)),
+  }
+
+  reach = any_scale(edit rng, (30_000 / max(many, 2)).bit_width() - 1)
+  (right, down) = (any_step(edit rng, reach), any_step(edit rng, reach))
+  (column, row) = (rng.below(width + 1), rng.below(height + 1))
+  corners = [(0, 0), (0, height), (width, height), (width, 0)].map(
+    ((i, j)) => moved(middle, right, i - column, down, j - row)
+  )
+
+  foot = Point { ..middle, z: middle.z - reach * row }
+  polygon = if kind is :sprite {
+    Polygon.sprite(0, 0, foot, 2 * reach * (width / 2 + 1), reach * height, camera)
+  } else {
+    Polygon(0, corners, tile_of(corners)) catch :no_area { return }
+  }
+
+  check_edges(screen, camera, polygon, tile_of(polygon.corners), numbered(kind, width, height))
+}
+
+// One copy that fills a parallelogram.
+fn tile_of(corners: [Point]) -> Tile {
+  Tile { texture: 0, top_left: corners[0], top_right: corners[3], bottom_left: corners[1] }
+}
+
+test "any tile on any polygon has its texels within a fiftieth of a pixel" (
+  seed: u64,
+  world: World,
+) {
+  var rng = random.new(seed)
+  camera = scenes.random_camera(edit rng, world)
+  for kind in [Kind.solid, :holed, :solid, :holed] {
+    tile = tile_of(List.filled_by(4, _ => scenes.random_point(edit rng, world)))
+    corners = scenes.random_polygon(edit rng, world, 0).corners
+    polygon = Polygon(0, corners, tile) catch :tile_has_no_area { continue }
+    texture = numbered(kind, any_scale(edit rng, 6), any_scale(edit rng, 6))
+    check_edges((rng.between(4, 200), 3), camera, polygon, tile, texture)
+  }
+}
+
+test "texels are as sharp at the far end of the longest span" {
+  (size, yaw, kind) = (each(7, 1000), each(0.0, 31.0, -44.0), each(Kind.solid, Kind.holed))
+  corners = panel(0, 9000, 0).corners.map(corner => Point { ..corner, x: 10 * corner.x })
+  tile = tile_of(panel(0, 9000, 0).corners)
+  camera = Camera { ..ahead, yaw, field_of_view: 60.0 }
+  check_edges((max_side, 1), camera, Polygon(0, corners, tile), tile, numbered(kind, size, 1))
 }
