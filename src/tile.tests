@@ -168,3 +168,18 @@ test "texels are as sharp at the far end of the longest span" {
   camera = Camera { ..ahead, yaw, field_of_view: 60.0 }
   check_edges((max_side, 1), camera, Polygon(0, corners, tile), tile, numbered(kind, size, 1))
 }
+
+// A wall along the y axis, which has one copy of its texture from y = `start` to `start + length`.
+fn receding(x: Int, end: Int, start: Int, length: Int, is_turned: Bool = false) -> Polygon {
+  corners = [Point(x, 0, 64), Point(x, 0, -64), Point(x, end, -64), Point(x, end, 64)]
+  (along, below) = (Point(x, start + length, 64), Point(x, start, -64))
+  (top_right, bottom_left) = if is_turned { (below, along) } else { (along, below) }
+  Polygon(0, corners, Tile { texture: 0, top_left: Point(x, start, 64), top_right, bottom_left })
+}
+
+test "a centre that's just where a copy starts takes its first texel, far along a wall" {
+  (x, column) = each((8, 160), (1, 160), (24, 161))
+  var renderer = Renderer(320, 240, 320, -1)
+  frame = renderer.draw(ahead, [receding(x, 4096, 0, 64)], [numbered(:solid, 64, 1)])
+  expect frame.pixels[120 * 320 + column] == 0
+}
