@@ -183,3 +183,24 @@ test "a centre that's just where a copy starts takes its first texel, far along 
   frame = renderer.draw(ahead, [receding(x, 4096, 0, 64)], [numbered(:solid, 64, 1)])
   expect frame.pixels[120 * 320 + column] == 0
 }
+
+test "every exact tie on a receding wall takes the later texel, across and down" (seed: u64) {
+  var rng = random.new(seed)
+  (width, x) = (2 * any_scale(edit rng, 11), any_scale(edit rng, 6) * (2 * rng.below(2) - 1))
+  (start, length) = (rng.between(-999, 999), any_scale(edit rng, 8) * (2 * rng.below(2) - 1))
+
+  // With up to 5 texels to a unit, a span may be 500,000 texels long.
+  size = length.abs() * rng.between(1, 5)
+  (kind, is_turned) = (each(Kind.solid, Kind.holed), rng.chance(0.5))
+  texture = if is_turned { numbered(kind, 1, size) } else { numbered(kind, size, 1) }
+  var renderer = Renderer(width, 1, width, 0)
+  frame = renderer.draw(ahead, [receding(x, 100_000, start, length, is_turned)], [texture])
+
+  for column, texel in frame.pixels {
+    // The centre's ray meets the wall at y = over / under.
+    (over, under) = (x * width, 2 * column + 1 - width)
+    if under.sign() != x.sign() or over / under >= 100_000 { continue }
+    (along, each_texel) = ((over - start * under) * size, length * under)
+    if along % each_texel == 0 { expect texel == (along / each_texel).floor_mod(size) }
+  }
+}
