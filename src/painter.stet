@@ -62,7 +62,7 @@ spec fn texel_in<Pixel: Plain>(
   if texture.is_sampled(skin) {
     texture.sampled_texel(skin, nearness, x, top + row)
   } else {
-    texture.texel_for(skin.path(nearness, top, spans, row), x)
+    texture.texel_for(skin.path(nearness, (texture.width, texture.height), top, spans, row), x)
   }
 }
 
@@ -201,7 +201,7 @@ pub fn Painter.paint_spans(
     return texture.paint_sampled(spans, top, skin, nearness, edit @canvas)
   }
 
-  skin.find_paths(nearness, top, spans, edit @paths)
+  skin.find_paths(nearness, (texture.width, texture.height), top, spans, edit @paths)
   texture.paint(spans, @paths, edit @canvas, frame[frame.size..], stride)
 }
 

@@ -106,7 +106,10 @@ pub fn is_near(
 fn is_among(texel: Int, size: Int, copies: [F64]) -> Bool {
   in_order = copies.sorted_by(place => place)
   (low, high) = (in_order[0], in_order[copies.size - 1])
-  holds(texel, size, (low + high) / 2.0, (high - low) / 2.0 * F64(size))
+
+  // A polygon that's edge on to its tile may lie all along an edge, where this test rounds too.
+  rounding = 4.0 * F64.epsilon() * (1.0 + high.abs())
+  holds(texel, size, (low + high) / 2.0, ((high - low) / 2.0 + rounding) * F64(size))
 }
 
 // Says whether `texel` holds the place that's `copies` along a texture of `size`, within `slack`.

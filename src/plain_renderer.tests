@@ -237,10 +237,9 @@ fn Placed.own_texel(self, x: Int, y: Int) -> Int {
 
 fn Placed.index_along(self, gradient: Gradient, size: Side, x: Int, y: Int) -> Int {
   over = gradient.at_origin + gradient.per_column * F64(x) + gradient.per_row * F64(y)
-  var copies = gradient.at_eye + over * (1.0 / F64(@depth.nearness.at(x, y)))
-  copies += 0.00390625 / F64(size)
+  var copies = with_leeway(gradient, size) + over * (1.0 / F64(@depth.nearness.at(x, y)))
   if @skin.repeats { copies -= copies.floor() }
-  (F32(copies) * F32(size)).to_int_clamped(0, size - 1)
+  (copies * F64(size)).to_int_clamped(0, size - 1)
 }
 
 // Every rounding here and above is part of the answer, so the order of the operations matters.
@@ -248,20 +247,33 @@ fn texel(owner: Placed, span: Run, x: Int, y: Int) -> Int {
   (nearness, texture) = (owner.depth.nearness, owner.texture)
   if texture.has_holes() or not owner.skin.repeats { return owner.own_texel(x, y) }
   anchor = if nearness.per_column > 0 { span.end - 1 } else { span.start }
+  far = span.start + span.end - 1 - anchor
   farness = 1.0 / F64(nearness.at(anchor, y))
   bend = F64(nearness.per_column) * farness
-  along = F32(x - anchor) / (1.0 + F32(bend) * F32(x - anchor))
+  at_far = F32(F64(nearness.at(far, y)) * farness)
+  along = F32(x - anchor) / (at_far + F32(bend) * F32(x - far))
   sample = Sample { x: F64(anchor), y: F64(y), farness, bend, along }
   row = sample.texel(owner.skin.down, texture.height)
   texture.texel(row * texture.width + sample.texel(owner.skin.across, texture.width))
+}
+
+fn with_leeway(gradient: Gradient, size: Side) -> F64 {
+  gradient.at_eye + min(gradient.leeway, 0.00390625 / F64(size))
 }
 
 data Sample { x: F64, y: F64, farness: F64, bend: F64, along: F32 }
 
 fn Sample.texel(self, gradient: Gradient, size: Side) -> Int {
   from_eye = (gradient.at_origin + gradient.per_column * @x + gradient.per_row * @y) * @farness
-  start = gradient.at_eye + from_eye
-  rate = F32(gradient.per_column * @farness - from_eye * @bend)
-  copies = F32(start - start.floor()) + 0.00390625 / F32(size) + rate * @along
+  at_anchor = with_leeway(gradient, size) + from_eye
+  texels = (at_anchor - at_anchor.floor()) * F64(size)
+  edge = (texels + 0.5).floor()
+  rate = (gradient.per_column * @farness - from_eye * @bend) * F64(size)
+
+  // Both terms are moved towards the later texel, by 2 and 7 roundings of an F32.
+  start = F32(texels - edge + (texels - edge).abs() * 2.0 / 16_777_216.0)
+  step = F32(rate + rate.abs().copysign(F64(@along)) * 7.0 / 16_777_216.0)
+  middle = F32((edge + 0.5) * (1.0 / F64(size)))
+  copies = (start + step * @along).floor() * (1.0 / F32(size)) + middle
   ((copies - copies.floor()) * F32(size)).to_int_clamped(0, size - 1)
 }

@@ -26,7 +26,7 @@ pub spec fn Sampler.position_for(self, x: Int, y: Int) -> u32 {
 pub inline fn Sampler.position(self, x: i32, y: i32) -> u32 {
   claim result < @width * @height
 
-  (across, down) = @skin.copies_at(@nearness, F64(x), F64(y))
+  (across, down) = @skin.copies_at(@nearness, (@width, @height), F64(x), F64(y))
   position(@texel_at(down, @height), @texel_at(across, @width), @width, @height)
 }
 
@@ -35,9 +35,8 @@ pub inline fn Sampler.position(self, x: i32, y: i32) -> u32 {
 inline fn Sampler.texel_at(self, copies: F64, size: Side) -> u32 {
   claim result < size
 
-  nudged = copies + F64(nudge) / F64(size)
-  in_copy = if @skin.repeats { nudged - nudged.floor() } else { nudged }
-  whole(F32(in_copy) * F32(size), size)
+  in_copy = if @skin.repeats { copies - copies.floor() } else { copies }
+  whole(F32((in_copy * F64(size)).floor()), size)
 }
 
 // Paints a span on each row of `canvas`, which starts at the row `top`. Returns how many texels it

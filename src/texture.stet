@@ -65,7 +65,7 @@ internal inline fn Texture.texel(self, position: Size) -> Pixel { @texels[positi
 // The texel that the pixel in column x takes, in a span that follows `path`.
 internal spec fn Texture.texel_for(self, path: Path, x: Int) -> Pixel {
   opaque
-  @texels[@position_of(@in_texels(@nudged(path).place_of(i32.wrap(x))))]
+  @texels[@position_of(@in_texels(path.place_of(i32.wrap(x), @texel_size())))]
 }
 
 // Pixels are painted in blocks of this many, though a span's last block may be shorter.
@@ -219,21 +219,17 @@ inline fn Belt.advance<Pixel: Plain>(
     @in_texels.set(lane, texture.in_texels(@in_copies.get(lane)))
   }
 
-  path = texture.nudged(paths.get(next.row))
+  (path, texel) = (paths.get(next.row), texture.texel_size())
   for lane in 0..block_size {
-    @in_copies.set(lane, path.place_of(i32(next.start) + i32(lane)))
+    @in_copies.set(lane, path.place_of(i32(next.start) + i32(lane), texel))
   }
 
   @oldest = (@oldest + 1) % belt_length
 }
 
-// A centre that's exactly between two texels would get either one by chance of rounding, or at the
-// texture's edge, the one from the opposite edge. Moving on by this much of a texel settles it.
-const nudge: F32 = 0.00390625
-
-inline fn Texture.nudged(self, path: Path) -> Path {
-  across = path.start.across + nudge / F32(@width)
-  Path { ..path, start: Place { across, down: path.start.down + nudge / F32(@height) } }
+// The width and the height of a texel, in copies of the texture.
+inline fn Texture.texel_size(self) -> Place {
+  Place { across: 1.0 / F32(@width), down: 1.0 / F32(@height) }
 }
 
 inline fn Texture.in_texels(self, copies: Place) -> Place {

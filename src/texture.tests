@@ -108,8 +108,7 @@ test "each pixel gets the texel that its ray hits" (seed: u64, world: World) {
 test "a place that's rounded onto the far edge takes the last texel" {
   var spans = no_runs, paths = Paths {}, canvas = [List.filled(1, -1)]
   (spans.start[0], spans.end[0]) = (0, 1)
-  paths.across.start[0] = (-nudge / 3.0).nextafter(-1.0)
-  paths.down.start[0] = (-nudge / 2.0).nextafter(-1.0)
+  (paths.across.middle[0], paths.down.middle[0]) = (-1.0e-10, -1.0e-10)
   _ = numbered(3, 2).paint(spans, paths, edit canvas, [], 1)
   expect canvas[0] == [5]
 }

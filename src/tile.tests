@@ -161,6 +161,16 @@ test "any tile on any polygon has its texels within a fiftieth of a pixel" (
   }
 }
 
+test "a floor that lies all along an edge of its tile takes the later texel" {
+  kind = each(Kind.solid, Kind.holed)
+  corners = [Point(-900, 900, -50), Point(-900, 0, -50), Point(900, 0, -50), Point(900, 900, -50)]
+  tile = tile_of([Point(0, 0, 50), Point(0, 175, 50), Point(0, 0, 0), Point(0, 200, 75)])
+  var renderer = Renderer(40, 40, 40, 0)
+  camera = Camera { ..ahead, yaw: 13.0, pitch: -70.0, field_of_view: 40.0 }
+  frame = renderer.draw(camera, [Polygon(0, corners, tile)], [numbered(kind, 52, 1)])
+  expect frame.pixels.all(texel => texel == 0)
+}
+
 test "texels are as sharp at the far end of the longest span" {
   (size, yaw, kind) = (each(7, 1000), each(0.0, 31.0, -44.0), each(Kind.solid, Kind.holed))
   corners = panel(0, 9000, 0).corners.map(corner => Point { ..corner, x: 10 * corner.x })
@@ -196,11 +206,41 @@ test "every exact tie on a receding wall takes the later texel, across and down"
   var renderer = Renderer(width, 1, width, 0)
   frame = renderer.draw(ahead, [receding(x, 100_000, start, length, is_turned)], [texture])
 
+  lens = try Lens.of(ahead, width, 1)
   for column, texel in frame.pixels {
     // The centre's ray meets the wall at y = over / under.
-    (over, under) = (x * width, 2 * column + 1 - width)
+    (over, under) = (x * lens.corner.y, lens.corner.x + column * lens.right.x)
     if under.sign() != x.sign() or over / under >= 100_000 { continue }
     (along, each_texel) = ((over - start * under) * size, length * under)
     if along % each_texel == 0 { expect texel == (along / each_texel).floor_mod(size) }
   }
+}
+
+test "the greatest enlargement is as sharp, a whole world away from where its tile starts" {
+  // From 1 unit away, in the narrowest view of the longest row, a unit is 938,000 pixels long.
+  (far, kind) = (99_999, each(Kind.solid, Kind.holed))
+  camera = Camera { eye: Point(far, 0, far), yaw: 0.013 * F64(each(-9..=9)), field_of_view: 1.0 }
+  corners = [(-1, 1), (-1, -1), (1, -1), (1, 1)].map(((x, z)) => Point(far + x, 1, far + z))
+  tile = tile_of([(0, 0), (-1, 1), (0, 2), (1, 1)].map(((x, z)) => Point(x - far, 1, z - far)))
+  check_edges((max_side, 1), camera, Polygon(0, corners, tile), tile, numbered(kind, 999, 7))
+}
+
+test "a wall with two texels to a pixel takes every later one, though the camera is rounded" {
+  // On these screens, rounding moves the rays by about a 20,000th of a pixel.
+  (width, height) = each((1806, 2), (1809, 2), (1920, 4), (4000, 2))
+  (kind, roll) = (each(Kind.solid, Kind.holed), each(0.0, 180.0))
+  corners = panel(0, width, 0).corners
+  below = Point { ..corners[0], z: width - 2 }
+  tile = Tile { ..tile_of(corners), bottom_left: below }
+  var renderer = Renderer(width, height, width, 0)
+  frame = renderer.draw(
+    Camera { ..ahead, roll },
+    [Polygon(0, corners, tile)],
+    [numbered(kind, 2 * width, 2)],
+  )
+
+  // With an odd width, the rows' centres are where a copy starts, and otherwise in its middle.
+  first = 2 * width * (1 - width % 2) + 1
+  upright = List.filled_by(width, x => first + 2 * x).repeat(height)
+  expect frame.pixels == if roll == 0.0 { upright } else { upright.reversed() }
 }

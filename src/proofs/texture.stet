@@ -23,7 +23,7 @@ spec fn Block.place<Pixel: Plain>(
   texture: Texture<Pixel>,
   paths: Paths,
 ) -> Place {
-  texture.nudged(paths.get(@row)).place_of(i32(@start + lane))
+  paths.get(@row).place_of(i32(@start + lane), texture.texel_size())
 }
 
 // Each stage holds the numbers of the block that has got that far.
