@@ -78,3 +78,47 @@ test "a wall with a texel to each pixel, half of them holes, stays within the li
   screen = Screen { width, height, pool_size }
   expect screen.refusals([ahead], [tiled(1, width / 2, 64, 0)], [texture]) == Int(pool_size == 10)
 }
+
+test "no holes take a renderer past the limit, whether its frames are drawn or refused" (
+  seed: u64,
+) {
+  var rng = random.new(seed)
+  screen = Screen {
+    width: rng.between(1, 400),
+    height: rng.between(1, 48),
+    pool_size: rng.below(1 << rng.between(1, 10)),
+  }
+
+  // Each layer has about a texel to a pixel, and few holes or many.
+  shares = List.filled_by(rng.between(1, 4), _ => rng.float().powi(rng.between(1, 4)))
+  textures = shares.map(share => holed(_ => rng.chance(share)))
+  polygons =
+    List.filled_by(shares.size, i => tiled(i, 4 * screen.width + i, rng.between(200, 900), i))
+  cameras = List.filled_by(2, _ => Camera { ..ahead, roll: 45.0 * F64(rng.below(8)) })
+  _ = screen.refusals(cameras, polygons, textures)
+}
+
+test "strips that fill the pool in turn, and are then covered, don't each keep its memory" {
+  // Each strip has one row of bars, and then a plate in front. The bars go in first, since their
+  // corner that's off the screen is the nearer. The plate's only hole is off the screen too.
+  var polygons = List<Polygon>()
+  for strip in 0..128 {
+    (y, top) = (20_480 + 10 * strip, 32 * strip - 2032)
+    (high, low) = (y * top / 2048, y * (top - 1) / 2048)
+    bars = [(-4000, y, high), (-4000, y, low), (4000, y + 8, low), (4000, y + 8, high)]
+    plate = [(-4000, high + 15), (-4000, low - 15), (4000, low - 15), (4000, high + 15)]
+    polygons.push(striped(2 * strip, bars.map(((x, depth, z)) => Point(x, depth, z)), y / 1024))
+    polygons.push(striped(2 * strip + 1, plate.map(((x, z)) => Point(x, y + 1, z)), 16_000))
+  }
+
+  camera = Camera { ..ahead, field_of_view: 2.0 * F64(160.0 / 2048.0).atan().to_degrees() }
+  screen = Screen { width: 320, height: 4096, pool_size: 800 }
+  expect screen.refusals([camera], polygons, [Texture<u16>.keyed(2, 1, [1, 0], 0)]) == 0
+}
+
+// Its texture repeats at this interval, from its first corner.
+fn striped(number: Int, corners: [Point], interval: Int) -> Polygon {
+  top_right = Point { ..corners[0], x: corners[0].x + interval }
+  tile = Tile { texture: 0, top_left: corners[0], top_right, bottom_left: corners[1] }
+  Polygon(number, corners, tile)
+}
