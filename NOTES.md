@@ -17,6 +17,7 @@ None.
 11. No pixel of my buffer that's outside the picture's rectangle is changed.
 12. A polygon with holes that's wholly hidden by polygons without holes never gets a frame refused.
 13. However large a texel is drawn, its edges are within a fiftieth of a pixel of where the rays put them, and a centre that's exactly between two texels takes the later one, within README.md's limits.
+14. A renderer never takes more memory than README.md says, whether it draws a frame or refuses it.
 
 ## Other rules
 - A pixel is sampled at its centre. A centre that's exactly on an edge belongs to the polygon on its right, or under a level edge, to the one below.

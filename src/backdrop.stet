@@ -26,7 +26,13 @@ pub type Backdrop { scraps: List<Scrap> = [] }
 pub fn Backdrop.new() -> Backdrop { Backdrop {} }
 
 pub fn Backdrop.fill(edit self, spans: Spans) {
+  var count = 0
+  for strip in 0..spans.band.strip_count() {
+    count += spans.slots(strip).count(slot => slot.surface != gap)
+  }
+
   @scraps.clear()
+  @scraps.reserve_exact(count)
   for strip in 0..spans.band.strip_count() {
     (top, slots) = (spans.band.top_of(strip), spans.slots(strip))
     bottom = top + spans.band.height_of(strip)

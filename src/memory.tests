@@ -122,3 +122,24 @@ fn striped(number: Int, corners: [Point], interval: Int) -> Polygon {
   tile = Tile { texture: 0, top_left: corners[0], top_right, bottom_left: corners[1] }
   Polygon(number, corners, tile)
 }
+
+test "polygons that take the most memory stay within the limit, just after their lists double" {
+  // Each has holes, needs an outline, is seen, and has a number that looks like a repeat at first.
+  count = each(1025, 2049)
+  polygons = List.filled_by(count, i => {
+    (x, z) = (i % 32 * 16 - 256, i / 32 * 8 - 260)
+    corners = [(0, 4), (0, 0), (4, 0), (6, 2), (4, 4)]
+    striped(i << 32, corners.map(((right, up)) => Point(x + right, 256, z + up)), 999)
+  })
+
+  screen = Screen { width: 128, height: 132, pool_size: 40 }
+  expect screen.refusals([ahead], polygons, [Texture<u16>.keyed(2, 1, [1, 0], 0)]) == 0
+}
+
+test "a row that has a full pool of bars, and is offered as many again, stays within the limit" {
+  pool_size = each(257, 1025)
+  screen = Screen { width: 4 * pool_size, height: 1, pool_size }
+  polygons = [0, 1].map(i => tiled(i, 2 * pool_size, 4, i))
+  textures = [Texture<u16>.keyed(4, 1, [1, 0, 0, 0], 0), Texture<u16>.keyed(4, 1, [0, 0, 1, 0], 0)]
+  expect screen.refusals([ahead], polygons, textures) == 1
+}

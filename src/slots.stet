@@ -256,7 +256,11 @@ inline fn cut_in(
   }
 
   spec before = slots
-  if moved.size <= after - first { moved.grow_to(after - first + 1, left_edge) }
+  if moved.size <= after - first {
+    moved.reserve_exact(after - first + 1 - moved.size)
+    moved.grow_to(after - first + 1, left_edge)
+  }
+
   moved[0] = slot
   var lefts = first, rights = 1, edge = slots[first - 1].end
   for at in first..after {

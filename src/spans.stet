@@ -55,6 +55,7 @@ pub type Spans {
   uncut: List<Runs> = [],   // room for `cut_holes` to work in
   moved: List<Slot> = [],   // room for `splice` to work in
   peak: Int = 0,            // the most spans that were held at once since `clear`
+  freed: Int = 0,           // spans that were removed since the strips last gave back memory
   pub readonly runs: Int = 0,
   pub readonly split: Int = 0,
   pub readonly discarded: Int = 0,
@@ -141,6 +142,7 @@ pub simd fn Spans.clear(edit self, band: Band, width: Side) {
   }
 
   @openings.open(band, width)
+  @freed = 0
   (@band, @width, @peak, @runs, @split, @discarded) = (band, width, 0, 0, 0, 0)
 }
 
@@ -174,14 +176,15 @@ pub simd fn Spans.insert(
         and (old @openings).has(x, y)
         and wins(surfaces[surface], was, surfaces, x, y)
         and not (stencil is some(holes) and holes.has_hole(x, y))
-      identical(
-        @owner(strip, row, x),
-        if is_won {
-          Owner { surface, farthest: surfaces[surface].extent.farthest }
-        } else {
-          was
-        },
-      )
+      fails
+        or identical(
+          @owner(strip, row, x),
+          if is_won {
+            Owner { surface, farthest: surfaces[surface].extent.farthest }
+          } else {
+            was
+          },
+        )
     }
   }
 
@@ -218,7 +221,10 @@ pub simd fn Spans.insert(
   // Holes are only looked for in what's been won, so a hidden polygon's cost nothing.
   if stencil is some(holes) and not @pieces.is_empty() {
     swap(edit @pieces, edit @uncut)
-    cut_holes(@uncut, holes, top, edit @pieces)
+
+    // One row can't have more pieces than pixels.
+    room = if @band.size() == 1 and @capacity >= @width { none } else { some(@capacity) }
+    cut_holes(@uncut, holes, top, room, edit @pieces)
     prove every piece in @pieces { is_at_most(slots[first - 1].end, piece.start) } by {
       pieces_start_past(piece, @pieces, slots[first - 1].end)
     }
@@ -247,6 +253,16 @@ pub simd fn Spans.insert(
   }
 
   if @strips[strip].is_crowded() and @band.grain.finer is some(grain) { fail Crowded { grain } }
+  @freed += tally.removed
+  if @freed > @capacity / 8 { @give_back_memory() }
+}
+
+// Without this, each strip in turn could fill the pool, be covered, and keep the memory.
+fn Spans.give_back_memory(edit self) {
+  claim identical(self, Spans { ..old self, freed: 0 })
+
+  for edit strip in @strips { strip.slots.shrink_to_fit() }
+  @freed = 0
 }
 
 // Says whether `insert` would give a surface any pixel if it had no holes, and gives it none.
@@ -413,18 +429,23 @@ inline fn find_pieces(
   if growing.rows() != 0 { pieces.push(growing) }
 }
 
-// Sets `pieces` to the longest stretches of `uncut` that have no hole.
-simd fn cut_holes(uncut: [Runs], stencil: Stencil, top: Int, edit pieces: List<Runs>) {
+// Sets `pieces` to the longest stretches of `uncut` that have no hole. It fails as soon as there
+// are more than `room`, so that a pool's memory isn't overrun just to find that it's full.
+simd fn cut_holes(uncut: [Runs], stencil: Stencil, top: Int, room: Size?, edit pieces: List<Runs>) {
   proved require every whole in uncut { whole.is_tidy() and is_at_most(left_edge.end, whole.start) }
+  claim if room is none { succeeds }
   claim every piece in pieces { piece.is_tidy() }
-  claim every row in 0..strip_height {
-    every x: Int {
-      any_has(pieces, row, x) == (any_has(uncut, row, x) and not stencil.has_hole(x, top + row))
+  claim if succeeds {
+    every row in 0..strip_height {
+      every x: Int {
+        any_has(pieces, row, x) == (any_has(uncut, row, x) and not stencil.has_hole(x, top + row))
+      }
     }
   }
 
   simd512.enable()
   pieces.clear()
+  var count = 0
   for at, whole in uncut {
     invariant every row in 0..strip_height {
       every x: Int {
@@ -433,23 +454,33 @@ simd fn cut_holes(uncut: [Runs], stencil: Stencil, top: Int, edit pieces: List<R
       }
     }
 
-    add_solid_parts(whole, stencil, top, edit pieces)
+    add_solid_parts(whole, stencil, top, room, edit count, edit pieces)
   }
 }
 
-// Each row moves on by a pixel at a time, from its own start.
-inline fn add_solid_parts(whole: Runs, stencil: Stencil, top: Int, edit pieces: List<Runs>) {
+// Each row moves on by a pixel at a time, from its own start. `count` counts the stretches.
+inline fn add_solid_parts(
+  whole: Runs,
+  stencil: Stencil,
+  top: Int,
+  room: Size?,
+  edit count: Int,
+  edit pieces: List<Runs>,
+) {
   proved require is_at_most(left_edge.end, whole.start), every piece in pieces { piece.is_tidy() }
   claim every piece in pieces { piece.is_tidy() }
-  claim every row in 0..strip_height {
-    every x: Int {
-      any_has(pieces, row, x)
-        == (any_has(old pieces, row, x)
-          or (whole.has(row, x) and not stencil.has_hole(x, top + row)))
+  claim if room is none { succeeds }
+  claim if succeeds {
+    every row in 0..strip_height {
+      every x: Int {
+        any_has(pieces, row, x)
+          == (any_has(old pieces, row, x)
+            or (whole.has(row, x) and not stencil.has_hole(x, top + row)))
+      }
     }
   }
 
-  var growing = no_runs, rest = whole
+  var growing = no_runs, rest = whole, was_solid: Rows = 0
   spec var steps = 0
   while rest.rows() != 0 {
     invariant rest.end == whole.end, is_at_most(whole.start, rest.start)
@@ -471,6 +502,9 @@ inline fn add_solid_parts(whole: Runs, stencil: Stencil, top: Int, edit pieces: 
     }
 
     solid = stencil.solid_rows(rest.rows(), rest.start, top)
+    count += (solid & ~was_solid).count_ones()
+    if room is some(most) and count > most { fail PoolFull {} }
+    was_solid = solid
     grow(edit growing, next.on(solid, no_runs), next.end, whole.end, edit pieces)
     rest.start = next.end
     spec steps += 1
