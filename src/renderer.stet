@@ -314,14 +314,8 @@ fn Renderer.resolve_next(
       and result.bottom <= progress.solid.top <= @height
   }
 
-  claim if succeeds {
-    @spans.is_valid() and @spans.band == result and @spans.width == @width
-  }
-
-  claim if succeeds {
-    @spans.fits_the_pool() and @shows_no_hole(textures, shot.lens)
-  }
-
+  claim if succeeds { @spans.band == result and @spans.width == @width }
+  claim if succeeds { @is_sound(textures, shot.lens) }
   claim if succeeds { last Renderer.resolve(_, result, _, _, _) returned _ }
   claim if fails { fails :pool_full(_) and not @pool_holds_a_row() }
 
@@ -357,14 +351,8 @@ fn Renderer.fit(
     result.top == old cursor.top and cursor.top == result.bottom and result.bottom <= end
   }
 
-  claim if succeeds {
-    @spans.is_valid() and @spans.band == result and @spans.width == @width
-  }
-
-  claim if succeeds {
-    @spans.fits_the_pool() and @shows_no_hole(textures, shot.lens)
-  }
-
+  claim if succeeds { @spans.band == result and @spans.width == @width }
+  claim if succeeds { @is_sound(textures, shot.lens) }
   claim if succeeds { last Renderer.resolve(_, result, _, _, _) returned _ }
   claim if fails { fails :pool_full(_) and not @pool_holds_a_row() }
 
@@ -435,7 +423,7 @@ simd fn Renderer.resolve(
 
   @queues[Int(layer)].rewind()
   while @queues[Int(layer)].next(@spans.openings, @scene, shot) is some(id) {
-    invariant @spans.is_valid(), @spans.fits_the_pool(), @shows_no_hole(textures, shot.lens)
+    invariant @is_sound(textures, shot.lens)
     decreases @queues[Int(layer)].work_left()
 
     if layer is :holed or not textures[shot.polygon(id).tile.texture].has_holes() {
@@ -448,10 +436,15 @@ simd fn Renderer.resolve(
 
 // Keeps just the deferred polygons that the band's solid ones, which are all in, don't hide.
 fn Renderer.drop_hidden(edit self, shot: Shot) {
+  proved require @spans.is_valid()
+  claim @spans.is_valid(), @keeps_the_spans_of(old self, shot.lens)
+
   if @deferred.is_empty() { return }
   @spans.reopen()
   var kept = 0
   for at in 0..@deferred.size {
+    invariant @spans.is_valid(), @keeps_the_spans_of(old self, shot.lens)
+
     @deferred[kept] = @deferred[at]
     kept += Int(@would_show(@deferred[at], shot))
   }
@@ -461,32 +454,79 @@ fn Renderer.drop_hidden(edit self, shot: Shot) {
 
 // Inserts the backdrop's spans on the rows of the band.
 fn Renderer.restore_backdrop(edit self, shot: Shot, textures: [Texture<Pixel>]) {
+  proved require @is_sound(textures, shot.lens)
+  claim @spans.is_valid()
+  claim if succeeds { @is_sound(textures, shot.lens) }
+  claim if succeeds { Spans.insert never failed }
+  claim if @spans.band.size() == 1 and @spans.capacity >= @spans.width { never fails PoolFull }
+  claim if fails Crowded { grain } { grain.bits < @spans.band.grain.bits }
+
   band = @spans.band
-  for scrap in @backdrop.meeting(band) {
-    stencil = @surfaces.stencil(scrap.surface, textures, shot.lens)
+  for at in @backdrop.first_in(band)..@backdrop.first_below(band) {
+    invariant @is_sound(textures, shot.lens)
+
+    scrap = @backdrop.scraps[at]
     for strip in band.strip_of(scrap.top)..=band.strip_of(scrap.bottom - 1) {
+      invariant @is_sound(textures, shot.lens)
+
       runs = scrap.spans_from(band.top_of(strip)).on(band.rows_of(strip), no_runs)
-      @spans.insert(strip, runs, scrap.surface, @surfaces.all, stencil)
+      @insert_runs(strip, runs, scrap.surface, textures, shot.lens)
     }
   }
 }
 
 // Inserts a polygon's runs on the rows of the band.
 inline fn Renderer.insert(edit self, id: u32, shot: Shot, textures: [Texture<Pixel>]) {
+  proved require @is_sound(textures, shot.lens)
+  claim @spans.is_valid()
+  claim if succeeds { @is_sound(textures, shot.lens) }
+  claim if succeeds { Spans.insert never failed }
+  claim if @spans.band.size() == 1 and @spans.capacity >= @spans.width { never fails PoolFull }
+  claim if fails Crowded { grain } { grain.bits < @spans.band.grain.bits }
+
   (band, patch) = (@spans.band, @scene.patch(id))
   for strip in band.strip_of(patch.top)..=band.strip_of(patch.bottom - 1) {
+    invariant @is_sound(textures, shot.lens)
+
     runs = @open_runs(id, patch, strip, shot) else continue
     surface = @surfaces.position_of(id, @scene, shot)
-    stencil = @surfaces.stencil(surface, textures, shot.lens)
-    @spans.insert(strip, runs, surface, @surfaces.all, stencil)
+    @insert_runs(strip, runs, surface, textures, shot.lens)
   }
+}
+
+// Inserts a surface's runs on one strip, less its holes.
+inline fn Renderer.insert_runs(
+  edit self,
+  strip: Int,
+  runs: Runs,
+  surface: u32,
+  textures: [Texture<Pixel>],
+  lens: Lens,
+) {
+  proved require @is_sound(textures, lens), 0 <= strip < @spans.band.strip_count()
+  claim @spans.is_valid()
+  claim if succeeds { @is_sound(textures, lens) }
+  claim if succeeds { Spans.insert never failed }
+  claim if @spans.band.size() == 1 and @spans.capacity >= @spans.width { never fails PoolFull }
+  claim if fails Crowded { grain } { grain.bits < @spans.band.grain.bits }
+
+  stencil = @surfaces.stencil(surface, textures, lens)
+
+  // Without this step, only the prover's longer search finds the proof.
+  prove @shows_no_hole(textures, lens)
+  @spans.insert(strip, runs, surface, @surfaces.all, stencil)
 }
 
 // Says whether the band's spans leave any of a polygon's outline to be seen.
 simd fn Renderer.would_show(edit self, id: u32, shot: Shot) -> Bool {
+  proved require @spans.is_valid()
+  claim @spans.is_valid(), @keeps_the_spans_of(old self, shot.lens)
+
   simd512.enable()
   (band, patch) = (@spans.band, @scene.patch(id))
   for strip in band.strip_of(patch.top)..=band.strip_of(patch.bottom - 1) {
+    invariant @spans.is_valid(), @keeps_the_spans_of(old self, shot.lens)
+
     runs = @open_runs(id, patch, strip, shot) else continue
     surface = @surfaces.position_of(id, @scene, shot)
     if @spans.would_show(strip, runs, @surfaces.all[surface], @surfaces.all) { return true }
@@ -501,6 +541,15 @@ inline fn Renderer.open_runs(edit self, id: u32, patch: Patch, strip: Int, shot:
   if @spans.openings.meeting(patch, top) & rows == 0 { return none }
   runs = @scene.trace(id, top, rows, shot)
   if runs.overlap(@spans.openings.get(top)).rows() == 0 { none } else { runs }
+}
+
+// The band's spans are in order, fit the pool and have no holes.
+spec fn Renderer.is_sound(self, textures: [Texture<Pixel>], lens: Lens) -> Bool {
+  @spans.is_valid() and @spans.fits_the_pool() and @shows_no_hole(textures, lens)
+}
+
+spec fn Renderer.keeps_the_spans_of(self, before: Renderer<Pixel>, lens: Lens) -> Bool {
+  @spans.has_the_slots_of(before.spans) and @surfaces.keeps(before.surfaces, lens)
 }
 
 // Each pixel of the band is in a gap, or belongs to a surface that's solid there.

@@ -201,18 +201,8 @@ pub simd fn Spans.insert(
 
   simd512.enable()
   (rows, top) = (runs.rows(), @band.top_of(strip))
-  open = runs.overlap(@openings.get(top))
-  prove every row in 0..strip_height {
-    every x: Int {
-      open.has(row, x) == (runs.has(row, x) and @openings.has(x, top + row))
-    }
-  }
-
-  if open.rows() == 0 { return @discard(rows) }
-  offered = open.on(open.rows(), no_runs)
-  prove every row in 0..strip_height {
-    if open.size(row) > 0 { open.has(row, open.start[row]) and open.start[row] >= 0 }
-  }
+  offered = @open_part(runs, top)
+  if offered.rows() == 0 { return @discard(rows) }
 
   edit slots = @strips[strip].slots
   first = first_past(slots, offered.start)
@@ -254,15 +244,17 @@ pub simd fn Spans.insert(
 
   if @strips[strip].is_crowded() and @band.grain.finer is some(grain) { fail Crowded { grain } }
   @freed += tally.removed
-  if @freed > @capacity / 8 { @give_back_memory() }
+  if @freed > @capacity / 8 {
+    give_back_memory(edit @strips)
+    @freed = 0
+  }
 }
 
 // Without this, each strip in turn could fill the pool, be covered, and keep the memory.
-fn Spans.give_back_memory(edit self) {
-  claim identical(self, Spans { ..old self, freed: 0 })
+fn give_back_memory(edit strips: List<Strip>) {
+  claim identical(strips, old strips)
 
-  for edit strip in @strips { strip.slots.shrink_to_fit() }
-  @freed = 0
+  for edit strip in strips { strip.slots.shrink_to_fit() }
 }
 
 // Says whether `insert` would give a surface any pixel if it had no holes, and gives it none.
@@ -274,21 +266,68 @@ pub simd fn Spans.would_show(
   surfaces: [Surface],
 ) -> Bool {
   proved require @is_valid(), 0 <= strip < @band.strip_count()
-  claim @is_valid()
+  claim @is_valid(), @has_the_slots_of(old self)
+  claim @closes_only_nearer(old @openings, strip, surface.extent.nearest)
+
+  // It's only turned down if it wins none of the open pixels of its runs.
+  claim result or every row in 0..strip_height {
+    every x: Int {
+      (was, y) = ((old self).owner(strip, row, x), @band.top_of(strip) + row)
+      not (has_bit32(@band.rows_of(strip), row)
+        and runs.has(row, x)
+        and (old @openings).has(x, y)
+        and wins(surface, was, surfaces, x, y))
+    }
+  }
 
   simd512.enable()
   top = @band.top_of(strip)
-  open = runs.overlap(@openings.get(top))
-  (offered, slots) = (open.on(open.rows(), no_runs), @strips[strip].slots[..])
+  offered = @open_part(runs, top)
+  slots = @strips[strip].slots[..]
   first = first_past(slots, offered.start)
   find_pieces(slots, first, offered, surface, surfaces, top, @width, edit @pieces)
   if @pieces.is_empty() { @note_miss(strip, surface.extent.nearest) }
   not @pieces.is_empty()
 }
 
+pub spec fn Spans.has_the_slots_of(self, other: Spans) -> Bool {
+  every strip: Int { identical(@slots_of(strip), other.slots_of(strip)) }
+}
+
+// Returns the open pixels of `runs`, on the strip that starts at the row `top`.
+inline fn Spans.open_part(self, runs: Runs, top: Int) -> Runs {
+  proved require @is_valid()
+  claim result.is_tidy(), is_at_most(left_edge.end, result.start)
+  claim every row in 0..strip_height {
+    every x: Int {
+      result.has(row, x) == (runs.has(row, x) and @openings.has(x, top + row))
+    }
+  }
+
+  open = runs.overlap(@openings.get(top))
+  prove every row in 0..strip_height {
+    every x: Int {
+      open.has(row, x) == (runs.has(row, x) and @openings.has(x, top + row))
+    }
+  }
+
+  prove every row in 0..strip_height {
+    if open.size(row) > 0 { open.has(row, open.start[row]) and open.start[row] >= 0 }
+  }
+
+  open.on(open.rows(), no_runs)
+}
+
 // Pixels are closed for polygons that come later, so they're opened before starting from the
 // nearest again.
-pub fn Spans.reopen(edit self) { @openings.open(@band, @width) }
+pub fn Spans.reopen(edit self) {
+  claim if (old self).is_valid() { @is_valid() }
+  claim every y in @band.top..@band.bottom {
+    every x in 0..@width { @openings.has(x, y) }
+  }
+
+  @openings.open(@band, @width)
+}
 
 pub spec fn Spans.closes_only_nearer(self, before: Openings, strip: Int, depth: F32) -> Bool {
   every y: Int {
