@@ -251,7 +251,7 @@ fn texel(owner: Placed, span: Run, x: Int, y: Int) -> Int {
   farness = 1.0 / F64(nearness.at(anchor, y))
   bend = F64(nearness.per_column) * farness
   at_far = F32(F64(nearness.at(far, y)) * farness)
-  along = F32(x - anchor) / (at_far + F32(bend) * F32(x - far))
+  along = F32(x - anchor) / F32(bend).mul_add(F32(x - far), at_far)
   sample = Sample { x: F64(anchor), y: F64(y), farness, bend, along }
   row = sample.texel(owner.skin.down, texture.height)
   texture.texel(row * texture.width + sample.texel(owner.skin.across, texture.width))
@@ -270,10 +270,10 @@ fn Sample.texel(self, gradient: Gradient, size: Side) -> Int {
   edge = (texels + 0.5).floor()
   rate = (gradient.per_column * @farness - from_eye * @bend) * F64(size)
 
-  // Both terms are moved towards the later texel, by 2 and 7 roundings of an F32.
+  // Both terms are moved towards the later texel, by 2 and 5 roundings of an F32.
   start = F32(texels - edge + (texels - edge).abs() * 2.0 / 16_777_216.0)
-  step = F32(rate + rate.abs().copysign(F64(@along)) * 7.0 / 16_777_216.0)
+  step = F32(rate + rate.abs().copysign(F64(@along)) * 5.0 / 16_777_216.0)
   middle = F32((edge + 0.5) * (1.0 / F64(size)))
-  copies = (start + step * @along).floor() * (1.0 / F32(size)) + middle
+  copies = step.mul_add(@along, start).floor().mul_add(1.0 / F32(size), middle)
   ((copies - copies.floor()) * F32(size)).to_int_clamped(0, size - 1)
 }

@@ -66,10 +66,10 @@ fn Axis.bulk(self, vector: Vector) -> F64 {
 
 // A centre that's exactly between two texels has to take the later one. So each number is moved on
 // by a little more than rounding could take off it, and not by a fixed part of a texel, which an
-// enlargement would show. These are 32 roundings of an F64, where the worst case is about 24, and 7
-// of an F32, where it's 6.
+// enlargement would show. These are 32 roundings of an F64, where the worst case is about 24, and 5
+// of an F32, where it's 4.
 const wide_nudge = 16.0 * F64.epsilon()
-const narrow_nudge = 3.5 * F64(F32.epsilon())
+const narrow_nudge = 2.5 * F64(F32.epsilon())
 
 // One texture coordinate over the screen. At a pixel it's
 // `at_eye + (at_origin + per_column * x + per_row * y) / nearness`.
@@ -140,7 +140,7 @@ pub data Place { across: F32, down: F32 }
 // what it is in column `anchor`. Neither term is negative, so they can't cancel near the horizon.
 //
 // Every rounding is then a small part of the way from the anchor. With the nudges, they come to
-// under 17 * 2^-24 of it, which is a sixtieth of a pixel at the end of the longest span.
+// under 14 * 2^-24 of it, which is a seventieth of a pixel at the end of the longest span.
 pub data Path { anchor: F32, far: F32, at_far: F32, bend: F32, across: Course, down: Course }
 
 // One coordinate of a path. `start` and `rate` are in texels, from the edge that's nearest to the
@@ -150,12 +150,12 @@ pub data Course { start: F32, rate: F32, middle: F32 }
 
 // Returns the middle of a pixel's texel. That and `texel`, its size, are in copies of the texture.
 pub inline fn Path.place_of(self, x: i32, texel: Place) -> Place {
-  along = (F32(x) - @anchor) / (@at_far + @bend * (F32(x) - @far))
+  along = (F32(x) - @anchor) / @bend.mul_add(F32(x) - @far, @at_far)
   Place { across: @across.at(along, texel.across), down: @down.at(along, texel.down) }
 }
 
 inline fn Course.at(self, along: F32, texel: F32) -> F32 {
-  (@start + @rate * along).floor() * texel + @middle
+  @rate.mul_add(along, @start).floor().mul_add(texel, @middle)
 }
 
 type Floats = [F32; strip_height]
