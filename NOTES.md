@@ -22,7 +22,7 @@ None.
 ## Other rules
 - A pixel is sampled at its centre. A centre that's exactly on an edge belongs to the polygon on its right, or under a level edge, to the one below.
 - A polygon whose plane passes exactly through the eye isn't drawn. One with no area is refused when it's made.
-- A pixel takes one texel, with no filtering, lighting or blending. A sprite, or a polygon whose texture has holes, works out each pixel's texel by itself, so within rounding of a texel's edge it may differ from the same polygon with no holes.
+- A pixel takes one texel, with no filtering, lighting or blending. Ties are judged by the rounded camera's rays, but on a wall that's square on, a centre that's just short of an edge takes the later texel too, if it's within a thousandth of a pixel and a 256th of a texel. A sprite, or a polygon whose texture has holes, works out each pixel's texel by itself, so within rounding of a texel's edge it may differ from the same polygon with no holes.
 - The camera's axes are rounded to whole numbers once in each frame. That bends the whole picture alike, most at its corners. With a field of view up to 120 degrees, it's under 0.3 of a pixel at 320 by 240, and from 30 degrees up, under 0.4 at 1920 by 1080. At the narrowest and widest views it's under 2 and 12 pixels. On the largest screen it's about 14 pixels at 90 degrees, and hundreds at the extremes.
 - A run is all that one polygon's outline covers of one row. `split` counts each time that a run or a span is cut in two, by a hole or by something nearer, and `discarded` each one that has nothing left. Trimming an end counts as neither. Looking up a hole isn't a texel read.
 - Each piece that holes leave of a run is a span in the pool. The pool limits spans, not bytes.

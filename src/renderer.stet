@@ -90,9 +90,9 @@ pub type Renderer<Pixel: Plain> {
   surfaces: Surfaces = Surfaces(),
 }
 
-// `pool_size` is the most spans that are held at once. A frame that needs more is drawn in bands,
-// and is only refused if a single row does, which can't happen if `pool_size` is at least `width`.
-// `background` goes where no polygon is seen.
+// `pool_size` is the most spans that a band holds at once. A frame that needs more is drawn in
+// bands, and is only refused if a single row does, which can't happen if `pool_size` is at least
+// `width`. `background` goes where no polygon is seen.
 pub fn Renderer.new(
   width: Side,
   height: Side,
