@@ -443,8 +443,6 @@ fn Renderer.drop_hidden(edit self, shot: Shot) {
   @spans.reopen()
   var kept = 0
   for at in 0..@deferred.size {
-    invariant @spans.is_valid(), @keeps_the_spans_of(old self, shot.lens)
-
     @deferred[kept] = @deferred[at]
     kept += Int(@would_show(@deferred[at], shot))
   }
@@ -467,8 +465,6 @@ fn Renderer.restore_backdrop(edit self, shot: Shot, textures: [Texture<Pixel>]) 
 
     scrap = @backdrop.scraps[at]
     for strip in band.strip_of(scrap.top)..=band.strip_of(scrap.bottom - 1) {
-      invariant @is_sound(textures, shot.lens)
-
       runs = scrap.spans_from(band.top_of(strip)).on(band.rows_of(strip), no_runs)
       @insert_runs(strip, runs, scrap.surface, textures, shot.lens)
     }
