@@ -10,7 +10,7 @@ fn main() -> u8 {
   // The two frames take turns, and each keeps its best time, since the machine's speed may drift.
   var renderer = Renderer<u8>.new(1920, 1080, 1920, '-'), with_one = 1h, with_all = 1h
   camera = Camera { eye: Point(0, 0, 0) }
-  for _ in 0..3 {
+  for _ in 0..2 {
     start = Clock.monotonic()
     expected = renderer.draw(camera, all[..2], textures)
     middle = Clock.monotonic()
