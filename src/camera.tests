@@ -66,6 +66,28 @@ test "rounding the camera moves a corner of the picture no further than NOTES.md
   }
 }
 
+test "on the largest screen, a corner can be as far out as NOTES.md says" {
+  (camera, across_or_down, in_a_line) = each(
+    (Camera { eye: origin, yaw: 225.0, pitch: 9.0, roll: 315.0 }, 14.0, 19.0),
+    (
+      Camera { eye: origin, yaw: 143.0, pitch: 32.0, roll: 301.0, field_of_view: 179.0 },
+      1097.0,
+      1550.0,
+    ),
+  )
+
+  (lens, half) = (try Lens.of(camera, max_side, max_side), F64(max_side - 1) / 2.0)
+  var along_an_axis = 0.0, straight = 0.0
+  for (x, y) in [(-half, -half), (half, -half), (-half, half), (half, half)] {
+    seen = pixel_of(camera, lens, x, y)
+    (across, down) = ((seen.0 - half - x).abs(), (seen.1 - half - y).abs())
+    along_an_axis = max(along_an_axis, max(across, down))
+    straight = max(straight, across.hypot(down))
+  }
+
+  expect (along_an_axis.round(), straight.round()) == (across_or_down, in_a_line)
+}
+
 test "a camera with a bad angle has no lens" {
   bad = each(0.0 / 0.0, F64.infinity())
   expect Lens.of(Camera { eye: origin, yaw: bad }, 8, 8) is none
