@@ -2,37 +2,13 @@ import random
 import tasks
 
 import ./src/camera { Lens, max_side }
+import ./src/helpers { ahead, nothing, outcome_with_pool, shape, wall }
 import ./src/plain
-import ./src/scenes { World, shape }
-
-const nothing = -1
-const ahead = Camera { eye: Point(0, 0, 0) }
+import ./src/random_scenes { World, random_camera, random_polygon, random_scene }
 
 // Each texture is one texel, which is its own position, so a picture shows polygons' numbers.
 fn labels(count: Size) -> List<Texture<Int>> {
   List.filled_by(count, i => Texture(1, 1, [i]) catch _ { panic("it has one texel") })
-}
-
-// A tall wall that stands between two places on the floor.
-fn wall(number: Size, left: (Coordinate, Coordinate), right: (Coordinate, Coordinate)) -> Polygon {
-  corners = [
-    Point(left.0, left.1, -99),
-    Point(right.0, right.1, -99),
-    Point(right.0, right.1, 99),
-    Point(left.0, left.1, 99),
-  ]
-
-  shape(number, corners, number)
-}
-
-fn random_scene(edit rng: random.Rng, world: World) -> List<Polygon> {
-  var polygons = List<Polygon>()
-  for number in 0..rng.below(25) {
-    polygons.push(scenes.random_polygon(edit rng, world, number))
-  }
-
-  rng.shuffle(edit polygons)
-  polygons
 }
 
 test "a frame has the nearest walls, and counts its spans" {
@@ -103,7 +79,7 @@ test "each pixel shows the polygon that ray casting finds" (seed: u64, world: Wo
 
   // Nothing of the first frame may be left in the second.
   for _ in 0..2 {
-    (camera, polygons) = (scenes.random_camera(edit rng, world), random_scene(edit rng, world))
+    (camera, polygons) = (random_camera(edit rng, world), random_scene(edit rng, world))
     lens = try Lens.of(camera, width, height)
     expected = List.filled_by(width * height, at => {
       plain.seen_at(lens, at % width, at / width, polygons) else nothing
@@ -131,7 +107,7 @@ test "each pixel shows the polygon that ray casting finds" (seed: u64, world: Wo
 
 test "each pixel shows the texel that its ray hits, on the nearest polygon" (seed: u64) {
   var rng = random.new(seed)
-  camera = scenes.random_camera(edit rng, :fine)
+  camera = random_camera(edit rng, :fine)
   tiles = List.filled_by(10, texture => {
     (x, y, z) = (rng.below(500), rng.below(500), rng.below(500))
     top_left = Point(x, y, z)
@@ -139,12 +115,12 @@ test "each pixel shows the texel that its ray hits, on the nearest polygon" (see
   })
 
   polygons = tiles.map(tile => {
-    Polygon(tile.texture, scenes.random_polygon(edit rng, :fine, 0).corners, tile)
+    Polygon(tile.texture, random_polygon(edit rng, :fine, 0).corners, tile)
   })
 
   lens = try Lens.of(camera, 32, 24)
-  :drawn(pixels, _) = outcome(40, camera, polygons) else panic("a row fits")
-  for at, pixel in pixels {
+  :drawn(frame) = outcome_with_pool(40, camera, polygons) else panic("a row fits")
+  for at, pixel in frame.pixels {
     (x, y) = (at % 32, at / 32)
     number = plain.seen_at(lens, x, y, polygons) else continue
     hit = try plain.cast(lens, x, y, polygons[number])
@@ -156,38 +132,25 @@ test "each pixel shows the texel that its ray hits, on the nearest polygon" (see
 
 test "the order of the polygons changes nothing" (seed: u64, world: World) {
   var rng = random.new(seed)
-  camera = scenes.random_camera(edit rng, world)
+  camera = random_camera(edit rng, world)
   var polygons = random_scene(edit rng, world)
   pool_size = each(3, 32, 32 * 24)
-  first = outcome(pool_size, camera, polygons)
+  first = outcome_with_pool(pool_size, camera, polygons)
   rng.shuffle(edit polygons)
-  expect outcome(pool_size, camera, polygons) == first
-}
-
-type Outcome = drawn(List<Int>, Counts) | refused(Refusal)
-
-// Draws on 32 by 24 pixels, with textures in which every texel is different.
-fn outcome(pool_size: Size, camera: Camera, polygons: [Polygon]) -> Outcome {
-  textures = List.filled_by(polygons.size, i => {
-    Texture(4, 4, List.filled_by(16, at => i * 16 + at)) catch _ { panic("it has 16 texels") }
-  })
-
-  var renderer = Renderer(32, 24, pool_size, nothing)
-  frame = renderer.draw(camera, polygons, textures) catch refusal { return :refused(refusal) }
-  :drawn(frame.pixels, frame.counts)
+  expect outcome_with_pool(pool_size, camera, polygons) == first
 }
 
 test "a small pool gives the same picture, or a refusal" (seed: u64, world: World) {
   var rng = random.new(seed)
-  (camera, polygons) = (scenes.random_camera(edit rng, world), random_scene(edit rng, world))
-  :drawn(whole, whole_counts) = outcome(32 * 24, camera, polygons) else panic("the pool is large")
-  expect (whole_counts.bands, whole_counts.retries) == (1, 0)
+  (camera, polygons) = (random_camera(edit rng, world), random_scene(edit rng, world))
+  :drawn(whole) = outcome_with_pool(32 * 24, camera, polygons) else panic("the pool is large")
+  expect (whole.counts.bands, whole.counts.retries) == (1, 0)
 
   for pool_size in [0, 1, 2, 3, 5, 8, 32, 70] {
-    match outcome(pool_size, camera, polygons) {
-      :drawn(pixels, counts) => {
-        expect pixels == whole
-        expect Counts { ..counts, bands: 1, retries: 0 } == whole_counts
+    match outcome_with_pool(pool_size, camera, polygons) {
+      :drawn(frame) => {
+        expect frame.pixels == whole.pixels
+        expect Counts { ..frame.counts, bands: 1, retries: 0 } == whole.counts
       }
       :refused(refusal) => expect refusal is :pool_full(_) and pool_size < 32
     }
@@ -197,15 +160,16 @@ test "a small pool gives the same picture, or a refusal" (seed: u64, world: Worl
 test "a full pool halves the bands, down to one row, before the frame is refused" {
   polygons = [wall(0, (-1, 4), (1, 4)), wall(1, (-9, 8), (9, 8))]  // Each row has three spans.
   for (pool_size, bands, retries) in [(72, 1, 0), (71, 2, 1), (35, 4, 2), (3, 24, 4)] {
-    :drawn(_, counts) = outcome(pool_size, ahead, polygons) else panic("a row fits")
+    :drawn(Frame { counts, .. }) =
+      outcome_with_pool(pool_size, ahead, polygons) else panic("a row fits")
     expect (counts.kept, counts.bands, counts.retries) == (72, bands, retries)
   }
 
-  expect outcome(2, ahead, polygons) == :refused(:pool_full(0))
+  expect outcome_with_pool(2, ahead, polygons) == :refused(:pool_full(0))
 }
 
 // Thin slats in front of a wall, which give each pixel of one row a span of its own.
-fn grille(row: Int) -> List<Polygon> {
+fn slats_on(row: Int) -> List<Polygon> {
   z = 24 - 2 * row
   var polygons = List.filled_by(16, i => {
     x = 4 * i - 32
@@ -219,12 +183,13 @@ fn grille(row: Int) -> List<Polygon> {
 
 test "a pool as wide as the screen is enough, and a refusal names the row that needs more" {
   row = each(0, 13, 23)
-  expect outcome(32, ahead, grille(row)) is :drawn(_, counts) and counts.kept == 32 + 23
-  expect outcome(31, ahead, grille(row)) == :refused(:pool_full(row))
+  expect outcome_with_pool(32, ahead, slats_on(row)) is :drawn(frame)
+    and frame.counts.kept == 32 + 23
+  expect outcome_with_pool(31, ahead, slats_on(row)) == :refused(:pool_full(row))
 }
 
 test "the bands grow again below a crowded row" {
-  expect outcome(32, ahead, grille(0)) is :drawn(_, counts) and counts.bands == 6
+  expect outcome_with_pool(32, ahead, slats_on(0)) is :drawn(frame) and frame.counts.bands == 6
 }
 
 test "a grille that the camera rises past takes no more memory than its pool" {
@@ -265,7 +230,7 @@ test "memory is set by the pool, the screen and the polygons, whatever was drawn
 test "the longest rows and columns are exact, at the ends of the world" (seed: u64) {
   var rng = random.new(seed)
   (width, height) = if rng.chance(0.5) { (max_side, 1) } else { (1, max_side) }
-  (camera, polygons) = (scenes.random_camera(edit rng, :vast), random_scene(edit rng, :vast))
+  (camera, polygons) = (random_camera(edit rng, :vast), random_scene(edit rng, :vast))
   lens = try Lens.of(camera, width, height)
   var renderer = Renderer(width, height, max_side, nothing)
   pixels = renderer.draw(camera, polygons, labels(polygons.size)).pixels
@@ -278,7 +243,7 @@ test "the longest rows and columns are exact, at the ends of the world" (seed: u
 }
 
 test "a program that matches on every refusal of `draw` needs no case for a buffer" {
-  :refused(refusal) = outcome(0, ahead, grille(0)) else panic("the pool is empty")
+  :refused(refusal) = outcome_with_pool(0, ahead, slats_on(0)) else panic("the pool is empty")
   is_fault_of_scene = match refusal {
     :bad_camera | :repeated_number(_) | :missing_texture(_) => true
     :pool_full(_) => false

@@ -1,9 +1,10 @@
 import random
 
 import ./camera { Camera }
+import ./helpers { ahead, shape }
 import ./plain
 import ./polygon { Polygon }
-import ./scenes { World, shape }
+import ./random_scenes { World, random_camera, random_point, random_polygon }
 
 fn is_kept(polygon: Polygon, lens: Lens) -> Bool {
   var batch = Batch()
@@ -13,10 +14,10 @@ fn is_kept(polygon: Polygon, lens: Lens) -> Bool {
 
 test "a polygon is ruled out if it's off the screen, or faces away" {
   corners = [Point(-50, 500, 0), Point(50, 500, 0), Point(0, 500, 50)]
-  ahead = try Lens.of(Camera { eye: Point(0, 0, 0) }, 8, 8)
-  expect is_kept(shape(0, corners, 0, :front), ahead)
-  expect is_kept(shape(0, corners.reversed()), ahead)
-  expect not is_kept(shape(0, corners.reversed(), 0, :front), ahead)
+  lens = try Lens.of(ahead, 8, 8)
+  expect is_kept(shape(0, corners, 0, :front), lens)
+  expect is_kept(shape(0, corners.reversed()), lens)
+  expect not is_kept(shape(0, corners.reversed(), 0, :front), lens)
 
   (yaw, pitch) = each((60.0, 0.0), (-60.0, 0.0), (0.0, 60.0), (0.0, -60.0), (180.0, 0.0))
   turned = try Lens.of(Camera { eye: Point(0, 0, 0), yaw, pitch }, 8, 8)
@@ -26,9 +27,9 @@ test "a polygon is ruled out if it's off the screen, or faces away" {
 test "no ray hits a polygon that's ruled out" (seed: u64, world: World) {
   var rng = random.new(seed)
   (width, height) = (rng.between(1, 6), rng.between(1, 6))
-  lens = try Lens.of(scenes.random_camera(edit rng, world), width, height)
+  lens = try Lens.of(random_camera(edit rng, world), width, height)
   for number in 0..30 {
-    polygon = scenes.random_polygon(edit rng, world, number)
+    polygon = random_polygon(edit rng, world, number)
     if is_kept(polygon, lens) { continue }
     for at in 0..width * height {
       expect plain.cast(lens, at % width, at / width, polygon) is none
@@ -39,11 +40,11 @@ test "no ray hits a polygon that's ruled out" (seed: u64, world: World) {
 // The next two tests aim at the error margins, which random scenes almost never come near.
 test "a ball that only just reaches a side of the screen is kept" (seed: u64) {
   var rng = random.new(seed)
-  lens = try Lens.of(scenes.random_camera(edit rng, :boundless), 320, 240)
+  lens = try Lens.of(random_camera(edit rng, :boundless), 320, 240)
   view = View { ..View(lens), sides: [View(lens).sides[0]; 4] }
   length = F64(lens.to_x.wide_dot(lens.to_x)).sqrt()
   for _ in 0..1000 {
-    near = scenes.random_point(edit rng, :boundless)
+    near = random_point(edit rng, :boundless)
     (x, y, z) = (near.x / cell, near.y / cell, near.z / cell)
     outside = -F64(lens.project(Point(x * cell, y * cell, z * cell)).x) / length
     radius = (outside / F64(cell)).ceil().to_int(1, 30_000) else continue
@@ -55,7 +56,7 @@ test "a ball that only just reaches a side of the screen is kept" (seed: u64) {
 test "a polygon that only just faces the eye is kept, from near or far" (seed: u64) {
   var rng = random.new(seed)
   for _ in 0..200 {
-    corners = List.filled_by(3, _ => scenes.random_point(edit rng, :coarse))
+    corners = List.filled_by(3, _ => random_point(edit rng, :coarse))
     polygon = shape(0, corners, 0, :front) catch :no_area { continue }
 
     // The eye is within a step of the polygon's plane.
@@ -73,7 +74,7 @@ test "a polygon that only just faces the eye is kept, from near or far" (seed: u
 }
 
 test "a far speck on any corner pixel of the screen is kept" {
-  lens = try Lens.of(Camera { eye: Point(0, 0, 0) }, 320, 240)
+  lens = try Lens.of(ahead, 320, 240)
   (x, y, z) = (each(-319, 319) * 300, 320 * 300, each(-239, 239) * 300)
   expect is_kept(
     shape(0, [Point(x - 1, y, z - 1), Point(x + 1, y, z - 1), Point(x, y, z + 1)]),

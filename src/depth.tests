@@ -1,36 +1,35 @@
-import ./camera { Camera }
-import ./scenes { shape }
+import ./helpers { ahead, shape }
 import ./space { Coordinate, Point, max_coordinate }
 
 const row = Run { start: 0, end: 8 }
 
 // The depth of a wall that runs from (-8, left) to (8, right), on 8 by 4 pixels. At y = 8, their
 // centres are at odd values of x.
-fn wall(number: Int, left: Coordinate, right: Coordinate) -> Depth {
-  lens = Lens.of(Camera { eye: Point(0, 0, 0) }, 8, 4) else panic("the camera is good")
+fn wall_depth(number: Int, left: Coordinate, right: Coordinate) -> Depth {
+  lens = Lens.of(ahead, 8, 4) else panic("the camera is good")
   Depth.of(shape(number, [Point(-8, left, 0), Point(8, right, 0), Point(8, right, 5)]), lens)
 }
 
 test "the nearer wall wins by one unit, even at the end of the world" {
-  near = wall(2, max_coordinate - 1, max_coordinate - 1)
-  far = wall(1, max_coordinate, max_coordinate)
+  near = wall_depth(2, max_coordinate - 1, max_coordinate - 1)
+  far = wall_depth(1, max_coordinate, max_coordinate)
   expect near.hiding(far, 0, row) == row
   expect far.hiding(near, 0, row).is_empty()
 }
 
 test "of two walls in one plane, the lower number wins" {
-  expect wall(1, 7, 10).hiding(wall(2, 7, 10), 3, row) == row
-  expect wall(2, 7, 10).hiding(wall(1, 7, 10), 3, row).is_empty()
+  expect wall_depth(1, 7, 10).hiding(wall_depth(2, 7, 10), 3, row) == row
+  expect wall_depth(2, 7, 10).hiding(wall_depth(1, 7, 10), 3, row).is_empty()
 }
 
 test "where walls cross on a pixel's centre, the lower number gets that pixel" {
-  flat = wall(5, 8, 8)
+  flat = wall_depth(5, 8, 8)
 
   // These cross the flat wall at x = 1, which is column 4.
-  expect wall(1, -1, 15).hiding(flat, 0, Run { start: 0, end: 7 }) == Run { start: 0, end: 5 }
-  expect wall(9, -1, 15).hiding(flat, 0, Run { start: 0, end: 7 }) == Run { start: 0, end: 4 }
-  expect wall(1, 17, 1).hiding(flat, 0, row) == Run { start: 4, end: 8 }
-  expect wall(9, 17, 1).hiding(flat, 0, row) == Run { start: 5, end: 8 }
+  expect wall_depth(1, -1, 15).hiding(flat, 0, Run { start: 0, end: 7 }) == Run { start: 0, end: 5 }
+  expect wall_depth(9, -1, 15).hiding(flat, 0, Run { start: 0, end: 7 }) == Run { start: 0, end: 4 }
+  expect wall_depth(1, 17, 1).hiding(flat, 0, row) == Run { start: 4, end: 8 }
+  expect wall_depth(9, 17, 1).hiding(flat, 0, row) == Run { start: 5, end: 8 }
 }
 
 type Small = Int where -6 <= it <= 6

@@ -6,15 +6,13 @@ import runtime
 import /demo/cutouts
 import /demo/maze { Maze, grate_texture, texture_count }
 import ./camera { Camera, Lens }
+import ./helpers { Outcome, ahead, lettered, nothing, outcome, panel, shape, square_at, tiled }
 import ./plain
 import ./polygon { Polygon }
-import ./renderer { Counts, Refusal, Renderer }
-import ./scenes { World, panel }
+import ./random_scenes { World, random_camera, random_polygon_or_sprite }
+import ./renderer { Counts, Frame, Renderer }
 import ./space { Coordinate, Point }
 import ./texture { Texture }
-import ./tile { Tile }
-
-const ahead = Camera { eye: Point(0, 0, 0) }
 
 // A test's steps stand in for time, since they're the same in every run.
 fn steps() -> Int {
@@ -28,10 +26,9 @@ test "a hidden grate with a near corner takes nothing from the pool" {
     Point(400, 400, -100),
     Point(400, 400, 100),
   ]
-  tile = Tile { texture: 0, top_left: corners[0], top_right: corners[3], bottom_left: corners[1] }
-  textures = [Texture.keyed(8, 1, copy "A.B.C.D.".bytes, '.'), Texture<u8>.new(1, 1, ['w'])]
+  textures = [lettered("A.B.C.D."), lettered("w")]
   var renderer = Renderer<u8>.new(8, 1, 1, '-')
-  frame = renderer.draw(ahead, [Polygon(1, corners, tile), panel(2, 80, 1)], textures)
+  frame = renderer.draw(ahead, [tiled(1, corners), panel(2, 80, 1)], textures)
   expect frame.pixels == "wwwwwwww".bytes
   expect frame.counts
     == Counts { runs: 2, kept: 1, split: 0, discarded: 1, textured_pixels: 8, bands: 1 }
@@ -72,19 +69,19 @@ fn is_hidden(polygon: Polygon, solids: [Polygon], lens: Lens) -> Bool {
   true
 }
 
-// A picture, with the counts that don't include hidden runs.
-type Outcome = drawn(List<Int>, Counts) | refused(Refusal)
-
-fn outcome(
+// Draws a frame, and leaves out the counts that include hidden runs.
+fn visible_outcome(
   lens: Lens,
   pool_size: Size,
   camera: Camera,
   polygons: [Polygon],
   textures: [Texture<Int>],
 ) -> Outcome {
-  var renderer = Renderer(lens.width, lens.height, pool_size, -1)
-  frame = renderer.draw(camera, polygons, textures) catch refusal { return :refused(refusal) }
-  :drawn(frame.pixels, Counts { ..frame.counts, runs: 0, discarded: 0 })
+  var renderer = Renderer(lens.width, lens.height, pool_size, nothing)
+  outcome(() => {
+    frame = renderer.draw(camera, polygons, textures)
+    Frame { ..frame, counts: Counts { ..frame.counts, runs: 0, discarded: 0 } }
+  })
 }
 
 test "hidden polygons with holes change no picture, band or refusal, with any pool" (
@@ -92,9 +89,9 @@ test "hidden polygons with holes change no picture, band or refusal, with any po
   world: World,
 ) {
   var rng = random.new(seed)
-  camera = scenes.random_camera(edit rng, world)
+  camera = random_camera(edit rng, world)
   lens = try Lens.of(camera, rng.between(4, 16), rng.between(1, 5))
-  all = List.filled_by(30, i => scenes.random_polygon_or_sprite(edit rng, world, i, camera))
+  all = List.filled_by(30, i => random_polygon_or_sprite(edit rng, world, i, camera))
   has_holes = List.filled_by(30, i => i % 2 == 0)
   textures =
     List.filled_by(30, i => Texture.keyed(2, 1, [i, if has_holes[i] { -2 } else { i }], -2))
@@ -108,27 +105,23 @@ test "hidden polygons with holes change no picture, band or refusal, with any po
 
   scene = solids + seen.first_items(rng.below(3))
   for pool_size in [1, 2, 3, 4, 6, 9, 16, 80] {
-    expect outcome(lens, pool_size, camera, scene + hidden, textures)
-      == outcome(lens, pool_size, camera, scene, textures)
+    expect visible_outcome(lens, pool_size, camera, scene + hidden, textures)
+      == visible_outcome(lens, pool_size, camera, scene, textures)
   }
 }
 
-// Fills a screen of this width, and has a hole in every other column of its pixels.
-fn grille(width: Int) -> Polygon {
-  corners = panel(0, width / 2, 0).corners
-  top_right = Point { ..corners[0], x: corners[0].x + 2 }
-  Polygon(0, corners, Tile { texture: 0, top_left: corners[0], top_right, bottom_left: corners[1] })
-}
+// Fills a screen that's 128 wide, and has a hole in every other column of its pixels.
+fn grille() -> Polygon { tiled(0, square_at(64), across: 2) }
 
 // Each of these hides the next, and none reaches the sides of the screen.
 fn rectangle(number: Int, texture: Size) -> Polygon {
   corners = [(-3900, 4000), (-3900, -4000), (3900, -4000), (3900, 4000)]
-  scenes.shape(number, corners.map(((x, z)) => Point(x, 3999 + number, z)), texture)
+  shape(number, corners.map(((x, z)) => Point(x, 3999 + number, z)), texture)
 }
 
 // How many more steps a frame of 128 by 32 takes with the hidden polygons, which change no pixel.
 fn cost_of(hidden: [Polygon], scene: [Polygon], pool_size: Size) -> Int {
-  textures = [Texture.keyed(2, 1, copy "A.".bytes, '.'), Texture<u8>.new(1, 1, ['w'])]
+  textures = [lettered("A."), lettered("w")]
   all = scene + hidden
   var renderer = Renderer<u8>.new(128, 32, pool_size, '-')
   start = steps()
@@ -142,7 +135,7 @@ fn cost_of(hidden: [Polygon], scene: [Polygon], pool_size: Size) -> Int {
 
 test "hidden rectangles add about as little behind a fine grille as they do without it" {
   hidden = List.filled_by(200, i => rectangle(i + 2, 1))
-  expect cost_of(hidden, [grille(128), rectangle(1, 1)], 128)
+  expect cost_of(hidden, [grille(), rectangle(1, 1)], 128)
     <= cost_of(hidden, [rectangle(1, 1)], 128) * 5 / 4
 }
 
@@ -152,7 +145,7 @@ fn hidden_triangle(edit rng: Rng, number: Int, tip: Coordinate, texture: Size) -
   y = 9000 - 10 * number
   (left, right) = (rng.between(-5000, -100), rng.between(100, 5000))
   corners = [Point(left, y, 3000), Point(right, y, 3000), Point(0, tip + number, -90_000)]
-  scenes.shape(number, corners, texture)
+  shape(number, corners, texture)
 }
 
 test "no hidden polygons cost more behind a grille, whatever their corners, holes or pool" (
@@ -163,6 +156,6 @@ test "no hidden polygons cost more behind a grille, whatever their corners, hole
     (128 << rng.below(7), rng.between(0, 8000), F64(rng.below(3)) / 2.0)
   hidden =
     List.filled_by(60, i => hidden_triangle(edit rng, i + 2, tip, Int(not rng.chance(holed_share))))
-  expect cost_of(hidden, [grille(128), rectangle(1, 1)], pool_size)
+  expect cost_of(hidden, [grille(), rectangle(1, 1)], pool_size)
     <= cost_of(hidden, [rectangle(1, 1)], pool_size) * 5 / 4
 }

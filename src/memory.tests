@@ -5,14 +5,12 @@ import runtime
 import tasks
 
 import ./camera { Camera, Side }
+import ./helpers { ahead, square_at, tiled }
 import ./polygon { Polygon }
 import ./renderer { Refusal, Renderer }
-import ./scenes { panel }
 import ./space { Point }
 import ./texture { Texture }
-import ./tile { Tile }
 
-const ahead = Camera { eye: Point(0, 0, 0) }
 const pixel_bytes = 2
 
 data Screen { width: Side, height: Side, pool_size: Size }
@@ -57,15 +55,7 @@ fn Screen.refusals(self, cameras: [Camera], polygons: [Polygon], textures: [Text
   })
 }
 
-// A panel on which a texture repeats at this interval.
-fn tiled(number: Int, distance: Int, interval: Int, texture: Size) -> Polygon {
-  corners = panel(number, distance, texture).corners
-  top_right = Point { ..corners[0], x: corners[0].x + interval }
-  bottom_left = Point { ..corners[0], z: corners[0].z - interval }
-  Polygon(number, corners, Tile { texture, top_left: corners[0], top_right, bottom_left })
-}
-
-fn holed(is_solid: fn(Int) -> Bool) -> Texture<u16> {
+fn keyed_by(is_solid: fn(Int) -> Bool) -> Texture<u16> {
   Texture.keyed(64, 64, List.filled_by(64 * 64, at => u16(is_solid(at))), 0)
 }
 
@@ -74,9 +64,10 @@ test "a wall with a texel to each pixel, half of them holes, stays within the li
   (width, height) = each((320, 240), (1920, 1080))
   var rng = random.new(1)
   (pool_size, is_noisy) = (each(width, 10), each(true, false))
-  texture = holed(at => if is_noisy { rng.chance(0.5) } else { (at + at / 64) % 2 == 0 })
+  texture = keyed_by(at => if is_noisy { rng.chance(0.5) } else { (at + at / 64) % 2 == 0 })
   screen = Screen { width, height, pool_size }
-  expect screen.refusals([ahead], [tiled(1, width / 2, 64, 0)], [texture]) == Int(pool_size == 10)
+  expect screen.refusals([ahead], [tiled(1, square_at(width / 2), across: 64, down: 64)], [texture])
+    == Int(pool_size == 10)
 }
 
 test "no holes take a renderer past the limit, whether its frames are drawn or refused" (
@@ -91,9 +82,12 @@ test "no holes take a renderer past the limit, whether its frames are drawn or r
 
   // Each layer has about a texel to a pixel, and few holes or many.
   shares = List.filled_by(rng.between(1, 4), _ => rng.float().powi(rng.between(1, 4)))
-  textures = shares.map(share => holed(_ => rng.chance(share)))
-  polygons =
-    List.filled_by(shares.size, i => tiled(i, 4 * screen.width + i, rng.between(200, 900), i))
+  textures = shares.map(share => keyed_by(_ => rng.chance(share)))
+  polygons = List.filled_by(shares.size, i => {
+    interval = rng.between(200, 900)
+    tiled(i, square_at(4 * screen.width + i), i, across: interval, down: interval)
+  })
+
   cameras = List.filled_by(2, _ => Camera { ..ahead, roll: 45.0 * F64(rng.below(8)) })
   _ = screen.refusals(cameras, polygons, textures)
 }
@@ -107,20 +101,15 @@ test "strips that fill the pool in turn, and are then covered, don't each keep i
     (high, low) = (y * top / 2048, y * (top - 1) / 2048)
     bars = [(-4000, y, high), (-4000, y, low), (4000, y + 8, low), (4000, y + 8, high)]
     plate = [(-4000, high + 15), (-4000, low - 15), (4000, low - 15), (4000, high + 15)]
-    polygons.push(striped(2 * strip, bars.map(((x, depth, z)) => Point(x, depth, z)), y / 1024))
-    polygons.push(striped(2 * strip + 1, plate.map(((x, z)) => Point(x, y + 1, z)), 16_000))
+    polygons.push(
+      tiled(2 * strip, bars.map(((x, depth, z)) => Point(x, depth, z)), across: y / 1024)
+    )
+    polygons.push(tiled(2 * strip + 1, plate.map(((x, z)) => Point(x, y + 1, z)), across: 16_000))
   }
 
   camera = Camera { ..ahead, field_of_view: 2.0 * F64(160.0 / 2048.0).atan().to_degrees() }
   screen = Screen { width: 320, height: 4096, pool_size: 800 }
   expect screen.refusals([camera], polygons, [Texture<u16>.keyed(2, 1, [1, 0], 0)]) == 0
-}
-
-// Its texture repeats at this interval, from its first corner.
-fn striped(number: Int, corners: [Point], interval: Int) -> Polygon {
-  top_right = Point { ..corners[0], x: corners[0].x + interval }
-  tile = Tile { texture: 0, top_left: corners[0], top_right, bottom_left: corners[1] }
-  Polygon(number, corners, tile)
 }
 
 test "polygons that take the most memory stay within the limit, just after their lists double" {
@@ -129,7 +118,7 @@ test "polygons that take the most memory stay within the limit, just after their
   polygons = List.filled_by(count, i => {
     (x, z) = (i % 32 * 16 - 256, i / 32 * 8 - 260)
     corners = [(0, 4), (0, 0), (4, 0), (6, 2), (4, 4)]
-    striped(i << 32, corners.map(((right, up)) => Point(x + right, 256, z + up)), 999)
+    tiled(i << 32, corners.map(((right, up)) => Point(x + right, 256, z + up)), across: 999)
   })
 
   screen = Screen { width: 128, height: 132, pool_size: 40 }
@@ -139,7 +128,7 @@ test "polygons that take the most memory stay within the limit, just after their
 test "a row that has a full pool of bars, and is offered as many again, stays within the limit" {
   pool_size = each(257, 1025)
   screen = Screen { width: 4 * pool_size, height: 1, pool_size }
-  polygons = [0, 1].map(i => tiled(i, 2 * pool_size, 4, i))
+  polygons = [0, 1].map(i => tiled(i, square_at(2 * pool_size), i, across: 4, down: 4))
   textures = [Texture<u16>.keyed(4, 1, [1, 0, 0, 0], 0), Texture<u16>.keyed(4, 1, [0, 0, 1, 0], 0)]
   expect screen.refusals([ahead], polygons, textures) == 1
 }

@@ -3,10 +3,10 @@
 
 import ./camera { Camera, Lens, Side }
 import ./depth { Depth }
+import ./helpers { runs_on_screen }
 import ./outline { Outlines, Run }
 import ./polygon { Polygon }
 import ./renderer { Counts, Frame, Refusal }
-import ./scenes
 import ./texture { Texture }
 import ./tile { Gradient, Skin }
 
@@ -118,7 +118,7 @@ pub fn paste(frame: Frame<Int>, edit buffer: [Int], stride: Int, column: Int, ro
 fn place(polygon: Polygon, texture: Texture<Int>, lens: Lens) -> Placed? {
   var outlines = Outlines()
   outline = try outlines.add(polygon, lens)
-  runs = scenes.runs_on_screen(outlines, outline, lens)
+  runs = runs_on_screen(outlines, outline, lens)
   depth = Depth.of(polygon, lens)
   skin = Skin(polygon.tile, depth, lens, polygon.repeats)
   Placed { nearest: outline.nearest, runs, depth, skin, texture }

@@ -1,5 +1,5 @@
-import ./scenes { shape }
-import ./space { Coordinate, max_coordinate }
+import ./helpers { shape }
+import ./space { Coordinate }
 
 const eye = Point(0, 0, 9)
 

@@ -2,7 +2,7 @@ import random
 
 import ./band { Band }
 import ./camera { Camera, Lens }
-import ./scenes { shape }
+import ./helpers { shape }
 import ./space { Point }
 
 test "polygons come in order of their nearest corners, and then their numbers" (seed: u64) {

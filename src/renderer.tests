@@ -1,11 +1,10 @@
 import random { Rng }
 
 import /demo/maze { Maze, texture_count }
+import ./helpers { Outcome, ahead, outcome, shape }
 import ./plain_renderer { background, key }
-import ./scenes { World, shape }
+import ./random_scenes { World, random_camera, random_polygon, random_polygon_or_sprite }
 import ./space { Point }
-
-type Outcome = drawn(Frame<Int>) | refused(Refusal)
 
 // Checks that a renderer, which may have drawn before, gives exactly the plain version's answer,
 // both as a frame and in a buffer.
@@ -59,10 +58,6 @@ fn compare_in_buffer(
   expect buffer == wanted
 }
 
-fn outcome(draw: fn() -> Frame<Int> fails Refusal) -> Outcome {
-  :drawn(draw() catch refusal { return :refused(refusal) })
-}
-
 // No two texels are the same. About half of the sides are powers of two.
 fn random_textures(edit rng: Rng, count: Size) -> List<Texture<Int>> {
   List.filled_by(count, i => {
@@ -81,8 +76,8 @@ test "random scenes get the plain version's answers" (seed: u64, world: World) {
   textures = random_textures(edit rng, 40)
   var renderer = Renderer(width, height, pool_size, background)
   for _ in 0..2 {
-    polygons = List.filled_by(rng.below(41), i => scenes.random_polygon(edit rng, world, i))
-    compare(edit renderer, pool_size, scenes.random_camera(edit rng, world), polygons, textures)
+    polygons = List.filled_by(rng.below(41), i => random_polygon(edit rng, world, i))
+    compare(edit renderer, pool_size, random_camera(edit rng, world), polygons, textures)
   }
 }
 
@@ -109,9 +104,9 @@ test "random scenes with holes and sprites get the plain version's answers" (
 ) {
   var rng = random.new(seed)
   (width, height, pool_size) = (rng.between(1, 40), rng.between(1, 70), 1 << rng.below(12))
-  camera = scenes.random_camera(edit rng, world)
+  camera = random_camera(edit rng, world)
   polygons =
-    List.filled_by(rng.below(16), i => scenes.random_polygon_or_sprite(edit rng, world, i, camera))
+    List.filled_by(rng.below(16), i => random_polygon_or_sprite(edit rng, world, i, camera))
   var renderer = Renderer(width, height, pool_size, background)
   for _ in 0..2 {
     compare(edit renderer, pool_size, camera, polygons, random_holed_textures(edit rng, 16))
@@ -127,8 +122,8 @@ test "one renderer draws both ways in any mix, with pools that are often refused
   textures = random_holed_textures(edit rng, 6)
   var renderer = Renderer(width, height, pool_size, background)
   for _ in 0..4 {
-    camera = scenes.random_camera(edit rng, world)
-    polygons = List.filled_by(rng.below(7), i => scenes.random_polygon(edit rng, world, i))
+    camera = random_camera(edit rng, world)
+    polygons = List.filled_by(rng.below(7), i => random_polygon(edit rng, world, i))
     expected =
       outcome(() => plain_renderer.draw(width, height, pool_size, camera, polygons, textures))
     if rng.chance(0.3) {
@@ -185,8 +180,7 @@ test "a crowd of specks is drawn in thinner strips, with the same answers" {
   })
 
   polygons.push(shape(-1, [Point(-900, 950, -300), Point(900, 990, 0), Point(0, 970, 300)]))
-  camera = Camera { eye: Point(0, 0, 0) }
-  compare(edit renderer, pool_size, camera, polygons, random_textures(edit rng, 9))
+  compare(edit renderer, pool_size, ahead, polygons, random_textures(edit rng, 9))
   expect renderer.spans.band.grain == grain
 }
 
@@ -197,8 +191,7 @@ test "a narrow pool's trial changes no answer, even where strips get thinner" {
     shape(i, [Point(x, 2048, z), Point(x + 8, 2048, z), Point(x, 2048, z + 3)])
   })
 
-  camera = Camera { eye: Point(0, 0, 0) }
-  compare(edit renderer, 700, camera, polygons, random_textures(edit rng, 1))
+  compare(edit renderer, 700, ahead, polygons, random_textures(edit rng, 1))
   expect renderer.spans.band.grain == :medium and renderer.spans.band.top > 0
 }
 
@@ -209,7 +202,7 @@ test "a fence of 300 bars is drawn in whole strips" {
   })
 
   var rng = random.new(1), renderer = Renderer(640, 40, 32_768, background)
-  compare(edit renderer, 32_768, Camera { eye: Point(0, 0, 0) }, bars, random_textures(edit rng, 1))
+  compare(edit renderer, 32_768, ahead, bars, random_textures(edit rng, 1))
   expect renderer.spans.band.grain == :coarse
 }
 

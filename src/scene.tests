@@ -1,30 +1,29 @@
 import random
 
 import ./camera { Camera, max_side }
+import ./helpers { ahead, runs_on_screen, shape }
 import ./plain
-import ./scenes { World, shape }
+import ./random_scenes { World, random_camera, random_polygon }
 import ./space { Point, max_coordinate }
 
 test "a polygon's runs and their count are the outline's, on screens of any size" (
   seed: u64,
   world: World,
 ) {
-  var rng = random.new(seed), camera = scenes.random_camera(edit rng, world)
+  var rng = random.new(seed), camera = random_camera(edit rng, world)
 
   // This leaves some edges very nearly level.
   if rng.chance(0.5) { camera.roll += rng.float() / 50.0 }
   lens = try Lens.of(camera, max_side >> rng.below(14), max_side >> rng.below(14))
   for number in 0..min(20, max_side / lens.height) {
-    check_runs(scenes.random_polygon(edit rng, world, number), lens)
+    check_runs(random_polygon(edit rng, world, number), lens)
   }
 }
 
 test "edges through pixel centres get the outline's runs, at 320 by 240" {
   var rng = random.new(1)
   lens = try Lens.of(Camera { eye: Point(0, -5, 0) }, 320, 240)
-  for number in 0..200 {
-    check_runs(scenes.random_polygon(edit rng, :coarse, number), lens)
-  }
+  for number in 0..200 { check_runs(random_polygon(edit rng, :coarse, number), lens) }
 }
 
 test "a long, far edge that runs along a row's centres gets the outline's runs" {
@@ -66,7 +65,7 @@ fn check_runs(polygon: Polygon, lens: Lens) {
 
   var expected = List<(Int, Run)>(), found = List<(Int, Run)>()
   if outlines.add(polygon, lens) is some(outline) {
-    for y, run in scenes.runs_on_screen(outlines, outline, lens) {
+    for y, run in runs_on_screen(outlines, outline, lens) {
       if not run.is_empty() { expected.push((y, run)) }
     }
   }
@@ -89,7 +88,7 @@ fn check_runs(polygon: Polygon, lens: Lens) {
 }
 
 test "ordinary polygons need no outline, even with level edges or a corner behind the eye" {
-  lens = try Lens.of(Camera { eye: Point(0, 0, 0) }, 40, 32)
+  lens = try Lens.of(ahead, 40, 32)
   polygons = [
     shape(0, [Point(-70, 311, 50), Point(90, 311, 50), Point(90, 311, -60)]),
     shape(1, [Point(-72, -9, -57), Point(94, -9, -57), Point(94, 311, -57)]),

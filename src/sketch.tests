@@ -4,7 +4,8 @@
 import random { Rng }
 
 import ./camera { Camera, Ramp }
-import ./scenes { World, shape }
+import ./helpers { ahead, shape }
+import ./random_scenes { World, random_camera, random_point }
 
 fn sketch_of(polygon: Polygon, lens: Lens) -> Sketches {
   var quads = Quads(), sketches = Sketches()
@@ -42,9 +43,9 @@ fn error_of(crossing: i32, column: F64, width: Side) -> F64 {
 test "no crossing is out by more than the worst error" (seed: u64, world: World) {
   var rng = random.new(seed)
   width = rng.between(1, max_side >> rng.below(10))
-  lens = try Lens.of(scenes.random_camera(edit rng, world), width, max_side >> rng.below(10))
+  lens = try Lens.of(random_camera(edit rng, world), width, max_side >> rng.below(10))
   for _ in 0..20 {
-    corners = List.filled_by(3, _ => scenes.random_point(edit rng, world))
+    corners = List.filled_by(3, _ => random_point(edit rng, world))
     polygon = shape(0, corners) catch :no_area { continue }
     (offsets, sign) =
       (corners.map(corner => corner.offset_from(lens.eye)), polygon.facing(lens.eye).height.sign())
@@ -65,10 +66,10 @@ test "no crossing is out by more than the worst error" (seed: u64, world: World)
 
 test "a corner at the safe depth is out by less than a sixteenth of a pixel" (seed: u64) {
   var rng = random.new(seed)
-  camera = scenes.random_camera(edit rng, :boundless)
+  camera = random_camera(edit rng, :boundless)
   lens = try Lens.of(camera, max_side >> rng.below(15), max_side >> rng.below(15))
   for _ in 0..50 {
-    corner = scenes.random_point(edit rng, :boundless)
+    corner = random_point(edit rng, :boundless)
     (exact, offset) = (lens.project(corner), Triple(corner.offset_from(lens.eye)))
     expect offset.dot(Triple(lens.to_depth)).to_int() == exact.depth
 
@@ -82,7 +83,7 @@ test "a corner at the safe depth is out by less than a sixteenth of a pixel" (se
 
 test "a patch has each corner that's exactly on a pixel's centre" (seed: u64) {
   var rng = random.new(seed)
-  lens = try Lens.of(Camera { eye: Point(0, 0, 0) }, 320, 240)
+  lens = try Lens.of(ahead, 320, 240)
   for _ in 0..20 {
     pixels = List.filled_by(3, _ => (rng.below(320), rng.below(240), rng.between(1, 300)))
     corners = pixels.map(

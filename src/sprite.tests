@@ -1,9 +1,10 @@
 import random
 
 import ./camera { Lens }
+import ./helpers { numbered, tile_of }
 import ./plain
+import ./random_scenes { World, random_camera, random_sprite }
 import ./renderer { Renderer }
-import ./scenes { World }
 import ./texture { Texture }
 
 const origin = Point(0, 0, 0)
@@ -89,16 +90,15 @@ test "each pixel of a sprite shows the texel that its ray hits, in one copy" (
   world: World,
 ) {
   var rng = random.new(seed)
-  camera = scenes.random_camera(edit rng, world)
+  camera = random_camera(edit rng, world)
   (width, height) = (rng.between(1, 70), rng.between(1, 70))
-  numbered = Texture(width, height, List.filled_by(width * height, at => at))
+  texture = numbered(width, height)
   lens = try Lens.of(camera, 40, 12)
   var renderer = Renderer(40, 12, 40, -1)
   for _ in 0..6 {
-    figure = scenes.random_sprite(edit rng, world, 0, camera)
-    [top_left, bottom_left, _, top_right] = figure.corners else panic("it has four corners")
-    tile = Tile { texture: 0, top_left, top_right, bottom_left }
-    for at, texel in renderer.draw(camera, [figure], [numbered]).pixels {
+    figure = random_sprite(edit rng, world, 0, camera)
+    tile = tile_of(figure.corners)
+    for at, texel in renderer.draw(camera, [figure], [texture]).pixels {
       hit = plain.cast(lens, at % 40, at / 40, figure) else continue
       (across, down) = plain.place_in(tile, lens, at % 40, at / 40, hit)
       expect (across * F64(width) - F64(texel % width) - 0.5).abs() <= 0.505

@@ -1,24 +1,18 @@
 import random { Rng }
 
-import ./camera { Camera, Lens, max_side }
+import ./camera { Camera, Lens, Side, max_side }
+import ./helpers { ahead, back_wall, grate, grate_and_wall_textures, lettered, nothing, panel }
 import ./plain
 import ./polygon { Polygon }
+import ./random_scenes {
+  World, random_camera, random_polygon, random_polygon_or_sprite, random_tile,
+}
 import ./renderer { Counts, Frame, Renderer }
-import ./scenes { World, panel }
 import ./space { Point }
+import ./texture { Texture, WrongTexelCount }
 import ./tile { Tile }
 
-const ahead = Camera { eye: Point(0, 0, 0) }
-
-fn solid(letters: Str) -> Texture<u8> { Texture(letters.size, 1, copy letters.bytes) }
-
-fn holed(letters: Str, height: Side = 1) -> Texture<u8> {
-  Texture.keyed(letters.size / height, height, copy letters.bytes, '.')
-}
-
-fn grate() -> Polygon { panel(1, 80, 0) }
-fn wall() -> Polygon { panel(2, 160, 1) }
-fn textures() -> List<Texture<u8>> { [holed("AB..CD.E"), solid("w"), holed("xy.z...x")] }
+const textures = grate_and_wall_textures() + [lettered("xy.z...x")]
 
 // The picture, and then the runs, kept, split, discarded and texels read.
 fn summary(frame: Frame<u8>) -> Text {
@@ -28,46 +22,46 @@ fn summary(frame: Frame<u8>) -> Text {
 
 fn drawn(polygons: [Polygon]) -> Text {
   var renderer = Renderer<u8>.new(8, 1, 100, '-')
-  summary(renderer.draw(ahead, polygons, textures()))
+  summary(renderer.draw(ahead, polygons, textures))
 }
 
 expect Texture<u8>.keyed(2, 2, [1, 2, 3], 1) fails WrongTexelCount { expected: 4, given: 3 }
 
 test "a wall or the background shows through a grate" {
-  expect drawn([grate(), wall()]) == "ABwwCDwE 2 5 3 0 8"
+  expect drawn([grate(), back_wall()]) == "ABwwCDwE 2 5 3 0 8"
   expect drawn([grate()]) == "AB--CD-E 1 3 2 0 5"
 }
 
 test "a wall shows through two grates, in any order" {
   (a, b, c) = each((0, 1, 2), (0, 2, 1), (1, 0, 2), (1, 2, 0), (2, 0, 1), (2, 1, 0))
-  all = [grate(), wall(), panel(3, 120, 2)]
+  all = [grate(), back_wall(), panel(3, 120, 2)]
   expect drawn([all[a], all[b], all[c]]) == "ABwzCDwE 3 6 3 0 8"
 }
 
 test "a hole wins no tie" {
-  expect drawn([panel(1, 160, 0), wall()]) == "ABwwCDwE 2 5 3 0 8"
-  expect drawn([panel(3, 160, 0), wall()]) == "wwwwwwww 2 1 0 1 8"
+  expect drawn([panel(1, 160, 0), back_wall()]) == "ABwwCDwE 2 5 3 0 8"
+  expect drawn([panel(3, 160, 0), back_wall()]) == "wwwwwwww 2 1 0 1 8"
 }
 
 test "the holes are those of the texture that's given for the frame" {
   var renderer = Renderer<u8>.new(8, 1, 100, '-')
-  answers = [solid("AB..CD.E"), holed("........"), holed("AB..CD.E")].map(
-    texture => summary(renderer.draw(ahead, [grate(), wall()], [texture, solid("w")]))
+  answers = [Texture(8, 1, copy "AB..CD.E".bytes), lettered("........"), lettered("AB..CD.E")].map(
+    texture => summary(renderer.draw(ahead, [grate(), back_wall()], [texture, lettered("w")]))
   )
   expect answers == ["AB..CD.E 2 1 0 1 8", "wwwwwwww 2 1 0 1 8", "ABwwCDwE 2 5 3 0 8"]
 }
 
 test "each piece of a grate is a span in the pool" {
   var enough = Renderer<u8>.new(8, 2, 5, '-'), too_small = Renderer<u8>.new(8, 2, 4, '-')
-  frame = enough.draw(ahead, [grate(), wall()], textures())
+  frame = enough.draw(ahead, [grate(), back_wall()], textures)
   expect summary(frame) == "ABwwCDwEABwwCDwE 4 10 6 0 16"
   expect (frame.counts.bands, frame.counts.retries) == (2, 1)
-  expect too_small.draw(ahead, [grate(), wall()], textures()) fails :pool_full(0)
+  expect too_small.draw(ahead, [grate(), back_wall()], textures) fails :pool_full(0)
 }
 
 test "a pool as wide as the screen holds a hole in every other pixel" {
   var renderer = Renderer<u8>.new(8, 1, 8, '-')
-  frame = renderer.draw(ahead, [grate(), wall()], [holed("A.B.C.D."), solid("w")])
+  frame = renderer.draw(ahead, [grate(), back_wall()], [lettered("A.B.C.D."), lettered("w")])
   expect summary(frame) == "AwBwCwDw 2 8 6 0 8"
 }
 
@@ -76,11 +70,10 @@ test "a sprite has holes too, whichever way the camera faces" {
   camera = Camera { ..ahead, yaw }
   figure = Polygon.sprite(1, 0, foot, 80, 40, camera)
   var renderer = Renderer<u8>.new(8, 2, 100, '-')
-  expect summary(renderer.draw(camera, [figure], [holed(".ab.c.de", 2)]))
+  expect summary(renderer.draw(camera, [figure], [lettered(".ab.c.de", 2)]))
     == "---ab-----c-de-- 2 3 1 0 5"
 }
 
-const nothing = -1
 const hole = -2
 
 // Each solid texel is `64 * number` plus its position.
@@ -126,9 +119,9 @@ test "each pixel shows the nearest polygon that's solid there, whatever the orde
   world: World,
 ) {
   var rng = random.new(seed)
-  camera = scenes.random_camera(edit rng, world)
+  camera = random_camera(edit rng, world)
   polygons =
-    List.filled_by(rng.below(12), i => scenes.random_polygon_or_sprite(edit rng, world, i, camera))
+    List.filled_by(rng.below(12), i => random_polygon_or_sprite(edit rng, world, i, camera))
   check_layers(edit rng, rng.between(1, 20), rng.between(1, 12), camera, polygons)
 }
 
@@ -153,18 +146,12 @@ test "holes stay put behind other polygons, even where rounding picks the texel"
 
 test "a polygon has its holes and colours where its rays hit its tile" (seed: u64, world: World) {
   var rng = random.new(seed)
-  camera = scenes.random_camera(edit rng, world)
+  camera = random_camera(edit rng, world)
   lens = try Lens.of(camera, 24, 8)
   var renderer = Renderer(24, 8, 24, nothing)
   for _ in 0..6 {
-    tile = Tile {
-      texture: 0,
-      top_left: scenes.random_point(edit rng, world),
-      top_right: scenes.random_point(edit rng, world),
-      bottom_left: scenes.random_point(edit rng, world),
-    }
-
-    corners = scenes.random_polygon(edit rng, world, 0).corners
+    tile = random_tile(edit rng, world)
+    corners = random_polygon(edit rng, world, 0).corners
     polygon = Polygon(0, corners, tile) catch :tile_has_no_area { continue }
     texture = riddled(edit rng, 0)
     for at, pixel in renderer.draw(camera, [polygon], [texture]).pixels {
@@ -181,7 +168,11 @@ test "a polygon has its holes and colours where its rays hit its tile" (seed: u6
 
 test "the widest row can have a hole in every other pixel" {
   var renderer = Renderer<u8>.new(max_side, 2, max_side, '-')
-  frame = renderer.draw(ahead, [grate(), wall()], [holed("A.".repeat(max_side / 2)), solid("w")])
+  frame = renderer.draw(
+    ahead,
+    [grate(), back_wall()],
+    [lettered("A.".repeat(max_side / 2)), lettered("w")],
+  )
   expect frame.pixels == "Aw".repeat(max_side).bytes
   expect (frame.counts.kept, frame.counts.bands) == (2 * max_side, 2)
 }

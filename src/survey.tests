@@ -1,13 +1,13 @@
 import random
 
-import ./camera { Camera, Lens }
-import ./scenes { shape }
+import ./camera { Lens }
+import ./helpers { ahead, shape }
 import ./space { Point }
 
 // Scans polygons with these numbers and textures, of which only texture 0 exists.
 fn fault_in(polygons: [(Int, Size)]) -> Refusal? {
   corners = [Point(0, -99, 0), Point(9, -99, 0), Point(0, -99, 9)]
-  lens = Lens.of(Camera { eye: Point(0, 0, 0) }, 8, 8) else panic("the camera is good")
+  lens = Lens.of(ahead, 8, 8) else panic("the camera is good")
   made = polygons.map(((number, texture)) => shape(number, corners, texture))
   var survey = Survey(), picked = List<u32>()
   survey.scan(made, 1, View(lens), edit picked) catch refusal { return refusal }

@@ -1,20 +1,16 @@
 import random
 
-import ./camera { Camera, Lens }
+import ./camera { Lens }
 import ./depth { Depth }
+import ./helpers { ahead, numbered }
 import ./outline { Run }
 import ./painter { Painter }
 import ./plain { holds }
 import ./polygon { Polygon }
+import ./random_scenes { World, random_camera, random_polygon, random_tile }
 import ./runs { no_runs }
-import ./scenes { World }
 import ./space { Point }
-import ./tile { Skin, Tile }
-
-// Each texel is its own position.
-fn numbered(width: Side, height: Side) -> Texture<Int> {
-  Texture(width, height, List.filled_by(width * height, i => i))
-}
+import ./tile { Tile }
 
 fn painted(polygon: Polygon, texture: Texture<Int>, lens: Lens, y: Int, columns: Run) -> List<Int> {
   depth = Depth.of(polygon, lens)
@@ -49,7 +45,7 @@ expect Texture<u8>.new(2, 2, [1, 2, 3]) fails WrongTexelCount { expected: 4, giv
 
 test "a texture is upright, repeats, and starts cleanly on a pixel's centre" {
   // At y = 12, the centres are at odd values of x and z, which are the edges of the texels.
-  lens = try Lens.of(Camera { eye: Point(0, 0, 0) }, 12, 2)
+  lens = try Lens.of(ahead, 12, 2)
   corners = [Point(-11, 12, 1), Point(-11, 12, -3), Point(13, 12, -3), Point(13, 12, 1)]
   tile = Tile {
     texture: 0,
@@ -65,7 +61,7 @@ test "a texture is upright, repeats, and starts cleanly on a pixel's centre" {
 
 test "centres on the edges of texels get the later texel, for any width of texture" {
   width = each(1..40)
-  lens = try Lens.of(Camera { eye: Point(0, 0, 0) }, 100, 1)
+  lens = try Lens.of(ahead, 100, 1)
   (top_left, bottom_left) = (Point(-99, 100, 1), Point(-99, 100, -1))
   tile = Tile { texture: 0, top_left, top_right: Point(2 * width - 99, 100, 1), bottom_left }
   wall = Polygon(1, [top_left, bottom_left, Point(200, 100, 0)], tile)
@@ -75,7 +71,7 @@ test "centres on the edges of texels get the later texel, for any width of textu
 
 test "a wall that runs to the end of the world is still sharp beside the eye" {
   x = each(-3, 3)
-  lens = try Lens.of(Camera { eye: Point(0, 0, 0) }, max_side, 1)
+  lens = try Lens.of(ahead, max_side, 1)
   corners = [Point(x, -9, 50), Point(x, -9, -50), Point(x, 100_000, 0)]
   tile = Tile {
     texture: 0,
@@ -89,17 +85,11 @@ test "a wall that runs to the end of the world is still sharp beside the eye" {
 
 test "each pixel gets the texel that its ray hits" (seed: u64, world: World) {
   var rng = random.new(seed)
-  lens = try Lens.of(scenes.random_camera(edit rng, world), rng.between(1, 40), 6)
+  lens = try Lens.of(random_camera(edit rng, world), rng.between(1, 40), 6)
   texture = numbered(rng.between(1, 70), rng.between(1, 70))
   for _ in 0..6 {
-    tile = Tile {
-      texture: 0,
-      top_left: scenes.random_point(edit rng, world),
-      top_right: scenes.random_point(edit rng, world),
-      bottom_left: scenes.random_point(edit rng, world),
-    }
-
-    corners = scenes.random_polygon(edit rng, world, 0).corners
+    tile = random_tile(edit rng, world)
+    corners = random_polygon(edit rng, world, 0).corners
     polygon = Polygon(0, corners, tile) catch :tile_has_no_area { continue }
     for y in 0..lens.height { check_row(polygon, tile, texture, lens, y) }
   }

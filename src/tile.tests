@@ -2,18 +2,13 @@
 
 import random { Rng }
 
-import ./camera { Camera, Side, max_side }
+import ./camera { Camera, max_side }
+import ./helpers { ahead, lettered, numbered, panel, square_at, tile_of, tiled }
 import ./plain
 import ./polygon { Polygon }
-import ./renderer { Counts, Frame, Renderer }
-import ./scenes { World, panel }
+import ./random_scenes { World, random_camera, random_point, random_polygon }
+import ./renderer { Counts, Renderer }
 import ./texture { Texture }
-
-const ahead = Camera { eye: Point(0, 0, 0) }
-
-fn lettered(letters: Str, height: Side = 1) -> Texture<u8> {
-  Texture.keyed(letters.size / height, height, copy letters.bytes, '.')
-}
 
 fn drawn(width: Side, height: Side, camera: Camera, polygon: Polygon, letters: Str) -> List<u8> {
   var renderer = Renderer<u8>.new(width, height, width, '-')
@@ -60,11 +55,9 @@ test "a tie in the middle of an enlarged texture takes the later texel, from eit
 // Solid polygons, those with holes and sprites find their texels in different ways.
 type Kind = solid | holed | sprite
 
-// Each texel is its own position. The first is a hole if there are any, and shows a background
-// of 0.
-fn numbered(kind: Kind, width: Side, height: Side) -> Texture<Int> {
-  texels = List.filled_by(width * height, at => at)
-  Texture.keyed(width, height, texels, if kind is :holed { 0 } else { -1 })
+// With a background of 0, a hole shows its own position, as every other texel does.
+fn Kind.texture(self, width: Side, height: Side) -> Texture<Int> {
+  numbered(width, height, has_hole: self is :holed)
 }
 
 // Checks the pixels on both sides of each change of texel, and at the ends of the screen.
@@ -138,12 +131,7 @@ test "however large a texel is drawn, its edges are within a fiftieth of a pixel
     Polygon(0, corners, tile_of(corners)) catch :no_area { return }
   }
 
-  check_edges(screen, camera, polygon, tile_of(polygon.corners), numbered(kind, width, height))
-}
-
-// One copy that fills a parallelogram.
-fn tile_of(corners: [Point]) -> Tile {
-  Tile { texture: 0, top_left: corners[0], top_right: corners[3], bottom_left: corners[1] }
+  check_edges(screen, camera, polygon, tile_of(polygon.corners), kind.texture(width, height))
 }
 
 test "any tile on any polygon has its texels within a fiftieth of a pixel" (
@@ -151,12 +139,12 @@ test "any tile on any polygon has its texels within a fiftieth of a pixel" (
   world: World,
 ) {
   var rng = random.new(seed)
-  camera = scenes.random_camera(edit rng, world)
+  camera = random_camera(edit rng, world)
   for kind in [Kind.solid, :holed, :solid, :holed] {
-    tile = tile_of(List.filled_by(4, _ => scenes.random_point(edit rng, world)))
-    corners = scenes.random_polygon(edit rng, world, 0).corners
+    tile = tile_of(List.filled_by(4, _ => random_point(edit rng, world)))
+    corners = random_polygon(edit rng, world, 0).corners
     polygon = Polygon(0, corners, tile) catch :tile_has_no_area { continue }
-    texture = numbered(kind, any_scale(edit rng, 6), any_scale(edit rng, 6))
+    texture = kind.texture(any_scale(edit rng, 6), any_scale(edit rng, 6))
     check_edges((rng.between(4, 200), 3), camera, polygon, tile, texture)
   }
 }
@@ -167,16 +155,16 @@ test "a floor that lies all along an edge of its tile takes the later texel" {
   tile = tile_of([Point(0, 0, 50), Point(0, 175, 50), Point(0, 0, 0), Point(0, 200, 75)])
   var renderer = Renderer(40, 40, 40, 0)
   camera = Camera { ..ahead, yaw: 13.0, pitch: -70.0, field_of_view: 40.0 }
-  frame = renderer.draw(camera, [Polygon(0, corners, tile)], [numbered(kind, 52, 1)])
+  frame = renderer.draw(camera, [Polygon(0, corners, tile)], [kind.texture(52, 1)])
   expect frame.pixels.all(texel => texel == 0)
 }
 
 test "texels are as sharp at the far end of the longest span" {
   (size, yaw, kind) = (each(7, 1000), each(0.0, 31.0, -44.0), each(Kind.solid, Kind.holed))
-  corners = panel(0, 9000, 0).corners.map(corner => Point { ..corner, x: 10 * corner.x })
-  tile = tile_of(panel(0, 9000, 0).corners)
+  corners = square_at(9000).map(corner => Point { ..corner, x: 10 * corner.x })
+  tile = tile_of(square_at(9000))
   camera = Camera { ..ahead, yaw, field_of_view: 60.0 }
-  check_edges((max_side, 1), camera, Polygon(0, corners, tile), tile, numbered(kind, size, 1))
+  check_edges((max_side, 1), camera, Polygon(0, corners, tile), tile, kind.texture(size, 1))
 }
 
 // A wall along the y axis, which has one copy of its texture from y = `start` to `start + length`.
@@ -190,7 +178,7 @@ fn receding(x: Int, end: Int, start: Int, length: Int, is_turned: Bool = false) 
 test "a centre that's just where a copy starts takes its first texel, far along a wall" {
   (x, column) = each((8, 160), (1, 160), (24, 161))
   var renderer = Renderer(320, 240, 320, -1)
-  frame = renderer.draw(ahead, [receding(x, 4096, 0, 64)], [numbered(:solid, 64, 1)])
+  frame = renderer.draw(ahead, [receding(x, 4096, 0, 64)], [numbered(64, 1)])
   expect frame.pixels[120 * 320 + column] == 0
 }
 
@@ -202,7 +190,7 @@ test "every exact tie on a receding wall takes the later texel, across and down"
   // With up to 5 texels to a unit, a span may be 500,000 texels long.
   size = length.abs() * rng.between(1, 5)
   (kind, is_turned) = (each(Kind.solid, Kind.holed), rng.chance(0.5))
-  texture = if is_turned { numbered(kind, 1, size) } else { numbered(kind, size, 1) }
+  texture = if is_turned { kind.texture(1, size) } else { kind.texture(size, 1) }
   var renderer = Renderer(width, 1, width, 0)
   frame = renderer.draw(ahead, [receding(x, 100_000, start, length, is_turned)], [texture])
 
@@ -222,22 +210,16 @@ test "the greatest enlargement is as sharp, a whole world away from where its ti
   camera = Camera { eye: Point(far, 0, far), yaw: 0.013 * F64(each(-9..=9)), field_of_view: 1.0 }
   corners = [(-1, 1), (-1, -1), (1, -1), (1, 1)].map(((x, z)) => Point(far + x, 1, far + z))
   tile = tile_of([(0, 0), (-1, 1), (0, 2), (1, 1)].map(((x, z)) => Point(x - far, 1, z - far)))
-  check_edges((max_side, 1), camera, Polygon(0, corners, tile), tile, numbered(kind, 999, 7))
+  check_edges((max_side, 1), camera, Polygon(0, corners, tile), tile, kind.texture(999, 7))
 }
 
 test "a wall with two texels to a pixel takes every later one, though the camera is rounded" {
   // On these screens, rounding moves the rays by about a 20,000th of a pixel.
   (width, height) = each((1806, 2), (1809, 2), (1920, 4), (4000, 2))
   (kind, roll) = (each(Kind.solid, Kind.holed), each(0.0, 180.0))
-  corners = panel(0, width, 0).corners
-  below = Point { ..corners[0], z: width - 2 }
-  tile = Tile { ..tile_of(corners), bottom_left: below }
+  square = tiled(0, square_at(width), down: 2)
   var renderer = Renderer(width, height, width, 0)
-  frame = renderer.draw(
-    Camera { ..ahead, roll },
-    [Polygon(0, corners, tile)],
-    [numbered(kind, 2 * width, 2)],
-  )
+  frame = renderer.draw(Camera { ..ahead, roll }, [square], [kind.texture(2 * width, 2)])
 
   // With an odd width, the rows' centres are where a copy starts, and otherwise in its middle.
   first = 2 * width * (1 - width % 2) + 1

@@ -1,11 +1,9 @@
 import tasks
 
 import ./camera { Camera }
+import ./helpers { ahead, back_wall, grate, grate_and_wall_textures, lettered, panel }
 import ./polygon { Polygon }
 import ./renderer { Counts, Refusal, Renderer }
-import ./scenes { panel }
-import ./space { Point }
-import ./texture { Texture }
 
 const picture = Window { width: 8, height: 2, stride: 12, column: 3, row: 1 }
 const most = Int.max_value()
@@ -33,15 +31,8 @@ test "a picture of one row, at the top, fits with any stride that's wide enough"
   expect Window { ..picture, height: 1, row: 0, stride: each(11, 1 << 62, most) }.fits(11)
 }
 
-const ahead = Camera { eye: Point(0, 0, 0) }
+const textures = grate_and_wall_textures()
 const both = Counts { runs: 4, kept: 10, split: 6, discarded: 0, textured_pixels: 16, bands: 1 }
-
-fn grate() -> Polygon { panel(1, 80, 0) }
-fn wall() -> Polygon { panel(2, 160, 1) }
-
-fn textures() -> List<Texture<u8>> {
-  [Texture.keyed(8, 1, copy "AB..CD.E".bytes, '.'), Texture<u8>.new(1, 1, ['w'])]
-}
 
 fn screen(pool_size: Size = 100) -> Renderer<u8> { Renderer(8, 2, pool_size, '-') }
 fn blank(size: Size) -> List<u8> { List.filled(size, '#') }
@@ -52,35 +43,35 @@ fn rows(buffer: [u8], stride: Size) -> Text {
 
 test "a picture can fill its buffer" {
   var renderer = screen(), buffer = blank(16)
-  expect renderer.draw_into(ahead, [grate(), wall()], textures(), edit buffer, 8, 0, 0) == both
+  expect renderer.draw_into(ahead, [grate(), back_wall()], textures, edit buffer, 8, 0, 0) == both
   expect rows(buffer, 8) == "ABwwCDwE ABwwCDwE"
 }
 
 test "a picture goes at its column and row, in one band or several" {
   (pool_size, bands, retries) = each((100, 1, 0), (5, 2, 1))
   var renderer = screen(pool_size), buffer = blank(48)
-  counts = renderer.draw_into(ahead, [grate(), wall()], textures(), edit buffer, 12, 3, 1)
+  counts = renderer.draw_into(ahead, [grate(), back_wall()], textures, edit buffer, 12, 3, 1)
   expect rows(buffer, 12) == "############ ###ABwwCDwE# ###ABwwCDwE# ############"
   expect counts == Counts { ..both, bands, retries }
 }
 
 test "a picture's background covers the last picture" {
   var renderer = screen(), buffer = blank(48)
-  _ = renderer.draw_into(ahead, [grate(), wall()], textures(), edit buffer, 12, 3, 1)
-  expect renderer.draw_into(ahead, [grate()], textures(), edit buffer, 12, 3, 1)
+  _ = renderer.draw_into(ahead, [grate(), back_wall()], textures, edit buffer, 12, 3, 1)
+  expect renderer.draw_into(ahead, [grate()], textures, edit buffer, 12, 3, 1)
     == Counts { runs: 2, kept: 6, split: 4, discarded: 0, textured_pixels: 10, bands: 1 }
   expect rows(buffer, 12) == "############ ###AB--CD-E# ###AB--CD-E# ############"
 
-  expect renderer.draw_into(ahead, [], textures(), edit buffer, 12, 3, 1) == Counts { bands: 1 }
+  expect renderer.draw_into(ahead, [], textures, edit buffer, 12, 3, 1) == Counts { bands: 1 }
   expect rows(buffer, 12) == "############ ###--------# ###--------# ############"
 }
 
 test "two renderers share a split screen, whichever draws first" {
-  views: List<(Int, List<Polygon>)> = [(0, [grate(), wall()]), (9, [wall()])]
+  views: List<(Int, List<Polygon>)> = [(0, [grate(), back_wall()]), (9, [back_wall()])]
   var renderers = [screen(), screen()], buffer = blank(34)
   for side in each([0, 1], [1, 0]) {
     (column, polygons) = views[side]
-    _ = renderers[side].draw_into(ahead, polygons, textures(), edit buffer, 17, column, 0)
+    _ = renderers[side].draw_into(ahead, polygons, textures, edit buffer, 17, column, 0)
   }
 
   expect rows(buffer, 17) == "ABwwCDwE#wwwwwwww ABwwCDwE#wwwwwwww"
@@ -88,7 +79,7 @@ test "two renderers share a split screen, whichever draws first" {
 
 fn drawn(size: Size, stride: Int, column: Int, row: Int) -> Text {
   var renderer = screen(), buffer = blank(size)
-  _ = renderer.draw_into(ahead, [grate(), wall()], textures(), edit buffer, stride, column, row)
+  _ = renderer.draw_into(ahead, [grate(), back_wall()], textures, edit buffer, stride, column, row)
   rows(buffer, 12)
 }
 
@@ -107,7 +98,7 @@ test "a picture that doesn't fit is refused" {
 
 test "one row is drawn with the largest stride, in a part of an array" {
   var renderer = Renderer<u8>.new(8, 1, 8, '-'), buffer = [u8('#'); 12]
-  _ = renderer.draw_into(ahead, [grate(), wall()], textures(), edit buffer[2..11], most, 1, 0)
+  _ = renderer.draw_into(ahead, [grate(), back_wall()], textures, edit buffer[2..11], most, 1, 0)
   expect rows(buffer, 12) == "###ABwwCDwE#"
 }
 
@@ -117,7 +108,7 @@ test "not fitting comes before any other refusal, and the renderer then draws bo
   expect renderer.draw_into(
     ahead,
     twins,
-    textures(),
+    textures,
     edit buffer,
     8,
     0,
@@ -126,19 +117,20 @@ test "not fitting comes before any other refusal, and the renderer then draws bo
   expect renderer.draw_into(blind, twins, [], edit buffer, 8, 0, 0) fails Refusal.bad_camera
   expect renderer.draw_into(
     ahead,
-    [wall()],
+    [back_wall()],
     [],
     edit buffer,
     8,
     0,
     0,
   ) fails Refusal.missing_texture(2)
-  expect renderer.draw_into(ahead, twins, textures(), edit short, 8, 0, 0) fails DoesNotFit {}
+  expect renderer.draw_into(ahead, twins, textures, edit short, 8, 0, 0) fails DoesNotFit {}
   expect renderer.draw_into(blind, twins, [], edit short, 8, 0, 0) fails DoesNotFit {}
   expect buffer == blank(16) and short == blank(15)
 
-  expect rows(renderer.draw(ahead, [grate(), wall()], textures()).pixels, 8) == "ABwwCDwE ABwwCDwE"
-  expect renderer.draw_into(ahead, [grate(), wall()], textures(), edit buffer, 8, 0, 0) == both
+  expect rows(renderer.draw(ahead, [grate(), back_wall()], textures).pixels, 8)
+    == "ABwwCDwE ABwwCDwE"
+  expect renderer.draw_into(ahead, [grate(), back_wall()], textures, edit buffer, 8, 0, 0) == both
   expect rows(buffer, 8) == "ABwwCDwE ABwwCDwE"
 }
 
@@ -146,19 +138,19 @@ test "drawing into a buffer takes no memory for a second picture" {
   (width, height) = (960, 640)
   tasks.isolated(limits: tasks.Limits { memory: width * height * 3 / 2 }, f: () => {
     var renderer = Renderer<u8>.new(width, height, width, '-'), buffer = blank(width * height)
-    _ = renderer.draw_into(ahead, [wall()], textures(), edit buffer, width, 0, 0)
+    _ = renderer.draw_into(ahead, [back_wall()], textures, edit buffer, width, 0, 0)
     expect buffer.all(pixel => pixel == 'w')
   })
 }
 
 test "a pool that fills at a later row leaves no part of a picture in the buffer" {
   // The top row has one span, and the bottom row has five.
-  half_grate = Texture.keyed(8, 2, copy "........AB..CD.E".bytes, '.')
-  all = [half_grate, Texture<u8>.new(1, 1, ['w'])]
+  half_grate = lettered("........AB..CD.E", 2)
+  all = [half_grate, lettered("w")]
   var cramped = screen(4), enough = screen(5), buffer = blank(16)
   expect cramped.draw_into(
     ahead,
-    [grate(), wall()],
+    [grate(), back_wall()],
     all,
     edit buffer,
     8,
@@ -167,7 +159,7 @@ test "a pool that fills at a later row leaves no part of a picture in the buffer
   ) fails Refusal.pool_full(1)
   expect buffer == blank(16)
 
-  expect enough.draw_into(ahead, [grate(), wall()], all, edit buffer, 8, 0, 0)
-    == enough.draw(ahead, [grate(), wall()], all).counts
+  expect enough.draw_into(ahead, [grate(), back_wall()], all, edit buffer, 8, 0, 0)
+    == enough.draw(ahead, [grate(), back_wall()], all).counts
   expect rows(buffer, 8) == "wwwwwwww ABwwCDwE"
 }

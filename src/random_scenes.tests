@@ -2,38 +2,11 @@
 
 import random { Rng }
 
-import ./camera { Camera, Lens }
-import ./outline { Outline, Outlines, Run }
+import ./camera { Camera }
+import ./helpers { shape }
 import ./polygon { Polygon, Sides }
-import ./runs { strip_height }
 import ./space { Point, max_coordinate }
 import ./tile { Tile }
-
-// Makes a polygon for a test that doesn't look at where its texels fall.
-pub fn shape(number: Int, corners: [Point], texture: Size = 0, sides: Sides = :both) -> Polygon {
-  tile = Tile {
-    texture,
-    top_left: Point(0, 0, 0),
-    top_right: Point(9, 0, 0),
-    bottom_left: Point(0, 9, 9),
-  }
-
-  Polygon(number, corners, tile, sides)
-}
-
-// Returns an outline's run on each row of the screen.
-pub fn runs_on_screen(outlines: Outlines, outline: Outline, lens: Lens) -> List<Run> {
-  var all = List.filled(lens.height, Run { start: 0, end: 0 })
-  for top in outline.rows.start..outline.rows.end by strip_height {
-    rows = Run { start: top, end: min(top + strip_height, outline.rows.end) }
-    runs = outlines.trace(outline, top, rows, lens.width)
-    for row in 0..rows.size() {
-      all[top + row] = Run { start: runs.start[row], end: runs.end[row] }
-    }
-  }
-
-  all
-}
 
 // On a coarse grid and with a square-on camera, edges often pass exactly through pixel centres,
 // and depths often tie. `vast` is such a grid that reaches the ends of the world.
@@ -133,11 +106,21 @@ fn in_plane(a: Point, b: Point, steps: [(Int, Int)]) -> List<Point> {
   corners
 }
 
-// A square that fills the screen with one copy of a texture.
-pub fn panel(number: Int, distance: Int, texture: Size) -> Polygon {
-  corners = [(-1, 1), (-1, -1), (1, -1), (1, 1)].map(
-    ((x, z)) => Point(x * distance, distance, z * distance)
-  )
-  tile = Tile { texture, top_left: corners[0], top_right: corners[3], bottom_left: corners[1] }
-  Polygon(number, corners, tile)
+// Up to 24 polygons, in no order.
+pub fn random_scene(edit rng: Rng, world: World) -> List<Polygon> {
+  var polygons = List<Polygon>()
+  for number in 0..rng.below(25) { polygons.push(random_polygon(edit rng, world, number)) }
+
+  rng.shuffle(edit polygons)
+  polygons
+}
+
+// A tile that may have no area, and is seldom in any polygon's plane.
+pub fn random_tile(edit rng: Rng, world: World) -> Tile {
+  Tile {
+    texture: 0,
+    top_left: random_point(edit rng, world),
+    top_right: random_point(edit rng, world),
+    bottom_left: random_point(edit rng, world),
+  }
 }
