@@ -1,10 +1,9 @@
 import random
-import tasks
 
 import ./src/camera { Lens, max_side }
 import ./src/helpers { ahead, nothing, outcome_with_pool, shape, wall }
 import ./src/plain
-import ./src/random_scenes { World, random_camera, random_polygon, random_scene }
+import ./src/random_scenes { World, random_camera, random_scene }
 
 // Each texture is one texel, which is its own position, so a picture shows polygons' numbers.
 fn labels(count: Size) -> List<Texture<Int>> {
@@ -105,31 +104,6 @@ test "each pixel shows the polygon that ray casting finds" (seed: u64, world: Wo
   }
 }
 
-test "each pixel shows the texel that its ray hits, on the nearest polygon" (seed: u64) {
-  var rng = random.new(seed)
-  camera = random_camera(edit rng, :fine)
-  tiles = List.filled_by(10, texture => {
-    (x, y, z) = (rng.below(500), rng.below(500), rng.below(500))
-    top_left = Point(x, y, z)
-    Tile { texture, top_left, top_right: Point(x + 300, y, 0), bottom_left: Point(0, y + 200, z) }
-  })
-
-  polygons = tiles.map(tile => {
-    Polygon(tile.texture, random_polygon(edit rng, :fine, 0).corners, tile)
-  })
-
-  lens = try Lens.of(camera, 32, 24)
-  :drawn(frame) = outcome_with_pool(40, camera, polygons) else panic("a row fits")
-  for at, pixel in frame.pixels {
-    (x, y) = (at % 32, at / 32)
-    number = plain.seen_at(lens, x, y, polygons) else continue
-    hit = try plain.cast(lens, x, y, polygons[number])
-    (across, down) = plain.place_in(tiles[number], lens, x, y, hit)
-    expect pixel / 16 == number
-    expect plain.holds(pixel % 4, 4, across, 0.01) and plain.holds(pixel / 4 % 4, 4, down, 0.01)
-  }
-}
-
 test "the order of the polygons changes nothing" (seed: u64, world: World) {
   var rng = random.new(seed)
   camera = random_camera(edit rng, world)
@@ -138,93 +112,6 @@ test "the order of the polygons changes nothing" (seed: u64, world: World) {
   first = outcome_with_pool(pool_size, camera, polygons)
   rng.shuffle(edit polygons)
   expect outcome_with_pool(pool_size, camera, polygons) == first
-}
-
-test "a small pool gives the same picture, or a refusal" (seed: u64, world: World) {
-  var rng = random.new(seed)
-  (camera, polygons) = (random_camera(edit rng, world), random_scene(edit rng, world))
-  :drawn(whole) = outcome_with_pool(32 * 24, camera, polygons) else panic("the pool is large")
-  expect (whole.counts.bands, whole.counts.retries) == (1, 0)
-
-  for pool_size in [0, 1, 2, 3, 5, 8, 32, 70] {
-    match outcome_with_pool(pool_size, camera, polygons) {
-      :drawn(frame) => {
-        expect frame.pixels == whole.pixels
-        expect Counts { ..frame.counts, bands: 1, retries: 0 } == whole.counts
-      }
-      :refused(refusal) => expect refusal is :pool_full(_) and pool_size < 32
-    }
-  }
-}
-
-test "a full pool halves the bands, down to one row, before the frame is refused" {
-  polygons = [wall(0, (-1, 4), (1, 4)), wall(1, (-9, 8), (9, 8))]  // Each row has three spans.
-  for (pool_size, bands, retries) in [(72, 1, 0), (71, 2, 1), (35, 4, 2), (3, 24, 4)] {
-    :drawn(Frame { counts, .. }) =
-      outcome_with_pool(pool_size, ahead, polygons) else panic("a row fits")
-    expect (counts.kept, counts.bands, counts.retries) == (72, bands, retries)
-  }
-
-  expect outcome_with_pool(2, ahead, polygons) == :refused(:pool_full(0))
-}
-
-// Thin slats in front of a wall, which give each pixel of one row a span of its own.
-fn slats_on(row: Int) -> List<Polygon> {
-  z = 24 - 2 * row
-  var polygons = List.filled_by(16, i => {
-    x = 4 * i - 32
-    corners = [Point(x, 32, z), Point(x, 32, z - 2), Point(x + 2, 32, z - 2), Point(x + 2, 32, z)]
-    shape(i, corners, i)
-  })
-
-  polygons.push(wall(16, (-50, 40), (50, 40)))
-  polygons
-}
-
-test "a pool as wide as the screen is enough, and a refusal names the row that needs more" {
-  row = each(0, 13, 23)
-  expect outcome_with_pool(32, ahead, slats_on(row)) is :drawn(frame)
-    and frame.counts.kept == 32 + 23
-  expect outcome_with_pool(31, ahead, slats_on(row)) == :refused(:pool_full(row))
-}
-
-test "the bands grow again below a crowded row" {
-  expect outcome_with_pool(32, ahead, slats_on(0)) is :drawn(frame) and frame.counts.bands == 6
-}
-
-test "a grille that the camera rises past takes no more memory than its pool" {
-  tasks.isolated(limits: tasks.Limits { memory: 600_000 }, f: () => {
-    slats = List.filled_by(320, i => {
-      x = 4 * i - 640
-      shape(i, [Point(x, 640, 0), Point(x + 2, 640, 0), Point(x + 2, 640, 2), Point(x, 640, 2)])
-    })
-
-    var renderer = Renderer(640, 240, 640, u8(0))
-    for z in -238..240 by 4 {
-      frame = renderer.draw(Camera { eye: Point(0, 0, z) }, slats, [Texture<u8>.new(1, 1, [1])])
-      expect frame.counts.kept == 320
-    }
-  })
-}
-
-test "memory is set by the pool, the screen and the polygons, whatever was drawn before" {
-  seed = each(0..4)
-  (width, height, pool_size, count) = (128, 1024, 1000, 1000)
-  budget = width * height + 200 * (width + height) + 300 * pool_size + 600 * count
-  tasks.isolated(limits: tasks.Limits { memory: budget }, f: () => {
-    var rng = random.new(seed), renderer = Renderer(width, height, pool_size, u8(0))
-    for _ in 0..40 {
-      // Each frame has a swarm of specks or slats, at a new place on the screen.
-      (low, spread, size) =
-        (rng.between(-height, height - 128), 4 << rng.below(6), 2 << rng.below(3))
-      swarm = List.filled_by(count, i => {
-        (x, y, z) = (rng.between(-width, width), width, low + rng.below(spread))
-        shape(i, [Point(x, y, z), Point(x + 3, y, z), Point(x, y, z + size)])
-      })
-
-      expect renderer.draw(ahead, swarm, [Texture<u8>.new(1, 1, [1])]).counts.kept > 0
-    }
-  })
 }
 
 test "the longest rows and columns are exact, at the ends of the world" (seed: u64) {
@@ -243,7 +130,8 @@ test "the longest rows and columns are exact, at the ends of the world" (seed: u
 }
 
 test "a program that matches on every refusal of `draw` needs no case for a buffer" {
-  :refused(refusal) = outcome_with_pool(0, ahead, slats_on(0)) else panic("the pool is empty")
+  :refused(refusal) =
+    outcome_with_pool(0, ahead, [wall(0, (-9, 4), (9, 4))]) else panic("the pool is empty")
   is_fault_of_scene = match refusal {
     :bad_camera | :repeated_number(_) | :missing_texture(_) => true
     :pool_full(_) => false

@@ -11,8 +11,9 @@ import ./tile { Tile }
 
 pub const ahead = Camera { eye: Point(0, 0, 0) }
 
-// The background, where pixels are numbers.
+// The background and the key, where pixels are numbers.
 pub const nothing = -1
+pub const hole = -2
 
 // Makes a polygon for a test that doesn't look at where its texels fall.
 pub fn shape(number: Int, corners: [Point], texture: Size = 0, sides: Sides = :both) -> Polygon {

@@ -6,7 +6,9 @@ import runtime
 import /demo/cutouts
 import /demo/maze { Maze, grate_texture, texture_count }
 import ./camera { Camera, Lens }
-import ./helpers { Outcome, ahead, lettered, nothing, outcome, panel, shape, square_at, tiled }
+import ./helpers {
+  Outcome, ahead, hole, lettered, nothing, outcome, panel, shape, square_at, tiled,
+}
 import ./plain
 import ./polygon { Polygon }
 import ./random_scenes { World, random_camera, random_polygon_or_sprite }
@@ -94,7 +96,7 @@ test "hidden polygons with holes change no picture, band or refusal, with any po
   all = List.filled_by(30, i => random_polygon_or_sprite(edit rng, world, i, camera))
   has_holes = List.filled_by(30, i => i % 2 == 0)
   textures =
-    List.filled_by(30, i => Texture.keyed(2, 1, [i, if has_holes[i] { -2 } else { i }], -2))
+    List.filled_by(30, i => Texture.keyed(2, 1, [i, if has_holes[i] { hole } else { i }], hole))
 
   // Some of the polygons with holes may be seen, and those are in both frames.
   solids = all.filter(polygon => not has_holes[polygon.number])

@@ -1,11 +1,11 @@
-// Holds a renderer to README.md's limit on its bytes.
+// How much memory a renderer takes.
 
 import random
 import runtime
 import tasks
 
 import ./camera { Camera, Side }
-import ./helpers { ahead, square_at, tiled }
+import ./helpers { ahead, lettered, panel, shape, square_at, tiled }
 import ./polygon { Polygon }
 import ./renderer { Refusal, Renderer }
 import ./space { Point }
@@ -131,4 +131,53 @@ test "a row that has a full pool of bars, and is offered as many again, stays wi
   polygons = [0, 1].map(i => tiled(i, square_at(2 * pool_size), i, across: 4, down: 4))
   textures = [Texture<u16>.keyed(4, 1, [1, 0, 0, 0], 0), Texture<u16>.keyed(4, 1, [0, 0, 1, 0], 0)]
   expect screen.refusals([ahead], polygons, textures) == 1
+}
+
+test "drawing into a buffer takes no memory for a second picture" {
+  (width, height) = (960, 640)
+  tasks.isolated(limits: tasks.Limits { memory: width * height * 3 / 2 }, f: () => {
+    var renderer = Renderer<u8>.new(width, height, width, '-')
+    var buffer = List.filled(width * height, u8('#'))
+    _ = renderer.draw_into(ahead, [panel(1, 160, 0)], [lettered("w")], edit buffer, width, 0, 0)
+    expect buffer.all(pixel => pixel == 'w')
+  })
+}
+
+// README.md's limit is for the worst scene, and is so loose for solid polygons that it would miss a
+// renderer whose strips kept their memory from frame to frame. So the last two tests have much
+// tighter budgets. Those are what these scenes take, with room to spare, and not a promise to
+// users.
+test "a grille that the camera rises past takes no more memory than its pool" {
+  tasks.isolated(limits: tasks.Limits { memory: 600_000 }, f: () => {
+    slats = List.filled_by(320, i => {
+      x = 4 * i - 640
+      shape(i, [Point(x, 640, 0), Point(x + 2, 640, 0), Point(x + 2, 640, 2), Point(x, 640, 2)])
+    })
+
+    var renderer = Renderer(640, 240, 640, u8(0))
+    for z in -238..240 by 4 {
+      frame = renderer.draw(Camera { eye: Point(0, 0, z) }, slats, [Texture<u8>.new(1, 1, [1])])
+      expect frame.counts.kept == 320
+    }
+  })
+}
+
+test "memory is set by the pool, the screen and the polygons, whatever was drawn before" {
+  seed = each(0..4)
+  (width, height, pool_size, count) = (128, 1024, 1000, 1000)
+  budget = width * height + 200 * (width + height) + 300 * pool_size + 600 * count
+  tasks.isolated(limits: tasks.Limits { memory: budget }, f: () => {
+    var rng = random.new(seed), renderer = Renderer(width, height, pool_size, u8(0))
+    for _ in 0..40 {
+      // Each frame has a swarm of specks or slats, at a new place on the screen.
+      (low, spread, size) =
+        (rng.between(-height, height - 128), 4 << rng.below(6), 2 << rng.below(3))
+      swarm = List.filled_by(count, i => {
+        (x, y, z) = (rng.between(-width, width), width, low + rng.below(spread))
+        shape(i, [Point(x, y, z), Point(x + 3, y, z), Point(x, y, z + size)])
+      })
+
+      expect renderer.draw(ahead, swarm, [Texture<u8>.new(1, 1, [1])]).counts.kept > 0
+    }
+  })
 }

@@ -3,9 +3,10 @@
 import random { Rng }
 
 import ./camera { Camera }
-import ./helpers { shape }
+import ./helpers { hole, shape }
 import ./polygon { Polygon, Sides }
 import ./space { Point, max_coordinate }
+import ./texture { Texture }
 import ./tile { Tile }
 
 // On a coarse grid and with a square-on camera, edges often pass exactly through pixel centres,
@@ -123,4 +124,12 @@ pub fn random_tile(edit rng: Rng, world: World) -> Tile {
     top_right: random_point(edit rng, world),
     bottom_left: random_point(edit rng, world),
   }
+}
+
+// About half of the texels are holes. Each solid texel is `64 * number` plus its position.
+pub fn riddled(edit rng: Rng, number: Int) -> Texture<Int> {
+  (width, height) = (rng.between(1, 8), rng.between(1, 8))
+  texels =
+    List.filled_by(width * height, at => if rng.chance(0.5) { hole } else { 64 * number + at })
+  Texture.keyed(width, height, texels, hole)
 }

@@ -1,9 +1,3 @@
-import random
-
-import ./camera { Lens }
-import ./helpers { numbered, tile_of }
-import ./plain
-import ./random_scenes { World, random_camera, random_sprite }
 import ./renderer { Renderer }
 import ./texture { Texture }
 
@@ -83,26 +77,4 @@ test "a sprite's last row of pixels shows its last row, though it's a hair from 
   var renderer = Renderer(320, 1, 100, -1)
   pixels = renderer.draw(camera, [sprite(origin, 128, 128, 0.0)], [rows]).pixels
   expect (pixels[111], pixels[190]) == (0, 31)
-}
-
-test "each pixel of a sprite shows the texel that its ray hits, in one copy" (
-  seed: u64,
-  world: World,
-) {
-  var rng = random.new(seed)
-  camera = random_camera(edit rng, world)
-  (width, height) = (rng.between(1, 70), rng.between(1, 70))
-  texture = numbered(width, height)
-  lens = try Lens.of(camera, 40, 12)
-  var renderer = Renderer(40, 12, 40, -1)
-  for _ in 0..6 {
-    figure = random_sprite(edit rng, world, 0, camera)
-    tile = tile_of(figure.corners)
-    for at, texel in renderer.draw(camera, [figure], [texture]).pixels {
-      hit = plain.cast(lens, at % 40, at / 40, figure) else continue
-      (across, down) = plain.place_in(tile, lens, at % 40, at / 40, hit)
-      expect (across * F64(width) - F64(texel % width) - 0.5).abs() <= 0.505
-      expect (down * F64(height) - F64(texel / width) - 0.5).abs() <= 0.505
-    }
-  }
 }

@@ -1,12 +1,12 @@
 import random { Rng }
 
 import ./camera { Camera, Lens, Side, max_side }
-import ./helpers { ahead, back_wall, grate, grate_and_wall_textures, lettered, nothing, panel }
+import ./helpers {
+  ahead, back_wall, grate, grate_and_wall_textures, hole, lettered, nothing, panel,
+}
 import ./plain
 import ./polygon { Polygon }
-import ./random_scenes {
-  World, random_camera, random_polygon, random_polygon_or_sprite, random_tile,
-}
+import ./random_scenes { World, random_camera, random_polygon_or_sprite, riddled }
 import ./renderer { Counts, Frame, Renderer }
 import ./space { Point }
 import ./texture { Texture, WrongTexelCount }
@@ -74,16 +74,6 @@ test "a sprite has holes too, whichever way the camera faces" {
     == "---ab-----c-de-- 2 3 1 0 5"
 }
 
-const hole = -2
-
-// Each solid texel is `64 * number` plus its position.
-fn riddled(edit rng: Rng, number: Int) -> Texture<Int> {
-  (width, height) = (rng.between(1, 8), rng.between(1, 8))
-  texels =
-    List.filled_by(width * height, at => if rng.chance(0.5) { hole } else { 64 * number + at })
-  Texture.keyed(width, height, texels, hole)
-}
-
 // Compares a scene with what each of its polygons shows alone, put together by ray casting.
 fn check_layers(edit rng: Rng, width: Side, height: Side, camera: Camera, polygons: [Polygon]) {
   lens = Lens.of(camera, width, height) else panic("the camera is good")
@@ -142,28 +132,6 @@ test "holes stay put behind other polygons, even where rounding picks the texel"
     i => Polygon.sprite(i + 1, i + 1, Point(rng.between(-90, 90), 100, -50), 6, 100, ahead),
   )
   check_layers(edit rng, 400, 8, Camera { ..ahead, roll: 3.0 + rng.float() }, [floor] + bars)
-}
-
-test "a polygon has its holes and colours where its rays hit its tile" (seed: u64, world: World) {
-  var rng = random.new(seed)
-  camera = random_camera(edit rng, world)
-  lens = try Lens.of(camera, 24, 8)
-  var renderer = Renderer(24, 8, 24, nothing)
-  for _ in 0..6 {
-    tile = random_tile(edit rng, world)
-    corners = random_polygon(edit rng, world, 0).corners
-    polygon = Polygon(0, corners, tile) catch :tile_has_no_area { continue }
-    texture = riddled(edit rng, 0)
-    for at, pixel in renderer.draw(camera, [polygon], [texture]).pixels {
-      hit = plain.cast(lens, at % 24, at / 24, polygon) else continue
-      (across, down) = plain.place_in(tile, lens, at % 24, at / 24, hit)
-      expect List.filled_by(texture.texels.size, i => i).any(position => {
-        texture.texels[position] == (if pixel == nothing { hole } else { pixel })
-          and plain.holds(position % texture.width, texture.width, across, 0.005)
-          and plain.holds(position / texture.width, texture.height, down, 0.005)
-      })
-    }
-  }
 }
 
 test "the widest row can have a hole in every other pixel" {

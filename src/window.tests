@@ -1,5 +1,3 @@
-import tasks
-
 import ./camera { Camera }
 import ./helpers { ahead, back_wall, grate, grate_and_wall_textures, lettered, panel }
 import ./polygon { Polygon }
@@ -132,15 +130,6 @@ test "not fitting comes before any other refusal, and the renderer then draws bo
     == "ABwwCDwE ABwwCDwE"
   expect renderer.draw_into(ahead, [grate(), back_wall()], textures, edit buffer, 8, 0, 0) == both
   expect rows(buffer, 8) == "ABwwCDwE ABwwCDwE"
-}
-
-test "drawing into a buffer takes no memory for a second picture" {
-  (width, height) = (960, 640)
-  tasks.isolated(limits: tasks.Limits { memory: width * height * 3 / 2 }, f: () => {
-    var renderer = Renderer<u8>.new(width, height, width, '-'), buffer = blank(width * height)
-    _ = renderer.draw_into(ahead, [back_wall()], textures, edit buffer, width, 0, 0)
-    expect buffer.all(pixel => pixel == 'w')
-  })
 }
 
 test "a pool that fills at a later row leaves no part of a picture in the buffer" {

@@ -2,13 +2,23 @@
 
 import random { Rng }
 
-import ./camera { Camera, max_side }
-import ./helpers { ahead, lettered, numbered, panel, square_at, tile_of, tiled }
+import ./camera { Camera, Lens, Side, max_side }
+import ./depth { Depth }
+import ./helpers {
+  ahead, hole, lettered, nothing, numbered, outcome_with_pool, panel, square_at, tile_of, tiled,
+}
+import ./outline { Run }
+import ./painter { Painter }
 import ./plain
 import ./polygon { Polygon }
-import ./random_scenes { World, random_camera, random_point, random_polygon }
+import ./random_scenes {
+  World, random_camera, random_point, random_polygon, random_sprite, random_tile, riddled,
+}
 import ./renderer { Counts, Renderer }
+import ./runs { no_runs }
+import ./space { Point, Vector }
 import ./texture { Texture }
+import ./tile { Skin, Tile }
 
 fn drawn(width: Side, height: Side, camera: Camera, polygon: Polygon, letters: Str) -> List<u8> {
   var renderer = Renderer<u8>.new(width, height, width, '-')
@@ -225,4 +235,174 @@ test "a wall with two texels to a pixel takes every later one, though the camera
   first = 2 * width * (1 - width % 2) + 1
   upright = List.filled_by(width, x => first + 2 * x).repeat(height)
   expect frame.pixels == if roll == 0.0 { upright } else { upright.reversed() }
+}
+
+// Paints one span, without the rest of the renderer.
+fn painted(polygon: Polygon, texture: Texture<Int>, lens: Lens, y: Int, columns: Run) -> List<Int> {
+  depth = Depth.of(polygon, lens)
+  var spans = no_runs, painter = Painter(lens.width, 1, -1)
+  (spans.start[0], spans.end[0]) = (i16(columns.start), i16(columns.end))
+  skin = Skin(polygon.tile, depth, lens)
+  _ = painter.paint_spans(spans, y, depth.nearness, skin, texture, [], lens.width)
+  painter.row(0, lens.width)[columns.start..columns.end]
+}
+
+test "a texture is upright, repeats, and starts cleanly on a pixel's centre" {
+  // At y = 12, the centres are at odd values of x and z, which are the edges of the texels.
+  lens = try Lens.of(ahead, 12, 2)
+  corners = [Point(-11, 12, 1), Point(-11, 12, -3), Point(13, 12, -3), Point(13, 12, 1)]
+  tile = Tile {
+    texture: 0,
+    top_left: Point(-9, 12, 1),
+    top_right: Point(-3, 12, 1),
+    bottom_left: Point(-9, 12, -3),
+  }
+
+  (wall, row) = (Polygon(1, corners, tile), Run { start: 0, end: 12 })
+  expect painted(wall, numbered(3, 2), lens, 0, row) == [2, 0, 1, 2, 0, 1, 2, 0, 1, 2, 0, 1]
+  expect painted(wall, numbered(3, 2), lens, 1, row) == [5, 3, 4, 5, 3, 4, 5, 3, 4, 5, 3, 4]
+}
+
+test "centres on the edges of texels get the later texel, for any width of texture" {
+  width = each(1..40)
+  lens = try Lens.of(ahead, 100, 1)
+  (top_left, bottom_left) = (Point(-99, 100, 1), Point(-99, 100, -1))
+  tile = Tile { texture: 0, top_left, top_right: Point(2 * width - 99, 100, 1), bottom_left }
+  wall = Polygon(1, [top_left, bottom_left, Point(200, 100, 0)], tile)
+  expect painted(wall, numbered(width, 1), lens, 0, Run { start: 0, end: 100 })
+    == List.filled_by(100, x => x % width)
+}
+
+// README.md's limit is a part of a pixel, and the tests below measure in parts of a texel. That's
+// tighter wherever texels are drawn small, since a fiftieth of a pixel may then be many texels. The
+// renderer does this well in these scenes, so the tests are kept to catch a loss of precision in
+// the distance, which the limit would let through. A polygon with holes or a sprite is held closer,
+// since each of its pixels is worked out in F64s.
+const solid_slack = 0.01
+const sampled_slack = 0.005
+
+// Checks a row against ray casting, to a hundredth of a texel and a hundredth of a pixel.
+fn check_row(polygon: Polygon, tile: Tile, texture: Texture<Int>, lens: Lens, y: Int) {
+  var places = List<(F64, F64)>(), end = 0
+  for x in 0..lens.width {
+    hit = plain.cast(lens, x, y, polygon) else continue
+    places.push(plain.place_in(tile, lens, x, y, hit))
+    end = x + 1
+  }
+
+  if places.is_empty() { return }
+  for i, texel in painted(polygon, texture, lens, y, Run { start: end - places.size, end }) {
+    (across, down) = places[i]
+    (before, after) = (places[max(i - 1, 0)], places[min(i + 1, places.size - 1)])
+    pixel_across = max((across - before.0).abs(), (across - after.0).abs()) * F64(texture.width)
+    pixel_down = max((down - before.1).abs(), (down - after.1).abs()) * F64(texture.height)
+    expect plain.holds(
+      texel % texture.width,
+      texture.width,
+      across,
+      solid_slack * (1.0 + pixel_across),
+    )
+    expect plain.holds(
+      texel / texture.width,
+      texture.height,
+      down,
+      solid_slack * (1.0 + pixel_down),
+    )
+  }
+}
+
+test "a wall that runs to the end of the world is still sharp beside the eye" {
+  x = each(-3, 3)
+  lens = try Lens.of(ahead, max_side, 1)
+  corners = [Point(x, -9, 50), Point(x, -9, -50), Point(x, 100_000, 0)]
+  tile = Tile {
+    texture: 0,
+    top_left: Point(x, 0, 5),
+    top_right: Point(x, 7, 5),
+    bottom_left: Point(x, 0, -2),
+  }
+
+  check_row(Polygon(1, corners, tile), tile, numbered(1024, 3), lens, 0)
+}
+
+test "each pixel gets the texel that its ray hits" (seed: u64, world: World) {
+  var rng = random.new(seed)
+  lens = try Lens.of(random_camera(edit rng, world), rng.between(1, 40), 6)
+  texture = numbered(rng.between(1, 70), rng.between(1, 70))
+  for _ in 0..6 {
+    tile = random_tile(edit rng, world)
+    corners = random_polygon(edit rng, world, 0).corners
+    polygon = Polygon(0, corners, tile) catch :tile_has_no_area { continue }
+    for y in 0..lens.height { check_row(polygon, tile, texture, lens, y) }
+  }
+}
+
+test "each pixel shows the texel that its ray hits, on the nearest polygon" (seed: u64) {
+  var rng = random.new(seed)
+  camera = random_camera(edit rng, :fine)
+  tiles = List.filled_by(10, texture => {
+    (x, y, z) = (rng.below(500), rng.below(500), rng.below(500))
+    top_left = Point(x, y, z)
+    Tile { texture, top_left, top_right: Point(x + 300, y, 0), bottom_left: Point(0, y + 200, z) }
+  })
+
+  polygons = tiles.map(tile => {
+    Polygon(tile.texture, random_polygon(edit rng, :fine, 0).corners, tile)
+  })
+
+  lens = try Lens.of(camera, 32, 24)
+  :drawn(frame) = outcome_with_pool(40, camera, polygons) else panic("a row fits")
+  for at, pixel in frame.pixels {
+    (x, y) = (at % 32, at / 32)
+    number = plain.seen_at(lens, x, y, polygons) else continue
+    hit = try plain.cast(lens, x, y, polygons[number])
+    (across, down) = plain.place_in(tiles[number], lens, x, y, hit)
+    expect pixel / 16 == number
+    expect plain.holds(pixel % 4, 4, across, solid_slack)
+      and plain.holds(pixel / 4 % 4, 4, down, solid_slack)
+  }
+}
+
+test "a polygon has its holes and colours where its rays hit its tile" (seed: u64, world: World) {
+  var rng = random.new(seed)
+  camera = random_camera(edit rng, world)
+  lens = try Lens.of(camera, 24, 8)
+  var renderer = Renderer(24, 8, 24, nothing)
+  for _ in 0..6 {
+    tile = random_tile(edit rng, world)
+    corners = random_polygon(edit rng, world, 0).corners
+    polygon = Polygon(0, corners, tile) catch :tile_has_no_area { continue }
+    texture = riddled(edit rng, 0)
+    for at, pixel in renderer.draw(camera, [polygon], [texture]).pixels {
+      hit = plain.cast(lens, at % 24, at / 24, polygon) else continue
+      (across, down) = plain.place_in(tile, lens, at % 24, at / 24, hit)
+      expect List.filled_by(texture.width * texture.height, i => i).any(position => {
+        texture.texel(position) == (if pixel == nothing { hole } else { pixel })
+          and plain.holds(position % texture.width, texture.width, across, sampled_slack)
+          and plain.holds(position / texture.width, texture.height, down, sampled_slack)
+      })
+    }
+  }
+}
+
+test "each pixel of a sprite shows the texel that its ray hits, in one copy" (
+  seed: u64,
+  world: World,
+) {
+  var rng = random.new(seed)
+  camera = random_camera(edit rng, world)
+  (width, height) = (rng.between(1, 70), rng.between(1, 70))
+  texture = numbered(width, height)
+  lens = try Lens.of(camera, 40, 12)
+  var renderer = Renderer(40, 12, 40, -1)
+  for _ in 0..6 {
+    figure = random_sprite(edit rng, world, 0, camera)
+    tile = tile_of(figure.corners)
+    for at, texel in renderer.draw(camera, [figure], [texture]).pixels {
+      hit = plain.cast(lens, at % 40, at / 40, figure) else continue
+      (across, down) = plain.place_in(tile, lens, at % 40, at / 40, hit)
+      expect (across * F64(width) - F64(texel % width) - 0.5).abs() <= 0.5 + sampled_slack
+      expect (down * F64(height) - F64(texel / width) - 0.5).abs() <= 0.5 + sampled_slack
+    }
+  }
 }
