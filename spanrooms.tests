@@ -1,7 +1,9 @@
 import random
 
 import ./src/camera { Lens, max_side }
-import ./src/helpers { ahead, nothing, outcome_with_pool, shape, wall }
+import ./src/helpers {
+  ahead, lettered, nothing, outcome_with_pool, panel, shape, square_at, summary, tile_of, wall,
+}
 import ./src/plain
 import ./src/random_scenes { World, random_camera, random_scene }
 
@@ -138,4 +140,68 @@ test "a program that matches on every refusal of `draw` needs no case for a buff
   }
 
   expect not is_fault_of_scene
+}
+
+test "a tile that isn't in a wall's plane is cast onto it, with its holes" {
+  (letters, expected) = each(("ABCDEFGH", "BCCDEFHC 1 1 0 0 8"), ("AB.DEFGH", "B--DEFH- 1 2 1 0 5"))
+  corners = [Point(-120, 20, 80), Point(-120, 20, -80), Point(200, 180, -80), Point(200, 180, 80)]
+  slanted = Polygon(1, corners, tile_of(square_at(80)))
+  var renderer = Renderer<u8>.new(8, 1, 8, '-')
+  frame = renderer.draw(ahead, [slanted], [lettered(letters)])
+  expect summary(frame) == expected
+  expect (frame.counts.bands, frame.counts.retries) == (1, 0)
+}
+
+data Colour { red: u8, green: u8, blue: u8 }
+
+test "a pixel can be a record, which is only a hole if all of it is the key" {
+  (key, grey) = (Colour { red: 255, green: 0, blue: 255 }, Colour { red: 9, green: 9, blue: 9 })
+  (less_blue, no_red) = (Colour { ..key, blue: 254 }, Colour { ..key, red: 0 })
+  texture = Texture.keyed(4, 1, [key, less_blue, no_red, key], key)
+  var renderer = Renderer(4, 1, 8, grey)
+  frame = renderer.draw(ahead, [panel(1, 80, 0)], [texture])
+  expect frame.pixels == [grey, less_blue, no_red, grey]
+  expect frame.counts == Counts { runs: 1, kept: 1, textured_pixels: 2, bands: 1 }
+}
+
+fn sprite_message(width: Int, height: Int, yaw: F64) -> Text {
+  camera = Camera { ..ahead, yaw }
+  _ = Polygon.sprite(1, 0, Point(99_990, 0, 0), width, height, camera) catch fault {
+    return "{fault}"
+  }
+
+  "made"
+}
+
+test "a sprite with several faults fails for the first, and says what it is" {
+  expect sprite_message(1, 0, F64.infinity()) == "a sprite has to be at least 2 wide"
+  expect sprite_message(100, 0, F64.infinity()) == "a sprite has to be at least 1 high"
+  expect sprite_message(100, 50, F64.infinity()) == "a sprite needs a camera whose yaw is finite"
+  expect sprite_message(100, 50, 0.0) == "a corner of the sprite would be outside the world"
+}
+
+fn frame_message(
+  camera: Camera,
+  polygons: [Polygon],
+  pool_size: Size = 8,
+  pixels: Size = 8,
+) -> Text {
+  var renderer = Renderer<u8>.new(8, 1, pool_size, '-'), buffer = List.filled(pixels, u8('#'))
+  _ = renderer.draw_into(camera, polygons, [lettered("w")], edit buffer, 8, 0, 0) catch refusal {
+    return "{refusal}"
+  }
+
+  "drawn"
+}
+
+test "each refusal says what's wrong" {
+  seven = panel(7, 80, 0)
+  expect frame_message(Camera { ..ahead, field_of_view: 0.0 }, [])
+    == "the camera needs finite angles, and a field of view from 1 to 179 degrees"
+  expect frame_message(ahead, [seven, seven]) == "two polygons have the number 7"
+  expect frame_message(ahead, [panel(7, 80, 1)]) == "the texture of polygon 7 isn't in the list"
+  expect frame_message(ahead, [seven], pool_size: 0)
+    == "row 0 needs more spans than the renderer's pool_size"
+  expect frame_message(ahead, [seven], pixels: 7)
+    == "the picture doesn't fit the buffer at that stride, column and row"
 }

@@ -3,7 +3,7 @@
 import ./camera { Camera, Lens, Side }
 import ./outline { Outline, Outlines, Run }
 import ./polygon { Polygon, Sides }
-import ./renderer { Frame, Refusal, Renderer }
+import ./renderer { Counts, Frame, Refusal, Renderer }
 import ./runs { strip_height }
 import ./space { Coordinate, Point }
 import ./texture { Texture }
@@ -125,4 +125,10 @@ pub fn runs_on_screen(outlines: Outlines, outline: Outline, lens: Lens) -> List<
   }
 
   all
+}
+
+// The picture, and then the runs, kept, split, discarded and texels read.
+pub fn summary(frame: Frame<u8>) -> Text {
+  Counts { runs, kept, split, discarded, textured_pixels, .. } = frame.counts
+  "{frame.pixels.utf8_lossy()} {runs} {kept} {split} {discarded} {textured_pixels}"
 }

@@ -2,11 +2,16 @@
 
 import random
 
-import ./helpers { ahead, outcome_with_pool, shape, wall }
+import ./camera { Side }
+import ./helpers {
+  ahead, back_wall, grate, grate_and_wall_textures, lettered, outcome_with_pool, panel, shape,
+  square_at, summary, tiled, wall,
+}
 import ./polygon { Polygon }
 import ./random_scenes { World, random_camera, random_scene }
-import ./renderer { Counts, Frame }
+import ./renderer { Counts, Frame, Renderer }
 import ./space { Point }
+import ./texture { Texture }
 
 test "a small pool gives the same picture, or a refusal" (seed: u64, world: World) {
   var rng = random.new(seed)
@@ -58,4 +63,36 @@ test "a pool as wide as the screen is enough, and a refusal names the row that n
 
 test "the bands grow again below a crowded row" {
   expect outcome_with_pool(32, ahead, slats_on(0)) is :drawn(frame) and frame.counts.bands == 6
+}
+
+// A frame's summary, and then its bands and retries.
+fn with_bands(pool_size: Size, height: Side, polygons: [Polygon], textures: [Texture<u8>]) -> Text {
+  var renderer = Renderer<u8>.new(8, height, pool_size, '-')
+  frame = renderer.draw(ahead, polygons, textures)
+  "{summary(frame)} {frame.counts.bands} {frame.counts.retries}"
+}
+
+test "solid polygons take room in the pool if the one that hides them has holes anywhere" {
+  halves = [0, 1].map(i => {
+    corners = square_at(160).map(corner => Point { ..corner, x: corner.x / 2 + 160 * i - 80 })
+    tiled(2 + i, corners, 1)
+  })
+
+  polygons = [panel(1, 80, 0)] + halves
+  (holed, solid) = ([lettered(".A.", 3), lettered("w")], [lettered("BAB", 3), lettered("w")])
+  expect with_bands(2, 1, polygons, holed) == "AAAAAAAA 3 1 0 2 8 1 0"
+  expect with_bands(1, 1, polygons, holed) fails :pool_full(0)
+  expect with_bands(1, 1, polygons, solid) == "AAAAAAAA 3 1 0 2 8 1 0"
+}
+
+test "the bands that a grate needs change no other count" {
+  (pool_size, bands, retries) = each((40, 1, 0), (10, 4, 2), (5, 8, 3))
+  expect with_bands(pool_size, 8, [grate(), back_wall()], grate_and_wall_textures())
+    == "{"ABwwCDwE".repeat(8)} 16 40 24 0 64 {bands} {retries}"
+}
+
+test "an empty pool draws any frame that has no spans" {
+  expect with_bands(0, 1, [], []) == "-------- 0 0 0 0 0 1 0"
+  expect with_bands(0, 1, [panel(1, 80, 0)], [lettered(".")]) == "-------- 1 0 0 1 0 1 0"
+  expect with_bands(0, 1, [panel(1, 80, 0)], [lettered("w")]) fails :pool_full(0)
 }

@@ -2,23 +2,17 @@ import random { Rng }
 
 import ./camera { Camera, Lens, Side, max_side }
 import ./helpers {
-  ahead, back_wall, grate, grate_and_wall_textures, hole, lettered, nothing, panel,
+  ahead, back_wall, grate, grate_and_wall_textures, hole, lettered, nothing, panel, summary,
 }
 import ./plain
 import ./polygon { Polygon }
 import ./random_scenes { World, random_camera, random_polygon_or_sprite, riddled }
-import ./renderer { Counts, Frame, Renderer }
+import ./renderer { Counts, Renderer }
 import ./space { Point }
 import ./texture { Texture, WrongTexelCount }
 import ./tile { Tile }
 
 const textures = grate_and_wall_textures() + [lettered("xy.z...x")]
-
-// The picture, and then the runs, kept, split, discarded and texels read.
-fn summary(frame: Frame<u8>) -> Text {
-  Counts { runs, kept, split, discarded, textured_pixels, .. } = frame.counts
-  "{frame.pixels.utf8_lossy()} {runs} {kept} {split} {discarded} {textured_pixels}"
-}
 
 fn drawn(polygons: [Polygon]) -> Text {
   var renderer = Renderer<u8>.new(8, 1, 100, '-')
