@@ -3,7 +3,9 @@
 pub module
 
 import ./src/camera
+import ./src/frame
 import ./src/polygon
+import ./src/refusal
 import ./src/renderer
 import ./src/space
 import ./src/texture
@@ -25,7 +27,7 @@ pub type WrongTexelCount = texture.WrongTexelCount
 pub type Camera = camera.Camera
 pub type Side = camera.Side
 pub type Renderer<Pixel: Plain> = renderer.Renderer<Pixel>
-pub type Frame<Pixel: Plain> = renderer.Frame<Pixel>
-pub type Counts = renderer.Counts
-pub type Refusal = renderer.Refusal
+pub type Frame<Pixel: Plain> = frame.Frame<Pixel>
+pub type Counts = frame.Counts
+pub type Refusal = refusal.Refusal
 pub type DoesNotFit = window.DoesNotFit

@@ -1,9 +1,11 @@
 // The camera, polygons, textures and outcomes that several files of tests share.
 
 import ./camera { Camera, Lens, Side }
+import ./frame { Counts, Frame }
 import ./outline { Outline, Outlines, Run }
 import ./polygon { Polygon, Sides }
-import ./renderer { Counts, Frame, Refusal, Renderer }
+import ./refusal { Refusal }
+import ./renderer { Renderer }
 import ./runs { strip_height }
 import ./space { Coordinate, Point }
 import ./texture { Texture }

@@ -6,13 +6,14 @@ import runtime
 import /demo/cutouts
 import /demo/maze { Maze, grate_texture, texture_count }
 import ./camera { Camera, Lens }
+import ./frame { Counts, Frame }
 import ./helpers {
   Outcome, ahead, hole, lettered, nothing, outcome, panel, shape, square_at, tiled,
 }
 import ./plain
 import ./polygon { Polygon }
 import ./random_scenes { World, random_camera, random_polygon_or_sprite }
-import ./renderer { Counts, Frame, Renderer }
+import ./renderer { Renderer }
 import ./space { Coordinate, Point }
 import ./texture { Texture }
 

@@ -7,7 +7,8 @@ import tasks
 import ./camera { Camera, Side }
 import ./helpers { ahead, lettered, panel, shape, square_at, tiled }
 import ./polygon { Polygon }
-import ./renderer { Refusal, Renderer }
+import ./refusal { Refusal }
+import ./renderer { Renderer }
 import ./space { Point }
 import ./texture { Texture }
 

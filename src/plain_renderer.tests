@@ -3,10 +3,11 @@
 
 import ./camera { Camera, Lens, Side }
 import ./depth { Depth }
+import ./frame { Counts, Frame }
 import ./helpers { runs_on_screen }
 import ./outline { Outlines, Run }
 import ./polygon { Polygon }
-import ./renderer { Counts, Frame, Refusal }
+import ./refusal { Refusal }
 import ./texture { Texture }
 import ./tile { Gradient, Skin }
 

@@ -3,13 +3,14 @@
 import random
 
 import ./camera { Side }
+import ./frame { Counts, Frame }
 import ./helpers {
   ahead, back_wall, grate, grate_and_wall_textures, lettered, outcome_with_pool, panel, shape,
   square_at, summary, tiled, wall,
 }
 import ./polygon { Polygon }
 import ./random_scenes { World, random_camera, random_scene }
-import ./renderer { Counts, Frame, Renderer }
+import ./renderer { Renderer }
 import ./space { Point }
 import ./texture { Texture }
 

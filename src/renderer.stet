@@ -15,9 +15,11 @@ import ./backdrop { Backdrop }
 import ./band { Band, Grain, Row, each_row_has_a_lane }
 import ./bounds { View }
 import ./camera { Camera, Lens, Side }
-import ./painter { Painter, is_paint, shade }
+import ./frame { Counts, Frame }
+import ./painter { Painted, Painter, is_paint, shade }
 import ./polygon { Polygon }
 import ./queue { Queue }
+import ./refusal { Refusal }
 import ./runs { Patch, Runs, no_runs, strip_height }
 import ./scene { Scene, Shot }
 import ./slots { Slot, gap, owner_of, spans_fit_their_strip }
@@ -26,54 +28,6 @@ import ./surfaces { Surfaces }
 import ./survey { Survey, is_repeated, lacks_texture }
 import ./texture { Texture }
 import ./window { DoesNotFit, Window }
-
-pub type Refusal =
-  | bad_camera
-  | repeated_number(Int)
-  | missing_texture(polygon: Int)
-  | pool_full(row: Int)
-
-Refusal is Shown {
-  fn text(self) -> Text {
-    match self {
-      :bad_camera => "the camera needs finite angles, and a field of view from 1 to 179 degrees"
-      :repeated_number(number) => "two polygons have the number {number}"
-      :missing_texture(number) => "the texture of polygon {number} isn't in the list"
-      :pool_full(row) => "row {row} needs more spans than the renderer's pool_size"
-    }
-  }
-}
-
-// A run is what one polygon covers of one row. kept == runs + split - discarded.
-pub data Counts {
-  runs: Int = 0,
-  kept: Int = 0,             // spans that were textured
-  split: Int = 0,            // times that something nearer cut a run or a span in two
-  discarded: Int = 0,        // runs and spans that were wholly hidden
-  textured_pixels: Int = 0,  // texels that were read
-  bands: Int = 0,            // bands of rows that were painted
-  retries: Int = 0,          // bands that filled the pool, whose work is in no other count
-}
-
-pub spec fn Counts.add_up(self) -> Bool { @kept == @runs + @split - @discarded }
-
-fn Counts.add_band(edit self, spans: Spans) {
-  @bands += 1
-  @runs += spans.runs
-  @split += spans.split
-  @discarded += spans.discarded
-}
-
-// Completes the counts of a frame that has this many runs. Those never inserted are all hidden. The
-// bands have counted a backdrop's spans as runs, in place of the runs and splits that made them.
-fn Counts.finish(edit self, runs: Int, progress: Progress) {
-  @split += progress.split
-  @discarded += runs + progress.split - @runs
-  (@runs, @retries) = (runs, progress.solid.retries + progress.holed.retries)
-}
-
-// The pixels go row by row, from the top left.
-pub data Frame<Pixel: Plain> { width: Side, height: Side, pixels: List<Pixel>, counts: Counts }
 
 // Holds the span pool. No frame depends on an earlier one, but most of the lists keep their memory.
 pub type Renderer<Pixel: Plain> {
@@ -143,15 +97,15 @@ pub fn Renderer.draw(
   }
 
   // A band is never painted with some of its runs missing.
-  claim before Renderer.paint(_, band, _, _, _) {
+  claim before Renderer.paint(_, band, _, _, _, _) {
     last Renderer.resolve(_, band, _, _, _) returned _
   }
 
   lens = Lens.of(camera, @width, @height) else fail Refusal.bad_camera
 
   // This comes before any list can grow, so that it gets the memory that the last frame gave back.
-  var frame = Frame<Pixel> { width: @width, height: @height, pixels: [], counts: Counts {} }
-  frame.pixels.reserve_exact(@width * @height)
+  var pixels = List<Pixel>()
+  pixels.reserve_exact(@width * @height)
 
   // The shot borrows this list while the renderer changes, so it's taken out until the end.
   var picked = @picked.take()
@@ -159,19 +113,18 @@ pub fn Renderer.draw(
   shot = Shot { polygons, picked, lens }
 
   // A band is only painted once all of its runs are in, so an attempt that fails textures nothing.
-  var progress = Progress(@height)
+  var progress = Progress(@height), painted = Painted {}
   while progress.top() < @height {
     decreases @height - progress.top()
 
     band = @resolve_next(edit progress, shot, textures)
     spec resolved = self
-    @paint(band, textures, lens, edit frame)
-    proof band_is_paint(resolved, frame.pixels, textures, lens)
+    @paint(band, textures, lens, edit pixels, edit painted)
+    proof band_is_paint(resolved, pixels, textures, lens)
   }
 
-  frame.counts.finish(@scene.runs, progress)
   @picked = picked
-  frame
+  Frame { width: @width, height: @height, pixels, counts: progress.counts(@scene.runs, painted) }
 }
 
 // Draws what `draw` would, straight into `buffer`, and returns the counts. The picture's pixel
@@ -241,7 +194,7 @@ pub fn Renderer.draw_into(
   // A painted band can't be taken back, so a pool that may be refused is tried on every band first.
   if @spans.capacity < @width { @rehearse(shot, textures) }
 
-  var progress = Progress(@height), counts = Counts {}
+  var progress = Progress(@height), painted = Painted {}
   while progress.top() < @height {
     invariant every at in 0..buffer.size {
       if window.has(at, 0, progress.top()) {
@@ -251,20 +204,19 @@ pub fn Renderer.draw_into(
       }
     }
 
-    invariant counts.add_up(), counts.textured_pixels == Texture.texel.calls.size
+    invariant painted.spans == progress.held, painted.texels == Texture.texel.calls.size
     invariant Texture.texel.calls.size <= progress.top() * @width, progress.top() <= @height
     decreases @height - progress.top()
 
     band = @resolve_next(edit progress, shot, textures)
     spec resolved = self
     spec before = buffer
-    @paint_into(band, textures, lens, window, edit buffer, edit counts)
+    @paint_into(band, textures, lens, window, edit buffer, edit painted)
     proof band_in_window_is_paint(resolved, buffer, before, window, textures, lens)
   }
 
-  counts.finish(@scene.runs, progress)
   @picked = picked
-  counts
+  progress.counts(@scene.runs, painted)
 }
 
 // Checks the polygons, and queues those that may be in view. `picked` is set to their positions.
@@ -290,14 +242,37 @@ type Height = Int where it > 0
 type Cursor { top: Row = 0, band_height: Height, grain: Grain = :coarse, retries: Int = 0 }
 
 // The rows above `holed.top` are finished, and those from there up to `solid.top` are in the
-// backdrop. `split` counts the splits that went into making backdrops.
-type Progress { solid: Cursor, holed: Cursor, split: Int = 0 }
+// backdrop.
+type Progress {
+  solid: Cursor,
+  holed: Cursor,
+  bands: Int = 0,  // that are finished
+  held: Int = 0,   // spans that those were left with
+  split: Int = 0,
+}
 
 fn Progress.new(height: Side) -> Progress {
   Progress { solid: Cursor { band_height: height }, holed: Cursor { band_height: height } }
 }
 
 fn Progress.top(self) -> Row { @holed.top }
+
+// Each run, and each piece that's split off, is discarded unless a finished band held it.
+fn Progress.counts(self, runs: Int, painted: Painted) -> Counts {
+  Counts {
+    runs,
+    kept: painted.spans,
+    split: @split,
+    discarded: runs + @split - @held,
+    textured_pixels: painted.texels,
+    bands: @bands,
+    retries: @solid.retries + @holed.retries,
+  }
+}
+
+fn Progress.add_band(edit self, spans: Spans) {
+  (@bands, @held, @split) = (@bands + 1, @held + spans.held, @split + spans.split)
+}
 
 // Resolves the next band that's to be painted, and moves `progress` past it.
 fn Renderer.resolve_next(
@@ -314,6 +289,7 @@ fn Renderer.resolve_next(
       and result.bottom <= progress.solid.top <= @height
   }
 
+  claim if succeeds { progress.held == old progress.held + @spans.held }
   claim if succeeds { @spans.band == result and @spans.width == @width }
   claim if succeeds { @is_sound(textures, shot.lens) }
   claim if succeeds { last Renderer.resolve(_, result, _, _, _) returned _ }
@@ -324,6 +300,7 @@ fn Renderer.resolve_next(
     @drop_hidden(shot)
     if @deferred.is_empty() {
       progress.holed.top = band.bottom
+      progress.add_band(@spans)
       return band
     }
 
@@ -332,7 +309,9 @@ fn Renderer.resolve_next(
     progress.split += @spans.split
   }
 
-  @fit(:holed, edit progress.holed, progress.solid.top, shot, textures)
+  band = @fit(:holed, edit progress.holed, progress.solid.top, shot, textures)
+  progress.add_band(@spans)
+  band
 }
 
 // Resolves a layer's next band above the row `end`, shortening it until it fits the pool, and moves
@@ -573,53 +552,50 @@ fn Renderer.paint(
   band: Band,
   textures: [Texture<Pixel>],
   lens: Lens,
-  edit frame: Frame<Pixel>,
+  edit pixels: List<Pixel>,
+  edit painted: Painted,
 ) {
   proved require @spans.is_valid(), @spans.band == band, @spans.width == @width
   proved require @spans.fits_the_pool()
-  proved require frame.pixels.size == band.top * @width
-  claim frame.pixels.size == old frame.pixels.size + band.size() * @width
-  claim identical(frame.pixels[..old frame.pixels.size], old frame.pixels)
+  proved require pixels.size == band.top * @width
+  claim pixels.size == old pixels.size + band.size() * @width
+  claim identical(pixels[..old pixels.size], old pixels)
 
   // Each pixel comes from its own span, and no other texel is read.
   claim every y in band.top..band.bottom {
     every x in 0..@width {
-      identical(frame.pixels.get(y * @width + x), (old self).shade_of(x, y, textures, lens))
+      identical(pixels.get(y * @width + x), (old self).shade_of(x, y, textures, lens))
     }
   }
 
   claim Texture.texel.calls.size == @spans.pixels_in(band.strip_count())
   claim Texture.texel.calls.size <= band.size() * @width
-  claim frame.counts.textured_pixels == old frame.counts.textured_pixels + Texture.texel.calls.size
-  claim if (old frame.counts).add_up() { frame.counts.add_up() }
+  claim painted.texels == old painted.texels + Texture.texel.calls.size
+  claim painted.spans == old painted.spans + @spans.held
 
   for strip in 0..band.strip_count() {
     spec done = min(band.top + (strip << band.grain.bits), band.bottom)
 
-    invariant frame.pixels.size == done * @width
-    invariant frame.pixels.size >= old frame.pixels.size,
-      identical(frame.pixels[..old frame.pixels.size], old frame.pixels)
+    invariant pixels.size == done * @width
+    invariant pixels.size >= old pixels.size, identical(pixels[..old pixels.size], old pixels)
     invariant @surfaces.look_like(old @surfaces, lens)
     invariant every y in band.top..done {
       every x in 0..@width {
-        identical(frame.pixels.get(y * @width + x), (old self).shade_of(x, y, textures, lens))
+        identical(pixels.get(y * @width + x), (old self).shade_of(x, y, textures, lens))
       }
     }
 
     invariant Texture.texel.calls.size == @spans.pixels_in(strip)
-    invariant Texture.texel.calls.size <= frame.pixels.size - old frame.pixels.size
-    invariant frame.counts.textured_pixels
-      == old frame.counts.textured_pixels + Texture.texel.calls.size
-    invariant frame.counts.kept == old frame.counts.kept + @spans.kept_in(strip)
+    invariant Texture.texel.calls.size <= pixels.size - old pixels.size
+    invariant painted.texels == old painted.texels + Texture.texel.calls.size
+    invariant painted.spans == old painted.spans + @spans.kept_in(strip)
 
-    @paint_strip(strip, textures, lens, frame.pixels, @width, edit frame.counts)
+    @paint_strip(strip, textures, lens, pixels, @width, edit painted)
     top = band.top_of(strip)
-    @painter.append_rows(top, band.height_of(strip), @width, edit frame.pixels)
+    @painter.append_rows(top, band.height_of(strip), @width, edit pixels)
     prove top + band.height_of(strip)
       == min(band.top + ((strip + 1) << band.grain.bits), band.bottom)
   }
-
-  frame.counts.add_band(@spans)
 }
 
 // Puts the rows of `band` in a window of `buffer`.
@@ -630,7 +606,7 @@ fn Renderer.paint_into(
   lens: Lens,
   window: Window,
   edit buffer: [Pixel],
-  edit counts: Counts,
+  edit painted: Painted,
 ) {
   proved require @spans.is_valid(), @spans.band == band, @spans.width == @width
   proved require @spans.fits_the_pool()
@@ -640,8 +616,8 @@ fn Renderer.paint_into(
   claim (old self).has_painted(buffer, old buffer, window, band.bottom, textures, lens)
   claim Texture.texel.calls.size == @spans.pixels_in(band.strip_count())
   claim Texture.texel.calls.size <= band.size() * @width
-  claim counts.textured_pixels == old counts.textured_pixels + Texture.texel.calls.size
-  claim if (old counts).add_up() { counts.add_up() }
+  claim painted.texels == old painted.texels + Texture.texel.calls.size
+  claim painted.spans == old painted.spans + @spans.held
 
   for strip in 0..band.strip_count() {
     spec done = min(band.top + (strip << band.grain.bits), band.bottom)
@@ -650,17 +626,15 @@ fn Renderer.paint_into(
     invariant (old self).has_painted(buffer, old buffer, window, done, textures, lens)
     invariant Texture.texel.calls.size == @spans.pixels_in(strip)
     invariant Texture.texel.calls.size <= (done - band.top) * @width
-    invariant counts.textured_pixels == old counts.textured_pixels + Texture.texel.calls.size
-    invariant counts.kept == old counts.kept + @spans.kept_in(strip)
+    invariant painted.texels == old painted.texels + Texture.texel.calls.size
+    invariant painted.spans == old painted.spans + @spans.kept_in(strip)
 
     top = band.top_of(strip)
-    @paint_strip(strip, textures, lens, buffer[..window.start_of(top)], window.stride, edit counts)
+    @paint_strip(strip, textures, lens, buffer[..window.start_of(top)], window.stride, edit painted)
     @painter.copy_rows(top, band.height_of(strip), window, edit buffer)
     prove top + band.height_of(strip)
       == min(band.top + ((strip + 1) << band.grain.bits), band.bottom)
   }
-
-  counts.add_band(@spans)
 }
 
 // The buffer shows the band's rows down to `bottom`, and elsewhere has what it had before.
@@ -690,7 +664,7 @@ fn Renderer.paint_strip(
   lens: Lens,
   frame: [Pixel],
   stride: Int,
-  edit counts: Counts,
+  edit painted: Painted,
 ) {
   proved require @spans.is_valid(), @spans.width == @width, 0 <= strip < @spans.band.strip_count()
   claim @surfaces.look_like(old @surfaces, lens)
@@ -703,14 +677,14 @@ fn Renderer.paint_strip(
 
   claim Texture.texel.calls.size == @spans.pixels_in(strip + 1) - @spans.pixels_in(strip)
   claim Texture.texel.calls.size <= @spans.band.height_of(strip) * @width
-  claim counts.textured_pixels == old counts.textured_pixels + Texture.texel.calls.size
-  claim counts.kept == old counts.kept + @spans.kept_in(strip + 1) - @spans.kept_in(strip)
+  claim painted.texels == old painted.texels + Texture.texel.calls.size
+  claim painted.spans == old painted.spans + @spans.kept_in(strip + 1) - @spans.kept_in(strip)
 
   band = @spans.band
   (top, slots) = (band.top_of(strip), @spans.slots(strip))
   proof spans_fit_their_strip(slots)
   proof area_of_a_strip(band, strip, @width, slots[slots.size - 1].end)
-  painted = @painter.paint_strip(slots, top, edit @surfaces, textures, lens, frame, stride)
+  more = @painter.paint_strip(slots, top, edit @surfaces, textures, lens, frame, stride)
   prove every row in 0..min(band.height_of(strip), @painter.canvas.size) {
     every x in 0..min(@width, @painter.canvas[row].size) {
       identical(some(@painter.canvas[row][x]), (old self).shade_of(x, top + row, textures, lens))
@@ -720,7 +694,7 @@ fn Renderer.paint_strip(
     prove @spans.right_edge(strip)[row] == @width
   }
 
-  prove painted.texels <= band.height_of(strip) * @width
-  counts.kept += painted.spans
-  counts.textured_pixels += painted.texels
+  prove more.texels <= band.height_of(strip) * @width
+  painted.spans += more.spans
+  painted.texels += more.texels
 }

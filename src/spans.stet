@@ -52,13 +52,12 @@ pub type Spans {
   strips: List<Strip> = [],
   pub readonly openings: Openings = Openings(),
   pieces: List<Runs> = [],  // what the runs that are being inserted have won, from left to right
-  uncut: List<Runs> = [],   // room for `cut_holes` to work in
-  moved: List<Slot> = [],   // room for `splice` to work in
-  peak: Int = 0,            // the most spans that were held at once since `clear`
-  freed: Int = 0,           // spans that were removed since the strips last gave back memory
-  pub readonly runs: Int = 0,
-  pub readonly split: Int = 0,
-  pub readonly discarded: Int = 0,
+  uncut: List<Runs> = [],  // room for `cut_holes` to work in
+  moved: List<Slot> = [],  // room for `splice` to work in
+  peak: Int = 0,  // the most spans that were held at once since `clear`
+  freed: Int = 0,  // spans that were removed since the strips last gave back memory
+  pub readonly held: Int = 0,  // how many spans there are
+  pub readonly split: Int = 0,  // times that a run or a span was cut in two since `clear`
 }
 
 pub fn Spans.new(capacity: Size) -> Spans { Spans { capacity } }
@@ -68,13 +67,13 @@ pub spec fn Spans.right_edge(self, strip: Int) -> Columns {
 }
 
 // On each row of the band, the spans and gaps are in order, and every pixel is in just one of them.
-// The counts agree with the spans that are really there.
+// `held` agrees with the spans that are really there.
 pub spec fn Spans.is_valid(self) -> Bool {
   @band.strip_count() <= @strips.size
     and (every strip in 0..@band.strip_count() {
       share_out(@strips[strip].slots, @right_edge(strip))
     })
-    and @runs + @split - @discarded == @kept_in(@band.strip_count())
+    and @held == @kept_in(@band.strip_count())
     and (@band.size() > 1 or @peak <= @width)
     and every y: Int {
       every x: Int {
@@ -84,7 +83,7 @@ pub spec fn Spans.is_valid(self) -> Bool {
 }
 
 // The band has no more spans than the pool allows. `is_valid` says that this counts them.
-pub spec fn Spans.fits_the_pool(self) -> Bool { @runs + @split - @discarded <= @peak <= @capacity }
+pub spec fn Spans.fits_the_pool(self) -> Bool { @held <= @peak <= @capacity }
 
 // How many spans the first strips have.
 pub spec fn Spans.kept_in(self, strips: Int) -> Int {
@@ -143,7 +142,7 @@ pub simd fn Spans.clear(edit self, band: Band, width: Side) {
 
   @openings.open(band, width)
   @freed = 0
-  (@band, @width, @peak, @runs, @split, @discarded) = (band, width, 0, 0, 0, 0)
+  (@band, @width, @peak, @held, @split) = (band, width, 0, 0, 0)
 }
 
 // Says whether two thirds of the pool have never been needed since `clear`.
@@ -200,9 +199,9 @@ pub simd fn Spans.insert(
   claim if fails Crowded { grain } { grain.bits < @band.grain.bits }
 
   simd512.enable()
-  (rows, top) = (runs.rows(), @band.top_of(strip))
+  top = @band.top_of(strip)
   offered = @open_part(runs, top)
-  if offered.rows() == 0 { return @discard(rows) }
+  if offered.rows() == 0 { return }
 
   edit slots = @strips[strip].slots
   first = first_past(slots, offered.start)
@@ -222,15 +221,14 @@ pub simd fn Spans.insert(
 
   if @pieces.is_empty() {
     @note_miss(strip, surfaces[surface].extent.nearest)
-    return @discard(rows)
+    return
   }
 
   tally =
     splice_all(edit slots, first, @pieces, surface, surfaces[surface].extent.farthest, edit @moved)
-  held = @runs + @split - @discarded
-  @runs += rows.count_ones()
+  held = @held
+  @held += tally.added + tally.split - tally.removed
   @split += tally.split + tally.added - tally.rows.count_ones()
-  @discarded += tally.removed + rows.count_ones() - tally.rows.count_ones()
 
   prove if @band.size() == 1 { total(slots[slots.size - 1].end) == @width } by {
     area_of_a_strip(@band, strip, @width, slots[slots.size - 1].end)
@@ -338,12 +336,6 @@ pub spec fn Spans.closes_only_nearer(self, before: Openings, strip: Int, depth: 
       }
     }
   }
-}
-
-// Counts runs that are wholly hidden.
-inline fn Spans.discard(edit self, rows: Rows) {
-  @runs += rows.count_ones()
-  @discarded += rows.count_ones()
 }
 
 // Openings that are out of date are only too wide, so they're left until that has wasted some work.

@@ -54,25 +54,25 @@ const pillar = Stroke { first: 3, last: 4, level: 1 }
 test "a pillar splits a wall, whichever comes first" {
   wall_first = inserted([far_wall, pillar])
   expect wall_first.listed() == [(0, 3, 0), (3, 5, 1), (5, 8, 0)]
-  expect (wall_first.runs, wall_first.split, wall_first.discarded) == (2, 1, 0)
+  expect (wall_first.held, wall_first.split) == (3, 1)
 
   pillar_first = inserted([pillar, far_wall])
   expect pillar_first.listed() == [(0, 3, 1), (3, 5, 0), (5, 8, 1)]
-  expect (pillar_first.runs, pillar_first.split, pillar_first.discarded) == (2, 1, 0)
+  expect (pillar_first.held, pillar_first.split) == (3, 1)
 }
 
 test "a hidden run is discarded, whichever comes first" {
   near_wall = Stroke { ..far_wall, level: 2 }
-  expect inserted([pillar, near_wall]).listed() == [(0, 8, 1)]
-  expect inserted([pillar, near_wall]).discarded == 1
-  expect inserted([near_wall, pillar]).listed() == [(0, 8, 0)]
-  expect inserted([near_wall, pillar]).discarded == 1
+  (strokes, wall) = each(([pillar, near_wall], 1), ([near_wall, pillar], 0))
+  spans = inserted(strokes)
+  expect spans.listed() == [(0, 8, wall)]
+  expect (spans.held, spans.split) == (1, 0)
 }
 
 test "walls that cross are both trimmed, and neither is split" {
   spans = inserted([far_wall, Stroke { ..far_wall, slope: 1 }])
   expect spans.listed() == [(0, 5, 0), (5, 8, 1)]
-  expect (spans.split, spans.discarded) == (0, 0)
+  expect (spans.held, spans.split) == (2, 0)
 }
 
 test "the pool holds exactly its capacity, and reuses what's discarded" {
@@ -111,5 +111,5 @@ test "the spans are the longest runs of what a depth buffer would hold" (strokes
 
   spans = inserted(strokes)
   expect spans.listed() == expected
-  expect expected.size == spans.runs + spans.split - spans.discarded
+  expect expected.size == spans.held
 }

@@ -1,13 +1,14 @@
 import random { Rng }
 
 import ./camera { Camera, Lens, Side, max_side }
+import ./frame { Counts }
 import ./helpers {
   ahead, back_wall, grate, grate_and_wall_textures, hole, lettered, nothing, panel, summary,
 }
 import ./plain
 import ./polygon { Polygon }
 import ./random_scenes { World, random_camera, random_polygon_or_sprite, riddled }
-import ./renderer { Counts, Renderer }
+import ./renderer { Renderer }
 import ./space { Point }
 import ./texture { Texture, WrongTexelCount }
 import ./tile { Tile }

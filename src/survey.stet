@@ -7,7 +7,7 @@ import cpu/simd512
 
 import ./bounds { Batch, View, batch_size }
 import ./polygon { Polygon }
-import ./renderer { Refusal }
+import ./refusal { Refusal }
 
 // The lists keep their memory from one frame to the next.
 pub type Survey {

@@ -4,6 +4,7 @@ import random { Rng }
 
 import ./camera { Camera, Lens, Side, max_side }
 import ./depth { Depth }
+import ./frame { Counts }
 import ./helpers {
   ahead, hole, lettered, nothing, numbered, outcome_with_pool, panel, square_at, tile_of, tiled,
 }
@@ -14,7 +15,7 @@ import ./polygon { Polygon }
 import ./random_scenes {
   World, random_camera, random_point, random_polygon, random_sprite, random_tile, riddled,
 }
-import ./renderer { Counts, Renderer }
+import ./renderer { Renderer }
 import ./runs { no_runs }
 import ./space { Point, Vector }
 import ./texture { Texture }

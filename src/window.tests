@@ -1,7 +1,9 @@
 import ./camera { Camera }
+import ./frame { Counts }
 import ./helpers { ahead, back_wall, grate, grate_and_wall_textures, lettered, panel }
 import ./polygon { Polygon }
-import ./renderer { Counts, Refusal, Renderer }
+import ./refusal { Refusal }
+import ./renderer { Renderer }
 
 const picture = Window { width: 8, height: 2, stride: 12, column: 3, row: 1 }
 const most = Int.max_value()
