@@ -21,7 +21,7 @@ pub inline fn Scrap.spans_from(self, top: Row) -> Runs {
 }
 
 // The scraps go from the top down. The list keeps its memory from one frame to the next.
-pub type Backdrop { pub readonly scraps: List<Scrap> = [] }
+pub type Backdrop { scraps: List<Scrap> = [] }
 
 pub fn Backdrop.new() -> Backdrop { Backdrop {} }
 
@@ -44,11 +44,8 @@ pub fn Backdrop.fill(edit self, spans: Spans) {
   }
 }
 
-// The scraps whose strips share a row with `band` lie between these two positions.
-pub fn Backdrop.first_in(self, band: Band) -> Int {
-  @scraps.partition_point(scrap => scrap.bottom <= band.top)
-}
-
-pub fn Backdrop.first_below(self, band: Band) -> Int {
-  @scraps.partition_point(scrap => scrap.top < band.bottom)
+// Returns the scraps whose strips share a row with `band`.
+pub fn Backdrop.meeting(self, band: Band) -> [Scrap] {
+  first = @scraps.partition_point(scrap => scrap.bottom <= band.top)
+  @scraps[first..@scraps.partition_point(scrap => scrap.top < band.bottom)]
 }

@@ -16,12 +16,12 @@ import ./band { Band, Grain, Row, each_row_has_a_lane }
 import ./bounds { View }
 import ./camera { Camera, Lens, Side }
 import ./frame { Counts, Frame }
+import ./inserter { Inserter }
 import ./painter { Painted, Painter, is_paint, shade }
 import ./polygon { Polygon }
 import ./queue { Queue }
 import ./refusal { Refusal }
-import ./runs { Patch, Runs, no_runs, strip_height }
-import ./scene { Scene, Shot }
+import ./scene { Shot }
 import ./slots { Slot, gap, owner_of, spans_fit_their_strip }
 import ./spans { Crowded, PoolFull, Spans, area_of_a_strip }
 import ./surfaces { Surfaces }
@@ -34,14 +34,12 @@ pub type Renderer<Pixel: Plain> {
   width: Side,
   height: Side,
   painter: Painter<Pixel>,
-  spans: Spans,
+  inserter: Inserter,
   survey: Survey = Survey(),
   picked: List<u32> = [],
-  scene: Scene = Scene(),
   queues: [Queue; 2] = [Queue(), Queue()],  // one for each Layer
   deferred: List<u32> = [],  // the polygons with holes that the solid ones may not hide
   backdrop: Backdrop = Backdrop(),
-  surfaces: Surfaces = Surfaces(),
 }
 
 // `pool_size` is the most spans that a band holds at once. A frame that needs more is drawn in
@@ -54,17 +52,18 @@ pub fn Renderer.new(
   background: Pixel,
 ) -> Renderer<Pixel> {
   claim result.pool_holds_a_row() == (pool_size >= width)
-  claim result.spans.capacity <= pool_size
+  claim result.inserter.spans.capacity <= pool_size
 
   Renderer {
     width,
     height,
     painter: Painter(width, height, background),
-    spans: Spans(min(pool_size, width * height)),  // No frame could use more.
+    // No frame could use more.
+    inserter: Inserter { spans: Spans(min(pool_size, width * height)) },
   }
 }
 
-pub spec fn Renderer.pool_holds_a_row(self) -> Bool { @spans.capacity >= @width }
+pub spec fn Renderer.pool_holds_a_row(self) -> Bool { @inserter.spans.capacity >= @width }
 
 // Draws the polygons, which may be in any order, but need different numbers.
 pub fn Renderer.draw(
@@ -124,7 +123,12 @@ pub fn Renderer.draw(
   }
 
   @picked = picked
-  Frame { width: @width, height: @height, pixels, counts: progress.counts(@scene.runs, painted) }
+  Frame {
+    width: @width,
+    height: @height,
+    pixels,
+    counts: progress.counts(@inserter.scene.runs, painted),
+  }
 }
 
 // Draws what `draw` would, straight into `buffer`, and returns the counts. The picture's pixel
@@ -192,7 +196,7 @@ pub fn Renderer.draw_into(
   shot = Shot { polygons, picked, lens }
 
   // A painted band can't be taken back, so a pool that may be refused is tried on every band first.
-  if @spans.capacity < @width { @rehearse(shot, textures) }
+  if @inserter.spans.capacity < @width { @rehearse(shot, textures) }
 
   var progress = Progress(@height), painted = Painted {}
   while progress.top() < @height {
@@ -216,7 +220,7 @@ pub fn Renderer.draw_into(
   }
 
   @picked = picked
-  progress.counts(@scene.runs, painted)
+  progress.counts(@inserter.scene.runs, painted)
 }
 
 // Checks the polygons, and queues those that may be in view. `picked` is set to their positions.
@@ -228,8 +232,8 @@ fn Renderer.prepare(
   edit picked: List<u32>,
 ) {
   @survey.scan(polygons, texture_count, View(lens), edit picked)
-  @queues[Int(Layer.solid)].fill(edit @scene, Shot { polygons, picked, lens })
-  @surfaces.clear(picked.size)
+  @queues[Int(Layer.solid)].fill(edit @inserter.scene, Shot { polygons, picked, lens })
+  @inserter.surfaces.clear(picked.size)
 }
 
 // A band gets its solid polygons first, so that none with holes is cut into pieces where they hide
@@ -289,9 +293,12 @@ fn Renderer.resolve_next(
       and result.bottom <= progress.solid.top <= @height
   }
 
-  claim if succeeds { progress.held == old progress.held + @spans.held }
-  claim if succeeds { @spans.band == result and @spans.width == @width }
-  claim if succeeds { @is_sound(textures, shot.lens) }
+  claim if succeeds { progress.held == old progress.held + @inserter.spans.held }
+  claim if succeeds {
+    @inserter.spans.band == result and @inserter.spans.width == @width
+  }
+
+  claim if succeeds { @inserter.is_sound(textures, shot.lens) }
   claim if succeeds { last Renderer.resolve(_, result, _, _, _) returned _ }
   claim if fails { fails :pool_full(_) and not @pool_holds_a_row() }
 
@@ -300,17 +307,17 @@ fn Renderer.resolve_next(
     @drop_hidden(shot)
     if @deferred.is_empty() {
       progress.holed.top = band.bottom
-      progress.add_band(@spans)
+      progress.add_band(@inserter.spans)
       return band
     }
 
-    @backdrop.fill(@spans)
-    @queues[Int(Layer.holed)].fill_with(@deferred, @scene, shot)
-    progress.split += @spans.split
+    @backdrop.fill(@inserter.spans)
+    @queues[Int(Layer.holed)].fill_with(@deferred, @inserter.scene, shot)
+    progress.split += @inserter.spans.split
   }
 
   band = @fit(:holed, edit progress.holed, progress.solid.top, shot, textures)
-  progress.add_band(@spans)
+  progress.add_band(@inserter.spans)
   band
 }
 
@@ -330,8 +337,11 @@ fn Renderer.fit(
     result.top == old cursor.top and cursor.top == result.bottom and result.bottom <= end
   }
 
-  claim if succeeds { @spans.band == result and @spans.width == @width }
-  claim if succeeds { @is_sound(textures, shot.lens) }
+  claim if succeeds {
+    @inserter.spans.band == result and @inserter.spans.width == @width
+  }
+
+  claim if succeeds { @inserter.is_sound(textures, shot.lens) }
   claim if succeeds { last Renderer.resolve(_, result, _, _, _) returned _ }
   claim if fails { fails :pool_full(_) and not @pool_holds_a_row() }
 
@@ -356,7 +366,7 @@ fn Renderer.fit(
     cursor.top = band.bottom
 
     // Without this, one crowded row would make all the bands below it short.
-    if @spans.is_mostly_unused() {
+    if @inserter.spans.is_mostly_unused() {
       cursor.band_height = max(cursor.band_height, band.size() * 2)
     }
 
@@ -382,32 +392,32 @@ simd fn Renderer.resolve(
   shot: Shot,
   textures: [Texture<Pixel>],
 ) {
-  claim @spans.is_valid(), @spans.band == band, @spans.width == @width
+  claim @inserter.spans.is_valid(), @inserter.spans.band == band, @inserter.spans.width == @width
   claim if band.size() == 1 and @pool_holds_a_row() { never fails PoolFull }
   claim if succeeds { Spans.insert never failed }
-  claim if succeeds { @spans.fits_the_pool() }
+  claim if succeeds { @inserter.spans.fits_the_pool() }
   claim if fails Crowded { grain } { grain.bits < band.grain.bits }
-  claim if succeeds { @shows_no_hole(textures, shot.lens) }
+  claim if succeeds { @inserter.shows_no_hole(textures, shot.lens) }
 
   // Each band goes through the whole of its layer's queue.
   claim before Queue.next(_, _, _, _) { Queue.rewind called }
   claim if succeeds { last Queue.next returned none }
 
   simd512.enable()
-  @spans.clear(band, @width)
+  @inserter.spans.clear(band, @width)
   match layer {
     :solid => @deferred.clear()
-    :holed => @restore_backdrop(shot, textures)
+    :holed => @inserter.restore(@backdrop, textures, shot.lens)
   }
 
   @queues[Int(layer)].rewind()
-  while @queues[Int(layer)].next(@spans.openings, @scene, shot) is some(id) {
-    invariant @is_sound(textures, shot.lens)
+  while @queues[Int(layer)].next(@inserter.spans.openings, @inserter.scene, shot) is some(id) {
+    invariant @inserter.is_sound(textures, shot.lens)
     decreases @queues[Int(layer)].work_left()
 
     if layer is :holed or not textures[shot.polygon(id).tile.texture].has_holes() {
-      @insert(id, shot, textures)
-    } else if @would_show(id, shot) {
+      @inserter.insert(id, shot, textures)
+    } else if @inserter.would_show(id, shot) {
       @deferred.push(id)
     }
   }
@@ -415,135 +425,34 @@ simd fn Renderer.resolve(
 
 // Keeps just the deferred polygons that the band's solid ones, which are all in, don't hide.
 fn Renderer.drop_hidden(edit self, shot: Shot) {
-  proved require @spans.is_valid()
-  claim @spans.is_valid(), @keeps_the_spans_of(old self, shot.lens)
+  proved require @inserter.spans.is_valid()
+  claim @inserter.spans.is_valid(), @inserter.keeps_the_spans_of(old @inserter, shot.lens)
 
   if @deferred.is_empty() { return }
-  @spans.reopen()
+  @inserter.spans.reopen()
   var kept = 0
   for at in 0..@deferred.size {
     @deferred[kept] = @deferred[at]
-    kept += Int(@would_show(@deferred[at], shot))
+    kept += Int(@inserter.would_show(@deferred[at], shot))
   }
 
   @deferred.truncate(kept)
 }
 
-// Inserts the backdrop's spans on the rows of the band.
-fn Renderer.restore_backdrop(edit self, shot: Shot, textures: [Texture<Pixel>]) {
-  proved require @is_sound(textures, shot.lens)
-  claim @spans.is_valid()
-  claim if succeeds { @is_sound(textures, shot.lens) }
-  claim if succeeds { Spans.insert never failed }
-  claim if @spans.band.size() == 1 and @spans.capacity >= @spans.width { never fails PoolFull }
-  claim if fails Crowded { grain } { grain.bits < @spans.band.grain.bits }
-
-  band = @spans.band
-  for at in @backdrop.first_in(band)..@backdrop.first_below(band) {
-    invariant @is_sound(textures, shot.lens)
-
-    scrap = @backdrop.scraps[at]
-    for strip in band.strip_of(scrap.top)..=band.strip_of(scrap.bottom - 1) {
-      runs = scrap.spans_from(band.top_of(strip)).on(band.rows_of(strip), no_runs)
-      @insert_runs(strip, runs, scrap.surface, textures, shot.lens)
-    }
-  }
-}
-
-// Inserts a polygon's runs on the rows of the band.
-inline fn Renderer.insert(edit self, id: u32, shot: Shot, textures: [Texture<Pixel>]) {
-  proved require @is_sound(textures, shot.lens)
-  claim @spans.is_valid()
-  claim if succeeds { @is_sound(textures, shot.lens) }
-  claim if succeeds { Spans.insert never failed }
-  claim if @spans.band.size() == 1 and @spans.capacity >= @spans.width { never fails PoolFull }
-  claim if fails Crowded { grain } { grain.bits < @spans.band.grain.bits }
-
-  (band, patch) = (@spans.band, @scene.patch(id))
-  for strip in band.strip_of(patch.top)..=band.strip_of(patch.bottom - 1) {
-    invariant @is_sound(textures, shot.lens)
-
-    runs = @open_runs(id, patch, strip, shot) else continue
-    surface = @surfaces.position_of(id, @scene, shot)
-    @insert_runs(strip, runs, surface, textures, shot.lens)
-  }
-}
-
-// Inserts a surface's runs on one strip, less its holes.
-inline fn Renderer.insert_runs(
-  edit self,
-  strip: Int,
-  runs: Runs,
-  surface: u32,
-  textures: [Texture<Pixel>],
-  lens: Lens,
-) {
-  proved require @is_sound(textures, lens), 0 <= strip < @spans.band.strip_count()
-  claim @spans.is_valid()
-  claim if succeeds { @is_sound(textures, lens) }
-  claim if succeeds { Spans.insert never failed }
-  claim if @spans.band.size() == 1 and @spans.capacity >= @spans.width { never fails PoolFull }
-  claim if fails Crowded { grain } { grain.bits < @spans.band.grain.bits }
-
-  stencil = @surfaces.stencil(surface, textures, lens)
-
-  // Without this step, only the prover's longer search finds the proof.
-  prove @shows_no_hole(textures, lens)
-  @spans.insert(strip, runs, surface, @surfaces.all, stencil)
-}
-
-// Says whether the band's spans leave any of a polygon's outline to be seen.
-simd fn Renderer.would_show(edit self, id: u32, shot: Shot) -> Bool {
-  proved require @spans.is_valid()
-  claim @spans.is_valid(), @keeps_the_spans_of(old self, shot.lens)
-
-  simd512.enable()
-  (band, patch) = (@spans.band, @scene.patch(id))
-  for strip in band.strip_of(patch.top)..=band.strip_of(patch.bottom - 1) {
-    invariant @spans.is_valid(), @keeps_the_spans_of(old self, shot.lens)
-
-    runs = @open_runs(id, patch, strip, shot) else continue
-    surface = @surfaces.position_of(id, @scene, shot)
-    if @spans.would_show(strip, runs, @surfaces.all[surface], @surfaces.all) { return true }
-  }
-
-  false
-}
-
-// Returns a polygon's runs on a strip, or none if they miss its openings.
-inline fn Renderer.open_runs(edit self, id: u32, patch: Patch, strip: Int, shot: Shot) -> Runs? {
-  (top, rows) = (@spans.band.top_of(strip), @spans.band.rows_of(strip))
-  if @spans.openings.meeting(patch, top) & rows == 0 { return none }
-  runs = @scene.trace(id, top, rows, shot)
-  if runs.overlap(@spans.openings.get(top)).rows() == 0 { none } else { runs }
-}
-
-// The band's spans are in order, fit the pool and have no holes.
-spec fn Renderer.is_sound(self, textures: [Texture<Pixel>], lens: Lens) -> Bool {
-  @spans.is_valid() and @spans.fits_the_pool() and @shows_no_hole(textures, lens)
-}
-
-spec fn Renderer.keeps_the_spans_of(self, before: Renderer<Pixel>, lens: Lens) -> Bool {
-  @spans.has_the_slots_of(before.spans) and @surfaces.keeps(before.surfaces, lens)
-}
-
-// Each pixel of the band is in a gap, or belongs to a surface that's solid there.
-spec fn Renderer.shows_no_hole(self, textures: [Texture<Pixel>], lens: Lens) -> Bool {
-  every strip in 0..@spans.band.strip_count() {
-    every row in 0..strip_height {
-      every x: Int {
-        (surface, y) = (@spans.owner(strip, row, x).surface, @spans.band.top_of(strip) + row)
-        surface == gap or @surfaces.is_solid_at(surface, x, y, textures, lens)
-      }
-    }
-  }
-}
-
 // What a pixel of the band that was last resolved shows.
 spec fn Renderer.shade_of(self, x: Int, y: Row, textures: [Texture<Pixel>], lens: Lens) -> Pixel? {
-  (strip, row) = (@spans.band.strip_of(y), @spans.band.lane_of(y))
-  top = @spans.band.top_of(strip)
-  shade(@spans.slots_of(strip), top, row, x, @surfaces, textures, lens, @painter.background)
+  (strip, row) = (@inserter.spans.band.strip_of(y), @inserter.spans.band.lane_of(y))
+  top = @inserter.spans.band.top_of(strip)
+  shade(
+    @inserter.spans.slots_of(strip),
+    top,
+    row,
+    x,
+    @inserter.surfaces,
+    textures,
+    lens,
+    @painter.background,
+  )
 }
 
 // Adds the rows of `band` to a frame. Pixels are only ever appended, so none is written twice.
@@ -555,8 +464,10 @@ fn Renderer.paint(
   edit pixels: List<Pixel>,
   edit painted: Painted,
 ) {
-  proved require @spans.is_valid(), @spans.band == band, @spans.width == @width
-  proved require @spans.fits_the_pool()
+  proved require @inserter.spans.is_valid(),
+    @inserter.spans.band == band,
+    @inserter.spans.width == @width
+  proved require @inserter.spans.fits_the_pool()
   proved require pixels.size == band.top * @width
   claim pixels.size == old pixels.size + band.size() * @width
   claim identical(pixels[..old pixels.size], old pixels)
@@ -568,27 +479,27 @@ fn Renderer.paint(
     }
   }
 
-  claim Texture.texel.calls.size == @spans.pixels_in(band.strip_count())
+  claim Texture.texel.calls.size == @inserter.spans.pixels_in(band.strip_count())
   claim Texture.texel.calls.size <= band.size() * @width
   claim painted.texels == old painted.texels + Texture.texel.calls.size
-  claim painted.spans == old painted.spans + @spans.held
+  claim painted.spans == old painted.spans + @inserter.spans.held
 
   for strip in 0..band.strip_count() {
     spec done = min(band.top + (strip << band.grain.bits), band.bottom)
 
     invariant pixels.size == done * @width
     invariant pixels.size >= old pixels.size, identical(pixels[..old pixels.size], old pixels)
-    invariant @surfaces.look_like(old @surfaces, lens)
+    invariant @inserter.surfaces.look_like(old @inserter.surfaces, lens)
     invariant every y in band.top..done {
       every x in 0..@width {
         identical(pixels.get(y * @width + x), (old self).shade_of(x, y, textures, lens))
       }
     }
 
-    invariant Texture.texel.calls.size == @spans.pixels_in(strip)
+    invariant Texture.texel.calls.size == @inserter.spans.pixels_in(strip)
     invariant Texture.texel.calls.size <= pixels.size - old pixels.size
     invariant painted.texels == old painted.texels + Texture.texel.calls.size
-    invariant painted.spans == old painted.spans + @spans.kept_in(strip)
+    invariant painted.spans == old painted.spans + @inserter.spans.kept_in(strip)
 
     @paint_strip(strip, textures, lens, pixels, @width, edit painted)
     top = band.top_of(strip)
@@ -608,26 +519,28 @@ fn Renderer.paint_into(
   edit buffer: [Pixel],
   edit painted: Painted,
 ) {
-  proved require @spans.is_valid(), @spans.band == band, @spans.width == @width
-  proved require @spans.fits_the_pool()
+  proved require @inserter.spans.is_valid(),
+    @inserter.spans.band == band,
+    @inserter.spans.width == @width
+  proved require @inserter.spans.fits_the_pool()
   proved require window.lies_in(buffer.size), window.width == @width, band.bottom <= window.height
 
   // Each of the band's pixels is the one that `paint` gives, and no other is changed.
   claim (old self).has_painted(buffer, old buffer, window, band.bottom, textures, lens)
-  claim Texture.texel.calls.size == @spans.pixels_in(band.strip_count())
+  claim Texture.texel.calls.size == @inserter.spans.pixels_in(band.strip_count())
   claim Texture.texel.calls.size <= band.size() * @width
   claim painted.texels == old painted.texels + Texture.texel.calls.size
-  claim painted.spans == old painted.spans + @spans.held
+  claim painted.spans == old painted.spans + @inserter.spans.held
 
   for strip in 0..band.strip_count() {
     spec done = min(band.top + (strip << band.grain.bits), band.bottom)
 
-    invariant @surfaces.look_like(old @surfaces, lens)
+    invariant @inserter.surfaces.look_like(old @inserter.surfaces, lens)
     invariant (old self).has_painted(buffer, old buffer, window, done, textures, lens)
-    invariant Texture.texel.calls.size == @spans.pixels_in(strip)
+    invariant Texture.texel.calls.size == @inserter.spans.pixels_in(strip)
     invariant Texture.texel.calls.size <= (done - band.top) * @width
     invariant painted.texels == old painted.texels + Texture.texel.calls.size
-    invariant painted.spans == old painted.spans + @spans.kept_in(strip)
+    invariant painted.spans == old painted.spans + @inserter.spans.kept_in(strip)
 
     top = band.top_of(strip)
     @paint_strip(strip, textures, lens, buffer[..window.start_of(top)], window.stride, edit painted)
@@ -648,7 +561,7 @@ spec fn Renderer.has_painted(
   lens: Lens,
 ) -> Bool {
   every at in 0..buffer.size {
-    if window.has(at, @spans.band.top, bottom) {
+    if window.has(at, @inserter.spans.band.top, bottom) {
       identical(some(buffer[at]), @shade_of(window.x_at(at), window.y_at(at), textures, lens))
     } else {
       identical(some(buffer[at]), before.get(at))
@@ -666,32 +579,36 @@ fn Renderer.paint_strip(
   stride: Int,
   edit painted: Painted,
 ) {
-  proved require @spans.is_valid(), @spans.width == @width, 0 <= strip < @spans.band.strip_count()
-  claim @surfaces.look_like(old @surfaces, lens)
-  claim every row in 0..min(@spans.band.height_of(strip), @painter.canvas.size) {
+  proved require @inserter.spans.is_valid(),
+    @inserter.spans.width == @width,
+    0 <= strip < @inserter.spans.band.strip_count()
+  claim @inserter.surfaces.look_like(old @inserter.surfaces, lens)
+  claim every row in 0..min(@inserter.spans.band.height_of(strip), @painter.canvas.size) {
     every x in 0..min(@width, @painter.canvas[row].size) {
-      y = @spans.band.top_of(strip) + row
+      y = @inserter.spans.band.top_of(strip) + row
       identical(some(@painter.canvas[row][x]), (old self).shade_of(x, y, textures, lens))
     }
   }
 
-  claim Texture.texel.calls.size == @spans.pixels_in(strip + 1) - @spans.pixels_in(strip)
-  claim Texture.texel.calls.size <= @spans.band.height_of(strip) * @width
+  claim Texture.texel.calls.size
+    == @inserter.spans.pixels_in(strip + 1) - @inserter.spans.pixels_in(strip)
+  claim Texture.texel.calls.size <= @inserter.spans.band.height_of(strip) * @width
   claim painted.texels == old painted.texels + Texture.texel.calls.size
-  claim painted.spans == old painted.spans + @spans.kept_in(strip + 1) - @spans.kept_in(strip)
+  claim painted.spans
+    == old painted.spans + @inserter.spans.kept_in(strip + 1) - @inserter.spans.kept_in(strip)
 
-  band = @spans.band
-  (top, slots) = (band.top_of(strip), @spans.slots(strip))
+  band = @inserter.spans.band
+  (top, slots) = (band.top_of(strip), @inserter.spans.slots(strip))
   proof spans_fit_their_strip(slots)
   proof area_of_a_strip(band, strip, @width, slots[slots.size - 1].end)
-  more = @painter.paint_strip(slots, top, edit @surfaces, textures, lens, frame, stride)
+  more = @painter.paint_strip(slots, top, edit @inserter.surfaces, textures, lens, frame, stride)
   prove every row in 0..min(band.height_of(strip), @painter.canvas.size) {
     every x in 0..min(@width, @painter.canvas[row].size) {
       identical(some(@painter.canvas[row][x]), (old self).shade_of(x, top + row, textures, lens))
     }
   } by {
     prove band.strip_of(top + row) == strip, band.lane_of(top + row) == row
-    prove @spans.right_edge(strip)[row] == @width
+    prove @inserter.spans.right_edge(strip)[row] == @width
   }
 
   prove more.texels <= band.height_of(strip) * @width

@@ -167,7 +167,7 @@ test "most of a level's polygons miss the openings, and are never inserted" {
   var rng = random.new(1), renderer = Renderer(80, 64, 4096, background)
   level = Maze(6)
   _ = renderer.draw(level.camera(80), level.polygons, random_textures(edit rng, texture_count))
-  expect renderer.surfaces.all.size * 3 < renderer.picked.size
+  expect renderer.inserter.surfaces.all.size * 3 < renderer.picked.size
 }
 
 test "a crowd of specks is drawn in thinner strips, with the same answers" {
@@ -181,7 +181,7 @@ test "a crowd of specks is drawn in thinner strips, with the same answers" {
 
   polygons.push(shape(-1, [Point(-900, 950, -300), Point(900, 990, 0), Point(0, 970, 300)]))
   compare(edit renderer, pool_size, ahead, polygons, random_textures(edit rng, 9))
-  expect renderer.spans.band.grain == grain
+  expect renderer.inserter.spans.band.grain == grain
 }
 
 test "a narrow pool's trial changes no answer, even where strips get thinner" {
@@ -192,7 +192,7 @@ test "a narrow pool's trial changes no answer, even where strips get thinner" {
   })
 
   compare(edit renderer, 700, ahead, polygons, random_textures(edit rng, 1))
-  expect renderer.spans.band.grain == :medium and renderer.spans.band.top > 0
+  expect renderer.inserter.spans.band.grain == :medium and renderer.inserter.spans.band.top > 0
 }
 
 test "a fence of 300 bars is drawn in whole strips" {
@@ -203,7 +203,7 @@ test "a fence of 300 bars is drawn in whole strips" {
 
   var rng = random.new(1), renderer = Renderer(640, 40, 32_768, background)
   compare(edit renderer, 32_768, ahead, bars, random_textures(edit rng, 1))
-  expect renderer.spans.band.grain == :coarse
+  expect renderer.inserter.spans.band.grain == :coarse
 }
 
 test "strips stay whole for any row of tall bars, since thinner ones would save nothing" {
@@ -226,5 +226,5 @@ test "strips stay whole for any row of tall bars, since thinner ones would save 
 
   camera = Camera { eye: Point(0, 0, 0), yaw: 20.0 * rng.float() - 10.0, roll: rng.float() }
   _ = renderer.draw(camera, bars, random_textures(edit rng, 1))
-  expect renderer.spans.band.grain == :coarse
+  expect renderer.inserter.spans.band.grain == :coarse
 }

@@ -27,11 +27,11 @@ proof fn band_is_paint<Pixel: Plain>(
   textures: [Texture<Pixel>],
   lens: Lens,
 ) {
-  spec band = renderer.spans.band
+  spec band = renderer.inserter.spans.band
   spec width = renderer.width
   spec background = renderer.painter.background
 
-  require renderer.shows_no_hole(textures, lens), pixels.size == band.bottom * width
+  require renderer.inserter.shows_no_hole(textures, lens), pixels.size == band.bottom * width
   require every y in band.top..band.bottom {
     every x in 0..width {
       identical(pixels.get(y * width + x), renderer.shade_of(x, y, textures, lens))
@@ -47,11 +47,11 @@ proof fn band_is_paint<Pixel: Plain>(
     prove band.top <= y < band.bottom, at == y * width + x
     each_row_has_a_lane(band, y)
     solid_shades_are_paint(
-      renderer.spans.slots_of(strip),
+      renderer.inserter.spans.slots_of(strip),
       band.top_of(strip),
       band.lane_of(y),
       x,
-      renderer.surfaces,
+      renderer.inserter.surfaces,
       textures,
       lens,
       background,
@@ -67,10 +67,10 @@ proof fn band_in_window_is_paint<Pixel: Plain>(
   textures: [Texture<Pixel>],
   lens: Lens,
 ) {
-  spec band = renderer.spans.band
+  spec band = renderer.inserter.spans.band
   spec background = renderer.painter.background
 
-  require renderer.shows_no_hole(textures, lens)
+  require renderer.inserter.shows_no_hole(textures, lens)
   require renderer.has_painted(buffer, before, window, band.bottom, textures, lens)
 
   claim every at in 0..buffer.size {
@@ -82,11 +82,11 @@ proof fn band_in_window_is_paint<Pixel: Plain>(
 
     // The pixel's span is solid there, so its shade isn't a hole.
     solid_shades_are_paint(
-      renderer.spans.slots_of(strip),
+      renderer.inserter.spans.slots_of(strip),
       band.top_of(strip),
       band.lane_of(y),
       window.x_at(at),
-      renderer.surfaces,
+      renderer.inserter.surfaces,
       textures,
       lens,
       background,
