@@ -9,21 +9,19 @@
 part proofs/renderer
 
 import masks { Lane32 }
-import cpu/simd512
 
-import ./backdrop { Backdrop }
-import ./band { Band, Grain, Row, each_row_has_a_lane }
+import ./band { Band, Row, each_row_has_a_lane }
 import ./bounds { View }
 import ./camera { Camera, Lens, Side }
 import ./frame { Counts, Frame }
 import ./inserter { Inserter }
 import ./painter { Painted, Painter, is_paint, shade }
 import ./polygon { Polygon }
-import ./queue { Queue }
 import ./refusal { Refusal }
+import ./resolver { Resolver }
 import ./scene { Shot }
 import ./slots { Slot, gap, owner_of, spans_fit_their_strip }
-import ./spans { Crowded, PoolFull, Spans, area_of_a_strip }
+import ./spans { Spans, area_of_a_strip }
 import ./surfaces { Surfaces }
 import ./survey { Survey, is_repeated, lacks_texture }
 import ./texture { Texture }
@@ -37,9 +35,7 @@ pub type Renderer<Pixel: Plain> {
   inserter: Inserter,
   survey: Survey = Survey(),
   picked: List<u32> = [],
-  queues: [Queue; 2] = [Queue(), Queue()],  // one for each Layer
-  deferred: List<u32> = [],  // the polygons with holes that the solid ones may not hide
-  backdrop: Backdrop = Backdrop(),
+  resolver: Resolver = Resolver(),
 }
 
 // `pool_size` is the most spans that a band holds at once. A frame that needs more is drawn in
@@ -96,9 +92,7 @@ pub fn Renderer.draw(
   }
 
   // A band is never painted with some of its runs missing.
-  claim before Renderer.paint(_, band, _, _, _, _) {
-    last Renderer.resolve(_, band, _, _, _) returned _
-  }
+  claim before Renderer.paint(_, _, _, _, _, _) { last Resolver.resolve_next returned _ }
 
   lens = Lens.of(camera, @width, @height) else fail Refusal.bad_camera
 
@@ -112,11 +106,12 @@ pub fn Renderer.draw(
   shot = Shot { polygons, picked, lens }
 
   // A band is only painted once all of its runs are in, so an attempt that fails textures nothing.
-  var progress = Progress(@height), painted = Painted {}
-  while progress.top() < @height {
-    decreases @height - progress.top()
+  var painted = Painted {}
+  while @resolver.top < @height {
+    decreases @height - @resolver.top
 
-    band = @resolve_next(edit progress, shot, textures)
+    @resolver.resolve_next(edit @inserter, shot, textures)
+    band = @inserter.spans.band
     spec resolved = self
     @paint(band, textures, lens, edit pixels, edit painted)
     proof band_is_paint(resolved, pixels, textures, lens)
@@ -127,7 +122,7 @@ pub fn Renderer.draw(
     width: @width,
     height: @height,
     pixels,
-    counts: progress.counts(@inserter.scene.runs, painted),
+    counts: @resolver.counts(@inserter.scene.runs, painted),
   }
 }
 
@@ -179,13 +174,11 @@ pub fn Renderer.draw_into(
   // A refusal changes no pixel. For a full pool, that rests on the trial, and is only tested.
   claim if fails and not fails Refusal.pool_full(_) { identical(buffer, old buffer) }
   claim before Renderer.paint_into(_, _, _, _, _, _, _) {
-    (old self).pool_holds_a_row() or Renderer.rehearse returned _
+    (old self).pool_holds_a_row() or Resolver.rehearse returned _
   }
 
   // A band is never painted with some of its runs missing.
-  claim before Renderer.paint_into(_, band, _, _, _, _, _) {
-    last Renderer.resolve(_, band, _, _, _) returned _
-  }
+  claim before Renderer.paint_into(_, _, _, _, _, _, _) { last Resolver.resolve_next returned _ }
 
   window = Window { width: @width, height: @height, stride, column, row }
   if not window.fits(buffer.size) { fail DoesNotFit {} }
@@ -196,23 +189,24 @@ pub fn Renderer.draw_into(
   shot = Shot { polygons, picked, lens }
 
   // A painted band can't be taken back, so a pool that may be refused is tried on every band first.
-  if @inserter.spans.capacity < @width { @rehearse(shot, textures) }
+  if @inserter.spans.capacity < @width { @resolver.rehearse(edit @inserter, shot, textures) }
 
-  var progress = Progress(@height), painted = Painted {}
-  while progress.top() < @height {
+  var painted = Painted {}
+  while @resolver.top < @height {
     invariant every at in 0..buffer.size {
-      if window.has(at, 0, progress.top()) {
+      if window.has(at, 0, @resolver.top) {
         is_paint(buffer[at], textures, @painter.background)
       } else {
         identical(buffer[at], (old buffer)[at])
       }
     }
 
-    invariant painted.spans == progress.held, painted.texels == Texture.texel.calls.size
-    invariant Texture.texel.calls.size <= progress.top() * @width, progress.top() <= @height
-    decreases @height - progress.top()
+    invariant painted.spans == @resolver.held, painted.texels == Texture.texel.calls.size
+    invariant Texture.texel.calls.size <= @resolver.top * @width, @resolver.top <= @height
+    decreases @height - @resolver.top
 
-    band = @resolve_next(edit progress, shot, textures)
+    @resolver.resolve_next(edit @inserter, shot, textures)
+    band = @inserter.spans.band
     spec resolved = self
     spec before = buffer
     @paint_into(band, textures, lens, window, edit buffer, edit painted)
@@ -220,7 +214,7 @@ pub fn Renderer.draw_into(
   }
 
   @picked = picked
-  progress.counts(@inserter.scene.runs, painted)
+  @resolver.counts(@inserter.scene.runs, painted)
 }
 
 // Checks the polygons, and queues those that may be in view. `picked` is set to their positions.
@@ -232,211 +226,7 @@ fn Renderer.prepare(
   edit picked: List<u32>,
 ) {
   @survey.scan(polygons, texture_count, View(lens), edit picked)
-  @queues[Int(Layer.solid)].fill(edit @inserter.scene, Shot { polygons, picked, lens })
-  @inserter.surfaces.clear(picked.size)
-}
-
-// A band gets its solid polygons first, so that none with holes is cut into pieces where they hide
-// it.
-type Layer = solid | holed
-
-type Height = Int where it > 0
-
-// Where a layer's next band starts, and what the earlier attempts have shown about its shape.
-type Cursor { top: Row = 0, band_height: Height, grain: Grain = :coarse, retries: Int = 0 }
-
-// The rows above `holed.top` are finished, and those from there up to `solid.top` are in the
-// backdrop.
-type Progress {
-  solid: Cursor,
-  holed: Cursor,
-  bands: Int = 0,  // that are finished
-  held: Int = 0,   // spans that those were left with
-  split: Int = 0,
-}
-
-fn Progress.new(height: Side) -> Progress {
-  Progress { solid: Cursor { band_height: height }, holed: Cursor { band_height: height } }
-}
-
-fn Progress.top(self) -> Row { @holed.top }
-
-// Each run, and each piece that's split off, is discarded unless a finished band held it.
-fn Progress.counts(self, runs: Int, painted: Painted) -> Counts {
-  Counts {
-    runs,
-    kept: painted.spans,
-    split: @split,
-    discarded: runs + @split - @held,
-    textured_pixels: painted.texels,
-    bands: @bands,
-    retries: @solid.retries + @holed.retries,
-  }
-}
-
-fn Progress.add_band(edit self, spans: Spans) {
-  (@bands, @held, @split) = (@bands + 1, @held + spans.held, @split + spans.split)
-}
-
-// Resolves the next band that's to be painted, and moves `progress` past it.
-fn Renderer.resolve_next(
-  edit self,
-  edit progress: Progress,
-  shot: Shot,
-  textures: [Texture<Pixel>],
-) -> Band fails Refusal {
-  proved require progress.top() < @height, progress.top() <= progress.solid.top <= @height
-  claim terminates
-  claim if succeeds {
-    result.top == (old progress).top()
-      and progress.top() == result.bottom
-      and result.bottom <= progress.solid.top <= @height
-  }
-
-  claim if succeeds { progress.held == old progress.held + @inserter.spans.held }
-  claim if succeeds {
-    @inserter.spans.band == result and @inserter.spans.width == @width
-  }
-
-  claim if succeeds { @inserter.is_sound(textures, shot.lens) }
-  claim if succeeds { last Renderer.resolve(_, result, _, _, _) returned _ }
-  claim if fails { fails :pool_full(_) and not @pool_holds_a_row() }
-
-  if progress.holed.top == progress.solid.top {
-    band = @fit(:solid, edit progress.solid, @height, shot, textures)
-    @drop_hidden(shot)
-    if @deferred.is_empty() {
-      progress.holed.top = band.bottom
-      progress.add_band(@inserter.spans)
-      return band
-    }
-
-    @backdrop.fill(@inserter.spans)
-    @queues[Int(Layer.holed)].fill_with(@deferred, @inserter.scene, shot)
-    progress.split += @inserter.spans.split
-  }
-
-  band = @fit(:holed, edit progress.holed, progress.solid.top, shot, textures)
-  progress.add_band(@inserter.spans)
-  band
-}
-
-// Resolves a layer's next band above the row `end`, shortening it until it fits the pool, and moves
-// `cursor` past it.
-fn Renderer.fit(
-  edit self,
-  layer: Layer,
-  edit cursor: Cursor,
-  end: Row,
-  shot: Shot,
-  textures: [Texture<Pixel>],
-) -> Band fails Refusal {
-  proved require cursor.top < end
-  claim terminates
-  claim if succeeds {
-    result.top == old cursor.top and cursor.top == result.bottom and result.bottom <= end
-  }
-
-  claim if succeeds {
-    @inserter.spans.band == result and @inserter.spans.width == @width
-  }
-
-  claim if succeeds { @inserter.is_sound(textures, shot.lens) }
-  claim if succeeds { last Renderer.resolve(_, result, _, _, _) returned _ }
-  claim if fails { fails :pool_full(_) and not @pool_holds_a_row() }
-
-  top = cursor.top
-  loop {
-    decreases (cursor.grain.bits, cursor.band_height)
-
-    band = Band { top, bottom: min(top + cursor.band_height, end), grain: cursor.grain }
-    @resolve(band, layer, shot, textures) catch trouble {
-      match trouble {
-        Crowded(crowded) => cursor.grain = crowded.grain
-        PoolFull(_) if band.size() == 1 => fail Refusal.pool_full(top)
-        PoolFull(_) => {
-          cursor.band_height = band.size() / 2
-          cursor.retries += 1
-        }
-      }
-
-      continue
-    }
-
-    cursor.top = band.bottom
-
-    // Without this, one crowded row would make all the bands below it short.
-    if @inserter.spans.is_mostly_unused() {
-      cursor.band_height = max(cursor.band_height, band.size() * 2)
-    }
-
-    return band
-  }
-}
-
-// Resolves the same bands that drawing the frame will, and fails if that would, but paints nothing.
-fn Renderer.rehearse(edit self, shot: Shot, textures: [Texture<Pixel>]) fails Refusal {
-  claim terminates
-  claim if fails { fails :pool_full(_) }
-
-  var progress = Progress(@height)
-  while progress.top() < @height { _ = @resolve_next(edit progress, shot, textures) }
-}
-
-// Fills the span lists of `band`, with the solid polygons, or with the backdrop and then those that
-// have holes.
-simd fn Renderer.resolve(
-  edit self,
-  band: Band,
-  layer: Layer,
-  shot: Shot,
-  textures: [Texture<Pixel>],
-) {
-  claim @inserter.spans.is_valid(), @inserter.spans.band == band, @inserter.spans.width == @width
-  claim if band.size() == 1 and @pool_holds_a_row() { never fails PoolFull }
-  claim if succeeds { Spans.insert never failed }
-  claim if succeeds { @inserter.spans.fits_the_pool() }
-  claim if fails Crowded { grain } { grain.bits < band.grain.bits }
-  claim if succeeds { @inserter.shows_no_hole(textures, shot.lens) }
-
-  // Each band goes through the whole of its layer's queue.
-  claim before Queue.next(_, _, _, _) { Queue.rewind called }
-  claim if succeeds { last Queue.next returned none }
-
-  simd512.enable()
-  @inserter.spans.clear(band, @width)
-  match layer {
-    :solid => @deferred.clear()
-    :holed => @inserter.restore(@backdrop, textures, shot.lens)
-  }
-
-  @queues[Int(layer)].rewind()
-  while @queues[Int(layer)].next(@inserter.spans.openings, @inserter.scene, shot) is some(id) {
-    invariant @inserter.is_sound(textures, shot.lens)
-    decreases @queues[Int(layer)].work_left()
-
-    if layer is :holed or not textures[shot.polygon(id).tile.texture].has_holes() {
-      @inserter.insert(id, shot, textures)
-    } else if @inserter.would_show(id, shot) {
-      @deferred.push(id)
-    }
-  }
-}
-
-// Keeps just the deferred polygons that the band's solid ones, which are all in, don't hide.
-fn Renderer.drop_hidden(edit self, shot: Shot) {
-  proved require @inserter.spans.is_valid()
-  claim @inserter.spans.is_valid(), @inserter.keeps_the_spans_of(old @inserter, shot.lens)
-
-  if @deferred.is_empty() { return }
-  @inserter.spans.reopen()
-  var kept = 0
-  for at in 0..@deferred.size {
-    @deferred[kept] = @deferred[at]
-    kept += Int(@inserter.would_show(@deferred[at], shot))
-  }
-
-  @deferred.truncate(kept)
+  @resolver.start(edit @inserter, Shot { polygons, picked, lens })
 }
 
 // What a pixel of the band that was last resolved shows.

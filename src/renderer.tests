@@ -1,6 +1,7 @@
 import random { Rng }
 
 import /demo/maze { Maze, texture_count }
+import ./band { Grain }
 import ./helpers { Outcome, ahead, outcome, shape }
 import ./plain_renderer { background, key }
 import ./random_scenes { World, random_camera, random_polygon, random_polygon_or_sprite }
