@@ -4,7 +4,7 @@ import masks { Lane32 }
 import cpu/simd512
 
 import ./band { Row }
-import ./camera { Lens, Ramp, Side }
+import ./camera { Lens, Side }
 import ./lanes { Bits }
 import ./runs { Runs, strip_height }
 import ./slots {
@@ -12,8 +12,7 @@ import ./slots {
   span_count,
 }
 import ./surfaces { Surfaces }
-import ./texture { Texture, has_same_shape }
-import ./tile { Paths, Skin }
+import ./texture { Paths, Sampler, Texture, has_same_shape }
 import ./window { Window, row_is_one_stretch }
 
 // A slot has a span on each of a strip's rows, but a frame only grows at its end. So a strip is put
@@ -46,23 +45,25 @@ pub spec fn shade<Pixel: Plain>(
   if slot.surface == gap { return background }
   (surface, skin) = (try surfaces.all.get(slot.surface), try surfaces.skin_of(slot.surface, lens))
   spans = Runs { start: left.end, end: slot.end }
-  texel_in(spans, top, surface.depth.nearness, skin, try textures.get(skin.texture), row, x)
+  texture = try textures.get(skin.texture)
+  texel_in(spans, top, texture.sampler(skin, surface.depth.nearness), texture, row, x)
 }
 
 // The texel that a pixel of one of `spans` takes.
 spec fn texel_in<Pixel: Plain>(
   spans: Runs,
   top: Int,
-  nearness: Ramp,
-  skin: Skin,
+  sampler: Sampler,
   texture: Texture<Pixel>,
   row: Lane32,
   x: Int,
 ) -> Pixel {
-  if texture.is_sampled(skin) {
-    texture.sampled_texel(skin, nearness, x, top + row)
+  require sampler.is_for(texture)
+
+  if texture.is_sampled(sampler) {
+    texture.sampled_texel(sampler, x, top + row)
   } else {
-    texture.texel_for(skin.path(nearness, (texture.width, texture.height), top, spans, row), x)
+    texture.texel_for(sampler.path(top, spans, row), x)
   }
 }
 
@@ -137,16 +138,10 @@ pub simd fn Painter.paint_strip(
       continue
     }
 
-    (nearness, skin) = (surfaces.all[surface].depth.nearness, surfaces.skin(surface, lens))
-    painted.texels += @paint_spans(
-      spans,
-      top,
-      nearness,
-      skin,
-      textures[skin.texture],
-      frame,
-      stride,
-    )
+    skin = surfaces.skin(surface, lens)
+    texture = textures[skin.texture]
+    sampler = texture.sampler(skin, surfaces.all[surface].depth.nearness)
+    painted.texels += @paint_spans(spans, top, sampler, texture, frame, stride)
     painted.spans += spans.rows().count_ones()
   }
 
@@ -180,28 +175,28 @@ pub fn Painter.paint_spans(
   edit self,
   spans: Runs,
   top: Int,
-  nearness: Ramp,
-  skin: Skin,
+  sampler: Sampler,
   texture: Texture<Pixel>,
   frame: [Pixel],
   stride: Int,
 ) -> Int {
+  proved require sampler.is_for(texture)
   claim result == Texture.texel.calls.size, result == spans.pixel_count()
   claim has_same_shape(@canvas, old @canvas)
   claim every row in 0..min(@canvas.size, strip_height) {
     every x, was in (old @canvas)[row] {
       identical(
         @canvas[row][x],
-        if spans.has(row, x) { texel_in(spans, top, nearness, skin, texture, row, x) } else { was },
+        if spans.has(row, x) { texel_in(spans, top, sampler, texture, row, x) } else { was },
       )
     }
   }
 
-  if texture.is_sampled(skin) {
-    return texture.paint_sampled(spans, top, skin, nearness, edit @canvas)
+  if texture.is_sampled(sampler) {
+    return texture.paint_sampled(spans, top, sampler, edit @canvas)
   }
 
-  skin.find_paths(nearness, (texture.width, texture.height), top, spans, edit @paths)
+  sampler.find_paths(top, spans, edit @paths)
   texture.paint(spans, @paths, edit @canvas, frame[frame.size..], stride)
 }
 

@@ -12,9 +12,9 @@ spec fn is_marked(holes: [u32], position: Int) -> Bool {
 
 pub spec fn Texture.is_hole(self, position: Int) -> Bool { is_marked(@holes, position) }
 
-// The texel that a pixel takes from a polygon with this skin is a hole.
-internal spec fn Texture.has_hole_at(self, skin: Skin, nearness: Ramp, x: Int, y: Int) -> Bool {
-  @is_hole(@sampler(skin, nearness).position_for(x, y))
+// The texel that the sampler gives a pixel is a hole.
+internal spec fn Texture.has_hole_at(self, sampler: Sampler, x: Int, y: Int) -> Bool {
+  @is_hole(sampler.position_for(x, y))
 }
 
 // Some texel that isn't a hole has this colour.
@@ -45,8 +45,8 @@ fn holes_in<Pixel: Plain + Equal>(texels: [Pixel], key: Pixel) -> List<u32> {
 
 internal fn Texture.has_holes(self) -> Bool { not @holes.is_empty() }
 
-internal fn Texture.stencil(self, skin: Skin, nearness: Ramp) -> Stencil {
-  Stencil { sampler: @sampler(skin, nearness), holes: @holes }
+internal fn Texture.stencil(self, sampler: Sampler) -> Stencil {
+  Stencil { sampler, holes: @holes }
 }
 
 // Returns those of `rows` on which the polygon is solid in that row's column. The strip starts at

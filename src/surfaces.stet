@@ -85,7 +85,11 @@ pub spec fn Surfaces.is_solid_at<Pixel: Plain>(
   position < @all.size
     and @skin_of(position, lens) is some(skin)
     and skin.texture < textures.size
-    and not textures[skin.texture].has_hole_at(skin, @all[position].depth.nearness, x, y)
+    and not textures[skin.texture].has_hole_at(
+      textures[skin.texture].sampler(skin, @all[position].depth.nearness),
+      x,
+      y,
+    )
 }
 
 pub fn Surfaces.skin(edit self, position: u32, lens: Lens) -> Skin {
@@ -120,5 +124,5 @@ pub inline fn Surfaces.stencil<Pixel: Plain>(
 
   texture = textures[@skins[position].texture()]
   if not texture.has_holes() { return none }
-  texture.stencil(@skin(position, lens), @all[position].depth.nearness)
+  texture.stencil(texture.sampler(@skin(position, lens), @all[position].depth.nearness))
 }

@@ -243,8 +243,8 @@ fn painted(polygon: Polygon, texture: Texture<Int>, lens: Lens, y: Int, columns:
   depth = Depth.of(polygon, lens)
   var spans = no_runs, painter = Painter(lens.width, 1, -1)
   (spans.start[0], spans.end[0]) = (i16(columns.start), i16(columns.end))
-  skin = Skin(polygon.tile, depth, lens)
-  _ = painter.paint_spans(spans, y, depth.nearness, skin, texture, [], lens.width)
+  sampler = texture.sampler(Skin(polygon.tile, depth, lens), depth.nearness)
+  _ = painter.paint_spans(spans, y, sampler, texture, [], lens.width)
   painter.row(0, lens.width)[columns.start..columns.end]
 }
 

@@ -1,6 +1,6 @@
 // Textures, and the loop that copies their texels into a span.
 
-part sampler, stencil, proofs/texture
+part path, sampler, stencil, proofs/texture
 
 import masks { Lane16, Lane32 }
 import cpu/simd
@@ -9,7 +9,7 @@ import cpu/simd512
 import ./camera { Ramp, Side, max_side }
 import ./lanes { Bits }
 import ./runs { Columns, Rows, Runs, strip_height }
-import ./tile { Path, Paths, Place, Skin }
+import ./tile { Gradient, Skin }
 
 pub data WrongTexelCount { expected: Int, given: Int }
 
