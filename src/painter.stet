@@ -12,7 +12,7 @@ import ./slots {
   span_count,
 }
 import ./surfaces { Surfaces }
-import ./texture { Paths, Sampler, Texture, has_same_shape }
+import ./texture { Destination, Paths, Sampler, Texture, has_same_shape }
 import ./window { Window, row_is_one_stretch }
 
 // A slot has a span on each of a strip's rows, but a frame only grows at its end. So a strip is put
@@ -80,8 +80,7 @@ pub spec fn is_paint<Pixel: Plain>(
 // How many spans were painted, and how many texels were read for them.
 pub data Painted { spans: Int = 0, texels: Int = 0 }
 
-// Paints the strip that starts at the row `top`. It will be put just past the end of `frame`, with
-// its rows `stride` pixels apart.
+// Paints the strip that starts at the row `top`.
 pub simd fn Painter.paint_strip(
   edit self,
   slots: [Slot],
@@ -89,8 +88,7 @@ pub simd fn Painter.paint_strip(
   edit surfaces: Surfaces,
   textures: [Texture<Pixel>],
   lens: Lens,
-  frame: [Pixel],
-  stride: Int,
+  destination: Destination<Pixel>,
 ) -> Painted {
   proved require slots.size > 0, are_in_order(slots)
   claim result.spans == span_count(slots)
@@ -141,7 +139,7 @@ pub simd fn Painter.paint_strip(
     skin = surfaces.skin(surface, lens)
     texture = textures[skin.texture]
     sampler = texture.sampler(skin, surfaces.all[surface].depth.nearness)
-    painted.texels += @paint_spans(spans, top, sampler, texture, frame, stride)
+    painted.texels += @paint_spans(spans, top, sampler, texture, destination)
     painted.spans += spans.rows().count_ones()
   }
 
@@ -177,8 +175,7 @@ pub fn Painter.paint_spans(
   top: Int,
   sampler: Sampler,
   texture: Texture<Pixel>,
-  frame: [Pixel],
-  stride: Int,
+  destination: Destination<Pixel>,
 ) -> Int {
   proved require sampler.is_for(texture)
   claim result == Texture.texel.calls.size, result == spans.pixel_count()
@@ -197,7 +194,7 @@ pub fn Painter.paint_spans(
   }
 
   sampler.find_paths(top, spans, edit @paths)
-  texture.paint(spans, @paths, edit @canvas, frame[frame.size..], stride)
+  texture.paint(spans, @paths, edit @canvas, destination)
 }
 
 // Adds the strip's rows to a frame that has `top` rows so far.

@@ -24,7 +24,7 @@ import ./slots { Slot, gap, owner_of, spans_fit_their_strip }
 import ./spans { Spans, area_of_a_strip }
 import ./surfaces { Surfaces }
 import ./survey { Survey, is_repeated, lacks_texture }
-import ./texture { Texture }
+import ./texture { Destination, Texture }
 import ./window { DoesNotFit, Window }
 
 // Holds the span pool. No frame depends on an earlier one, but most of the lists keep their memory.
@@ -291,7 +291,7 @@ fn Renderer.paint(
     invariant painted.texels == old painted.texels + Texture.texel.calls.size
     invariant painted.spans == old painted.spans + @inserter.spans.kept_in(strip)
 
-    @paint_strip(strip, textures, lens, pixels, @width, edit painted)
+    @paint_strip(strip, textures, lens, Destination.after(pixels, @width), edit painted)
     top = band.top_of(strip)
     @painter.append_rows(top, band.height_of(strip), @width, edit pixels)
     prove top + band.height_of(strip)
@@ -333,7 +333,13 @@ fn Renderer.paint_into(
     invariant painted.spans == old painted.spans + @inserter.spans.kept_in(strip)
 
     top = band.top_of(strip)
-    @paint_strip(strip, textures, lens, buffer[..window.start_of(top)], window.stride, edit painted)
+    @paint_strip(
+      strip,
+      textures,
+      lens,
+      Destination.after(buffer[..window.start_of(top)], window.stride),
+      edit painted,
+    )
     @painter.copy_rows(top, band.height_of(strip), window, edit buffer)
     prove top + band.height_of(strip)
       == min(band.top + ((strip + 1) << band.grain.bits), band.bottom)
@@ -365,8 +371,7 @@ fn Renderer.paint_strip(
   strip: Int,
   textures: [Texture<Pixel>],
   lens: Lens,
-  frame: [Pixel],
-  stride: Int,
+  destination: Destination<Pixel>,
   edit painted: Painted,
 ) {
   proved require @inserter.spans.is_valid(),
@@ -391,7 +396,7 @@ fn Renderer.paint_strip(
   (top, slots) = (band.top_of(strip), @inserter.spans.slots(strip))
   proof spans_fit_their_strip(slots)
   proof area_of_a_strip(band, strip, @width, slots[slots.size - 1].end)
-  more = @painter.paint_strip(slots, top, edit @inserter.surfaces, textures, lens, frame, stride)
+  more = @painter.paint_strip(slots, top, edit @inserter.surfaces, textures, lens, destination)
   prove every row in 0..min(band.height_of(strip), @painter.canvas.size) {
     every x in 0..min(@width, @painter.canvas[row].size) {
       identical(some(@painter.canvas[row][x]), (old self).shade_of(x, top + row, textures, lens))

@@ -18,7 +18,7 @@ import ./random_scenes {
 import ./renderer { Renderer }
 import ./runs { no_runs }
 import ./space { Point, Vector }
-import ./texture { Texture }
+import ./texture { Destination, Texture }
 import ./tile { Skin, Tile }
 
 fn drawn(width: Side, height: Side, camera: Camera, polygon: Polygon, letters: Str) -> List<u8> {
@@ -244,7 +244,7 @@ fn painted(polygon: Polygon, texture: Texture<Int>, lens: Lens, y: Int, columns:
   var spans = no_runs, painter = Painter(lens.width, 1, -1)
   (spans.start[0], spans.end[0]) = (i16(columns.start), i16(columns.end))
   sampler = texture.sampler(Skin(polygon.tile, depth, lens), depth.nearness)
-  _ = painter.paint_spans(spans, y, sampler, texture, [], lens.width)
+  _ = painter.paint_spans(spans, y, sampler, texture, Destination.after([], lens.width))
   painter.row(0, lens.width)[columns.start..columns.end]
 }
 

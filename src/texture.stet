@@ -71,16 +71,22 @@ internal spec fn Texture.texel_for(self, path: Path, x: Int) -> Pixel {
 // Pixels are painted in blocks of this many, though a span's last block may be shorter.
 const block_size = 16
 
-// Paints a span on each row of `canvas`, and returns how many texels it read. `unwritten` is an
-// empty slice at the place that the canvas will be copied to, with its rows `stride` pixels apart,
-// so that the memory there can be fetched meanwhile.
+// Where a canvas will be copied to, in a frame or a buffer. It's only used to fetch that memory
+// while the canvas is painted, so that the copy doesn't wait for it. `start` is an empty slice.
+pub type Destination<Pixel: Plain> { start: [Pixel], stride: Int }
+
+// The canvas will go just past the end of `before`, with its rows `stride` pixels apart.
+pub fn Destination.after(before: [Pixel], stride: Int) -> Destination<Pixel> {
+  Destination { start: before[before.size..], stride }
+}
+
+// Paints a span on each row of `canvas`, and returns how many texels it read.
 internal simd fn Texture.paint(
   self,
   spans: Runs,
   paths: Paths,
   edit canvas: [List<Pixel>],
-  unwritten: [Pixel],
-  stride: Int,
+  destination: Destination<Pixel>,
 ) -> Int {
   // It reads one texel for each pixel of the spans, and no more.
   claim result == Texture.texel.calls.size, result == spans.pixel_count()
@@ -106,7 +112,7 @@ internal simd fn Texture.paint(
     invariant belt.texels_read == Texture.texel.calls.size
     invariant belt.pixels_taken() + pixels_on(_rest.left, spans) == spans.pixel_count()
 
-    (end, in_frame) = (u16(spans.end[row]), row * stride)
+    (end, row_start) = (u16(spans.end[row]), row * destination.stride)
     var start = u16(spans.start[row])
     while start < end {
       invariant belt.is_loaded_from(self, paths)
@@ -116,7 +122,7 @@ internal simd fn Texture.paint(
         == spans.pixel_count()
 
       block = Block { row: u32(row), start, size: min(end - start, block_size) }
-      unwritten.prefetch(in_frame + start)
+      destination.start.prefetch(row_start + start)
       belt.advance(self, paths, block, edit canvas)
       start += block.size
     }
