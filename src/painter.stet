@@ -9,8 +9,9 @@ import ./lanes { Bits }
 import ./runs { Runs, strip_height }
 import ./slots {
   Slot, are_in_order, gap, gaps_are_not_counted, one_more_slot, pixels_in_spans, slot_at,
-  span_count,
+  span_count, spans_fit_their_strip,
 }
+import ./spans { Spans, area_of_a_strip }
 import ./surfaces { Surfaces }
 import ./texture { Destination, Paths, Sampler, Texture, has_same_shape }
 import ./window { Window, row_is_one_stretch }
@@ -20,12 +21,43 @@ import ./window { Window, row_is_one_stretch }
 pub type Painter<Pixel: Plain> {
   pub readonly background: Pixel,
   pub readonly canvas: List<List<Pixel>>,
+  pub readonly top: Row = 0,  // the canvas has the picture's rows from here up to `bottom`
+  pub readonly bottom: Row = 0,
   paths: Paths = Paths {},
 }
 
 pub fn Painter.new(width: Side, height: Side, background: Pixel) -> Painter<Pixel> {
   canvas = List.filled(min(height, strip_height), List.filled(width, background))
   Painter { background, canvas }
+}
+
+// What the canvas has for a pixel of the picture.
+pub spec fn Painter.pixel(self, x: Int, y: Int) -> Pixel? { (try @canvas.get(y - @top)).get(x) }
+
+// Each pixel of the canvas's rows is the one that the band's spans give it.
+pub spec fn Painter.shows(
+  self,
+  spans: Spans,
+  surfaces: Surfaces,
+  textures: [Texture<Pixel>],
+  lens: Lens,
+) -> Bool {
+  every y in @top..@bottom {
+    every x in 0..spans.width {
+      (strip, row) = (spans.band.strip_of(y), spans.band.lane_of(y))
+      (slots, top) = (spans.slots_of(strip), spans.band.top_of(strip))
+      @pixel(x, y) is none
+        or identical(@pixel(x, y), shade(slots, top, row, x, surfaces, textures, lens, @background))
+    }
+  }
+}
+
+pub spec fn Painter.has_only_paint(self, width: Int, textures: [Texture<Pixel>]) -> Bool {
+  every y in @top..@bottom {
+    every x in 0..width {
+      if @pixel(x, y) is some(pixel) { is_paint(pixel, textures, @background) }
+    }
+  }
 }
 
 // What a pixel shows, in a strip that starts at the row `top`. It depends on the slot that has the
@@ -80,8 +112,39 @@ pub spec fn is_paint<Pixel: Plain>(
 // How many spans were painted, and how many texels were read for them.
 pub data Painted { spans: Int = 0, texels: Int = 0 }
 
-// Paints the strip that starts at the row `top`.
-pub simd fn Painter.paint_strip(
+// Paints one of a band's strips on the canvas.
+pub fn Painter.paint(
+  edit self,
+  spans: Spans,
+  strip: Int,
+  edit surfaces: Surfaces,
+  textures: [Texture<Pixel>],
+  lens: Lens,
+  destination: Destination<Pixel>,
+) -> Painted {
+  proved require spans.is_valid(), spans.fits_the_pool(), 0 <= strip < spans.band.strip_count()
+  claim @top == spans.band.top_of(strip), @bottom == @top + spans.band.height_of(strip)
+  claim @shows(spans, old surfaces, textures, lens), surfaces.look_like(old surfaces, lens)
+  claim result.spans == span_count(spans.slots_of(strip))
+  claim result.texels == Texture.texel.calls.size,
+    result.texels == pixels_in_spans(spans.slots_of(strip))
+  claim result.texels <= (@bottom - @top) * spans.width
+
+  (band, slots) = (spans.band, spans.slots(strip))
+  (@top, @bottom) = (band.top_of(strip), band.top_of(strip) + band.height_of(strip))
+  proof spans_fit_their_strip(slots)
+  proof area_of_a_strip(band, strip, spans.width, slots[slots.size - 1].end)
+  prove every y in @top..@bottom {
+    band.strip_of(y) == strip
+      and band.lane_of(y) == y - @top
+      and spans.right_edge(strip)[y - @top] == spans.width
+  }
+
+  @paint_slots(slots, @top, edit surfaces, textures, lens, destination)
+}
+
+// Paints the slots of a strip that starts at the row `top`.
+simd fn Painter.paint_slots(
   edit self,
   slots: [Slot],
   top: Int,
@@ -197,48 +260,43 @@ pub fn Painter.paint_spans(
   texture.paint(spans, @paths, edit @canvas, destination)
 }
 
-// Adds the strip's rows to a frame that has `top` rows so far.
-pub fn Painter.append_rows(self, top: Row, count: Row, width: Side, edit frame: List<Pixel>) {
-  require frame.size == top * width, count <= @canvas.size
-  claim frame.size == (top + count) * width, identical(frame[..old frame.size], old frame)
-  claim every y in top..top + count {
-    width <= @canvas[y - top].size and every x in 0..width {
-      identical(frame.get(y * width + x), some(@canvas[y - top][x]))
-    }
+// Adds the canvas's rows to a frame that has all of those above them.
+pub fn Painter.append_rows(self, width: Side, edit frame: List<Pixel>) {
+  require frame.size == @top * width, 0 <= @bottom - @top <= @canvas.size
+  claim frame.size == @bottom * width, identical(frame[..old frame.size], old frame)
+  claim every y in @top..@bottom {
+    width <= @canvas[y - @top].size
+      and every x in 0..width { identical(frame.get(y * width + x), @pixel(x, y)) }
   }
 
-  for row in 0..count { frame.extend(@row(row, width)) }
+  for row in 0..@bottom - @top { frame.extend(@row(row, width)) }
 }
 
-// Copies the strip's rows into a window of `buffer`, from the picture's row `top` down.
-pub fn Painter.copy_rows(self, top: Row, count: Row, window: Window, edit buffer: [Pixel]) {
-  proved require window.lies_in(buffer.size), top + count <= window.height
+// Copies the canvas's rows to their place in a window of `buffer`.
+pub fn Painter.copy_rows(self, window: Window, edit buffer: [Pixel]) {
+  proved require window.lies_in(buffer.size), @top <= @bottom <= window.height
   claim every at in 0..buffer.size {
-    identical(some(buffer[at]), @copied(at, top, count, window, old buffer))
+    identical(some(buffer[at]), @copied(at, @bottom, window, old buffer))
   }
 
-  for row in 0..count {
+  for y in @top..@bottom {
     invariant every at in 0..buffer.size {
-      identical(some(buffer[at]), @copied(at, top, row, window, old buffer))
+      identical(some(buffer[at]), @copied(at, y, window, old buffer))
     }
 
-    proof row_is_one_stretch(window, buffer.size, top + row)
-    start = window.start_of(top + row)
-    buffer[start..start + window.width].copy_from(@row(row, window.width))
+    proof row_is_one_stretch(window, buffer.size, y)
+    start = window.start_of(y)
+    buffer[start..start + window.width].copy_from(@row(y - @top, window.width))
   }
 }
 
-// What a position holds once this many of the strip's rows have been copied over `before`.
-pub spec fn Painter.copied(
-  self,
-  at: Int,
-  top: Int,
-  count: Int,
-  window: Window,
-  before: [Pixel],
-) -> Pixel? {
-  if not window.has(at, top, top + count) { return before.get(at) }
-  (try @canvas.get(window.y_at(at) - top)).get(window.x_at(at))
+// What a position holds once the canvas's rows down to `bottom` have been copied over `before`.
+pub spec fn Painter.copied(self, at: Int, bottom: Int, window: Window, before: [Pixel]) -> Pixel? {
+  if window.has(at, @top, bottom) {
+    @pixel(window.x_at(at), window.y_at(at))
+  } else {
+    before.get(at)
+  }
 }
 
 // Returns a finished row of the strip.

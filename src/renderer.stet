@@ -1,16 +1,17 @@
 // Draws a frame, in these steps:
 // 1. `Survey` checks every polygon, and picks those that may be in view.
 // 2. `Scene` puts those on the screen, and counts their runs.
-// 3. `Queue` hands them out from the nearest on, and skips those that are plainly hidden.
-// 4. `Spans` inserts their runs into a sorted list for each row of a band. Polygons with holes go
-//    in last, over a `Backdrop` of what the solid ones left.
-// 5. Only then does `Painter` texture the spans that are left, into a new frame or a buffer.
+// 3. `Resolver` settles what's seen in a band of rows, whose height `Pacer` chooses. `Queue` hands
+//    it the polygons from the nearest on, and `Inserter` puts their runs into `Spans`, which has a
+//    sorted list for each row. Those with holes go in last, from `HoledLayer`.
+// 4. Only then does `Painter` texture the band's spans, a strip of up to 32 rows at a time. Each
+//    strip is added to a new frame, or copied into a buffer.
 
 part proofs/renderer
 
 import masks { Lane32 }
 
-import ./band { Band, Row, each_row_has_a_lane }
+import ./band { Row, each_row_has_a_lane }
 import ./bounds { View }
 import ./camera { Camera, Lens, Side }
 import ./frame { Counts, Frame }
@@ -20,8 +21,8 @@ import ./polygon { Polygon }
 import ./refusal { Refusal }
 import ./resolver { Resolver }
 import ./scene { Shot }
-import ./slots { Slot, gap, owner_of, spans_fit_their_strip }
-import ./spans { Spans, area_of_a_strip }
+import ./slots { Slot, gap, owner_of, pixels_in_spans }
+import ./spans { Spans }
 import ./surfaces { Surfaces }
 import ./survey { Survey, is_repeated, lacks_texture }
 import ./texture { Destination, Texture }
@@ -34,7 +35,7 @@ pub type Renderer<Pixel: Plain> {
   painter: Painter<Pixel>,
   inserter: Inserter,
   survey: Survey = Survey(),
-  picked: List<u32> = [],
+  picked: List<u32> = [],  // the positions of the polygons that may be in view
   resolver: Resolver = Resolver(),
 }
 
@@ -50,12 +51,12 @@ pub fn Renderer.new(
   claim result.pool_holds_a_row() == (pool_size >= width)
   claim result.inserter.spans.capacity <= pool_size
 
+  spans = Spans(min(pool_size, width * height))  // No frame could use more.
   Renderer {
     width,
     height,
     painter: Painter(width, height, background),
-    // No frame could use more.
-    inserter: Inserter { spans: Spans(min(pool_size, width * height)) },
+    inserter: Inserter { spans },
   }
 }
 
@@ -92,38 +93,28 @@ pub fn Renderer.draw(
   }
 
   // A band is never painted with some of its runs missing.
-  claim before Renderer.paint(_, _, _, _, _, _) { last Resolver.resolve_next returned _ }
+  claim before Painter.paint(_, _, _, _, _, _, _) { last Resolver.resolve_next returned _ }
 
   lens = Lens.of(camera, @width, @height) else fail Refusal.bad_camera
 
   // This comes before any list can grow, so that it gets the memory that the last frame gave back.
+  // Pixels are only ever appended, so none is written twice.
   var pixels = List<Pixel>()
   pixels.reserve_exact(@width * @height)
+  @start(polygons, textures.size, lens)
 
-  // The shot borrows this list while the renderer changes, so it's taken out until the end.
-  var picked = @picked.take()
-  @prepare(polygons, textures.size, lens, edit picked)
-  shot = Shot { polygons, picked, lens }
+  var progress = Progress {}
+  while progress.top < @height {
+    invariant @has_reached(progress, textures, lens), pixels.size == progress.top * @width
+    invariant progress.painted.texels == Texture.texel.calls.size
+    invariant every pixel in pixels { is_paint(pixel, textures, @painter.background) }
+    decreases @height - progress.top
 
-  // A band is only painted once all of its runs are in, so an attempt that fails textures nothing.
-  var painted = Painted {}
-  while @resolver.top < @height {
-    decreases @height - @resolver.top
-
-    @resolver.resolve_next(edit @inserter, shot, textures)
-    band = @inserter.spans.band
-    spec resolved = self
-    @paint(band, textures, lens, edit pixels, edit painted)
-    proof band_is_paint(resolved, pixels, textures, lens)
+    @paint_next_strip(edit progress, polygons, textures, lens, Destination.after(pixels, @width))
+    @painter.append_rows(@width, edit pixels)
   }
 
-  @picked = picked
-  Frame {
-    width: @width,
-    height: @height,
-    pixels,
-    counts: @resolver.counts(@inserter.scene.runs, painted),
-  }
+  Frame { width: @width, height: @height, pixels, counts: @counts(progress) }
 }
 
 // Draws what `draw` would, straight into `buffer`, and returns the counts. The picture's pixel
@@ -173,240 +164,99 @@ pub fn Renderer.draw_into(
 
   // A refusal changes no pixel. For a full pool, that rests on the trial, and is only tested.
   claim if fails and not fails Refusal.pool_full(_) { identical(buffer, old buffer) }
-  claim before Renderer.paint_into(_, _, _, _, _, _, _) {
+  claim before Painter.copy_rows(_, _, _) {
     (old self).pool_holds_a_row() or Resolver.rehearse returned _
   }
 
   // A band is never painted with some of its runs missing.
-  claim before Renderer.paint_into(_, _, _, _, _, _, _) { last Resolver.resolve_next returned _ }
+  claim before Painter.paint(_, _, _, _, _, _, _) { last Resolver.resolve_next returned _ }
 
   window = Window { width: @width, height: @height, stride, column, row }
   if not window.fits(buffer.size) { fail DoesNotFit {} }
   lens = Lens.of(camera, @width, @height) else fail Refusal.bad_camera
-
-  var picked = @picked.take()
-  @prepare(polygons, textures.size, lens, edit picked)
-  shot = Shot { polygons, picked, lens }
+  @start(polygons, textures.size, lens)
 
   // A painted band can't be taken back, so a pool that may be refused is tried on every band first.
-  if @inserter.spans.capacity < @width { @resolver.rehearse(edit @inserter, shot, textures) }
+  if @inserter.spans.capacity < @width {
+    @resolver.rehearse(edit @inserter, Shot { polygons, picked: @picked, lens }, textures)
+  }
 
-  var painted = Painted {}
-  while @resolver.top < @height {
+  var progress = Progress {}
+  while progress.top < @height {
+    invariant @has_reached(progress, textures, lens)
+    invariant progress.painted.texels == Texture.texel.calls.size
     invariant every at in 0..buffer.size {
-      if window.has(at, 0, @resolver.top) {
+      if window.has(at, 0, progress.top) {
         is_paint(buffer[at], textures, @painter.background)
       } else {
         identical(buffer[at], (old buffer)[at])
       }
     }
 
-    invariant painted.spans == @resolver.held, painted.texels == Texture.texel.calls.size
-    invariant Texture.texel.calls.size <= @resolver.top * @width, @resolver.top <= @height
-    decreases @height - @resolver.top
+    decreases @height - progress.top
 
-    @resolver.resolve_next(edit @inserter, shot, textures)
-    band = @inserter.spans.band
-    spec resolved = self
-    spec before = buffer
-    @paint_into(band, textures, lens, window, edit buffer, edit painted)
-    proof band_in_window_is_paint(resolved, buffer, before, window, textures, lens)
+    destination = Destination.after(buffer[..window.start_of(progress.top)], stride)
+    @paint_next_strip(edit progress, polygons, textures, lens, destination)
+    @painter.copy_rows(window, edit buffer)
   }
 
-  @picked = picked
-  @resolver.counts(@inserter.scene.runs, painted)
+  @counts(progress)
 }
 
-// Checks the polygons, and queues those that may be in view. `picked` is set to their positions.
-fn Renderer.prepare(
+// Checks the polygons, and queues those that may be in view.
+fn Renderer.start(edit self, polygons: [Polygon], texture_count: Size, lens: Lens) {
+  @survey.scan(polygons, texture_count, View(lens), edit @picked)
+  @resolver.start(edit @inserter, Shot { polygons, picked: @picked, lens })
+}
+
+// The rows above `top` have been painted.
+type Progress { top: Row = 0, painted: Painted = Painted {} }
+
+// Paints the next strip of the picture on the painter's canvas, and resolves a band first if the
+// last one is used up. A band is only painted once all of its runs are in, so an attempt that
+// fails textures nothing.
+fn Renderer.paint_next_strip(
   edit self,
+  edit progress: Progress,
   polygons: [Polygon],
-  texture_count: Size,
-  lens: Lens,
-  edit picked: List<u32>,
-) {
-  @survey.scan(polygons, texture_count, View(lens), edit picked)
-  @resolver.start(edit @inserter, Shot { polygons, picked, lens })
-}
-
-// What a pixel of the band that was last resolved shows.
-spec fn Renderer.shade_of(self, x: Int, y: Row, textures: [Texture<Pixel>], lens: Lens) -> Pixel? {
-  (strip, row) = (@inserter.spans.band.strip_of(y), @inserter.spans.band.lane_of(y))
-  top = @inserter.spans.band.top_of(strip)
-  shade(
-    @inserter.spans.slots_of(strip),
-    top,
-    row,
-    x,
-    @inserter.surfaces,
-    textures,
-    lens,
-    @painter.background,
-  )
-}
-
-// Adds the rows of `band` to a frame. Pixels are only ever appended, so none is written twice.
-fn Renderer.paint(
-  edit self,
-  band: Band,
-  textures: [Texture<Pixel>],
-  lens: Lens,
-  edit pixels: List<Pixel>,
-  edit painted: Painted,
-) {
-  proved require @inserter.spans.is_valid(),
-    @inserter.spans.band == band,
-    @inserter.spans.width == @width
-  proved require @inserter.spans.fits_the_pool()
-  proved require pixels.size == band.top * @width
-  claim pixels.size == old pixels.size + band.size() * @width
-  claim identical(pixels[..old pixels.size], old pixels)
-
-  // Each pixel comes from its own span, and no other texel is read.
-  claim every y in band.top..band.bottom {
-    every x in 0..@width {
-      identical(pixels.get(y * @width + x), (old self).shade_of(x, y, textures, lens))
-    }
-  }
-
-  claim Texture.texel.calls.size == @inserter.spans.pixels_in(band.strip_count())
-  claim Texture.texel.calls.size <= band.size() * @width
-  claim painted.texels == old painted.texels + Texture.texel.calls.size
-  claim painted.spans == old painted.spans + @inserter.spans.held
-
-  for strip in 0..band.strip_count() {
-    spec done = min(band.top + (strip << band.grain.bits), band.bottom)
-
-    invariant pixels.size == done * @width
-    invariant pixels.size >= old pixels.size, identical(pixels[..old pixels.size], old pixels)
-    invariant @inserter.surfaces.look_like(old @inserter.surfaces, lens)
-    invariant every y in band.top..done {
-      every x in 0..@width {
-        identical(pixels.get(y * @width + x), (old self).shade_of(x, y, textures, lens))
-      }
-    }
-
-    invariant Texture.texel.calls.size == @inserter.spans.pixels_in(strip)
-    invariant Texture.texel.calls.size <= pixels.size - old pixels.size
-    invariant painted.texels == old painted.texels + Texture.texel.calls.size
-    invariant painted.spans == old painted.spans + @inserter.spans.kept_in(strip)
-
-    @paint_strip(strip, textures, lens, Destination.after(pixels, @width), edit painted)
-    top = band.top_of(strip)
-    @painter.append_rows(top, band.height_of(strip), @width, edit pixels)
-    prove top + band.height_of(strip)
-      == min(band.top + ((strip + 1) << band.grain.bits), band.bottom)
-  }
-}
-
-// Puts the rows of `band` in a window of `buffer`.
-fn Renderer.paint_into(
-  edit self,
-  band: Band,
-  textures: [Texture<Pixel>],
-  lens: Lens,
-  window: Window,
-  edit buffer: [Pixel],
-  edit painted: Painted,
-) {
-  proved require @inserter.spans.is_valid(),
-    @inserter.spans.band == band,
-    @inserter.spans.width == @width
-  proved require @inserter.spans.fits_the_pool()
-  proved require window.lies_in(buffer.size), window.width == @width, band.bottom <= window.height
-
-  // Each of the band's pixels is the one that `paint` gives, and no other is changed.
-  claim (old self).has_painted(buffer, old buffer, window, band.bottom, textures, lens)
-  claim Texture.texel.calls.size == @inserter.spans.pixels_in(band.strip_count())
-  claim Texture.texel.calls.size <= band.size() * @width
-  claim painted.texels == old painted.texels + Texture.texel.calls.size
-  claim painted.spans == old painted.spans + @inserter.spans.held
-
-  for strip in 0..band.strip_count() {
-    spec done = min(band.top + (strip << band.grain.bits), band.bottom)
-
-    invariant @inserter.surfaces.look_like(old @inserter.surfaces, lens)
-    invariant (old self).has_painted(buffer, old buffer, window, done, textures, lens)
-    invariant Texture.texel.calls.size == @inserter.spans.pixels_in(strip)
-    invariant Texture.texel.calls.size <= (done - band.top) * @width
-    invariant painted.texels == old painted.texels + Texture.texel.calls.size
-    invariant painted.spans == old painted.spans + @inserter.spans.kept_in(strip)
-
-    top = band.top_of(strip)
-    @paint_strip(
-      strip,
-      textures,
-      lens,
-      Destination.after(buffer[..window.start_of(top)], window.stride),
-      edit painted,
-    )
-    @painter.copy_rows(top, band.height_of(strip), window, edit buffer)
-    prove top + band.height_of(strip)
-      == min(band.top + ((strip + 1) << band.grain.bits), band.bottom)
-  }
-}
-
-// The buffer shows the band's rows down to `bottom`, and elsewhere has what it had before.
-spec fn Renderer.has_painted(
-  self,
-  buffer: [Pixel],
-  before: [Pixel],
-  window: Window,
-  bottom: Row,
-  textures: [Texture<Pixel>],
-  lens: Lens,
-) -> Bool {
-  every at in 0..buffer.size {
-    if window.has(at, @inserter.spans.band.top, bottom) {
-      identical(some(buffer[at]), @shade_of(window.x_at(at), window.y_at(at), textures, lens))
-    } else {
-      identical(some(buffer[at]), before.get(at))
-    }
-  }
-}
-
-// Paints a strip of the band that was last resolved on the painter's canvas, and counts its spans.
-fn Renderer.paint_strip(
-  edit self,
-  strip: Int,
   textures: [Texture<Pixel>],
   lens: Lens,
   destination: Destination<Pixel>,
-  edit painted: Painted,
-) {
-  proved require @inserter.spans.is_valid(),
-    @inserter.spans.width == @width,
-    0 <= strip < @inserter.spans.band.strip_count()
-  claim @inserter.surfaces.look_like(old @inserter.surfaces, lens)
-  claim every row in 0..min(@inserter.spans.band.height_of(strip), @painter.canvas.size) {
-    every x in 0..min(@width, @painter.canvas[row].size) {
-      y = @inserter.spans.band.top_of(strip) + row
-      identical(some(@painter.canvas[row][x]), (old self).shade_of(x, y, textures, lens))
-    }
+) fails Refusal {
+  proved require @has_reached(progress, textures, lens), progress.top < @height
+  claim terminates
+  claim if fails { fails :pool_full(_) and not @pool_holds_a_row() }
+  claim if succeeds { @has_reached(progress, textures, lens) }
+  claim if succeeds {
+    old progress.top == @painter.top < @painter.bottom == progress.top
   }
 
-  claim Texture.texel.calls.size
-    == @inserter.spans.pixels_in(strip + 1) - @inserter.spans.pixels_in(strip)
-  claim Texture.texel.calls.size <= @inserter.spans.band.height_of(strip) * @width
-  claim painted.texels == old painted.texels + Texture.texel.calls.size
-  claim painted.spans
-    == old painted.spans + @inserter.spans.kept_in(strip + 1) - @inserter.spans.kept_in(strip)
-
-  band = @inserter.spans.band
-  (top, slots) = (band.top_of(strip), @inserter.spans.slots(strip))
-  proof spans_fit_their_strip(slots)
-  proof area_of_a_strip(band, strip, @width, slots[slots.size - 1].end)
-  more = @painter.paint_strip(slots, top, edit @inserter.surfaces, textures, lens, destination)
-  prove every row in 0..min(band.height_of(strip), @painter.canvas.size) {
-    every x in 0..min(@width, @painter.canvas[row].size) {
-      identical(some(@painter.canvas[row][x]), (old self).shade_of(x, top + row, textures, lens))
-    }
-  } by {
-    prove band.strip_of(top + row) == strip, band.lane_of(top + row) == row
-    prove @inserter.spans.right_edge(strip)[row] == @width
+  // Each pixel comes from its own span, and no other texel is read.
+  claim if succeeds {
+    @painter.shows(@inserter.spans, @inserter.surfaces, textures, lens)
   }
 
-  prove more.texels <= band.height_of(strip) * @width
-  painted.spans += more.spans
-  painted.texels += more.texels
+  claim if succeeds {
+    Texture.texel.calls.size
+      == pixels_in_spans(@inserter.spans.slots_of(@inserter.spans.band.strip_of(@painter.top)))
+  }
+
+  claim progress.painted.texels == old progress.painted.texels + Texture.texel.calls.size
+  claim if succeeds { @painter.has_only_paint(@width, textures) }
+
+  if progress.top == @resolver.top {
+    @resolver.resolve_next(edit @inserter, Shot { polygons, picked: @picked, lens }, textures)
+  }
+
+  strip = @inserter.spans.band.strip_of(progress.top)
+  painted =
+    @painter.paint(@inserter.spans, strip, edit @inserter.surfaces, textures, lens, destination)
+  proof strip_is_paint(@painter, @inserter, textures, lens)
+  progress.top = @painter.bottom
+  progress.painted.spans += painted.spans
+  progress.painted.texels += painted.texels
+}
+
+fn Renderer.counts(self, progress: Progress) -> Counts {
+  @resolver.counts(@inserter.scene.runs, progress.painted)
 }

@@ -12,8 +12,8 @@ import ./runs {
   strip_height,
 }
 import ./slots {
-  Owner, Slot, are_in_order, first_past, gap, gaps_are_not_counted, left_edge, owner_of,
-  pixels_in_spans, share_out, span_count, splice_all,
+  Owner, Slot, are_in_order, first_past, gap, gaps_are_not_counted, left_edge, owner_of, share_out,
+  span_count, splice_all,
 }
 import ./surface { Surface }
 import ./tally { total }
@@ -88,11 +88,6 @@ pub spec fn Spans.fits_the_pool(self) -> Bool { @held <= @peak <= @capacity }
 // How many spans the first strips have.
 pub spec fn Spans.kept_in(self, strips: Int) -> Int {
   @strips[..strips.clamp(0, @strips.size)].sum(strip => span_count(strip.slots))
-}
-
-// How many pixels those spans have.
-pub spec fn Spans.pixels_in(self, strips: Int) -> Int {
-  @strips[..strips.clamp(0, @strips.size)].sum(strip => pixels_in_spans(strip.slots))
 }
 
 pub spec fn Spans.slots_of(self, strip: Int) -> [Slot] {

@@ -1,6 +1,32 @@
-// Why a band whose spans have no holes is painted with none.
+// What holds between two strips of a frame, and why a band whose spans have no holes is painted
+// with none.
 
 part of renderer
+
+// The painting has kept up with the resolver, apart from some whole strips of its last band.
+spec fn Renderer.has_reached(
+  self,
+  progress: Progress,
+  textures: [Texture<Pixel>],
+  lens: Lens,
+) -> Bool {
+  spans = @inserter.spans
+  strip = spans.band.strip_of(progress.top)
+  lens.width == @width
+    and lens.height == @height
+    and @resolver.is_within(@height)
+    and progress.top <= @resolver.top
+    and progress.painted.texels <= progress.top * @width
+    and if progress.top == @resolver.top {
+      progress.painted.spans == @resolver.held
+    } else {
+      @inserter.is_sound(textures, lens)
+        and spans.width == @width
+        and spans.band.top_of(strip) == progress.top
+        and spans.band.bottom == @resolver.top
+        and progress.painted.spans == @resolver.held - spans.held + spans.kept_in(strip)
+    }
+}
 
 proof fn solid_shades_are_paint<Pixel: Plain>(
   slots: [Slot],
@@ -21,75 +47,36 @@ proof fn solid_shades_are_paint<Pixel: Plain>(
   }
 }
 
-proof fn band_is_paint<Pixel: Plain>(
-  renderer: Renderer<Pixel>,
-  pixels: [Pixel],
+proof fn strip_is_paint<Pixel: Plain>(
+  painter: Painter<Pixel>,
+  inserter: Inserter,
   textures: [Texture<Pixel>],
   lens: Lens,
 ) {
-  spec band = renderer.inserter.spans.band
-  spec width = renderer.width
-  spec background = renderer.painter.background
+  spec spans = inserter.spans
 
-  require renderer.inserter.shows_no_hole(textures, lens), pixels.size == band.bottom * width
-  require every y in band.top..band.bottom {
-    every x in 0..width {
-      identical(pixels.get(y * width + x), renderer.shade_of(x, y, textures, lens))
+  require inserter.shows_no_hole(textures, lens),
+    painter.shows(spans, inserter.surfaces, textures, lens)
+  require spans.band.top <= painter.top, painter.bottom <= spans.band.bottom
+
+  claim painter.has_only_paint(spans.width, textures)
+
+  prove every y in painter.top..painter.bottom {
+    every x in 0..spans.width {
+      if painter.pixel(x, y) is some(pixel) { is_paint(pixel, textures, painter.background) }
     }
-  }
-
-  claim every at in band.top * width..pixels.size {
-    is_paint(pixels[at], textures, background)
   } by {
-    spec y = at / width
-    spec x = at % width
-    spec strip = band.strip_of(y)
-    prove band.top <= y < band.bottom, at == y * width + x
-    each_row_has_a_lane(band, y)
+    spec strip = spans.band.strip_of(y)
+    each_row_has_a_lane(spans.band, y)
     solid_shades_are_paint(
-      renderer.inserter.spans.slots_of(strip),
-      band.top_of(strip),
-      band.lane_of(y),
+      spans.slots_of(strip),
+      spans.band.top_of(strip),
+      spans.band.lane_of(y),
       x,
-      renderer.inserter.surfaces,
+      inserter.surfaces,
       textures,
       lens,
-      background,
-    )
-  }
-}
-
-proof fn band_in_window_is_paint<Pixel: Plain>(
-  renderer: Renderer<Pixel>,
-  buffer: [Pixel],
-  before: [Pixel],
-  window: Window,
-  textures: [Texture<Pixel>],
-  lens: Lens,
-) {
-  spec band = renderer.inserter.spans.band
-  spec background = renderer.painter.background
-
-  require renderer.inserter.shows_no_hole(textures, lens)
-  require renderer.has_painted(buffer, before, window, band.bottom, textures, lens)
-
-  claim every at in 0..buffer.size {
-    if window.has(at, band.top, band.bottom) { is_paint(buffer[at], textures, background) }
-  } by {
-    spec y = window.y_at(at)
-    spec strip = band.strip_of(y)
-    each_row_has_a_lane(band, y)
-
-    // The pixel's span is solid there, so its shade isn't a hole.
-    solid_shades_are_paint(
-      renderer.inserter.spans.slots_of(strip),
-      band.top_of(strip),
-      band.lane_of(y),
-      window.x_at(at),
-      renderer.inserter.surfaces,
-      textures,
-      lens,
-      background,
+      painter.background,
     )
   }
 }
