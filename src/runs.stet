@@ -61,6 +61,10 @@ pub spec fn Runs.size(self, row: Int) -> Int {
   if 0 <= row < strip_height { max(Int(@end[row]) - @start[row], 0) } else { 0 }
 }
 
+pub spec fn Runs.is_on_first_row(self) -> Bool {
+  every row in 1..strip_height { @size(row) == 0 }
+}
+
 pub spec fn Runs.pixel_count(self) -> Int { range_list(0, strip_height).sum(row => @size(row)) }
 
 // A rectangle of the screen, which doesn't include its right or bottom edge.

@@ -1,5 +1,7 @@
 // A sorted list of spans for each row of a band, which together hold no more than the pool's size.
 
+part pieces, proofs/spans
+
 import masks { Lane32 }
 import cpu/simd512
 
@@ -16,7 +18,7 @@ import ./slots {
   span_count, splice_all,
 }
 import ./surface { Surface }
-import ./tally { total }
+import ./tally { Tally, total }
 import ./texture { Stencil }
 
 pub data PoolFull {}
@@ -194,56 +196,118 @@ pub simd fn Spans.insert(
   claim if fails Crowded { grain } { grain.bits < @band.grain.bits }
 
   simd512.enable()
-  top = @band.top_of(strip)
-  offered = @open_part(runs, top)
-  if offered.rows() == 0 { return }
+  first = @find_won(strip, runs, surfaces[surface], surfaces) else return
+  if stencil is some(holes) and not @pieces.is_empty() { @drop_holes(strip, first, holes) }
+  if @pieces.is_empty() { return @note_miss(strip, surfaces[surface].extent.nearest) }
 
-  edit slots = @strips[strip].slots
-  first = first_past(slots, offered.start)
-  find_pieces(slots, first, offered, surfaces[surface], surfaces, top, @width, edit @pieces)
+  tally = @splice_pieces(strip, first, surface, surfaces[surface].extent.farthest)
+  if @peak > @capacity { fail PoolFull {} }
+  if @strips[strip].is_crowded() and @band.grain.finer is some(grain) { fail Crowded { grain } }
+  @note_removed(tally.removed)
+}
 
-  // Holes are only looked for in what's been won, so a hidden polygon's cost nothing.
-  if stencil is some(holes) and not @pieces.is_empty() {
-    swap(edit @pieces, edit @uncut)
-
-    // One row can't have more pieces than pixels.
-    room = if @band.size() == 1 and @capacity >= @width { none } else { some(@capacity) }
-    cut_holes(@uncut, holes, top, room, edit @pieces)
-    prove every piece in @pieces { is_at_most(slots[first - 1].end, piece.start) } by {
-      pieces_start_past(piece, @pieces, slots[first - 1].end)
+// Sets `pieces` to what a surface wins of the open pixels of `runs`, and returns the first slot
+// that may be in their way. Returns none if no pixel is open.
+inline fn Spans.find_won(
+  edit self,
+  strip: Int,
+  runs: Runs,
+  surface: Surface,
+  surfaces: [Surface],
+) -> Int? {
+  proved require @is_valid(), 0 <= strip < @band.strip_count()
+  claim identical(self, Spans { ..old self, pieces: @pieces })
+  claim if result is some(first) { @can_splice(strip, first) }
+  claim if result is not none and @band.size() == 1 { fit_one_row(@pieces, @width) }
+  claim every row in 0..strip_height {
+    every x: Int {
+      (was, y) = (@owner(strip, row, x), @band.top_of(strip) + row)
+      (result is not none and any_has(@pieces, row, x))
+        == (has_bit32(@band.rows_of(strip), row)
+          and runs.has(row, x)
+          and @openings.has(x, y)
+          and wins(surface, was, surfaces, x, y))
     }
   }
 
-  if @pieces.is_empty() {
-    @note_miss(strip, surfaces[surface].extent.nearest)
-    return
+  top = @band.top_of(strip)
+  offered = @open_part(runs, top)
+  if offered.rows() == 0 { return none }
+  slots = @strips[strip].slots[..]
+  first = first_past(slots, offered.start)
+  find_pieces(slots, first, offered, surface, surfaces, top, @width, edit @pieces)
+  first
+}
+
+// No slot of the strip that's before `first` is in the way of `pieces`.
+spec fn Spans.can_splice(self, strip: Int, first: Int) -> Bool {
+  slots = @slots_of(strip)
+  0 < first <= slots.size and every piece in @pieces {
+    piece.is_tidy() and is_at_most(slots[first - 1].end, piece.start)
+  }
+}
+
+// Cuts the holes out of `pieces`. They're only looked for in what's been won, so a hidden polygon's
+// cost nothing.
+inline fn Spans.drop_holes(edit self, strip: Int, first: Int, stencil: Stencil) {
+  proved require @is_valid(), 0 <= strip < @band.strip_count(), @can_splice(strip, first)
+  claim identical(self, Spans { ..old self, pieces: @pieces, uncut: @uncut })
+  claim if fit_one_row(old @pieces, @capacity) { succeeds }
+  claim if succeeds { @can_splice(strip, first) }
+  claim if succeeds {
+    every row in 0..strip_height {
+      every x: Int {
+        any_has(@pieces, row, x)
+          == (any_has(old @pieces, row, x) and not stencil.has_hole(x, @band.top_of(strip) + row))
+      }
+    }
   }
 
-  tally =
-    splice_all(edit slots, first, @pieces, surface, surfaces[surface].extent.farthest, edit @moved)
-  held = @held
-  @held += tally.added + tally.split - tally.removed
-  @split += tally.split + tally.added - tally.rows.count_ones()
+  spec edge = @slots_of(strip)[first - 1].end
+  swap(edit @pieces, edit @uncut)
+  cut_holes(@uncut, stencil, @band.top_of(strip), @capacity, edit @pieces)
+  prove every piece in @pieces { is_at_most(edge, piece.start) } by {
+    pieces_start_past(piece, @pieces, edge)
+  }
+}
 
+// Gives a surface the pixels of `pieces`, and counts what that does to the spans.
+inline fn Spans.splice_pieces(
+  edit self,
+  strip: Int,
+  first: Int,
+  surface: u32,
+  farthest: F32,
+) -> Tally {
+  edit slots = @strips[strip].slots
+  tally = splice_all(edit slots, first, @pieces, surface, farthest, edit @moved)
   prove if @band.size() == 1 { total(slots[slots.size - 1].end) == @width } by {
     area_of_a_strip(@band, strip, @width, slots[slots.size - 1].end)
   }
 
   add_to(edit @strips[strip].spans, tally.change)
-  if held + tally.added + tally.split > @peak {
-    @peak = max(@peak, held + tally.highest())
-    if @peak > @capacity { fail PoolFull {} }
-  }
+  if @held + tally.added + tally.split > @peak { @peak = max(@peak, @held + tally.highest()) }
+  @held += tally.added + tally.split - tally.removed
+  @split += tally.split + tally.added - tally.rows.count_ones()
+  tally
+}
 
-  if @strips[strip].is_crowded() and @band.grain.finer is some(grain) { fail Crowded { grain } }
-  @freed += tally.removed
-  if @freed > @capacity / 8 {
+// A strip keeps the memory of the spans that it loses. If that went on, each strip in turn could
+// fill the pool, be covered, and keep a whole pool's worth. So all of them give back their spare
+// room once the pool's size over this many have been removed. Doing so copies every slot, so a
+// larger number would be slower, and a smaller one adds to the count of bytes in memory.tests.
+internal const shrinks_per_pool = 8
+
+inline fn Spans.note_removed(edit self, spans: Size) {
+  claim identical(self, Spans { ..old self, freed: @freed })
+
+  @freed += spans
+  if @freed > @capacity / shrinks_per_pool {
     give_back_memory(edit @strips)
     @freed = 0
   }
 }
 
-// Without this, each strip in turn could fill the pool, be covered, and keep the memory.
 fn give_back_memory(edit strips: List<Strip>) {
   claim identical(strips, old strips)
 
@@ -274,11 +338,7 @@ pub simd fn Spans.would_show(
   }
 
   simd512.enable()
-  top = @band.top_of(strip)
-  offered = @open_part(runs, top)
-  slots = @strips[strip].slots[..]
-  first = first_past(slots, offered.start)
-  find_pieces(slots, first, offered, surface, surfaces, top, @width, edit @pieces)
+  if @find_won(strip, runs, surface, surfaces) is none { return false }
   if @pieces.is_empty() { @note_miss(strip, surface.extent.nearest) }
   not @pieces.is_empty()
 }
@@ -387,237 +447,4 @@ inline fn opening_of(slots: [Slot], depth: F32) -> Runs {
   }
 
   opening
-}
-
-// Sets `pieces` to the longest stretches of `runs` in which `surface` is seen. No slot before
-// `first` is in their way.
-inline fn find_pieces(
-  slots: [Slot],
-  first: Int,
-  runs: Runs,
-  surface: Surface,
-  surfaces: [Surface],
-  top: Int,
-  width: Side,
-  edit pieces: List<Runs>,
-) {
-  proved require are_in_order(slots),
-    0 < first <= slots.size,
-    is_at_most(slots[first - 1].end, runs.start)
-  proved require every row in 0..strip_height {
-    0 <= slots[0].end[row] and slots[slots.size - 1].end[row] <= width
-  }
-
-  claim every piece in pieces {
-    piece.is_tidy() and is_at_most(slots[first - 1].end, piece.start)
-  }
-
-  claim every row in 0..strip_height {
-    every x: Int {
-      any_has(pieces, row, x)
-        == (runs.has(row, x)
-          and x < slots[slots.size - 1].end[row]
-          and wins(surface, owner_of(slots, row, x), surfaces, x, top + row))
-    }
-  }
-
-  pieces.clear()
-  var growing = no_runs, start = slots[first - 1].end
-  for at in first..slots.size {
-    invariant start == slots[at - 1].end, is_at_most(growing.end, start)
-    invariant growing.is_tidy() and is_at_most(slots[first - 1].end, growing.start)
-    invariant every row in 0..strip_height {
-      every x: Int {
-        (any_has(pieces, row, x) or growing.has(row, x))
-          == (runs.has(row, x)
-            and x < start[row]
-            and wins(surface, owner_of(slots, row, x), surfaces, x, top + row))
-      }
-    }
-
-    slot = slots[at]
-    if left_of(start, runs.end) == 0 { break }
-    shared = runs.overlap(Runs { start, end: slot.end })
-    start = slot.end
-    if shared.rows() == 0 or slot.farthest < surface.extent.nearest { continue }
-
-    won = if slot.surface == gap {
-      shared
-    } else {
-      surface.hiding(surfaces[slot.surface], top, shared, width)
-    }
-
-    prove shared.is_within(width)
-    prove won.is_inside(shared) by { lies_inside(won, shared) }
-    grow(edit growing, won, slot.end, runs.end, edit pieces)
-  }
-
-  if growing.rows() != 0 { pieces.push(growing) }
-}
-
-// Sets `pieces` to the longest stretches of `uncut` that have no hole. It fails as soon as there
-// are more than `room`, so that a pool's memory isn't overrun just to find that it's full.
-simd fn cut_holes(uncut: [Runs], stencil: Stencil, top: Int, room: Size?, edit pieces: List<Runs>) {
-  proved require every whole in uncut { whole.is_tidy() and is_at_most(left_edge.end, whole.start) }
-  claim if room is none { succeeds }
-  claim every piece in pieces { piece.is_tidy() }
-  claim if succeeds {
-    every row in 0..strip_height {
-      every x: Int {
-        any_has(pieces, row, x) == (any_has(uncut, row, x) and not stencil.has_hole(x, top + row))
-      }
-    }
-  }
-
-  simd512.enable()
-  pieces.clear()
-  var count = 0
-  for at, whole in uncut {
-    invariant every row in 0..strip_height {
-      every x: Int {
-        any_has(pieces, row, x)
-          == (any_has(uncut[..at], row, x) and not stencil.has_hole(x, top + row))
-      }
-    }
-
-    add_solid_parts(whole, stencil, top, room, edit count, edit pieces)
-  }
-}
-
-// Each row moves on by a pixel at a time, from its own start. `count` counts the stretches.
-inline fn add_solid_parts(
-  whole: Runs,
-  stencil: Stencil,
-  top: Int,
-  room: Size?,
-  edit count: Int,
-  edit pieces: List<Runs>,
-) {
-  proved require is_at_most(left_edge.end, whole.start), every piece in pieces { piece.is_tidy() }
-  claim every piece in pieces { piece.is_tidy() }
-  claim if room is none { succeeds }
-  claim if succeeds {
-    every row in 0..strip_height {
-      every x: Int {
-        any_has(pieces, row, x)
-          == (any_has(old pieces, row, x)
-            or (whole.has(row, x) and not stencil.has_hole(x, top + row)))
-      }
-    }
-  }
-
-  var growing = no_runs, rest = whole, was_solid: Rows = 0
-  spec var steps = 0
-  while rest.rows() != 0 {
-    invariant rest.end == whole.end, is_at_most(whole.start, rest.start)
-    invariant growing.is_tidy(), is_at_most(growing.end, rest.start)
-    invariant every row in 0..strip_height {
-      every x: Int {
-        (any_has(pieces, row, x) or growing.has(row, x))
-          == (any_has(old pieces, row, x)
-            or (whole.has(row, x) and x < rest.start[row] and not stencil.has_hole(x, top + row)))
-      }
-    }
-
-    invariant every row in 0..strip_height { rest.size(row) == 0 or rest.start[row] >= steps }
-    decreases i16.max_value() - steps
-
-    next = Runs {
-      start: rest.start,
-      end: pick(rest.rows(), columns(row => rest.start[row] +% 1), rest.start),
-    }
-
-    solid = stencil.solid_rows(rest.rows(), rest.start, top)
-    count += (solid & ~was_solid).count_ones()
-    if room is some(most) and count > most { fail PoolFull {} }
-    was_solid = solid
-    grow(edit growing, next.on(solid, no_runs), next.end, whole.end, edit pieces)
-    rest.start = next.end
-    spec steps += 1
-  }
-
-  if growing.rows() != 0 { pieces.push(growing) }
-}
-
-// Adds what was won of one slot to the piece that's growing, and finishes that on the rows where
-// they don't touch.
-inline fn grow(
-  edit growing: Runs,
-  won: Runs,
-  slot_end: Columns,
-  run_end: Columns,
-  edit pieces: List<Runs>,
-) {
-  proved require growing.is_tidy()
-  proved require won.is_inside(Runs { start: growing.end, end: slot_end })
-  claim growing.is_tidy()
-  claim every row in 0..strip_height {
-    if won.size(row) > 0 {
-      growing.end[row] == won.end[row]
-        and growing.start[row] >= min(won.start[row], (old growing).start[row])
-    } else {
-      growing.end[row] <= max((old growing).end[row], 0)
-        and growing.start[row] >= (old growing).start[row]
-    }
-  }
-
-  claim pieces.size >= old pieces.size,
-    every i, piece in pieces {
-      if i < old pieces.size {
-        piece == (old pieces)[i]
-      } else {
-        piece.is_tidy() and is_at_most((old growing).start, piece.start)
-      }
-    }
-
-  claim every row in 0..strip_height {
-    every x: Int {
-      (any_has(pieces, row, x) or growing.has(row, x))
-        == (any_has(old pieces, row, x) or (old growing).has(row, x) or won.has(row, x))
-    }
-  }
-
-  (won_rows, open) = (won.rows(), growing.rows())
-  joined = won_rows & open & ~left_of(growing.end, won.start)
-  if won_rows & open != joined {
-    // Some row starts another piece. The fewest slots are needed if all the rows whose pieces are
-    // over go out together.
-    may_grow = left_of(growing.end, run_end) & ~left_of(growing.end, slot_end)
-    over = open & ~joined & ~may_grow
-    pieces.push(growing.on(over, no_runs))
-    growing = no_runs.on(over, growing)
-  }
-
-  growing = Runs {
-    start: pick(won_rows & ~joined, won.start, growing.start),
-    end: pick(won_rows, won.end, growing.end),
-  }
-}
-
-pub proof fn area_of_a_strip(band: Band, strip: Int, width: Side, edge: Columns) {
-  require 0 <= strip < band.strip_count()
-  require every row in 0..strip_height {
-    edge[row] == if has_bit32(band.rows_of(strip), row) { width } else { 0 }
-  }
-
-  claim total(edge) == band.height_of(strip) * width
-
-  prove every rows in 0..=strip_height {
-    range_list(0, rows).sum(row => edge.get(row) else 0) == min(rows, band.height_of(strip)) * width
-  }
-}
-
-proof fn pieces_start_past(piece: Runs, pieces: [Runs], edge: Columns) {
-  require pieces.has(piece), piece.is_tidy()
-  require every row in 0..strip_height {
-    every x: Int {
-      if any_has(pieces, row, x) { edge[row] <= x }
-    }
-  }
-
-  claim is_at_most(edge, piece.start)
-
-  prove every row in 0..strip_height {
-    if piece.size(row) > 0 { any_has(pieces, row, piece.start[row]) }
-  }
 }
