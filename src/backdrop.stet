@@ -25,6 +25,8 @@ pub type Backdrop { scraps: List<Scrap> = [] }
 
 pub fn Backdrop.new() -> Backdrop { Backdrop {} }
 
+// The scraps are counted first so that their list has no spare room, as the count of bytes in
+// memory.tests assumes.
 pub fn Backdrop.fill(edit self, spans: Spans) {
   var count = 0
   for strip in 0..spans.band.strip_count() {

@@ -4,28 +4,126 @@ import random
 import runtime
 import tasks
 
-import ./camera { Camera, Side }
+import ./backdrop { Scrap }
+import ./band { Grain }
+import ./bounds
+import ./camera { Camera, Projected, Side }
 import ./helpers { ahead, lettered, panel, shape, square_at, tiled }
+import ./outline { Edge, Outline }
 import ./polygon { Polygon }
+import ./queue { Entry, Group, group_size }
 import ./refusal { Refusal }
 import ./renderer { Renderer }
+import ./runs { Runs, strip_height }
+import ./sketch { Sketches }
+import ./slots { Slot }
 import ./space { Point }
+import ./spans { Strip, shrinks_per_pool }
+import ./surface { Surface }
+import ./surfaces { LazySkin }
 import ./texture { Texture }
 
 const pixel_bytes = 2
 
 data Screen { width: Side, height: Side, pool_size: Size }
 
+// README.md's figures.
+const for_the_renderer = 50_000
+const pixels_per_column = 33
+const per_row = 400
+const per_span = 2000
+const per_polygon = 1100
+const per_corner = 180
+
 fn Screen.limit(self, polygons: [Polygon]) -> Int {
-  50_000
-    + 33 * @width * pixel_bytes
-    + 400 * @height
-    + 2000 * @pool_size
-    + 1100 * polygons.size
-    + 180 * polygons.sum(polygon => polygon.corners.size)
+  for_the_renderer
+    + pixels_per_column * @width * pixel_bytes
+    + per_row * @height
+    + per_span * @pool_size
+    + per_polygon * polygons.size
+    + per_corner * polygons.sum(polygon => polygon.corners.size)
 }
 
 fn memory_left() -> Int { runtime.read(:memory_left) else panic("there's a limit") }
+
+// The tests from here to `Screen.refusals` are the count behind those figures. They name each list
+// that a renderer keeps, and measure its items, so one fails if a new field breaks the limit. A new
+// list has to be added by hand.
+
+// What each item of a List<T> takes.
+fn bytes_of<T: Owned>() -> Int {
+  tasks.isolated(limits: tasks.Limits { memory: 100_000_000 }, f: () => {
+    at_first = memory_left()
+    var items = List<T>()
+    items.reserve_exact(4096)
+    (at_first - memory_left() + items.size) / 4096
+  })
+}
+
+// The most that some lists take, given the bytes that each has in use. Those in `doubling` may have
+// as much again to spare, and those in `exact` have none. While a list grows, shrinks or is sorted
+// it has a second block, but only one list does so at a time.
+fn worst_case(doubling: [Int], exact: [Int] = []) -> Int {
+  2 * doubling.sum() + exact.sum() + ((doubling + exact).max() else 0)
+}
+
+// A row has a gap on each side of each span, so a strip needs up to two slots for each span, one
+// for each row, and `left_edge`.
+test "the count for each span of the pool is within the limit" {
+  // The pool may be full when a run with holes wins as many pieces again, and each of those cuts a
+  // slot in two. `cut_holes` stops there.
+  in_use = 4 * bytes_of<Slot>()
+  not_given_back = (2 * bytes_of<Slot>()).ceil_div(shrinks_per_pool)
+  (strips, moved) = (in_use + not_given_back, in_use)
+  (pieces, uncut) = (bytes_of<Runs>(), bytes_of<Runs>())
+  backdrop = bytes_of<Scrap>()
+  expect worst_case([strips, pieces, uncut], exact: [moved, backdrop]) <= per_span
+}
+
+test "the count for each row is within the limit" {
+  rows = 1 << Grain.fine.bits  // in the thinnest strip
+  strips = bytes_of<Strip>() / rows
+  empty_slots = (rows + 1) * bytes_of<Slot>() / rows
+  openings = 2 * bytes_of<i16>()
+
+  // A strip's slots grow apart from the other strips', so their second block isn't counted here.
+  expect worst_case([strips, openings]) + 2 * empty_slots <= per_row
+}
+
+test "the count for each polygon is within the limit" {
+  id = bytes_of<u32>()
+  picked = [id]
+
+  // A polygon has up to 32 bits of marks. A full Set<Int> was measured at 40 bytes a number.
+  (marks, suspects, numbers) = (4, bytes_of<Int>(), 40)
+  survey = [marks, suspects, numbers]
+  scene = [bytes_of<Sketches>().ceil_div(sketch.batch_size), id, bytes_of<Outline?>()]
+  queue = [id, bytes_of<Group>().ceil_div(group_size), bytes_of<Entry>()]
+  deferred = [id]
+  surfaces = [bytes_of<Surface>(), bytes_of<LazySkin>(), bytes_of<u32?>()]
+
+  // Each of the two layers has a queue.
+  expect worst_case(picked[..] + survey + scene + queue + queue + deferred + surfaces)
+    <= per_polygon
+}
+
+test "the count for each corner is within the limit" {
+  expect worst_case([bytes_of<Edge>(), bytes_of<Projected>()]) <= per_corner
+}
+
+test "the count for each column, and for the renderer itself, is within the limit" {
+  // The painter's canvas is made by copying one more row.
+  expect strip_height + 1 <= pixels_per_column
+
+  // However small the pool, a run has a piece on each row of a strip, which adds two slots.
+  (slots, pieces) = (strip_height * bytes_of<Slot>(), strip_height * bytes_of<Runs>())
+  inserting = worst_case([2 * slots, pieces, pieces], exact: [3 * slots])
+
+  // However few the polygons, the lists that hold several in an item start with a whole one.
+  batches = bytes_of<Sketches>() + 2 * bytes_of<Group>() + 2 * bounds.batch_size * bytes_of<u32>()
+  canvas = strip_height * bytes_of<List<u16>>()
+  expect bytes_of<Renderer<u16>>() + inserting + batches + canvas <= for_the_renderer
+}
 
 // Draws a frame for each camera with one renderer, and returns how many were refused. A task's
 // limit is loose about the spare room in lists, so what the renderer is left holding is checked

@@ -24,7 +24,7 @@ pub fn Run.overlap(self, other: Run) -> Run {
 }
 
 // On `rows`, a pixel is inside the edge if `inside` isn't negative there.
-type Edge { inside: Ramp, rows: Run }
+internal type Edge { inside: Ramp, rows: Run }
 
 spec fn Edge.admits(self, x: Int, y: Int) -> Bool { not @rows.has(y) or @inside.value(x, y) >= 0 }
 

@@ -13,10 +13,10 @@ import ./openings { Openings }
 import ./runs { Patch }
 import ./scene { Scene, Shot }
 
-const group_size = 16
+internal const group_size = 16
 
 // Polygons that are next to each other in the rough order, and their patches.
-type Group {
+internal type Group {
   keys: [u32; group_size] = [u32.max_value(); group_size],
   left: [i16; group_size] = [0; group_size],
   right: [i16; group_size] = [0; group_size],
@@ -24,7 +24,7 @@ type Group {
   bottom: [i16; group_size] = [0; group_size],
 }
 
-type Entry { nearest: F64, number: Int, id: u32 }
+internal type Entry { nearest: F64, number: Int, id: u32 }
 
 // The lists keep their memory from one frame to the next.
 pub type Queue {

@@ -29,6 +29,7 @@ import ./texture { Destination, Texture }
 import ./window { DoesNotFit, Window }
 
 // Holds the span pool. No frame depends on an earlier one, but most of the lists keep their memory.
+// memory.tests counts each of those, towards README.md's limit.
 pub type Renderer<Pixel: Plain> {
   width: Side,
   height: Side,

@@ -256,6 +256,8 @@ inline fn cut_in(
   }
 
   spec before = slots
+
+  // With spare room, `moved` would take a renderer past the count of bytes in memory.tests.
   if moved.size <= after - first {
     moved.reserve_exact(after - first + 1 - moved.size)
     moved.grow_to(after - first + 1, left_edge)

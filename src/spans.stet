@@ -28,7 +28,7 @@ pub data Crowded { grain: Grain }
 
 const crowd = 512
 
-type Strip {
+internal type Strip {
   slots: List<Slot> = [],
   spans: Columns = [0; strip_height],  // how many each row has
   misses: Int = 0,  // insertions that won nothing, since the strip's openings were worked out

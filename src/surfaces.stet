@@ -8,7 +8,7 @@ import ./surface { Surface }
 import ./texture { Stencil, Texture }
 import ./tile { PackedTile, Skin }
 
-type LazySkin = unsolved(tile: PackedTile, repeats: Bool) | solved(Skin)
+internal type LazySkin = unsolved(tile: PackedTile, repeats: Bool) | solved(Skin)
 
 fn LazySkin.texture(self) -> Size {
   match self {
