@@ -3,6 +3,7 @@
 import spanrooms { Camera, Point, Polygon, Tile }
 
 import ./paints { Paint, shades }
+import ./rectangle { Rectangle }
 
 const cell = 256
 const ceiling = 512
@@ -32,17 +33,20 @@ pub fn polygons() -> List<Polygon> {
   var level = Builder {}
 
   // These lie exactly in the floor and the wall, and are seen because their numbers are lower.
-  level.rectangle(:rug, 5, Point(1120, 1536, 0), Point(1440, 1536, 0), Point(1120, 256, 0), 1, 4)
+  rug = Rectangle(Point(1120, 1536, 0), Point(1440, 1536, 0), Point(1120, 256, 0))
+  level.add(:rug, 5, rug, 1, 4)
   for x in [700, 1660] {
     top = Point(x, 1536, 440)
-    level.rectangle(:banner, 5, top, Point { ..top, x: x + 200 }, Point { ..top, z: 140 })
+    level.add(:banner, 5, Rectangle(top, Point { ..top, x: x + 200 }, Point { ..top, z: 140 }))
   }
 
   (east, door, north) = (11 * cell, 7 * cell, 12 * cell)
-  level.rectangle(:flagstone, 4, Point(0, door, 0), Point(east, door, 0), Point(0, 0, 0), 11, 7)
-  level.rectangle(:grass, 5, Point(0, north, 0), Point(east, north, 0), Point(0, door, 0), 11, 5)
-  roof = Point(0, 0, ceiling)
-  level.rectangle(:plank, 3, roof, Point(east, 0, ceiling), Point(0, door, ceiling), 11, 7)
+  floor = Rectangle(Point(0, door, 0), Point(east, door, 0), Point(0, 0, 0))
+  lawn = Rectangle(Point(0, north, 0), Point(east, north, 0), Point(0, door, 0))
+  roof = Rectangle(Point(0, 0, ceiling), Point(east, 0, ceiling), Point(0, door, ceiling))
+  level.add(:flagstone, 4, floor, 11, 7)
+  level.add(:grass, 5, lawn, 11, 5)
+  level.add(:plank, 3, roof, 11, 7)
 
   for row, line in plan {
     for column, mark in line.bytes {
@@ -72,60 +76,25 @@ pub const octagon: List<(Int, Int)> = [
 
 // Returns a grate in the courtyard's doorway, and a figure that's partly behind a pillar. The
 // figure has to be made again whenever the camera turns.
-pub fn cutouts(camera: Camera) -> List<Polygon> {
+pub fn grate_and_figure(camera: Camera) -> List<Polygon> {
   (left, right, y) = (4 * cell, 6 * cell, 6 * cell + 32)
-  corners = [
-    Point(left, y, ceiling),
-    Point(left, y, 0),
-    Point(right, y, 0),
-    Point(right, y, ceiling),
-  ]
-  tile = Tile {
-    texture: Paint.grate.texture(5),
-    top_left: corners[0],
-    top_right: toward(corners[0], corners[3], 2),
-    bottom_left: toward(corners[0], corners[1], 2),
-  }
-
+  doorway = Rectangle(Point(left, y, ceiling), Point(right, y, ceiling), Point(left, y, 0))
+  grate = doorway.polygon(-1, doorway.tile_by_count(Paint.grate.texture(5), 2, 2), :both)
   figure = Polygon.sprite(-2, Paint.figure.texture(5), Point(660, 1330, 0), 240, 320, camera)
-  [Polygon(-1, corners, tile), figure]
+  [grate, figure]
 }
 
 // Adds a rectangle with a number of copies of its texture across and down.
-fn Builder.rectangle(
+fn Builder.add(
   edit self,
   paint: Paint,
   shade: Int,
-  top_left: Point,
-  top_right: Point,
-  bottom_left: Point,
+  face: Rectangle,
   across: Int = 1,
   down: Int = 1,
 ) {
-  bottom_right = Point(
-    top_right.x + bottom_left.x - top_left.x,
-    top_right.y + bottom_left.y - top_left.y,
-    top_right.z + bottom_left.z - top_left.z,
-  )
-
-  tile = Tile {
-    texture: paint.texture(shade),
-    top_left,
-    top_right: toward(top_left, top_right, across),
-    bottom_left: toward(top_left, bottom_left, down),
-  }
-
-  corners = [top_left, bottom_left, bottom_right, top_right]
-  @polygons.push(Polygon(@polygons.size, corners, tile, :front))
-}
-
-// Returns the point that's one of `parts` equal steps from `start` to `end`.
-fn toward(start: Point, end: Point, parts: Int) -> Point {
-  Point(
-    start.x + (end.x - start.x) / parts,
-    start.y + (end.y - start.y) / parts,
-    start.z + (end.z - start.z) / parts,
-  )
+  tile = face.tile_by_count(paint.texture(shade), across, down)
+  @polygons.push(face.polygon(@polygons.size, tile, :front))
 }
 
 // Adds walls from floor to ceiling, around an anticlockwise outline. The light is in the southwest.
@@ -136,7 +105,7 @@ fn Builder.prism(edit self, paint: Paint, x: Int, y: Int, outline: [(Int, Int)],
     shade = 3 + (2 * dx - dy) / max(dx.abs(), dy.abs()) * 2 / 3
     top_left = Point(x + left_x, y + left_y, ceiling)
     top_right = Point(x + right_x, y + right_y, ceiling)
-    @rectangle(paint, shade, top_left, top_right, Point { ..top_left, z: 0 }, 1, copies)
+    @add(paint, shade, Rectangle(top_left, top_right, Point { ..top_left, z: 0 }), 1, copies)
   }
 }
 

@@ -10,7 +10,7 @@ test "no sky shows through the side room, whichever way the camera turns" (yaw: 
 
 test "the courtyard shows through the grate, and a pillar hides part of the figure" {
   var renderer = Renderer(160, 120, 4096, sky)
-  [grate, figure] = cutouts(entrance) else panic("there are two")
+  [grate, figure] = grate_and_figure(entrance) else panic("there are two")
   expect renderer.draw(entrance, polygons() + [grate], textures).pixels.has(sky)
 
   alone = renderer.draw(entrance, [figure], textures).pixels

@@ -10,7 +10,8 @@ const width = 640
 const height = 480
 
 fn main() {
-  (polygons, textures) = (level.polygons() + level.cutouts(level.entrance), paints.textures())
+  (polygons, textures) =
+    (level.polygons() + level.grate_and_figure(level.entrance), paints.textures())
   Console.print("{polygons.size} polygons on {width} by {height} pixels")
 
   for pool_size in [8, 640, 20_000] {

@@ -3,18 +3,24 @@
 import random { Rng }
 import spanrooms { Camera, Point, Polygon, Tile }
 
+import ./rectangle { Rectangle }
+
 pub const texture_count = 21
 
-// A level with cutouts needs these two textures as well.
+// A level with grates and figures needs these two textures as well.
 pub const grate_texture = texture_count
 pub const figure_texture = texture_count + 1
 
 const room = 1024  // from the middle of one wall to the middle of the next
 const half_wall = 16
 const ceiling = 384
-const canopy = 500
 const half_door = 112
 const lintel = 272
+
+// The canopy's height, and the size of its tile.
+const canopy = 500
+const canopy_tile_east = 112
+const canopy_tile_north = 136
 
 const movers = 4
 const mover_faces = 8
@@ -45,7 +51,7 @@ pub fn Maze.new(rooms: Int) -> Maze {
 }
 
 // Puts a grate in each doorway, and a figure in each room.
-pub fn Maze.add_cutouts(edit self) {
+pub fn Maze.add_grates_and_figures(edit self) {
   var rng = random.new(2)
   for room_number in 0..@rooms * @rooms {
     (column, row) = (room_number % @rooms, room_number / @rooms)
@@ -58,32 +64,23 @@ pub fn Maze.add_cutouts(edit self) {
   for foot in @feet { @polygons.push(figure(@polygons.size, foot, @camera(0))) }
 }
 
+// A grate fills the middle of a doorway, with two copies of its texture each way.
 fn Maze.add_grate(edit self, wall: Wall) {
-  corners = [(-half_door, lintel), (-half_door, 0), (half_door, 0), (half_door, lintel)].map(
-    ((right, z)) => wall.at(right, z, half_wall)
+  doorway = Rectangle(
+    wall.at(-half_door, lintel, half_wall),
+    wall.at(half_door, lintel, half_wall),
+    wall.at(-half_door, 0, half_wall),
   )
-  tile = Tile {
-    texture: grate_texture,
-    top_left: corners[0],
-    top_right: toward(corners[0], corners[3], half_door),
-    bottom_left: toward(corners[0], corners[1], lintel / 2),
-  }
 
-  @polygons.push(Polygon(@polygons.size, corners, tile))
+  @polygons.push(doorway.polygon(@polygons.size, doorway.tile_by_count(grate_texture, 2, 2), :both))
 }
 
 // Spreads one square over the whole level, above its ceilings, where it's never seen.
 pub fn Maze.add_canopy(edit self, texture: Size) {
   side = @rooms * room
-  corners = [(0, 0), (side, 0), (side, side), (0, side)].map(((x, y)) => Point(x, y, canopy))
-  tile = Tile {
-    texture,
-    top_left: corners[0],
-    top_right: toward(corners[0], corners[1], half_door),
-    bottom_left: toward(corners[0], corners[3], lintel / 2),
-  }
-
-  @polygons.push(Polygon(@polygons.size, corners, tile))
+  square = Rectangle(Point(0, 0, canopy), Point(side, 0, canopy), Point(0, side, canopy))
+  tile = square.tile_by_size(texture, canopy_tile_east, canopy_tile_north)
+  @polygons.push(square.polygon(@polygons.size, tile, :both))
 }
 
 fn figure(number: Int, foot: Point, camera: Camera) -> Polygon {
@@ -140,8 +137,8 @@ fn Maze.mover_face(self, number: Int, frame: Int) -> Polygon {
 
 fn Maze.add_room(edit self, column: Int, row: Int, edit rng: Rng) {
   (x, y) = (column * room + room / 2, row * room + room / 2)
-  @add_level(x, y, room / 2, 0, any_texture(edit rng))
-  @add_level(x, y, room / 2, ceiling, any_texture(edit rng))
+  @add_horizontal_square(x, y, room / 2, 0, any_texture(edit rng))
+  @add_horizontal_square(x, y, room / 2, ceiling, any_texture(edit rng))
 
   wall_texture = any_texture(edit rng)
   for (east, north) in [(0, 1), (1, 0), (0, -1), (-1, 0)] {
@@ -175,7 +172,7 @@ fn Wall.at(self, right: Int, z: Int, into: Int = 0) -> Point {
 
 fn Maze.add_wall(edit self, wall: Wall, has_door: Bool, texture: Size) {
   // The poster lies in the wall, and is seen because its number is lower.
-  @add_rectangle(wall.at(220, 290), wall.at(380, 290), wall.at(220, 130), texture_count - 1, 160)
+  @add(Rectangle(wall.at(220, 290), wall.at(380, 290), wall.at(220, 130)), texture_count - 1, 160)
 
   (end, door) = (room / 2 - half_wall, half_door)
   parts: List<(Int, Int, Int)> = if has_door {
@@ -185,7 +182,7 @@ fn Maze.add_wall(edit self, wall: Wall, has_door: Bool, texture: Size) {
   }
 
   for (left, right, z) in parts {
-    @add_rectangle(wall.at(left, ceiling), wall.at(right, ceiling), wall.at(left, z), texture)
+    @add(Rectangle(wall.at(left, ceiling), wall.at(right, ceiling), wall.at(left, z)), texture)
   }
 
   // Of the two rooms that share a doorway, one lines it.
@@ -193,7 +190,7 @@ fn Maze.add_wall(edit self, wall: Wall, has_door: Bool, texture: Size) {
     lining = [(-door, 0), (-door, lintel), (door, lintel), (door, 0)]
     for i in 0..3 {
       ((right, z), below) = (lining[i + 1], wall.at(lining[i].0, lining[i].1))
-      @add_rectangle(wall.at(right, z), wall.at(right, z, 2 * half_wall), below, texture)
+      @add(Rectangle(wall.at(right, z), wall.at(right, z, 2 * half_wall), below), texture)
     }
   }
 }
@@ -203,49 +200,20 @@ fn Maze.add_box(edit self, x: Int, y: Int, half: Int, bottom: Int, top: Int, tex
     ((east, north)) => Point(x + east * half, y + north * half, top)
   )
   for i, corner in corners {
-    @add_rectangle(corner, corners[(i + 1) % 4], Point { ..corner, z: bottom }, texture)
+    @add(Rectangle(corner, corners[(i + 1) % 4], Point { ..corner, z: bottom }), texture)
   }
 
-  if top < ceiling { @add_level(x, y, half, top, texture) }
+  if top < ceiling { @add_horizontal_square(x, y, half, top, texture) }
 }
 
-// Adds a level square, which faces up unless it's the ceiling.
-fn Maze.add_level(edit self, x: Int, y: Int, half: Int, z: Int, texture: Size) {
+// The square faces up, unless it's the ceiling.
+fn Maze.add_horizontal_square(edit self, x: Int, y: Int, half: Int, z: Int, texture: Size) {
   up = if z == ceiling { -half } else { half }
   corner = Point(x - half, y + up, z)
-  @add_rectangle(corner, Point { ..corner, x: x + half }, Point { ..corner, y: y - up }, texture)
+  @add(Rectangle(corner, Point { ..corner, x: x + half }, Point { ..corner, y: y - up }), texture)
 }
 
 // Adds a rectangle along the axes, whose texture repeats every `repeat` units.
-fn Maze.add_rectangle(
-  edit self,
-  top_left: Point,
-  top_right: Point,
-  bottom_left: Point,
-  texture: Size,
-  repeat: Int = 256,
-) {
-  bottom_right = Point(
-    top_right.x + bottom_left.x - top_left.x,
-    top_right.y + bottom_left.y - top_left.y,
-    top_right.z + bottom_left.z - top_left.z,
-  )
-
-  tile = Tile {
-    texture,
-    top_left,
-    top_right: toward(top_left, top_right, repeat),
-    bottom_left: toward(top_left, bottom_left, repeat),
-  }
-
-  corners = [top_left, bottom_left, bottom_right, top_right]
-  @polygons.push(Polygon(@polygons.size, corners, tile, :front))
-}
-
-fn toward(start: Point, end: Point, length: Int) -> Point {
-  Point(
-    start.x + (end.x - start.x).sign() * length,
-    start.y + (end.y - start.y).sign() * length,
-    start.z + (end.z - start.z).sign() * length,
-  )
+fn Maze.add(edit self, face: Rectangle, texture: Size, repeat: Int = 256) {
+  @polygons.push(face.polygon(@polygons.size, face.tile_by_size(texture, repeat, repeat), :front))
 }

@@ -2,7 +2,7 @@
 
 import spanrooms { Texture }
 
-import ./cutouts
+import ./silhouettes
 
 pub type Paint =
   | brick
@@ -68,8 +68,8 @@ fn Paint.colour(self, x: Int, y: Int) -> u32 {
     }
     :crystal => lit(0x70f0e8, 80 + (x + y) % 32 / 2)
     :grass => lit(0x62a848, 80 + 2 * grain)
-    :grate => if cutouts.is_in_grate(x, y) { lit(0x3c4048, 70 + 3 * grain) } else { hole }
-    :figure => match cutouts.limb_at(x, y) {
+    :grate => if silhouettes.is_in_grate(x, y) { lit(0x3c4048, 70 + 3 * grain) } else { hole }
+    :figure => match silhouettes.limb_at(x, y) {
       some(:head) => 0xe8b890
       some(:body | :arm) => lit(0x38a050, 82 + grain)
       some(:leg) => lit(0x50402c, 82 + grain)

@@ -4,24 +4,24 @@
 
 import spanrooms { Renderer, Side, Texture }
 
-import ./cutouts
 import ./maze { Maze, grate_texture, texture_count }
+import ./silhouettes
 
 const frames = 5000
 const turn = 50
 const status_rows = 32
 
 // A canopy is one large square that's never seen.
-type Extra = nothing | cutouts | solid_canopy | holed_canopy
+type Extra = nothing | grates_and_figures | solid_canopy | holed_canopy
 
 table Load          | rooms: Int | width: Side | height: Side | pool_size: Size | extra: Extra {
   usual             | 10         | 320         | 240          | 4096            | :nothing
   small_pool        | 10         | 320         | 240          | 320             | :nothing
   large             | 10         | 640         | 480          | 4096            | :nothing
   few_rooms         | 3          | 320         | 240          | 4096            | :nothing
-  grates            | 10         | 320         | 240          | 4096            | :cutouts
-  grates_small_pool | 10         | 320         | 240          | 320             | :cutouts
-  grates_large      | 10         | 640         | 480          | 4096            | :cutouts
+  grates            | 10         | 320         | 240          | 4096            | :grates_and_figures
+  grates_small_pool | 10         | 320         | 240          | 320             | :grates_and_figures
+  grates_large      | 10         | 640         | 480          | 4096            | :grates_and_figures
   solid_canopy      | 10         | 320         | 240          | 4096            | :solid_canopy
   holed_canopy      | 10         | 320         | 240          | 4096            | :holed_canopy
 }
@@ -114,7 +114,7 @@ fn make_level(load: Load) -> Maze {
   var level = Maze(load.rooms)
   match load.extra {
     :nothing => {}
-    :cutouts => level.add_cutouts()
+    :grates_and_figures => level.add_grates_and_figures()
     :solid_canopy => level.add_canopy(0)
     :holed_canopy => level.add_canopy(grate_texture)
   }
@@ -132,9 +132,9 @@ fn make_textures<Pixel: Plain + Equal>(
     Texture(width, height, List.filled_by(width * height, at => to_pixel(at * 31 + i * 977)))
   })
 
-  if load.extra is :cutouts | :holed_canopy {
-    textures.push(cut_out(cutouts.is_in_grate, to_pixel))
-    textures.push(cut_out((x, y) => cutouts.limb_at(x, y) is not none, to_pixel))
+  if load.extra is :grates_and_figures | :holed_canopy {
+    textures.push(cut_out(silhouettes.is_in_grate, to_pixel))
+    textures.push(cut_out((x, y) => silhouettes.limb_at(x, y) is not none, to_pixel))
   }
 
   textures
@@ -144,7 +144,7 @@ fn cut_out<Pixel: Plain + Equal>(
   is_solid: fn(Int, Int) -> Bool,
   to_pixel: fn(Int) -> Pixel,
 ) -> Texture<Pixel> {
-  side = cutouts.side
+  side = silhouettes.side
   texels = List.filled_by(
     side * side,
     at => to_pixel(if is_solid(at % side, at / side) { at + 1 } else { 0 }),

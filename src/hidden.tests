@@ -3,8 +3,8 @@
 import random { Rng }
 import runtime
 
-import /demo/cutouts
 import /demo/maze { Maze, grate_texture, texture_count }
+import /demo/silhouettes
 import ./camera { Camera, Lens }
 import ./frame { Counts, Frame }
 import ./helpers {
@@ -40,7 +40,7 @@ test "a hidden grate with a near corner takes nothing from the pool" {
 test "a canopy with holes changes no picture, and costs about what a solid one does" {
   set_time_limit(120s)
   pool_size = each(4096, 320, 100)
-  bars = List.filled_by(64 * 64, at => u8(cutouts.is_in_grate(at % 64, at / 64)))
+  bars = List.filled_by(64 * 64, at => u8(silhouettes.is_in_grate(at % 64, at / 64)))
   textures = List.filled_by(texture_count, i => Texture<u8>.new(1, 1, [u8(i + 2)]))
     + [Texture.keyed(64, 64, bars, 0)]
 

@@ -152,7 +152,7 @@ test "a walk through rooms gets the plain version's answers" {
 test "a walk past grates and figures gets the plain version's answers" {
   pool_size = each(80, 4096)
   var rng = random.new(1), level = Maze(4), renderer = Renderer(80, 70, pool_size, background)
-  level.add_cutouts()
+  level.add_grates_and_figures()
   textures = random_textures(edit rng, texture_count) + [
     Texture.keyed(3, 2, [key, key, 1, key, 2, 3], key),
     Texture.keyed(3, 3, [key, 4, key, 5, 6, 7, 8, key, 9], key),
