@@ -102,13 +102,14 @@ pub fn View.new(lens: Lens) -> View {
 // Floats are out by less than this many cells, from one end of the world to the other.
 const rounding: F32 = 0.125
 
-pub const batch_size = 64
+// How many polygons are tested at once.
+pub const bounds_lanes = 64
 
 // The Bounds of several polygons, side by side.
 pub type Batch {
-  x_y: [i32; batch_size] = [0; batch_size],
-  z_radius: [i32; batch_size] = [0; batch_size],
-  front: [i32; batch_size] = [0; batch_size],
+  x_y: [i32; bounds_lanes] = [0; bounds_lanes],
+  z_radius: [i32; bounds_lanes] = [0; bounds_lanes],
+  front: [i32; bounds_lanes] = [0; bounds_lanes],
 }
 
 pub fn Batch.new() -> Batch { Batch {} }
@@ -123,19 +124,19 @@ pub inline fn Batch.put(edit self, lane: Int, bounds: Bounds) {
 
 // Returns a bit for each polygon, which is clear if it's off the screen or faces away.
 pub simd fn View.may_see(self, batch: Batch) -> u64 {
-  claim every lane in 0..batch_size { has_bit(result, lane) == @keeps(batch.get(lane)) }
+  claim every lane in 0..bounds_lanes { has_bit(result, lane) == @keeps(batch.get(lane)) }
 
   simd512.enable()
-  var leeway = [F32(0); batch_size]
-  for lane in 0..batch_size { leeway[lane] = @leeway(batch.get(lane)) }
+  var clearance = [F32(0); bounds_lanes]
+  for lane in 0..bounds_lanes { clearance[lane] = @clearance(batch.get(lane)) }
 
   var seen: u64 = 0
-  for first in 0..batch_size by 16 {
-    invariant every lane in 0..batch_size {
-      has_bit(seen, lane) == (lane < first and leeway[lane] > 0.0)
+  for first in 0..bounds_lanes by 16 {
+    invariant every lane in 0..bounds_lanes {
+      has_bit(seen, lane) == (lane < first and clearance[lane] > 0.0)
     }
 
-    seen |= u64(masks.bitmask_x16(lane => leeway[first + lane] > 0.0)) << first
+    seen |= u64(masks.bitmask_x16(lane => clearance[first + lane] > 0.0)) << first
   }
 
   seen
@@ -143,11 +144,11 @@ pub simd fn View.may_see(self, batch: Batch) -> u64 {
 
 pub spec fn View.keeps(self, bounds: Bounds) -> Bool {
   opaque
-  @leeway(bounds) > 0.0
+  @clearance(bounds) > 0.0
 }
 
 // This is positive if the polygon may be seen.
-inline fn View.leeway(self, bounds: Bounds) -> F32 {
+inline fn View.clearance(self, bounds: Bounds) -> F32 {
   (centre, radius) = (bounds.centre(), F32(bounds.radius()))
   (x, y, z) = (F32(centre.0) - @eye[0], F32(centre.1) - @eye[1], F32(centre.2) - @eye[2])
   room = lesser(

@@ -49,7 +49,7 @@ test "a ball that only just reaches a side of the screen is kept" (seed: u64) {
     outside = -F64(lens.project(Point(x * cell, y * cell, z * cell)).x) / length
     radius = (outside / F64(cell)).ceil().to_int(1, 30_000) else continue
     bounds = Bounds { x_y: packed(i16(x), i16(y)), z_radius: packed(i16(z), i16(radius)), front: 0 }
-    expect view.leeway(bounds) > 0.0
+    expect view.clearance(bounds) > 0.0
   }
 }
 
@@ -69,7 +69,7 @@ test "a polygon that only just faces the eye is kept, from near or far" (seed: u
 
     if polygon.facing(eye).height <= 0 { continue }
     all_around = View { ..View(try Lens.of(Camera { eye }, 8, 8)), sides: [[0.0; 3]; 4] }
-    expect all_around.leeway(polygon.bounds) > 0.0
+    expect all_around.clearance(polygon.bounds) > 0.0
   }
 }
 

@@ -6,7 +6,7 @@ import tasks
 
 import ./backdrop { Scrap }
 import ./band { Grain }
-import ./bounds
+import ./bounds { bounds_lanes }
 import ./camera { Camera, Projected, Side }
 import ./helpers { ahead, lettered, panel, shape, square_at, tiled }
 import ./outline { Edge, Outline }
@@ -15,7 +15,7 @@ import ./queue { Entry, Group, group_size }
 import ./refusal { Refusal }
 import ./renderer { Renderer }
 import ./runs { Runs, strip_height }
-import ./sketch { Sketches }
+import ./sketch { Sketches, sketch_lanes }
 import ./slots { Slot }
 import ./space { Point }
 import ./spans { Strip, shrinks_per_pool }
@@ -97,7 +97,7 @@ test "the count for each polygon is within the limit" {
   // A polygon has up to 32 bits of marks. A full Set<Int> was measured at 40 bytes a number.
   (marks, suspects, numbers) = (4, bytes_of<Int>(), 40)
   survey = [marks, suspects, numbers]
-  scene = [bytes_of<Sketches>().ceil_div(sketch.batch_size), id, bytes_of<Outline?>()]
+  scene = [bytes_of<Sketches>().ceil_div(sketch_lanes), id, bytes_of<Outline?>()]
   queue = [id, bytes_of<Group>().ceil_div(group_size), bytes_of<Entry>()]
   deferred = [id]
   surfaces = [bytes_of<Surface>(), bytes_of<LazySkin>(), bytes_of<u32?>()]
@@ -120,7 +120,7 @@ test "the count for each column, and for the renderer itself, is within the limi
   inserting = worst_case([2 * slots, pieces, pieces], exact: [3 * slots])
 
   // However few the polygons, the lists that hold several in an item start with a whole one.
-  batches = bytes_of<Sketches>() + 2 * bytes_of<Group>() + 2 * bounds.batch_size * bytes_of<u32>()
+  batches = bytes_of<Sketches>() + 2 * bytes_of<Group>() + 2 * bounds_lanes * bytes_of<u32>()
   canvas = strip_height * bytes_of<List<u16>>()
   expect bytes_of<Renderer<u16>>() + inserting + batches + canvas <= for_the_renderer
 }

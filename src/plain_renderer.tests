@@ -238,7 +238,7 @@ fn Placed.own_texel(self, x: Int, y: Int) -> Int {
 
 fn Placed.index_along(self, gradient: Gradient, size: Side, x: Int, y: Int) -> Int {
   over = gradient.at_origin + gradient.per_column * F64(x) + gradient.per_row * F64(y)
-  var copies = with_leeway(gradient, size) + over * (1.0 / F64(@depth.nearness.at(x, y)))
+  var copies = with_tie_shift(gradient, size) + over * (1.0 / F64(@depth.nearness.at(x, y)))
   if @skin.repeats { copies -= copies.floor() }
   (copies * F64(size)).to_int_clamped(0, size - 1)
 }
@@ -258,15 +258,15 @@ fn texel(owner: Placed, span: Run, x: Int, y: Int) -> Int {
   texture.texel(row * texture.width + sample.texel(owner.skin.across, texture.width))
 }
 
-fn with_leeway(gradient: Gradient, size: Side) -> F64 {
-  gradient.at_eye + min(gradient.leeway, 0.00390625 / F64(size))
+fn with_tie_shift(gradient: Gradient, size: Side) -> F64 {
+  gradient.at_eye + min(gradient.tie_shift, 0.00390625 / F64(size))
 }
 
 data Sample { x: F64, y: F64, farness: F64, bend: F64, along: F32 }
 
 fn Sample.texel(self, gradient: Gradient, size: Side) -> Int {
   from_eye = (gradient.at_origin + gradient.per_column * @x + gradient.per_row * @y) * @farness
-  at_anchor = with_leeway(gradient, size) + from_eye
+  at_anchor = with_tie_shift(gradient, size) + from_eye
   texels = (at_anchor - at_anchor.floor()) * F64(size)
   edge = (texels + 0.5).floor()
   rate = (gradient.per_column * @farness - from_eye * @bend) * F64(size)

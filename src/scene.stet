@@ -8,7 +8,7 @@ import ./lanes { Bits, lowest_bits }
 import ./outline { Outline, Outlines, Run }
 import ./polygon { Polygon }
 import ./runs { Patch, Rows, Runs, no_runs, strip_height }
-import ./sketch { Quads, Sketches, batch_size }
+import ./sketch { Quads, Sketches, sketch_lanes }
 import ./surface { Extent }
 
 // What a frame is drawn from. `picked` has the position in `polygons` of each id.
@@ -43,17 +43,17 @@ pub simd fn Scene.place(edit self, shot: Shot, edit shown: List<u32>) {
   shown.clear()
 
   var quads = Quads()
-  for first in 0..shot.picked.size by batch_size {
-    count = min(shot.picked.size - first, batch_size)
+  for first in 0..shot.picked.size by sketch_lanes {
+    count = min(shot.picked.size - first, sketch_lanes)
     for lane in 0..count { quads.put(lane, shot.polygon(first + lane)) }
 
     // The corners are scattered in memory, so the next batch's are asked for now.
-    for at in shot.picked[first + count..].first_items(batch_size) {
+    for at in shot.picked[first + count..].first_items(sketch_lanes) {
       shot.polygons[at].corners.prefetch(0)
       shot.polygons[at].corners.prefetch(3)
     }
 
-    batch = first / batch_size
+    batch = first / sketch_lanes
     if @sketches.size == batch { @sketches.push(Sketches()) }
     @sketches[batch].draw(quads, shot.lens)
 
@@ -75,7 +75,7 @@ inline fn Scene.count_runs(edit self, batch: Int, lanes: u32, shot: Shot) -> u32
     @runs += census.runs
     with_runs |= census.with_runs
     for lane in Bits(census.doubtful) {
-      id = batch * batch_size + lane
+      id = batch * sketch_lanes + lane
       rows = @trace_exactly(id, @patch(id).top + done, lowest_bits(16), shot).rows()
       @runs += rows.count_ones()
       with_runs |= u32(rows != 0) << lane
@@ -99,31 +99,31 @@ simd fn Scene.place_exactly(edit self, id: Int, shot: Shot) -> Bool {
   }
 
   patch = widest.patch(i16(outline.rows.start), i16(outline.rows.end))
-  @sketches[id / batch_size].set(id % batch_size, patch, outline.nearest, outline.farthest)
+  @sketches[id / sketch_lanes].set(id % sketch_lanes, patch, outline.nearest, outline.farthest)
   patch.left < patch.right
 }
 
 // The polygon covers no pixel outside this.
 pub inline fn Scene.patch(self, id: Size) -> Patch {
-  @sketches[id / batch_size].patch(id % batch_size)
+  @sketches[id / sketch_lanes].patch(id % sketch_lanes)
 }
 
 // The exact depth of the polygon's nearest corner.
 pub inline fn Scene.nearest(self, id: Size) -> F64 {
-  @sketches[id / batch_size].nearest[id % batch_size]
+  @sketches[id / sketch_lanes].nearest[id % sketch_lanes]
 }
 
 pub fn Scene.extent(self, id: Size) -> Extent {
   Extent {
     nearest: F32(@nearest(id)),
-    farthest: @sketches[id / batch_size].farthest[id % batch_size],
+    farthest: @sketches[id / sketch_lanes].farthest[id % sketch_lanes],
   }
 }
 
 // Returns a polygon's runs on `rows`, of the strip that starts at the row `top`.
 pub inline fn Scene.trace(edit self, id: Size, top: Int, rows: Rows, shot: Shot) -> Runs {
-  sketches = @sketches[id / batch_size]
-  lane = id % batch_size
+  sketches = @sketches[id / sketch_lanes]
+  lane = id % sketch_lanes
   if (sketches.unsketched >> lane) & 1 != 0 { return @trace_exactly(id, top, rows, shot) }
   trace = sketches.trace(lane, top, shot.lens.width)
   runs = trace.runs.on(rows, no_runs)

@@ -11,17 +11,18 @@ import ./polygon { Polygon }
 import ./runs { Patch, Rows, Runs, columns, strip_height }
 import ./space { Point, Vector, max_coordinate }
 
-pub const batch_size = 16
+// How many polygons are sketched at once.
+pub const sketch_lanes = 16
 
-type Floats = [F32; batch_size]
+type Floats = [F32; sketch_lanes]
 
 // The first four corners of each of several polygons. A triangle's last corner is given twice.
 pub type Quads {
-  x: [[i32; batch_size]; 4] = [[0; batch_size]; 4],
-  y: [[i32; batch_size]; 4] = [[0; batch_size]; 4],
-  z: [[i32; batch_size]; 4] = [[0; batch_size]; 4],
-  has_more_corners: [Bool; batch_size] = [false; batch_size],
-  is_one_sided: [Bool; batch_size] = [false; batch_size],
+  x: [[i32; sketch_lanes]; 4] = [[0; sketch_lanes]; 4],
+  y: [[i32; sketch_lanes]; 4] = [[0; sketch_lanes]; 4],
+  z: [[i32; sketch_lanes]; 4] = [[0; sketch_lanes]; 4],
+  has_more_corners: [Bool; sketch_lanes] = [false; sketch_lanes],
+  is_one_sided: [Bool; sketch_lanes] = [false; sketch_lanes],
 }
 
 pub fn Quads.new() -> Quads { Quads {} }
@@ -53,10 +54,10 @@ fn doubt_of(width: Side) -> i32 { 2 * margin(width) }
 // added to it, so its whole part is the first column to the right of the edge. The pivot is the row
 // on which the edge is nearest to column 0, so the two terms never cancel, however level it is.
 type Edges {
-  pivot: Floats = [0.0; batch_size],
-  slope: Floats = [0.0; batch_size],
-  at_pivot: Floats = [0.0; batch_size],
-  side: [i32; batch_size] = [0; batch_size],  // 0 for a left edge, and -1 for a right one
+  pivot: Floats = [0.0; sketch_lanes],
+  slope: Floats = [0.0; sketch_lanes],
+  at_pivot: Floats = [0.0; sketch_lanes],
+  side: [i32; sketch_lanes] = [0; sketch_lanes],  // 0 for a left edge, and -1 for a right one
 }
 
 // Several polygons on the screen, one in each lane.
@@ -64,14 +65,14 @@ pub type Sketches {
   edges: [Edges; 4] = [Edges {}; 4],
 
   // The least and the greatest depth of a corner. The first is exact.
-  pub readonly nearest: [F64; batch_size] = [0.0; batch_size],
-  pub readonly farthest: Floats = [0.0; batch_size],
+  pub readonly nearest: [F64; sketch_lanes] = [0.0; sketch_lanes],
+  pub readonly farthest: Floats = [0.0; sketch_lanes],
 
   // A polygon covers no pixel outside these.
-  left: [i16; batch_size] = [0; batch_size],
-  right: [i16; batch_size] = [0; batch_size],
-  top: [i16; batch_size] = [0; batch_size],
-  bottom: [i16; batch_size] = [0; batch_size],
+  left: [i16; sketch_lanes] = [0; sketch_lanes],
+  right: [i16; sketch_lanes] = [0; sketch_lanes],
+  top: [i16; sketch_lanes] = [0; sketch_lanes],
+  bottom: [i16; sketch_lanes] = [0; sketch_lanes],
 
   // These have a bit for each lane. Nothing else is known of a polygon that's unsketched.
   facing_away: u16 = 0,
@@ -92,11 +93,11 @@ const sixteenth: F32 = 0.0625
 
 inline fn Sketches.find_extents(edit self, quads: Quads, lens: Lens) {
   (to_x, to_y, to_depth) = (Triple(lens.to_x), Triple(lens.to_y), Triple(lens.to_depth))
-  var nearest = [F64.infinity(); batch_size], farthest = [F32(0); batch_size]
-  var left = [F32.infinity(); batch_size], right = [-F32.infinity(); batch_size]
+  var nearest = [F64.infinity(); sketch_lanes], farthest = [F32(0); sketch_lanes]
+  var left = [F32.infinity(); sketch_lanes], right = [-F32.infinity(); sketch_lanes]
   var top = copy left, bottom = copy right
   for i in 0..4 {
-    for lane in 0..batch_size {
+    for lane in 0..sketch_lanes {
       corner = quads.offset(i, lane, lens.eye)
       depth = corner.dot(to_depth)
       scale = 1.0 / F32(depth)
@@ -110,7 +111,7 @@ inline fn Sketches.find_extents(edit self, quads: Quads, lens: Lens) {
 
   (@nearest, @farthest) = (nearest, farthest)
   (width, height) = (i32(lens.width), i32(lens.height))
-  for lane in 0..batch_size {
+  for lane in 0..sketch_lanes {
     // A polygon that comes close to the eye, or reaches behind it, could be anywhere.
     is_ahead = F32(nearest[lane]) > F32(safe_depth)
     (start, end) = covered(left[lane], right[lane], is_ahead, width)
@@ -143,20 +144,20 @@ claim (2 * max_coordinate).power(3) + 2 < 1 << 53
 inline fn Sketches.find_edges(edit self, quads: Quads, lens: Lens) {
   (corner, right, down) = (Triple(lens.corner), Triple(lens.right), Triple(lens.down))
 
-  // A polygon is unsketched if `leeway` ends up negative.
-  var height = [F32(0); batch_size], leeway = [F32(0); batch_size]
-  for lane in 0..batch_size {
+  // A polygon is unsketched if `spare_precision` ends up negative.
+  var height = [F32(0); sketch_lanes], spare_precision = [F32(0); sketch_lanes]
+  for lane in 0..sketch_lanes {
     inward = quads.offset(1, lane, lens.eye).cross(quads.offset(0, lane, lens.eye))
     height[lane] = F32(inward.dot(quads.offset(2, lane, lens.eye)))
 
     // The height is 0 if the polygon is edge on, or its first three corners are in line.
-    leeway[lane] = height[lane].abs() - 0.5
+    spare_precision[lane] = height[lane].abs() - 0.5
   }
 
   bias = F32(one + margin(lens.width))
   for i in 0..4 {
     edit edges = @edges[i]
-    for lane in 0..batch_size {
+    for lane in 0..sketch_lanes {
       inward = quads.offset((i + 1) % 4, lane, lens.eye).cross(quads.offset(i, lane, lens.eye))
       (at_origin, per_row) = (inward.dot(corner), inward.dot(down))
       (per_column, size) = (F32(inward.dot(right)), F32(inward.size()))
@@ -165,7 +166,7 @@ inline fn Sketches.find_edges(edit self, quads: Quads, lens: Lens) {
 
       // `at_origin` is out by less than size * 2^-27, which has to be lost in the other roundings.
       across = per_column.abs().mul_add(F32(lens.width), inside.abs())
-      leeway[lane] = lesser(leeway[lane], across - size)
+      spare_precision[lane] = lesser(spare_precision[lane], across - size)
 
       // A level edge crosses each row far off the screen, and so does an edge with no length.
       scale = -F32(one) / (if per_column == 0.0 { 1.0e-6 } else { per_column })
@@ -179,7 +180,7 @@ inline fn Sketches.find_edges(edit self, quads: Quads, lens: Lens) {
 
   @facing_away = masks.bitmask_x16(lane => height[lane] < 0.0)
     & masks.bitmask_x16(lane => quads.is_one_sided[lane])
-  @unsketched = masks.bitmask_x16(lane => leeway[lane] < 0.0)
+  @unsketched = masks.bitmask_x16(lane => spare_precision[lane] < 0.0)
     | masks.bitmask_x16(lane => quads.has_more_corners[lane])
 }
 
@@ -249,11 +250,11 @@ pub data Census { runs: Int, with_runs: u16, doubtful: u16 }
 
 // Counts the runs of the polygons in `lanes`, on the 16 rows of each that follow its first `done`.
 pub inline fn Sketches.census(self, lanes: u32, done: i16, width: Side) -> Census {
-  var tops = [F32(0); batch_size]
-  for lane in 0..batch_size { tops[lane] = F32(@top[lane]) + F32(done) }
+  var tops = [F32(0); sketch_lanes]
+  for lane in 0..sketch_lanes { tops[lane] = F32(@top[lane]) + F32(done) }
 
   // These have a bit for each row on which a polygon has a run.
-  var surely = [u16(0); batch_size], perhaps = [u16(0); batch_size]
+  var surely = [u16(0); sketch_lanes], perhaps = [u16(0); sketch_lanes]
   doubt = doubt_of(width)
   for lane in Bits(lanes) {
     Crossings { left, right } = @crossings<16>(lane, tops[lane], width)
@@ -261,8 +262,8 @@ pub inline fn Sketches.census(self, lanes: u32, done: i16, width: Side) -> Censu
     perhaps[lane] = masks.bitmask_x16(row => ((left[row] - doubt) | fraction) < right[row])
   }
 
-  var settled = [u32(0); batch_size], runs: u32 = 0
-  for lane in 0..batch_size {
+  var settled = [u32(0); sketch_lanes], runs: u32 = 0
+  for lane in 0..sketch_lanes {
     rows = (i32(@bottom[lane]) - i32(@top[lane]) - i32(done)).clamp(0, 16)
     on_screen = u32(surely[lane]) & ((u32(1) << rows) - 1)
     settled[lane] = if surely[lane] == perhaps[lane] { on_screen } else { 0 }

@@ -5,7 +5,7 @@ import masks
 import cpu/filters
 import cpu/simd512
 
-import ./bounds { Batch, View, batch_size }
+import ./bounds { Batch, View, bounds_lanes }
 import ./polygon { Polygon }
 import ./refusal { Refusal }
 
@@ -65,7 +65,7 @@ pub simd fn Survey.scan(
   @marks.grow_by(1 << (polygons.size / 4).bit_width(), 0)
 
   var batch = Batch(), count = 0
-  for first in 0..polygons.size by batch_size {
+  for first in 0..polygons.size by bounds_lanes {
     invariant every at, polygon in polygons {
       if at < first and view.keeps(polygon.bounds) { is_picked(picked, count, at) }
     }
@@ -78,11 +78,11 @@ pub simd fn Survey.scan(
       if at < first and is_at_fault(at, polygons, texture_count) { @suspects.has(polygon.number) }
     }
 
-    group = polygons[first..].first_items(batch_size)
+    group = polygons[first..].first_items(bounds_lanes)
     doubtful = read_group(group, texture_count, edit @marks, edit batch)
     append_numbers(group, doubtful, edit @suspects)
 
-    seen = view.may_see(batch) & (u64.max_value() >> (batch_size - group.size))
+    seen = view.may_see(batch) & (u64.max_value() >> (bounds_lanes - group.size))
     prove every lane, polygon in group {
       if view.keeps(polygon.bounds) { has_bit(seen, lane) }
     }
@@ -115,7 +115,7 @@ inline fn append_numbers(group: [Polygon], lanes: u64, edit numbers: List<Int>) 
 // Puts `first + bit` after the first `count` of `picked`, for each of `bits`. Returns the new
 // count.
 inline fn append_positions(first: Size, bits: u64, edit picked: List<u32>, count: Size) -> Size {
-  require count <= picked.size, first + batch_size <= 1 << 32
+  require count <= picked.size, first + bounds_lanes <= 1 << 32
   claim result <= picked.size
   claim every at: Int {
     if is_picked(old picked, count, at) or has_bit(bits, at - first) {
@@ -123,7 +123,7 @@ inline fn append_positions(first: Size, bits: u64, edit picked: List<u32>, count
     }
   }
 
-  if picked.size < count + batch_size { picked.grow_by(batch_size, 0) }
+  if picked.size < count + bounds_lanes { picked.grow_by(bounds_lanes, 0) }
   var end = count
   for quarter in 0..4 {
     invariant every at: Int {
@@ -165,7 +165,7 @@ simd fn read_group(
   edit marks: [u64],
   edit batch: Batch,
 ) -> u64 {
-  require marks.size.is_power_of_two(), group.size <= batch_size
+  require marks.size.is_power_of_two(), group.size <= bounds_lanes
   claim every lane, polygon in group { batch.get(lane) == polygon.bounds }
   claim every number: Int {
     if is_marked(old marks, number) { is_marked(marks, number) }

@@ -66,8 +66,9 @@ fn Axis.bulk(self, vector: Vector) -> F64 {
 const wide_nudge = 16.0 * F64.epsilon()
 
 // One texture coordinate over the screen. At a pixel it's
-// `at_eye + (at_origin + per_column * x + per_row * y) / nearness`.
-pub data Gradient { at_eye: F64, at_origin: F64, per_column: F64, per_row: F64, leeway: F64 }
+// `at_eye + (at_origin + per_column * x + per_row * y) / nearness`. `tie_shift` is a further step,
+// in copies of the texture, that settles near ties in favour of the later texel.
+pub data Gradient { at_eye: F64, at_origin: F64, per_column: F64, per_row: F64, tie_shift: F64 }
 
 fn Gradient.new(axis: Axis, origin: Point, lens: Lens, depth: Depth) -> Gradient {
   (eye, distance, nearness) = (lens.eye.offset_from(origin), F64(depth.distance), depth.nearness)
@@ -78,7 +79,7 @@ fn Gradient.new(axis: Axis, origin: Point, lens: Lens, depth: Depth) -> Gradient
 
   // On a wall that's square on, every centre may be a tie, until the camera's rounding moves them
   // all by a hair. So it's moved on by a thousandth of a pixel too.
-  leeway = if nearness.per_column == 0 and nearness.per_row == 0 {
+  tie_shift = if nearness.per_column == 0 and nearness.per_row == 0 {
     max(per_column.abs(), per_row.abs()) / F64(nearness.at_origin) / 1000.0
   } else {
     0.0
@@ -90,14 +91,14 @@ fn Gradient.new(axis: Axis, origin: Point, lens: Lens, depth: Depth) -> Gradient
     at_origin: (axis.along(lens.corner) + wide_nudge * ray_bulk) * distance,
     per_column,
     per_row,
-    leeway,
+    tie_shift,
   }
 }
 
-// Returns `at_eye` with its leeway, which is held to a 256th of one of `size` texels.
+// Returns `at_eye` with its `tie_shift`, which is held to a 256th of one of `size` texels.
 pub inline fn Gradient.base(self, size: Side) -> F64 {
   most = 1.0 / (256.0 * F64(size))
-  @at_eye + if @leeway < most { @leeway } else { most }
+  @at_eye + if @tie_shift < most { @tie_shift } else { most }
 }
 
 // Returns what a pixel adds to `base`. `farness` is 1 over its nearness.
