@@ -240,7 +240,7 @@ pub fn Painter.paint_spans(
   texture: Texture<Pixel>,
   destination: Destination<Pixel>,
 ) -> Int {
-  proved require sampler.is_for(texture)
+  require sampler.is_for(texture)
   claim result == Texture.texel.calls.size, result == spans.pixel_count()
   claim has_same_shape(@canvas, old @canvas)
   claim every row in 0..min(@canvas.size, strip_height) {

@@ -12,7 +12,8 @@ internal fn Texture.sampler(self, skin: Skin, nearness: Ramp) -> Sampler {
   Sampler { skin, nearness, width: @width, height: @height }
 }
 
-pub spec fn Sampler.is_for<Pixel: Plain>(self, texture: Texture<Pixel>) -> Bool {
+// Painting requires this, which spares it from checking the position of each texel.
+pub fn Sampler.is_for<Pixel: Plain>(self, texture: Texture<Pixel>) -> Bool {
   @width == texture.width and @height == texture.height
 }
 
@@ -82,7 +83,7 @@ internal simd fn Texture.paint_sampled(
   sampler: Sampler,
   edit canvas: [List<Pixel>],
 ) -> Int {
-  proved require sampler.is_for(self)
+  require sampler.is_for(self)
   claim result == Texture.texel.calls.size, result == spans.pixel_count()
   claim has_same_shape(canvas, old canvas)
   claim every row in 0..min(canvas.size, strip_height) {
@@ -126,8 +127,7 @@ inline fn Texture.sample_span(
   y: i32,
   edit pixels: [Pixel],
 ) -> Int {
-  proved require sampler.is_for(self)
-  require pixels.size <= max_side
+  require sampler.is_for(self), pixels.size <= max_side
   claim result == Texture.texel.calls.size, result == pixels.size
   claim every at, pixel in pixels { identical(pixel, @sampled_texel(sampler, start + at, y)) }
 
