@@ -154,6 +154,12 @@ inline fn add_solid_parts(
     }
 
     solid = stencil.solid_rows(rest.rows(), rest.start, top)
+    prove if whole.is_on_first_row() {
+      rest.size(0) > 0 and (solid & ~was_solid).count_ones() <= 1
+    } by {
+      one_row_is_one_bit(rest, solid & ~was_solid)
+    }
+
     count += (solid & ~was_solid).count_ones()
     if count > room { fail PoolFull {} }
     was_solid = solid

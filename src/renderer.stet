@@ -108,11 +108,13 @@ pub fn Renderer.draw(
   while progress.top < @height {
     invariant @has_reached(progress, textures, lens), pixels.size == progress.top * @width
     invariant progress.painted.texels == Texture.texel.calls.size
+    invariant progress.top == @resolver.top or last Resolver.resolve_next returned _
     invariant every pixel in pixels { is_paint(pixel, textures, @painter.background) }
     decreases @height - progress.top
 
     @paint_next_strip(edit progress, polygons, textures, lens, Destination.after(pixels, @width))
     @painter.append_rows(@width, edit pixels)
+    proof appended_rows_are_paint(@painter, pixels, @width, textures)
   }
 
   Frame { width: @width, height: @height, pixels, counts: @counts(progress) }
@@ -186,6 +188,7 @@ pub fn Renderer.draw_into(
   while progress.top < @height {
     invariant @has_reached(progress, textures, lens)
     invariant progress.painted.texels == Texture.texel.calls.size
+    invariant progress.top == @resolver.top or last Resolver.resolve_next returned _
     invariant every at in 0..buffer.size {
       if window.has(at, 0, progress.top) {
         is_paint(buffer[at], textures, @painter.background)

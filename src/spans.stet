@@ -5,6 +5,7 @@ part pieces, proofs/spans
 import masks { Lane32 }
 import cpu/simd512
 
+import ./lanes { ones_are_counted }
 import ./band { Band, Grain }
 import ./camera { Side }
 import ./depth { hides }
@@ -236,6 +237,16 @@ inline fn Spans.find_won(
   slots = @strips[strip].slots[..]
   first = first_past(slots, offered.start)
   find_pieces(slots, first, offered, surface, surfaces, top, @width, edit @pieces)
+  prove every row in 0..strip_height {
+    slots[slots.size - 1].end[row] == if has_bit32(@band.rows_of(strip), row) { @width } else { 0 }
+  }
+
+  prove if @band.size() == 1 {
+    every piece in @pieces { piece.is_on_first_row() }
+  } by {
+    pieces_keep_to_the_first_row(@pieces)
+  }
+
   first
 }
 
@@ -279,6 +290,10 @@ inline fn Spans.splice_pieces(
   surface: u32,
   farthest: F32,
 ) -> Tally {
+  proved require @is_valid(), 0 <= strip < @band.strip_count()
+  proved require @can_splice(strip, first), surface != gap
+  claim @is_valid()
+
   edit slots = @strips[strip].slots
   tally = splice_all(edit slots, first, @pieces, surface, farthest, edit @moved)
   prove if @band.size() == 1 { total(slots[slots.size - 1].end) == @width } by {
@@ -294,8 +309,8 @@ inline fn Spans.splice_pieces(
 
 // A strip keeps the memory of the spans that it loses. If that went on, each strip in turn could
 // fill the pool, be covered, and keep a whole pool's worth. So all of them give back their spare
-// room once the pool's size over this many have been removed. Doing so copies every slot, so a
-// larger number would be slower, and a smaller one adds to the count of bytes in memory.tests.
+// room each time that an eighth of a pool has been removed. That copies every slot, so doing it
+// more often would be slower, and less often would add to the count of bytes in memory.tests.
 internal const shrinks_per_pool = 8
 
 inline fn Spans.note_removed(edit self, spans: Size) {

@@ -45,6 +45,8 @@ pub simd fn Survey.scan(
     if view.keeps(polygon.bounds) { is_picked(picked, picked.size, at) }
   }
 
+  claim if fails { fails :repeated_number(_) or fails :missing_texture(_) }
+
   // The refusal names the lowest number that's repeated, or else the lowest with no texture. So it
   // doesn't depend on the order of the polygons.
   claim if fails :repeated_number(named) { is_repeated(named, polygons) }
@@ -236,6 +238,7 @@ spec fn is_at_fault(at: Int, polygons: [Polygon], texture_count: Int) -> Bool {
 
 // Fails for the lowest suspect that's repeated, or else the lowest that has no texture.
 fn Survey.check_suspects(edit self, polygons: [Polygon], texture_count: Size) {
+  claim if fails { fails :repeated_number(_) or fails :missing_texture(_) }
   claim if fails :repeated_number(named) { is_repeated(named, polygons) }
   claim if fails :missing_texture(named) { lacks_texture(named, polygons, texture_count) }
   claim every number in old @suspects {

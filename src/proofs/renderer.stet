@@ -80,3 +80,24 @@ proof fn strip_is_paint<Pixel: Plain>(
     )
   }
 }
+
+proof fn appended_rows_are_paint<Pixel: Plain>(
+  painter: Painter<Pixel>,
+  pixels: [Pixel],
+  width: Side,
+  textures: [Texture<Pixel>],
+) {
+  require painter.has_only_paint(width, textures), pixels.size == painter.bottom * width
+  require every y in painter.top..painter.bottom {
+    every x in 0..width { identical(pixels.get(y * width + x), painter.pixel(x, y)) }
+  }
+
+  claim every at in painter.top * width..pixels.size {
+    is_paint(pixels[at], textures, painter.background)
+  } by {
+    spec y = at / width
+    spec x = at % width
+    prove painter.top <= y < painter.bottom, at == y * width + x
+    prove identical(pixels.get(y * width + x), painter.pixel(x, y))
+  }
+}

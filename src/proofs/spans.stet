@@ -29,3 +29,28 @@ proof fn pieces_start_past(piece: Runs, pieces: [Runs], edge: Columns) {
     if piece.size(row) > 0 { any_has(pieces, row, piece.start[row]) }
   }
 }
+
+proof fn pieces_keep_to_the_first_row(pieces: [Runs]) {
+  require every row in 1..strip_height {
+    every x: Int { not any_has(pieces, row, x) }
+  }
+
+  claim every piece in pieces { piece.is_on_first_row() }
+
+  prove every piece in pieces {
+    every row in 0..strip_height {
+      if piece.size(row) > 0 { any_has(pieces, row, piece.start[row]) }
+    }
+  }
+}
+
+proof fn one_row_is_one_bit(runs: Runs, rows: Rows) {
+  require runs.is_on_first_row()
+  require every row in 0..strip_height {
+    if has_bit32(rows, row) { runs.size(row) > 0 }
+  }
+
+  claim rows.count_ones() <= 1
+
+  ones_are_counted(rows)
+}
