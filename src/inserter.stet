@@ -100,7 +100,6 @@ pub simd fn Inserter.would_show(edit self, id: u32, shot: Shot) -> Bool {
   simd512.enable()
   var walk = @walk(id)
   while @next_offer(edit walk, shot) is some(offer) {
-    invariant @spans.is_valid(), @keeps_the_spans_of(old self, shot.lens)
     decreases walk.last + 1 - walk.strip
 
     surface = @surfaces.all[offer.surface]

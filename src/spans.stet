@@ -5,7 +5,6 @@ part pieces, proofs/spans
 import masks { Lane32 }
 import cpu/simd512
 
-import ./lanes { ones_are_counted }
 import ./band { Band, Grain }
 import ./camera { Side }
 import ./depth { hides }

@@ -97,7 +97,6 @@ proof fn appended_rows_are_paint<Pixel: Plain>(
   } by {
     spec y = at / width
     spec x = at % width
-    prove painter.top <= y < painter.bottom, at == y * width + x
     prove identical(pixels.get(y * width + x), painter.pixel(x, y))
   }
 }

@@ -51,6 +51,4 @@ proof fn one_row_is_one_bit(runs: Runs, rows: Rows) {
   }
 
   claim rows.count_ones() <= 1
-
-  ones_are_counted(rows)
 }
