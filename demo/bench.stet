@@ -1,4 +1,14 @@
 // Times a frame of the demo's rooms, and of some harder scenes, while the camera turns.
+//
+// These are the best times on the machine that walk.stet describes.
+//
+//                                          polygons   320 by 240   1920 by 1080
+//     rooms                                     282      0.11 ms         1.8 ms
+//     crossing shards                         2,000      0.29 ms
+//     round plates                            5,000      0.84 ms
+//     confetti                              100,000       6.0 ms          18 ms
+//     solid sprites behind a wall             2,006      0.14 ms
+//     figures behind a wall                   2,006      0.15 ms
 
 import random
 import spanrooms { Camera, Counts, Point, Polygon, Renderer, Side, Texture, Tile }

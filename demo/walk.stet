@@ -1,6 +1,22 @@
 // Times a game's walk through a level of rooms. Name some of the loads, or none to run them all.
 // Each prints a digest of its answers, so that two builds can be compared. With `display`, each
 // walk is drawn above a status bar in both ways, by copying a frame and by `draw_into`.
+//
+// These are mean times of a frame in several runs, on one core of a shared Xeon server with AVX-512
+// whose speed drifts by a third. The memory is the whole program's peak.
+//
+//     usual               0.16 to 0.27 ms   2.3 MB
+//     small_pool          0.22 to 0.35 ms   2.3 MB
+//     large               0.41 to 0.55 ms   3.9 MB
+//     few_rooms           0.11 to 0.15 ms   1.2 MB
+//     grates              0.42 to 0.50 ms   2.6 MB
+//     grates_small_pool   0.70 to 0.75 ms   2.6 MB
+//     grates_large        1.2 to 1.4 ms     4.2 MB
+//
+// Making the 100 sprites afresh for each frame adds about 0.02 ms, and a canopy with holes costs
+// what a solid one does. `draw_into` takes 1 to 6% less time than `draw` and a copy at 320 by 240,
+// and 7 to 20% less at 640 by 480. But with a pool of 100, which has to be tried first, it takes
+// about 45% more.
 
 import spanrooms { Renderer, Side, Texture }
 

@@ -1,6 +1,7 @@
 // The polygons whose textures have holes. They go into a band after all of its solid ones, so that
 // none is cut into pieces where those hide it. If any is then seen, this layer takes the band over,
-// and finishes it in shorter bands of its own.
+// and finishes it in shorter bands of its own. So a polygon with holes doesn't save the work of
+// resolving the solid ones behind it.
 
 import cpu/simd512
 

@@ -1,3 +1,5 @@
+// Compares the renderer with the plain one, which has to give exactly the same answers.
+
 import random { Rng }
 
 import /demo/maze { Maze, texture_count }

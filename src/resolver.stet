@@ -1,5 +1,10 @@
 // Settles what each pixel shows, a band at a time from the top down. A band gets the solid polygons
 // here, and then `HoledLayer` adds any with holes that are seen in it.
+//
+// Several steps skip work. `View` rules out polygons by a ball around each, `Queue` skips those
+// that miss the `Openings`, `Spans` doesn't compare a run with a polygon that's wholly nearer, and
+// `HoledLayer` drops what the solid polygons hide. Each has claims about what it may skip. That
+// together they lose no wall rests on renderer.tests, which compares them with a plain renderer.
 
 import cpu/simd512
 

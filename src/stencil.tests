@@ -1,3 +1,5 @@
+// What shows through holes.
+
 import random { Rng }
 
 import ./camera { Camera, Lens, Side, max_side }

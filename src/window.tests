@@ -1,3 +1,5 @@
+// Drawing into a caller's buffer.
+
 import ./camera { Camera }
 import ./frame { Counts }
 import ./helpers { ahead, back_wall, grate, grate_and_wall_textures, lettered, panel }
